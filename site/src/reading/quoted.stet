@@ -1,0 +1,64 @@
+// Follows a string or a regular expression to its end, a character at a time.
+import ./language { Language }
+
+pub type Quoted =
+  | opened(quote: Char, has_holes: Bool)
+  // Two quotes are an empty string, unless a third follows.
+  | empty(quote: Char)
+  | short(quote: Char, has_holes: Bool, is_escaped: Bool)
+  // In the braces of an f-string, a quote doesn't end the string.
+  | hole(quote: Char, is_first: Bool)
+  | long(quote: Char, closing_quotes: Int, is_escaped: Bool)
+  | template(is_escaped: Bool, follows_dollar: Bool)
+  // A JavaScript template stops at `${`, and what's in the braces is read as code.
+  | interrupted
+  | pattern(is_in_class: Bool, is_escaped: Bool)
+  | closed
+
+// Returns none if the string ended before this character. One that's never closed ends with its
+// line, so that a stray quote doesn't swallow the rest of the homework.
+pub fn Quoted.continued(self, language: Language, c: Char) -> Quoted? {
+  match self {
+    :opened(quote, _) if c == quote => :empty(quote)
+    :opened(quote, has_holes) => in_short(quote, has_holes, false, c)
+    :empty(quote) if c == quote and language is :python | :java => :long(quote, 0, false)
+    :short(quote, has_holes, is_escaped) => in_short(quote, has_holes, is_escaped, c)
+    :hole(quote, is_first) => in_hole(quote, is_first, c)
+    :long(quote, closing_quotes, is_escaped) => in_long(quote, closing_quotes, is_escaped, c)
+    :template(is_escaped, follows_dollar) => in_template(is_escaped, follows_dollar, c)
+    :pattern(is_in_class, is_escaped) => in_pattern(is_in_class, is_escaped, c)
+    :empty(_) | :interrupted | :closed => none
+  }
+}
+
+fn in_short(quote: Char, has_holes: Bool, is_escaped: Bool, c: Char) -> Quoted? {
+  if is_escaped { return :short(quote, has_holes, false) }
+  if c == '\n' { return none }
+  if c == quote { return :closed }
+  if c == '{' and has_holes { :hole(quote, true) } else { :short(quote, has_holes, c == '\\') }
+}
+
+fn in_hole(quote: Char, is_first: Bool, c: Char) -> Quoted? {
+  if c == '\n' { return none }
+  is_doubled_brace = is_first and c == '{'
+  if c == '}' or is_doubled_brace { :short(quote, true, false) } else { :hole(quote, false) }
+}
+
+fn in_long(quote: Char, closing_quotes: Int, is_escaped: Bool, c: Char) -> Quoted {
+  if is_escaped { return :long(quote, 0, false) }
+  if c != quote { return :long(quote, 0, c == '\\') }
+  if closing_quotes < 2 { :long(quote, closing_quotes + 1, false) } else { :closed }
+}
+
+fn in_template(is_escaped: Bool, follows_dollar: Bool, c: Char) -> Quoted {
+  if is_escaped { return :template(false, false) }
+  if c == '`' { return :closed }
+  if c == '{' and follows_dollar { :interrupted } else { :template(c == '\\', c == '$') }
+}
+
+fn in_pattern(is_in_class: Bool, is_escaped: Bool, c: Char) -> Quoted? {
+  if c == '\n' { return none }
+  if is_escaped { return :pattern(is_in_class, false) }
+  if c == '/' and not is_in_class { return :closed }
+  :pattern(c == '[' or (is_in_class and c != ']'), c == '\\')
+}
