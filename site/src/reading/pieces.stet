@@ -129,7 +129,7 @@ fn word_symbol(language: Language, take word: Text) -> Symbol {
 // The context that a finished piece leaves.
 pub fn Context.after(self, piece: Piece) -> Context {
   if piece is :line_break {
-    return Context { ..self, starts_statement: @open_brackets == 0 }
+    return Context { ..copy self, starts_statement: @open_brackets == 0 }
   }
 
   symbol = @symbol(piece) else return self
@@ -151,7 +151,7 @@ fn Context.brackets_after(self, piece: Piece) -> u32 {
 }
 
 fn Context.holes_after(self, piece: Piece) -> List<u32> {
-  var holes = @template_holes
+  var holes = copy @template_holes
   if piece is :resumed(_) { holes.pop() }
   if piece is :quoted(:interrupted) | :resumed(:interrupted) and holes.size < max_nested_templates {
     holes.push(@open_brackets)

@@ -1,0 +1,172 @@
+// Proofs that a disguise leaves a program's symbols as they were. Each is about one edit, anywhere
+// in any program, and so it holds for any number of edits, one after another.
+import ./language { Language }
+import ./pieces { Context, Piece, Spelling, Symbol, is_quote, is_word_char, max_spelling }
+import ./tokens { symbols_from, symbols_of }
+
+// Any name can be replaced by any other.
+pub proof fn names_are_ignored(
+  language: Language,
+  before: [Char],
+  name: [Char],
+  new_name: [Char],
+  after: [Char],
+) {
+  require name_can_follow(language, before) and ends_word(after)
+  require is_name(language, name) and is_name(language, new_name)
+  claim symbols_of(language, before + name + after)
+    == symbols_of(language, before + new_name + after)
+
+  (context, piece) = reached(Context { language }, :line_break, before)
+  reads_name(context.after(piece), name, 1, after)
+  reads_name(context.after(piece), new_name, 1, after)
+  prove (name + after)[1..] == name[1..] + after
+  prove (new_name + after)[1..] == new_name[1..] + after
+  same_start(Context { language }, :line_break, before, name + after, new_name + after)
+}
+
+// A comment at the end of a line can be added, removed or reworded.
+pub proof fn line_comments_are_ignored(
+  language: Language,
+  before: [Char],
+  comment: [Char],
+  after: [Char],
+) {
+  require comment_can_follow(language, before) and not comment.has('\n')
+  require after.is_empty() or after[0] == '\n'
+  claim symbols_of(language, before + comment_mark(language) + comment + after)
+    == symbols_of(language, before + after)
+
+  (context, piece) = reached(Context { language }, :line_break, before)
+  skips_line_comment(context.after(piece), comment, after)
+  same_start(
+    Context { language },
+    :line_break,
+    before,
+    comment_mark(language) + comment + after,
+    after,
+  )
+}
+
+// A comment between /* and */ is as good as a space.
+pub proof fn block_comments_are_ignored(
+  language: Language,
+  before: [Char],
+  comment: [Char],
+  after: [Char],
+) {
+  require language != :python and comment_can_follow(language, before) and stays_open(comment)
+  claim symbols_of(language, before + ['/', '*'] + comment + ['*', '/'] + after)
+    == symbols_of(language, before + [' '] + after)
+
+  (context, piece) = reached(Context { language }, :line_break, before)
+  rest = comment + ['*', '/'] + after
+  skips_block_comment(context.after(piece), false, comment, after)
+  prove ([' '] + after)[1..] == after
+  same_start(Context { language }, :line_break, before, ['/', '*'] + rest, [' '] + after)
+}
+
+// Where the reading has got to, after some code.
+spec fn reached(context: Context, piece: Piece, code: [Char]) -> (Context, Piece) {
+  claim result.0.language == context.language
+
+  c = code.first() else return (context, piece)
+  match context.extend(piece, c) {
+    some(longer) => reached(context, longer, code[1..])
+    none => reached(context.after(piece), context.after(piece).begin(c), code[1..])
+  }
+}
+
+// The code doesn't end in a word, a string, a comment or a regular expression.
+spec fn name_can_follow(language: Language, code: [Char]) -> Bool {
+  (context, piece) = reached(Context { language }, :line_break, code)
+  match piece {
+    :mark('/') => language != :javascript or not context.expects_value
+    :space | :line_break | :mark(_) | :quoted(:interrupted) | :resumed(:interrupted) => true
+    else => false
+  }
+}
+
+// The code doesn't end inside a string or a comment, or in a slash that would join the comment's.
+spec fn comment_can_follow(language: Language, code: [Char]) -> Bool {
+  match reached(Context { language }, :line_break, code).1 {
+    :mark('/') => language == :python
+    :space | :line_break | :mark(_) | :word(_) | :number(_) => true
+    :quoted(:closed | :empty('"' | '\'')) | :resumed(:closed) => true
+    else => false
+  }
+}
+
+spec fn is_name(language: Language, word: [Char]) -> Bool {
+  1 <= word.size <= max_spelling
+    and not word[0].is_digit()
+    and (every c in word { is_word_char(c) })
+    and not language.reserves(Text.from_chars(word))
+}
+
+spec fn ends_word(after: [Char]) -> Bool {
+  after.is_empty() or not (is_word_char(after[0]) or is_quote(after[0]))
+}
+
+spec fn comment_mark(language: Language) -> [Char] {
+  if language == :python { ['#'] } else { ['/', '/'] }
+}
+
+spec fn stays_open(comment: [Char]) -> Bool {
+  every i in 1..comment.size { comment[i - 1] != '*' or comment[i] != '/' }
+}
+
+proof fn same_start(context: Context, piece: Piece, start: [Char], one: [Char], other: [Char]) {
+  require symbols_from(reached(context, piece, start).0, reached(context, piece, start).1, one)
+    == symbols_from(reached(context, piece, start).0, reached(context, piece, start).1, other)
+  claim symbols_from(context, piece, start + one) == symbols_from(context, piece, start + other)
+  decreases start.size
+
+  c = start.first() else return
+  prove (start + one)[1..] == start[1..] + one
+  prove (start + other)[1..] == start[1..] + other
+  match context.extend(piece, c) {
+    some(longer) => same_start(context, longer, start[1..], one, other)
+    none => same_start(context.after(piece), context.after(piece).begin(c), start[1..], one, other)
+  }
+}
+
+proof fn reads_name(context: Context, name: [Char], done: Int, after: [Char]) {
+  require is_name(context.language, name) and ends_word(after) and 1 <= done <= name.size
+  claim symbols_from(context, :word(name[..done].list()), name[done..] + after)
+    == [Symbol.name] + symbols_from(
+      Context { ..context, starts_statement: false, expects_value: false },
+      :space,
+      after,
+    )
+  decreases name.size - done
+
+  if done < name.size {
+    reads_name(context, name, done + 1, after)
+    prove name[..done] + [name[done]] == name[..done + 1]
+    prove (name[done..] + after)[1..] == name[done + 1..] + after
+  }
+}
+
+proof fn skips_line_comment(context: Context, comment: [Char], after: [Char]) {
+  require not comment.has('\n') and (after.is_empty() or after[0] == '\n')
+  claim symbols_from(context, :line_comment, comment + after)
+    == symbols_from(context, :space, after)
+
+  if comment.size > 0 {
+    skips_line_comment(context, comment[1..], after)
+    prove (comment + after)[1..] == comment[1..] + after
+  }
+}
+
+proof fn skips_block_comment(context: Context, follows_star: Bool, comment: [Char], after: [Char]) {
+  require stays_open(comment) and not (follows_star and comment.first() == '/')
+  claim symbols_from(context, :block_comment(follows_star), comment + ['*', '/'] + after)
+    == symbols_from(context, :space, after)
+  decreases comment.size
+
+  if comment.size > 0 {
+    skips_block_comment(context, comment[0] == '*', comment[1..], after)
+    prove (comment + ['*', '/'] + after)[1..] == comment[1..] + ['*', '/'] + after
+  }
+}
