@@ -1,0 +1,73 @@
+// A row of symbols, indexed so that the runs that it shares with another are quick to find.
+import ../reading/pieces { Symbol }
+
+// The fewest tokens that make a passage, which is two or three lines of code. Shorter runs turn up
+// in any two programs once their names are ignored.
+pub const shortest_run = 16
+
+pub type Work {
+  pub readonly symbols: List<Symbol>,
+  // A hash of the shortest run that begins at each position, and the positions of each hash.
+  pub readonly fingerprints: List<u32>,
+  positions: Map<u32, List<Size>>,
+}
+
+// Two works have the same symbols for `size` tokens, from these positions on.
+pub data Run { left: Size, right: Size, size: Size }
+
+pub fn Work.new(take symbols: List<Symbol>) -> Work {
+  claim result.symbols == symbols
+
+  hashes = symbols.map(hash_of)
+  run_count = max(symbols.size - shortest_run + 1, 0)
+  fingerprints = List.filled_by(run_count, start => mixed(hashes[start..start + shortest_run]))
+  var positions = Map<u32, List<Size>>()
+  for position, fingerprint in fingerprints {
+    positions.get_or_insert(fingerprint, []).push(position)
+  }
+
+  Work { symbols, fingerprints, positions }
+}
+
+fn hash_of(symbol: Symbol) -> u32 {
+  match symbol {
+    :name => 1
+    :text => 2
+    :exact(spelling) => mixed(spelling.bytes.map(byte => u32(byte)))
+  }
+}
+
+// This is the FNV-1a hash.
+fn mixed(numbers: [u32]) -> u32 {
+  var hash: u32 = 2_166_136_261
+  for number in numbers { hash = (hash ^ number) *% 16_777_619 }
+  hash
+}
+
+// Whether a run is long enough to count, and is really in both rows of symbols.
+pub spec fn is_shared(run: Run, left: [Symbol], right: [Symbol]) -> Bool {
+  run.size >= shortest_run
+    and run.left + run.size <= left.size
+    and run.right + run.size <= right.size
+    and every at in run.left..run.left + run.size { left[at] == right[at - run.left + run.right] }
+}
+
+// Every shared run that can't be made longer. They may overlap. A fingerprint only suggests where
+// to look, so two that collide do no harm.
+pub fn common_runs(left: Work, right: Work) -> List<Run> {
+  claim every run in result { is_shared(run, left.symbols, right.symbols) }
+
+  var runs = List<Run>()
+  for start, fingerprint in left.fingerprints {
+    for other in right.positions.get(fingerprint) else continue {
+      is_inside_run =
+        start > 0 and other > 0 and left.symbols[start - 1] == right.symbols[other - 1]
+      if is_inside_run { continue }
+
+      size = left.symbols[start..].common_prefix(right.symbols[other..]).size
+      if size >= shortest_run { runs.push(Run { left: start, right: other, size }) }
+    }
+  }
+
+  runs
+}
