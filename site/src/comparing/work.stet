@@ -11,6 +11,12 @@ pub type Work {
   pub readonly fingerprints: List<u32>,
   positions: Map<u32, List<Size>>,
 }
+  claim @fingerprints.size == max(@symbols.size - shortest_run + 1, 0)
+  claim every at in 0..@fingerprints.size {
+    @fingerprints[at] == fingerprint_of(@symbols[at..at + shortest_run])
+      and @positions.get(@fingerprints[at]) is some(found)
+      and found.has(at)
+  }
 
 // Two works have the same symbols for `size` tokens, from these positions on.
 pub data Run { left: Size, right: Size, size: Size }
@@ -18,30 +24,42 @@ pub data Run { left: Size, right: Size, size: Size }
 pub fn Work.new(take symbols: List<Symbol>) -> Work {
   claim result.symbols == symbols
 
-  hashes = symbols.map(hash_of)
-  run_count = max(symbols.size - shortest_run + 1, 0)
-  fingerprints = List.filled_by(run_count, start => mixed(hashes[start..start + shortest_run]))
-  var positions = Map<u32, List<Size>>()
-  for position, fingerprint in fingerprints {
-    positions.get_or_insert(fingerprint, []).push(position)
+  var fingerprints = List<u32>(), positions = Map<u32, List<Size>>()
+  for start in 0..symbols.size - shortest_run + 1 {
+    fingerprint = fingerprint_of(symbols[start..start + shortest_run])
+    fingerprints.push(fingerprint)
+    positions.get_or_insert(fingerprint, []).push(start)
   }
 
   Work { symbols, fingerprints, positions }
 }
 
-fn hash_of(symbol: Symbol) -> u32 {
+fn fingerprint_of(symbols: [Symbol]) -> u32 {
+  var hash: u32 = 0
+  for symbol in symbols { hash = hash *% 16_777_619 +% rough_hash(symbol) }
+  hash
+}
+
+fn rough_hash(symbol: Symbol) -> u32 {
   match symbol {
     :name => 1
     :text => 2
-    :exact(spelling) => mixed(spelling.bytes.map(byte => u32(byte)))
+    :exact(spelling) => u32.wrap(spelling.size) *% 256 +% u32(spelling.bytes.last() else 0)
   }
 }
 
-// This is the FNV-1a hash.
-fn mixed(numbers: [u32]) -> u32 {
-  var hash: u32 = 2_166_136_261
-  for number in numbers { hash = (hash ^ number) *% 16_777_619 }
-  hash
+pub spec fn appears_in(stretch: [Symbol], symbols: [Symbol]) -> Bool {
+  any at in 0..symbols.size - stretch.size + 1 { symbols[at..at + stretch.size] == stretch }
+}
+
+// Whether this work has the shortest run that begins at a position in another.
+pub fn Work.has_run_of(self, other: Work, start: Size) -> Bool {
+  proved require start + shortest_run <= other.symbols.size
+  claim result == appears_in(other.symbols[start..start + shortest_run], @symbols)
+
+  stretch = other.symbols[start..start + shortest_run]
+  found = @positions.get(other.fingerprints[start]) else return false
+  found.any(at => @symbols.slice(at, at + shortest_run) == some(stretch))
 }
 
 // Whether a run is long enough to count, and is really in both rows of symbols.
