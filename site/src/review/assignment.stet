@@ -1,0 +1,170 @@
+// An assignment is all that the teacher enters and decides. Scores aren't kept here, and this file
+// can't see them, so no score can ever put a student on the discussion list.
+import json { Json }
+import unicode
+import ../reading/language { Language }
+import ../reading/pieces { Symbol }
+import ../reading/tokens
+
+// This is some 2,000 lines. A file that's larger is more likely to be data than homework.
+pub const max_code_bytes = 60_000
+
+pub data Submission { key id: Int, student: Text, code: Text }
+
+// A passage that was taught in class. Two students' versions of it can differ in the starter code
+// that runs through it, and then both are kept.
+pub data Lesson { key id: Int, title: Text, versions: List<Excerpt> }
+
+// An excerpt may begin in the middle of a statement, so it keeps the symbols that it had there.
+pub data Excerpt { code: Text, symbols: List<Symbol> }
+
+// Everything that a score depends on.
+pub data Material {
+  language: Language = :python,
+  starter: Text = "",
+  submissions: List<Submission> = [],
+  lessons: List<Lesson> = [],
+}
+
+// The ids of two submissions.
+pub data PairId { left: Int, right: Int }
+
+pub fn PairId.has(self, id: Int) -> Bool { @left == id or @right == id }
+
+pub table Verdict | label: Str {
+  coincidence     | "Coincidence"
+  teamwork        | "Allowed teamwork"
+  discuss         | "Worth discussing"
+}
+
+pub table Refusal | message: Str {
+  no_name         | "Give the student's name."
+  name_taken      | "There's already a submission under that name."
+  no_code         | "There's no code here."
+  too_long        | "That's too long to be homework. The limit is 60 kB."
+}
+
+pub type Assignment {
+  pub readonly title: Text,
+  pub readonly material: Material = Material {},
+  pub readonly verdicts: Map<PairId, Verdict> = Map(),
+  notes: Map<PairId, Text> = Map(),
+  next_id: Int = 1,
+}
+  // An id is never used again, so a new student can't inherit a verdict.
+  claim every submission in @material.submissions { submission.id < @next_id }
+  claim every pair, _ in @verdicts { pair.left < @next_id and pair.right < @next_id }
+  // Nothing but a verdict puts a student on the discussion list.
+  claim every method except [decide] {
+    every submission in @material.submissions {
+      if @is_flagged(submission.id) {
+        (old self).has_student(submission.id) and (old self).is_flagged(submission.id)
+      }
+    }
+  }
+
+pub Assignment is Json
+
+pub fn Assignment.new(title: Str) -> Assignment {
+  claim result.verdicts.is_empty()
+
+  Assignment { title }
+}
+
+pub fn Assignment.set_title(edit self, title: Str) { @title = title }
+
+fn Assignment.has_student(self, id: Int) -> Bool { @material.submissions.any(it => it.id == id) }
+
+fn Assignment.is_flagged(self, id: Int) -> Bool {
+  @verdicts.any((pair, verdict) => verdict == :discuss and pair.has(id))
+}
+
+pub fn Assignment.discussion_list(self) -> List<Submission> {
+  claim every student: Submission {
+    result.has(student)
+      == (@material.submissions.has(student) and any pair, verdict in @verdicts {
+        verdict == :discuss and (pair.left == student.id or pair.right == student.id)
+      })
+  }
+
+  @material.submissions.filter(submission => @is_flagged(submission.id))
+}
+
+// Records the teacher's verdict on a pair, or takes it back.
+pub fn Assignment.decide(edit self, pair: PairId, verdict: Verdict?) {
+  claim every other: PairId {
+    other == pair or @verdicts.get(other) == (old @verdicts).get(other)
+  }
+
+  claim if @has_student(pair.left) and @has_student(pair.right) { @verdicts.get(pair) == verdict }
+
+  if not @has_student(pair.left) or not @has_student(pair.right) { return }
+  if verdict is some(chosen) { @verdicts[pair] = chosen } else { _ = @verdicts.swap_remove(pair) }
+}
+
+pub fn Assignment.note(self, pair: PairId) -> Text { @notes.get(pair) else "" }
+
+pub fn Assignment.set_note(edit self, pair: PairId, note: Str) { @notes[pair] = note }
+
+pub fn Assignment.add_submission(edit self, student: Str, code: Str) {
+  submission = checked(@material.submissions, @next_id, student, code)
+  @next_id += 1
+  @material.submissions.push(submission)
+}
+
+// Corrects a name or the code. The teacher's verdicts stand.
+pub fn Assignment.revise_submission(edit self, id: Int, student: Str, code: Str) {
+  position = @material.submissions.find_where(it => it.id == id) else return
+  @material.submissions[position] = checked(@material.submissions, id, student, code)
+}
+
+fn checked(submissions: [Submission], id: Int, student: Str, code: Str) -> Submission {
+  name = unicode.trim(student)
+  if name.is_empty() { fail Refusal.no_name }
+  if submissions.any(it => it.id != id and is_same_name(it.student, name)) {
+    fail Refusal.name_taken
+  }
+
+  if code.is_blank() { fail Refusal.no_code }
+  Submission { id, student: name, code: tidied(code) }
+}
+
+fn is_same_name(one: Str, other: Str) -> Bool { unicode.equals_no_case(one, other) }
+
+// Code is kept with plain line breaks, whichever system it came from.
+fn tidied(code: Str) -> Text {
+  if code.size > max_code_bytes { fail Refusal.too_long }
+  code.replace("\r\n", "\n").replace("\r", "\n")
+}
+
+// The verdicts and notes about this student go too.
+pub fn Assignment.remove_submission(edit self, id: Int) {
+  @material.submissions.retain(it => it.id != id)
+  @verdicts.retain((pair, _) => not pair.has(id))
+  @notes.retain((pair, _) => not pair.has(id))
+}
+
+pub fn Assignment.set_starter(edit self, code: Str) { @material.starter = tidied(code) }
+
+pub fn Assignment.set_language(edit self, language: Language) {
+  if language == @material.language { return }
+
+  @material.language = language
+  read_again(edit @material.lessons, language)
+}
+
+fn read_again(edit lessons: List<Lesson>, language: Language) {
+  for edit lesson in lessons {
+    for edit version in lesson.versions { version.symbols = tokens.symbols(language, version.code) }
+  }
+}
+
+// Returns the lesson's id.
+pub fn Assignment.teach(edit self, title: Str, versions: [Excerpt]) -> ignorable Int {
+  id = @next_id
+  @next_id += 1
+  @material.lessons.push(Lesson { id, title: unicode.trim(title), versions })
+  id
+}
+
+pub fn Assignment.forget_lesson(edit self, id: Int) { @material.lessons.retain(it => it.id != id) }

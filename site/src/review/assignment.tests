@@ -1,0 +1,54 @@
+fn three_students() -> Assignment {
+  var assignment = Assignment("Loops")
+  for name in ["Aziz", "Лола", "Temur"] { assignment.add_submission(name, "x = 1") }
+  assignment
+}
+
+fn listed(assignment: Assignment) -> List<Text> {
+  assignment.discussion_list().map(it => it.student)
+}
+
+test "only Worth discussing puts students on the list, until it's taken back" {
+  var assignment = three_students()
+  assignment.decide(PairId { left: 1, right: 2 }, :teamwork)
+  assignment.decide(PairId { left: 2, right: 3 }, :coincidence)
+  expect listed(assignment) == []
+
+  assignment.decide(PairId { left: 1, right: 3 }, :discuss)
+  expect listed(assignment) == ["Aziz", "Temur"]
+
+  assignment.decide(PairId { left: 1, right: 3 }, none)
+  expect listed(assignment) == []
+}
+
+test "a student who is removed and added again starts with a clean record" {
+  var assignment = three_students()
+  pair = PairId { left: 1, right: 3 }
+  assignment.decide(pair, :discuss)
+  assignment.set_note(pair, "Ask about line 1.")
+  assignment.remove_submission(3)
+  assignment.add_submission("Temur", "x = 1")
+  assignment.decide(pair, :discuss)
+  expect listed(assignment) == [] and assignment.note(pair) == ""
+}
+
+test "a submission needs a name of its own, and some code" {
+  var assignment = three_students()
+  expect assignment.add_submission(" ", "x") fails Refusal.no_name
+  expect assignment.add_submission(" лола ", "x") fails Refusal.name_taken
+  expect assignment.add_submission("Bek", "\n") fails Refusal.no_code
+  expect assignment.add_submission("Bek", "x".repeat(60_001)) fails Refusal.too_long
+  expect assignment.revise_submission(1, "Temur", "x") fails Refusal.name_taken
+  expect assignment == three_students()
+
+  assignment.revise_submission(1, "AZIZ ", "a\r\nb\rc")
+  expect assignment.material.submissions[0]
+    == Submission { id: 1, student: "AZIZ", code: "a\nb\nc" }
+}
+
+test "lessons are read again in a new language" {
+  var assignment = three_students()
+  assignment.teach("", [Excerpt { code: "int a", symbols: [:name, :name] }])
+  assignment.set_language(:c)
+  expect assignment.material.lessons[0].versions[0].symbols == [:exact("int"), :name]
+}
