@@ -1,0 +1,86 @@
+import ../reading/language { Language }
+import ../reading/tokens { symbols }
+import ../sample/sample { sample_class }
+import ./assignment { Excerpt, Lesson, Submission }
+
+fn class_of(codes: [Str]) -> Material {
+  Material {
+    submissions: List.filled_by(codes.size, id => Submission {
+      id,
+      student: "{id}",
+      code: codes[id],
+    }),
+  }
+}
+
+fn scores(material: Material) -> List<Text> {
+  Analysis(material).pairs.map(it => "{it.names()}: {it.score}")
+}
+
+// A line of exactly 20 tokens, which has no run in common with one for another number.
+fn line(number: Int) -> Text { "x = {number}" + " + {number}".repeat(8) + ";\n" }
+
+test "a score is the share of both students' tokens that are matched" {
+  material = class_of([line(1), line(1) + line(2) + line(3), line(3) + line(2), line(4)])
+  expect scores(material)[..3] == ["1 & 2: 80", "0 & 1: 50", "0 & 2: 0"]
+  expect scores(material).size == 6
+  expect Analysis(material).queue(Map()).size == 2
+}
+
+test "a class of nobody or of one has no pairs" {
+  expect scores(class_of([])) == [] and scores(class_of([line(1)])) == []
+}
+
+test "two students who hand the starter back share nothing" {
+  starter = sample_class().material.starter
+  expect scores(Material { ..class_of([starter, starter]), starter }) == ["0 & 1: 0"]
+}
+
+type Digit = Int where 0 <= it <= 7
+
+test "scores are the same as if the given code weren't there" (
+  one: List<Digit>,
+  other: List<Digit>,
+) {
+  lesson = Lesson {
+    id: 9,
+    title: "",
+    versions: [Excerpt { code: line(2), symbols: symbols(:python, line(2)) }],
+  }
+
+  whole = [one, other].map(it => it.map(line).join(""))
+  own = [one, other].map(it => it.filter(digit => digit is not 0 | 2).map(line).join(""))
+  expect scores(Material { ..class_of([whole[0], whole[1]]), starter: line(0), lessons: [lesson] })
+    == scores(class_of([own[0], own[1]]))
+}
+
+const new_names = ["sum", "match", "x", "итог", "oʻrta", "_", "f", "print"]
+
+// Renames everything, and puts a comment on and above each line.
+fn disguised(code: Str, shift: u8, comment: Str) -> Text {
+  var renamed = "", reached = 0
+  for at, token in tokenize(:python, code) {
+    if token.symbol != :name { continue }
+    renamed += "{code[reached..token.start]}{new_names[(at + shift) % new_names.size]}"
+    reached = token.end
+  }
+
+  remark = comment.replace("\n", " ")
+  "'''Mine!'''\n{renamed}{code[reached..]}".replace("\n", "#{remark}\n\n  # {remark}\n")
+}
+
+test "a disguise moves none of the sample's scores" (who: Digit, shift: u8, comment: Text) {
+  var material = sample_class().material
+  before = scores(material)
+  material.submissions[who].code = disguised(material.submissions[who].code, shift, comment)
+  material.starter = disguised(material.starter, shift, comment)
+  expect scores(material) == before
+}
+
+test "a disguised copy scores 100 in each language that has braces" {
+  language = each(Language.javascript, Language.java, Language.c, Language.cpp)
+  plain = `for (i = 0; i < n; i++) { total += marks[i] / 2; } show("Total", total);`
+  copied =
+    "for(k=0;k<son;k++)\n\{ // it's \"mine\"\n jami+=ball[k]/2; /* } */ }\nyoz(\"Jami\",jami);"
+  expect scores(Material { ..class_of([plain, copied]), language }) == ["0 & 1: 100"]
+}

@@ -1,0 +1,66 @@
+// A paper is a submission that has been read, with the student's own tokens picked out.
+import ../comparing/origins { Given, Origin }
+import ../comparing/tiling { compare }
+import ../comparing/work { Work }
+import ../reading/language { Language }
+import ../reading/pieces { Symbol }
+import ../reading/tokens { Token, symbols_of, tokenize }
+import ./assignment { Submission }
+
+pub type Paper {
+  pub readonly id: Int,
+  pub readonly student: Text,
+  pub readonly code: Text,
+  pub readonly tokens: List<Token>,
+  pub readonly origins: List<Origin>,
+  // Where the student's own tokens are among all of them.
+  pub readonly own: List<Size>,
+  // Those tokens alone, as if the rest had never been there. Only this is compared.
+  pub readonly work: Work,
+}
+
+pub fn Paper.new(submission: Submission, language: Language, given: Given) -> Paper {
+  spec all = symbols_of(language, submission.code.char_list())
+
+  // The work has no token twice, and none from the starter code or a lesson.
+  claim result.work.symbols == result.own.map(at => all[at])
+  claim every i in 1..result.own.size { result.own[i - 1] < result.own[i] }
+  claim every at in result.own { not given.accounts_for(all, at) }
+
+  tokens = tokenize(language, submission.code)
+  symbols = tokens.map(token => token.symbol)
+  origins = given.origins(symbols)
+  own = own_positions(origins)
+  Submission { id, student, code } = submission
+  Paper { id, student, code, tokens, origins, own, work: work_of(symbols, own) }
+}
+
+fn own_positions(origins: [Origin]) -> List<Size> {
+  var own = List<Size>()
+  for at, origin in origins {
+    if origin == :own { own.push(at) }
+  }
+
+  own
+}
+
+fn work_of(symbols: [Symbol], own: [Size]) -> Work { Work(own.map(at => symbols[at])) }
+
+// An edit that leaves the symbols alone, as those in reading/disguises.stet do, changes no score.
+pub proof fn only_symbols_count(
+  plain: Submission,
+  disguised: Submission,
+  language: Language,
+  given: Given,
+  other: Work,
+) {
+  require symbols_of(language, plain.code.char_list())
+    == symbols_of(language, disguised.code.char_list())
+  claim if Paper(plain, language, given) returns before
+      and Paper(disguised, language, given) returns after {
+    compare(before.work, other).score() == compare(after.work, other).score()
+      and compare(other, before.work).score() == compare(other, after.work).score()
+  }
+}
+
+pub fn Paper.count(self, origin: Origin) -> Int { @origins.count(it => it == origin) }
