@@ -1,24 +1,12 @@
 import ../reading/language { Language }
 import ../reading/tokens { symbols }
 import ../sample/sample { sample_class }
-import ./assignment { Excerpt, Lesson, Submission }
-
-fn class_of(codes: [Str]) -> Material {
-  Material {
-    submissions: List.filled_by(codes.size, id => Submission {
-      id,
-      student: "{id}",
-      code: codes[id],
-    }),
-  }
-}
+import ./assignment { Excerpt, Lesson }
+import ./helpers { class_of, line }
 
 fn scores(material: Material) -> List<Text> {
   Analysis(material).pairs.map(it => "{it.names()}: {it.score}")
 }
-
-// A line of exactly 20 tokens, which has no run in common with one for another number.
-fn line(number: Int) -> Text { "x = {number}" + " + {number}".repeat(8) + ";\n" }
 
 test "a score is the share of both students' tokens that are matched" {
   material = class_of([line(1), line(1) + line(2) + line(3), line(3) + line(2), line(4)])

@@ -11,6 +11,7 @@ pub type Paper {
   pub readonly id: Int,
   pub readonly student: Text,
   pub readonly code: Text,
+  pub readonly line_starts: List<Int>,
   pub readonly tokens: List<Token>,
   pub readonly origins: List<Origin>,
   // Where the student's own tokens are among all of them.
@@ -32,7 +33,25 @@ pub fn Paper.new(submission: Submission, language: Language, given: Given) -> Pa
   origins = given.origins(symbols)
   own = own_positions(origins)
   Submission { id, student, code } = submission
-  Paper { id, student, code, tokens, origins, own, work: work_of(symbols, own) }
+  Paper {
+    id,
+    student,
+    code,
+    line_starts: line_starts_in(code),
+    tokens,
+    origins,
+    own,
+    work: work_of(symbols, own),
+  }
+}
+
+fn line_starts_in(code: Str) -> List<Int> {
+  var starts: List<Int> = [0]
+  for offset, byte in code.bytes {
+    if byte == '\n' { starts.push(offset + 1) }
+  }
+
+  starts
 }
 
 fn own_positions(origins: [Origin]) -> List<Size> {
@@ -64,3 +83,14 @@ pub proof fn only_symbols_count(
 }
 
 pub fn Paper.count(self, origin: Origin) -> Int { @origins.count(it => it == origin) }
+
+pub fn Paper.own_token(self, position: Int) -> Token { @tokens[@own[position]] }
+
+pub fn Paper.spelling(self, token: Token) -> Str { @code[token.start..token.end] }
+
+// The number of the line that a byte is on, counting from 1.
+pub fn Paper.line_at(self, offset: Int) -> Int {
+  @line_starts.partition_point(start => start <= offset)
+}
+
+pub fn Paper.line_count(self) -> Int { @line_at(@code.trim_end().size) }

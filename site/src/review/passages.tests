@@ -1,0 +1,50 @@
+import ./analysis { Analysis }
+import ./assignment { Material }
+import ./helpers { class_of, line }
+
+fn pair_of(left: Str, right: Str, starter: Str = "") -> Pair {
+  Analysis(Material { ..class_of([left, right]), starter }).pairs[0]
+}
+
+fn numbers(passage: Passage) -> List<(Int, Int)> {
+  passage.rows.map(row => (row.left?.number else 0, row.right?.number else 0))
+}
+
+const plain = "total = 0\nfor n in marks:\n  total += f(n, 2)\nreturn total"
+
+const padded =
+  "del a[1]\njami = 0\n# Mine\nfor n in ball:\n  jami += f(\n    n, 2)\nreturn jami  # ok"
+
+test "matching lines are level, whatever was put between them" {
+  [passage] = passages(pair_of(plain, padded)) else panic("there's one passage")
+  expect numbers(passage) == [(1, 2), (0, 3), (2, 4), (3, 5), (0, 6), (4, 7)]
+  expect passage.left_lines.label() == "lines 1–4" and passage.right_lines.label() == "lines 2–7"
+  expect passage.renames == [("total", "jami"), ("marks", "ball")]
+}
+
+test "each part of a line says how it counts" {
+  pair = pair_of(plain, padded, starter: "del x")
+  lines = listings(pair, pair.found.runs).1.lines()
+  expect lines[0].spans.map(it => "{it.tone.name}:{it.text}") == ["starter:del a", "unmatched:[1]"]
+  expect lines[6].spans.map(it => "{it.tone.name}:{it.text}")
+    == ["shared:return ", "renamed:jami", "ignored:  # ok"]
+}
+
+test "a long stretch that doesn't count is folded into one row" {
+  pair = pair_of(line(1) + line(2), line(1) + "# Mine\n".repeat(5) + line(2))
+  expect numbers(passages(pair)[0]) == [(1, 1), (0, 0), (2, 7)]
+}
+
+test "a passage runs to the end of a string of several lines" {
+  pair = pair_of(line(1) + "x = '''a\nb'''", line(1) + "x = 'c'")
+  expect numbers(passages(pair)[0]) == [(1, 1), (2, 2), (3, 0)]
+  expect passages(pair)[0].renames == []
+}
+
+test "a listing shows all of the code and nothing else" (parts: List<Text>) {
+  code = line(1) + parts.join("\n")
+  pair = pair_of(code, code)
+  shown = listings(pair, pair.found.runs).0.lines().map(it => it.text()).join("\n")
+  expect shown.trim_end() == code.trim_end()
+  expect passages(pair)[0].rows.all(row => row.left == row.right)
+}
