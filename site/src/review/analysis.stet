@@ -23,6 +23,13 @@ pub fn Pair.names(self) -> Text { "{@left.student} & {@right.student}" }
 
 pub fn Pair.shares_code(self) -> Bool { not @found.runs.is_empty() }
 
+pub fn Pair.summary(self) -> Text {
+  if not @shares_code() { return "None of their own code is shared." }
+
+  "{@found.shared()} tokens match, out of {@left.own.size} that count for {@left.student} "
+    + "and {@right.own.size} for {@right.student}."
+}
+
 // `pairs` has every pair, even if it shares nothing, with the most alike first.
 pub type Analysis { pub readonly papers: List<Frozen<Paper>>, pub readonly pairs: List<Pair> }
 

@@ -20,7 +20,7 @@ pub data Passage {
   left_lines: LineRange,
   right_lines: LineRange,
   rows: List<Row>,
-  // Each name on the left that has another name in its place on the right.
+  // Each name on the left that keeps having another in its place on the right.
   renames: List<(Text, Text)>,
 }
 
@@ -47,13 +47,14 @@ pub fn line_of(paper: Paper, own_position: Int) -> Int {
 }
 
 fn renames_in(pair: Pair, run: Run) -> List<(Text, Text)> {
-  var renames = List<(Text, Text)>()
+  var counts = Map<(Text, Text), Int>()
   for offset, names in spellings(pair, run) {
     is_name = pair.left.work.symbols[run.left + offset] == :name
-    if is_name and names.0 != names.1 and not renames.has(names) { renames.push(names) }
+    if is_name and names.0 != names.1 { counts.get_or_insert(names, 0) += 1 }
   }
 
-  renames
+  // Two names that meet only once are usually just where the run happens to end.
+  counts.keys().filter(names => counts[names] > 1)
 }
 
 // The lines of a run, with the `marked` part of it marked. The two sides are brought level wherever

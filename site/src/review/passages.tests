@@ -19,7 +19,7 @@ test "matching lines are level, whatever was put between them" {
   [passage] = passages(pair_of(plain, padded)) else panic("there's one passage")
   expect numbers(passage) == [(1, 2), (0, 3), (2, 4), (3, 5), (0, 6), (4, 7)]
   expect passage.left_lines.label() == "lines 1–4" and passage.right_lines.label() == "lines 2–7"
-  expect passage.renames == [("total", "jami"), ("marks", "ball")]
+  expect passage.renames == [("total", "jami")]
 }
 
 test "each part of a line says how it counts" {

@@ -1,0 +1,33 @@
+.sides { display: grid; grid-template-columns: repeat(2, minmax(0, 1fr)) }
+.sides > * + * { border-left: 1px solid var(--border) }
+
+.heads { border-bottom: 1px solid var(--border); font-size: .8125rem; break-after: avoid }
+.heads p { margin: 0; padding: .45rem 1rem; color: var(--muted-foreground); overflow-wrap: anywhere }
+.heads b { color: var(--foreground) }
+
+.code { font: .78rem/1.75 var(--font-code); tab-size: 4 }
+.code, .legend { print-color-adjust: exact }
+.line { display: flex; padding-right: .5rem }
+.absent { background: repeating-linear-gradient(135deg, transparent 0 5px, var(--muted) 5px 7px) }
+.gutter { flex: none; width: 5.5ch; padding-right: 1.5ch; text-align: right; color: var(--muted-foreground); user-select: none }
+.source { min-width: 0; white-space: pre-wrap; overflow-wrap: anywhere }
+.fold { margin: 0; text-align: center; color: var(--muted-foreground); background: var(--muted) }
+
+.shared, .renamed, .starter, .taught { padding-block: .15em }
+.shared { background: var(--marker) }
+.renamed { background: var(--marker-strong); text-decoration: underline dotted; text-underline-offset: .25em }
+.starter { color: var(--muted-foreground); background: color-mix(in srgb, var(--foreground) 7%, transparent) }
+.taught { color: var(--primary-text); background: var(--taught) }
+.ignored { color: var(--muted-foreground); font-style: italic }
+
+.renames, .legend { display: flex; flex-wrap: wrap; align-items: center; gap: .375rem; font-size: .75rem }
+.renames { padding: .6rem 1rem; border-top: 1px solid var(--border) }
+.renames span { margin-right: .25rem; color: var(--muted-foreground) }
+.renames code { font-size: inherit }
+.legend { margin: 0 }
+.legend span { padding-inline: .5em; border-radius: 4px }
+
+@media screen and (max-width: 640px) {
+  .code { font-size: .65rem }
+  .gutter { width: 3.5ch; padding-right: .5ch }
+}

@@ -1,0 +1,50 @@
+// Code, drawn with a marker pen over what's shared.
+import ../review/analysis { Pair }
+import ../review/listing { Line }
+import ../review/passages { Passage, Row }
+
+pub view Evidence(pair: Pair, passage: Passage) {
+  <div class="sides heads">
+    <p><b>{pair.left.student}</b>" {passage.left_lines.label()}"</p>
+    <p><b>{pair.right.student}</b>" {passage.right_lines.label()}"</p>
+  </div>
+  <AlignedRows rows={passage.rows}/>
+  if not passage.renames.is_empty() {
+    <div class="renames">
+      <span>"Names that differ"</span>
+      for (from, to) in passage.renames key (from, to) { <code>"{from} ↔ {to}"</code> }
+    </div>
+  }
+}
+
+pub view AlignedRows(rows: [Row]) {
+  <div class="code" translate="no">
+    for index, row in rows key index {
+      if row.left is none and row.right is none {
+        <p class="fold">"⋯ lines that don't count ⋯"</p>
+      } else {
+        <div class="sides"><CodeLine line={row.left}/><CodeLine line={row.right}/></div>
+      }
+    }
+  </div>
+}
+
+view CodeLine(line: Line?) {
+  <div class="line" class.absent={line is none}>
+    if line is some(shown) {
+      <span class="gutter">"{shown.number}"</span>
+      <span class="source">
+        for index, span in shown.spans key index { <span class={span.tone.name}>{span.text}</span> }
+      </span>
+    }
+  </div>
+}
+
+pub view Legend() {
+  <p class="legend">
+    <span class="shared">"shared"</span>
+    <span class="renamed">"shared, but renamed or reworded"</span>
+    <span class="starter">"starter code"</span>
+    <span class="taught">"taught in class"</span>
+  </p>
+}

@@ -1,0 +1,83 @@
+// The first screen, which says what the page is for.
+import icons { Icon }
+import ../desk
+import ../review/analysis { Analysis }
+import ../review/assignment { Material, Submission }
+import ../review/passages { passages }
+import ../sample/sample { sample_class }
+import ./code { Evidence }
+
+pub view Home() {
+  <main>
+    <p class="name"><img src="/icon.svg" alt=""/>"Lookalike Homework Pairs"</p>
+    <div class="hero">
+      <div class="stack">
+        <h1>"Who needs a " <mark>"conversation"</mark> " about copying?"</h1>
+        <p class="lead">
+          "Paste in your students' programs, and see which pairs share code once names, spacing and "
+          "comments are set aside. The page finds the evidence, and you decide what it means."
+        </p>
+        <div class="row">
+          <button on.click={desk.start(sample_class())}>"Try a sample class"</button>
+        </div>
+        <small class="row muted"><Icon name={icons.lock}/>"Nothing leaves this browser."</small>
+      </div>
+      <Demonstration/>
+    </div>
+    <Steps/>
+  </main>
+}
+
+const original = """
+  def average(marks):
+      total = 0
+      for mark in marks:
+          total += mark
+      return total / len(marks)
+  """
+
+const disguised = """
+  def ortacha(baholar):
+      jami=0
+      # hammasini qo'shamiz
+      for b in baholar:
+          jami+=b
+      return jami/len(baholar)
+  """
+
+view Demonstration() {
+  live pair = Analysis(Material {
+    submissions: [
+      Submission { id: 1, student: "Aziz", code: original },
+      Submission { id: 2, student: "Bekzod", code: disguised },
+    ],
+  }).pairs[0]
+
+  <figure>
+    <figcaption>"New names and a new comment" <b>"{@pair.score}% alike"</b></figcaption>
+    <Evidence pair={@pair} passage={passages(@pair)[0]}/>
+  </figure>
+}
+
+view Steps() {
+  <ol class="steps">
+    <li>
+      <h2>"Paste the homework"</h2>
+      <p>
+        "Python, JavaScript, Java, C or C++. The starter code that you handed out counts for nothing."
+      </p>
+    </li>
+    <li>
+      <h2>"Go through the pairs"</h2>
+      <p>
+        "If a shared passage came from your own whiteboard, mark it as taught, and every pair is scored again."
+      </p>
+    </li>
+    <li>
+      <h2>"Leave with your notes"</h2>
+      <p>
+        "Only your verdict puts a student on the list. Print the evidence, and take it to the conversation."
+      </p>
+    </li>
+  </ol>
+}
