@@ -10,13 +10,17 @@
   --marker-strong: light-dark(#ffcf70, #7d5512);
   --taught: light-dark(#d9f0ee, #143a3a);
   --discuss: light-dark(#b5402a, #ff9580);
-  --teamwork: light-dark(#2f7a3d, #7fd18d);
+  --teamwork: light-dark(#5a4fc4, #aaa2ff);
 }
 
 html, body { background: var(--desk) }
 code { font-family: var(--font-code) }
 h2 { font-family: var(--font-heading) }
 h1, h2, h3 { overflow-wrap: anywhere }
+
+.verdict-coincidence { --verdict-color: var(--muted-foreground) }
+.verdict-teamwork { --verdict-color: var(--teamwork) }
+.verdict-discuss { --verdict-color: var(--discuss) }
 
 @media print {
   html, body { background: none }

@@ -1,11 +1,25 @@
+import widgets/shortcuts
+import widgets/tooltips
 import ./desk
 import ./screens/home { Home }
-import ./screens/queue { Pairs }
+import ./screens/verdict
+import ./screens/workspace { Workspace }
 
 view Page() {
-  if desk.is_open {
-    <main><Pairs/></main>
-  } else if not desk.is_loading {
-    <Home/>
-  }
+  var listener = shortcuts.Listener()
+
+  <div
+    on.keydown={
+      if desk.section == :pairs and @listener.press(event, verdict.commands) is some(shortcut) {
+        verdict.run(shortcut)
+      }
+    }
+  >
+    if desk.is_open {
+      <Workspace key={desk.open_key}/>
+    } else if not desk.is_loading {
+      <Home/>
+    }
+    <tooltips.Tooltips/>
+  </div>
 }

@@ -1,15 +1,23 @@
 // The teacher's assignments, which are saved in this browser, and the one that's open.
 import page
 import storage
-import ./review/analysis { Analysis }
-import ./review/assignment { Assignment }
+import ./review/analysis { Analysis, next_undecided }
+import ./review/assignment { Assignment, PairId, Verdict }
 
 const last_opened = "last-opened"
+
+pub table Section | label: Str {
+  pairs           | "Pairs"
+}
 
 live saved = storage.records<Assignment>("assignments")
 
 // Each tab has its own, so that opening an assignment in one doesn't move another.
 pub var open_key: Text = Storage.get(:local, last_opened) else ""
+pub var section = Section.pairs
+
+// A pair stays open when the scores change, even if it drops out of the queue.
+var chosen_pair: PairId? = none
 
 pub live is_loading = @saved.is_loading
 pub live is_open = @saved.all.has(@open_key)
@@ -20,9 +28,12 @@ pub live material = @assignment.material
 pub live analysis = Analysis(@material)
 pub live verdicts = @assignment.verdicts
 pub live queue = @analysis.queue(@verdicts)
+pub live open_pair = @analysis.pairs.first_where(it => it.id() == @chosen_pair) else @queue.first()
+pub live next_to_review = next_undecided(@queue, @verdicts, @open_pair?.id())
 
 pub fn open(key: Str) {
   @open_key = key
+  @chosen_pair = none
   _ = Storage.set(:local, last_opened, key)
 }
 
@@ -35,3 +46,18 @@ pub fn start(new_assignment: Assignment) {
 }
 
 pub fn change<E>(make_change: fn(edit Assignment) fails E) { @saved.change(@open_key, make_change) }
+
+pub fn show(wanted: Section) { @section = wanted }
+
+pub fn show_pair(pair: PairId) {
+  @chosen_pair = pair
+  @section = :pairs
+  Window.scroll("html", 0, 0)
+}
+
+pub fn show_next() { show_pair(@next_to_review else return) }
+
+pub fn decide(pair: PairId, verdict: Verdict?) {
+  @chosen_pair = pair
+  change(it => it.decide(pair, verdict))
+}

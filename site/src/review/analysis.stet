@@ -52,10 +52,15 @@ pub fn Analysis.new(material: Material) -> Analysis {
   Analysis { papers, pairs }
 }
 
-pub fn Analysis.pair(self, id: PairId) -> Pair? { @pairs.first_where(pair => pair.id() == id) }
-
 // A pair that has a verdict stays in the queue, even once it has nothing left in common, so that
 // the teacher can think again.
 pub fn Analysis.queue(self, verdicts: Map<PairId, Verdict>) -> List<Pair> {
   @pairs.filter(pair => pair.shares_code() or verdicts.has(pair.id()))
+}
+
+// The next pair that has no verdict, going down the queue and then round from its top.
+pub fn next_undecided(queue: [Pair], verdicts: Map<PairId, Verdict>, current: PairId?) -> PairId? {
+  ids = queue.map(pair => pair.id())
+  position = ids.find_where(id => id == current) else 0
+  (ids[position..] + ids[..position]).first_where(id => id != current and not verdicts.has(id))
 }

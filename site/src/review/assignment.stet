@@ -73,6 +73,10 @@ pub fn Assignment.new(title: Str) -> Assignment {
 
 pub fn Assignment.set_title(edit self, title: Str) { @title = title }
 
+pub fn Assignment.shown_title(self) -> Str {
+  if @title.is_blank() { "Untitled assignment" } else { @title.trim() }
+}
+
 fn Assignment.has_student(self, id: Int) -> Bool { @material.submissions.any(it => it.id == id) }
 
 fn Assignment.is_flagged(self, id: Int) -> Bool {

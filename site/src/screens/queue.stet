@@ -1,34 +1,48 @@
 // The queue of pairs, beside the one that's open.
 import ../desk
 import ../review/analysis { Pair }
-import ../review/assignment { PairId }
 import ./comparison { Comparison }
 
 pub view Pairs() {
-  // The pair stays open when the scores change, even if it drops out of the queue.
-  var chosen: PairId? = desk.queue.first()?.id()
-
-  live pair =
-    (if @chosen is some(id) { desk.analysis.pair(id) } else { none }) else desk.queue.first()
+  pair = desk.open_pair else return
 
   <div class="pairs">
-    <aside aria-label="Queue">
-      <ol class="queue">
-        for each in desk.queue key each.id() {
-          <QueueRow pair={each} is_open={each.id() == @pair?.id()} on.open={@chosen = each.id()}/>
-        }
-      </ol>
-    </aside>
-    if @pair is some(pair) { <Comparison key={pair.id()} pair={pair}/> }
+    <Queue/>
+    <Comparison pair={pair}/>
   </div>
 }
 
-view QueueRow(pair: Pair, is_open: Bool, on.open) {
-  <li>
-    <button class="plain" aria-current={if is_open { "true" }} on.click={on.open()}>
+view Queue() {
+  live reviewed = desk.queue.count(pair => desk.verdicts.has(pair.id()))
+  live open_id = desk.open_pair?.id()
+
+  task keep_open_pair_in_sight {
+    restart on @open_id
+
+    Window.scroll_into_view("open-pair")
+  }
+
+  <aside aria-label="Queue">
+    <p class="reviewed" role="status">
+      "{@reviewed} of {desk.queue.size.with_noun("pair", "pairs")} reviewed"
+    </p>
+    <ol class="queue">
+      for pair in desk.queue key pair.id() {
+        <QueueRow pair={pair} is_open={pair.id() == @open_id}/>
+      }
+    </ol>
+  </aside>
+}
+
+view QueueRow(pair: Pair, is_open: Bool) {
+  verdict = desk.verdicts.get(pair.id())
+
+  <li id={if is_open { "open-pair" }} class="verdict-{verdict?.name else "none"}">
+    <button class="plain" aria-current={if is_open { "true" }} on.click={desk.show_pair(pair.id())}>
       <span class="names">{pair.names()}</span>
       <span class="percent">"{pair.score}%"</span>
       <span class="bar"><span style.width="{pair.score}%"></span></span>
+      if verdict is some(given) { <small>{given.label}</small> }
     </button>
   </li>
 }

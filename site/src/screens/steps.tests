@@ -1,0 +1,12 @@
+// Steps that the page tests share.
+import test_tabs { BrowserTab, css, open_tab }
+
+pub fn open_sample() -> BrowserTab {
+  tab = open_tab("/")
+  tab.click("Try a sample class")
+  tab
+}
+
+pub fn choose_pair(tab: BrowserTab, names: Str) { tab.click(css(".queue .names", text: names)) }
+
+pub fn open_pair(tab: BrowserTab) -> Text { tab.texts(css("article h2")).join("") }

@@ -1,0 +1,44 @@
+// The frame around an open assignment.
+import icons { Icon }
+import widgets/tabs
+import ../desk { Section }
+import ./queue { Pairs }
+
+pub view Workspace() {
+  <header>
+    <button
+      class="ghost icon"
+      aria-label="All assignments"
+      data-tip="All assignments"
+      on.click={desk.close()}
+    >
+      <Icon name={icons.arrow_left}/>
+    </button>
+    <h1>{desk.assignment.shown_title()}</h1>
+    <tabs.Tabs
+      id="sections"
+      aria-label="Sections"
+      items={Section.all}
+      selected={desk.section}
+      on.select={desk.show(value)}
+    >
+      view label(section) {
+        <span class="tab-name">{section.label}</span>
+        <span class="badge">"{count_in(section)}"</span>
+      }
+    </tabs.Tabs>
+  </header>
+  <main>
+    <tabs.Panel id="sections">
+      match desk.section {
+        :pairs => <Pairs/>
+      }
+    </tabs.Panel>
+  </main>
+}
+
+fn count_in(section: Section) -> Int {
+  match section {
+    :pairs => desk.queue.size
+  }
+}
