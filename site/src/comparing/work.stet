@@ -54,7 +54,7 @@ pub spec fn appears_in(stretch: [Symbol], symbols: [Symbol]) -> Bool {
 
 // Whether this work has the shortest run that begins at a position in another.
 pub fn Work.has_run_of(self, other: Work, start: Size) -> Bool {
-  proved require start + shortest_run <= other.symbols.size
+  require start + shortest_run <= other.symbols.size
   claim result == appears_in(other.symbols[start..start + shortest_run], @symbols)
 
   stretch = other.symbols[start..start + shortest_run]

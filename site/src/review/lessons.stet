@@ -1,0 +1,93 @@
+// Turns a shared passage, or some of its lines, into a lesson.
+import ../comparing/origins { Given }
+import ../comparing/work { Run, shortest_run }
+import ./analysis { Analysis, Pair }
+import ./assignment { Excerpt }
+import ./paper { Paper }
+import ./passages { LineRange, line_of }
+
+// Anything shorter, such as `x = 0`, would be found all over every submission.
+pub const shortest_lesson = 6
+
+// The part of a run that's on these lines of the left paper.
+pub fn part_on(pair: Pair, run: Run, lines: LineRange) -> Run {
+  numbers = List.filled_by(run.size, offset => line_of(pair.left, run.left + offset))
+  skipped = numbers.count(number => number < lines.first)
+  size = numbers.count(number => lines.first <= number <= lines.last)
+  Run { left: run.left + skipped, right: run.right + skipped, size }
+}
+
+// Both students' versions of a run, unless they read the same.
+pub fn versions_of(pair: Pair, run: Run) -> List<Excerpt> {
+  require run.size > 0
+
+  (left, right) = (excerpt(pair.left, run.left, run.size), excerpt(pair.right, run.right, run.size))
+  if left.symbols == right.symbols { [left] } else { [left, right] }
+}
+
+fn excerpt(paper: Paper, start: Int, size: Int) -> Excerpt {
+  tokens = paper.tokens[paper.own[start]..paper.own[start + size - 1] + 1]
+  (from, to) = (tokens[0].start, tokens[tokens.size - 1].end)
+  margin = paper.code[paper.line_starts[paper.line_at(from) - 1]..from]
+  indent = margin[..margin.size - margin.trim_start().size]
+  Excerpt {
+    code: paper.code[from..to].replace("\n{indent}", "\n"),
+    symbols: tokens.map(it => it.symbol),
+  }
+}
+
+// The students whose submissions have a lesson, or part of it, outside the starter code.
+pub fn students_with(analysis: Analysis, versions: [Excerpt]) -> List<Text> {
+  given = Given([], versions.map(version => version.symbols))
+  analysis.papers.filter(paper => has_lesson(paper, given)).map(paper => paper.student)
+}
+
+fn has_lesson(paper: Paper, given: Given) -> Bool {
+  for at, origin in given.origins(paper.tokens.map(token => token.symbol)) {
+    if origin == :taught and paper.origins[at] != :starter { return true }
+  }
+
+  false
+}
+
+// Lines of a pair's left paper that other students have too, which hints that they were taught.
+pub data Widespread { lines: LineRange, students: List<Text> }
+
+// Picks the lines of a run that account for the most code in the rest of the class.
+pub fn widespread(analysis: Analysis, pair: Pair, run: Run) -> Widespread? {
+  others = analysis.papers.filter(paper => not pair.id().has(paper.id))
+  echoes = others.filter_map(other => (other.student, try echo_in(other, pair.left, run)))
+  choices = echoes.map(((_, lines)) => Widespread {
+    lines,
+    students: echoes
+      .filter(((_, it)) => it.first <= lines.first and lines.last <= it.last)
+      .map(it => it.0),
+  })
+
+  choices.max_by(it => (it.lines.last - it.lines.first + 1) * it.students.size)
+}
+
+// The whole lines in the longest stretch of a run that another paper has.
+fn echo_in(other: Paper, paper: Paper, run: Run) -> LineRange? {
+  var best_start = 0, best_end = 0, start: Int = run.left
+  for at in run.left..run.left + run.size - shortest_run + 1 {
+    if not other.work.has_run_of(paper.work, at) {
+      start = at + 1
+    } else if at + shortest_run - start > best_end - best_start {
+      (best_start, best_end) = (start, at + shortest_run)
+    }
+  }
+
+  if best_end == 0 { none } else { whole_lines(paper, best_start, best_end) }
+}
+
+fn whole_lines(paper: Paper, start: Int, end: Int) -> LineRange? {
+  var first = line_of(paper, start), last = line_of(paper, end - 1)
+  if start > 0 and line_of(paper, start - 1) == first { first += 1 }
+  if end < paper.own.size and line_of(paper, end) == last {
+    above = List.filled_by(end - start, offset => line_of(paper, start + offset))
+    last = try above.last_where(number => number < last)
+  }
+
+  if first <= last { LineRange { first, last } } else { none }
+}

@@ -1,0 +1,54 @@
+import ../sample/sample { sample_class }
+import ./assignment { Lesson, Material }
+import ./helpers { class_of, line }
+
+fn after_teaching(take material: Material, versions: [Excerpt]) -> Analysis {
+  material.lessons.push(Lesson { id: 99, title: "", versions })
+  Analysis(material)
+}
+
+test "teaching some lines of a passage leaves the others to count" {
+  material = class_of([line(1) + line(2) + line(3), line(4) + line(1) + line(2) + line(3), line(2)])
+  pair = Analysis(material).pairs[0]
+  part = part_on(pair, pair.found.runs[0], LineRange { first: 2, last: 2 })
+  expect part == Run { left: 20, right: 40, size: 20 }
+
+  after = after_teaching(material, versions_of(pair, part))
+  expect after.pairs.map(it => it.score) == [80, 0, 0]
+  expect students_with(after, versions_of(pair, part)) == ["0", "1", "2"]
+}
+
+test "a passage is taught on both sides, even if starter code runs through only one" {
+  (top, bottom) = ("a = [1, 2, 3, 4]\n", "b = (5, 6, 7, 8)\n")
+  material = Material {
+    ..class_of([top + "import os\n" + bottom, top + bottom]),
+    starter: "import os",
+  }
+
+  pair = Analysis(material).pairs[0]
+  expect pair.score == 100
+  expect after_teaching(material, versions_of(pair, pair.found.runs[0])).papers
+    .all(it => it.own.is_empty())
+}
+
+test "once any passage of the sample is taught, none of its tokens count" {
+  material = sample_class().material
+  for pair in Analysis(material).pairs {
+    for run in pair.found.runs {
+      papers = after_teaching(material, versions_of(pair, run)).papers
+      for offset in 0..run.size {
+        expect not papers[pair.left.id - 1].own.has(pair.left.own[run.left + offset])
+        expect not papers[pair.right.id - 1].own.has(pair.right.own[run.right + offset])
+      }
+    }
+  }
+}
+
+test "the hint picks the whole lines that the rest of the class has too" {
+  copied = line(1) + line(2) + line(3)
+  analysis = Analysis(class_of([copied, copied, line(5) + line(2) + line(6), line(2), line(7)]))
+  pair = analysis.pairs[0]
+  expect widespread(analysis, pair, pair.found.runs[0])
+    == Widespread { lines: LineRange { first: 2, last: 2 }, students: ["2", "3"] }
+  expect widespread(Analysis(class_of([copied, copied, line(7)])), pair, pair.found.runs[0]) is none
+}
