@@ -18,6 +18,9 @@ code { font-family: var(--font-code) }
 h2 { font-family: var(--font-heading) }
 h1, h2, h3 { overflow-wrap: anywhere }
 
+dialog.roomy { width: min(72rem, 100vw - 1.5rem); max-width: none }
+dialog.roomy form { max-width: none }
+
 .verdict-coincidence { --verdict-color: var(--muted-foreground) }
 .verdict-teamwork { --verdict-color: var(--teamwork) }
 .verdict-discuss { --verdict-color: var(--discuss) }

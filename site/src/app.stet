@@ -1,4 +1,5 @@
 import widgets/shortcuts
+import widgets/toasts
 import widgets/tooltips
 import ./desk
 import ./screens/home { Home }
@@ -20,6 +21,7 @@ view Page() {
     } else if not desk.is_loading {
       <Home/>
     }
+    <toasts.ToastList/>
     <tooltips.Tooltips/>
   </div>
 }

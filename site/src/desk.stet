@@ -1,8 +1,9 @@
 // The teacher's assignments, which are saved in this browser, and the one that's open.
 import page
 import storage
+import widgets/toasts
 import ./review/analysis { Analysis, next_undecided }
-import ./review/assignment { Assignment, PairId, Verdict }
+import ./review/assignment { Assignment, Excerpt, PairId, Verdict }
 
 const last_opened = "last-opened"
 
@@ -60,4 +61,17 @@ pub fn show_next() { show_pair(@next_to_review else return) }
 pub fn decide(pair: PairId, verdict: Verdict?) {
   @chosen_pair = pair
   change(it => it.decide(pair, verdict))
+}
+
+pub action teach(title: Text, versions: List<Excerpt>) {
+  overlap if running
+
+  (key, before) = (@open_key, @queue.size)
+  var id = 0
+  change(it => id = it.teach(title, versions))
+  news = if @queue.size == before { "" } else { " The queue went from {before} to {@queue.size}." }
+  if await toasts.show_with_button("Every pair was scored again.{news}", "Undo") {
+    // Another assignment may be open by now.
+    @saved.change(key, it => it.forget_lesson(id))
+  }
 }

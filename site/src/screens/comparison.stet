@@ -1,8 +1,12 @@
 // One pair: its score, and the passages behind it.
+import icons { Icon }
+import locale
 import ../desk
 import ../review/analysis { Pair }
+import ../review/lessons { widespread }
 import ../review/passages { Passage, passages }
 import ./code { Evidence, Legend }
+import ./teach { TeachDialog }
 import ./verdict { VerdictForm }
 
 pub view Comparison(pair: Pair) {
@@ -15,13 +19,43 @@ pub view Comparison(pair: Pair) {
     </header>
     <VerdictForm pair={pair.id()}/>
     <Legend/>
-    for passage in passages(pair) key passage.run { <PassageCard pair={pair} passage={passage}/> }
+    for passage in passages(pair) key (pair.id(), passage.run) {
+      <PassageCard pair={pair} passage={passage}/>
+    }
   </article>
 }
 
 view PassageCard(pair: Pair, passage: Passage) {
+  var is_teaching = false
+
+  live hint = widespread(desk.analysis, pair, passage.run)
+
   <section class="passage">
-    <header><h3>"{passage.run.size} shared tokens"</h3></header>
+    <header>
+      <h3>"{passage.run.size} shared tokens"</h3>
+      if @hint is some(hint) {
+        others = hint.students.size.with_noun("other submission", "other submissions")
+        <span class="hint badge primary" data-tip={locale.list(hint.students)}>
+          "{pair.left.student}'s {hint.lines.label()}: also in {others}"
+        </span>
+      }
+      <button
+        class="small end"
+        aria-label="Taught in class: {passage.left_lines.label()}"
+        on.click={@is_teaching = true}
+      >
+        <Icon name={icons.presentation}/>
+        "Taught in class"
+      </button>
+    </header>
     <Evidence pair={pair} passage={passage}/>
   </section>
+  if @is_teaching {
+    <TeachDialog
+      pair={pair}
+      passage={passage}
+      suggested={@hint?.lines else passage.left_lines}
+      on.close={@is_teaching = false}
+    />
+  }
 }

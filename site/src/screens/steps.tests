@@ -10,3 +10,9 @@ pub fn open_sample() -> BrowserTab {
 pub fn choose_pair(tab: BrowserTab, names: Str) { tab.click(css(".queue .names", text: names)) }
 
 pub fn open_pair(tab: BrowserTab) -> Text { tab.texts(css("article h2")).join("") }
+
+pub fn teach_the_sort(tab: BrowserTab) {
+  tab.click("Taught in class: lines 13–29")
+  tab.type("Name it, if you like", "Bubble sort")
+  tab.click("Mark as taught")
+}
