@@ -19,7 +19,11 @@ h2 { font-family: var(--font-heading) }
 h1, h2, h3 { overflow-wrap: anywhere }
 
 dialog.roomy { width: min(72rem, 100vw - 1.5rem); max-width: none }
-dialog.roomy form { max-width: none }
+dialog.for-code { width: min(48rem, 100vw - 1.5rem); max-width: none; --code-min-height: 16rem; --code-max-height: 55dvh }
+dialog form { max-width: none }
+
+.panel { padding: 1.25rem; border: 1px solid var(--border); border-radius: 12px; background: var(--card) }
+.panel h2, .empty h2 { font-size: 1.35rem }
 
 .verdict-coincidence { --verdict-color: var(--muted-foreground) }
 .verdict-teamwork { --verdict-color: var(--teamwork) }

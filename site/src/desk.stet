@@ -3,11 +3,12 @@ import page
 import storage
 import widgets/toasts
 import ./review/analysis { Analysis, next_undecided }
-import ./review/assignment { Assignment, Excerpt, PairId, Verdict }
+import ./review/assignment { Assignment, Excerpt, PairId, Refusal, Verdict }
 
 const last_opened = "last-opened"
 
 pub table Section | label: Str {
+  homework        | "Homework"
   pairs           | "Pairs"
 }
 
@@ -35,6 +36,7 @@ pub live next_to_review = next_undecided(@queue, @verdicts, @open_pair?.id())
 pub fn open(key: Str) {
   @open_key = key
   @chosen_pair = none
+  show(if @material.submissions.size < 2 { :homework } else { :pairs })
   _ = Storage.set(:local, last_opened, key)
 }
 
@@ -48,12 +50,20 @@ pub fn start(new_assignment: Assignment) {
 
 pub fn change<E>(make_change: fn(edit Assignment) fails E) { @saved.change(@open_key, make_change) }
 
-pub fn show(wanted: Section) { @section = wanted }
+// Makes a change, or else returns why it was refused.
+pub fn attempt(make_change: fn(edit Assignment) fails Refusal) -> Refusal? {
+  change(make_change) catch refusal { return refusal }
+  none
+}
+
+pub fn show(wanted: Section) {
+  @section = wanted
+  Window.scroll("html", 0, 0)
+}
 
 pub fn show_pair(pair: PairId) {
   @chosen_pair = pair
-  @section = :pairs
-  Window.scroll("html", 0, 0)
+  show(:pairs)
 }
 
 pub fn show_next() { show_pair(@next_to_review else return) }

@@ -5,6 +5,7 @@ main { display: grid; gap: clamp(2rem, 8vh, 4.5rem); max-width: 76rem; margin: a
 .hero { display: grid; grid-template-columns: minmax(0, 5fr) minmax(0, 6fr); gap: 3rem; align-items: center }
 .hero .stack { --gap: 1.4rem }
 .hero .row { --gap: .5rem }
+.hero button { min-height: 2.75rem; padding-inline: 1.25rem; font-size: 1rem }
 h1 { font-size: clamp(2.2rem, 5vw, 3.4rem); line-height: 1.08 }
 mark { padding: 0; color: inherit; background: linear-gradient(transparent 58%, var(--marker-strong) 58% 90%, transparent 90%) }
 .lead { font-size: 1.1rem; color: var(--muted-foreground) }

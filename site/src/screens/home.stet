@@ -2,7 +2,7 @@
 import icons { Icon }
 import ../desk
 import ../review/analysis { Analysis }
-import ../review/assignment { Material, Submission }
+import ../review/assignment { Assignment, Material, Submission }
 import ../review/passages { passages }
 import ../sample/sample { sample_class }
 import ./code { Evidence }
@@ -18,6 +18,9 @@ pub view Home() {
           "comments are set aside. The page finds the evidence, and you decide what it means."
         </p>
         <div class="row">
+          <button class="primary" on.click={desk.start(Assignment(""))}>
+            "Start an assignment"
+          </button>
           <button on.click={desk.start(sample_class())}>"Try a sample class"</button>
         </div>
         <small class="row muted"><Icon name={icons.lock}/>"Nothing leaves this browser."</small>

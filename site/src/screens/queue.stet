@@ -1,15 +1,24 @@
 // The queue of pairs, beside the one that's open.
+import ../comparing/work { shortest_run }
 import ../desk
 import ../review/analysis { Pair }
 import ./comparison { Comparison }
 
 pub view Pairs() {
-  pair = desk.open_pair else return
-
-  <div class="pairs">
-    <Queue/>
-    <Comparison pair={pair}/>
-  </div>
+  if desk.open_pair is some(pair) {
+    <div class="pairs"><Queue/><Comparison pair={pair}/></div>
+  } else {
+    <div class="empty panel">
+      if desk.material.submissions.size < 2 {
+        <h2>"It takes two to make a pair"</h2>
+        <p>"Add at least two submissions, and any that look alike will line up here."</p>
+      } else {
+        <h2>"No lookalikes"</h2>
+        <p>"No two students share a run of {shortest_run} tokens in their own code."</p>
+      }
+      <button on.click={desk.show(:homework)}>"Add submissions"</button>
+    </div>
+  }
 }
 
 view Queue() {

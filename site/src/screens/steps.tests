@@ -16,3 +16,23 @@ pub fn teach_the_sort(tab: BrowserTab) {
   tab.type("Name it, if you like", "Bubble sort")
   tab.click("Mark as taught")
 }
+
+pub fn open_new() -> BrowserTab {
+  tab = open_tab("/")
+  tab.click("Start an assignment")
+  tab
+}
+
+pub fn go_to(tab: BrowserTab, section: Str) { tab.click(css(".tab-name", text: section)) }
+
+pub fn paste_submission(tab: BrowserTab, student: Str, code: Str) {
+  tab.type(css("#student"), student)
+  tab.type("Their code", code)
+  tab.click("Add submission")
+}
+
+pub fn queue_of(tab: BrowserTab) -> List<Text> {
+  go_to(tab, "Pairs")
+  (names, scores) = (tab.texts(css(".queue .names")), tab.texts(css(".queue .percent")))
+  List.filled_by(names.size, row => "{names[row]} {scores[row]}")
+}

@@ -2,6 +2,7 @@
 import icons { Icon }
 import widgets/tabs
 import ../desk { Section }
+import ./homework { Homework }
 import ./queue { Pairs }
 
 pub view Workspace() {
@@ -31,6 +32,7 @@ pub view Workspace() {
   <main>
     <tabs.Panel id="sections">
       match desk.section {
+        :homework => <Homework/>
         :pairs => <Pairs/>
       }
     </tabs.Panel>
@@ -39,6 +41,7 @@ pub view Workspace() {
 
 fn count_in(section: Section) -> Int {
   match section {
+    :homework => desk.material.submissions.size
     :pairs => desk.queue.size
   }
 }

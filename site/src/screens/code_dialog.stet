@@ -1,0 +1,53 @@
+// A dialog for pasting or correcting some code.
+import extra/code_view
+import widgets/dialog
+import ../desk
+import ../review/assignment { Refusal }
+
+pub data Draft { name: Text = "", code: Text = "" }
+
+// There's a field for the name only if it has a label.
+pub view CodeDialog(
+  heading: Str,
+  name_label: Str = "",
+  first: Draft,
+  on.save: Draft,
+  on.close,
+  edit refusal: Refusal?,
+) {
+  var draft = first
+
+  action cancel() {
+    skip if running
+
+    if @draft == first
+        or await dialog.confirm(
+          "Discard your changes?",
+          accept: "Discard",
+          decline: "Keep editing",
+          is_destructive: true,
+        ) {
+      @refusal = none
+      await on.close()
+    }
+  }
+
+  <dialog.Dialog class="for-code" aria-label={heading} on.close={cancel()}>
+    <form on.submit={on.save(@draft)} on.input={@refusal = none}>
+      <h2>{heading}</h2>
+      if not name_label.is_empty() {
+        <label>{name_label} <input value={edit @draft.name}/></label>
+      }
+      <code_view.CodeField
+        aria-label="Code"
+        language={desk.material.language.name}
+        value={edit @draft.code}
+      />
+      if @refusal is some(refusal) { <p role="alert" class="danger">{refusal.message}</p> }
+      <footer>
+        <button type="button" on.click={cancel()}>"Cancel"</button>
+        <button class="primary">"Save"</button>
+      </footer>
+    </form>
+  </dialog.Dialog>
+}

@@ -1,0 +1,7 @@
+.homework { display: grid; grid-template-columns: minmax(0, 5fr) minmax(0, 7fr); gap: 1.5rem; align-items: start }
+.details { display: grid; grid-template-columns: minmax(0, 1fr) 8.5rem; gap: .75rem }
+form { max-width: none; --code-min-height: 11rem; --code-max-height: 16rem }
+
+@media (max-width: 1000px) {
+  .homework { grid-template-columns: minmax(0, 1fr) }
+}
