@@ -5,6 +5,7 @@ import ../desk
 import ../reading/language { Language }
 import ../review/assignment { Refusal }
 import ./code_dialog { CodeDialog, Draft }
+import ./roster { Roster }
 
 // This is kept outside the form, so that a look at another section doesn't lose it.
 var draft = Draft {}
@@ -12,6 +13,7 @@ var draft = Draft {}
 pub view Homework() {
   <div class="homework">
     <div class="stack"><Details/><NewSubmission/></div>
+    <Roster/>
   </div>
 }
 
@@ -86,7 +88,9 @@ view NewSubmission() {
 
   <form class="panel" on.submit={add()} on.input={@refusal = none}>
     <h2>"Add a submission"</h2>
-    <label>"Student" <input id="student" autocomplete="off" value={edit @draft.name}/></label>
+    <label>
+      "Student's name" <input id="student" autocomplete="off" value={edit @draft.name}/>
+    </label>
     <code_view.CodeField
       aria-label="Their code"
       placeholder="Paste their code here"

@@ -32,12 +32,12 @@ test "an empty queue says why it's empty" {
 test "a refused submission says why, and what was typed stays" {
   tab = open_new()
   paste_submission(tab, "Aziz", line(1))
-  expect tab.is_focused("Student") and tab.value("Their code") == ""
+  expect tab.is_focused("Student's name") and tab.value("Their code") == ""
   paste_submission(tab, "aziz", line(2))
   expect tab.texts(css("form [role=alert]")) == ["There's already a submission under that name."]
   go_to(tab, "Pairs")
   go_to(tab, "Homework")
-  expect tab.value("Student") == "aziz" and tab.value("Their code") == line(2)
+  expect tab.value("Student's name") == "aziz" and tab.value("Their code") == line(2)
 }
 
 test "the language decides what a comment is" {

@@ -26,7 +26,7 @@ pub fn open_new() -> BrowserTab {
 pub fn go_to(tab: BrowserTab, section: Str) { tab.click(css(".tab-name", text: section)) }
 
 pub fn paste_submission(tab: BrowserTab, student: Str, code: Str) {
-  tab.type(css("#student"), student)
+  tab.type("Student's name", student)
   tab.type("Their code", code)
   tab.click("Add submission")
 }
