@@ -48,7 +48,12 @@ pub fn start(new_assignment: Assignment) {
   open(key)
 }
 
-pub fn change<E>(make_change: fn(edit Assignment) fails E) { @saved.change(@open_key, make_change) }
+pub fn change<E>(make_change: fn(edit Assignment) fails E) { change_at(@open_key, make_change) }
+
+// This is for code that has waited, since another assignment may be open by then.
+pub fn change_at<E>(key: Str, make_change: fn(edit Assignment) fails E) {
+  @saved.change(key, make_change)
+}
 
 // Makes a change, or else returns why it was refused.
 pub fn attempt(make_change: fn(edit Assignment) fails Refusal) -> Refusal? {
@@ -81,7 +86,6 @@ pub action teach(title: Text, versions: List<Excerpt>) {
   change(it => id = it.teach(title, versions))
   news = if @queue.size == before { "" } else { " The queue went from {before} to {@queue.size}." }
   if await toasts.show_with_button("Every pair was scored again.{news}", "Undo") {
-    // Another assignment may be open by now.
-    @saved.change(key, it => it.forget_lesson(id))
+    change_at(key, it => it.forget_lesson(id))
   }
 }

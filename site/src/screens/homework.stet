@@ -5,16 +5,19 @@ import ../desk
 import ../reading/language { Language }
 import ../review/assignment { Refusal }
 import ./code_dialog { CodeDialog, Draft }
+import ./file_drop { FileDrop }
 import ./roster { Roster }
 
 // This is kept outside the form, so that a look at another section doesn't lose it.
 var draft = Draft {}
 
 pub view Homework() {
-  <div class="homework">
-    <div class="stack"><Details/><NewSubmission/></div>
-    <Roster/>
-  </div>
+  <FileDrop>
+    <div class="homework">
+      <div class="stack"><Details/><NewSubmission/></div>
+      <Roster/>
+    </div>
+  </FileDrop>
 }
 
 view Details() {

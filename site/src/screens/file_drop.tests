@@ -1,0 +1,20 @@
+import test_tabs { css }
+import ../review/helpers { line }
+import ./steps { open_new, queue_of }
+
+test "dropped files are added once each, and those that can't be are named" with test_tabs {
+  tab = open_new()
+  tab.add_file("Aziz_K.java", "text/plain", line(1).bytes)
+  tab.add_file("Lola.java", "text/plain", "\u{feff}// Mine\r\n{line(1)}".bytes)
+  tab.add_file("photo.jpg", "image/jpeg", [255, 216, 255])
+  tab.add_file("data.csv", "text/csv", "1,".repeat(30_001).bytes)
+  tab.drop_files(css(".target"), ["photo.jpg", "Aziz_K.java", "data.csv", "Lola.java", "Lola.java"])
+  expect tab.is_visible("Added 2 submissions.") and tab.value("Language") == "java"
+  expect tab.texts(css(".alert li")) == [
+    "photo.jpg: This isn't a UTF-8 text file.",
+    "data.csv: That's too long to be homework. The limit is 60 kB.",
+    "Lola.java: There's already a submission under that name.",
+  ]
+
+  expect queue_of(tab) == ["Aziz K & Lola 100%"]
+}
