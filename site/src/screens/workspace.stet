@@ -3,6 +3,7 @@ import icons { Icon }
 import widgets/tabs
 import ../desk { Section }
 import ./homework { Homework }
+import ./notes { Notes }
 import ./queue { Pairs }
 
 pub view Workspace() {
@@ -34,6 +35,7 @@ pub view Workspace() {
       match desk.section {
         :homework => <Homework/>
         :pairs => <Pairs/>
+        :notes => <Notes/>
       }
     </tabs.Panel>
   </main>
@@ -43,5 +45,6 @@ fn count_in(section: Section) -> Int {
   match section {
     :homework => desk.material.submissions.size
     :pairs => desk.queue.size
+    :notes => desk.assignment.discussion_list().size
   }
 }

@@ -1,0 +1,54 @@
+// What the teacher takes away: who to talk to, and the evidence.
+import ./analysis { Analysis, Pair }
+import ./assignment { Assignment }
+import ./listing { Line }
+import ./passages { LineRange, Passage, Row, passages }
+
+pub const caution = "Similar code is a reason to ask, and not proof of copying."
+
+pub fn worth_discussing(assignment: Assignment, analysis: Analysis) -> List<Pair> {
+  analysis.pairs.filter(pair => assignment.verdicts.get(pair.id()) is some(:discuss))
+}
+
+// Who a student's work looks like, as in "Bekzod (74%)".
+pub fn partners(pairs: [Pair], id: Int) -> Text {
+  pairs
+    .filter(pair => pair.id().has(id))
+    .map(pair => {
+      other = if pair.left.id == id { pair.right } else { pair.left }
+      "{other.student} ({pair.score}%)"
+    })
+    .join(", ")
+}
+
+pub fn as_text(assignment: Assignment, analysis: Analysis) -> Text {
+  pairs = worth_discussing(assignment, analysis)
+  var text = "PRIVATE NOTES: {assignment.shown_title()}\n{caution}\n\nTalk to:\n"
+  for it in assignment.discussion_list() {
+    text += "- {it.student}, paired with {partners(pairs, it.id)}\n"
+  }
+
+  for pair in pairs {
+    text += "\n=== {pair.names()}: {pair.score}% alike ===\n{pair.summary()}\n"
+    note = assignment.note(pair.id())
+    if not note.is_blank() { text += "Note: {note.trim()}\n" }
+    for passage in passages(pair) { text += passage_text(pair, passage) }
+  }
+
+  text
+}
+
+fn passage_text(pair: Pair, passage: Passage) -> Text {
+  renames = passage.renames.map(((from, to)) => "{from} ↔ {to}").join(", ")
+  "\n--- {passage.run.size} shared tokens ---\n"
+    + side_text(pair.left.student, passage.left_lines, passage.rows, row => row.left)
+    + side_text(pair.right.student, passage.right_lines, passage.rows, row => row.right)
+    + if renames.is_empty() { "" } else { "Names that differ: {renames}\n" }
+}
+
+// Plain text can't dim a line that doesn't count, so those are left out.
+fn side_text(student: Str, range: LineRange, rows: [Row], side: fn(Row) -> Line?) -> Text {
+  lines = rows.filter_map(side).filter(line => line.spans.any(it => it.tone is :shared | :renamed))
+  "{student}, {range.label()}:\n"
+    + lines.map(line => "{"{line.number}".pad_start(5)} | {line.text()}\n").join("")
+}

@@ -1,0 +1,83 @@
+import test_tabs { css }
+import ./steps { choose_pair, go_to, open_new, open_sample, paste_submission, teach_the_sort }
+
+with test_tabs
+
+test "the list follows the verdicts, whatever the scores are" {
+  tab = open_sample()
+  tab.click("Allowed teamwork")
+  go_to(tab, "Notes")
+  expect tab.is_visible("Nobody to talk to")
+
+  tab.click("Go to the pairs")
+  for names in ["Nodira & Timur", "Jasur & Timur"] {
+    choose_pair(tab, names)
+    tab.click("Worth discussing")
+  }
+
+  go_to(tab, "Notes")
+  expect tab.texts(css(".to-discuss b")) == ["Jasur", "Nodira", "Timur"]
+  expect tab.texts(css(".to-discuss small")) == [
+    "Paired with Timur (47%)",
+    "Paired with Timur (28%)",
+    "Paired with Jasur (47%), Nodira (28%)",
+  ]
+  expect tab.texts(css("[role=tab] .badge")).last() == "3"
+  expect tab.screen().contains("You have 19 pairs left to review.")
+
+  tab.click("Review Jasur & Timur")
+  tab.click("Coincidence")
+  go_to(tab, "Notes")
+  expect tab.texts(css(".to-discuss b")) == ["Nodira", "Timur"]
+  expect tab.texts(css(".evidence h2")) == ["Nodira & Timur: 28% alike"]
+}
+
+test "a verdict outlasts its evidence, and the notes say that none is left" {
+  tab = open_sample()
+  choose_pair(tab, "Jasur & Malika")
+  tab.click("Worth discussing")
+  choose_pair(tab, "Aziz & Bekzod")
+  teach_the_sort(tab)
+  go_to(tab, "Notes")
+  expect tab.texts(css(".to-discuss b")) == ["Jasur", "Malika"]
+  expect tab.is_visible("None of their own code is shared.")
+}
+
+test "the download and the printout have the note and the evidence" {
+  tab = open_new()
+  paste_submission(tab, "Aziz", "total = 0\nfor n in marks:\n  total += f(n, 2)")
+  paste_submission(tab, "Lola", "pass\njami=0\n# Mine\nfor n in marks: jami+=f(n,2)")
+  go_to(tab, "Pairs")
+  tab.click("Worth discussing")
+  go_to(tab, "Notes")
+  tab.type("Note on Aziz & Lola", "Why 2?")
+  tab.click("Download")
+  expect tab.downloads()[0].text() == """
+    PRIVATE NOTES: Untitled assignment
+    Similar code is a reason to ask, and not proof of copying.
+
+    Talk to:
+    - Aziz, paired with Lola (97%)
+    - Lola, paired with Aziz (97%)
+
+    === Aziz & Lola: 97% alike ===
+    17 tokens match, out of 17 that count for Aziz and 18 for Lola.
+    Note: Why 2?
+
+    --- 17 shared tokens ---
+    Aziz, lines 1–3:
+        1 | total = 0
+        2 | for n in marks:
+        3 |   total += f(n, 2)
+    Lola, lines 2–4:
+        2 | jami=0
+        4 | for n in marks: jami+=f(n,2)
+    Names that differ: total ↔ jami
+
+    """
+
+  expect tab.is_visible("Download")
+  tab.set_printing(true)
+  expect tab.texts(css(".on-paper")) == ["Why 2?"] and tab.is_visible(css(".on-paper"))
+  expect not tab.is_visible("Download")
+}
