@@ -22,6 +22,7 @@ dialog.roomy { width: min(72rem, 100vw - 1.5rem); max-width: none }
 dialog.for-code { width: min(48rem, 100vw - 1.5rem); max-width: none; --code-min-height: 16rem; --code-max-height: 55dvh }
 dialog form { max-width: none }
 
+.sheets { max-width: 74rem; margin: auto }
 .panel { padding: 1.25rem; border: 1px solid var(--border); border-radius: 12px; background: var(--card) }
 .panel h2, .empty h2 { font-size: 1.35rem }
 

@@ -10,6 +10,7 @@ const last_opened = "last-opened"
 pub table Section | label: Str {
   homework        | "Homework"
   pairs           | "Pairs"
+  taught          | "Taught"
   notes           | "Notes"
 }
 

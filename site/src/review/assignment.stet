@@ -9,6 +9,9 @@ import ../reading/tokens
 // This is some 2,000 lines. A file that's larger is more likely to be data than homework.
 pub const max_code_bytes = 60_000
 
+// A lesson of fewer tokens, such as `x = 0`, would be found all over every submission.
+pub const shortest_lesson = 6
+
 pub data Submission { key id: Int, student: Text, code: Text }
 
 // A passage that was taught in class. Two students' versions of it can differ in the starter code
@@ -42,6 +45,7 @@ pub table Refusal | message: Str {
   name_taken      | "There's already a submission under that name."
   no_code         | "There's no code here."
   too_long        | "That's too long to be homework. The limit is 60 kB."
+  too_short       | "That's too little code to recognize."
 }
 
 pub type Assignment {
@@ -169,6 +173,13 @@ pub fn Assignment.teach(edit self, title: Str, versions: [Excerpt]) -> ignorable
   @next_id += 1
   @material.lessons.push(Lesson { id, title: unicode.trim(title), versions })
   id
+}
+
+pub fn Assignment.teach_code(edit self, title: Str, pasted: Str) {
+  code = tidied(pasted)
+  symbols = tokens.symbols(@material.language, code)
+  if symbols.size < shortest_lesson { fail Refusal.too_short }
+  @teach(title, [Excerpt { code, symbols }])
 }
 
 pub fn Assignment.forget_lesson(edit self, id: Int) { @material.lessons.retain(it => it.id != id) }

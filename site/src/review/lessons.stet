@@ -6,9 +6,6 @@ import ./assignment { Excerpt }
 import ./paper { Paper }
 import ./passages { LineRange, line_of }
 
-// Anything shorter, such as `x = 0`, would be found all over every submission.
-pub const shortest_lesson = 6
-
 // The part of a run that's on these lines of the left paper.
 pub fn part_on(pair: Pair, run: Run, lines: LineRange) -> Run {
   numbers = List.filled_by(run.size, offset => line_of(pair.left, run.left + offset))

@@ -1,4 +1,3 @@
-.notes { max-width: 74rem; margin: auto; --gap: 1.25rem }
 .frame { overflow: clip; border: 1px solid var(--border); border-radius: 8px }
 .note { display: grid; gap: .35rem }
 .on-paper { display: none; margin: 0; font-style: italic; white-space: pre-wrap }
@@ -6,7 +5,7 @@ h3 { font-size: .75rem; letter-spacing: .06em; text-transform: uppercase; color:
 .columns .stack { --gap: .6rem; align-content: start }
 
 @media print {
-  .notes { display: block }
+  .sheets { display: block }
   .panel { padding: 0; border: 0 }
   .evidence { break-before: page }
   .on-screen { display: none }

@@ -18,7 +18,7 @@ pub view Notes() {
       <button on.click={desk.show(:pairs)}>"Go to the pairs"</button>
     </div>
   } else {
-    <div class="notes stack">
+    <div class="sheets stack">
       <Cover pairs={@pairs}/>
       for pair in @pairs key pair.id() { <EvidenceSheet pair={pair}/> }
     </div>

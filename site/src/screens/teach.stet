@@ -4,7 +4,8 @@ import widgets/dialog
 import widgets/range_slider { Range }
 import ../desk
 import ../review/analysis { Pair }
-import ../review/lessons { part_on, shortest_lesson, students_with, versions_of }
+import ../review/assignment { Refusal, shortest_lesson }
+import ../review/lessons { part_on, students_with, versions_of }
 import ../review/passages { LineRange, Passage, aligned }
 import ./code { AlignedRows }
 
@@ -55,7 +56,7 @@ pub view TeachDialog(pair: Pair, passage: Passage, suggested: LineRange, on.clos
         if @versions is some(versions) {
           "This is in the work of {locale.list(students_with(desk.analysis, versions))}."
         } else {
-          "That's too little code to recognize. Choose more lines."
+          "{Refusal.too_short.message} Choose more lines."
         }
       </p>
       <footer>

@@ -5,6 +5,7 @@ import ../desk { Section }
 import ./homework { Homework }
 import ./notes { Notes }
 import ./queue { Pairs }
+import ./taught { Taught }
 
 pub view Workspace() {
   <header>
@@ -35,6 +36,7 @@ pub view Workspace() {
       match desk.section {
         :homework => <Homework/>
         :pairs => <Pairs/>
+        :taught => <Taught/>
         :notes => <Notes/>
       }
     </tabs.Panel>
@@ -45,6 +47,7 @@ fn count_in(section: Section) -> Int {
   match section {
     :homework => desk.material.submissions.size
     :pairs => desk.queue.size
+    :taught => desk.material.lessons.size
     :notes => desk.assignment.discussion_list().size
   }
 }

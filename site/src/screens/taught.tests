@@ -1,0 +1,37 @@
+import test_tabs { css, wait }
+import ../review/helpers { line }
+import ./steps { go_to, open_new, open_sample, paste_submission, queue_of, teach_the_sort }
+
+with test_tabs
+
+test "a lesson is listed with who used it, and can be counted again" {
+  tab = open_sample()
+  teach_the_sort(tab)
+  tab.reload()
+  go_to(tab, "Taught")
+  expect tab.texts(css(".lesson h2")) == ["Bubble sort"]
+  expect tab.is_visible("Used by Aziz, Bekzod, Dilnoza, Jasur, Kamola, Malika, and Timur.")
+  expect tab.has_text(css(".lesson"), "for j in range(n - i - 1):")
+
+  tab.click("Count it again: Bubble sort")
+  expect queue_of(tab).size == 22
+  tab.click("Undo")
+  expect queue_of(tab).size == 3
+}
+
+test "code from class can be pasted, and covers submissions that come later" {
+  tab = open_new()
+  go_to(tab, "Taught")
+  tab.click("Paste code from class")
+  tab.type("Code", "x = 0  # A comment doesn't make it longer.")
+  tab.click("Save")
+  expect tab.is_visible("That's too little code to recognize.")
+
+  tab.type("Code", line(1))
+  tab.click("Save")
+  expect tab.is_visible("Used by nobody.")
+  go_to(tab, "Homework")
+  paste_submission(tab, "Aziz", line(1) + line(2))
+  paste_submission(tab, "Lola", line(1) + line(2) + line(3))
+  expect queue_of(tab) == ["Aziz & Lola 66%"]
+}
