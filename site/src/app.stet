@@ -7,6 +7,9 @@ import ./screens/home { Home }
 import ./screens/verdict
 import ./screens/workspace { Workspace }
 
+// An assignment is deleted only after the teacher has said yes.
+claim before desk.delete(_) { dialog.confirm returned true }
+
 view Page() {
   var listener = shortcuts.Listener()
 

@@ -1,4 +1,5 @@
-import test_tabs { css, open_tab }
+import test_tabs { css, open_tab, wait }
+import ./screens/steps { open_sample, queue_of, teach_the_sort }
 
 with test_tabs
 
@@ -19,4 +20,30 @@ test "the sample opens at its most alike pair, and is still there after a reload
   expect tab.count(css(".queue li")) == 22
   tab.click(css(".names", text: "Jasur & Malika"))
   expect tab.texts(css("article .heads p")) == ["Jasur lines 13–18", "Malika lines 13–18"]
+}
+
+test "assignments are kept apart, listed newest first, and deleted only after a yes" {
+  tab = open_sample()
+  tab.click("Worth discussing")
+  teach_the_sort(tab)
+  tab.click("All assignments")
+  wait(1s)
+  tab.click("Start an assignment")
+  tab.type("Title", "Week 7")
+
+  // This Undo belongs to the sample, though that's no longer open.
+  tab.click("Undo")
+  tab.click("All assignments")
+  expect tab.texts(css(".shelf b")) == ["Week 7", "Chorsu bazaar (a sample)"]
+  expect tab.texts(css(".shelf small"))
+    == ["Python · 0 submissions · 0 to talk to", "Python · 8 submissions · 2 to talk to"]
+
+  tab.click("Delete Week 7")
+  tab.click("Cancel")
+  tab.click("Delete Week 7")
+  tab.click(css("dialog button", text: "Delete"))
+  tab.reload()
+  expect tab.texts(css(".shelf b")) == ["Chorsu bazaar (a sample)"]
+  tab.click("Open Chorsu bazaar (a sample)")
+  expect queue_of(tab).size == 22
 }

@@ -24,6 +24,7 @@ pub var section = Section.pairs
 var chosen_pair: PairId? = none
 
 pub live is_loading = @saved.is_loading
+pub live assignments = @saved.all.map((key, it) => (key, it)).sorted_by(it => it.0[..]).reversed()
 pub live is_open = @saved.all.has(@open_key)
 pub live assignment = @saved.all.get(@open_key) else Assignment("")
 
@@ -45,10 +46,13 @@ pub fn open(key: Str) {
 pub fn close() { open("") }
 
 pub fn start(new_assignment: Assignment) {
-  key = page.uuid()
+  // The keys sort by age.
+  key = "{Clock.now().ms().zero_pad(15)}-{page.uuid()}"
   @saved.set(key, new_assignment)
   open(key)
 }
+
+pub fn delete(key: Str) { @saved.remove(key) }
 
 pub fn change<E>(make_change: fn(edit Assignment) fails E) { change_at(@open_key, make_change) }
 

@@ -1,5 +1,6 @@
-// The first screen, which says what the page is for.
+// The first screen, which says what the page is for and lists the saved assignments.
 import icons { Icon }
+import widgets/dialog
 import ../desk
 import ../review/analysis { Analysis }
 import ../review/assignment { Assignment, Material, Submission }
@@ -27,7 +28,7 @@ pub view Home() {
       </div>
       <Demonstration/>
     </div>
-    <Steps/>
+    if desk.assignments.is_empty() { <Steps/> } else { <Shelf/> }
   </main>
 }
 
@@ -83,4 +84,52 @@ view Steps() {
       </p>
     </li>
   </ol>
+}
+
+view Shelf() {
+  <section class="panel stack">
+    <h2>"Your assignments"</h2>
+    <ul class="list shelf">
+      for (key, assignment) in desk.assignments key key {
+        <ShelfRow id={key} assignment={assignment}/>
+      }
+    </ul>
+  </section>
+}
+
+view ShelfRow(id: Str, assignment: Assignment) {
+  live title = "{assignment.shown_title()}"
+  live submissions = assignment.material.submissions.size.with_noun("submission", "submissions")
+
+  <li>
+    <div>
+      <b>{@title}</b>
+      <small>
+        "{assignment.material.language.label} · {@submissions} · {assignment.discussion_list().size} to talk to"
+      </small>
+    </div>
+    <button aria-label="Open {@title}" on.click={desk.open(id)}>"Open"</button>
+    <button
+      class="ghost icon"
+      aria-label="Delete {@title}"
+      data-tip="Delete"
+      on.click={ask_to_delete(id, @title)}
+    >
+      <Icon name={icons.trash_2}/>
+    </button>
+  </li>
+}
+
+action ask_to_delete(key: Text, title: Text) {
+  skip if running
+
+  detail = "Its submissions, verdicts and notes will be gone for good."
+  if await dialog.confirm(
+    "Delete “{title}”?",
+    detail: detail,
+    accept: "Delete",
+    is_destructive: true,
+  ) {
+    desk.delete(key)
+  }
 }
