@@ -2,11 +2,13 @@
 import ../comparing/work { shortest_run }
 import ../desk
 import ../review/analysis { Pair }
+import ../review/assignment { PairId }
+import ./class_map { ClassMap }
 import ./comparison { Comparison }
 
 pub view Pairs() {
   if desk.open_pair is some(pair) {
-    <div class="pairs"><Queue/><Comparison pair={pair}/></div>
+    <div class="pairs"><Queue open={pair.id()}/><Comparison pair={pair}/></div>
   } else {
     <div class="empty panel">
       if desk.material.submissions.size < 2 {
@@ -21,23 +23,23 @@ pub view Pairs() {
   }
 }
 
-view Queue() {
+view Queue(open: PairId) {
   live reviewed = desk.queue.count(pair => desk.verdicts.has(pair.id()))
-  live open_id = desk.open_pair?.id()
 
   task keep_open_pair_in_sight {
-    restart on @open_id
+    restart on open
 
     Window.scroll_into_view("open-pair")
   }
 
   <aside aria-label="Queue">
+    <ClassMap open={open}/>
     <p class="reviewed" role="status">
       "{@reviewed} of {desk.queue.size.with_noun("pair", "pairs")} reviewed"
     </p>
     <ol class="queue">
       for pair in desk.queue key pair.id() {
-        <QueueRow pair={pair} is_open={pair.id() == @open_id}/>
+        <QueueRow pair={pair} is_open={pair.id() == open}/>
       }
     </ol>
   </aside>
