@@ -1,6 +1,6 @@
 // Code, drawn with a marker pen over what's shared.
 import ../review/analysis { Pair }
-import ../review/listing { Line }
+import ../review/listing { Line, Listing, listings }
 import ../review/passages { Passage, Row }
 
 pub view Evidence(pair: Pair, passage: Passage) {
@@ -26,6 +26,24 @@ pub view AlignedRows(rows: [Row]) {
         <div class="sides"><CodeLine line={row.left}/><CodeLine line={row.right}/></div>
       }
     }
+  </div>
+}
+
+pub view WholeFiles(pair: Pair) {
+  live both = listings(pair, pair.found.runs)
+
+  <div class="sides heads">
+    <p><b>{pair.left.student}</b></p>
+    <p><b>{pair.right.student}</b></p>
+  </div>
+  <div class="code sides" translate="no">
+    <WholeFile listing={@both.0}/><WholeFile listing={@both.1}/>
+  </div>
+}
+
+view WholeFile(listing: Listing) {
+  <div class="file">
+    for line in listing.lines() { <CodeLine line={line}/> }
   </div>
 }
 

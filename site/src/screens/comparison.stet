@@ -5,11 +5,13 @@ import ../desk
 import ../review/analysis { Pair }
 import ../review/lessons { widespread }
 import ../review/passages { Passage, passages }
-import ./code { Evidence, Legend }
+import ./code { Evidence, Legend, WholeFiles }
 import ./teach { TeachDialog }
 import ./verdict { VerdictForm }
 
 pub view Comparison(pair: Pair) {
+  var shows_files = false
+
   <article class="stack verdict-{desk.verdicts.get(pair.id())?.name else "none"}">
     <header>
       <div class="dial" style.--share="{pair.score}%">
@@ -18,9 +20,25 @@ pub view Comparison(pair: Pair) {
       <hgroup><h2>{pair.names()}</h2><p class="summary">{pair.summary()}</p></hgroup>
     </header>
     <VerdictForm pair={pair.id()}/>
-    <Legend/>
-    for passage in passages(pair) key (pair.id(), passage.run) {
-      <PassageCard pair={pair} passage={passage}/>
+    <div class="row">
+      <Legend/>
+      <div class="segmented end" role="group" aria-label="What to show">
+        <button aria-pressed={not @shows_files} on.click={@shows_files = false}>
+          "Shared passages"
+        </button>
+        <button aria-pressed={@shows_files} on.click={@shows_files = true}>"Whole files"</button>
+      </div>
+    </div>
+    if @shows_files {
+      <section class="passage"><WholeFiles pair={pair}/></section>
+    } else if not pair.shares_code() {
+      <p class="empty panel">
+        "These two have no shared passage left. Whole files shows what was set aside."
+      </p>
+    } else {
+      for passage in passages(pair) key (pair.id(), passage.run) {
+        <PassageCard pair={pair} passage={passage}/>
+      }
     }
   </article>
 }
