@@ -23,8 +23,8 @@ dialog.for-code { width: min(48rem, 100vw - 1.5rem); max-width: none; --code-min
 dialog form { max-width: none }
 
 .sheets { max-width: 74rem; margin: auto }
-.panel { padding: 1.25rem; border: 1px solid var(--border); border-radius: 12px; background: var(--card) }
-.panel h2, .empty h2 { font-size: 1.35rem }
+.panel { --background: var(--card); padding: 1.25rem; border: 1px solid var(--border); border-radius: 12px; background: var(--card) }
+.panel h2, dialog h2 { font-size: 1.35rem }
 
 .verdict-coincidence { --verdict-color: var(--muted-foreground) }
 .verdict-teamwork { --verdict-color: var(--teamwork) }

@@ -1,5 +1,5 @@
 import test_tabs { css, open_tab, wait }
-import ./screens/steps { open_sample, queue_of, teach_the_sort }
+import ./screens/steps { go_to, open_sample, queue_of, teach_the_sort }
 
 with test_tabs
 
@@ -46,4 +46,19 @@ test "assignments are kept apart, listed newest first, and deleted only after a 
   expect tab.texts(css(".shelf b")) == ["Chorsu bazaar (a sample)"]
   tab.click("Open Chorsu bazaar (a sample)")
   expect queue_of(tab).size == 22
+}
+
+test "every screen fits a phone" {
+  tab = open_sample()
+  tab.resize(360, 740)
+  tab.click("Worth discussing")
+  expect not tab.overflows_horizontally(css("html"))
+  teach_the_sort(tab)
+  for section in ["Homework", "Pairs", "Taught", "Notes"] {
+    go_to(tab, section)
+    expect not tab.overflows_horizontally(css("html"))
+  }
+
+  tab.click("All assignments")
+  expect not tab.overflows_horizontally(css("html"))
 }

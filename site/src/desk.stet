@@ -33,6 +33,7 @@ pub live material = @assignment.material
 pub live analysis = Analysis(@material)
 pub live verdicts = @assignment.verdicts
 pub live queue = @analysis.queue(@verdicts)
+pub live undecided_count = @queue.count(pair => not @verdicts.has(pair.id()))
 pub live open_pair = @analysis.pairs.first_where(it => it.id() == @chosen_pair) else @queue.first()
 pub live next_to_review = next_undecided(@queue, @verdicts, @open_pair?.id())
 
@@ -90,7 +91,12 @@ pub action teach(title: Text, versions: List<Excerpt>) {
   (key, before) = (@open_key, @queue.size)
   var id = 0
   change(it => id = it.teach(title, versions))
-  news = if @queue.size == before { "" } else { " The queue went from {before} to {@queue.size}." }
+  news = if @queue.size == before {
+    ""
+  } else {
+    " The queue went from {before.with_noun("pair", "pairs")} to {@queue.size}."
+  }
+
   if await toasts.show_with_button("Every pair was scored again.{news}", "Undo") {
     change_at(key, it => it.forget_lesson(id))
   }

@@ -12,6 +12,12 @@ pub data Line { key number: Int, spans: List<Span> }
 
 pub fn Line.text(self) -> Text { @spans.map(span => span.text).join("") }
 
+// How many spaces the line begins with.
+pub fn Line.indent(self) -> Int {
+  first = @spans.first() else return 0
+  first.text.bytes.find_where(byte => byte != ' ') else first.text.size
+}
+
 // A paper, with a tone for each of its tokens.
 pub type Listing { pub readonly paper: Frozen<Paper>, tones: List<Tone> }
 

@@ -10,8 +10,17 @@
 .line { display: flex; padding-right: .5rem }
 .absent { background: repeating-linear-gradient(135deg, transparent 0 5px, var(--muted) 5px 7px) }
 .gutter { flex: none; width: 5.5ch; padding-right: 1.5ch; text-align: right; color: var(--muted-foreground); user-select: none }
-.source { min-width: 0; white-space: pre-wrap; overflow-wrap: anywhere }
 .fold { margin: 0; text-align: center; color: var(--muted-foreground); background: var(--muted) }
+
+/* A line that wraps goes on a little to the right of where it began. */
+.source {
+  --hang: min(var(--indent) + 4ch, 24ch);
+  min-width: 0;
+  padding-left: var(--hang);
+  text-indent: calc(-1 * var(--hang));
+  white-space: pre-wrap;
+  overflow-wrap: anywhere;
+}
 
 .shared, .renamed, .starter, .taught { padding-block: .15em }
 .shared { background: var(--marker) }
@@ -27,7 +36,10 @@
 .legend { margin: 0 }
 .legend span { padding-inline: .5em; border-radius: 4px }
 
+/* Two columns of code can't be read at a phone's width, so there they slide sideways. */
 @media screen and (max-width: 640px) {
-  .code { font-size: .65rem }
-  .gutter { width: 3.5ch; padding-right: .5ch }
+  .spread { overflow-x: auto }
+  .code, .heads { width: 164vw }
+  .code { font-size: .68rem }
+  .gutter { width: 4ch; padding-right: 1ch }
 }

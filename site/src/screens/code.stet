@@ -4,11 +4,13 @@ import ../review/listing { Line, Listing, listings }
 import ../review/passages { Passage, Row }
 
 pub view Evidence(pair: Pair, passage: Passage) {
-  <div class="sides heads">
-    <p><b>{pair.left.student}</b>" {passage.left_lines.label()}"</p>
-    <p><b>{pair.right.student}</b>" {passage.right_lines.label()}"</p>
+  <div class="spread">
+    <div class="sides heads">
+      <p><b>{pair.left.student}</b>" {passage.left_lines.label()}"</p>
+      <p><b>{pair.right.student}</b>" {passage.right_lines.label()}"</p>
+    </div>
+    <AlignedRows rows={passage.rows}/>
   </div>
-  <AlignedRows rows={passage.rows}/>
   if not passage.renames.is_empty() {
     <div class="renames">
       <span>"Names that differ"</span>
@@ -32,12 +34,13 @@ pub view AlignedRows(rows: [Row]) {
 pub view WholeFiles(pair: Pair) {
   live both = listings(pair, pair.found.runs)
 
-  <div class="sides heads">
-    <p><b>{pair.left.student}</b></p>
-    <p><b>{pair.right.student}</b></p>
-  </div>
-  <div class="code sides" translate="no">
-    <WholeFile listing={@both.0}/><WholeFile listing={@both.1}/>
+  <div class="spread">
+    <div class="sides heads">
+      <p><b>{pair.left.student}</b></p><p><b>{pair.right.student}</b></p>
+    </div>
+    <div class="code sides" translate="no">
+      <WholeFile listing={@both.0}/><WholeFile listing={@both.1}/>
+    </div>
   </div>
 }
 
@@ -51,7 +54,7 @@ view CodeLine(line: Line?) {
   <div class="line" class.absent={line is none}>
     if line is some(shown) {
       <span class="gutter">"{shown.number}"</span>
-      <span class="source">
+      <span class="source" style.--indent="{shown.indent()}ch">
         for index, span in shown.spans key index { <span class={span.tone.name}>{span.text}</span> }
       </span>
     }

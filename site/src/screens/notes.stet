@@ -26,7 +26,7 @@ pub view Notes() {
 }
 
 view Cover(pairs: [Pair]) {
-  live undecided = desk.queue.count(pair => not desk.verdicts.has(pair.id()))
+  live undecided = desk.undecided_count
 
   <section class="panel stack">
     <div class="row">

@@ -24,7 +24,7 @@ pub view Pairs() {
 }
 
 view Queue(open: PairId) {
-  live reviewed = desk.queue.count(pair => desk.verdicts.has(pair.id()))
+  live reviewed = desk.queue.size - desk.undecided_count
 
   task keep_open_pair_in_sight {
     restart on open

@@ -8,7 +8,7 @@ test "marking the sort as taught clears the queue of all who shared only that, u
   expect tab.texts(css(".hint"))[0] == "Aziz's lines 13–18: also in 5 other submissions"
   teach_the_sort(tab)
   expect tab.texts(css(".queue .names")) == ["Aziz & Bekzod", "Dilnoza & Kamola", "Nodira & Timur"]
-  expect tab.is_visible("Every pair was scored again. The queue went from 22 to 3.")
+  expect tab.is_visible("Every pair was scored again. The queue went from 22 pairs to 3.")
 
   // The sort has 70 tokens, so 203 of 249 and 250 become 133 of 179 and 180, and 266 / 359 is 74%.
   expect tab.texts(css(".summary"))

@@ -43,6 +43,8 @@ pub view VerdictForm(pair: PairId) {
           "Next to review"
           <Key shortcut={:next}/>
         </button>
+      } else if desk.undecided_count == 0 {
+        <button class="primary end" on.click={desk.show(:notes)}>"Done. See your notes"</button>
       }
     </div>
     <NoteField key={pair} pair={pair} label="Private note"/>

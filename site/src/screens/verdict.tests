@@ -1,5 +1,5 @@
 import test_tabs { css, open_tab, wait }
-import ./steps { choose_pair, open_pair, open_sample }
+import ./steps { choose_pair, open_pair, open_sample, teach_the_sort }
 
 with test_tabs
 
@@ -45,4 +45,17 @@ test "verdicts from two tabs are both kept" {
   wait(1s)
   expect first.texts(css(".queue small")) == ["Worth discussing", "Coincidence"]
   expect second.texts(css(".queue small")) == ["Worth discussing", "Coincidence"]
+}
+
+test "the last verdict leads to the notes" {
+  tab = open_sample()
+  teach_the_sort(tab)
+  for key in ["3", "n", "2", "n"] { tab.press(key) }
+  expect not tab.is_visible("Done. See your notes")
+  tab.press("1")
+  tab.click("Done. See your notes")
+
+  // Away from the queue, a key gives no verdict.
+  tab.press("3")
+  expect tab.texts(css(".to-discuss b")) == ["Aziz", "Bekzod"]
 }
