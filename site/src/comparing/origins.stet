@@ -9,7 +9,7 @@ pub type Origin = own | starter | taught
 // The starter code, and the passages that were taught in class.
 pub type Given {
   pub readonly starter: Work,
-  lines: List<starter_lines.Line>,
+  lines: Map<starter_lines.Pattern, Int>,
   pub readonly lessons: List<Work>,
 }
 
@@ -19,7 +19,7 @@ pub fn Given.new(starter: [Token], lessons: [List<Symbol>]) -> Given {
 
   Given {
     starter: Work(starter.map(token => token.symbol)),
-    lines: starter_lines.lines_of(starter),
+    lines: starter_lines.patterns_of(starter),
     lessons: lessons.map(lesson => Work(lesson)),
   }
 }
@@ -61,9 +61,7 @@ pub fn Given.origins(self, symbols: [Symbol]) -> List<Origin> {
     mark(edit origins, whole, lesson, :taught)
   }
 
-  for line in starter_lines.find(@starter.symbols, @lines, symbols) {
-    origins[line.start..line.end].fill(:starter)
-  }
+  for line in starter_lines.find(@lines, symbols) { origins[line.start..line.end].fill(:starter) }
 
   mark(edit origins, whole, @starter, :starter)
   origins

@@ -8,10 +8,31 @@ import ./work { shortest_run }
 // The positions of a line's tokens.
 pub data Line { start: Size, end: Size }
 
-// Somewhere that a line of the starter appears in a submission.
-type Sighting { line_index: Size, place: Line, agreement: Int }
+// A line of the starter, with the symbols on each side of it.
+pub type Pattern { before: List<Symbol>, line: List<Symbol>, after: List<Symbol> }
 
-pub fn lines_of(tokens: [Token]) -> List<Line> {
+// Somewhere that a pattern's line appears in a submission.
+type Sighting { pattern_index: Size, place: Line, agreement: Int }
+
+// How many of the starter's lines have each pattern. The rows of a long table mostly have the same
+// one, and so are looked for together.
+pub fn patterns_of(starter: [Token]) -> Map<Pattern, Int> {
+  symbols = starter.map(token => token.symbol)
+  var patterns = Map<Pattern, Int>()
+  for Line { start, end } in lines_of(starter) {
+    pattern = Pattern {
+      before: symbols[..start].last_items(shortest_run),
+      line: symbols[start..end],
+      after: symbols[end..].first_items(shortest_run),
+    }
+
+    patterns.get_or_insert(pattern, 0) += 1
+  }
+
+  patterns
+}
+
+fn lines_of(tokens: [Token]) -> List<Line> {
   var lines = List<Line>()
   for at, token in tokens {
     if not token.starts_line and edit lines.last() is some(line) {
@@ -25,14 +46,13 @@ pub fn lines_of(tokens: [Token]) -> List<Line> {
 }
 
 // Where the starter's lines are in a submission.
-pub fn find(starter: [Symbol], lines: [Line], symbols: [Symbol]) -> List<Line> {
-  var is_placed = List.filled(lines.size, false), is_taken = List.filled(symbols.size, false)
+pub fn find(patterns: Map<Pattern, Int>, symbols: [Symbol]) -> List<Line> {
+  var unplaced = patterns.values(), is_taken = List.filled(symbols.size, false)
   var places = List<Line>()
-  for sighting in sightings(starter, lines, symbols).sorted_by(it => -it.agreement) {
-    place = sighting.place
-    if is_placed[sighting.line_index] or is_taken[place.start..place.end].has(true) { continue }
+  for Sighting { pattern_index, place, .. } in sightings(patterns.keys(), symbols) {
+    if unplaced[pattern_index] == 0 or is_taken[place.start..place.end].has(true) { continue }
 
-    is_placed[sighting.line_index] = true
+    unplaced[pattern_index] -= 1
     is_taken[place.start..place.end].fill(true)
     places.push(place)
   }
@@ -40,19 +60,20 @@ pub fn find(starter: [Symbol], lines: [Line], symbols: [Symbol]) -> List<Line> {
   places
 }
 
-fn sightings(starter: [Symbol], lines: [Line], symbols: [Symbol]) -> List<Sighting> {
+// Those that agree best come first.
+fn sightings(patterns: [Pattern], symbols: [Symbol]) -> List<Sighting> {
   var found = List<Sighting>()
-  for line_index, line in lines {
-    wanted = starter[line.start..line.end]
+  for pattern_index, pattern in patterns {
     for start, symbol in symbols {
-      if symbol != wanted[0] or not symbols[start..].starts_with(wanted) { continue }
+      if symbol != pattern.line[0] or not symbols[start..].starts_with(pattern.line) { continue }
 
-      place = Line { start, end: start + wanted.size }
-      before = symbols[..start].common_suffix(starter[..line.start].last_items(shortest_run))
-      after = symbols[place.end..].common_prefix(starter[line.end..].first_items(shortest_run))
-      found.push(Sighting { line_index, place, agreement: before.size + wanted.size + after.size })
+      place = Line { start, end: start + pattern.line.size }
+      before = symbols[..start].common_suffix(pattern.before).size
+      after = symbols[place.end..].common_prefix(pattern.after).size
+      found.push(Sighting { pattern_index, place, agreement: before + pattern.line.size + after })
     }
   }
 
+  found.sort_by(it => -it.agreement)
   found
 }

@@ -70,22 +70,37 @@ pub spec fn is_shared(run: Run, left: [Symbol], right: [Symbol]) -> Bool {
     and every at in run.left..run.left + run.size { left[at] == right[at - run.left + run.right] }
 }
 
-// Every shared run that can't be made longer. They may overlap. A fingerprint only suggests where
-// to look, so two that collide do no harm.
+// In a long table of data, the same run comes up thousands of times, and trying each against each
+// would freeze the page. So its nth repeat is tried only against those that are this close to the
+// nth.
+const nearby_repeats = 128
+
+// The shared runs that can't be made longer. They may overlap. A fingerprint only suggests where
+// to look, so two that collide never make a false match.
 pub fn common_runs(left: Work, right: Work) -> List<Run> {
   claim every run in result { is_shared(run, left.symbols, right.symbols) }
 
+  // For each way of sliding one work along the other, this is where its latest run ends.
+  var reached = List.filled(left.symbols.size + right.symbols.size, 0)
   var runs = List<Run>()
   for start, fingerprint in left.fingerprints {
-    for other in right.positions.get(fingerprint) else continue {
-      is_inside_run =
-        start > 0 and other > 0 and left.symbols[start - 1] == right.symbols[other - 1]
-      if is_inside_run { continue }
+    others = right.positions.get(fingerprint) else continue
+    repeat = left.positions[fingerprint].partition_point(at => at < start)
+    for index in max(repeat - nearby_repeats, 0)..min(repeat + nearby_repeats + 1, others.size) {
+      slide = others[index] + left.symbols.size - start
+      if start < reached[slide] { continue }
 
-      size = left.symbols[start..].common_prefix(right.symbols[other..]).size
-      if size >= shortest_run { runs.push(Run { left: start, right: other, size }) }
+      run = run_through(left.symbols, start, right.symbols, others[index])
+      reached[slide] = run.left + run.size
+      if run.size >= shortest_run { runs.push(run) }
     }
   }
 
   runs
+}
+
+fn run_through(left: [Symbol], left_at: Size, right: [Symbol], right_at: Size) -> Run {
+  before = left[..left_at].common_suffix(right[..right_at]).size
+  after = left[left_at..].common_prefix(right[right_at..]).size
+  Run { left: left_at - before, right: right_at - before, size: before + after }
 }

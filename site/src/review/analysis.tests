@@ -72,3 +72,11 @@ test "a disguised copy scores 100 in each language that has braces" {
     "for(k=0;k<son;k++)\n\{ // it's \"mine\"\n jami+=ball[k]/2; /* } */ }\nyoz(\"Jami\",jami);"
   expect scores(Material { ..class_of([plain, copied]), language }) == ["0 & 1: 100"]
 }
+
+test "tables of the largest size don't hide the code that follows them" {
+  set_time_limit(120s)
+  row = "0,0,0,0,0,0,0,0,0,0,\n"
+  material = class_of([row.repeat(2_800) + line(1), row.repeat(2_000) + line(1)])
+  expect Analysis(material).pairs[0].found.shared() == 2_000 * 20 + 20
+  expect scores(Material { ..material, starter: row.repeat(2_000) }) == ["0 & 1: 100"]
+}

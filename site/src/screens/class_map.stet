@@ -47,7 +47,9 @@ view Thread(pair: Pair, is_open: Bool) {
   from = @seats.get(pair.left.id) else return
   to = @seats.get(pair.right.id) else return
 
+  // The queue below does the same for a keyboard.
   <path
+    role="presentation"
     d="M {from.x} {from.y} Q {(from.x + to.x) / 8.0} {(from.y + to.y) / 8.0} {to.x} {to.y}"
     class="verdict-{desk.verdicts.get(pair.id())?.name else "none"}"
     class.open={is_open}
