@@ -22,7 +22,7 @@ pub fn patterns_of(starter: [Token]) -> Map<Pattern, Int> {
   for Line { start, end } in lines_of(starter) {
     pattern = Pattern {
       before: symbols[..start].last_items(shortest_run),
-      line: symbols[start..end],
+      line: copy symbols[start..end],
       after: symbols[end..].first_items(shortest_run),
     }
 

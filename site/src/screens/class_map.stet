@@ -31,7 +31,7 @@ pub view ClassMap(open: PairId) {
   live threads = desk.queue.filter(pair => pair.shares_code()).first_items(max_threads).reversed()
 
   <svg
-    viewBox="-148 -92 296 184"
+    viewBox="-152 -96 304 192"
     role="img"
     aria-label="The class, with a line for each of the closest pairs"
   >
@@ -59,15 +59,13 @@ view Thread(pair: Pair, is_open: Bool) {
 }
 
 view Student(name: Str, seat: Seat, is_open: Bool) {
-  is_on_right = seat.x >= 0.0
-
   <g class.open={is_open} transform="translate({seat.x} {seat.y})">
     <circle r="4.5"/>
     if is_open or @seats.size <= max_named_students {
       <text
-        x={if is_on_right { "9" } else { "-9" }}
-        y="3"
-        text-anchor={if is_on_right { "start" } else { "end" }}
+        x="{seat.x * 0.14}"
+        y="{seat.y * 0.16 + 4.0}"
+        text-anchor={if seat.x >= 0.0 { "start" } else { "end" }}
       >
         {shortened(name)}
       </text>
