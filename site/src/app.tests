@@ -1,4 +1,4 @@
-import test_tabs { css, open_tab, wait }
+import test_tabs { becomes_true, css, open_tab, wait }
 import ./screens/steps { go_to, open_sample, queue_of, teach_the_sort }
 
 with test_tabs
@@ -61,4 +61,30 @@ test "every screen fits a phone" {
 
   tab.click("All assignments")
   expect not tab.overflows_horizontally(css("html"))
+}
+
+test "a tab goes back to the start when another deletes its assignment" {
+  first = open_sample()
+  first.click("Taught in class: lines 13–29")
+  second = open_tab("/")
+  second.click("All assignments")
+  second.click("Delete Chorsu bazaar (a sample)")
+  second.click(css("dialog button", text: "Delete"))
+  expect becomes_true(5s, () => first.is_visible("Paste the homework"))
+}
+
+test "a save that fails is reported, and the work stays on the screen" {
+  tab = open_sample()
+  expect not tab.screen().contains("save")
+  tab.set_storage_full(true)
+  tab.click("Worth discussing")
+  expect becomes_true(5s, () => tab.screen().contains("save"))
+  expect tab.is_visible("1 of 22 pairs reviewed")
+}
+
+test "clicking and typing at random breaks nothing" {
+  set_time_limit(120s)
+  tab = open_sample()
+  go_to(tab, each("Homework", "Pairs"))
+  tab.run_random_steps(60)
 }
