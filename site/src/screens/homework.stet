@@ -96,7 +96,7 @@ view NewSubmission() {
     </label>
     <code_view.CodeField
       aria-label="Their code"
-      placeholder="Paste their code here"
+      placeholder="Paste their {desk.material.language.label} code here"
       language={desk.material.language.name}
       value={edit @draft.code}
     />

@@ -78,22 +78,24 @@ pub view Roster() {
 }
 
 view Actions(entry: Entry, on.revise) {
-  <button
-    class="ghost icon small"
-    aria-label="Edit {entry.student}"
-    data-tip="Edit"
-    on.click={on.revise()}
-  >
-    <Icon name={icons.pencil}/>
-  </button>
-  <button
-    class="ghost icon small"
-    aria-label="Remove {entry.student}"
-    data-tip="Remove"
-    on.click={ask_to_remove(entry)}
-  >
-    <Icon name={icons.trash_2}/>
-  </button>
+  <span class="row-buttons">
+    <button
+      class="ghost icon small"
+      aria-label="Edit {entry.student}"
+      data-tip="Edit"
+      on.click={on.revise()}
+    >
+      <Icon name={icons.pencil}/>
+    </button>
+    <button
+      class="ghost icon small"
+      aria-label="Remove {entry.student}"
+      data-tip="Remove"
+      on.click={ask_to_remove(entry)}
+    >
+      <Icon name={icons.trash_2}/>
+    </button>
+  </span>
 }
 
 action ask_to_remove(entry: Entry) {

@@ -39,3 +39,10 @@ test "a student is removed only after a yes, and their pairs go too" {
   tab.click(css("dialog button", text: "Remove"))
   expect queue_of(tab) == ["Dilnoza & Kamola 44%", "Nodira & Timur 34%"]
 }
+
+test "on a phone, Edit and Remove are clear of each other" {
+  tab = open_sample()
+  tab.resize(360, 740)
+  go_to(tab, "Homework")
+  expect not tab.bounding_box("Edit Aziz").overlaps(tab.bounding_box("Remove Aziz"))
+}
