@@ -24,3 +24,20 @@ test "whole files show what's shared, what was given and what's neither" {
   expect tab.texts(css(".file:first-child .shared"))[..2] == ["]) // 2", "groups = []"]
   expect tab.texts(css(".file:last-child .unmatched"))[0] == "rest = sort_by_price(list(stalls))"
 }
+
+test "the bar, the dial, the passage and the tabs all show the right figures" {
+  tab = open_sample()
+  expect tab.texts(css("[role=tab] .badge")) == ["8", "22", "0", "0"]
+
+  // They share just the sort's 70 tokens, of 96 and 107, and 140 / 203 is 68%.
+  choose_pair(tab, "Jasur & Malika")
+  for drawing in ["[aria-current] .bar span", ".dial"] {
+    expect tab.attribute(css(drawing), "style") is some(style) and style.contains("68%")
+  }
+
+  expect tab.texts(css(".passage h3")) == ["70 shared tokens"]
+  expect tab.attribute(css(".hint"), "data-tip") == "Aziz, Bekzod, Dilnoza, Kamola, and Timur"
+  choose_pair(tab, "Aziz & Bekzod")
+  teach_the_sort(tab)
+  expect tab.texts(css("[role=tab] .badge")) == ["8", "3", "1", "0"]
+}

@@ -81,3 +81,12 @@ test "the download and the printout have the note and the evidence" {
   expect tab.texts(css(".on-paper")) == ["Why 2?"] and tab.is_visible(css(".on-paper"))
   expect not tab.is_visible("Download")
 }
+
+test "the evidence has every passage, and drops what's marked as taught later" {
+  tab = open_sample()
+  tab.click("Worth discussing")
+  teach_the_sort(tab)
+  go_to(tab, "Notes")
+  expect tab.texts(css(".evidence .heads p"))
+    == ["Aziz lines 29–42", "Bekzod lines 13–35", "Aziz lines 21–26", "Bekzod lines 35–40"]
+}
