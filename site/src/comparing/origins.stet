@@ -77,7 +77,6 @@ fn mark(edit origins: List<Origin>, whole: Work, source: Work, origin: Origin) {
 
   size = min(shortest_run, source.symbols.size)
   for start in 0..origins.size {
-    invariant origins.size == whole.symbols.size
     invariant every at in 0..origins.size {
       is_marked = any earlier in 0..start {
         earlier <= at < earlier + size and is_repeated_at(whole.symbols, earlier, source.symbols)

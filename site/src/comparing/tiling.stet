@@ -41,11 +41,7 @@ pub fn compare(left: Work, right: Work) -> Match {
       continue
     }
 
-    for rest in remains(run, taken) {
-      invariant every other in waiting.items() { is_shared(other, left.symbols, right.symbols) }
-
-      waiting.push(rest, (a, b) => goes_first(a, b, left_leads))
-    }
+    for rest in remains(run, taken) { waiting.push(rest, (a, b) => goes_first(a, b, left_leads)) }
   }
 
   runs.sort_by(run => run.left)

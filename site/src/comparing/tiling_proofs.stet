@@ -14,8 +14,6 @@ proof fn runs_fit(runs: [Run], left_size: Size, right_size: Size) {
 
   fit_between(runs, true, 0, left_size)
   fit_between(runs, false, 0, right_size)
-  sum_same(runs, run => Int(run.size), run => tokens_between(run, true, 0, left_size))
-  sum_same(runs, run => Int(run.size), run => tokens_between(run, false, 0, right_size))
 }
 
 spec fn start_of(run: Run, is_left: Bool) -> Int {

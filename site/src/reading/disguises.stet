@@ -62,7 +62,6 @@ pub proof fn block_comments_are_ignored(
   (context, piece) = reached(Context { language }, :line_break, before)
   rest = comment + ['*', '/'] + after
   skips_block_comment(context.after(piece), false, comment, after)
-  prove ([' '] + after)[1..] == after
   same_start(Context { language }, :line_break, before, ['/', '*'] + rest, [' '] + after)
 }
 
@@ -123,8 +122,6 @@ proof fn same_start(context: Context, piece: Piece, start: [Char], one: [Char], 
   decreases start.size
 
   c = start.first() else return
-  prove (start + one)[1..] == start[1..] + one
-  prove (start + other)[1..] == start[1..] + other
   match context.extend(piece, c) {
     some(longer) => same_start(context, longer, start[1..], one, other)
     none => same_start(context.after(piece), context.after(piece).begin(c), start[1..], one, other)
@@ -141,11 +138,7 @@ proof fn reads_name(context: Context, name: [Char], done: Int, after: [Char]) {
     )
   decreases name.size - done
 
-  if done < name.size {
-    reads_name(context, name, done + 1, after)
-    prove name[..done] + [name[done]] == name[..done + 1]
-    prove (name[done..] + after)[1..] == name[done + 1..] + after
-  }
+  if done < name.size { reads_name(context, name, done + 1, after) }
 }
 
 proof fn skips_line_comment(context: Context, comment: [Char], after: [Char]) {
@@ -153,10 +146,7 @@ proof fn skips_line_comment(context: Context, comment: [Char], after: [Char]) {
   claim symbols_from(context, :line_comment, comment + after)
     == symbols_from(context, :space, after)
 
-  if comment.size > 0 {
-    skips_line_comment(context, comment[1..], after)
-    prove (comment + after)[1..] == comment[1..] + after
-  }
+  if comment.size > 0 { skips_line_comment(context, comment[1..], after) }
 }
 
 proof fn skips_block_comment(context: Context, follows_star: Bool, comment: [Char], after: [Char]) {
@@ -167,6 +157,5 @@ proof fn skips_block_comment(context: Context, follows_star: Bool, comment: [Cha
 
   if comment.size > 0 {
     skips_block_comment(context, comment[0] == '*', comment[1..], after)
-    prove (comment + ['*', '/'] + after)[1..] == comment[1..] + ['*', '/'] + after
   }
 }
