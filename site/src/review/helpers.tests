@@ -13,3 +13,27 @@ pub fn class_of(codes: [Str]) -> Material {
 
 // A line of exactly 20 tokens, which has no run in common with one for another number.
 pub fn line(number: Int) -> Text { "x = {number}" + " + {number}".repeat(8) + ";\n" }
+
+pub const c_starter = """
+  double mean(int a[], int n) \{
+      int total = /* TODO */;
+      for (int i = 0; /* TODO */; i++)
+          total += a[/* TODO */];
+      return (double) total / /* TODO */;
+  }
+
+  """
+
+// Puts each answer in the next blank.
+pub fn filled(starter: Str, blank: Str, answers: [Str]) -> Text {
+  var code = ""
+  for index, part in starter.split_text(blank).list() { code += "{part}{answers.get(index) else ""}" }
+  code
+}
+
+// The starter in C, with the obvious answers unless others are given.
+pub fn c_answer(condition: Str = "i < n", index: Str = "i") -> Text {
+  filled(c_starter, "/* TODO */", ["0", condition, index, "n"])
+}
+
+pub const long_index = "(i * 7 + n / 2 - 1) % n + i % 3 * 2"

@@ -1,5 +1,8 @@
-import test_tabs { css }
-import ./steps { choose_pair, go_to, open_new, open_sample, paste_submission, teach_the_sort }
+import test_tabs { BrowserTab, css }
+import ../review/helpers { c_answer, c_starter, long_index }
+import ./steps {
+  choose_pair, go_to, open_new, open_sample, paste_starter, paste_submission, teach_the_sort,
+}
 
 with test_tabs
 
@@ -89,4 +92,29 @@ test "the evidence has every passage, and drops what's marked as taught later" {
   go_to(tab, "Notes")
   expect tab.texts(css(".evidence .heads p"))
     == ["Aziz lines 29–42", "Bekzod lines 13–35", "Aziz lines 21–26", "Bekzod lines 35–40"]
+}
+
+// Two students have copied an answer into the blanks of a starter.
+fn open_copied_blanks() -> BrowserTab {
+  tab = open_new()
+  tab.type("Language", "C")
+  paste_starter(tab, c_starter)
+  paste_submission(tab, "Aziz", c_answer(index: long_index))
+  paste_submission(tab, "Lola", c_answer(index: long_index).replace("total", "jami"))
+  go_to(tab, "Pairs")
+  tab.click("Worth discussing")
+  tab
+}
+
+test "the evidence and the printout mark only what was put in the blanks" {
+  tab = open_copied_blanks()
+  if each(false, true) {
+    go_to(tab, "Notes")
+    tab.set_printing(true)
+  }
+
+  expect tab.is_visible("24 tokens match, out of 24 that count for Aziz and 24 for Lola.")
+  expect tab.texts(css(".line:first-child .shared")) == ["0", "i < n", long_index, "n"]
+  expect tab.texts(css(".line:last-child .starter")).join(" _ ")
+    == "int jami = _ ; _ for (int i = 0; _ ; i++) _ jami += a[ _ ]; _ return (double) jami / _ ;"
 }

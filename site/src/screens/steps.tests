@@ -31,6 +31,12 @@ pub fn paste_submission(tab: BrowserTab, student: Str, code: Str) {
   tab.click("Add submission")
 }
 
+pub fn paste_starter(tab: BrowserTab, code: Str) {
+  tab.click("Add starter code")
+  tab.type("Code", code)
+  tab.click("Save")
+}
+
 pub fn queue_of(tab: BrowserTab) -> List<Text> {
   go_to(tab, "Pairs")
   (names, scores) = (tab.texts(css(".queue .names")), tab.texts(css(".queue .percent")))

@@ -1,0 +1,63 @@
+// Exercises whose starter has blanks in its lines, from the code to the queue.
+import ../reading/language { Language }
+import ./analysis { Analysis }
+import ./assignment { Material }
+import ./helpers { c_answer, c_starter, class_of, filled, long_index }
+
+// How many tokens count for each of two students, and what the queue says of them.
+fn outcome(language: Language, starter: Str, one: Str, other: Str) -> Text {
+  analysis = Analysis(Material { ..class_of([one, other]), language, starter })
+  counts = analysis.papers.map(paper => "{paper.count(:own)}").join(" and ")
+  pair = analysis.queue(Map()).first() else return "{counts}, no pair"
+  "{counts}, {pair.found.shared()} match, {pair.score}%"
+}
+
+const python_starter = """
+  def average(marks):
+      total = ___
+      for i in range(___):
+          total = total + marks[___]
+      return round(total / ___, 1)
+
+  """
+
+const python_answer = filled(python_starter, "___", ["0", "len(marks)", "i", "len(marks)"])
+
+const c_top = """
+  int top(int a[], int n) \{
+      int m = a[0];
+      for (int i = 1; i < n; i++)
+          if (a[i] > m) m = a[i];
+      return m;
+  }
+
+  """
+
+test "the obvious answers to a few blanks don't make a pair" {
+  expect outcome(:c, c_starter, c_answer(), c_answer()) == "6 and 6, no pair"
+  expect outcome(:c, c_starter, c_answer(), c_answer(condition: "i != n")) == "6 and 7, no pair"
+}
+
+test "nor do the answers that replace a stand-in" {
+  // Each typed 10 tokens, and three of those are names that pass for the `___`.
+  expect outcome(:python, python_starter, python_answer, python_answer) == "7 and 7, no pair"
+
+  starter = python_starter.replace("___", each("None", "..."))
+  expect outcome(:python, starter, python_answer, python_answer) == "10 and 10, no pair"
+}
+
+test "code that was copied into a blank is found" {
+  code = c_answer(index: long_index)
+  expect outcome(:c, c_starter, code, code.replace("total", "jami")) == "24 and 24, 24 match, 100%"
+}
+
+test "a copied function counts in full, though its lines resemble the starter's" {
+  code = each(c_answer() + c_top, c_top + c_answer())
+  expect outcome(:c, c_starter, code, code) == "61 and 61, 61 match, 100%"
+}
+
+test "names, comments and a student's line breaks make no difference to a blank" {
+  squeezed = c_answer().replace("total", "jami").replace("\n", " ") + "// meniki"
+  expect outcome(:c, c_starter.replace("TODO", "toʻldiring"), c_answer(), squeezed)
+    == "6 and 6, no pair"
+}
