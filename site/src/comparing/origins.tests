@@ -1,11 +1,12 @@
+import ../reading/language { Language }
 import ../reading/tokens { symbols, tokenize }
 
 // What's left as the student's own, with a space between its tokens.
-fn own(code: Str, starter: Str = "", lessons: [Str] = []) -> Text {
-  given = Given(tokenize(:python, starter), lessons.map(lesson => symbols(:python, lesson)))
-  found = given.origins(symbols(:python, code))
+fn own(code: Str, starter: Str = "", lessons: [Str] = [], language: Language = :python) -> Text {
+  given = Given(tokenize(language, starter), lessons.map(lesson => symbols(language, lesson)))
+  found = given.origins(symbols(language, code))
   var kept = List<Text>()
-  for at, token in tokenize(:python, code) {
+  for at, token in tokenize(language, code) {
     if found[at] == :own { kept.push(code[token.start..token.end]) }
   }
 
@@ -74,4 +75,57 @@ test "whatever is put between a starter's lines is all that's left" (
   }
 
   expect own(code, starter: starter) == added.join(" ")
+}
+
+// A line of an exercise, with @ wherever it has a blank.
+table Exercise | python: Str             | java: Str {
+  setting      | "x = @"                 | "int x = @;"
+  storing      | "@ = x + 1"             | "@ = x + 1;"
+  looping      | "for i in range(@, @):" | "for (int i = 0; @; @) \{"
+  branching    | "if @ > x[@]:"          | "} else if (@ > x[@])"
+  listing      | "f(@, @, @, @)"         | "f(@, @, @, @);"
+  returning    | "return @"              | "return (int) x / @ * 2;"
+  whole        | "x += f(x)"             | "x += f(x);"
+}
+
+table Blank   | python: Str | java: Str {
+  empty       | ""          | ""
+  comment     | ""          | "/* TODO:\n fill this in */"
+  underscores | "___"       | "___"
+  nothing     | "None"      | "null"
+  dots        | "..."       | "???"
+  text        | "f''"       | `""`
+  pair        | "[]"        | "\{}"
+}
+
+// None begins or ends with a name, which could pass for a stand-in.
+table Answer | code: Str {
+  number     | "7"
+  sum        | "7 + x / 7"
+  nested     | "- g ( x [ 7 ] , ( 1 ) ) * 7"
+  long       | "7 * ( x + 1 ) - x [ x > 7 ] / f ( x , 2 ) % ( int ( x ) + 8 ) + 9"
+}
+
+type Step { line: Exercise, blank: Blank, answer: Answer, adds_line: Bool }
+
+test "whatever is put in a starter's blanks is all that's left" (steps: List<Step>) {
+  language = each(Language.python, Language.java)
+  var starter = "", code = "", typed = List<Text>()
+  for Step { line, blank, answer, adds_line } in steps {
+    (text, stand_in) = if language == :python {
+      (line.python, blank.python)
+    } else {
+      (line.java, blank.java)
+    }
+
+    starter += "{text.replace("@", stand_in)}\n"
+    code += "{text.replace("@", answer.code).replace("x +=", "jami +=")}\n"
+    for _ in 0..text.bytes.count(byte => byte == '@') { typed.push(answer.code) }
+    if adds_line {
+      code += "assert 7\n"
+      typed.push("assert 7")
+    }
+  }
+
+  expect own(code, starter: starter, language: language) == typed.join(" ")
 }
