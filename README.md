@@ -21,10 +21,20 @@ It's written in Stet, whose pages are experimental. It has been tried only in Ch
 ## How it scores
 
 - A token is a word, a number, a string or a punctuation mark. All names are alike, including those of functions, and so are all strings. A Python docstring is a comment.
-- A token is set aside if it's in a run of 16 that the starter code or a taught passage also has, or in a whole copy of one that's shorter. Each line of the starter is also set aside once, however short it is, so the starter's line breaks matter. A starter line that the student has changed may count as theirs.
+- A token is set aside if it's in a run of 16 that the starter code or a taught passage also has, or in a whole copy of one that's shorter. Each line of the starter is also set aside once, however short it is, and so is what a student kept of a line that she filled in.
 - What's left is matched in runs of at least 16 tokens, longest first. A run goes straight past code that was set aside, and may pick up a few tokens by chance at each end.
 - The score is the share of both students' remaining tokens that are matched, rounded down. So marking a passage as taught can also raise a score, if only one of the two had used it.
 - A verdict stands until the teacher changes it or removes a student, even if the score falls to nothing.
+
+### Blanks in the starter
+
+**A line is filled in if its keywords and punctuation are all there, in order, in its place among the starter's other lines.** Only what she put in counts as hers. She may add code anywhere in the line, and may replace whatever could be a stand-in: a name, a string, a number, `None`, `null`, `true`, `false`, `pass`, `...`, `?`, `[]` or `{}`. If her work can be read in several ways, the page takes the one that keeps the most of the starter with the fewest gaps. If she has moved or removed lines, it goes by those that she left whole.
+
+The limit is that the page goes by shape and place, and can't know what she meant:
+- If she takes a keyword or punctuation out of a line, the whole line counts as hers. So it may if she moves a filled line away from its neighbors, or replaces a number in a line that has more than three. The starter's line breaks matter here, though hers don't.
+- Code of her own can be taken for a starter line that she removed, or for one right beside it, if it has that line's shape and stands in its place. No more is set aside than the line has.
+- A name that she typed may pass for the `___` that it replaced, and a name of the starter's with her code on both sides may count as hers.
+- Past some 4,000 tokens in both files, a starter whose lines are nearly all alike is lined up in pieces, and a few lines may be missed where they meet.
 
 ## Its rules
 
@@ -37,7 +47,7 @@ The proofs are about calls that return, and don't rule out a panic. What the scr
 
 **Starter code and taught passages contribute nothing.**
 - Proved: none of the tokens that are compared is in a run of 16 from the starter or a taught passage, or in a whole copy of a shorter one.
-- Only tested: finding the starter's short lines, turning the teacher's marks into those passages, and that a student's own code is all kept.
+- Only tested: finding the starter's short lines and those that were filled in, turning the teacher's marks into those passages, and that a student's own code is kept, inside a blank or outside one.
 
 **No token is counted twice in a match.**
 - Proved: a pair's passages don't overlap on either side, each is really in both students' work, and together they're no longer than either's. The queue is in order of score.
@@ -54,7 +64,7 @@ In site/src, the first three folders have the rules and their claims, with no va
 | | |
 |-|-|
 | reading/ | Turns code into tokens. disguises.stet has the proofs about names and comments. |
-| comparing/ | Sets given code aside, and matches two works. |
+| comparing/ | Sets given code aside, and matches two works. blanks.stet lines a submission up with the starter. |
 | review/ | The assignment, its scores, aligned passages, lessons and notes. |
 | desk.stet | The page's state, and saving it. |
 | screens/ | The views, with their styles and page tests. |

@@ -1,17 +1,13 @@
 // Tells a student's own tokens from those that everyone was given.
 import ../reading/pieces { Symbol }
 import ../reading/tokens { Token }
-import ./starter_lines
+import ./starter_lines { StarterLines }
 import ./work { Work, appears_in, shortest_run }
 
 pub type Origin = own | starter | taught
 
 // The starter code, and the passages that were taught in class.
-pub type Given {
-  pub readonly starter: Work,
-  lines: Map<starter_lines.Pattern, Int>,
-  pub readonly lessons: List<Work>,
-}
+pub type Given { pub readonly starter: Work, lines: StarterLines, pub readonly lessons: List<Work> }
 
 pub fn Given.new(starter: [Token], lessons: [List<Symbol>]) -> Given {
   claim result.starter.symbols == starter.map(token => token.symbol)
@@ -19,7 +15,7 @@ pub fn Given.new(starter: [Token], lessons: [List<Symbol>]) -> Given {
 
   Given {
     starter: Work(starter.map(token => token.symbol)),
-    lines: starter_lines.patterns_of(starter),
+    lines: StarterLines(starter),
     lessons: lessons.map(lesson => Work(lesson)),
   }
 }
@@ -61,7 +57,9 @@ pub fn Given.origins(self, symbols: [Symbol]) -> List<Origin> {
     mark(edit origins, whole, lesson, :taught)
   }
 
-  for line in starter_lines.find(@lines, symbols) { origins[line.start..line.end].fill(:starter) }
+  for at, is_kept in @lines.find(symbols) {
+    if is_kept { origins[at] = :starter }
+  }
 
   mark(edit origins, whole, @starter, :starter)
   origins

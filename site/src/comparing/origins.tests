@@ -129,3 +129,87 @@ test "whatever is put in a starter's blanks is all that's left" (steps: List<Ste
 
   expect own(code, starter: starter, language: language) == typed.join(" ")
 }
+
+const average = """
+  def average(marks):
+    total = ___
+    for i in range(___):
+      total = total + marks[___]
+    return round(total / ___, 1)
+
+  """
+
+const averaged = """
+  def average(marks):
+    total = 0
+    for i in range(9):
+      total = total + marks[-i]
+    return round(total / 9, 1)
+
+  """
+
+test "a number is a stand-in too, unless its line is data" {
+  starter = "int f() \{\n return {each("0", "-1", "0.0")};\n}"
+  expect own("int f() \{ return g(7); }", starter: starter, language: :c) == "g ( 7 )"
+  expect own("x = [5, 6, 7, 8]", starter: "x = [1, 2, 3, 4]") == "x = [ 5 , 6 , 7 , 8 ]"
+}
+
+test "a stand-in that's left in place isn't the student's" {
+  expect own("def f():\n  del a\n  pass\n  del b", starter: "def f():\n  pass") == "del a del b"
+}
+
+test "a blank's brackets are its own" {
+  expect own("del f(g(7) + 8)\ndel a", starter: "del f()") == "g ( 7 ) + 8 del a"
+  expect own("a = g(7)\nb = f(x=8)\nc = 9", starter: "a = None\nb = None\nc = None")
+    == "g ( 7 ) f ( x = 8 ) 9"
+}
+
+test "she may put a block around a line that she fills in" {
+  expect own("int a; if (b) \{ a = 7; } int c;", starter: "int a;\na = ;\nint c;", language: :c)
+    == "if ( b ) \{ 7 }"
+}
+
+test "a function of her own that begins like the starter's is all hers" {
+  mine = "def top(marks):\n  m = {each("marks[0]", "0")}\n  for i in range(1, len(marks)): del m\n"
+  code = each(mine + averaged, averaged + mine)
+  expect own(code, starter: average) == own(code.replace(averaged, "0 9 - 9\n"))
+}
+
+test "a line that she rewrote is hers, and the others are still the starter's" {
+  code = averaged.replace("for i in range(9)", "while i < 9")
+  expect own(code, starter: average) == "0 while i < 9 : - 9"
+}
+
+test "a line that she removed isn't looked for in a function of her own" {
+  mine = "def top(a, b):\n  for i in range(a + b): del a\n"
+  code = averaged.replace("for i in range(9):", "") + mine
+  expect own(code, starter: average) == "0 - 9 {own(mine)}"
+}
+
+test "blanks are found in functions that she has moved" {
+  twice = "def twice(x):\n  return ___ * x\n"
+  expect own(twice.replace("___", "2") + averaged, starter: average + twice) == "2 0 9 - 9"
+}
+
+test "blanks are found all through a long starter" {
+  set_time_limit(120s)
+  (rows, mine) = (1_000, "while x: del x\n")
+  starter = "x = ___\n".repeat(rows) + average
+  code = "x = 7 + 8\n".repeat(rows) + averaged + mine
+  expect own(mine + code, starter: starter)
+    == "{own(mine)} {"7 + 8 ".repeat(rows)}0 9 - 9 {own(mine)}"
+}
+
+test "the starter's lines never take a token that they don't have, or take one twice" (
+  given: List<(Exercise, Blank)>,
+  written_afresh: List<(Exercise, Answer)>,
+) {
+  starter = tokenize(:java, given.map(it => it.0.java.replace("@", it.1.java)).join("\n"))
+  hers = symbols(:java, written_afresh.map(it => it.0.java.replace("@", it.1.code)).join("\n"))
+  var unused = starter.map(token => token.symbol)
+  for at, is_kept in StarterLines(starter).find(hers) {
+    if not is_kept { continue }
+    expect unused.has(hers[at])
+    unused.swap_remove(unused.find(hers[at]) else panic("it has just been found"))
+  }
+}

@@ -1,79 +1,170 @@
 // Starter code is often a skeleton, whose lines end up far apart once the student has filled it in.
 // Such a line is too short to be set aside wherever it appears, since `total = 0` looks like any
-// other `x = 0`. So each line is set aside once, where the code around it agrees best.
+// other `x = 0`. So each line is set aside once, apart from what she put in its blanks.
 import ../reading/pieces { Symbol }
 import ../reading/tokens { Token }
+import ./blanks { line_up }
+import ./slots { Code, Codebook, Slot }
 import ./work { shortest_run }
 
-// The positions of a line's tokens.
-pub data Line { start: Size, end: Size }
+// The positions of a stretch of tokens.
+data Span { start: Size, end: Size }
 
-// A line of the starter, with the symbols on each side of it.
-pub type Pattern { before: List<Symbol>, line: List<Symbol>, after: List<Symbol> }
+// A line of the starter, with the tokens on each side of it.
+type Pattern { before: List<Code>, line: List<Code>, after: List<Code> }
 
-// Somewhere that a pattern's line appears in a submission.
-type Sighting { pattern_index: Size, place: Line, agreement: Int }
+// Somewhere that a pattern's line appears whole in a submission.
+type Sighting { pattern_index: Size, place: Span, agreement: Int }
 
-// How many of the starter's lines have each pattern. The rows of a long table mostly have the same
-// one, and so are looked for together.
-pub fn patterns_of(starter: [Token]) -> Map<Pattern, Int> {
-  symbols = starter.map(token => token.symbol)
-  var patterns = Map<Pattern, Int>()
-  for Line { start, end } in lines_of(starter) {
-    pattern = Pattern {
-      before: symbols[..start].last_items(shortest_run),
-      line: copy symbols[start..end],
-      after: symbols[end..].first_items(shortest_run),
-    }
-
-    patterns.get_or_insert(pattern, 0) += 1
-  }
-
-  patterns
+pub type StarterLines {
+  codebook: Codebook,
+  slots: List<Slot>,
+  lines: List<Span>,
+  // The lines that have each pattern. The rows of a long table mostly have the same one, and so
+  // are looked for together.
+  patterns: Map<Pattern, List<Size>>,
 }
 
-fn lines_of(tokens: [Token]) -> List<Line> {
-  var lines = List<Line>()
+pub fn StarterLines.new(starter: [Token]) -> StarterLines {
+  codebook = Codebook(starter)
+  codes = starter.map(token => codebook.code(token.symbol))
+  lines = lines_of(starter)
+  var patterns = Map<Pattern, List<Size>>()
+  for index, Span { start, end } in lines {
+    pattern = Pattern {
+      before: codes[..start].last_items(shortest_run),
+      line: copy codes[start..end],
+      after: codes[end..].first_items(shortest_run),
+    }
+
+    patterns.get_or_insert(pattern, []).push(index)
+  }
+
+  slots = lines.flat_map(line => codebook.slots(starter[line.start..line.end]))
+  StarterLines { codebook, slots, lines, patterns }
+}
+
+fn lines_of(tokens: [Token]) -> List<Span> {
+  var lines = List<Span>()
   for at, token in tokens {
     if not token.starts_line and edit lines.last() is some(line) {
       line.end = at + 1
     } else {
-      lines.push(Line { start: at, end: at + 1 })
+      lines.push(Span { start: at, end: at + 1 })
     }
   }
 
   lines
 }
 
-// Where the starter's lines are in a submission.
-pub fn find(patterns: Map<Pattern, Int>, symbols: [Symbol]) -> List<Line> {
-  var unplaced = patterns.values(), is_taken = List.filled(symbols.size, false)
-  var places = List<Line>()
-  for Sighting { pattern_index, place, .. } in sightings(patterns.keys(), symbols) {
-    if unplaced[pattern_index] == 0 or is_taken[place.start..place.end].has(true) { continue }
+// Where each of the starter's lines has been found so far, and which tokens came from them.
+type Found { places: List<Span?>, is_kept: List<Bool> }
 
-    unplaced[pattern_index] -= 1
-    is_taken[place.start..place.end].fill(true)
-    places.push(place)
+// A whole line is a landmark if this many tokens agree, in it and around it.
+const landmark_agreement = 7
+
+// Which tokens of a submission were kept from the starter's lines.
+pub fn StarterLines.find(self, symbols: [Symbol]) -> List<Bool> {
+  codes = symbols.map(symbol => @codebook.code(symbol))
+  var found = Found {
+    places: List.filled(@lines.size, none),
+    is_kept: List.filled(codes.size, false),
   }
 
-  places
+  in_order = line_up(@slots, codes)
+  if in_order is some(places) { found.keep(0, @lines, 0, places) }
+  whole = @sightings(found, codes)
+
+  // If she has moved or removed some lines, the rest are looked for between the landmarks.
+  if in_order is none {
+    landmarks = whole[..whole.partition_point(it => it.agreement >= landmark_agreement)]
+    @place_whole(edit found, landmarks)
+    for missing in found.missing_lines() { @place_between(edit found, missing, codes) }
+  }
+
+  @place_whole(edit found, whole)
+  found.is_kept
 }
 
-// Those that agree best come first.
-fn sightings(patterns: [Pattern], symbols: [Symbol]) -> List<Sighting> {
-  var found = List<Sighting>()
-  for pattern_index, pattern in patterns {
-    for start, symbol in symbols {
-      if symbol != pattern.line[0] or not symbols[start..].starts_with(pattern.line) { continue }
+// Where the lines that have no place yet appear whole. Those that agree best come first.
+fn StarterLines.sightings(self, found: Found, codes: [Code]) -> List<Sighting> {
+  var seen = List<Sighting>()
+  for pattern_index, pattern in @patterns.keys() {
+    if @patterns[pattern].all(line => found.places[line] is not none) { continue }
 
-      place = Line { start, end: start + pattern.line.size }
-      before = symbols[..start].common_suffix(pattern.before).size
-      after = symbols[place.end..].common_prefix(pattern.after).size
-      found.push(Sighting { pattern_index, place, agreement: before + pattern.line.size + after })
+    for start, code in codes {
+      if code != pattern.line[0] or not codes[start..].starts_with(pattern.line) { continue }
+
+      place = Span { start, end: start + pattern.line.size }
+      before = codes[..start].common_suffix(pattern.before).size
+      after = codes[place.end..].common_prefix(pattern.after).size
+      seen.push(Sighting { pattern_index, place, agreement: before + pattern.line.size + after })
     }
   }
 
-  found.sort_by(it => -it.agreement)
-  found
+  seen.sort_by(it => -it.agreement)
+  seen
+}
+
+fn StarterLines.place_whole(self, edit found: Found, whole: [Sighting]) {
+  var unplaced =
+    @patterns.values().map(lines => lines.filter(line => found.places[line] is none).reversed())
+
+  for Sighting { pattern_index, place, .. } in whole {
+    if found.is_kept[place.start..place.end].has(true) { continue }
+
+    line = unplaced[pattern_index].pop() else continue
+    found.places[line] = place
+    found.is_kept[place.start..place.end].fill(true)
+  }
+}
+
+// Looks for some lines after the one above them, and for any that are left before the one below.
+// Unless code was moved, that's the same place.
+fn StarterLines.place_between(self, edit found: Found, missing: Span, codes: [Code]) {
+  above = found.place_of(missing.start - 1)?.end else 0
+  below = found.place_of(missing.end)?.start else codes.size
+  first_end = above + (found.is_kept[above..].find(true) else (codes.size - above))
+  @place_filled(edit found, missing, codes, Span { start: above, end: first_end })
+  if first_end == below { return }
+
+  last_placed = found.places[..missing.end].find_last_where(place => place is not none) else -1
+  last_kept = found.is_kept[..below].find_last(true) else -1
+  rest = Span { start: last_placed + 1, end: missing.end }
+  @place_filled(edit found, rest, codes, Span { start: last_kept + 1, end: below })
+}
+
+fn StarterLines.place_filled(self, edit found: Found, wanted: Span, codes: [Code], room: Span) {
+  lines = @lines[wanted.start..wanted.end]
+  last = lines.last() else return
+  slots = @slots[lines[0].start..last.end]
+  places = line_up(slots, codes[room.start..room.end], may_skip_lines: true) else return
+  found.keep(wanted.start, lines, room.start, places)
+}
+
+// Records where some lines' tokens were lined up, among the tokens from `offset` on.
+fn Found.keep(edit self, first_line: Int, lines: [Span], offset: Int, places: [Int?]) {
+  for index, Span { start, end } in lines {
+    kept = places[start - lines[0].start..end - lines[0].start].filter_map(at => offset + try at)
+    last = kept.last() else continue
+    @places[first_line + index] = Span { start: kept[0], end: last + 1 }
+    for at in kept { @is_kept[at] = true }
+  }
+}
+
+fn Found.place_of(self, line: Int) -> Span? { try @places.get(line) }
+
+// The stretches of lines that have no place yet.
+fn Found.missing_lines(self) -> List<Span> {
+  var missing = List<Span>()
+  for line, place in @places {
+    if place is not none { continue }
+    if edit missing.last() is some(last) and last.end == line {
+      last.end += 1
+    } else {
+      missing.push(Span { start: line, end: line + 1 })
+    }
+  }
+
+  missing
 }

@@ -61,3 +61,12 @@ test "names, comments and a student's line breaks make no difference to a blank"
   expect outcome(:c, c_starter.replace("TODO", "toʻldiring"), c_answer(), squeezed)
     == "6 and 6, no pair"
 }
+
+test "a blank's comment can be anything, or nothing, and a stand-in can have any name" {
+  (one, other) = (c_answer(index: long_index), c_answer(index: long_index) + c_top)
+  starter = c_starter.replace("/* TODO */", each("/* TODO */", "", "/* a\nb */", "// TODO\n"))
+  expect outcome(:c, starter, one, other) == "24 and 79, 24 match, 46%"
+
+  renamed = python_starter.replace("___", each("marks", "TODO")).replace("total", "___")
+  expect outcome(:python, renamed, python_answer, python_answer) == "7 and 7, no pair"
+}

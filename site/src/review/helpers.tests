@@ -27,7 +27,10 @@ pub const c_starter = """
 // Puts each answer in the next blank.
 pub fn filled(starter: Str, blank: Str, answers: [Str]) -> Text {
   var code = ""
-  for index, part in starter.split_text(blank).list() { code += "{part}{answers.get(index) else ""}" }
+  for index, part in starter.split_text(blank).list() {
+    code += "{part}{answers.get(index) else ""}"
+  }
+
   code
 }
 

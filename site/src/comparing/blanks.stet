@@ -1,0 +1,120 @@
+// Lines a student's tokens up with a starter whose blanks she has filled in.
+//
+// Names and comments mustn't matter, so nothing says where the blanks are. She may have put code
+// anywhere, and may have replaced anything that could be a stand-in. Of the ways to read her work
+// so, this finds the one that keeps the most of the starter with the fewest gaps.
+import ./seams { Seam, seam_of }
+import ./slots { Code, Slot, is_mark, name_code }
+
+// A search takes a step for each slot against each of her tokens. So a long one is cut in two
+// wherever there's a sure place for it, and a very long one is cut even at a guess.
+const quick_steps = 1 << 17
+const max_steps = 1 << 24
+
+// This matches no code. It holds each half to its seam, where a gap would otherwise be free.
+const pin = Slot { code: 0, starts_line: true, may_be_stand_in: false }
+
+// Where each slot is in her code, or none for one that was replaced or left out. Each line is there
+// or left out as a whole. Unless lines may be left out, there may be no answer at all.
+pub fn line_up(slots: [Slot], hers: [Code], may_skip_lines: Bool = false) -> List<Int?>? {
+  steps = Int(slots.size) * (hers.size + 1)
+  seam = if steps > quick_steps { seam_of(slots, hers) } else { none }
+  if seam is some(Seam { cut, at, is_sure }) and (is_sure or steps > max_steps) {
+    above = try line_up(slots[..cut] + [pin], hers[..at] + [pin.code], may_skip_lines)
+    below = try line_up([pin] + slots[cut..], [pin.code] + hers[at..], may_skip_lines)
+    return above[..cut] + below[1..].map(place => place.map(it => at + it - 1))
+  }
+
+  search(slots, hers, may_skip_lines)
+}
+
+// A reading of all that follows some slot and token. It's one number, since a search compares
+// millions, and a float, since a browser has quick lists of those. The whole part is its score. The
+// fraction gives the step at which it first keeps a token, counted back from the last, or is 0 if
+// it keeps none. So a tie goes to the earlier.
+type Reading = F64
+
+const step_fraction = 0.5 / F64(max_steps)
+const impossible = -F64.infinity()
+
+fn first_step(reading: Reading) -> i32 {
+  i32(((reading - reading.floor()) / step_fraction).to_int() else panic("the reading is possible"))
+}
+
+// A reading gains by each token that it keeps, and pays for each gap and for each stretch of lines
+// that it leaves out. It also pays 1 for each token in a gap, so of two equals the tighter wins.
+const token_worth = 4096.0
+const gap_cost = 1.75 * token_worth
+const skip_cost = 12.0 * token_worth
+
+// Works back from the last slot. For each of her tokens it knows the best reading of the rest, both
+// when the token before was kept and when a gap is open already.
+fn search(slots: [Slot], hers: [Code], may_skip_lines: Bool) -> List<Int?>? {
+  width = hers.size + 1
+  steps = slots.size * width
+  (within_line, between_lines) = gap_sizes_in(hers)
+  var next_kept = List.filled(steps + 1, i32(0))
+
+  // Her own code may go on after the starter's, so every reading ends in a gap, of any length.
+  var after_token = List.filled(width, -gap_cost)
+  var in_gap = List.filled(width, 0.0), from_later_line = List.filled(width, 0.0)
+  for index, slot in reverse slots {
+    follows_name = slots.get(index - 1)?.code == name_code
+    gap_sizes = if slot.starts_line { between_lines[..] } else { within_line[..] }
+    var beyond = impossible
+    for at in reverse 0..width {
+      var kept = impossible
+      if at < hers.size and hers[at] == slot.code and beyond > impossible {
+        step = steps - index * width - at
+        next_kept[step] = first_step(beyond)
+        kept = beyond.floor() + token_worth + F64(step) * step_fraction
+      }
+
+      var best = kept
+      if slot.may_be_stand_in { best = max(best, in_gap[at]) }
+      size = gap_sizes[at]
+      if size > 0 { best = max(best, in_gap[at + size] - F64(size)) }
+      if slot.starts_line and may_skip_lines {
+        skipping = from_later_line[at]
+        from_later_line[at] = max(best, skipping)
+        best = max(best, skipping - skip_cost)
+      }
+
+      // A name that her code goes on from, as in `x[0]`, may only pass for a stand-in by chance.
+      doubt = if follows_name and at < hers.size and is_mark(hers[at]) { token_worth } else { 0.0 }
+      beyond = after_token[at]
+      after_token[at] = max(kept, best - gap_cost - doubt)
+      in_gap[at] = best
+    }
+  }
+
+  // It also begins in one.
+  best = in_gap.max_by(it => it) else impossible
+  if best == impossible { return none }
+
+  var places = List<Int?>.filled(slots.size, none), step = first_step(best)
+  while step > 0 {
+    places[(steps - step) / width] = (steps - step) % width
+    step = next_kept[step]
+  }
+
+  places
+}
+
+// How far a gap goes on from each token, within a line and between two. It takes a bracket whole,
+// and in a line it can't close one, which is shown by 0. She may put a block around a line, though.
+fn gap_sizes_in(hers: [Code]) -> (List<i32>, List<i32>) {
+  var within_line = List.filled(hers.size, i32(1)), between_lines = copy within_line
+  var open = List<Int>()
+  for at, code in hers {
+    if code is '(' | '[' | '{' { open.push(at) }
+    if code is not ')' | ']' | '}' { continue }
+
+    within_line[at] = 0
+    start = open.pop() else continue
+    within_line[start] = i32(at + 1 - start)
+    if code != '}' { between_lines[start] = within_line[start] }
+  }
+
+  (within_line + [0], between_lines + [0])
+}

@@ -1,0 +1,63 @@
+// The starter's tokens, made ready to be looked for in a submission.
+import ../reading/pieces { Symbol }
+import ../reading/tokens { Token }
+
+// Symbols are numbered, since numbers are much quicker to compare. A mark's number is its byte.
+pub type Code = i32
+
+pub const name_code: Code = 1
+const text_code: Code = 2
+const first_word_code = 256
+
+pub fn is_mark(code: Code) -> Bool { text_code < code < first_word_code }
+
+// The starter's keywords and numbers. Those that it doesn't have all get one more code.
+pub type Codebook { words: Map<Text, Int> }
+
+pub fn Codebook.new(starter: [Token]) -> Codebook {
+  var words = Map<Text, Int>()
+  for token in starter { _ = words.get_or_insert(spelling_of(token), words.size) }
+  Codebook { words }
+}
+
+pub fn Codebook.code(self, symbol: Symbol) -> Code {
+  match symbol {
+    :name => name_code
+    :text => text_code
+    :exact(mark) if mark.size == 1 and not is_number(mark) => mark[0]
+    :exact(word) => Code(first_word_code + (@words.get(word) else @words.size))
+  }
+}
+
+pub data Slot { code: Code, starts_line: Bool, may_be_stand_in: Bool }
+
+// A line with more numbers than this is data, and one that has other numbers is a different line.
+const max_stand_in_numbers = 3
+
+// Any name may be a stand-in, since the spelling of `___` mustn't matter.
+pub fn Codebook.slots(self, line: [Token]) -> List<Slot> {
+  words = line.map(spelling_of)
+  is_data = words.count(is_number) > max_stand_in_numbers
+  List.filled_by(line.size, at => {
+    (before, word, after) = (words.get(at - 1) else "", words[at], words.get(at + 1) else "")
+    Slot {
+      code: @code(line[at].symbol),
+      starts_line: at == 0,
+      may_be_stand_in: line[at].symbol is :name | :text
+        or word is "None" | "null" | "nullptr" | "True" | "False" | "true" | "false" | "pass" | "?"
+        or (not is_data and (is_number(word) or (word == "-" and is_number(after))))
+        or are_a_stand_in(before, word)
+        or are_a_stand_in(word, after),
+    }
+  })
+}
+
+fn spelling_of(token: Token) -> Text {
+  if token.symbol is :exact(spelling) { spelling } else { "" }
+}
+
+fn is_number(word: Text) -> Bool { word.bytes.first() is some('0'..='9') }
+
+fn are_a_stand_in(mark: Str, next: Str) -> Bool {
+  (mark, next) is (".", ".") | ("[", "]") | ("\{", "}")
+}
