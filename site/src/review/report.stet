@@ -1,7 +1,7 @@
 // What the teacher takes away: who to talk to, and the evidence.
 import ./analysis { Analysis, Pair }
 import ./assignment { Assignment }
-import ./listing { Line }
+import ./listing { Line, Span }
 import ./passages { LineRange, Passage, Row, passages }
 
 pub const caution = "Similar code is a reason to ask, and not proof of copying."
@@ -40,15 +40,27 @@ pub fn as_text(assignment: Assignment, analysis: Analysis) -> Text {
 
 fn passage_text(pair: Pair, passage: Passage) -> Text {
   renames = passage.renames.map(((from, to)) => "{from} ↔ {to}").join(", ")
+  (left, right) = (shared_lines(passage.rows, row => row.left), shared_lines(passage.rows, row => row.right))
+  has_given = (left + right).any(line => line.spans.any(is_given))
   "\n--- {passage.run.size} shared tokens ---\n"
-    + side_text(pair.left.student, passage.left_lines, passage.rows, row => row.left)
-    + side_text(pair.right.student, passage.right_lines, passage.rows, row => row.right)
+    + (if has_given { "Code in ⟦ ⟧ is starter code or was taught, and doesn't count.\n" } else { "" })
+    + side_text(pair.left.student, passage.left_lines, left)
+    + side_text(pair.right.student, passage.right_lines, right)
     + if renames.is_empty() { "" } else { "Names that differ: {renames}\n" }
 }
 
 // Plain text can't dim a line that doesn't count, so those are left out.
-fn side_text(student: Str, range: LineRange, rows: [Row], side: fn(Row) -> Line?) -> Text {
-  lines = rows.filter_map(side).filter(line => line.spans.any(it => it.tone is :shared | :renamed))
-  "{student}, {range.label()}:\n"
-    + lines.map(line => "{"{line.number}".pad_start(5)} | {line.text()}\n").join("")
+fn shared_lines(rows: [Row], side: fn(Row) -> Line?) -> List<Line> {
+  rows.filter_map(side).filter(line => line.spans.any(it => it.tone is :shared | :renamed))
 }
+
+fn side_text(student: Str, range: LineRange, lines: [Line]) -> Text {
+  "{student}, {range.label()}:\n"
+    + lines.map(line => "{"{line.number}".pad_start(5)} | {bracketed(line)}\n").join("")
+}
+
+fn bracketed(line: Line) -> Text {
+  line.spans.map(span => if is_given(span) { "⟦{span.text}⟧" } else { span.text }).join("")
+}
+
+fn is_given(span: Span) -> Bool { span.tone is :starter | :taught }

@@ -118,3 +118,20 @@ test "the evidence and the printout mark only what was put in the blanks" {
   expect tab.texts(css(".line:last-child .starter")).join(" _ ")
     == "int jami = _ ; _ for (int i = 0; _ ; i++) _ jami += a[ _ ]; _ return (double) jami / _ ;"
 }
+
+test "the download tells the starter's part of a line from the student's" {
+  tab = open_copied_blanks()
+  go_to(tab, "Notes")
+  tab.click("Download")
+  expect tab.downloads()[0].text().contains("""
+    --- 24 shared tokens ---
+    Code in ⟦ ⟧ is starter code or was taught, and doesn't count.
+    Aziz, lines 2–5:
+        2 |     ⟦int total =⟧ 0⟦;⟧
+        3 |     ⟦for (int i = 0;⟧ i < n⟦; i++)⟧
+        4 |         ⟦total += a[⟧(i * 7 + n / 2 - 1) % n + i % 3 * 2⟦];⟧
+        5 |     ⟦return (double) total /⟧ n⟦;⟧
+    Lola, lines 2–5:
+        2 |     ⟦int jami =⟧ 0⟦;⟧
+    """)
+}
