@@ -46,3 +46,10 @@ test "on a phone, Edit and Remove are clear of each other" {
   go_to(tab, "Homework")
   expect not tab.bounding_box("Edit Aziz").overlaps(tab.bounding_box("Remove Aziz"))
 }
+
+test "no heading is cut short" {
+  tab = open_sample()
+  go_to(tab, "Homework")
+  tab.resize(1280, 800)
+  expect not tab.overflows_horizontally(css("th button, th button *"))
+}
