@@ -47,9 +47,16 @@ test "on a phone, Edit and Remove are clear of each other" {
   expect not tab.bounding_box("Edit Aziz").overlaps(tab.bounding_box("Remove Aziz"))
 }
 
-test "no heading is cut short" {
+test "no heading is cut short or out of sight, in any window and whichever column is sorted" {
+  set_time_limit(120s)
   tab = open_sample()
   go_to(tab, "Homework")
-  tab.resize(1280, 800)
-  expect not tab.overflows_horizontally(css("th button, th button *"))
+  for heading in ["Student", "Tokens that count", "Starter", "Taught"] {
+    tab.click(css("th button", text: heading))
+    for width in [800, 1024, 1151, 1280, 1920] {
+      tab.resize(width, 800)
+      expect not tab.overflows_horizontally(css("th button, th button *"))
+      expect not tab.overflows_horizontally(css(":has(> table)"))
+    }
+  }
 }
