@@ -2,6 +2,7 @@
 .details { display: grid; grid-template-columns: minmax(0, 1fr) 8.5rem; gap: .75rem }
 form { max-width: none; --code-min-height: 11rem; --code-max-height: 16rem }
 
-@media (max-width: 1000px) {
+/* Below this, the table of submissions needs the whole width. */
+@media (max-width: 1150px) {
   .homework { grid-template-columns: minmax(0, 1fr) }
 }

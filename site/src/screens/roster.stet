@@ -24,9 +24,9 @@ pub view Roster() {
 
   live columns = [
     data_table.column("student", "Student"),
-    data_table.column("own", "Tokens that count", numeric: true),
-    data_table.column("starter", "Starter", numeric: true),
-    data_table.column("taught", "Taught", numeric: true),
+    data_table.column("own", "Tokens that count", width: 172, numeric: true),
+    data_table.column("starter", "Starter", width: 96, numeric: true),
+    data_table.column("taught", "Taught", width: 96, numeric: true),
     data_table.actions_column("Actions", width: 96),
   ]
 
