@@ -41,3 +41,9 @@ test "the bar, the dial, the passage and the tabs all show the right figures" {
   teach_the_sort(tab)
   expect tab.texts(css("[role=tab] .badge")) == ["8", "3", "1", "0"]
 }
+
+test "on a phone, both students' code is on the screen" {
+  tab = open_sample()
+  tab.resize(390, 800)
+  expect tab.bounding_boxes(css(".source, .heads p")).all(box => box.x + box.width <= 390.0)
+}
