@@ -1,4 +1,4 @@
-import test_tabs { becomes_true, css, open_tab, wait }
+import test_tabs { BrowserTab, becomes_true, css, open_tab, wait }
 import ./screens/steps { go_to, open_sample, queue_of, teach_the_sort }
 
 with test_tabs
@@ -61,6 +61,32 @@ test "every screen fits a phone" {
 
   tab.click("All assignments")
   expect not tab.overflows_horizontally(css("html"))
+}
+
+// Every line of code is inside the window and wide enough to read, and nothing around it scrolls
+// sideways or cuts it off.
+fn shows_all_its_code(tab: BrowserTab, width: Int) -> Bool {
+  tab.bounding_boxes(css(".line:has(.source)")).all(box => {
+    0.0 <= box.x and box.x + box.width <= F64(width) and box.width >= 240.0
+  }) and not tab.overflows_horizontally(css(":has(.source), .source"))
+}
+
+test "wherever two students' code is shown, it can be read without scrolling sideways" {
+  set_time_limit(120s)
+  width = each(320, 390, 640, 641)
+  tab = open_tab("/")
+  tab.resize(width, 800)
+  expect shows_all_its_code(tab, width)
+  for button in ["Try a sample class", "Worth discussing", "Whole files", "Shared passages"] {
+    tab.click(button)
+    expect shows_all_its_code(tab, width)
+  }
+
+  tab.click("Taught in class: lines 13–29")
+  expect shows_all_its_code(tab, width)
+  tab.click("Cancel")
+  go_to(tab, "Notes")
+  expect shows_all_its_code(tab, width)
 }
 
 test "a tab goes back to the start when another deletes its assignment" {
