@@ -14,7 +14,7 @@ It's written in Stet, whose pages are experimental. It has been tried only in Ch
 **Try a sample class** is the quickest tour. Press **Taught in class** on the first passage, accept the lines that it suggests, and 22 pairs become 3.
 
 1. **Homework.** Choose the language, and add the starter code. Paste each submission, or drop files that are named for their students. Each can be up to 60 kB.
-2. **Pairs.** Read the shared passages side by side, and mark the pair as a coincidence, allowed teamwork or worth discussing. The keys are 1, 2 and 3, and N for the next pair. If a passage came from class, mark all of it or some of its lines as taught, and every pair is scored again.
+2. **Pairs.** Read the shared passages side by side, or on a phone one above the other, and mark the pair as a coincidence, allowed teamwork or worth discussing. The keys are 1, 2 and 3, and N for the next pair. If a passage came from class, mark all of it or some of its lines as taught, and every pair is scored again.
 3. **Taught.** See who used each passage, paste more code from class, or let a passage count again.
 4. **Notes.** Print or download who to talk to, your notes and the evidence. The download puts ⟦ ⟧ around starter code and taught code in the lines that it quotes. Anyone who can open this browser profile can read them too, so delete the assignment if the computer is shared.
 

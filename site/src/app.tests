@@ -68,7 +68,7 @@ test "every screen fits a phone" {
 fn shows_all_its_code(tab: BrowserTab, width: Int) -> Bool {
   tab.bounding_boxes(css(".line:has(.source)")).all(box => {
     0.0 <= box.x and box.x + box.width <= F64(width) and box.width >= 240.0
-  }) and not tab.overflows_horizontally(css(":has(.source), .source"))
+  }) and not tab.overflows_horizontally(css(":has(.source):not(.sides, .code), .source"))
 }
 
 test "wherever two students' code is shown, it can be read without scrolling sideways" {

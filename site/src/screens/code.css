@@ -11,6 +11,7 @@
 .absent { background: repeating-linear-gradient(135deg, transparent 0 5px, var(--muted) 5px 7px) }
 .gutter { flex: none; width: 5.5ch; padding-right: 1.5ch; text-align: right; color: var(--muted-foreground); user-select: none }
 .fold { margin: 0; text-align: center; color: var(--muted-foreground); background: var(--muted) }
+.fold-again { display: none }
 
 /* A line that wraps goes on a little to the right of where it began. */
 .source {
@@ -36,10 +37,15 @@
 .legend { margin: 0 }
 .legend span { padding-inline: .5em; border-radius: 4px }
 
-/* Two columns of code can't be read at a phone's width, so there they slide sideways. */
+/* Two columns of code can't be read at a phone's width. So there all of the first student's lines
+   come first, then a rule, and then the second student's name and lines. */
 @media screen and (max-width: 640px) {
-  .spread { overflow-x: auto }
-  .code, .heads { width: 164vw }
+  .spread, .code { display: flex; flex-direction: column }
+  .sides, .spread .code { display: contents }
+  .code::before { content: ""; order: 1; margin-top: .5rem; border-top: 2px solid var(--border) }
+  .sides > * + * { order: 2; border-left: 0 }
+  .fold-again { display: block; order: 2 }
+  .absent { display: none }
   .code { font-size: .68rem }
   .gutter { width: 4ch; padding-right: 1ch }
 }

@@ -3,6 +3,8 @@ import ../review/analysis { Pair }
 import ../review/listing { Line, Listing, listings }
 import ../review/passages { Passage, Row }
 
+const fold_label = "⋯ lines that don't count ⋯"
+
 pub view Evidence(pair: Pair, passage: Passage) {
   <div class="spread">
     <div class="sides heads">
@@ -23,7 +25,9 @@ pub view AlignedRows(rows: [Row]) {
   <div class="code" translate="no">
     for index, row in rows key index {
       if row.left is none and row.right is none {
-        <p class="fold">"⋯ lines that don't count ⋯"</p>
+        // On a phone the two sides are apart, and each needs its own.
+        <p class="fold">{fold_label}</p>
+        <p class="fold fold-again">{fold_label}</p>
       } else {
         <div class="sides"><CodeLine line={row.left}/><CodeLine line={row.right}/></div>
       }

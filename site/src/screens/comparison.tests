@@ -46,4 +46,14 @@ test "on a phone, both students' code is on the screen" {
   tab = open_sample()
   tab.resize(390, 800)
   expect tab.bounding_boxes(css(".source, .heads p")).all(box => box.x + box.width <= 390.0)
+
+  // Each name is above that student's lines, and they aren't mixed with the other's.
+  choose_pair(tab, "Jasur & Malika")
+  tops = [
+    ".heads p:first-child",
+    ".line:first-child",
+    ".heads p:last-child",
+    ".line:last-child",
+  ].flat_map(part => tab.bounding_boxes(css(part)).map(box => box.y))
+  expect tops.size == 14 and List.filled_by(13, row => tops[row] < tops[row + 1]).all(it => it)
 }
