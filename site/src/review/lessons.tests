@@ -1,6 +1,6 @@
 import ../sample/sample { sample_class }
 import ./assignment { Lesson, Material }
-import ./helpers { class_of, line }
+import ./helpers { c_answer, c_starter, class_of, line, long_index }
 
 fn after_teaching(take material: Material, versions: [Excerpt]) -> Analysis {
   material.lessons.push(Lesson { id: 99, title: "", versions })
@@ -29,6 +29,17 @@ test "a passage is taught on both sides, even if starter code runs through only 
   expect pair.score == 100
   expect after_teaching(material, versions_of(pair, pair.found.runs[0])).papers
     .all(it => it.own.is_empty())
+}
+
+test "the answers to some blanks can be taught, and the starter's part stays the starter's" {
+  code = c_answer(index: long_index)
+  material = Material { ..class_of([code, code]), language: :c, starter: c_starter }
+  pair = Analysis(material).pairs[0]
+  line_four = part_on(pair, pair.found.runs[0], LineRange { first: 4, last: 4 })
+  (run, counts) = each((pair.found.runs[0], [0, 24, 43]), (line_four, [5, 19, 43]))
+  for paper in after_teaching(material, versions_of(pair, run)).papers {
+    expect [paper.count(:own), paper.count(:taught), paper.count(:starter)] == counts
+  }
 }
 
 test "once any passage of the sample is taught, none of its tokens count" {
