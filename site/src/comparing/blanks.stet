@@ -10,6 +10,7 @@ import ./slots { Code, Slot, is_mark, name_code }
 // wherever there's a sure place for it, and a very long one is cut even at a guess.
 const quick_steps = 1 << 17
 const max_steps = 1 << 24
+const blind_slots = 32
 
 // This matches no code. It holds each half to its seam, where a gap would otherwise be free.
 const pin = Slot { code: 0, starts_line: true, may_be_stand_in: false }
@@ -19,13 +20,36 @@ const pin = Slot { code: 0, starts_line: true, may_be_stand_in: false }
 pub fn line_up(slots: [Slot], hers: [Code], may_skip_lines: Bool = false) -> List<Int?>? {
   steps = Int(slots.size) * (hers.size + 1)
   seam = if steps > quick_steps { seam_of(slots, hers) } else { none }
-  if seam is some(Seam { cut, at, is_sure }) and (is_sure or steps > max_steps) {
-    above = try line_up(slots[..cut] + [pin], hers[..at] + [pin.code], may_skip_lines)
-    below = try line_up([pin] + slots[cut..], [pin.code] + hers[at..], may_skip_lines)
-    return above[..cut] + below[1..].map(place => place.map(it => at + it - 1))
+  if seam is some(found) and (found.is_sure or steps > max_steps) {
+    (above, from) = try line_up_to(found, slots, hers, may_skip_lines)
+    return above + try line_up_from(from, slots[above.size..], hers, may_skip_lines)
   }
 
   search(slots, hers, may_skip_lines)
+}
+
+fn line_up_from(start: Int, slots: [Slot], hers: [Code], may_skip_lines: Bool) -> List<Int?>? {
+  places = try line_up([pin] + slots, [pin.code] + hers[start..], may_skip_lines)
+  places[1..].map(place => place.map(at => start + at - 1))
+}
+
+// The places of the slots before a seam, and where her code goes on from them.
+fn line_up_to(seam: Seam, slots: [Slot], hers: [Code], may_skip_lines: Bool) -> (List<Int?>, Int)? {
+  Seam { cut, at, is_sure } = seam
+  if is_sure {
+    end = Slot { ..pin, starts_line: slots[cut].starts_line }
+    places = try line_up(slots[..cut] + [end], hers[..at] + [end.code], may_skip_lines)
+    return (places[..cut].list(), at)
+  }
+
+  // A guess leaves room to spare, which the lines mustn't slide into. And the last places are
+  // chosen blind to what follows them, so those are given up.
+  places = try line_up_from(0, slots[..cut], hers[..at], may_skip_lines)
+  for index in cut - blind_slots..cut {
+    if places[index] is some(place) { return (places[..index].list(), place) }
+  }
+
+  (places, at)
 }
 
 // A reading of all that follows some slot and token. It's one number, since a search compares

@@ -200,6 +200,29 @@ test "blanks are found all through a long starter" {
     == "{own(mine)} {"7 + 8 ".repeat(rows)}0 9 - 9 {own(mine)}"
 }
 
+test "a long starter's blanks are found even if the answers have the same punctuation as the lines" {
+  set_time_limit(120s)
+  (call, answer) = (Exercise.listing.java + "\n", Answer.long.code)
+  lines = call.repeat(each(0, 28)) + "int x = @;\n".repeat(4) + call.repeat(120)
+  expect own(lines.replace("@", answer), starter: lines.replace("@", `""`), language: :java)
+    == List.filled(lines.bytes.count(byte => byte == '@'), "{answer}").join(" ")
+}
+
+test "a long starter's lines don't slide past those that have longer answers" {
+  set_time_limit(120s)
+  (call, answer) = (Exercise.listing.python + "\n", Answer.long.code)
+  code = call.replace("@", answer).repeat(60) + call.replace("@", "7").repeat(200) + "g(7, 8)"
+  expect own(code, starter: call.replace("@", "None").repeat(260))
+    == "{answer} ".repeat(60 * 4) + "7 ".repeat(200 * 4) + "g ( 7 , 8 )"
+}
+
+test "where a long starter is cut doesn't matter, even inside a line" {
+  (call, answer) = (Exercise.listing.python + "\n", Answer.long.code)
+  lines = "x = 7\n".repeat(each(0..8)) + call.repeat(16)
+  expect own(lines.replace("@", answer), starter: lines.replace("@", each("___", "[]")))
+    == List.filled(16 * 4, "{answer}").join(" ")
+}
+
 test "the starter's lines never take a token that they don't have, or take one twice" (
   given: List<(Exercise, Blank)>,
   written_afresh: List<(Exercise, Answer)>,
