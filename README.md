@@ -28,7 +28,7 @@ It's written in Stet, whose pages are experimental. It has been tried only in Ch
 
 ### Blanks in the starter
 
-**A line is filled in if its keywords and punctuation are all there, in order, in its place among the starter's other lines.** Only what she put in counts as hers. She may add code anywhere in the line, and may replace whatever could be a stand-in: a name, a string, a number, `None`, `null`, `true`, `false`, `pass`, `...`, `?`, `[]` or `{}`. If her work can be read in several ways, the page takes the one that keeps the most of the starter with the fewest gaps. If she has moved or removed lines, it goes by those that she left whole.
+**A line is filled in if its keywords and punctuation are all there, in order, in its place among the starter's other lines.** Only what she put in counts as hers. She may add code anywhere in the line, so long as its brackets pair up, and may replace whatever could be a stand-in: a name, a string, a number, `None`, `null`, `true`, `false`, `pass`, `...`, `?`, `[]` or `{}`. If her work can be read in several ways, the page takes the one that keeps the most of the starter with the fewest gaps. If she has moved or removed lines, it goes by those that she left whole.
 
 The limit is that the page goes by shape and place, and can't know what she meant:
 - If she takes a keyword or punctuation out of a line, the whole line may count as hers. So it may if she moves a filled line away from its neighbors, or replaces a number in a line that has more than three. The starter's line breaks matter here, though hers don't.

@@ -40,10 +40,15 @@ pub fn as_text(assignment: Assignment, analysis: Analysis) -> Text {
 
 fn passage_text(pair: Pair, passage: Passage) -> Text {
   renames = passage.renames.map(((from, to)) => "{from} ↔ {to}").join(", ")
-  (left, right) = (shared_lines(passage.rows, row => row.left), shared_lines(passage.rows, row => row.right))
+  (left, right) =
+    (shared_lines(passage.rows, row => row.left), shared_lines(passage.rows, row => row.right))
   has_given = (left + right).any(line => line.spans.any(is_given))
   "\n--- {passage.run.size} shared tokens ---\n"
-    + (if has_given { "Code in ⟦ ⟧ is starter code or was taught, and doesn't count.\n" } else { "" })
+    + (if has_given {
+      "Code in ⟦ ⟧ is starter code or was taught, and doesn't count.\n"
+    } else {
+      ""
+    })
     + side_text(pair.left.student, passage.left_lines, left)
     + side_text(pair.right.student, passage.right_lines, right)
     + if renames.is_empty() { "" } else { "Names that differ: {renames}\n" }

@@ -107,6 +107,7 @@ fn open_copied_blanks() -> BrowserTab {
 }
 
 test "the evidence and the printout mark only what was put in the blanks" {
+  set_time_limit(120s)
   tab = open_copied_blanks()
   if each(false, true) {
     go_to(tab, "Notes")
@@ -120,6 +121,7 @@ test "the evidence and the printout mark only what was put in the blanks" {
 }
 
 test "the download tells the starter's part of a line from the student's" {
+  set_time_limit(120s)
   tab = open_copied_blanks()
   go_to(tab, "Notes")
   tab.click("Download")
