@@ -30,6 +30,11 @@ test "where two runs overlap, the longer one keeps the tokens" {
   expect found.runs == [Run { left: 0, right: 0, size: 30 }, Run { left: 30, right: 35, size: 20 }]
 }
 
+test "part of a long table is found, though its numbers all end alike" {
+  prices = List.filled_by(400, i => Symbol.exact("{1000 + 10 * i}"))
+  expect matched(prices, prices[200..]).runs == [Run { left: 200, right: 0, size: 200 }]
+}
+
 // A few short phrases, so that generated works have many overlaps and ties.
 type Phrase = names | count | shifted | stray
 

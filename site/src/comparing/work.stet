@@ -36,15 +36,20 @@ pub fn Work.new(take symbols: List<Symbol>) -> Work {
 
 fn fingerprint_of(symbols: [Symbol]) -> u32 {
   var hash: u32 = 0
-  for symbol in symbols { hash = hash *% 16_777_619 +% rough_hash(symbol) }
+  for symbol in symbols { hash = hash *% 16_777_619 +% hash_of(symbol) }
   hash
 }
 
-fn rough_hash(symbol: Symbol) -> u32 {
+// The whole spelling counts, or a table of round numbers would pass for one run, many times over.
+fn hash_of(symbol: Symbol) -> u32 {
   match symbol {
     :name => 1
     :text => 2
-    :exact(spelling) => u32.wrap(spelling.size) *% 256 +% u32(spelling.bytes.last() else 0)
+    :exact(spelling) => {
+      var hash: u32 = 2_166_136_261
+      for byte in spelling.bytes { hash = (hash ^ byte) *% 16_777_619 }
+      hash
+    }
   }
 }
 
