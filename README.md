@@ -28,12 +28,13 @@ It's written in Stet, whose pages are experimental. It has been tried only in Ch
 
 ### Blanks in the starter
 
-**A line is filled in if its keywords and punctuation are all there, in order, in its place among the starter's other lines.** Only what she put in counts as hers. She may add code anywhere in the line, so long as its brackets pair up, and may replace whatever could be a stand-in: a name, a string, a number, `None`, `null`, `true`, `false`, `pass`, `...`, `?`, `[]` or `{}`. If her work can be read in several ways, the page takes the one that keeps the most of the starter with the fewest gaps. If she has moved or removed lines, it goes by those that she left whole.
+**A line is filled in if its keywords and punctuation are all there, in order, in its place among the starter's other lines.** Only what she put in counts as hers. She may add code anywhere in the line, so long as its brackets pair up, and may replace whatever could be a stand-in: a name, a string, a number, `None`, `null`, `true`, `false`, `pass`, `...`, `?`, `[]` or `{}`. If her work can be read in several ways, the page takes the one that keeps the most of the starter with the fewest gaps. If she has moved or removed lines, it goes by those that she left whole, and then by those that it found between them.
 
 The limit is that the page goes by shape and place, and can't know what she meant:
 - If she takes a keyword or punctuation out of a line, the whole line may count as hers. So it may if she moves a filled line away from its neighbors, or replaces a number in a line that has more than three. The starter's line breaks matter here, though hers don't.
+- Beside a line that she removed or rewrote, a short filled line may count as hers if there are over 64 tokens between the nearest lines that were found.
 - Code of her own can be taken for a starter line that she removed, or for one right beside it, if it has that line's shape and stands in its place. No more is set aside than the line has.
-- A name that she typed may pass for the `___` that it replaced, and a name of the starter's with her code on both sides may count as hers.
+- A name that she typed may pass for the `___` that it replaced, and a name of the starter's with her code on both sides may count as hers. So may a bracket of an empty `[]` or `{}` that she filled.
 - Past some 4,000 tokens in both files, a starter whose lines are nearly all alike is lined up in pieces, and a few lines may be missed where they meet.
 
 ## Its rules

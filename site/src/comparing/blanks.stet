@@ -17,34 +17,34 @@ const pin = Slot { code: 0, starts_line: true, may_be_stand_in: false }
 
 // Where each slot is in her code, or none for one that was replaced or left out. Each line is there
 // or left out as a whole. Unless lines may be left out, there may be no answer at all.
-pub fn line_up(slots: [Slot], hers: [Code], may_skip_lines: Bool = false) -> List<Int?>? {
+pub fn line_up(slots: [Slot], hers: [Code], skipping: Skipping = :no_lines) -> List<Int?>? {
   steps = Int(slots.size) * (hers.size + 1)
   seam = if steps > quick_steps { seam_of(slots, hers) } else { none }
   if seam is some(found) and (found.is_sure or steps > max_steps) {
-    (above, from) = try line_up_to(found, slots, hers, may_skip_lines)
-    return above + try line_up_from(from, slots[above.size..], hers, may_skip_lines)
+    (above, from) = try line_up_to(found, slots, hers, skipping)
+    return above + try line_up_from(from, slots[above.size..], hers, skipping)
   }
 
-  search(slots, hers, may_skip_lines)
+  search(slots, hers, skipping)
 }
 
-fn line_up_from(start: Int, slots: [Slot], hers: [Code], may_skip_lines: Bool) -> List<Int?>? {
-  places = try line_up([pin] + slots, [pin.code] + hers[start..], may_skip_lines)
+fn line_up_from(start: Int, slots: [Slot], hers: [Code], skipping: Skipping) -> List<Int?>? {
+  places = try line_up([pin] + slots, [pin.code] + hers[start..], skipping)
   places[1..].map(place => place.map(at => start + at - 1))
 }
 
 // The places of the slots before a seam, and where her code goes on from them.
-fn line_up_to(seam: Seam, slots: [Slot], hers: [Code], may_skip_lines: Bool) -> (List<Int?>, Int)? {
+fn line_up_to(seam: Seam, slots: [Slot], hers: [Code], skipping: Skipping) -> (List<Int?>, Int)? {
   Seam { cut, at, is_sure } = seam
   if is_sure {
     end = Slot { ..pin, starts_line: slots[cut].starts_line }
-    places = try line_up(slots[..cut] + [end], hers[..at] + [end.code], may_skip_lines)
+    places = try line_up(slots[..cut] + [end], hers[..at] + [end.code], skipping)
     return (places[..cut].list(), at)
   }
 
   // A guess leaves room to spare, which the lines mustn't slide into. And the last places are
   // chosen blind to what follows them, so those are given up.
-  places = try line_up_from(0, slots[..cut], hers[..at], may_skip_lines)
+  places = try line_up_from(0, slots[..cut], hers[..at], skipping)
   for index in cut - blind_slots..cut {
     if places[index] is some(place) { return (places[..index].list(), place) }
   }
@@ -65,18 +65,26 @@ fn first_step(reading: Reading) -> i32 {
   i32(((reading - reading.floor()) / step_fraction).to_int() else panic("the reading is possible"))
 }
 
-// A reading gains by each token that it keeps, and pays for each gap and for each stretch of lines
-// that it leaves out. It also pays 1 for each token in a gap, so of two equals the tighter wins.
+// A reading gains by each token that it keeps, and pays for each gap and for the lines that it
+// leaves out. It also pays 1 for each token in a gap, so of two equals the tighter wins.
 const token_worth = 4096.0
 const gap_cost = 1.75 * token_worth
-const skip_cost = 12.0 * token_worth
+
+// Whether lines may be left out. To leave out few stretches, a reading gives up a short line that
+// stands alone, which her own code might have by chance. To leave out few lines, it takes any.
+pub table Skipping | stretch_cost: F64  | line_cost: F64 {
+  no_lines         | -impossible        | 0.0
+  few_stretches    | 12.0 * token_worth | 0.0
+  few_lines        | 0.0                | 4.0 * token_worth
+}
 
 // Works back from the last slot. For each of her tokens it knows the best reading of the rest, both
 // when the token before was kept and when a gap is open already.
-fn search(slots: [Slot], hers: [Code], may_skip_lines: Bool) -> List<Int?>? {
+fn search(slots: [Slot], hers: [Code], skipping: Skipping) -> List<Int?>? {
   width = hers.size + 1
   steps = slots.size * width
   (within_line, between_lines) = gap_sizes_in(hers)
+  (stretch_cost, line_cost) = (skipping.stretch_cost, skipping.line_cost)
   var next_kept = List.filled(steps + 1, i32(0))
 
   // Her own code may go on after the starter's, so every reading ends in a gap, of any length.
@@ -98,10 +106,10 @@ fn search(slots: [Slot], hers: [Code], may_skip_lines: Bool) -> List<Int?>? {
       if slot.may_be_stand_in { best = max(best, in_gap[at]) }
       size = gap_sizes[at]
       if size > 0 { best = max(best, in_gap[at + size] - F64(size)) }
-      if slot.starts_line and may_skip_lines {
-        skipping = from_later_line[at]
-        from_later_line[at] = max(best, skipping)
-        best = max(best, skipping - skip_cost)
+      if slot.starts_line and skipping != :no_lines {
+        without_line = from_later_line[at] - line_cost
+        from_later_line[at] = max(best, without_line)
+        best = max(best, without_line - stretch_cost)
       }
 
       // A name that her code goes on from, as in `x[0]`, may only pass for a stand-in by chance.

@@ -186,6 +186,18 @@ test "a line that she removed isn't looked for in a function of her own" {
   expect own(code, starter: average) == "0 - 9 {own(mine)}"
 }
 
+test "a line that she filled in is found, though she rewrote those on both sides of it" {
+  code = averaged.replace("total = 0", "del a").replace("total = total + marks[-i]", "del b")
+  expect own(code, starter: average) == "del a 9 del b 9"
+}
+
+test "a short line that she removed isn't pieced together from over 64 tokens of her own" {
+  starter = "def f(x, y):\n  x = ___\n  if ___ > ___:\n  y += ___\ndef g(x, y):"
+  mine = "if 7: del a\nwhile 8 > 9: del b\n" + "del c\n".repeat(26)
+  expect symbols(:python, mine).size == 64
+  expect own("def f(x, y):\n{mine}break\ndef g(x, y):", starter: starter) == own("{mine}break")
+}
+
 test "blanks are found in functions that she has moved" {
   twice = "def twice(x):\n  return ___ * x\n"
   expect own(twice.replace("___", "2") + averaged, starter: average + twice) == "2 0 9 - 9"

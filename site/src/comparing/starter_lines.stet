@@ -3,7 +3,7 @@
 // other `x = 0`. So each line is set aside once, apart from what she put in its blanks.
 import ../reading/pieces { Symbol }
 import ../reading/tokens { Token }
-import ./blanks { line_up }
+import ./blanks { Skipping, line_up }
 import ./slots { Code, Codebook, Slot }
 import ./work { shortest_run }
 
@@ -63,6 +63,9 @@ type Found { places: List<Span?>, is_kept: List<Bool> }
 // A whole line is a landmark if this many tokens agree, in it and around it.
 const landmark_agreement = 7
 
+// Among more tokens than this, nearly any short line's keywords and punctuation turn up by chance.
+const small_room = 64
+
 // Which tokens of a submission were kept from the starter's lines.
 pub fn StarterLines.find(self, symbols: [Symbol]) -> List<Bool> {
   codes = symbols.map(symbol => @codebook.code(symbol))
@@ -75,11 +78,14 @@ pub fn StarterLines.find(self, symbols: [Symbol]) -> List<Bool> {
   if in_order is some(places) { found.keep(0, @lines, 0, places) }
   whole = @sightings(found, codes)
 
-  // If she has moved or removed some lines, the rest are looked for between the landmarks.
+  // If she has moved or removed some lines, the rest are looked for between the landmarks, and
+  // then between the lines that those led to.
   if in_order is none {
     landmarks = whole[..whole.partition_point(it => it.agreement >= landmark_agreement)]
     @place_whole(edit found, landmarks)
-    for missing in found.missing_lines() { @place_between(edit found, missing, codes) }
+    for skipping in [Skipping.few_stretches, :few_lines] {
+      for missing in found.missing_lines() { @place_between(edit found, missing, codes, skipping) }
+    }
   }
 
   @place_whole(edit found, whole)
@@ -121,24 +127,38 @@ fn StarterLines.place_whole(self, edit found: Found, whole: [Sighting]) {
 
 // Looks for some lines after the one above them, and for any that are left before the one below.
 // Unless code was moved, that's the same place.
-fn StarterLines.place_between(self, edit found: Found, missing: Span, codes: [Code]) {
+fn StarterLines.place_between(
+  self,
+  edit found: Found,
+  missing: Span,
+  codes: [Code],
+  skipping: Skipping,
+) {
   above = found.place_of(missing.start - 1)?.end else 0
   below = found.place_of(missing.end)?.start else codes.size
   first_end = above + (found.is_kept[above..].find(true) else (codes.size - above))
-  @place_filled(edit found, missing, codes, Span { start: above, end: first_end })
+  @place_filled(edit found, missing, codes, Span { start: above, end: first_end }, skipping)
   if first_end == below { return }
 
   last_placed = found.places[..missing.end].find_last_where(place => place is not none) else -1
   last_kept = found.is_kept[..below].find_last(true) else -1
   rest = Span { start: last_placed + 1, end: missing.end }
-  @place_filled(edit found, rest, codes, Span { start: last_kept + 1, end: below })
+  @place_filled(edit found, rest, codes, Span { start: last_kept + 1, end: below }, skipping)
 }
 
-fn StarterLines.place_filled(self, edit found: Found, wanted: Span, codes: [Code], room: Span) {
+fn StarterLines.place_filled(
+  self,
+  edit found: Found,
+  wanted: Span,
+  codes: [Code],
+  room: Span,
+  skipping: Skipping,
+) {
   lines = @lines[wanted.start..wanted.end]
   last = lines.last() else return
   slots = @slots[lines[0].start..last.end]
-  places = line_up(slots, codes[room.start..room.end], may_skip_lines: true) else return
+  if skipping == :few_lines and room.end - room.start > small_room { return }
+  places = line_up(slots, codes[room.start..room.end], skipping: skipping) else return
   found.keep(wanted.start, lines, room.start, places)
 }
 

@@ -1,0 +1,152 @@
+// Exercises in which a student removes, rewrites and moves lines, besides filling them in.
+import ../reading/language { Language }
+import ../reading/tokens { symbols, tokenize }
+
+// A line of an exercise, with @ wherever it has a blank. Each has a keyword or a mark that no other
+// line or answer has, so there's just one right reading.
+table Line  | python: Str                | java: Str {
+  looping   | "for i in range(@, @):"    | "for (int i = 0; @; @) \{"
+  branching | "if @ > x[@]:"             | "if (@ > x[@])"
+  waiting   | "while x < @:"             | "while (x < @)"
+  flipping  | "x ^= @"                   | "x ^= @;"
+  calling   | "x.y(@ % y)"               | "x.y(@ % y);"
+  raising   | "raise f(@)"               | "throw new E(@);"
+  returning | "return round(x / @, 1)"   | "return (int) x / @ / 2;"
+  yielding  | "yield @"                  | "case @:"
+  otherwise | "else:"                    | "} else \{"
+  leaving   | "break"                    | "break;"
+  opening   | "with open(x, y) as file:" | "synchronized (x & y) \{"
+}
+
+// The first line of a function, which she leaves whole.
+table Heading | python: Str       | java: Str {
+  first       | "def f(x, y):"    | "void f(char x) \{"
+  second      | "class C(x, y):"  | "class C extends B, A \{"
+  third       | "async def g(x):" | "static long g(long x) \{"
+}
+
+table Blank   | python: Str | java: Str {
+  empty       | ""          | "/* TODO */"
+  underscores | "___"       | "___"
+  nothing     | "None"      | "null"
+  dots        | "..."       | "???"
+}
+
+table Answer | code: Str {
+  number     | "7"
+  sum        | "7 + x * 7"
+  nested     | "- g(x[7], (8)) * 7"
+}
+
+type Fate = filled | followed | removed | rewritten | moved
+type Step { line: Line, under: Heading, blank: Blank, answer: Answer, fate: Fate }
+
+// Some of her code, and whether each of its tokens was the starter's.
+type Written { code: Text = "", is_given: List<Bool> = [] }
+
+fn Written.add(edit self, language: Language, code: Str, is_given: Bool) {
+  @code += "{code} "
+  @is_given += List.filled(symbols(language, code).size, is_given)
+}
+
+fn Written.fill_in(edit self, language: Language, line: Str, answer: Answer) {
+  for index, part in line.split('@').list() {
+    if index > 0 { @add(language, answer.code, false) }
+    @add(language, part, true)
+  }
+}
+
+fn joined(parts: [Written]) -> Written {
+  Written {
+    code: parts.map(part => part.code).join("\n"),
+    is_given: parts.flat_map(part => part.is_given),
+  }
+}
+
+// The starter, and her version of each function. A line that she moves goes to the next function.
+fn exercise(language: Language, steps: [Step]) -> (Text, List<Written>) {
+  is_python = language == :python
+  var starter = "", functions = List.filled(3, Written {}), strays = List.filled(3, Written {})
+  for at, heading in Heading.all {
+    first_line = if is_python { heading.python } else { heading.java }
+    starter += "{first_line}\n"
+    functions[at].add(language, first_line, true)
+    for index, step in steps {
+      if step.under != heading or steps[..index].any(it => it.line == step.line) { continue }
+
+      line = if is_python { step.line.python } else { step.line.java }
+      starter += line.replace("@", if is_python { step.blank.python } else { step.blank.java })
+        + "\n"
+      if step.fate is :filled | :followed { functions[at].fill_in(language, line, step.answer) }
+      if step.fate is :followed | :rewritten { functions[at].add(language, "assert 7", false) }
+      if step.fate is :moved { strays[(at + 1) % 3].fill_in(language, line, step.answer) }
+    }
+  }
+
+  (starter, List.filled_by(3, at => joined([functions[at], strays[at]])))
+}
+
+fn set_aside(language: Language, starter: Str, code: Str) -> List<Bool> {
+  StarterLines(tokenize(language, starter)).find(symbols(language, code))
+}
+
+// Her tokens, with those of the starter in ⟦ ⟧.
+fn shown(language: Language, code: Str, is_given: [Bool]) -> Text {
+  var words = List<Text>()
+  for at, token in tokenize(language, code) {
+    word = code[token.start..token.end]
+    words.push(if is_given[at] { "⟦{word}⟧" } else { word })
+  }
+
+  words.join(" ").replace("⟧ ⟦", " ")
+}
+
+type Turn = Int where 0 <= it <= 2
+
+test "whichever lines she removes or rewrites, and wherever she puts a function, the rest are found" (
+  steps: List<Step>,
+  turn: Turn,
+  is_reversed: Bool,
+) {
+  language = each(Language.python, Language.java)
+  (starter, functions) = exercise(language, steps.filter(step => step.fate != :moved))
+  turned = functions[turn..] + functions[..turn]
+  Written { code, is_given } = joined(if is_reversed { turned.reversed() } else { turned })
+  found = set_aside(language, starter, code)
+  for at, is_set_aside in found { expect is_given[at] or not is_set_aside }
+
+  // In a longer function, README.md lets a line count as hers if its neighbors are gone.
+  if functions.all(it => it.is_given.size <= 64) {
+    expect shown(language, code, found) == shown(language, code, is_given)
+  }
+}
+
+test "moving single lines never costs her a token of her own" (steps: List<Step>) {
+  language = each(Language.python, Language.java)
+  (starter, functions) = exercise(language, steps)
+  Written { code, is_given } = joined(functions)
+  found = set_aside(language, starter, code)
+  expect shown(language, code, found)
+    == shown(language, code, List.filled_by(found.size, at => found[at] and is_given[at]))
+}
+
+test "lines that she leaves whole are found in any order, whichever others she removes" (
+  steps: List<(Line, Fate, u8)>,
+) {
+  language = each(Language.python, Language.java)
+  var starter = "", parts = List<(u8, Written)>()
+  for index, (line, fate, rank) in steps {
+    if steps[..index].any(it => it.0 == line) { continue }
+
+    whole = (if language == :python { line.python } else { line.java }).replace("@", "9")
+    starter += "{whole}\n"
+    var part = Written {}
+    if fate is :filled | :followed | :moved { part.add(language, whole, true) }
+    if fate is :followed | :rewritten { part.add(language, "assert 7", false) }
+    parts.push((rank, part))
+  }
+
+  Written { code, is_given } = joined(parts.sorted_by(it => it.0).map(it => it.1))
+  expect shown(language, code, set_aside(language, starter, code))
+    == shown(language, code, is_given)
+}
