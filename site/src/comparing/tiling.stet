@@ -85,6 +85,7 @@ fn remains(run: Run, taken: Run) -> List<Run> {
 pub fn Match.shared(self) -> Int {
   // Nobody is said to share more than they wrote.
   claim 0 <= result <= min(@left_size, @right_size)
+  claim result == @runs.sum(run => Int(run.size))
 
   proof runs_fit(@runs, @left_size, @right_size)
   @runs.sum(run => Int(run.size))
@@ -92,6 +93,9 @@ pub fn Match.shared(self) -> Int {
 
 // The share of the two works' tokens that are matched, rounded down.
 pub fn Match.score(self) -> Percent {
+  spec matched = @shared() + @shared()
+  spec all = @left_size + @right_size
+  claim if all > 0 { result * all <= 100 * matched < (result + 1) * all }
   claim (result == 100) == (@shared() > 0 and @shared() == @left_size and @shared() == @right_size)
   claim if @left_size == 0 or @right_size == 0 { result == 0 }
 
