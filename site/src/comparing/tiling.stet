@@ -1,6 +1,6 @@
 // Matches two works by greedy tiling: the longest shared run is taken first, and then the longest
 // among the tokens that are left, and so on. So moving a function about doesn't hide it.
-import ./work { Run, Work, common_runs, is_shared, shortest_run }
+import ./work { Run, Work, common_runs, includes, is_findable, is_shared, shortest_run }
 
 part tiling_proofs
 
@@ -24,10 +24,18 @@ spec fn are_apart(one: Run, other: Run) -> Bool {
     and (one.right + one.size <= other.right or other.right + other.size <= one.right)
 }
 
+// A shared run is a passage, unless it lost a token to one that's at least as long.
+spec fn is_dealt_with(wanted: Run, runs: [Run]) -> Bool {
+  any run in runs { not are_apart(run, wanted) and run.size >= wanted.size }
+}
+
 // The runs come in the order of the left work.
 pub fn compare(left: Work, right: Work) -> Match {
   claim result.left_size == left.symbols.size and result.right_size == right.symbols.size
   claim every run in result.runs { is_shared(run, left.symbols, right.symbols) }
+  claim every wanted: Run {
+    if is_findable(wanted, left, right) { is_dealt_with(wanted, result.runs) }
+  }
 
   // Ties are settled by the works themselves, so it doesn't matter which was handed in first.
   left_leads = left.fingerprints <= right.fingerprints
@@ -35,13 +43,40 @@ pub fn compare(left: Work, right: Work) -> Match {
   var runs = List<Run>()
   while waiting.pop((a, b) => goes_first(a, b, left_leads)) is some(run) {
     invariant every other in waiting.items() { is_shared(other, left.symbols, right.symbols) }
+    invariant is_heap(waiting.items(), (a, b) => goes_first(a, b, left_leads))
+    invariant every other in waiting.items() {
+      every passage in runs { other.size <= passage.size }
+    }
+
+    invariant every wanted: Run {
+      if is_findable(wanted, left, right) {
+        is_dealt_with(wanted, runs) or any other in waiting.items() { includes(other, wanted) }
+      }
+    }
 
     taken = runs.first_where(other => overlap(run, other) is not none) else {
       runs.push(run)
       continue
     }
 
-    for rest in remains(run, taken) { waiting.push(rest, (a, b) => goes_first(a, b, left_leads)) }
+    parts = remains(run, taken)
+    prove every wanted: Run {
+      if is_findable(wanted, left, right) and includes(run, wanted) {
+        is_dealt_with(wanted, runs) or any part in parts { includes(part, wanted) }
+      }
+    }
+
+    for done, rest in parts {
+      invariant every wanted: Run {
+        if is_findable(wanted, left, right) {
+          is_dealt_with(wanted, runs)
+            or (any other in waiting.items() { includes(other, wanted) })
+            or any part in parts[done..] { includes(part, wanted) }
+        }
+      }
+
+      waiting.push(rest, (a, b) => goes_first(a, b, left_leads))
+    }
   }
 
   runs.sort_by(run => run.left)
@@ -66,6 +101,13 @@ fn overlap(run: Run, taken: Run) -> Int? {
 
 // The parts of a run, before and after one that's taken, that are still long enough.
 fn remains(run: Run, taken: Run) -> List<Run> {
+  claim every part in result { includes(run, part) }
+  claim every wanted: Run {
+    if includes(run, wanted) and wanted.size >= shortest_run and are_apart(taken, wanted) {
+      any part in result { includes(part, wanted) }
+    }
+  }
+
   before = overlap(run, taken) else return [run]
   skipped = before + taken.size
   var parts = List<Run>()
@@ -101,4 +143,13 @@ pub fn Match.score(self) -> Percent {
 
   total = Int(@left_size) + @right_size
   if total == 0 { 0 } else { 2 * @shared() * 100 / total }
+}
+
+// Two students with the same work score 100, however repetitive it is.
+pub proof fn a_copy_scores_100(left: Work, right: Work) {
+  require left.symbols == right.symbols and left.symbols.size >= shortest_run
+  claim if compare(left, right) returns found { found.score() == 100 }
+
+  whole = Run { left: 0, right: 0, size: left.symbols.size }
+  prove is_findable(whole, left, right)
 }

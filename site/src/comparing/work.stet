@@ -17,6 +17,22 @@ pub type Work {
       and @positions.get(@fingerprints[at]) is some(found)
       and found.has(at)
   }
+  claim every at in 0..@fingerprints.size {
+    @positions.get(@fingerprints[at]) is some(found)
+      and found.get(earlier_repeats(@fingerprints, at)) == some(at)
+  }
+  claim every _, found in @positions {
+    every later in 0..found.size {
+      every earlier in 0..later { found[earlier] < found[later] }
+    }
+  }
+
+// How often the fingerprint at a position has come up before.
+pub spec fn earlier_repeats(fingerprints: [u32], at: Int) -> Int {
+  require 0 <= at < fingerprints.size
+
+  fingerprints[..at].count(it => it == fingerprints[at])
+}
 
 // Two works have the same symbols for `size` tokens, from these positions on.
 pub data Run { left: Size, right: Size, size: Size }
@@ -26,6 +42,22 @@ pub fn Work.new(take symbols: List<Symbol>) -> Work {
 
   var fingerprints = List<u32>(), positions = Map<u32, List<Size>>()
   for start in 0..symbols.size - shortest_run + 1 {
+    invariant fingerprints.size == start
+    invariant every key: u32 {
+      (positions.get(key)?.size else 0) == fingerprints.count(it => it == key)
+    }
+
+    invariant every at in 0..start {
+      positions.get(fingerprints[at]) is some(found)
+        and found.get(earlier_repeats(fingerprints, at)) == some(at)
+    }
+
+    invariant every _, found in positions {
+      every later in 0..found.size {
+        found[later] < start and every earlier in 0..later { found[earlier] < found[later] }
+      }
+    }
+
     fingerprint = fingerprint_of(symbols[start..start + shortest_run])
     fingerprints.push(fingerprint)
     positions.get_or_insert(fingerprint, []).push(start)
@@ -80,18 +112,69 @@ pub spec fn is_shared(run: Run, left: [Symbol], right: [Symbol]) -> Bool {
 // nth.
 const nearby_repeats = 128
 
+// A shared run is sure to be found unless its start is in such a table, and has come up over 128
+// times more in one work than in the other.
+pub spec fn is_findable(run: Run, left: Work, right: Work) -> Bool {
+  is_shared(run, left.symbols, right.symbols)
+    and -128
+      <= earlier_repeats(left.fingerprints, run.left)
+        - earlier_repeats(right.fingerprints, run.right)
+      <= 128
+}
+
+// Whether one run pairs up all the tokens that another does.
+pub spec fn includes(whole: Run, part: Run) -> Bool {
+  whole.right - whole.left == part.right - part.left
+    and whole.left <= part.left
+    and part.left + part.size <= whole.left + whole.size
+}
+
 // The shared runs that can't be made longer. They may overlap. A fingerprint only suggests where
 // to look, so two that collide never make a false match.
 pub fn common_runs(left: Work, right: Work) -> List<Run> {
   claim every run in result { is_shared(run, left.symbols, right.symbols) }
+  claim every wanted: Run {
+    if is_findable(wanted, left, right) {
+      any run in result { includes(run, wanted) }
+    }
+  }
 
   // For each way of sliding one work along the other, this is where its latest run ends.
   var reached = List.filled(left.symbols.size + right.symbols.size, 0)
   var runs = List<Run>()
   for start, fingerprint in left.fingerprints {
+    invariant reached.size == left.symbols.size + right.symbols.size
+    invariant every wanted: Run {
+      if is_findable(wanted, left, right)
+          and (wanted.left < start
+            or wanted.left < reached[wanted.right + left.symbols.size - wanted.left]) {
+        any run in runs { includes(run, wanted) }
+      }
+    }
+
+    prove every wanted: Run {
+      if is_shared(wanted, left.symbols, right.symbols) and wanted.left == start {
+        right.fingerprints[wanted.right] == fingerprint
+      }
+    } by {
+      same_fingerprint(wanted, left, right)
+    }
+
     others = right.positions.get(fingerprint) else continue
     repeat = left.positions[fingerprint].partition_point(at => at < start)
+    prove repeat == earlier_repeats(left.fingerprints, start)
     for index in max(repeat - nearby_repeats, 0)..min(repeat + nearby_repeats + 1, others.size) {
+      invariant reached.size == left.symbols.size + right.symbols.size
+      invariant every wanted: Run {
+        if is_findable(wanted, left, right)
+            and (wanted.left < start
+              or wanted.left < reached[wanted.right + left.symbols.size - wanted.left]
+              or (wanted.left == start
+                and earlier_repeats(right.fingerprints, wanted.right) < index)) {
+          any run in runs { includes(run, wanted) }
+        }
+      }
+
       slide = others[index] + left.symbols.size - start
       if start < reached[slide] { continue }
 
@@ -105,7 +188,26 @@ pub fn common_runs(left: Work, right: Work) -> List<Run> {
 }
 
 fn run_through(left: [Symbol], left_at: Size, right: [Symbol], right_at: Size) -> Run {
+  claim result.right - result.left == right_at - left_at
+  claim result.left <= left_at <= result.left + result.size
+  claim if result.size >= shortest_run { is_shared(result, left, right) }
+  claim every wanted: Run {
+    if is_shared(wanted, left, right)
+        and wanted.right - wanted.left == right_at - left_at
+        and (wanted.left == left_at or left_at <= wanted.left < result.left + result.size) {
+      includes(result, wanted)
+    }
+  }
+
   before = left[..left_at].common_suffix(right[..right_at]).size
   after = left[left_at..].common_prefix(right[right_at..]).size
   Run { left: left_at - before, right: right_at - before, size: before + after }
+}
+
+proof fn same_fingerprint(run: Run, left: Work, right: Work) {
+  require is_shared(run, left.symbols, right.symbols)
+  claim left.fingerprints[run.left] == right.fingerprints[run.right]
+
+  prove left.symbols[run.left..run.left + shortest_run]
+    == right.symbols[run.right..run.right + shortest_run]
 }
