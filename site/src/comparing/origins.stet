@@ -1,6 +1,6 @@
 // Tells a student's own tokens from those that everyone was given.
 import ../reading/pieces { Symbol }
-import ../reading/tokens { Token }
+import ../reading/tokens { Shape }
 import ./starter_lines { StarterLines }
 import ./work { Work, appears_in, shortest_run }
 
@@ -9,7 +9,7 @@ pub type Origin = own | starter | taught
 // The starter code, and the passages that were taught in class.
 pub type Given { pub readonly starter: Work, lines: StarterLines, pub readonly lessons: List<Work> }
 
-pub fn Given.new(starter: [Token], lessons: [List<Symbol>]) -> Given {
+pub fn Given.new(starter: [Shape], lessons: [List<Symbol>]) -> Given {
   claim result.starter.symbols == starter.map(token => token.symbol)
   claim result.lessons.map(lesson => lesson.symbols) == lessons
 

@@ -1,9 +1,9 @@
 import ../reading/language { Language }
-import ../reading/tokens { symbols, tokenize }
+import ../reading/tokens { shapes, symbols, tokenize }
 
 // What's left as the student's own, with a space between its tokens.
 fn own(code: Str, starter: Str = "", lessons: [Str] = [], language: Language = :python) -> Text {
-  given = Given(tokenize(language, starter), lessons.map(lesson => symbols(language, lesson)))
+  given = Given(shapes(language, starter), lessons.map(lesson => symbols(language, lesson)))
   found = given.origins(symbols(language, code))
   var kept = List<Text>()
   for at, token in tokenize(language, code) {
@@ -239,7 +239,7 @@ test "the starter's lines never take a token that they don't have, or take one t
   given: List<(Exercise, Blank)>,
   written_afresh: List<(Exercise, Answer)>,
 ) {
-  starter = tokenize(:java, given.map(it => it.0.java.replace("@", it.1.java)).join("\n"))
+  starter = shapes(:java, given.map(it => it.0.java.replace("@", it.1.java)).join("\n"))
   hers = symbols(:java, written_afresh.map(it => it.0.java.replace("@", it.1.code)).join("\n"))
   var unused = starter.map(token => token.symbol)
   for at, is_kept in StarterLines(starter).find(hers) {

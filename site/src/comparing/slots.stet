@@ -1,6 +1,6 @@
 // The starter's tokens, made ready to be looked for in a submission.
 import ../reading/pieces { Symbol }
-import ../reading/tokens { Token }
+import ../reading/tokens { Shape }
 
 // Symbols are numbered, since numbers are much quicker to compare. A mark's number is its byte.
 pub type Code = i32
@@ -14,7 +14,7 @@ pub fn is_mark(code: Code) -> Bool { text_code < code < first_word_code }
 // The starter's keywords and numbers. Those that it doesn't have all get one more code.
 pub type Codebook { words: Map<Text, Int> }
 
-pub fn Codebook.new(starter: [Token]) -> Codebook {
+pub fn Codebook.new(starter: [Shape]) -> Codebook {
   var words = Map<Text, Int>()
   for token in starter { _ = words.get_or_insert(spelling_of(token), words.size) }
   Codebook { words }
@@ -35,7 +35,7 @@ pub data Slot { code: Code, starts_line: Bool, may_be_stand_in: Bool }
 const max_stand_in_numbers = 3
 
 // Any name may be a stand-in, since the spelling of `___` mustn't matter.
-pub fn Codebook.slots(self, line: [Token]) -> List<Slot> {
+pub fn Codebook.slots(self, line: [Shape]) -> List<Slot> {
   words = line.map(spelling_of)
   is_data = words.count(is_number) > max_stand_in_numbers
   List.filled_by(line.size, at => {
@@ -52,7 +52,7 @@ pub fn Codebook.slots(self, line: [Token]) -> List<Slot> {
   })
 }
 
-fn spelling_of(token: Token) -> Text {
+fn spelling_of(token: Shape) -> Text {
   if token.symbol is :exact(spelling) { spelling } else { "" }
 }
 

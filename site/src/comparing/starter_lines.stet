@@ -2,7 +2,7 @@
 // Such a line is too short to be set aside wherever it appears, since `total = 0` looks like any
 // other `x = 0`. So each line is set aside once, apart from what she put in its blanks.
 import ../reading/pieces { Symbol }
-import ../reading/tokens { Token }
+import ../reading/tokens { Shape }
 import ./blanks { Skipping, line_up }
 import ./slots { Code, Codebook, Slot }
 import ./work { shortest_run }
@@ -25,7 +25,7 @@ pub type StarterLines {
   patterns: Map<Pattern, List<Size>>,
 }
 
-pub fn StarterLines.new(starter: [Token]) -> StarterLines {
+pub fn StarterLines.new(starter: [Shape]) -> StarterLines {
   codebook = Codebook(starter)
   codes = starter.map(token => codebook.code(token.symbol))
   lines = lines_of(starter)
@@ -44,7 +44,7 @@ pub fn StarterLines.new(starter: [Token]) -> StarterLines {
   StarterLines { codebook, slots, lines, patterns }
 }
 
-fn lines_of(tokens: [Token]) -> List<Span> {
+fn lines_of(tokens: [Shape]) -> List<Span> {
   var lines = List<Span>()
   for at, token in tokens {
     if not token.starts_line and edit lines.last() is some(line) {

@@ -1,6 +1,6 @@
 // Exercises in which a student removes, rewrites and moves lines, besides filling them in.
 import ../reading/language { Language }
-import ../reading/tokens { symbols, tokenize }
+import ../reading/tokens { shapes, symbols, tokenize }
 
 // A line of an exercise, with @ wherever it has a blank. Each has a keyword or a mark that no other
 // line or answer has, so there's just one right reading.
@@ -87,7 +87,7 @@ fn exercise(language: Language, steps: [Step]) -> (Text, List<Written>) {
 }
 
 fn set_aside(language: Language, starter: Str, code: Str) -> List<Bool> {
-  StarterLines(tokenize(language, starter)).find(symbols(language, code))
+  StarterLines(shapes(language, starter)).find(symbols(language, code))
 }
 
 // Her tokens, with those of the starter in ⟦ ⟧.

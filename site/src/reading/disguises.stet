@@ -1,8 +1,9 @@
-// Proofs that a disguise leaves a program's symbols as they were. Each is about one edit, anywhere
-// in any program, and so it holds for any number of edits, one after another.
+// Proofs that a disguise leaves a program's symbols as they were, and in the same lines. Each is
+// about one edit, anywhere in any program, and so it holds for any number of edits, one after
+// another.
 import ./language { Language }
-import ./pieces { Context, Piece, Spelling, Symbol, is_quote, is_word_char, max_spelling }
-import ./tokens { symbols_from, symbols_of }
+import ./pieces { Context, Piece, Spelling, is_quote, is_word_char, max_spelling }
+import ./tokens { Shape, shapes_from, shapes_of }
 
 // Any name can be replaced by any other.
 pub proof fn names_are_ignored(
@@ -14,8 +15,7 @@ pub proof fn names_are_ignored(
 ) {
   require name_can_follow(language, before) and ends_word(after)
   require is_name(language, name) and is_name(language, new_name)
-  claim symbols_of(language, before + name + after)
-    == symbols_of(language, before + new_name + after)
+  claim shapes_of(language, before + name + after) == shapes_of(language, before + new_name + after)
 
   (context, piece) = reached(Context { language }, :line_break, before)
   reads_name(context.after(piece), name, 1, after)
@@ -34,8 +34,8 @@ pub proof fn line_comments_are_ignored(
 ) {
   require comment_can_follow(language, before) and not comment.has('\n')
   require after.is_empty() or after[0] == '\n'
-  claim symbols_of(language, before + comment_mark(language) + comment + after)
-    == symbols_of(language, before + after)
+  claim shapes_of(language, before + comment_mark(language) + comment + after)
+    == shapes_of(language, before + after)
 
   (context, piece) = reached(Context { language }, :line_break, before)
   skips_line_comment(context.after(piece), comment, after)
@@ -48,6 +48,22 @@ pub proof fn line_comments_are_ignored(
   )
 }
 
+// So can a comment that has a line to itself.
+pub proof fn comment_lines_are_ignored(
+  language: Language,
+  before: [Char],
+  comment: [Char],
+  after: [Char],
+) {
+  require reached(Context { language }, :line_break, before).1 is :line_break
+  require not comment.has('\n')
+  claim shapes_of(language, before + comment_mark(language) + comment + ['\n'] + after)
+    == shapes_of(language, before + after)
+
+  line_comments_are_ignored(language, before, comment, ['\n'] + after)
+  same_start(Context { language }, :line_break, before, ['\n'] + after, after)
+}
+
 // A comment between /* and */ is as good as a space.
 pub proof fn block_comments_are_ignored(
   language: Language,
@@ -56,13 +72,21 @@ pub proof fn block_comments_are_ignored(
   after: [Char],
 ) {
   require language != :python and comment_can_follow(language, before) and stays_open(comment)
-  claim symbols_of(language, before + ['/', '*'] + comment + ['*', '/'] + after)
-    == symbols_of(language, before + [' '] + after)
+  claim shapes_of(language, before + ['/', '*'] + comment + ['*', '/'] + after)
+    == shapes_of(language, before + [' '] + after)
 
   (context, piece) = reached(Context { language }, :line_break, before)
   rest = comment + ['*', '/'] + after
   skips_block_comment(context.after(piece), false, comment, after)
   same_start(Context { language }, :line_break, before, ['/', '*'] + rest, [' '] + after)
+}
+
+// And a space is as good as nothing, unless it keeps two pieces from running together.
+pub proof fn spaces_are_ignored(language: Language, before: [Char], after: [Char]) {
+  require comment_can_follow(language, before) and not runs_on(language, before, after)
+  claim shapes_of(language, before + [' '] + after) == shapes_of(language, before + after)
+
+  same_start(Context { language }, :line_break, before, [' '] + after, after)
 }
 
 // Where the reading has got to, after some code.
@@ -96,6 +120,12 @@ spec fn comment_can_follow(language: Language, code: [Char]) -> Bool {
   }
 }
 
+// What follows would be read as more of the code's last word, number or string.
+spec fn runs_on(language: Language, code: [Char], after: [Char]) -> Bool {
+  (context, piece) = reached(Context { language }, :line_break, code)
+  after.first() is some(c) and context.extend(piece, c) is not none
+}
+
 spec fn is_name(language: Language, word: [Char]) -> Bool {
   1 <= word.size <= max_spelling
     and not word[0].is_digit()
@@ -116,9 +146,9 @@ spec fn stays_open(comment: [Char]) -> Bool {
 }
 
 proof fn same_start(context: Context, piece: Piece, start: [Char], one: [Char], other: [Char]) {
-  require symbols_from(reached(context, piece, start).0, reached(context, piece, start).1, one)
-    == symbols_from(reached(context, piece, start).0, reached(context, piece, start).1, other)
-  claim symbols_from(context, piece, start + one) == symbols_from(context, piece, start + other)
+  require shapes_from(reached(context, piece, start).0, reached(context, piece, start).1, one)
+    == shapes_from(reached(context, piece, start).0, reached(context, piece, start).1, other)
+  claim shapes_from(context, piece, start + one) == shapes_from(context, piece, start + other)
   decreases start.size
 
   c = start.first() else return
@@ -130,9 +160,9 @@ proof fn same_start(context: Context, piece: Piece, start: [Char], one: [Char], 
 
 proof fn reads_name(context: Context, name: [Char], done: Int, after: [Char]) {
   require is_name(context.language, name) and ends_word(after) and 1 <= done <= name.size
-  claim symbols_from(context, :word(name[..done].list()), name[done..] + after)
-    == [Symbol.name] + symbols_from(
-      Context { ..context, starts_statement: false, expects_value: false },
+  claim shapes_from(context, :word(name[..done].list()), name[done..] + after)
+    == [Shape { symbol: :name, starts_line: context.starts_line }] + shapes_from(
+      Context { ..context, starts_line: false, starts_statement: false, expects_value: false },
       :space,
       after,
     )
@@ -143,16 +173,15 @@ proof fn reads_name(context: Context, name: [Char], done: Int, after: [Char]) {
 
 proof fn skips_line_comment(context: Context, comment: [Char], after: [Char]) {
   require not comment.has('\n') and (after.is_empty() or after[0] == '\n')
-  claim symbols_from(context, :line_comment, comment + after)
-    == symbols_from(context, :space, after)
+  claim shapes_from(context, :line_comment, comment + after) == shapes_from(context, :space, after)
 
   if comment.size > 0 { skips_line_comment(context, comment[1..], after) }
 }
 
 proof fn skips_block_comment(context: Context, follows_star: Bool, comment: [Char], after: [Char]) {
   require stays_open(comment) and not (follows_star and comment.first() == '/')
-  claim symbols_from(context, :block_comment(follows_star), comment + ['*', '/'] + after)
-    == symbols_from(context, :space, after)
+  claim shapes_from(context, :block_comment(follows_star), comment + ['*', '/'] + after)
+    == shapes_from(context, :space, after)
   decreases comment.size
 
   if comment.size > 0 {

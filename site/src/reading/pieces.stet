@@ -36,6 +36,7 @@ pub data Context {
   open_brackets: u32 = 0,
   // How many brackets were open at each `${` of a JavaScript template that's still open.
   template_holes: List<u32> = [],
+  starts_line: Bool = true,
   starts_statement: Bool = true,
   expects_value: Bool = true,
 }
@@ -129,7 +130,7 @@ fn word_symbol(language: Language, take word: Text) -> Symbol {
 // The context that a finished piece leaves.
 pub fn Context.after(self, piece: Piece) -> Context {
   if piece is :line_break {
-    return Context { ..copy self, starts_statement: @open_brackets == 0 }
+    return Context { ..copy self, starts_line: true, starts_statement: @open_brackets == 0 }
   }
 
   symbol = @symbol(piece) else return self
@@ -137,6 +138,7 @@ pub fn Context.after(self, piece: Piece) -> Context {
     ..self,
     open_brackets: @brackets_after(piece),
     template_holes: @holes_after(piece),
+    starts_line: false,
     starts_statement: piece is :mark(';'),
     expects_value: symbol is :exact(spelling) and comes_before_value(spelling),
   }

@@ -1,7 +1,7 @@
 // Compares every two submissions, and puts the pairs in order.
 import ../comparing/origins { Given }
 import ../comparing/tiling { Match, Percent, compare }
-import ../reading/tokens { tokenize }
+import ../reading/tokens { shapes }
 import ./assignment { Material, PairId, Verdict }
 import ./paper { Paper }
 
@@ -41,7 +41,7 @@ pub fn Analysis.new(material: Material) -> Analysis {
   claim every i in 1..result.pairs.size { result.pairs[i - 1].score >= result.pairs[i].score }
 
   taught = material.lessons.flat_map(lesson => lesson.versions.map(it => it.symbols))
-  given = Given(tokenize(material.language, material.starter), taught)
+  given = Given(shapes(material.language, material.starter), taught)
   papers = material.submissions.map(it => Frozen.of(Paper(it, material.language, given)))
   var pairs = List<Pair>()
   for position, left in papers {

@@ -1,5 +1,5 @@
 import ../reading/language { Language }
-import ../reading/tokens { symbols }
+import ../reading/tokens { symbols, tokenize }
 import ../sample/sample { sample_class }
 import ./assignment { Excerpt, Lesson }
 import ./helpers { class_of, line }
