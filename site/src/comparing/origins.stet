@@ -57,8 +57,8 @@ pub fn Given.origins(self, symbols: [Symbol]) -> List<Origin> {
     mark(edit origins, whole, lesson, :taught)
   }
 
-  for at, is_kept in @lines.find(symbols) {
-    if is_kept { origins[at] = :starter }
+  for place in @lines.find(symbols) {
+    if place is some(at) { origins[at] = :starter }
   }
 
   mark(edit origins, whole, @starter, :starter)

@@ -242,8 +242,8 @@ test "the starter's lines never take a token that they don't have, or take one t
   starter = shapes(:java, given.map(it => it.0.java.replace("@", it.1.java)).join("\n"))
   hers = symbols(:java, written_afresh.map(it => it.0.java.replace("@", it.1.code)).join("\n"))
   var unused = starter.map(token => token.symbol)
-  for at, is_kept in StarterLines(starter).find(hers) {
-    if not is_kept { continue }
+  for place in StarterLines(starter).find(hers) {
+    at = place else continue
     expect unused.has(hers[at])
     unused.swap_remove(unused.find(hers[at]) else panic("it has just been found"))
   }

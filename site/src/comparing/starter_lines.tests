@@ -87,7 +87,9 @@ fn exercise(language: Language, steps: [Step]) -> (Text, List<Written>) {
 }
 
 fn set_aside(language: Language, starter: Str, code: Str) -> List<Bool> {
-  StarterLines(shapes(language, starter)).find(symbols(language, code))
+  hers = symbols(language, code)
+  places = StarterLines(shapes(language, starter)).find(hers)
+  List.filled_by(hers.size, at => places.has(at))
 }
 
 // Her tokens, with those of the starter in ⟦ ⟧.
