@@ -1,16 +1,23 @@
 // Tells a student's own tokens from those that everyone was given.
 import ../reading/pieces { Symbol }
 import ../reading/tokens { Shape }
-import ./starter_lines { StarterLines }
+import ./placing { count_placed, is_a_place, takes_no_more }
+import ./starter_lines { StarterLines, are_lines_of }
 import ./work { Work, appears_in, shortest_run }
 
 pub type Origin = own | starter | taught
 
 // The starter code, and the passages that were taught in class.
-pub type Given { pub readonly starter: Work, lines: StarterLines, pub readonly lessons: List<Work> }
+pub type Given {
+  pub readonly starter: Work,
+  pub readonly lines: StarterLines,
+  pub readonly lessons: List<Work>,
+}
+  claim @lines.symbols == @starter.symbols
 
 pub fn Given.new(starter: [Shape], lessons: [List<Symbol>]) -> Given {
   claim result.starter.symbols == starter.map(token => token.symbol)
+  claim are_lines_of(result.lines.lines, starter)
   claim result.lessons.map(lesson => lesson.symbols) == lessons
 
   Given {
@@ -34,8 +41,20 @@ spec fn is_repeated_at(symbols: [Symbol], start: Int, source: [Symbol]) -> Bool 
 }
 
 pub spec fn Given.accounts_for(self, symbols: [Symbol], at: Int) -> Bool {
-  comes_from(symbols, at, @starter.symbols)
-    or any lesson in @lessons { comes_from(symbols, at, lesson.symbols) }
+  comes_from(symbols, at, @starter.symbols) or is_taught(symbols, at, @lessons)
+}
+
+spec fn is_taught(symbols: [Symbol], at: Int, lessons: [Work]) -> Bool {
+  any lesson in lessons { comes_from(symbols, at, lesson.symbols) }
+}
+
+// Outside the runs that were given, she loses no more of any symbol than the starter has.
+pub spec fn Given.spares(self, symbols: [Symbol], origins: [Origin]) -> Bool {
+  origins.size == symbols.size and every symbol: Symbol {
+    range_list(0, symbols.size).count(
+      at => symbols[at] == symbol and origins[at] != :own and not @accounts_for(symbols, at)
+    ) <= @starter.symbols.count(it => it == symbol)
+  }
 }
 
 pub fn Given.origins(self, symbols: [Symbol]) -> List<Origin> {
@@ -44,25 +63,60 @@ pub fn Given.origins(self, symbols: [Symbol]) -> List<Origin> {
     if @accounts_for(symbols, at) { result[at] != :own }
   }
 
+  claim @spares(symbols, result)
+  claim if @lines.find(symbols) returns places {
+    every at in 0..symbols.size {
+      result[at]
+        == if comes_from(symbols, at, @starter.symbols) or is_a_place(places, at) {
+          Origin.starter
+        } else if is_taught(symbols, at, @lessons) {
+          Origin.taught
+        } else {
+          Origin.own
+        }
+    }
+  }
+
   whole = Work(symbols)
   var origins = List.filled(symbols.size, Origin.own)
   for done, lesson in @lessons {
     invariant origins.size == symbols.size
     invariant every at in 0..symbols.size {
-      every earlier in @lessons[..done] {
-        if comes_from(symbols, at, earlier.symbols) { origins[at] != :own }
-      }
+      origins[at]
+        == if is_taught(symbols, at, @lessons[..done]) { Origin.taught } else { Origin.own }
     }
 
     mark(edit origins, whole, lesson, :taught)
   }
 
-  for place in @lines.find(symbols) {
-    if place is some(at) { origins[at] = :starter }
+  places = @lines.find(symbols)
+  mark_places(edit origins, places)
+  mark(edit origins, whole, @starter, :starter)
+  prove every symbol: Symbol {
+    range_list(0, symbols.size).count(
+      at => symbols[at] == symbol and origins[at] != :own and not @accounts_for(symbols, at)
+    ) <= @starter.symbols.count(it => it == symbol)
+  } by {
+    takes_no_more(places, @starter.symbols, symbols, symbol)
   }
 
-  mark(edit origins, whole, @starter, :starter)
   origins
+}
+
+fn mark_places(edit origins: List<Origin>, places: [Int?]) {
+  claim origins.size == (old origins).size
+  claim every at in 0..origins.size {
+    origins[at] == if is_a_place(places, at) { Origin.starter } else { (old origins)[at] }
+  }
+
+  for done, place in places {
+    invariant origins.size == (old origins).size
+    invariant every at in 0..origins.size {
+      origins[at] == if is_a_place(places[..done], at) { Origin.starter } else { (old origins)[at] }
+    }
+
+    if place is some(at) { origins[at] = :starter }
+  }
 }
 
 fn mark(edit origins: List<Origin>, whole: Work, source: Work, origin: Origin) {

@@ -28,6 +28,12 @@ pub fn Paper.new(submission: Submission, language: Language, given: Given) -> Pa
   claim every i in 1..result.own.size { result.own[i - 1] < result.own[i] }
   claim every at in result.own { not given.accounts_for(all, at) }
 
+  // It has every token that's her own.
+  claim result.origins == given.origins(all) and given.spares(all, result.origins)
+  claim every at, origin in result.origins { result.own.has(at) == (origin == :own) }
+  claim result.id == submission.id and result.student == submission.student
+  claim result.code == submission.code and result.tokens.map(token => token.symbol) == all
+
   tokens = tokenize(language, submission.code)
   symbols = tokens.map(token => token.symbol)
   origins = given.origins(symbols)
