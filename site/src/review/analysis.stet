@@ -1,9 +1,13 @@
 // Compares every two submissions, and puts the pairs in order.
-import ../comparing/origins { Given }
+import ../comparing/origins { Given, comes_from }
+import ../comparing/starter_lines { are_lines_of }
 import ../comparing/tiling { Match, Percent, compare }
-import ../reading/tokens { shapes }
+import ../reading/pieces { Symbol }
+import ../reading/tokens { shapes, shapes_of, symbols_of }
 import ./assignment { Material, PairId, Verdict }
-import ./paper { Paper }
+import ./paper { Paper, only_symbols_count }
+
+part analysis_proofs
 
 pub type Pair {
   pub readonly left: Frozen<Paper>,
@@ -34,27 +38,130 @@ pub fn Pair.summary(self) -> Text {
 pub type Analysis { pub readonly papers: List<Frozen<Paper>>, pub readonly pairs: List<Pair> }
 
 pub fn Analysis.new(material: Material) -> Analysis {
+  // Each submission is read against this assignment's own starter and lessons.
+  claim result.papers.size == material.submissions.size
+  claim every i, submission in material.submissions {
+    identical(result.papers[i].value, Paper(submission, material.language, given_in(material)))
+  }
+
+  claim every paper in result.papers {
+    every at in paper.own {
+      not was_given(material, symbols_of(material.language, paper.code.char_list()), at)
+    }
+  }
+
+  // Every two students make one pair, and nobody is paired with herself.
+  claim has_each_pair_once(result.pairs, result.papers)
+  claim every pair in result.pairs {
+    pair.found == compare(pair.left.work, pair.right.work) and pair.score == pair.found.score()
+  }
+
   claim every pair in result.pairs {
     pair.score == compare(pair.left.work, pair.right.work).score()
   }
 
   claim every i in 1..result.pairs.size { result.pairs[i - 1].score >= result.pairs[i].score }
 
-  taught = material.lessons.flat_map(lesson => lesson.versions.map(it => it.symbols))
-  given = Given(shapes(material.language, material.starter), taught)
+  given = given_in(material)
   papers = material.submissions.map(it => Frozen.of(Paper(it, material.language, given)))
-  var pairs = List<Pair>()
-  for position, left in papers {
-    for right in papers[position + 1..] { pairs.push(Pair(left, right)) }
+  prove every paper in papers {
+    every at in paper.own {
+      not was_given(material, symbols_of(material.language, paper.code.char_list()), at)
+    }
+  } by {
+    accounts_for_what_was_given(
+      material,
+      given,
+      symbols_of(material.language, paper.code.char_list()),
+    )
   }
 
+  var pairs = pairs_of(papers)
   pairs.sort_by(pair => -pair.score)
   Analysis { papers, pairs }
+}
+
+// Whether a token is in a run from the starter, or from any version of any lesson.
+pub spec fn was_given(material: Material, symbols: [Symbol], at: Int) -> Bool {
+  comes_from(symbols, at, symbols_of(material.language, material.starter.char_list()))
+    or any lesson in material.lessons {
+      any version in lesson.versions { comes_from(symbols, at, version.symbols) }
+    }
+}
+
+fn given_in(material: Material) -> Given {
+  spec starter = shapes_of(material.language, material.starter.char_list())
+  claim result.starter.symbols == starter.map(token => token.symbol)
+  claim are_lines_of(result.lines.lines, starter)
+  claim result.lessons.map(lesson => lesson.symbols)
+    == material.lessons.flat_map(lesson => lesson.versions.map(it => it.symbols))
+
+  taught = material.lessons.flat_map(lesson => lesson.versions.map(it => it.symbols))
+  Given(shapes(material.language, material.starter), taught)
+}
+
+spec fn is_pair_of(pair: Pair, left: Frozen<Paper>, right: Frozen<Paper>) -> Bool {
+  identical(pair.left, left) and identical(pair.right, right)
+}
+
+spec fn has_each_pair_once(pairs: [Pair], papers: [Frozen<Paper>]) -> Bool {
+  2 * pairs.size == papers.size * (papers.size - 1)
+    and (every second in 0..papers.size {
+      every first in 0..second {
+        any pair in pairs { is_pair_of(pair, papers[first], papers[second]) }
+      }
+    })
+    and every pair in pairs {
+      any second in 0..papers.size {
+        any first in 0..second { is_pair_of(pair, papers[first], papers[second]) }
+      }
+    }
+}
+
+fn pairs_of(papers: [Frozen<Paper>]) -> List<Pair> {
+  claim has_each_pair_once(result, papers)
+  claim every pair in result {
+    pair.found == compare(pair.left.work, pair.right.work) and pair.score == pair.found.score()
+  }
+
+  var pairs = List<Pair>()
+  for position, left in papers {
+    invariant 2 * pairs.size == position * (2 * papers.size - position - 1)
+    invariant every second in 0..papers.size {
+      every first in 0..min(second, position) {
+        any pair in pairs { is_pair_of(pair, papers[first], papers[second]) }
+      }
+    }
+
+    for other in position + 1..papers.size {
+      invariant 2 * pairs.size
+        == position * (2 * papers.size - position - 1) + 2 * (other - position - 1)
+      invariant every second in 0..papers.size {
+        every first in 0..min(second, if second < other { position + 1 } else { position }) {
+          any pair in pairs { is_pair_of(pair, papers[first], papers[second]) }
+        }
+      }
+
+      pairs.push(Pair(left, papers[other]))
+    }
+  }
+
+  pairs
 }
 
 // A pair that has a verdict stays in the queue, even once it has nothing left in common, so that
 // the teacher can think again.
 pub fn Analysis.queue(self, verdicts: Map<PairId, Verdict>) -> List<Pair> {
+  claim every pair in @pairs {
+    result.has(pair)
+      == (pair.found.runs.size > 0
+        or verdicts.has(PairId { left: pair.left.id, right: pair.right.id }))
+  }
+
+  claim if every i in 1..@pairs.size { @pairs[i - 1].score >= @pairs[i].score } {
+    every i in 1..result.size { result[i - 1].score >= result[i].score }
+  }
+
   @pairs.filter(pair => pair.shares_code() or verdicts.has(pair.id()))
 }
 

@@ -83,7 +83,8 @@ pub proof fn only_symbols_count(
     == symbols_of(language, disguised.code.char_list())
   claim if Paper(plain, language, given) returns before
       and Paper(disguised, language, given) returns after {
-    compare(before.work, other).score() == compare(after.work, other).score()
+    identical(before.work, after.work)
+      and compare(before.work, other).score() == compare(after.work, other).score()
       and compare(other, before.work).score() == compare(other, after.work).score()
   }
 }

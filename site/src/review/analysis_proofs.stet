@@ -1,0 +1,60 @@
+// The rules that compare two analyses, or an analysis with its material.
+part of analysis
+
+// Edits that leave the shapes alone, as those in reading/disguises.stet do, change no pair's score.
+// They may be in the starter and in any number of submissions at once.
+pub proof fn disguises_move_no_score(plain: Material, disguised: Material) {
+  require plain.language == disguised.language and plain.lessons == disguised.lessons
+  require shapes_of(plain.language, plain.starter.char_list())
+    == shapes_of(plain.language, disguised.starter.char_list())
+  require plain.submissions.size == disguised.submissions.size
+  require every i, submission in plain.submissions {
+    submission.id == disguised.submissions[i].id
+      and symbols_of(plain.language, submission.code.char_list())
+        == symbols_of(plain.language, disguised.submissions[i].code.char_list())
+  }
+
+  require plain.submissions.all_distinct(it => it.id)
+  claim if Analysis(plain) returns before and Analysis(disguised) returns after {
+    every one in before.pairs {
+      every other in after.pairs {
+        if one.id() == other.id() { one.score == other.score and one.found == other.found }
+      }
+    }
+  }
+
+  if Analysis(plain) returns before and Analysis(disguised) returns after {
+    prove identical(given_in(plain), given_in(disguised))
+    prove every i in 0..plain.submissions.size {
+      identical(before.papers[i].work, after.papers[i].work)
+    } by {
+      only_symbols_count(
+        plain.submissions[i],
+        disguised.submissions[i],
+        plain.language,
+        given_in(plain),
+        before.papers[i].work,
+      )
+    }
+
+    prove every i in 0..plain.submissions.size {
+      before.papers[i].id == plain.submissions[i].id
+        and after.papers[i].id == plain.submissions[i].id
+    }
+
+    prove every one in before.papers {
+      every other in after.papers {
+        if one.id == other.id { identical(one.work, other.work) }
+      }
+    }
+  }
+}
+
+proof fn accounts_for_what_was_given(material: Material, given: Given, symbols: [Symbol]) {
+  require given.starter.symbols == symbols_of(material.language, material.starter.char_list())
+  require given.lessons.map(lesson => lesson.symbols)
+    == material.lessons.flat_map(lesson => lesson.versions.map(it => it.symbols))
+  claim every at: Int {
+    given.accounts_for(symbols, at) == was_given(material, symbols, at)
+  }
+}
