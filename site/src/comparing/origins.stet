@@ -40,6 +40,17 @@ spec fn is_repeated_at(symbols: [Symbol], start: Int, source: [Symbol]) -> Bool 
   0 <= start and end <= symbols.size and appears_in(symbols[start..end], source)
 }
 
+// Each token of a stretch comes from that stretch, however long it is.
+pub proof fn comes_from_itself(symbols: [Symbol], start: Int, end: Int, at: Int) {
+  require 0 <= start <= at < end <= symbols.size
+  claim comes_from(symbols, at, symbols[start..end])
+
+  size = min(shortest_run, end - start)
+  from = min(at, end - size)
+  prove symbols[start..end][from - start..from - start + size] == symbols[from..from + size]
+  prove is_repeated_at(symbols, from, symbols[start..end])
+}
+
 pub spec fn Given.accounts_for(self, symbols: [Symbol], at: Int) -> Bool {
   comes_from(symbols, at, @starter.symbols) or is_taught(symbols, at, @lessons)
 }

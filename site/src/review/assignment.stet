@@ -66,6 +66,11 @@ pub type Assignment {
       }
     }
   }
+  // What was given stays given, until the teacher says otherwise.
+  claim every method except [set_starter] { @material.starter == old @material.starter }
+  claim every method except [teach, teach_code, forget_lesson, set_language] {
+    @material.lessons == old @material.lessons
+  }
 
 pub Assignment is Json
 
@@ -169,6 +174,11 @@ fn read_again(edit lessons: List<Lesson>, language: Language) {
 
 // Returns the lesson's id.
 pub fn Assignment.teach(edit self, title: Str, versions: [Excerpt]) -> ignorable Int {
+  claim @material.lessons.last() is some(lesson)
+    and lesson.id == result
+    and lesson.versions == versions
+  claim @material.lessons[..@material.lessons.size - 1] == old @material.lessons
+
   id = @next_id
   @next_id += 1
   @material.lessons.push(Lesson { id, title: unicode.trim(title), versions })
@@ -176,10 +186,24 @@ pub fn Assignment.teach(edit self, title: Str, versions: [Excerpt]) -> ignorable
 }
 
 pub fn Assignment.teach_code(edit self, title: Str, pasted: Str) {
+  claim if succeeds {
+    @material.lessons.last() is some(lesson)
+      and lesson.versions.size == 1
+      and lesson.versions[0].code == tidied(pasted)
+      and lesson.versions[0].symbols
+        == tokens.symbols_of(@material.language, lesson.versions[0].code.char_list())
+  }
+
   code = tidied(pasted)
   symbols = tokens.symbols(@material.language, code)
   if symbols.size < shortest_lesson { fail Refusal.too_short }
   @teach(title, [Excerpt { code, symbols }])
 }
 
-pub fn Assignment.forget_lesson(edit self, id: Int) { @material.lessons.retain(it => it.id != id) }
+pub fn Assignment.forget_lesson(edit self, id: Int) {
+  claim every lesson: Lesson {
+    @material.lessons.has(lesson) == ((old @material.lessons).has(lesson) and lesson.id != id)
+  }
+
+  @material.lessons.retain(it => it.id != id)
+}

@@ -1,5 +1,5 @@
 // Turns a shared passage, or some of its lines, into a lesson.
-import ../comparing/origins { Given }
+import ../comparing/origins { Given, comes_from, comes_from_itself }
 import ../comparing/work { Run, shortest_run }
 import ./analysis { Analysis, Pair }
 import ./assignment { Excerpt }
@@ -18,12 +18,50 @@ pub fn part_on(pair: Pair, run: Run, lines: LineRange) -> Run {
 pub fn versions_of(pair: Pair, run: Run) -> List<Excerpt> {
   require run.size > 0
 
+  // Once these are taught, none of the run counts on either side. They have nothing beyond its
+  // ends.
+  claim covers(result, pair.left, run.left, run.size)
+    and covers(result, pair.right, run.right, run.size)
+  claim every version in result {
+    is_excerpt(version, pair.left, run.left, run.size)
+      or is_excerpt(version, pair.right, run.right, run.size)
+  }
+
   (left, right) = (excerpt(pair.left, run.left, run.size), excerpt(pair.right, run.right, run.size))
   if left.symbols == right.symbols { [left] } else { [left, right] }
 }
 
+// Each of these own tokens of a paper comes from one of the versions.
+spec fn covers(versions: [Excerpt], paper: Paper, start: Int, size: Int) -> Bool {
+  every position in start..start + size {
+    0 <= position < paper.own.size and any version in versions {
+      comes_from(paper.symbols(), paper.own[position], version.symbols)
+    }
+  }
+}
+
+// It goes from the first of these own tokens to the last, with any given code that's between them.
+spec fn is_excerpt(version: Excerpt, paper: Paper, start: Int, size: Int) -> Bool {
+  0 <= start < start + size <= paper.own.size
+    and version.symbols == paper.symbols()[paper.own[start]..paper.own[start + size - 1] + 1]
+}
+
 fn excerpt(paper: Paper, start: Int, size: Int) -> Excerpt {
+  proved require size > 0
+  claim is_excerpt(result, paper, start, size) and covers([result], paper, start, size)
+
   tokens = paper.tokens[paper.own[start]..paper.own[start + size - 1] + 1]
+  prove every position in start..start + size {
+    comes_from(paper.symbols(), paper.own[position], tokens.map(it => it.symbol))
+  } by {
+    comes_from_itself(
+      paper.symbols(),
+      paper.own[start],
+      paper.own[start + size - 1] + 1,
+      paper.own[position],
+    )
+  }
+
   (from, to) = (tokens[0].start, tokens[tokens.size - 1].end)
   margin = paper.code[paper.line_starts[paper.line_at(from) - 1]..from]
   indent = margin[..margin.size - margin.trim_start().size]

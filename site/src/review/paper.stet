@@ -19,13 +19,16 @@ pub type Paper {
   // Those tokens alone, as if the rest had never been there. Only this is compared.
   pub readonly work: Work,
 }
+  // No token is her own twice over.
+  claim every later in 0..@own.size {
+    @own[later] < @tokens.size and every earlier in 0..later { @own[earlier] < @own[later] }
+  }
 
 pub fn Paper.new(submission: Submission, language: Language, given: Given) -> Paper {
   spec all = symbols_of(language, submission.code.char_list())
 
-  // The work has no token twice, and none from the starter code or a lesson.
+  // The work has no token from the starter code or a lesson.
   claim result.work.symbols == result.own.map(at => all[at])
-  claim every i in 1..result.own.size { result.own[i - 1] < result.own[i] }
   claim every at in result.own { not given.accounts_for(all, at) }
 
   // It has every token that's her own.
@@ -88,6 +91,8 @@ pub proof fn only_symbols_count(
       and compare(other, before.work).score() == compare(other, after.work).score()
   }
 }
+
+pub spec fn Paper.symbols(self) -> [Symbol] { @tokens.map(token => token.symbol) }
 
 pub fn Paper.count(self, origin: Origin) -> Int { @origins.count(it => it == origin) }
 
