@@ -19,7 +19,10 @@ pub data Submission { key id: Int, student: Text, code: Text }
 pub data Lesson { key id: Int, title: Text, versions: List<Excerpt> }
 
 // An excerpt may begin in the middle of a statement, so it keeps the symbols that it had there.
-pub data Excerpt { code: Text, symbols: List<Symbol> }
+pub data Excerpt { code: Text, symbols: List<Symbol>, as_taught: Reading? = none }
+
+// Once the language has been changed, this keeps those symbols in case it's changed back.
+pub data Reading { language: Language, symbols: List<Symbol> }
 
 // Everything that a score depends on.
 pub data Material {
@@ -162,13 +165,22 @@ pub fn Assignment.set_starter(edit self, code: Str) { @material.starter = tidied
 pub fn Assignment.set_language(edit self, language: Language) {
   if language == @material.language { return }
 
+  read_again(edit @material.lessons, @material.language, language)
   @material.language = language
-  read_again(edit @material.lessons, language)
 }
 
-fn read_again(edit lessons: List<Lesson>, language: Language) {
+fn read_again(edit lessons: List<Lesson>, from: Language, to: Language) {
   for edit lesson in lessons {
-    for edit version in lesson.versions { version.symbols = tokens.symbols(language, version.code) }
+    for edit version in lesson.versions {
+      if version.as_taught is none {
+        version.as_taught = Reading { language: from, symbols: version.symbols }
+      }
+
+      version.symbols = match version.as_taught {
+        some(first) if first.language == to => first.symbols
+        else => tokens.symbols(to, version.code)
+      }
+    }
   }
 }
 

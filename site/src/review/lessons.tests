@@ -1,5 +1,6 @@
+import ../reading/language { Language }
 import ../sample/sample { sample_class }
-import ./assignment { Lesson, Material }
+import ./assignment { Assignment, Lesson, Material }
 import ./helpers { c_answer, c_starter, class_of, line, long_index }
 
 fn after_teaching(take material: Material, versions: [Excerpt]) -> Analysis {
@@ -40,6 +41,22 @@ test "the answers to some blanks can be taught, and the starter's part stays the
   for paper in after_teaching(material, versions_of(pair, run)).papers {
     expect [paper.count(:own), paper.count(:taught), paper.count(:starter)] == counts
   }
+}
+
+test "a taught passage stays taught if the language is changed and changed back" {
+  rows = List.filled_by(8, i => "  'stall {i}': {1000 * i},\n").join("")
+  var assignment = Assignment("Prices")
+  for name in ["Aziz", "Lola"] { assignment.add_submission(name, "prices = \{\n{rows}}\n") }
+  pair = Analysis(assignment.material).pairs[0]
+  part = part_on(pair, pair.found.runs[0], LineRange { first: 2, last: 9 })
+  assignment.teach("", versions_of(pair, part))
+
+  // Out of their braces, these rows would begin with docstrings.
+  for language in [each(Language.javascript, Language.c), :java, :python] {
+    assignment.set_language(language)
+  }
+
+  expect Analysis(assignment.material).papers.map(paper => paper.count(:taught)) == [32, 32]
 }
 
 test "once any passage of the sample is taught, none of its tokens count" {
