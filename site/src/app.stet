@@ -3,12 +3,16 @@ import widgets/shortcuts
 import widgets/toasts
 import widgets/tooltips
 import ./desk
+import ./review/assignment { Assignment }
 import ./screens/home { Home }
 import ./screens/verdict
 import ./screens/workspace { Workspace }
 
 // An assignment is deleted only after the teacher has said yes.
 claim before desk.delete(_) { dialog.confirm returned true }
+
+// Only the verdict's buttons and keys record one, so no score or import can.
+claim never uses Assignment.decide except [verdict.run, verdict.VerdictForm]
 
 view Page() {
   var listener = shortcuts.Listener()

@@ -60,6 +60,12 @@ pub type Assignment {
 }
   // An id is never used again, so a new student can't inherit a verdict.
   claim every submission in @material.submissions { submission.id < @next_id }
+  // allow(slow-guard): a class is small, and its every pair is compared anyway.
+  claim every later in 0..@material.submissions.size {
+    every earlier in 0..later {
+      @material.submissions[earlier].id != @material.submissions[later].id
+    }
+  }
   claim every pair, _ in @verdicts { pair.left < @next_id and pair.right < @next_id }
   // Nothing but a verdict puts a student on the discussion list.
   claim every method except [decide] {
@@ -69,6 +75,8 @@ pub type Assignment {
       }
     }
   }
+  // A verdict stands until the teacher changes it or removes a student.
+  claim every method except [decide, remove_submission] { identical(@verdicts, old @verdicts) }
   // What was given stays given, until the teacher says otherwise.
   claim every method except [set_starter] { @material.starter == old @material.starter }
   claim every method except [teach, teach_code, forget_lesson, set_language] {
@@ -113,6 +121,8 @@ pub fn Assignment.decide(edit self, pair: PairId, verdict: Verdict?) {
   }
 
   claim if @has_student(pair.left) and @has_student(pair.right) { @verdicts.get(pair) == verdict }
+  claim if not (@has_student(pair.left) and @has_student(pair.right)) { identical(self, old self) }
+  claim @material == old @material
 
   if not @has_student(pair.left) or not @has_student(pair.right) { return }
   if verdict is some(chosen) { @verdicts[pair] = chosen } else { _ = @verdicts.swap_remove(pair) }
@@ -155,6 +165,11 @@ fn tidied(code: Str) -> Text {
 
 // The verdicts and notes about this student go too.
 pub fn Assignment.remove_submission(edit self, id: Int) {
+  claim every pair: PairId {
+    @verdicts.get(pair)
+      == if pair.left == id or pair.right == id { none } else { (old @verdicts).get(pair) }
+  }
+
   @material.submissions.retain(it => it.id != id)
   @verdicts.retain((pair, _) => not pair.has(id))
   @notes.retain((pair, _) => not pair.has(id))

@@ -1,12 +1,18 @@
 // What the teacher takes away: who to talk to, and the evidence.
 import ./analysis { Analysis, Pair }
-import ./assignment { Assignment }
+import ./assignment { Assignment, Verdict }
 import ./listing { Line, Span }
 import ./passages { LineRange, Passage, Row, passages }
 
 pub const caution = "Similar code is a reason to ask, and not proof of copying."
 
 pub fn worth_discussing(assignment: Assignment, analysis: Analysis) -> List<Pair> {
+  // The notes have the evidence for each pair with that verdict, whatever its score, and no other.
+  claim every pair in result { assignment.verdicts.get(pair.id()) == some(Verdict.discuss) }
+  claim every pair in analysis.pairs {
+    if assignment.verdicts.get(pair.id()) == some(Verdict.discuss) { result.has(pair) }
+  }
+
   analysis.pairs.filter(pair => assignment.verdicts.get(pair.id()) is some(:discuss))
 }
 
