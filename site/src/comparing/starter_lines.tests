@@ -1,4 +1,5 @@
 // Exercises in which a student removes, rewrites and moves lines, besides filling them in.
+import random
 import ../reading/language { Language }
 import ../reading/tokens { shapes, symbols, tokenize }
 
@@ -89,7 +90,9 @@ fn exercise(language: Language, steps: [Step]) -> (Text, List<Written>) {
 fn set_aside(language: Language, starter: Str, code: Str) -> List<Bool> {
   hers = symbols(language, code)
   places = StarterLines(shapes(language, starter)).find(hers)
-  List.filled_by(hers.size, at => places.has(at))
+  var is_set_aside = List.filled(hers.size, false)
+  for at in places.filter_map(place => place) { is_set_aside[at] = true }
+  is_set_aside
 }
 
 // Her tokens, with those of the starter in ⟦ ⟧.
@@ -151,4 +154,29 @@ test "lines that she leaves whole are found in any order, whichever others she r
   Written { code, is_given } = joined(parts.sorted_by(it => it.0).map(it => it.1))
   expect shown(language, code, set_aside(language, starter, code))
     == shown(language, code, is_given)
+}
+
+// Placing panics at a place that's taken or has another symbol, so this tries it on long starters,
+// which are cut at seams, with the same few lines over and over.
+test "a long exercise that she has hacked about never loses her a token that it lacks" (seed: u64) {
+  set_time_limit(120s)
+  var rng = random.new(seed), starter = "", code = ""
+  (kinds, calm) = (1 + rng.below(Line.all.size), 2 + rng.below(60))
+  for _ in 0..40 + rng.below(80) {
+    line = Line.all[rng.below(kinds)].java
+    starter += line.replace("@", Blank.all[rng.below(Blank.all.size)].java) + "\n"
+    filled = line.replace("@", Answer.all[rng.below(Answer.all.size)].code)
+    match rng.below(4 * calm) {
+      0 => code = filled + code
+      1 => code += "assert 7 ) " + filled.first_bytes(rng.below(filled.size))
+      2 => code += filled + filled
+      3 => continue
+      else => code += filled
+    }
+  }
+
+  hers = symbols(:java, code)
+  for at, is_set_aside in set_aside(:java, starter, code) {
+    expect not (is_set_aside and hers[at] is :exact("7" | "assert"))
+  }
 }
