@@ -154,6 +154,23 @@ test "a number is a stand-in too, unless its line is data" {
   expect own("x = [5, 6, 7, 8]", starter: "x = [1, 2, 3, 4]") == "x = [ 5 , 6 , 7 , 8 ]"
 }
 
+test "a line may have three numbers that are stand-ins" {
+  expect own("x = [5, 6, 7]", starter: "x = [1, 2, 3]") == "5 6 7"
+}
+
+test "a keyword that's a stand-in can be replaced" {
+  (language, stand_in) = each(
+    (Language.python, "True"),
+    (Language.python, "False"),
+    (Language.python, "pass"),
+    (Language.java, "true"),
+    (Language.java, "false"),
+    (Language.cpp, "nullptr"),
+  )
+
+  expect own("if (x) y = 7;", starter: "if (x) y = {stand_in};", language: language) == "7"
+}
+
 test "a stand-in that's left in place isn't the student's" {
   expect own("def f():\n  del a\n  pass\n  del b", starter: "def f():\n  pass") == "del a del b"
 }
@@ -196,6 +213,22 @@ test "a short line that she removed isn't pieced together from over 64 tokens of
   mine = "if 7: del a\nwhile 8 > 9: del b\n" + "del c\n".repeat(26)
   expect symbols(:python, mine).size == 64
   expect own("def f(x, y):\n{mine}break\ndef g(x, y):", starter: starter) == own("{mine}break")
+}
+
+test "nor is a loop in a long function of her own taken for one of the lines that she removed" {
+  mine = "assert 7\n".repeat(20) + "for i in range(7): del a\n" + "assert 7\n".repeat(20)
+  expect own("def average(marks):\n{mine}", starter: "import os\n" + average) == own(mine)
+}
+
+test "long answers are found, though she removed a line" {
+  answer = "7" + " * 7".repeat(40)
+  code = averaged.replace("total = 0", "").replace("9", answer)
+  expect own(code, starter: average) == "{answer} - {answer}"
+}
+
+test "a filled line is found by the line below it, if she moved the one above" {
+  starter = "def f(x, y):\nwhile x < ___:\nclass C(x, y):"
+  expect own("while x < 7:\nclass C(x, y):\ndef f(x, y):", starter: starter) == "7"
 }
 
 test "blanks are found in functions that she has moved" {

@@ -21,6 +21,40 @@ test "a built-in name, a soft keyword or another alphabet is still just a name" 
   expect outline(:c, "int new = class;") == "int N = N ;"
 }
 
+// A name that was taken for a keyword would let a renaming move a score.
+test "a word that can name a variable is a name, and a reserved word is itself" {
+  (language, names, reserved) = each(
+    (
+      Language.python,
+      "list dict int str len max print type case self this new do",
+      "None True and class def elif else for if in is lambda not or pass return while yield",
+    ),
+    (
+      Language.javascript,
+      "of async get set from as static int name length undefined def",
+      "break case catch class const do else for function if in let new null return this var while",
+    ),
+    (
+      Language.java,
+      "String string value record var yield sealed permits in def function let",
+      "boolean char class double final for if int new null public return static this void while",
+    ),
+    (
+      Language.c,
+      "main printf size_t string new class this try delete template in let",
+      "char const do double else for if int long return sizeof struct switch unsigned void while",
+    ),
+    (
+      Language.cpp,
+      "std cout string vector final override import module in let",
+      "auto bool class delete for int namespace new nullptr template this true using while",
+    ),
+  )
+
+  expect symbols(language, names).all(symbol => symbol == :name)
+  expect outline(language, reserved) == reserved
+}
+
 test "comments and spacing leave no token" {
   expect outline(:python, "\u{feff}a\u{a0}=  b // 2 # it's \"half\nc = \\\n 'd'")
     == "N = N / / 2 N = T"
@@ -33,8 +67,19 @@ test "a docstring is a comment, but a string in an expression isn't" {
   expect outline(:python, "a = [\n  'x',\n  '''y'''\n]\nr'note'") == "N = [ T , T ]"
 }
 
+test "a string that follows a semicolon is a docstring too" {
+  expect outline(:python, "a = 1; 'mine'") == "N = 1 ;"
+}
+
+test "an escaped quote doesn't end a long string or a template" {
+  expect outline(:python, "a = '''x\\''' # y\nz''' + b") == "N = T + N"
+  expect outline(:java, "a = \"\"\"\n x\\\"\"\" // y\n z\"\"\" + b") == "N = T + N"
+  expect outline(:javascript, "a = `x\\` // y \\$\{z}` + b") == "N = T + N"
+}
+
 test "an f-string is one string, whatever it mentions" {
   expect outline(:python, `print(f"{total:.1f} {"#" * n} {{", x)`) == "N ( T , N )"
+  expect outline(:python, `x = F"{row["jami"]}"`) == "N = T"
   expect outline(:python, `a if b else"{"`) == "N if N else T"
 }
 
@@ -45,6 +90,7 @@ test "a JavaScript template's holes are code" {
 
 test "a regular expression is told from a division" {
   expect outline(:javascript, `s.split(/['/]\//) // it's`) == "N . N ( T )"
+  expect outline(:javascript, "return /'/ // it's") == "return T"
   expect outline(:javascript, "a = i++ / b / (c) / 2") == "N = N + + / N / ( N ) / 2"
 }
 

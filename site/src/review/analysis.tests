@@ -15,6 +15,11 @@ test "a score is the share of both students' tokens that are matched" {
   expect Analysis(material).queue(Map()).size == 2
 }
 
+test "a pair that shares a passage is in the queue, even if its score rounds down to 0" {
+  analysis = Analysis(class_of([line(1), List.filled_by(200, i => line(i + 1)).join("")]))
+  expect analysis.queue(Map()).map(pair => pair.score) == [0]
+}
+
 test "a class of nobody or of one has no pairs" {
   expect scores(class_of([])) == [] and scores(class_of([line(1)])) == []
 }

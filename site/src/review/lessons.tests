@@ -1,4 +1,5 @@
 import ../reading/language { Language }
+import ../reading/tokens { symbols }
 import ../sample/sample { sample_class }
 import ./assignment { Assignment, Lesson, Material }
 import ./helpers { c_answer, c_starter, class_of, line, long_index }
@@ -57,6 +58,12 @@ test "a taught passage stays taught if the language is changed and changed back"
   }
 
   expect Analysis(assignment.material).papers.map(paper => paper.count(:taught)) == [32, 32]
+}
+
+test "a student who has a lesson only as starter code isn't said to have used it" {
+  code = line(1) + line(2)
+  analysis = Analysis(Material { ..class_of([code, line(1)]), starter: line(1) })
+  expect students_with(analysis, [Excerpt { code, symbols: symbols(:python, code) }]) == ["0"]
 }
 
 test "once any passage of the sample is taught, none of its tokens count" {
