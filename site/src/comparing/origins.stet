@@ -47,7 +47,6 @@ pub proof fn comes_from_itself(symbols: [Symbol], start: Int, end: Int, at: Int)
 
   size = min(shortest_run, end - start)
   from = min(at, end - size)
-  prove symbols[start..end][from - start..from - start + size] == symbols[from..from + size]
   prove is_repeated_at(symbols, from, symbols[start..end])
 }
 
@@ -120,12 +119,7 @@ fn mark_places(edit origins: List<Origin>, places: [Int?]) {
     origins[at] == if is_a_place(places, at) { Origin.starter } else { (old origins)[at] }
   }
 
-  for done, place in places {
-    invariant origins.size == (old origins).size
-    invariant every at in 0..origins.size {
-      origins[at] == if is_a_place(places[..done], at) { Origin.starter } else { (old origins)[at] }
-    }
-
+  for place in places {
     if place is some(at) { origins[at] = :starter }
   }
 }

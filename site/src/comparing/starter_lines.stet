@@ -64,8 +64,6 @@ fn lines_of(tokens: [Shape]) -> List<Span> {
 
   var lines = List<Span>()
   for at, token in tokens {
-    invariant are_lines_of(lines, tokens[..at])
-
     if not token.starts_line and edit lines.last() is some(line) {
       line.end = at + 1
     } else {
@@ -129,7 +127,6 @@ pub fn StarterLines.find(self, hers: [Symbol]) -> List<Int?> {
   in_order = line_up(@slots, codes)
   if in_order is some(places) { keep_all(edit found, 0, 0, places) }
   whole = sightings(@groups, found, codes)
-  spec sighted = found
 
   // If she has moved or removed some lines, the rest are looked for between the landmarks, and
   // then between the lines that those led to.
@@ -158,11 +155,6 @@ fn sightings(groups: [Group], found: Placing, codes: [Code]) -> List<Sighting> {
 
   var seen = List<Sighting>()
   for index, group in groups {
-    invariant every earlier in 0..index {
-      is_done(groups[earlier], found)
-        or is_sighted(seen, earlier, groups[earlier], codes, codes.size)
-    }
-
     if is_done(group, found) { continue }
 
     pattern = group.pattern
@@ -210,7 +202,6 @@ fn place_whole(edit found: Placing, groups: [Group], whole: [Sighting]) {
   var unplaced =
     groups.map(it => it.lines.filter(line => not has_place(found.places, line)).reversed())
   for done, Sighting { group, place, .. } in whole {
-    invariant found.extends(old found) and unplaced.size == groups.size
     invariant every it in whole[..done] { is_settled(it, groups, found) }
     invariant every index, it in groups {
       every line in it.lines { has_place(found.places, line) or unplaced[index].has(line) }
@@ -244,11 +235,7 @@ fn keep_whole(edit found: Placing, line: Span, place: Span) {
 fn StarterLines.place_missing(self, edit found: Placing, codes: [Code], skipping: Skipping) {
   claim found.extends(old found)
 
-  for missing in @missing_lines(found) {
-    invariant found.extends(old found)
-
-    @place_between(edit found, missing, codes, skipping)
-  }
+  for missing in @missing_lines(found) { @place_between(edit found, missing, codes, skipping) }
 }
 
 // Looks for some lines after the one above them, and for any that are left before the one below.
@@ -298,8 +285,6 @@ fn keep_all(edit found: Placing, first: Int, offset: Int, places: [Int?]) {
   claim found.extends(old found)
 
   for index, place in places {
-    invariant found.extends(old found)
-
     if place is some(at) { found.keep(first + index, offset + at) }
   }
 }

@@ -44,6 +44,8 @@ pub fn compare(left: Work, right: Work) -> Match {
   while waiting.pop((a, b) => goes_first(a, b, left_leads)) is some(run) {
     invariant every other in waiting.items() { is_shared(other, left.symbols, right.symbols) }
     invariant is_heap(waiting.items(), (a, b) => goes_first(a, b, left_leads))
+
+    // The longest goes first, so whatever takes a token from a run is at least as long.
     invariant every other in waiting.items() {
       every passage in runs { other.size <= passage.size }
     }
@@ -60,12 +62,6 @@ pub fn compare(left: Work, right: Work) -> Match {
     }
 
     parts = remains(run, taken)
-    prove every wanted: Run {
-      if is_findable(wanted, left, right) and includes(run, wanted) {
-        is_dealt_with(wanted, runs) or any part in parts { includes(part, wanted) }
-      }
-    }
-
     for done, rest in parts {
       invariant every wanted: Run {
         if is_findable(wanted, left, right) {

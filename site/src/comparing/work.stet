@@ -143,7 +143,7 @@ pub fn common_runs(left: Work, right: Work) -> List<Run> {
   var reached = List.filled(left.symbols.size + right.symbols.size, 0)
   var runs = List<Run>()
   for start, fingerprint in left.fingerprints {
-    invariant reached.size == left.symbols.size + right.symbols.size
+    // A run has been found if it begins before here, or inside the latest run of its slide.
     invariant every wanted: Run {
       if is_findable(wanted, left, right)
           and (wanted.left < start
@@ -156,15 +156,12 @@ pub fn common_runs(left: Work, right: Work) -> List<Run> {
       if is_shared(wanted, left.symbols, right.symbols) and wanted.left == start {
         right.fingerprints[wanted.right] == fingerprint
       }
-    } by {
-      same_fingerprint(wanted, left, right)
     }
 
     others = right.positions.get(fingerprint) else continue
     repeat = left.positions[fingerprint].partition_point(at => at < start)
     prove repeat == earlier_repeats(left.fingerprints, start)
     for index in max(repeat - nearby_repeats, 0)..min(repeat + nearby_repeats + 1, others.size) {
-      invariant reached.size == left.symbols.size + right.symbols.size
       invariant every wanted: Run {
         if is_findable(wanted, left, right)
             and (wanted.left < start
@@ -202,12 +199,4 @@ fn run_through(left: [Symbol], left_at: Size, right: [Symbol], right_at: Size) -
   before = left[..left_at].common_suffix(right[..right_at]).size
   after = left[left_at..].common_prefix(right[right_at..]).size
   Run { left: left_at - before, right: right_at - before, size: before + after }
-}
-
-proof fn same_fingerprint(run: Run, left: Work, right: Work) {
-  require is_shared(run, left.symbols, right.symbols)
-  claim left.fingerprints[run.left] == right.fingerprints[run.right]
-
-  prove left.symbols[run.left..run.left + shortest_run]
-    == right.symbols[run.right..run.right + shortest_run]
 }

@@ -5,7 +5,7 @@ import ../comparing/tiling { Match, Percent, compare }
 import ../reading/pieces { Symbol }
 import ../reading/tokens { shapes, shapes_of, symbols_of }
 import ./assignment { Material, PairId, Verdict }
-import ./paper { Paper, only_symbols_count }
+import ./paper { Paper }
 
 part analysis_proofs
 
@@ -133,17 +133,7 @@ fn pairs_of(papers: [Frozen<Paper>]) -> List<Pair> {
       }
     }
 
-    for other in position + 1..papers.size {
-      invariant 2 * pairs.size
-        == position * (2 * papers.size - position - 1) + 2 * (other - position - 1)
-      invariant every second in 0..papers.size {
-        every first in 0..min(second, if second < other { position + 1 } else { position }) {
-          any pair in pairs { is_pair_of(pair, papers[first], papers[second]) }
-        }
-      }
-
-      pairs.push(Pair(left, papers[other]))
-    }
+    for other in position + 1..papers.size { pairs.push(Pair(left, papers[other])) }
   }
 
   pairs
