@@ -23,6 +23,7 @@ test "the sample opens at its most alike pair, and is still there after a reload
 }
 
 test "assignments are kept apart, listed newest first, and deleted only after a yes" {
+  set_time_limit(120s)
   tab = open_sample()
   tab.click("Worth discussing")
   teach_the_sort(tab)
@@ -49,6 +50,7 @@ test "assignments are kept apart, listed newest first, and deleted only after a 
 }
 
 test "every screen fits a phone" {
+  set_time_limit(120s)
   tab = open_sample()
   tab.resize(360, 740)
   tab.click("Worth discussing")

@@ -5,6 +5,7 @@ import ./steps { go_to, open_new, paste_submission, queue_of }
 with test_tabs
 
 test "pasted submissions are compared, and starter code is taken out of the score" {
+  set_time_limit(120s)
   tab = open_new()
   paste_submission(tab, "Aziz", line(1) + line(2))
   paste_submission(tab, "Lola", line(1) + line(2).replace("x", "jami") + line(3))

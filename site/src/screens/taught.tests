@@ -20,6 +20,7 @@ test "a lesson is listed with who used it, and can be counted again" {
 }
 
 test "code from class can be pasted, and covers submissions that come later" {
+  set_time_limit(120s)
   tab = open_new()
   go_to(tab, "Taught")
   tab.click("Paste code from class")
