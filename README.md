@@ -39,23 +39,35 @@ The limit is that the page goes by shape and place, and can't know what she mean
 
 ## Its rules
 
-The proofs are about calls that return, and don't rule out a panic. What the screens show is only tested.
+The proofs are about calls that return, and don't rule out a panic. What the screens show is only tested, and so is saving.
 
 **Renaming variables or changing comments never alters a score.**
-- Proved: replacing a name of up to 64 characters with another, or adding, removing or rewording a `#`, `//` or `/* */` comment, leaves a submission's tokens the same. The same tokens get the same score against any other work. The proof leaves out a name that touches a quote, and a comment that directly follows a slash, a backslash or `${`.
-- Only tested: docstrings, names inside strings, edits to the starter code, and that the page's idea of a keyword, a string and a comment is the language's own.
+- Proved: replacing a name of up to 64 characters with another, or adding, removing or rewording a `#`, `//` or `/* */` comment, leaves the same tokens in the same lines. Such edits, in the starter and in any submissions at once, leave every pair's passages and score as they were. The proof leaves out a name that touches a quote, and a comment that directly follows a slash, a backslash or `${`.
+- Only tested: docstrings, names inside strings, and that the page's idea of a keyword, a string and a comment is the language's own.
 - The page doesn't parse the languages. It can misread JSX text, a C++ raw string or a regular expression after `)`, and then mistake what follows. A docstring on the same line as its `def` counts as one token.
 
 **Starter code and taught passages contribute nothing.**
-- Proved: none of the tokens that are compared is in a run of 16 from the starter or a taught passage, or in a whole copy of a shorter one.
-- Only tested: finding the starter's short lines and those that were filled in, turning the teacher's marks into those passages, and that a student's own code is kept, inside a blank or outside one.
+- Proved: none of the tokens that are compared is in a run of 16 from this assignment's starter or taught passages, or in a whole copy of a shorter one. Nor is any token that was placed as part of a starter line.
+- Proved: a whole copy of a starter line, however short, is all left to a student only if some of that line was placed elsewhere in her work.
+- Proved: the lesson that's made from a marked stretch covers all of it in both students' work, and has nothing from beyond its ends. It's kept as it is until it's forgotten or the language is changed.
+- Only tested: that the right tokens are placed, and all of them, when she fills in, removes, rewrites or moves lines. So is turning the teacher's choice of lines into that stretch, and that a lesson is as it was if the language is changed back.
+- Code that's pasted from class, or was taught under another language, is read as if it were a whole program. In Python, rows of a dictionary need their braces, or their keys pass for docstrings.
+
+**A student's own code is kept.**
+- Proved: every other token is compared. Beyond those runs and copies, each token of the starter takes at most one of hers, so she never loses more `if`s, names or commas than the starter has.
+- Checked on every call: that a token which the starter takes has the same symbol, and isn't taken twice. The search that proposes it isn't proved.
+- Only tested: that the tokens which she loses are the starter's, and not lookalikes of her own. The limits are under Blanks in the starter.
 
 **No token is counted twice in a match.**
-- Proved: a pair's passages don't overlap on either side, each is really in both students' work, and together they're no longer than either's. The queue is in order of score.
-- Only tested: that the passages are all found. They agree with a slow, plain search on generated work. A run that's repeated over 128 times in one file, as in a table of data, isn't tried in every position.
+- Proved: a pair's passages don't overlap on either side, each is really in both students' work, and together they're no longer than either's.
+- Proved: every run of 16 or more that two students share is a passage, or has a token in one that's at least as long. Two who are left with the same 16 or more tokens score 100. The score is exactly the matched share, rounded down.
+- A run may be missed if its first 16 tokens have come up over 128 times more in one file than in the other, as in a table of data. Those repeats are counted by a 32-bit hash, and it's only tested that different runs seldom share one.
+- Proved: every two submissions make exactly one pair. The queue has each pair that has a passage or a verdict, in order of score.
+- Only tested: which of two equally long runs wins, and that it doesn't matter who handed in first. The passages agree with a slow, plain search on generated work.
 
 **Only the teacher's verdict puts a student on the discussion list.**
-- Proved: the list has exactly the students who are in a pair marked as worth discussing, and no other change to an assignment adds anyone to it.
+- Proved: the list has exactly the students who are in a pair marked as worth discussing, and the notes' evidence is for just those pairs. No other change to an assignment adds anyone to it, and no two students share an id. A verdict stands until it's changed or one of its students is removed.
+- Checked by the compiler: only the verdict's form and its keys can record one.
 - Only tested: that the buttons and keys record the verdict that they name, on the pair that's open.
 
 ## The code
@@ -65,8 +77,8 @@ In site/src, the first three folders have the rules and their claims, with no va
 | | |
 |-|-|
 | reading/ | Turns code into tokens. disguises.stet has the proofs about names and comments. |
-| comparing/ | Sets given code aside, and matches two works. blanks.stet lines a submission up with the starter. |
-| review/ | The assignment, its scores, aligned passages, lessons and notes. |
+| comparing/ | Sets given code aside, and matches two works. blanks.stet lines a submission up with the starter, and placing.stet checks what it finds. |
+| review/ | The assignment, its scores, aligned passages, lessons and notes. analysis_proofs.stet proves that a disguise moves no score. |
 | desk.stet | The page's state, and saving it. |
 | screens/ | The views, with their styles and page tests. |
 | sample/ | The made-up class. |
