@@ -67,7 +67,7 @@ The proofs are about calls that return, and don't rule out a panic. What the scr
 
 **Only the teacher's verdict puts a student on the discussion list.**
 - Proved: the list has exactly the students who are in a pair marked as worth discussing, and the notes' evidence is for just those pairs. No other change to an assignment adds anyone to it, and no two students share an id. A verdict stands until it's changed or one of its students is removed.
-- Checked by the compiler: only the verdict's form and its keys can record one.
+- Checked by the compiler: the page records a verdict only through the verdict's form, or the function that its keys call.
 - Only tested: that the buttons and keys record the verdict that they name, on the pair that's open.
 
 ## The code

@@ -213,6 +213,8 @@ pub fn Assignment.teach(edit self, title: Str, versions: [Excerpt]) -> ignorable
 }
 
 pub fn Assignment.teach_code(edit self, title: Str, pasted: Str) {
+  claim @material.lessons.size == old @material.lessons.size + if succeeds { 1 } else { 0 }
+  claim @material.lessons.starts_with(old @material.lessons)
   claim if succeeds {
     @material.lessons.last() is some(lesson)
       and lesson.versions.size == 1
