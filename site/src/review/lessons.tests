@@ -33,6 +33,19 @@ test "a passage is taught on both sides, even if starter code runs through only 
     .all(it => it.own.is_empty())
 }
 
+test "a taught passage stops counting for two others, who left the starter's `pass` in it" {
+  starter = "def f(a):\n  pass\ndef g(a):\n  pass\n"
+  tidy = "def f(a):\n  return a[0] * 2 + 1\ndef g(a):\n  return a[1] / 3 - 4\n"
+  untidy = tidy.replace("def g", "  pass\ndef g")
+  material = Material { ..class_of([tidy, tidy, untidy, untidy]), starter }
+  pair = Analysis(material).pairs[0]
+  expect Analysis(material).pairs.all(it => it.score == 100) and pair.names() == "0 & 1"
+
+  versions = versions_of(pair, pair.found.runs[0])
+  expect after_teaching(material, versions).queue(Map()).map(it => it.score) == []
+  expect students_with(Analysis(material), versions) == ["0", "1", "2", "3"]
+}
+
 test "the answers to some blanks can be taught, and the starter's part stays the starter's" {
   code = c_answer(index: long_index)
   material = Material { ..class_of([code, code]), language: :c, starter: c_starter }
