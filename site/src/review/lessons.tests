@@ -46,6 +46,29 @@ test "a taught passage stops counting for two others, who left the starter's `pa
   expect students_with(Analysis(material), versions) == ["0", "1", "2", "3"]
 }
 
+// A function's body, and whether each of three students left the starter's `pass` below it.
+type Body { terms: Terms, has_pass: (Bool, Bool, Bool) }
+type Terms = Int where 1 <= it <= 9
+
+test "what's taught counts for nobody, whichever starter lines they kept, or whenever they hand in" (
+  bodies: List<Body>,
+) {
+  var starter = "", codes = List<Text>.filled(3, "")
+  for number, Body { terms, has_pass } in bodies.first_items(8) {
+    starter += "def f(a):\n  pass\n"
+    for student, is_left in [has_pass.0, has_pass.1, has_pass.2] {
+      codes[student] += "def f(a):\n  yield{" - {number}".repeat(terms)}\n"
+      if is_left { codes[student] += "  pass\n" }
+    }
+  }
+
+  pair = Analysis(Material { ..class_of([codes[0], codes[1]]), starter }).pairs[0]
+  run = pair.found.runs.first() else return
+  everyone = Material { ..class_of([codes[0], codes[1], codes[2]]), starter }
+  expect after_teaching(everyone, versions_of(pair, run)).papers.map(it => it.own.size) == [0, 0, 0]
+  expect students_with(Analysis(everyone), versions_of(pair, run)) == ["0", "1", "2"]
+}
+
 test "the answers to some blanks can be taught, and the starter's part stays the starter's" {
   code = c_answer(index: long_index)
   material = Material { ..class_of([code, code]), language: :c, starter: c_starter }
