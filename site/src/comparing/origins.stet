@@ -58,12 +58,24 @@ spec fn is_taught(symbols: [Symbol], at: Int, lessons: [Work]) -> Bool {
   any lesson in lessons { comes_from(symbols, at, lesson.symbols) }
 }
 
-// Outside the runs that were given, she loses no more of any symbol than the starter has.
+// Outside the starter's runs, she loses no more of any symbol to it than it has.
 pub spec fn Given.spares(self, symbols: [Symbol], origins: [Origin]) -> Bool {
   origins.size == symbols.size and every symbol: Symbol {
     range_list(0, symbols.size).count(
-      at => symbols[at] == symbol and origins[at] != :own and not @accounts_for(symbols, at)
+      at => symbols[at] == symbol
+        and origins[at] == :starter
+        and not comes_from(symbols, at, @starter.symbols)
     ) <= @starter.symbols.count(it => it == symbol)
+  }
+}
+
+// A token that isn't the starter's is taught if it comes from a lesson, either as her work stands
+// or with the starter's tokens left out. Matching goes straight past those, and so must this.
+spec fn shows_taught(origins: [Origin], symbols: [Symbol], lessons: [Work]) -> Bool {
+  rest = range_list(0, origins.size).filter(at => origins[at] != :starter)
+  origins.size == symbols.size and every index, at in rest {
+    (origins[at] == :taught)
+      == (is_taught(symbols, at, lessons) or is_taught(rest.map(it => symbols[it]), index, lessons))
   }
 }
 
@@ -73,41 +85,78 @@ pub fn Given.origins(self, symbols: [Symbol]) -> List<Origin> {
     if @accounts_for(symbols, at) { result[at] != :own }
   }
 
-  claim @spares(symbols, result)
+  claim @spares(symbols, result) and shows_taught(result, symbols, @lessons)
   claim if @lines.find(symbols) returns places {
     every at in 0..symbols.size {
-      result[at]
-        == if comes_from(symbols, at, @starter.symbols) or is_a_place(places, at) {
-          Origin.starter
-        } else if is_taught(symbols, at, @lessons) {
-          Origin.taught
-        } else {
-          Origin.own
-        }
+      (result[at] == :starter)
+        == (comes_from(symbols, at, @starter.symbols) or is_a_place(places, at))
     }
   }
 
   whole = Work(symbols)
-  var origins = List.filled(symbols.size, Origin.own)
-  for done, lesson in @lessons {
-    invariant origins.size == symbols.size
-    invariant every at in 0..symbols.size {
-      origins[at]
-        == if is_taught(symbols, at, @lessons[..done]) { Origin.taught } else { Origin.own }
-    }
-
-    mark(edit origins, whole, lesson, :taught)
-  }
-
   places = @lines.find(symbols)
+  var origins = List.filled(symbols.size, Origin.own)
   mark_places(edit origins, places)
   mark(edit origins, whole, @starter, :starter)
+  mark_taught(edit origins, whole, @lessons)
   prove every symbol: Symbol {
     range_list(0, symbols.size).count(
-      at => symbols[at] == symbol and origins[at] != :own and not @accounts_for(symbols, at)
+      at => symbols[at] == symbol
+        and origins[at] == :starter
+        and not comes_from(symbols, at, @starter.symbols)
     ) <= @starter.symbols.count(it => it == symbol)
   } by {
     takes_no_more(places, @starter.symbols, symbols, symbol)
+  }
+
+  origins
+}
+
+// Marks each token that isn't the starter's as taught, or else as her own.
+pub fn mark_taught(edit origins: List<Origin>, whole: Work, lessons: [Work]) {
+  require origins.size == whole.symbols.size
+  claim shows_taught(origins, whole.symbols, lessons)
+  claim every at in 0..origins.size { (origins[at] == :starter) == ((old origins)[at] == :starter) }
+
+  positions = List.filled_by(origins.size, at => at)
+  rest = positions.filter(at => origins[at] != :starter)
+  in_whole = taught_in(whole, lessons)
+  in_rest = taught_in(Work(rest.map(at => whole.symbols[at])), lessons)
+  for index, at in rest {
+    invariant origins.size == whole.symbols.size
+    invariant every it in 0..origins.size {
+      (origins[it] == :starter) == ((old origins)[it] == :starter)
+    }
+
+    invariant every done in 0..index {
+      (origins[rest[done]] == :taught)
+        == (in_whole[rest[done]] == :taught or in_rest[done] == :taught)
+    }
+
+    origins[at] = if in_whole[at] == :taught { :taught } else { in_rest[index] }
+  }
+
+  prove range_list(0, origins.size).filter(at => origins[at] != :starter) == rest by {
+    prove positions == range_list(0, origins.size)
+    filter_same(positions, at => origins[at] != :starter, at => (old origins)[at] != :starter)
+  }
+}
+
+fn taught_in(work: Work, lessons: [Work]) -> List<Origin> {
+  claim result.size == work.symbols.size
+  claim every at, origin in result {
+    origin == if is_taught(work.symbols, at, lessons) { Origin.taught } else { Origin.own }
+  }
+
+  var origins = List.filled(work.symbols.size, Origin.own)
+  for done, lesson in lessons {
+    invariant origins.size == work.symbols.size
+    invariant every at in 0..origins.size {
+      origins[at]
+        == if is_taught(work.symbols, at, lessons[..done]) { Origin.taught } else { Origin.own }
+    }
+
+    mark(edit origins, work, lesson, :taught)
   }
 
   origins

@@ -14,8 +14,8 @@ pub const shortest_lesson = 6
 
 pub data Submission { key id: Int, student: Text, code: Text }
 
-// A passage that was taught in class. Two students' versions of it can differ in the starter code
-// that runs through it, and then both are kept.
+// A passage that was taught in class. If starter code runs through it, it has a version with that
+// and one without. The first is the one that's shown.
 pub data Lesson { key id: Int, title: Text, versions: List<Excerpt> }
 
 // An excerpt may begin in the middle of a statement, so it keeps the symbols that it had there.

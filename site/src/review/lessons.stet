@@ -1,6 +1,7 @@
 // Turns a shared passage, or some of its lines, into a lesson.
-import ../comparing/origins { Given, comes_from, comes_from_itself }
-import ../comparing/work { Run, shortest_run }
+import ../comparing/origins { comes_from, comes_from_itself, mark_taught }
+import ../comparing/work { Run, Work, shortest_run }
+import ../reading/pieces { Symbol }
 import ./analysis { Analysis, Pair }
 import ./assignment { Excerpt }
 import ./paper { Paper }
@@ -14,7 +15,8 @@ pub fn part_on(pair: Pair, run: Run, lines: LineRange) -> Run {
   Run { left: run.left + skipped, right: run.right + skipped, size }
 }
 
-// Both students' versions of a run, unless they read the same.
+// Both students' versions of a run, with and without the starter code that runs through it, since
+// others may have kept different lines of that. No two of the versions read the same.
 pub fn versions_of(pair: Pair, run: Run) -> List<Excerpt> {
   require run.size > 0
 
@@ -27,8 +29,15 @@ pub fn versions_of(pair: Pair, run: Run) -> List<Excerpt> {
       or is_excerpt(version, pair.right, run.right, run.size)
   }
 
-  (left, right) = (excerpt(pair.left, run.left, run.size), excerpt(pair.right, run.right, run.size))
-  if left.symbols == right.symbols { [left] } else { [left, right] }
+  var versions: List<Excerpt> = [excerpt(pair.left, run.left, run.size)]
+  add_version(edit versions, excerpt(pair.right, run.right, run.size))
+  add_version(edit versions, without_starter(pair.left, run.left, run.size))
+  add_version(edit versions, without_starter(pair.right, run.right, run.size))
+  versions
+}
+
+fn add_version(edit versions: List<Excerpt>, take version: Excerpt) {
+  if not versions.any(it => it.symbols == version.symbols) { versions.push(version) }
 }
 
 // Each of these own tokens of a paper comes from one of the versions.
@@ -40,10 +49,14 @@ spec fn covers(versions: [Excerpt], paper: Paper, start: Int, size: Int) -> Bool
   }
 }
 
-// It goes from the first of these own tokens to the last, with any given code that's between them.
+// It goes from the first of these own tokens to the last, with or without the starter's.
 spec fn is_excerpt(version: Excerpt, paper: Paper, start: Int, size: Int) -> Bool {
   0 <= start < start + size <= paper.own.size
-    and version.symbols == paper.symbols()[paper.own[start]..paper.own[start + size - 1] + 1]
+    and (version.symbols == paper.symbols()[paper.own[start]..paper.own[start + size - 1] + 1]
+      or version.symbols
+        == range_list(paper.own[start], paper.own[start + size - 1] + 1)
+          .filter(at => paper.origins[at] != :starter)
+          .map(at => paper.tokens[at].symbol))
 }
 
 fn excerpt(paper: Paper, start: Int, size: Int) -> Excerpt {
@@ -71,18 +84,36 @@ fn excerpt(paper: Paper, start: Int, size: Int) -> Excerpt {
   }
 }
 
-// The students whose submissions have a lesson, or part of it, outside the starter code.
-pub fn students_with(analysis: Analysis, versions: [Excerpt]) -> List<Text> {
-  given = Given([], versions.map(version => version.symbols))
-  analysis.papers.filter(paper => has_lesson(paper, given)).map(paper => paper.student)
-}
+fn without_starter(paper: Paper, start: Int, size: Int) -> Excerpt {
+  proved require size > 0
+  claim is_excerpt(result, paper, start, size)
 
-fn has_lesson(paper: Paper, given: Given) -> Bool {
-  for at, origin in given.origins(paper.tokens.map(token => token.symbol)) {
-    if origin == :taught and paper.origins[at] != :starter { return true }
+  (first, last) = (paper.own[start], paper.own[start + size - 1])
+  var code = "", symbols = List<Symbol>()
+  for at in first..last + 1 {
+    token = paper.tokens[at]
+    if at > first { code += paper.code[paper.tokens[at - 1].end..token.start] }
+    if paper.origins[at] == :starter {
+      code += " "
+    } else {
+      code += paper.spelling(token)
+      symbols.push(token.symbol)
+    }
   }
 
-  false
+  Excerpt { code, symbols }
+}
+
+// The students whose submissions have a lesson, or part of it, outside the starter code.
+pub fn students_with(analysis: Analysis, versions: [Excerpt]) -> List<Text> {
+  lesson = versions.map(version => Work(version.symbols))
+  analysis.papers.filter(paper => has_lesson(paper, lesson)).map(paper => paper.student)
+}
+
+fn has_lesson(paper: Paper, lesson: [Work]) -> Bool {
+  var origins = copy paper.origins
+  mark_taught(edit origins, Work(paper.tokens.map(token => token.symbol)), lesson)
+  origins.has(:taught)
 }
 
 // Lines of a pair's left paper that other students have too, which hints that they were taught.

@@ -19,6 +19,7 @@ pub type Paper {
   // Those tokens alone, as if the rest had never been there. Only this is compared.
   pub readonly work: Work,
 }
+  claim @origins.size == @tokens.size
   // No token is her own twice over.
   claim every later in 0..@own.size {
     @own[later] < @tokens.size and every earlier in 0..later { @own[earlier] < @own[later] }
