@@ -96,6 +96,14 @@ test "a taught passage stays taught if the language is changed and changed back"
   expect Analysis(assignment.material).papers.map(paper => paper.count(:taught)) == [32, 32]
 }
 
+test "rows of a dictionary that are pasted from class without their braces don't count" {
+  rows = List.filled_by(8, i => "  'stall {i}': {1000 * i},\n").join("")
+  var assignment = Assignment("Prices")
+  for name in ["Aziz", "Lola"] { assignment.add_submission(name, "prices = \{\n{rows}}\n") }
+  assignment.teach_code("", rows)
+  expect Analysis(assignment.material).papers.map(paper => paper.count(:taught)) == [32, 32]
+}
+
 test "a student who has a lesson only as starter code isn't said to have used it" {
   code = line(1) + line(2)
   analysis = Analysis(Material { ..class_of([code, line(1)]), starter: line(1) })
