@@ -104,6 +104,37 @@ test "rows of a dictionary that are pasted from class without their braces don't
   expect Analysis(assignment.material).papers.map(paper => paper.count(:taught)) == [32, 32]
 }
 
+// A row of a Python dictionary, list or call.
+table Entry | code: Str {
+  priced    | "'non': 4000,"
+  listed    | "'sut', 'choy',"
+  numbered  | "7: 'tuz',"
+  joined    | "'Jami: ' + str(x),  # it's long"
+  nested    | "'rasta': [\n    'un',\n    'yog'],"
+  keyword   | "end='',"
+}
+
+const documented = "def f(x):\n  '''From class,\n  week 5,'''\n  return x, 1\n"
+
+test "any rows that are pasted from class count for nothing, whichever language was chosen first" (
+  entries: List<Entry>,
+  language: Language,
+) {
+  rows = (entries + [:priced, :numbered]).map(entry => "  {entry.code}\n").join("")
+  (above, pasted, below) = each(
+    ("x = \{\n", "{rows}", "}"),
+    ("x = \{\n", "{rows}}\n{documented}", ""),
+    ("", "{documented}x = \{\n{rows}", "}"),
+  )
+
+  var assignment = Assignment("")
+  assignment.set_language(language)
+  assignment.teach_code("", pasted)
+  assignment.set_language(:python)
+  assignment.add_submission("Aziz", above + pasted + below)
+  expect Analysis(assignment.material).papers[0].own.size == symbols(:python, above + below).size
+}
+
 test "a student who has a lesson only as starter code isn't said to have used it" {
   code = line(1) + line(2)
   analysis = Analysis(Material { ..class_of([code, line(1)]), starter: line(1) })
