@@ -2,9 +2,9 @@
 // can't see them, so no score can ever put a student on the discussion list.
 import json { Json }
 import unicode
+import ../reading/excerpts { excerpt_symbols }
 import ../reading/language { Language }
 import ../reading/pieces { Symbol }
-import ../reading/tokens
 
 // This is some 2,000 lines. A file that's larger is more likely to be data than homework.
 pub const max_code_bytes = 60_000
@@ -193,7 +193,7 @@ fn read_again(edit lessons: List<Lesson>, from: Language, to: Language) {
 
       version.symbols = match version.as_taught {
         some(first) if first.language == to => first.symbols
-        else => tokens.symbols(to, version.code)
+        else => excerpt_symbols(to, version.code)
       }
     }
   }
@@ -219,12 +219,11 @@ pub fn Assignment.teach_code(edit self, title: Str, pasted: Str) {
     @material.lessons.last() is some(lesson)
       and lesson.versions.size == 1
       and lesson.versions[0].code == tidied(pasted)
-      and lesson.versions[0].symbols
-        == tokens.symbols_of(@material.language, lesson.versions[0].code.char_list())
+      and lesson.versions[0].symbols == excerpt_symbols(@material.language, lesson.versions[0].code)
   }
 
   code = tidied(pasted)
-  symbols = tokens.symbols(@material.language, code)
+  symbols = excerpt_symbols(@material.language, code)
   if symbols.size < shortest_lesson { fail Refusal.too_short }
   @teach(title, [Excerpt { code, symbols }])
 }
