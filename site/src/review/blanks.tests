@@ -46,6 +46,11 @@ test "nor do the answers that replace a stand-in" {
   expect outcome(:python, starter, python_answer, python_answer) == "10 and 10, no pair"
 }
 
+test "nor do the answers to blanks that are written in angle brackets" {
+  starter = python_starter.replace("___", "<your code>")
+  expect outcome(:python, starter, python_answer, python_answer) == "7 and 7, no pair"
+}
+
 test "code that was copied into a blank is found" {
   code = c_answer(index: long_index)
   expect outcome(:c, c_starter, code, code.replace("total", "jami")) == "24 and 24, 24 match, 100%"
