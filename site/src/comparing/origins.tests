@@ -88,14 +88,16 @@ table Exercise | python: Str             | java: Str {
   whole        | "x += f(x)"             | "x += f(x);"
 }
 
-table Blank   | python: Str | java: Str {
-  empty       | ""          | ""
-  comment     | ""          | "/* TODO:\n fill this in */"
-  underscores | "___"       | "___"
-  nothing     | "None"      | "null"
-  dots        | "..."       | "???"
-  text        | "f''"       | `""`
-  pair        | "[]"        | "\{}"
+table Blank   | python: Str         | java: Str {
+  empty       | ""                  | ""
+  comment     | ""                  | "/* TODO:\n fill this in */"
+  underscores | "___"               | "___"
+  nothing     | "None"              | "null"
+  dots        | "..."               | "???"
+  text        | "f''"               | `""`
+  pair        | "[]"                | "\{}"
+  word        | "<TODO>"            | "<...>"
+  phrase      | "<fill in, step 2>" | "<your code for this line?>"
 }
 
 // None begins or ends with a name, which could pass for a stand-in.
