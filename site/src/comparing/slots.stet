@@ -38,6 +38,7 @@ const max_stand_in_numbers = 3
 pub fn Codebook.slots(self, line: [Shape]) -> List<Slot> {
   words = line.map(spelling_of)
   is_data = words.count(is_number) > max_stand_in_numbers
+  is_prompt = prompts_in(words)
   List.filled_by(line.size, at => {
     (before, word, after) = (words.get(at - 1) else "", words[at], words.get(at + 1) else "")
     Slot {
@@ -46,12 +47,33 @@ pub fn Codebook.slots(self, line: [Shape]) -> List<Slot> {
       may_be_stand_in: line[at].symbol is :name | :text
         or word is "None" | "null" | "nullptr" | "True" | "False" | "true" | "false" | "pass" | "?"
         or (not is_data and (is_number(word) or (word == "-" and is_number(after))))
+        or is_prompt[at]
         or are_a_stand_in(before, word)
         or are_a_stand_in(word, after),
     }
   })
 }
 
+// Which tokens are in a prompt such as `<your code>`. After a value, a `<` is part of the code.
+fn prompts_in(words: [Text]) -> List<Bool> {
+  var is_prompt = List.filled(words.size, false), opening: Int? = none
+  for at, word in words {
+    if word == ">" and opening is some(start) { is_prompt[start..at + 1].fill(true) }
+    if word == "<" and not (at > 0 and ends_value(words[at - 1])) {
+      opening = at
+    } else if not is_prose(word) {
+      opening = none
+    }
+  }
+
+  is_prompt
+}
+
+fn ends_value(word: Text) -> Bool { word is "" | ")" | "]" or is_number(word) }
+
+fn is_prose(word: Text) -> Bool { word.size != 1 or is_number(word) or word is "." | "," | "?" }
+
+// A name or a string has none.
 fn spelling_of(token: Shape) -> Text {
   if token.symbol is :exact(spelling) { spelling } else { "" }
 }

@@ -48,7 +48,7 @@ test "nor do the answers that replace a stand-in" {
 
 test "nor do the answers to blanks that are written in angle brackets" {
   starter = python_starter.replace("___", "<your code>")
-  expect outcome(:python, starter, python_answer, python_answer) == "7 and 7, no pair"
+  expect outcome(:python, starter, python_answer, python_answer) == "10 and 10, no pair"
 }
 
 test "code that was copied into a blank is found" {
