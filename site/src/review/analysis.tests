@@ -70,6 +70,16 @@ test "a disguise moves none of the sample's scores" (who: Digit, shift: u8, comm
   expect scores(material) == before
 }
 
+test "a docstring makes no difference to a copy of homework that has a bracket left open" {
+  plain = "print('so'm')\ndef f(x):\n  {line(1)}"
+  expect scores(class_of([plain, plain.replace("):\n", "):\n  '''Mine'''\n")])) == ["0 & 1: 100"]
+}
+
+test "nor does a #! line in JavaScript" {
+  codes = class_of([line(1), "#!/usr/bin/env node\n{line(1)}"])
+  expect scores(Material { ..codes, language: :javascript }) == ["0 & 1: 100"]
+}
+
 test "a disguised copy scores 100 in each language that has braces" {
   language = each(Language.javascript, Language.java, Language.c, Language.cpp)
   plain = `for (i = 0; i < n; i++) { total += marks[i] / 2; } show("Total", total);`
