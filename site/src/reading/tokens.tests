@@ -67,6 +67,28 @@ test "a docstring is a comment, but a string in an expression isn't" {
   expect outline(:python, "a = [\n  'x',\n  '''y'''\n]\nr'note'") == "N = [ T , T ]"
 }
 
+table Slip   | code: Str {
+  apostrophe | "print('so'm')"
+  unclosed   | "x = [f(1, \{2"
+  extra      | "x = f(1))]"
+  unfinished | "x = f'\{y"
+  correct    | "x = f(\n  1)"
+}
+
+const python_blocks = ["def f(x):", "async def f():", "class C:", "while x:", "try:", "with f():"]
+
+test "a docstring is a comment in any new block, whatever slips the lines above have" (
+  slips: List<Slip>,
+) {
+  above = slips.map(slip => "{slip.code}\n").join("") + each(python_blocks)
+  expect shapes(:python, "{above}\n  '''Mine'''\n  y = 1") == shapes(:python, "{above}\n  y = 1")
+}
+
+test "a #! line is a comment in JavaScript, whatever it says" (comment: Text, code: Text) {
+  expect shapes(:javascript, "#!{comment.replace("\n", " ")}\n{code}") == shapes(:javascript, code)
+  expect outline(:javascript, "this.#a != b") == "this . # N ! = N"
+}
+
 test "a string that follows a semicolon is a docstring too" {
   expect outline(:python, "a = 1; 'mine'") == "N = 1 ;"
 }
