@@ -81,6 +81,7 @@ pub fn Context.extend(self, piece: Piece, c: Char) -> Piece? {
       :quoted(:opened(c, word.has('f') or word.has('F')))
     :number(digits) if @continues_number(c) => :number(longer(digits, c))
     :mark('/') if @language != :python => @after_slash(c)
+    :mark('#') if @language == :javascript and c == '!' => :line_comment
     :backslash if c == '\n' => :space
     :quoted(quoted) => :quoted(try quoted.continued(@language, c))
     :resumed(quoted) => :resumed(try quoted.continued(@language, c))
@@ -136,12 +137,19 @@ pub fn Context.after(self, piece: Piece) -> Context {
   symbol = @symbol(piece) else return self
   Context {
     ..self,
-    open_brackets: @brackets_after(piece),
+    open_brackets: if @closes_all_brackets(symbol) { 0 } else { @brackets_after(piece) },
     template_holes: @holes_after(piece),
     starts_line: false,
     starts_statement: piece is :mark(';'),
     expects_value: symbol is :exact(spelling) and comes_before_value(spelling),
   }
+}
+
+// These words can't stand inside brackets in Python. So any that are open were left so by mistake,
+// and mustn't make strings of all the docstrings below.
+fn Context.closes_all_brackets(self, symbol: Symbol) -> Bool {
+  @language == :python
+    and symbol is :exact("def" | "class" | "while" | "with" | "try" | "elif" | "return")
 }
 
 fn Context.brackets_after(self, piece: Piece) -> u32 {
