@@ -1,6 +1,6 @@
 import test_tabs { css }
 import ../review/helpers { line }
-import ./steps { open_new, queue_of }
+import ./steps { open_new, paste_submission, queue_of }
 
 test "dropped files are added once each, and those that can't be are named" with test_tabs {
   tab = open_new()
@@ -17,4 +17,15 @@ test "dropped files are added once each, and those that can't be are named" with
   ]
 
   expect queue_of(tab) == ["Aziz K & Lola 100%"]
+}
+
+test "she is told if Java files are being read as Python, until she changes that" with test_tabs {
+  tab = open_new()
+  paste_submission(tab, "Aziz", line(1))
+  tab.add_file("Lola.java", "text/plain", "{line(1)}// one two three four five six".bytes)
+  tab.drop_files(css(".target"), ["Lola.java"])
+  expect tab.texts(css(".alert li")) == ["Lola.java is named as Java, but is being read as Python."]
+
+  tab.type("Language", "Java")
+  expect tab.count(css(".alert")) == 0 and queue_of(tab) == ["Aziz & Lola 100%"]
 }
