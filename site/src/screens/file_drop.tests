@@ -1,4 +1,5 @@
 import test_tabs { css }
+import ../reading/language { Language }
 import ../review/helpers { line }
 import ./steps { open_new, paste_submission, queue_of }
 
@@ -28,4 +29,19 @@ test "she is told if Java files are being read as Python, until she changes that
 
   tab.type("Language", "Java")
   expect tab.count(css(".alert")) == 0 and queue_of(tab) == ["Aziz & Lola 100%"]
+}
+
+test "every file that isn't read in its own language is named, whichever came first"
+    with test_tabs {
+  set_time_limit(120s)
+  first = each("Aziz.txt", "Aziz.c", "Aziz.java")
+  names: List<Text> = [first, "Bek.py", "Lola.mjs", "Madina.JAVA", "Olim.c", "Timur.cc"]
+  tab = open_new()
+  for name in names { tab.add_file(name, "text/plain", line(1).bytes) }
+  tab.drop_files(css(".target"), names)
+  for language in [Language.from_name(tab.value("Language")) else panic("one is chosen"), :cpp] {
+    tab.type("Language", language.label)
+    expect tab.texts(css(".alert li")).map(it => "{it.cut(' ').0}")
+      == names.filter(name => Language.of_file(name) is some(named) and named != language)
+  }
 }
