@@ -5,14 +5,31 @@ import ./assignment { Assignment, Refusal }
 pub type Contents = code(Text) | too_long | not_text
 pub data HandedIn { file_name: Text, contents: Contents }
 
-// Returns a sentence for each file that was left out.
-pub fn add_files(edit assignment: Assignment, files: [HandedIn]) -> List<Text> {
-  var problems = List<Text>()
+// The names of the files that were added, and a sentence for each that was left out.
+pub data Receipt { added: List<Text> = [], left_out: List<Text> = [] }
+
+// A sentence for each added file whose name says that it's in some other language.
+pub fn Receipt.misread(self, language: Language) -> List<Text> {
+  @added.filter_map(file_name => {
+    if Language.of_file(file_name) is some(named) and named != language {
+      "{file_name} is named as {named.label}, but is being read as {language.label}."
+    } else {
+      none
+    }
+  })
+}
+
+pub fn add_files(edit assignment: Assignment, files: [HandedIn]) -> Receipt {
+  var receipt = Receipt {}
   for file in files {
-    if add_file(edit assignment, file) is some(why) { problems.push("{file.file_name}: {why}") }
+    if add_file(edit assignment, file) is some(why) {
+      receipt.left_out.push("{file.file_name}: {why}")
+    } else {
+      receipt.added.push(file.file_name)
+    }
   }
 
-  problems
+  receipt
 }
 
 fn add_file(edit assignment: Assignment, file: HandedIn) -> Text? {

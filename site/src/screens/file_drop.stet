@@ -4,11 +4,11 @@ import uploads
 import widgets/toasts
 import ../desk
 import ../review/assignment { max_code_bytes }
-import ../review/file_import { Contents, HandedIn, add_files }
+import ../review/file_import { Contents, HandedIn, Receipt, add_files }
 
 // Files can be dropped anywhere on its children.
 pub view FileDrop(children: view()) {
-  var problems: List<Text> = []
+  var receipt = Receipt {}
 
   action take_files(files: List<File>) {
     queue if running
@@ -20,14 +20,14 @@ pub view FileDrop(children: view()) {
       handed_in.push(HandedIn { file_name: Files.name(file), contents })
     }
 
-    var left_out = List<Text>()
-    desk.change_at(key, it => left_out = add_files(edit it, handed_in))
-    added = files.size - left_out.size
+    var outcome = Receipt {}
+    desk.change_at(key, it => outcome = add_files(edit it, handed_in))
+    added = outcome.added.size
     if added > 0 {
       toasts.show("Added {added.with_noun("submission", "submissions")}.", kind: :success)
     }
 
-    @problems = left_out
+    @receipt = outcome
   }
 
   <uploads.DropZone class="stack" on.files={take_files(value)}>
@@ -39,9 +39,16 @@ pub view FileDrop(children: view()) {
       </p>
       <uploads.FileButton on.files={take_files(value)}>"Choose files"</uploads.FileButton>
     </div>
-    if not @problems.is_empty() {
-      <LeftOut problems={@problems} on.close={@problems = []}/>
-    }
+    <Warning
+      heading="Some files were left out"
+      problems={@receipt.left_out}
+      on.close={@receipt.left_out = []}
+    />
+    <Warning
+      heading="Check the language, or the scores may be wrong"
+      problems={@receipt.misread(desk.material.language)}
+      on.close={@receipt.added = []}
+    />
     children()
   </uploads.DropZone>
 }
@@ -51,14 +58,18 @@ fn contents_of(file: File) -> Contents {
   if await Files.read_text(file) is some(code) { :code(code) } else { :not_text }
 }
 
-view LeftOut(problems: [Text], on.close) {
+view Warning(heading: Str, problems: [Text], on.close) {
+  if problems.is_empty() { return }
+
   <div class="alert warning" role="alert">
     <div>
-      <b>"Some files were left out"</b>
+      <b>{heading}</b>
       <ul>
         for index, problem in problems key index { <li>{problem}</li> }
       </ul>
     </div>
-    <button class="ghost small end" on.click={on.close()}>"Got it"</button>
+    <button class="ghost small end" aria-label="Got it: {heading}" on.click={on.close()}>
+      "Got it"
+    </button>
   </div>
 }
