@@ -1,7 +1,7 @@
 import test_tabs { css }
 import ../reading/language { Language }
 import ../review/helpers { line }
-import ./steps { open_new, paste_submission, queue_of }
+import ./steps { go_to, open_new, paste_submission, queue_of }
 
 test "dropped files are added once each, and those that can't be are named" with test_tabs {
   tab = open_new()
@@ -44,4 +44,13 @@ test "every file that isn't read in its own language is named, whichever came fi
     expect tab.texts(css(".alert li")).map(it => "{it.cut(' ').0}")
       == names.filter(name => Language.of_file(name) is some(named) and named != language)
   }
+}
+
+test "a file that was left out is still named after a look at the pairs" with test_tabs {
+  tab = open_new()
+  tab.add_file("Aziz.py", "text/plain", [200, 236, 255])
+  tab.drop_files(css(".target"), ["Aziz.py"])
+  go_to(tab, "Pairs")
+  go_to(tab, "Homework")
+  expect tab.texts(css(".alert li")) == ["Aziz.py: This isn't a UTF-8 text file."]
 }
