@@ -54,3 +54,31 @@ test "a file that was left out is still named after a look at the pairs" with te
   go_to(tab, "Homework")
   expect tab.texts(css(".alert li")) == ["Aziz.py: This isn't a UTF-8 text file."]
 }
+
+test "warnings show in every section of their own assignment, until she dismisses them"
+    with test_tabs {
+  set_time_limit(120s)
+  tab = open_new()
+  tab.type("Title", "Week 7")
+  paste_submission(tab, "Aziz", line(1))
+  for name in ["Aziz.py", "Lola.c"] { tab.add_file(name, "text/plain", line(1).bytes) }
+  tab.drop_files(css(".target"), ["Aziz.py", "Lola.c"])
+  warnings = tab.texts(css(".alert li"))
+  expect warnings.size == 2
+  for section in ["Pairs", "Taught", "Notes"] {
+    go_to(tab, section)
+    expect tab.texts(css(".alert li")) == warnings
+  }
+
+  tab.click("All assignments")
+  tab.click("Start an assignment")
+  expect tab.count(css(".alert")) == 0
+  tab.click("All assignments")
+  tab.click("Open Week 7")
+  go_to(tab, "Homework")
+  expect tab.texts(css(".alert li")) == warnings
+
+  tab.click("Got it: Some files were left out")
+  tab.click("Got it: Check the language, or the scores may be wrong")
+  expect tab.count(css(".alert")) == 0
+}
