@@ -2,3 +2,8 @@
 .target p { flex: 1 1 12rem; margin: 0 }
 .dropping .target { border-color: var(--primary); background: var(--taught) }
 li { overflow-wrap: anywhere }
+.alert { margin-bottom: 1rem }
+
+@media print {
+  .alert { display: none }
+}

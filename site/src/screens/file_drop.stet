@@ -6,10 +6,11 @@ import ../desk
 import ../review/assignment { max_code_bytes }
 import ../review/file_import { Contents, HandedIn, Receipt, add_files }
 
+// What became of each assignment's files. She may have gone on before they were all read.
+var receipts = Map<Text, Receipt>()
+
 // Files can be dropped anywhere on its children.
 pub view FileDrop(children: view()) {
-  var receipt = Receipt {}
-
   action take_files(files: List<File>) {
     queue if running
 
@@ -20,14 +21,16 @@ pub view FileDrop(children: view()) {
       handed_in.push(HandedIn { file_name: Files.name(file), contents })
     }
 
-    var outcome = Receipt {}
-    desk.change_at(key, it => outcome = add_files(edit it, handed_in))
-    added = outcome.added.size
+    var receipt = Receipt {}
+    desk.change_at(key, it => receipt = add_files(edit it, handed_in))
+    added = receipt.added.size
     if added > 0 {
       toasts.show("Added {added.with_noun("submission", "submissions")}.", kind: :success)
     }
 
-    @receipt = outcome
+    edit so_far = @receipts.get_or_insert(key, Receipt {})
+    so_far.added += receipt.added
+    so_far.left_out += receipt.left_out
   }
 
   <uploads.DropZone class="stack" on.files={take_files(value)}>
@@ -39,16 +42,6 @@ pub view FileDrop(children: view()) {
       </p>
       <uploads.FileButton on.files={take_files(value)}>"Choose files"</uploads.FileButton>
     </div>
-    <Warning
-      heading="Some files were left out"
-      problems={@receipt.left_out}
-      on.close={@receipt.left_out = []}
-    />
-    <Warning
-      heading="Check the language, or the scores may be wrong"
-      problems={@receipt.misread(desk.material.language)}
-      on.close={@receipt.added = []}
-    />
     children()
   </uploads.DropZone>
 }
@@ -56,6 +49,21 @@ pub view FileDrop(children: view()) {
 fn contents_of(file: File) -> Contents {
   if Files.size(file) > max_code_bytes { return :too_long }
   if await Files.read_text(file) is some(code) { :code(code) } else { :not_text }
+}
+
+pub view FileWarnings() {
+  receipt = @receipts.get(desk.open_key) else return
+
+  <Warning
+    heading="Some files were left out"
+    problems={receipt.left_out}
+    on.close={@receipts[desk.open_key].left_out = []}
+  />
+  <Warning
+    heading="Check the language, or the scores may be wrong"
+    problems={receipt.misread(desk.material.language)}
+    on.close={@receipts[desk.open_key].added = []}
+  />
 }
 
 view Warning(heading: Str, problems: [Text], on.close) {

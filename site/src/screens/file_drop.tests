@@ -61,8 +61,11 @@ test "warnings show in every section of their own assignment, until she dismisse
   tab = open_new()
   tab.type("Title", "Week 7")
   paste_submission(tab, "Aziz", line(1))
-  for name in ["Aziz.py", "Lola.c"] { tab.add_file(name, "text/plain", line(1).bytes) }
-  tab.drop_files(css(".target"), ["Aziz.py", "Lola.c"])
+  for name in ["Aziz.py", "Lola.c", "Timur.py"] {
+    tab.add_file(name, "text/plain", line(1).bytes)
+    tab.drop_files(css(".target"), [name])
+  }
+
   warnings = tab.texts(css(".alert li"))
   expect warnings.size == 2
   for section in ["Pairs", "Taught", "Notes"] {

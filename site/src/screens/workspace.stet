@@ -2,6 +2,7 @@
 import icons { Icon }
 import widgets/tabs
 import ../desk { Section }
+import ./file_drop { FileWarnings }
 import ./homework { Homework }
 import ./notes { Notes }
 import ./queue { Pairs }
@@ -32,6 +33,7 @@ pub view Workspace() {
     </tabs.Tabs>
   </header>
   <main>
+    <FileWarnings/>
     <tabs.Panel id="sections">
       match desk.section {
         :homework => <Homework/>
