@@ -85,3 +85,12 @@ test "warnings show in every section of their own assignment, until she dismisse
   tab.click("Got it: Check the language, or the scores may be wrong")
   expect tab.count(css(".alert")) == 0
 }
+
+test "a file that's dropped on the starter's dialog doesn't become a student" with test_tabs {
+  tab = open_new()
+  tab.add_file("starter.py", "text/plain", line(1).bytes)
+  tab.click("Add starter code")
+  tab.drop_files("Code", ["starter.py"])
+  tab.click("Cancel")
+  expect tab.is_visible("Nobody's homework is here yet.")
+}
