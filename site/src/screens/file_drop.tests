@@ -94,3 +94,23 @@ test "a file that's dropped on the starter's dialog doesn't become a student" wi
   tab.click("Cancel")
   expect tab.is_visible("Nobody's homework is here yet.")
 }
+
+test "no dialog hands a file to what's behind it, and each says what to do" with test_tabs {
+  set_time_limit(120s)
+  (section, button) = each(
+    ("Homework", "Add starter code"),
+    ("Homework", "Edit Aziz"),
+    ("Taught", "Paste code from class"),
+  )
+
+  tab = open_new()
+  paste_submission(tab, "Aziz", line(1))
+  tab.add_file("Lola.py", "text/plain", line(2).bytes)
+  go_to(tab, section)
+  tab.click(button)
+  tab.type("Code", "mine = 1")
+  for target in [css("dialog textarea"), css("dialog h2")] { tab.drop_files(target, ["Lola.py"]) }
+  expect tab.texts(css("[role=tab] .badge"))[0] == "1" and tab.value("Code") == "mine = 1"
+  expect tab.is_visible("Open the file, and paste its code here.")
+  expect tab.count(css(".dropping")) == 0
+}
