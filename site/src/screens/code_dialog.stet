@@ -1,6 +1,7 @@
 // A dialog for pasting or correcting some code.
 import extra/code_view
 import widgets/dialog
+import widgets/toasts
 import ../desk
 import ../review/assignment { Refusal }
 
@@ -32,7 +33,16 @@ pub view CodeDialog(
     }
   }
 
-  <dialog.Dialog class="for-code" aria-label={heading} on.close={cancel()}>
+  // A drop zone may be round this dialog, and would take any file for a student's homework.
+  <dialog.Dialog class="for-code" aria-label={heading} on.close={cancel()}
+    on.dragover.prevent={event.stop_propagation()}
+    on.drop={
+      if event.files.is_empty() { return }
+      event.prevent_default()
+      event.stop_propagation()
+      toasts.show("Open the file, and paste its code here.")
+    }
+  >
     <form on.submit={on.save(@draft)} on.input={@refusal = none}>
       <h2>{heading}</h2>
       if not name_label.is_empty() {
