@@ -42,7 +42,10 @@ pub view FileDrop(children: view()) {
       </p>
       <uploads.FileButton on.files={take_files(value)}>"Choose files"</uploads.FileButton>
     </div>
-    children()
+    // A word processor may copy a picture along with the text, and it's the text that she wants.
+    <div on.paste={if not event.text.is_empty() { event.stop_propagation() }}>
+      children()
+    </div>
   </uploads.DropZone>
 }
 
