@@ -37,6 +37,13 @@ pub fn paste_starter(tab: BrowserTab, code: Str) {
   tab.click("Save")
 }
 
+pub fn paste_lesson(tab: BrowserTab, title: Str, code: Str) {
+  tab.click("Paste code from class")
+  tab.type("Name it, if you like", title)
+  tab.type("Code", code)
+  tab.click("Save")
+}
+
 pub fn queue_of(tab: BrowserTab) -> List<Text> {
   go_to(tab, "Pairs")
   (names, scores) = (tab.texts(css(".queue .names")), tab.texts(css(".queue .percent")))

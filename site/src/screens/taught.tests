@@ -1,6 +1,8 @@
 import test_tabs { css, wait }
 import ../review/helpers { line }
-import ./steps { go_to, open_new, open_sample, paste_submission, queue_of, teach_the_sort }
+import ./steps {
+  go_to, open_new, open_sample, paste_lesson, paste_submission, queue_of, teach_the_sort,
+}
 
 with test_tabs
 
@@ -35,4 +37,21 @@ test "code from class can be pasted, and covers submissions that come later" {
   paste_submission(tab, "Aziz", line(1) + line(2))
   paste_submission(tab, "Lola", line(1) + line(2) + line(3))
   expect queue_of(tab) == ["Aziz & Lola 66%"]
+}
+
+test "a passage isn't said to count again while another lesson has it" {
+  set_time_limit(120s)
+  tab = open_new()
+  for name in ["Aziz", "Lola"] { paste_submission(tab, name, line(1) + line(2) + line(3)) }
+  go_to(tab, "Taught")
+  paste_lesson(tab, "Middle", line(2))
+
+  // What's left is one passage, which goes straight past that lesson.
+  go_to(tab, "Pairs")
+  tab.click("Taught in class: lines 1–3")
+  tab.click("Mark as taught")
+  go_to(tab, "Taught")
+  tab.click("Count it again: Middle")
+  expect not tab.is_visible("That passage counts again.")
+  expect tab.is_visible("Some of that passage still doesn't count, since another one has it too.")
 }
