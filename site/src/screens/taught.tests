@@ -55,3 +55,18 @@ test "a passage isn't said to count again while another lesson has it" {
   expect not tab.is_visible("That passage counts again.")
   expect tab.is_visible("Some of that passage still doesn't count, since another one has it too.")
 }
+
+test "she's told that a passage counts again just when all of it does" {
+  set_time_limit(120s)
+  (other, counted) =
+    each((line(3), 40), (line(1) + line(2), 0), (line(2), 20), (line(1) + line(2) + line(3), 0))
+  tab = open_new()
+  paste_submission(tab, "Aziz", line(1) + line(2))
+  go_to(tab, "Taught")
+  paste_lesson(tab, "One", line(1) + line(2))
+  paste_lesson(tab, "Other", other)
+  tab.click("Count it again: One")
+  expect tab.is_visible("That passage counts again.") == (counted == 40)
+  go_to(tab, "Homework")
+  expect tab.texts(css("tbody td"))[1] == "{counted}"
+}
