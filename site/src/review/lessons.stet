@@ -107,13 +107,19 @@ fn without_starter(paper: Paper, start: Int, size: Int) -> Excerpt {
 // The students whose submissions have a lesson, or part of it, outside the starter code.
 pub fn students_with(analysis: Analysis, versions: [Excerpt]) -> List<Text> {
   lesson = versions.map(version => Work(version.symbols))
-  analysis.papers.filter(paper => has_lesson(paper, lesson)).map(paper => paper.student)
+  analysis.papers.filter(paper => not places_of(lesson, paper).is_empty()).map(paper => paper.student)
 }
 
-fn has_lesson(paper: Paper, lesson: [Work]) -> Bool {
+// Whether the lessons of an analysis set some of this one aside, in anyone's work.
+pub fn is_partly_taught(analysis: Analysis, versions: [Excerpt]) -> Bool {
+  lesson = versions.map(version => Work(version.symbols))
+  analysis.papers.any(paper => places_of(lesson, paper).any(at => paper.origins[at] == :taught))
+}
+
+fn places_of(lesson: [Work], paper: Paper) -> List<Int> {
   var origins = copy paper.origins
   mark_taught(edit origins, Work(paper.tokens.map(token => token.symbol)), lesson)
-  origins.has(:taught)
+  List.filled_by(origins.size, at => at).filter(at => origins[at] == :taught)
 }
 
 // Lines of a pair's left paper that other students have too, which hints that they were taught.

@@ -4,7 +4,7 @@ import extra/code_view
 import widgets/toasts
 import ../desk
 import ../review/assignment { Lesson, Refusal }
-import ../review/lessons { students_with }
+import ../review/lessons { is_partly_taught, students_with }
 import ./code_dialog { CodeDialog, Draft }
 
 pub view Taught() {
@@ -66,7 +66,13 @@ action count_again(lesson: Lesson) {
 
   key = copy desk.open_key
   desk.change(it => it.forget_lesson(lesson.id))
-  if await toasts.show_with_button("That passage counts again.", "Undo") {
+  news = if is_partly_taught(desk.analysis, lesson.versions) {
+    "Some of that passage still doesn't count, since another one has it too."
+  } else {
+    "That passage counts again."
+  }
+
+  if await toasts.show_with_button(news, "Undo") {
     desk.change_at(key, it => it.teach(lesson.title, lesson.versions))
   }
 }
