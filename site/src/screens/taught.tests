@@ -70,3 +70,16 @@ test "she's told that a passage counts again just when all of it does" {
   go_to(tab, "Homework")
   expect tab.texts(css("tbody td"))[1] == "{counted}"
 }
+
+test "Undo brings a lesson back though the language has been changed meanwhile" {
+  set_time_limit(120s)
+  tab = open_new()
+  paste_submission(tab, "Aziz", "int a = 1; int b = 2;")
+  go_to(tab, "Taught")
+  paste_lesson(tab, "Two numbers", "int a = 1; int b = 2;")
+  tab.click("Count it again: Two numbers")
+  go_to(tab, "Homework")
+  tab.type("Language", "C")
+  tab.click("Undo")
+  expect tab.texts(css("tbody td"))[..4] == ["Aziz", "0", "0", "10"]
+}
