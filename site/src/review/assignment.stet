@@ -79,7 +79,7 @@ pub type Assignment {
   claim every method except [decide, remove_submission] { identical(@verdicts, old @verdicts) }
   // What was given stays given, until the teacher says otherwise.
   claim every method except [set_starter] { @material.starter == old @material.starter }
-  claim every method except [teach, teach_code, forget_lesson, set_language] {
+  claim every method except [teach, teach_code, forget_lesson, restore_lesson, set_language] {
     @material.lessons == old @material.lessons
   }
 
@@ -234,4 +234,12 @@ pub fn Assignment.forget_lesson(edit self, id: Int) {
   }
 
   @material.lessons.retain(it => it.id != id)
+}
+
+// Brings back a lesson that was forgotten while the assignment was in that language.
+pub fn Assignment.restore_lesson(edit self, lesson: Lesson, _language: Language) {
+  claim @material.lessons.size == old @material.lessons.size + 1
+  claim @material.lessons.starts_with(old @material.lessons)
+
+  @teach(lesson.title, lesson.versions)
 }

@@ -52,3 +52,24 @@ test "lessons are read again in a new language" {
   assignment.set_language(:c)
   expect assignment.material.lessons[0].versions[0].symbols == [:exact("int"), :name]
 }
+
+test "a lesson that's brought back reads as if it had never gone" (
+  before: List<Language>,
+  meanwhile: List<Language>,
+  after: List<Language>,
+) {
+  var kept = three_students()
+  kept.teach_code("", "int a = new b; // c # d\n'e' + 1")
+  for language in before { kept.set_language(language) }
+
+  var restored = copy kept
+  (lesson, then) = (copy kept.material.lessons[0], copy kept.material.language)
+  restored.forget_lesson(lesson.id)
+  for language in meanwhile { restored.set_language(language) }
+  restored.restore_lesson(lesson, then)
+  for language in after { restored.set_language(language) }
+
+  for language in meanwhile + after { kept.set_language(language) }
+  expect restored.material.lessons[0].versions[0].symbols
+    == kept.material.lessons[0].versions[0].symbols
+}

@@ -107,7 +107,9 @@ fn without_starter(paper: Paper, start: Int, size: Int) -> Excerpt {
 // The students whose submissions have a lesson, or part of it, outside the starter code.
 pub fn students_with(analysis: Analysis, versions: [Excerpt]) -> List<Text> {
   lesson = versions.map(version => Work(version.symbols))
-  analysis.papers.filter(paper => not places_of(lesson, paper).is_empty()).map(paper => paper.student)
+  analysis.papers
+    .filter(paper => not places_of(lesson, paper).is_empty())
+    .map(paper => paper.student)
 }
 
 // Whether the lessons of an analysis set some of this one aside, in anyone's work.

@@ -34,7 +34,10 @@ pub view CodeDialog(
   }
 
   // A drop zone may be round this dialog, and would take any file for a student's homework.
-  <dialog.Dialog class="for-code" aria-label={heading} on.close={cancel()}
+  <dialog.Dialog
+    class="for-code"
+    aria-label={heading}
+    on.close={cancel()}
     on.dragover.prevent={event.stop_propagation()}
     on.drop={
       if event.files.is_empty() { return }

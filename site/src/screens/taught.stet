@@ -64,7 +64,7 @@ view LessonCard(lesson: Lesson) {
 action count_again(lesson: Lesson) {
   overlap if running
 
-  key = copy desk.open_key
+  (key, language) = (copy desk.open_key, copy desk.material.language)
   desk.change(it => it.forget_lesson(lesson.id))
   news = if is_partly_taught(desk.analysis, lesson.versions) {
     "Some of that passage still doesn't count, since another one has it too."
@@ -73,6 +73,6 @@ action count_again(lesson: Lesson) {
   }
 
   if await toasts.show_with_button(news, "Undo") {
-    desk.change_at(key, it => it.teach(lesson.title, lesson.versions))
+    desk.change_at(key, it => it.restore_lesson(lesson, language))
   }
 }
