@@ -180,21 +180,22 @@ pub fn Assignment.set_starter(edit self, code: Str) { @material.starter = tidied
 pub fn Assignment.set_language(edit self, language: Language) {
   if language == @material.language { return }
 
-  read_again(edit @material.lessons, @material.language, language)
+  for edit lesson in @material.lessons {
+    read_again(edit lesson.versions, @material.language, language)
+  }
+
   @material.language = language
 }
 
-fn read_again(edit lessons: List<Lesson>, from: Language, to: Language) {
-  for edit lesson in lessons {
-    for edit version in lesson.versions {
-      if version.as_taught is none {
-        version.as_taught = Reading { language: from, symbols: version.symbols }
-      }
+fn read_again(edit versions: List<Excerpt>, from: Language, to: Language) {
+  for edit version in versions {
+    if version.as_taught is none {
+      version.as_taught = Reading { language: from, symbols: version.symbols }
+    }
 
-      version.symbols = match version.as_taught {
-        some(first) if first.language == to => first.symbols
-        else => excerpt_symbols(to, version.code)
-      }
+    version.symbols = match version.as_taught {
+      some(first) if first.language == to => first.symbols
+      else => excerpt_symbols(to, version.code)
     }
   }
 }
@@ -237,9 +238,11 @@ pub fn Assignment.forget_lesson(edit self, id: Int) {
 }
 
 // Brings back a lesson that was forgotten while the assignment was in that language.
-pub fn Assignment.restore_lesson(edit self, lesson: Lesson, _language: Language) {
+pub fn Assignment.restore_lesson(edit self, lesson: Lesson, language: Language) {
   claim @material.lessons.size == old @material.lessons.size + 1
   claim @material.lessons.starts_with(old @material.lessons)
 
-  @teach(lesson.title, lesson.versions)
+  var versions = copy lesson.versions
+  if language != @material.language { read_again(edit versions, language, @material.language) }
+  @teach(lesson.title, versions)
 }
