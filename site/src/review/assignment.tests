@@ -46,6 +46,14 @@ test "a submission needs a name of its own, and some code" {
     == Submission { id: 1, student: "AZIZ", code: "a\nb\nc" }
 }
 
+test "a name is taken whether its й is one character or two, as in a Mac's file names" {
+  var assignment = three_students()
+  assignment.add_submission("Андрей", "x")
+  expect assignment.add_submission("Андреи\u{306}", "x") fails Refusal.name_taken
+  expect assignment.revise_submission(1, "андреи\u{306}", "x") fails Refusal.name_taken
+  expect assignment.add_submission("Андреи", "x") succeeds
+}
+
 test "lessons are read again in a new language" {
   var assignment = three_students()
   assignment.teach("", [Excerpt { code: "int a", symbols: [:name, :name] }])
