@@ -155,7 +155,7 @@ fn checked(submissions: [Submission], id: Int, student: Str, code: Str) -> Submi
   Submission { id, student: name, code: tidied(code) }
 }
 
-fn is_same_name(one: Str, other: Str) -> Bool { unicode.equals_no_case(one, other) }
+fn is_same_name(one: Str, other: Str) -> Bool { unicode.name_key(one) == unicode.name_key(other) }
 
 // Code is kept with plain line breaks, whichever system it came from.
 fn tidied(code: Str) -> Text {
