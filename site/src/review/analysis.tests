@@ -70,6 +70,12 @@ test "a disguise moves none of the sample's scores" (who: Digit, shift: u8, comm
   expect scores(material) == before
 }
 
+test "a JavaScript variable can be renamed to yield" {
+  plain = "let total = 0;\nfor (const p of plots) \{ total += p.area * p.rate; }\nshow(total);"
+  codes = class_of([plain, plain.replace("total", "yield")])
+  expect scores(Material { ..codes, language: :javascript }) == ["0 & 1: 100"]
+}
+
 test "a docstring makes no difference to a copy of homework that has a bracket left open" {
   plain = "print('so'm')\ndef f(x):\n  {line(1)}"
   expect scores(class_of([plain, plain.replace("):\n", "):\n  '''Mine'''\n")])) == ["0 & 1: 100"]
