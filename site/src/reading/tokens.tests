@@ -55,6 +55,23 @@ test "a word that can name a variable is a name, and a reserved word is itself" 
   expect outline(language, reserved) == reserved
 }
 
+// These are the words that each language's standard makes special only in some places. JavaScript's
+// `let` is left out, as README.md says.
+table special_words(language: Language) -> Str {
+  :python     => "_ case match type"
+  :javascript => "arguments as async await eval from get implements interface meta of package private protected public set static target yield"
+  :java       => "exports module open opens permits provides record requires sealed to transitive uses var when with yield"
+  :c          => "define defined endif ifdef ifndef include line pragma undef"
+  :cpp        => "final import module override"
+}
+
+test "any variable can be renamed to a word that's only sometimes a keyword" {
+  language = each(Language.all)
+  for word in special_words(language).words() {
+    expect outline(language, "{word} = f({word})") == "N = N ( N )"
+  }
+}
+
 test "comments and spacing leave no token" {
   expect outline(:python, "\u{feff}a\u{a0}=  b // 2 # it's \"half\nc = \\\n 'd'")
     == "N = N / / 2 N = T"
