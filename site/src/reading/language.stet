@@ -37,9 +37,9 @@ const python_keywords = word_set("""
   """)
 
 const javascript_keywords = word_set("""
-  await break case catch class const continue debugger default delete do else export extends false
+  break case catch class const continue debugger default delete do else export extends false
   finally for function if import in instanceof let new null return super switch this throw true
-  try typeof var void while with yield
+  try typeof var void while with
   """)
 
 const java_keywords = word_set("""

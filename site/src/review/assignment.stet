@@ -32,6 +32,24 @@ pub data Material {
   lessons: List<Lesson> = [],
 }
 
+// A JavaScript lesson may have been saved when `await` and `yield` were read as keywords.
+pub fn Material.up_to_date(take self) -> Material {
+  claim result.language == old @language and result.starter == old @starter
+  claim result.submissions == old @submissions
+  claim if old @language != :javascript { result.lessons == old @lessons }
+
+  if @language != :javascript { return self }
+  for edit lesson in @lessons {
+    for edit version in lesson.versions {
+      for edit symbol in version.symbols {
+        if symbol is :exact("await" | "yield") { symbol = :name }
+      }
+    }
+  }
+
+  self
+}
+
 // The ids of two submissions.
 pub data PairId { left: Int, right: Int }
 

@@ -1,4 +1,7 @@
-import test_tabs { css, wait }
+import json
+import test_tabs { css, open_tab, wait }
+import ../reading/tokens { symbols }
+import ../review/assignment { Assignment, Excerpt }
 import ../review/helpers { line }
 import ./steps {
   go_to, open_new, open_sample, paste_lesson, paste_submission, queue_of, teach_the_sort,
@@ -82,4 +85,21 @@ test "Undo brings a lesson back though the language has been changed meanwhile" 
   tab.type("Language", "C")
   tab.click("Undo")
   expect tab.texts(css("tbody td"))[..4] == ["Aziz", "0", "0", "10"]
+}
+
+test "a lesson that was saved when await was a keyword is still taught" {
+  code = "const r = await f(x);"
+  var saved = Assignment("Week 9"), old_symbols = symbols(:javascript, code)
+  old_symbols[3] = :exact("await")
+  saved.set_language(:javascript)
+  saved.add_submission("Aziz", code)
+  saved.teach("", [Excerpt { code, symbols: old_symbols }])
+
+  tab = open_tab("/")
+  tab.store_file("assignments/1", json.encode(saved).bytes)
+  tab.reload()
+  tab.click("Open Week 9")
+  expect tab.texts(css("tbody td"))[..4] == ["Aziz", "0", "0", "9"]
+  go_to(tab, "Taught")
+  expect tab.is_visible("Used by Aziz.")
 }
