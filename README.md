@@ -9,31 +9,40 @@ It's written in Stet, whose pages are experimental. It has been tried only in Ch
     stet test --thorough --scripts    # runs the tests, some of them in Chromium
     stet release                      # writes the site to site/dist
 
+## Questions for the owner
+
+In each of these cases the page falls short of the spec, or the spec is silent.
+
+1. **Should it parse JavaScript and C++?** As it is, renaming a field to a keyword, as in `student.class`, or a `var` to `let`, can lower a copy's score a long way. JSX text, a C++ raw string or a regular expression after `)` can be misread, and a `/*` in one hides the code that follows. A parser would mend these, but would have to cope with homework that doesn't compile.
+2. **Should the teacher mark her blanks?** As it is, they're guessed. A blank in a style that the page doesn't know, such as `[your code]` or `***`, makes its line count, and two correct answers can then score 100%. A fixed marker would be sure, but renaming it would change scores.
+3. **Should starter code win when it's in doubt?** As it is, it does. Where students replace a starter's stubs, up to 5% of their own tokens were taken for the starter's on made-up homework, and up to 2% of the starter's counted as theirs. A starter of under 16 tokens, such as `total = 0`, is set aside wherever its shape appears.
+4. **Should a note keep a pair in the queue?** As it is, only a passage or a verdict does. A note on a pair that has neither is saved, but can't be read until the pair comes back.
+
 ## Using it
 
 **Try a sample class** is the quickest tour. Press **Taught in class** on the first passage, accept the lines that it suggests, and 22 pairs become 3.
 
-1. **Homework.** Choose the language, and add the starter code. Paste each submission, or drop files that are named for their students. Each can be up to 60 kB.
+1. **Homework.** Choose the language, and add the starter code. Paste each submission, or drop files that are named for their students. Each can be up to 60 kB. If the first submission is a file, its name sets the language, and you're warned of files that are named for another. Warnings, and code that you haven't yet added or saved, don't outlast a reload.
 2. **Pairs.** Read the shared passages side by side, or on a phone one above the other, and mark the pair as a coincidence, allowed teamwork or worth discussing. The keys are 1, 2 and 3, and N for the next pair. If a passage came from class, mark all of it or some of its lines as taught, and every pair is scored again.
-3. **Taught.** See who used each passage, paste more code from class, or let a passage count again.
+3. **Taught.** See who used each passage, paste more code from class, or let a passage count again. A marked passage takes in any earlier one that it runs past, so you may have to let both count.
 4. **Notes.** Print or download who to talk to, your notes and the evidence. The download puts ⟦ ⟧ around starter code and taught code in the lines that it quotes. Anyone who can open this browser profile can read them too, so delete the assignment if the computer is shared.
 
 ## How it scores
 
 - A token is a word, a number, a string or a punctuation mark. All names are alike, including those of functions, and so are all strings. A Python docstring is a comment.
-- A token is set aside if it's in a run of 16 that the starter code or a taught passage also has, or in a whole copy of one that's shorter. Each line of the starter is also set aside once, however short it is, and so is what a student kept of a line that she filled in.
+- A token is set aside if it's in a run of 16 that the starter code or a taught passage also has, or in a whole copy of one that's shorter. Taught code is also looked for with the starter's tokens left out. Each line of the starter is also set aside once, however short it is, and so is what a student kept of a line that she filled in.
 - What's left is matched in runs of at least 16 tokens, longest first. A run goes straight past code that was set aside, and may pick up a few tokens by chance at each end.
 - The score is the share of both students' remaining tokens that are matched, rounded down. So marking a passage as taught can also raise a score, if only one of the two had used it.
 - A verdict stands until the teacher changes it or removes a student, even if the score falls to nothing.
 
 ### Blanks in the starter
 
-**A line is filled in if its keywords and punctuation are all there, in order, in its place among the starter's other lines.** Only what she put in counts as hers. She may add code anywhere in the line, so long as its brackets pair up, and may replace whatever could be a stand-in: a name, a string, a number, `None`, `null`, `true`, `false`, `pass`, `...`, `?`, `[]` or `{}`. If her work can be read in several ways, the page takes the one that keeps the most of the starter with the fewest gaps. If she has moved or removed lines, it goes by those that she left whole, and then by those that it found between them.
+**A line is filled in if its keywords and punctuation are all there, in order, in its place among the starter's other lines.** Only what she put in counts as hers. She may add code anywhere in the line, so long as its brackets pair up, and may replace whatever could be a stand-in: a name, a string, a number, `None`, `null`, `true`, `false`, `pass`, `...`, `?`, `[]`, `{}` or a prompt such as `<your code>`. If her work can be read in several ways, the page takes the one that keeps the most of the starter with the fewest gaps. If she has moved or removed lines, it goes by those that she left whole, and then by those that it found between them.
 
 The limit is that the page goes by shape and place, and can't know what she meant:
 - If she takes a keyword or punctuation out of a line, the whole line may count as hers. So it may if she moves a filled line away from its neighbors, or replaces a number in a line that has more than three. The starter's line breaks matter here, though hers don't.
 - Beside a line that she removed or rewrote, a short filled line may count as hers if there are over 64 tokens between the nearest lines that were found.
-- Code of her own can be taken for a starter line that she removed, or for one right beside it, if it has that line's shape and stands in its place. No more is set aside than the line has.
+- Code of her own can be taken for a starter line that she removed or moved, or for one right beside it, if it has that line's shape. The real line may then count as hers. No more is set aside than the line has.
 - A name that she typed may pass for the `___` that it replaced, and a name of the starter's with her code on both sides may count as hers. So may a bracket of an empty `[]` or `{}` that she filled.
 - Past some 4,000 tokens in both files, a starter whose lines are nearly all alike is lined up in pieces, and a few lines may be missed where they meet.
 
@@ -43,15 +52,15 @@ The proofs are about calls that return, and don't rule out a panic. What the scr
 
 **Renaming variables or changing comments never alters a score.**
 - Proved: replacing a name of up to 64 characters with another, or adding, removing or rewording a `#`, `//` or `/* */` comment, leaves the same tokens in the same lines. Such edits, in the starter and in any submissions at once, leave every pair's passages and score as they were. The proof leaves out a name that touches a quote, and a comment that directly follows a slash, a backslash or `${`.
-- Only tested: docstrings, names inside strings, and that the page's idea of a keyword, a string and a comment is the language's own.
-- The page doesn't parse the languages. It can misread JSX text, a C++ raw string or a regular expression after `)`, and then mistake what follows. A docstring on the same line as its `def` counts as one token.
+- Only tested: docstrings, JavaScript's `#!` line, names inside strings, and that the page's idea of a keyword, a string and a comment is the language's own.
+- The page doesn't parse the languages, which leaves the exceptions in question 1. A docstring counts as one token if it's on the same line as its `def`, or between a bracket that was never closed and the next keyword such as `def` or `return`.
 
 **Starter code and taught passages contribute nothing.**
-- Proved: none of the tokens that are compared is in a run of 16 from this assignment's starter or taught passages, or in a whole copy of a shorter one. Nor is any token that was placed as part of a starter line.
+- Proved: none of the tokens that are compared is in a run of 16 from this assignment's starter or taught passages, or in a whole copy of a shorter one. Nor is any token that was placed as part of a starter line, or that's in such a taught run once the starter's tokens are left out.
 - Proved: a whole copy of a starter line, however short, is all left to a student only if some of that line was placed elsewhere in her work.
 - Proved: the lesson that's made from a marked stretch covers all of it in both students' work, and has nothing from beyond its ends. It's kept as it is until it's forgotten or the language is changed.
-- Only tested: that the right tokens are placed, and all of them, when she fills in, removes, rewrites or moves lines. So is turning the teacher's choice of lines into that stretch, and that a lesson is as it was if the language is changed back.
-- Code that's pasted from class, or was taught under another language, is read as if it were a whole program. In Python, rows of a dictionary need their braces, or their keys pass for docstrings.
+- Only tested: that the right tokens are placed, and all of them, when she fills in, removes, rewrites or moves lines. So is turning the teacher's choice of lines into that stretch, that it covers other students who kept different starter lines in it, and that a lesson is as it was if the language is changed back.
+- Code that's pasted from class, or was taught under another language, is read as a whole program, or in Python as rows if its lines end in commas. If pasted code has starter lines in it, a piece of under 16 tokens may still count for a student who kept different ones. Marking the passage avoids that.
 
 **A student's own code is kept.**
 - Proved: every other token is compared. Beyond those runs and copies, each token of the starter takes at most one of hers, so she never loses more `if`s, names or commas than the starter has.
