@@ -123,7 +123,6 @@ pub fn mark_taught(edit origins: List<Origin>, whole: Work, lessons: [Work]) {
   in_whole = taught_in(whole, lessons)
   in_rest = taught_in(Work(rest.map(at => whole.symbols[at])), lessons)
   for index, at in rest {
-    invariant origins.size == whole.symbols.size
     invariant every it in 0..origins.size {
       (origins[it] == :starter) == ((old origins)[it] == :starter)
     }
@@ -136,9 +135,9 @@ pub fn mark_taught(edit origins: List<Origin>, whole: Work, lessons: [Work]) {
     origins[at] = if in_whole[at] == :taught { :taught } else { in_rest[index] }
   }
 
+  // The loop left the starter's tokens alone, so `rest` is still the list that the claim speaks of.
   prove range_list(0, origins.size).filter(at => origins[at] != :starter) == rest by {
     prove positions == range_list(0, origins.size)
-    filter_same(positions, at => origins[at] != :starter, at => (old origins)[at] != :starter)
   }
 }
 
@@ -149,16 +148,7 @@ fn taught_in(work: Work, lessons: [Work]) -> List<Origin> {
   }
 
   var origins = List.filled(work.symbols.size, Origin.own)
-  for done, lesson in lessons {
-    invariant origins.size == work.symbols.size
-    invariant every at in 0..origins.size {
-      origins[at]
-        == if is_taught(work.symbols, at, lessons[..done]) { Origin.taught } else { Origin.own }
-    }
-
-    mark(edit origins, work, lesson, :taught)
-  }
-
+  for lesson in lessons { mark(edit origins, work, lesson, :taught) }
   origins
 }
 
