@@ -37,6 +37,13 @@ pub fn Material.up_to_date(take self) -> Material {
   claim result.language == old @language and result.starter == old @starter
   claim result.submissions == old @submissions
   claim if old @language != :javascript { result.lessons == old @lessons }
+  claim result.lessons.size == (old @lessons).size and every i, lesson in old @lessons {
+    if every version in lesson.versions {
+      not version.symbols.has(:exact("await")) and not version.symbols.has(:exact("yield"))
+    } {
+      result.lessons[i] == lesson
+    }
+  }
 
   if @language != :javascript { return self }
   for edit lesson in @lessons {
