@@ -32,7 +32,8 @@ pub live assignment = @saved.all.get(@open_key) else Assignment("")
 pub live material = @assignment.material.up_to_date()
 pub live analysis = Analysis(@material)
 pub live verdicts = @assignment.verdicts
-pub live queue = @analysis.queue(@verdicts)
+pub live noted = @assignment.noted_pairs()
+pub live queue = @analysis.queue(@verdicts, @noted)
 pub live undecided_count = @queue.count(pair => not @verdicts.has(pair.id()))
 pub live open_pair = @analysis.pairs.first_where(it => it.id() == @chosen_pair) else @queue.first()
 pub live next_to_review = next_undecided(@queue, @verdicts, @open_pair?.id())

@@ -4,7 +4,7 @@ import ../comparing/starter_lines { are_lines_of }
 import ../comparing/tiling { Match, Percent, compare }
 import ../reading/pieces { Symbol }
 import ../reading/tokens { shapes, shapes_of, symbols_of }
-import ./assignment { Material, PairId, Verdict }
+import ./assignment { Assignment, Material, PairId, Verdict }
 import ./paper { Paper }
 
 part analysis_proofs
@@ -140,12 +140,13 @@ fn pairs_of(papers: [Frozen<Paper>]) -> List<Pair> {
 }
 
 // A pair that has a verdict stays in the queue, even once it has nothing left in common, so that
-// the teacher can think again.
-pub fn Analysis.queue(self, verdicts: Map<PairId, Verdict>) -> List<Pair> {
+// the teacher can think again. So does one that has a note, or she couldn't get to it.
+pub fn Analysis.queue(self, verdicts: Map<PairId, Verdict>, noted: Set<PairId>) -> List<Pair> {
   claim every pair in @pairs {
     result.has(pair)
       == (pair.found.runs.size > 0
-        or verdicts.has(PairId { left: pair.left.id, right: pair.right.id }))
+        or verdicts.has(PairId { left: pair.left.id, right: pair.right.id })
+        or noted.has(PairId { left: pair.left.id, right: pair.right.id }))
   }
 
   claim if every i in 1..@pairs.size { @pairs[i - 1].score >= @pairs[i].score } {

@@ -12,12 +12,12 @@ test "a score is the share of both students' tokens that are matched" {
   material = class_of([line(1), line(1) + line(2) + line(3), line(3) + line(2), line(4)])
   expect scores(material)[..3] == ["1 & 2: 80", "0 & 1: 50", "0 & 2: 0"]
   expect scores(material).size == 6
-  expect Analysis(material).queue(Map()).size == 2
+  expect Analysis(material).queue(Map(), Set()).size == 2
 }
 
 test "a pair that shares a passage is in the queue, even if its score rounds down to 0" {
   analysis = Analysis(class_of([line(1), List.filled_by(200, i => line(i + 1)).join("")]))
-  expect analysis.queue(Map()).map(pair => pair.score) == [0]
+  expect analysis.queue(Map(), Set()).map(pair => pair.score) == [0]
 }
 
 test "a class of nobody or of one has no pairs" {

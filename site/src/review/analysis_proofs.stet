@@ -33,6 +33,21 @@ pub proof fn disguises_move_no_score(plain: Material, disguised: Material) {
   }
 }
 
+// The teacher can get to every note that she has written, while both its students are in the class.
+pub proof fn no_note_is_out_of_reach(assignment: Assignment, first: Int, second: Int) {
+  spec students = assignment.material.submissions
+
+  require 0 <= first < second < students.size
+
+  spec id = PairId { left: students[first].id, right: students[second].id }
+
+  require not assignment.note(id).is_blank()
+
+  claim if Analysis(assignment.material.up_to_date()) returns analysis {
+    any pair in analysis.queue(assignment.verdicts, assignment.noted_pairs()) { pair.id() == id }
+  }
+}
+
 proof fn accounts_for_what_was_given(material: Material, given: Given, symbols: [Symbol]) {
   require given.starter.symbols == symbols_of(material.language, material.starter.char_list())
   require given.lessons.map(lesson => lesson.symbols)

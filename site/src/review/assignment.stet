@@ -102,6 +102,8 @@ pub type Assignment {
   }
   // A verdict stands until the teacher changes it or removes a student.
   claim every method except [decide, remove_submission] { identical(@verdicts, old @verdicts) }
+  // So does a note.
+  claim every method except [set_note, remove_submission] { identical(@notes, old @notes) }
   // What was given stays given, until the teacher says otherwise.
   claim every method except [set_starter] { @material.starter == old @material.starter }
   claim every method except [teach, teach_code, forget_lesson, restore_lesson, set_language] {
@@ -155,7 +157,18 @@ pub fn Assignment.decide(edit self, pair: PairId, verdict: Verdict?) {
 
 pub fn Assignment.note(self, pair: PairId) -> Text { @notes.get(pair) else "" }
 
-pub fn Assignment.set_note(edit self, pair: PairId, note: Str) { @notes[pair] = note }
+pub fn Assignment.set_note(edit self, pair: PairId, note: Str) {
+  claim @note(pair) == note
+  claim every other: PairId { other == pair or @note(other) == (old self).note(other) }
+
+  @notes[pair] = note
+}
+
+pub fn Assignment.noted_pairs(self) -> Set<PairId> {
+  claim every pair: PairId { result.has(pair) == not @note(pair).is_blank() }
+
+  Set.of(@notes.keys().filter(pair => not @note(pair).is_blank()))
+}
 
 pub fn Assignment.add_submission(edit self, student: Str, code: Str) {
   submission = checked(@material.submissions, @next_id, student, code)
@@ -193,6 +206,11 @@ pub fn Assignment.remove_submission(edit self, id: Int) {
   claim every pair: PairId {
     @verdicts.get(pair)
       == if pair.left == id or pair.right == id { none } else { (old @verdicts).get(pair) }
+  }
+
+  claim every pair: PairId {
+    @notes.get(pair)
+      == if pair.left == id or pair.right == id { none } else { (old @notes).get(pair) }
   }
 
   @material.submissions.retain(it => it.id != id)

@@ -8,7 +8,7 @@ import ./helpers { c_answer, c_starter, class_of, filled, long_index }
 fn outcome(language: Language, starter: Str, one: Str, other: Str) -> Text {
   analysis = Analysis(Material { ..class_of([one, other]), language, starter })
   counts = analysis.papers.map(paper => "{paper.count(:own)}").join(" and ")
-  pair = analysis.queue(Map()).first() else return "{counts}, no pair"
+  pair = analysis.queue(Map(), Set()).first() else return "{counts}, no pair"
   "{counts}, {pair.found.shared()} match, {pair.score}%"
 }
 

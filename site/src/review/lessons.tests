@@ -42,7 +42,7 @@ test "a taught passage stops counting for two others, who left the starter's `pa
   expect Analysis(material).pairs.all(it => it.score == 100) and pair.names() == "0 & 1"
 
   versions = versions_of(pair, pair.found.runs[0])
-  expect after_teaching(material, versions).queue(Map()).map(it => it.score) == []
+  expect after_teaching(material, versions).queue(Map(), Set()).map(it => it.score) == []
   expect students_with(Analysis(material), versions) == ["0", "1", "2", "3"]
 }
 
