@@ -16,7 +16,6 @@ In each of these cases the page falls short of the spec, or the spec is silent.
 1. **Should it parse JavaScript and C++?** As it is, renaming a field to a keyword, as in `student.class`, or a `var` to `let`, can lower a copy's score a long way. JSX text, a C++ raw string or a regular expression after `)` can be misread, and a `/*` in one hides the code that follows. A parser would mend these, but would have to cope with homework that doesn't compile.
 2. **Should the teacher mark her blanks?** As it is, they're guessed. A blank in a style that the page doesn't know, such as `[your code]` or `***`, makes its line count, and two correct answers can then score 100%. A fixed marker would be sure, but renaming it would change scores.
 3. **Should starter code win when it's in doubt?** As it is, it does. Where students replace a starter's stubs, up to 5% of their own tokens were taken for the starter's on made-up homework, and up to 2% of the starter's counted as theirs. A starter of under 16 tokens, such as `total = 0`, is set aside wherever its shape appears.
-4. **Should a note keep a pair in the queue?** As it is, only a passage or a verdict does. A note on a pair that has neither is saved, but can't be read until the pair comes back.
 
 ## Using it
 
@@ -34,6 +33,7 @@ In each of these cases the page falls short of the spec, or the spec is silent.
 - What's left is matched in runs of at least 16 tokens, longest first. A run goes straight past code that was set aside, and may pick up a few tokens by chance at each end.
 - The score is the share of both students' remaining tokens that are matched, rounded down. So marking a passage as taught can also raise a score, if only one of the two had used it.
 - A verdict stands until the teacher changes it or removes a student, even if the score falls to nothing.
+- The queue has each pair that has a shared passage, a verdict or a note, even at 0%. A note of nothing but white space doesn't count. A note isn't a verdict, so its pair is still to be reviewed. If she empties the note that kept a pair there, the pair leaves the queue but stays open.
 
 ### Blanks in the starter
 
@@ -71,13 +71,17 @@ The proofs are about calls that return, and don't rule out a panic. What the scr
 - Proved: a pair's passages don't overlap on either side, each is really in both students' work, and together they're no longer than either's.
 - Proved: every run of 16 or more that two students share is a passage, or has a token in one that's at least as long. Two who are left with the same 16 or more tokens score 100. The score is exactly the matched share, rounded down.
 - A run may be missed if its first 16 tokens have come up over 128 times more in one file than in the other, as in a table of data. Those repeats are counted by a 32-bit hash, and it's only tested that different runs seldom share one.
-- Proved: every two submissions make exactly one pair. The queue has each pair that has a passage or a verdict, in order of score.
+- Proved: every two submissions make exactly one pair. The queue has each pair that has a passage, a verdict or a note, in order of score.
 - Only tested: which of two equally long runs wins, and that it doesn't matter who handed in first. The passages agree with a slow, plain search on generated work.
 
 **Only the teacher's verdict puts a student on the discussion list.**
-- Proved: the list has exactly the students who are in a pair marked as worth discussing, and the notes' evidence is for just those pairs. No other change to an assignment adds anyone to it, and no two students share an id. A verdict stands until it's changed or one of its students is removed.
+- Proved: the list has exactly the students who are in a pair marked as worth discussing, and the notes' evidence is for just those pairs. No other change to an assignment, such as a note, adds anyone to it, and no two students share an id. A verdict stands until it's changed or one of its students is removed.
 - Checked by the compiler: the page records a verdict only through the verdict's form, or the function that its keys call.
 - Only tested: that the buttons and keys record the verdict that they name, on the pair that's open.
+
+**The teacher can get to every note, so long as both its students are in the class.**
+- Proved: a note stands until it's changed or one of its students is removed, and the queue has the pair of every note that isn't blank.
+- Only tested: that a note is filed under the pair that's open, that its row is marked, and that opening the row shows it.
 
 ## The code
 

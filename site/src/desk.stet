@@ -86,6 +86,12 @@ pub fn decide(pair: PairId, verdict: Verdict?) {
   change(it => it.decide(pair, verdict))
 }
 
+pub fn set_note(pair: PairId, note: Str) {
+  // The note may be all that keeps the open pair in the queue.
+  if @open_pair?.id() == pair { @chosen_pair = pair }
+  change(it => it.set_note(pair, note))
+}
+
 pub action teach(title: Text, versions: List<Excerpt>) {
   overlap if running
 

@@ -153,7 +153,7 @@ pub fn Analysis.queue(self, verdicts: Map<PairId, Verdict>, noted: Set<PairId>) 
     every i in 1..result.size { result[i - 1].score >= result[i].score }
   }
 
-  @pairs.filter(pair => pair.shares_code() or verdicts.has(pair.id()))
+  @pairs.filter(pair => pair.shares_code() or verdicts.has(pair.id()) or noted.has(pair.id()))
 }
 
 // The next pair that has no verdict, going down the queue and then round from its top.

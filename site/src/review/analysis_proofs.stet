@@ -46,6 +46,11 @@ pub proof fn no_note_is_out_of_reach(assignment: Assignment, first: Int, second:
   claim if Analysis(assignment.material.up_to_date()) returns analysis {
     any pair in analysis.queue(assignment.verdicts, assignment.noted_pairs()) { pair.id() == id }
   }
+
+  if Analysis(assignment.material.up_to_date()) returns analysis {
+    prove analysis.papers[first].id == id.left and analysis.papers[second].id == id.right
+    prove any pair in analysis.pairs { pair.id() == id }
+  }
 }
 
 proof fn accounts_for_what_was_given(material: Material, given: Given, symbols: [Symbol]) {

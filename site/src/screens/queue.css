@@ -19,6 +19,7 @@ li button { display: grid; grid-template-columns: minmax(0, 1fr) auto; gap: .3re
 li button:hover { background: var(--muted) }
 li button[aria-current] { background: var(--taught); box-shadow: inset 3px 0 var(--primary) }
 small { color: var(--verdict-color); font-weight: 600 }
+.noted { display: flex; align-items: center; gap: .3rem; font-size: .85em }
 .names { overflow-wrap: anywhere }
 .percent { font-weight: 600; font-variant-numeric: tabular-nums }
 .bar { grid-column: 1 / -1; height: 4px; border-radius: 2px; background: var(--border) }

@@ -1,4 +1,5 @@
 // The queue of pairs, beside the one that's open.
+import icons { Icon }
 import ../comparing/work { shortest_run }
 import ../desk
 import ../review/analysis { Pair }
@@ -54,6 +55,9 @@ view QueueRow(pair: Pair, is_open: Bool) {
       <span class="percent">"{pair.score}%"</span>
       <span class="bar"><span style.width="{pair.score}%"></span></span>
       if verdict is some(given) { <small>{given.label}</small> }
+      if desk.noted.has(pair.id()) {
+        <span class="noted muted"><Icon name={icons.sticky_note}/>"Has a note"</span>
+      }
     </button>
   </li>
 }

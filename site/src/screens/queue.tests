@@ -1,5 +1,9 @@
 import test_tabs { BrowserTab, css }
-import ./steps { choose_pair, go_to, open_pair, open_sample, queue_of, teach_the_sort }
+import ../review/helpers { line }
+import ./steps {
+  choose_pair, go_to, open_new, open_pair, open_sample, paste_starter, paste_submission, queue_of,
+  teach_the_sort,
+}
 
 with test_tabs
 
@@ -40,4 +44,34 @@ test "a pair whose note is emptied leaves the queue, but stays open" {
   expect tab.count(css(".queue li")) == 3 and open_pair(tab) == "Jasur & Malika"
   tab.press("a")
   expect tab.count(css(".queue li")) == 4 and tab.value("Private note") == " a"
+}
+
+test "it stays open too if it's the only one, and she never chose it" {
+  set_time_limit(120s)
+  tab = open_new()
+  for student in ["Aziz", "Lola"] { paste_submission(tab, student, line(1)) }
+  go_to(tab, "Pairs")
+  tab.type("Private note", "Why 1?")
+  go_to(tab, "Homework")
+  paste_starter(tab, line(1))
+  tab.reload()
+  expect queue_of(tab) == ["Aziz & Lola 0%"]
+  tab.type("Private note", "\u{a0}")
+  expect tab.count(css(".queue li")) == 0 and tab.is_focused("Private note")
+  tab.press("a")
+  expect queue_of(tab) == ["Aziz & Lola 0%"]
+}
+
+test "every row with a note shows it, whether or not it has a passage or a verdict" {
+  set_time_limit(120s)
+  tab = open_sample()
+  tab.click("Coincidence")
+  for (names, note) in [("Aziz & Bekzod", "Да"), ("Aziz & Jasur", " "), ("Nodira & Timur", "?")] {
+    choose_pair(tab, names)
+    tab.type("Private note", note)
+  }
+
+  expect tab.texts(css(".queue li:has(.noted) .names")) == ["Aziz & Bekzod", "Nodira & Timur"]
+  expect tab.texts(css(".noted")) == ["Has a note", "Has a note"]
+  expect tab.is_visible("1 of 22 pairs reviewed")
 }

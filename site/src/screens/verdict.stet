@@ -62,6 +62,6 @@ pub view NoteField(pair: PairId, label: Str) {
     aria-label={label}
     placeholder="A private note, such as what to ask them"
     value={desk.assignment.note(pair)}
-    on.input={desk.change(it => it.set_note(pair, value))}
+    on.input={desk.set_note(pair, value)}
   ></textarea>
 }
