@@ -62,3 +62,13 @@ test "Escape asks before it throws pasted code away" {
   tab.click("Discard")
   expect tab.count(role(:dialog)) == 0 and tab.is_visible("Add starter code")
 }
+
+test "the starter's dialog says how to write a blank" {
+  tab = open_new()
+  tab.click("Add starter code")
+  expect tab.has_text(role(:dialog), "Write each blank as ___.")
+  expect tab.has_text(
+    role(:dialog),
+    "A line with a blank that the page doesn't recognize counts as the student's.",
+  )
+}
