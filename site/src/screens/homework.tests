@@ -1,5 +1,6 @@
 import test_tabs { css, role }
-import ../review/helpers { line }
+import ../reading/language { Language }
+import ../review/helpers { c_answer, c_starter, line }
 import ./steps { go_to, open_new, paste_submission, queue_of }
 
 with test_tabs
@@ -71,4 +72,20 @@ test "the starter's dialog says how to write a blank" {
     role(:dialog),
     "A line with a blank that the page doesn't recognize counts as the student's.",
   )
+}
+
+test "blanks that are written as the dialog says don't pair two right answers, in any language" {
+  set_time_limit(120s)
+  tab = open_new()
+  tab.type("Language", each(Language.all).label)
+  for student in ["Aziz", "Lola"] { paste_submission(tab, student, c_answer()) }
+  expect queue_of(tab) == ["Aziz & Lola 100%"]
+
+  go_to(tab, "Homework")
+  tab.click("Add starter code")
+  advised = tab.texts(css("dialog .advice code"))
+  expect advised.size == 1
+  tab.type("Code", c_starter.replace("/* TODO */", advised[0]))
+  tab.click("Save")
+  expect queue_of(tab) == []
 }
