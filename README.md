@@ -14,8 +14,7 @@ It's written in Stet, whose pages are experimental. It has been tried only in Ch
 In each of these cases the page falls short of the spec, or the spec is silent.
 
 1. **Should it parse JavaScript and C++?** As it is, renaming a field to a keyword, as in `student.class`, or a `var` to `let`, can lower a copy's score a long way. JSX text, a C++ raw string or a regular expression after `)` can be misread, and a `/*` in one hides the code that follows. A parser would mend these, but would have to cope with homework that doesn't compile.
-2. **Should the teacher mark her blanks?** As it is, they're guessed. A blank in a style that the page doesn't know, such as `[your code]` or `***`, makes its line count, and two correct answers can then score 100%. A fixed marker would be sure, but renaming it would change scores.
-3. **Should starter code win when it's in doubt?** As it is, it does. Where students replace a starter's stubs, up to 5% of their own tokens were taken for the starter's on made-up homework, and up to 2% of the starter's counted as theirs. A starter of under 16 tokens, such as `total = 0`, is set aside wherever its shape appears.
+2. **Should starter code win when it's in doubt?** As it is, it does. Where students replace a starter's stubs, up to 5% of their own tokens were taken for the starter's on made-up homework, and up to 2% of the starter's counted as theirs. A starter of under 16 tokens, such as `total = 0`, is set aside wherever its shape appears.
 
 ## Using it
 
@@ -36,6 +35,8 @@ In each of these cases the page falls short of the spec, or the spec is silent.
 - The queue has each pair that has a shared passage, a verdict or a note, even at 0%. A note of nothing but white space doesn't count. A note isn't a verdict, so its pair is still to be reviewed. If she empties the note that kept a pair there, the pair leaves the queue but stays open.
 
 ### Blanks in the starter
+
+Write each blank as `___`, as the starter's dialog says. A line with a blank that the page doesn't recognize, such as `***`, `[your code]` or `<o'z kodingiz>`, counts as the student's, and two correct answers can then score 100%.
 
 **A line is filled in if its keywords and punctuation are all there, in order, in its place among the starter's other lines.** Only what she put in counts as hers. She may add code anywhere in the line, so long as its brackets pair up, and may replace whatever could be a stand-in: a name, a string, a number, `None`, `null`, `true`, `false`, `pass`, `...`, `?`, `[]`, `{}` or a prompt such as `<your code>`. If her work can be read in several ways, the page takes the one that keeps the most of the starter with the fewest gaps. If she has moved or removed lines, it goes by those that she left whole, and then by those that it found between them.
 

@@ -51,6 +51,12 @@ test "nor do the answers to blanks that are written in angle brackets" {
   expect outcome(:python, starter, python_answer, python_answer) == "10 and 10, no pair"
 }
 
+// This is a limit that README.md gives.
+test "a line with a blank in a style that the page doesn't know counts as the student's" {
+  starter = python_starter.replace("___", each("***", "[your code]", "<o'z kodingiz>"))
+  expect outcome(:python, starter, python_answer, python_answer).ends_with(" match, 100%")
+}
+
 test "code that was copied into a blank is found" {
   code = c_answer(index: long_index)
   expect outcome(:c, c_starter, code, code.replace("total", "jami")) == "24 and 24, 24 match, 100%"

@@ -7,7 +7,7 @@ import ../review/assignment { Refusal }
 
 pub data Draft { name: Text = "", code: Text = "" }
 
-// There's a field for the name only if it has a label.
+// There's a field for the name only if it has a label. Any children go below the heading.
 pub view CodeDialog(
   heading: Str,
   name_label: Str = "",
@@ -15,6 +15,7 @@ pub view CodeDialog(
   on.save: Draft,
   on.close,
   edit refusal: Refusal?,
+  children: view(),
 ) {
   var draft = first
 
@@ -48,6 +49,7 @@ pub view CodeDialog(
   >
     <form on.submit={on.save(@draft)} on.input={@refusal = none}>
       <h2>{heading}</h2>
+      children()
       if not name_label.is_empty() {
         <label>{name_label} <input value={edit @draft.name}/></label>
       }

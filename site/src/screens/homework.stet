@@ -72,7 +72,12 @@ view Details() {
       refusal={edit @refusal}
       on.save={save_starter(value.code)}
       on.close={@is_editing_starter = false}
-    />
+    >
+      <p class="advice">
+        "Write each blank as " <code>"___"</code> ". "
+        "A line with a blank that the page doesn't recognize counts as the student's."
+      </p>
+    </CodeDialog>
   }
 }
 
