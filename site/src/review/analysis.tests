@@ -86,6 +86,21 @@ test "nor does a #! line in JavaScript" {
   expect scores(Material { ..codes, language: :javascript }) == ["0 & 1: 100"]
 }
 
+test "a C++ raw string is one token, and a comment after it makes no difference" {
+  beginnings: List<Text> = [
+    `auto s = "hello";`,
+    `auto s = R"(say "/*" first)";`,
+    `auto s = R"(say "/*" first)"; /* a note */`,
+    "auto s = R\"x(a )\" b\n// c)x\";",
+  ]
+
+  rest = "\nint total = 0;\nfor (int i = 0; i < n; i++) total += m[i] * 2;"
+  codes = beginnings.map(it => it + rest)
+  analysis = Analysis(Material { ..class_of(codes.map(it => it[..])), language: :cpp })
+  expect analysis.papers.map(it => it.tokens.size) == [35, 35, 35, 35]
+  expect analysis.pairs.map(it => it.score) == [100, 100, 100, 100, 100, 100]
+}
+
 test "a disguised copy scores 100 in each language that has braces" {
   language = each(Language.javascript, Language.java, Language.c, Language.cpp)
   plain = `for (i = 0; i < n; i++) { total += marks[i] / 2; } show("Total", total);`
