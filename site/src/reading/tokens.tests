@@ -116,6 +116,51 @@ test "an escaped quote doesn't end a long string or a template" {
   expect outline(:javascript, "a = `x\\` // y \\$\{z}` + b") == "N = T + N"
 }
 
+// What might be taken for the end of a raw string, or for the start of something else.
+table Trap       | code: Str {
+  quote          | `"`
+  apostrophe     | "'"
+  opening        | "("
+  closing        | ")"
+  delimiter      | "DELIMITER"
+  nearly_closed  | ")DELIMITER"
+  plainly_closed | `)"`
+  block_comment  | "/*"
+  line_comment   | "//"
+  backslash      | `\`
+  line_break     | "\n"
+  letter         | "ё"
+}
+
+type Mark = Char where it is 'x' | '"' | '\'' | '/' | '*' | '{' | '#'
+type Delimiter = List<Mark> where it.size <= 16
+
+test "any raw string reads as a plain one does" (marks: Delimiter, traps: List<Trap>, rest: Text) {
+  prefix = each("R", "LR", "uR", "UR", "u8R")
+  delimiter = marks.map(mark => "{mark}").join("")
+  ending = "){delimiter}\""
+  contents = traps.map(trap => trap.code.replace("DELIMITER", delimiter)).join("")
+  raw = "{prefix}\"{delimiter}({contents.cut_text(ending).0}{ending}"
+  expect shapes(:cpp, "s = {raw}{rest}") == shapes(:cpp, "s = \"plain\"{rest}")
+}
+
+test "a delimiter can have 16 of any character that C++ allows there" {
+  for byte in 33..=126 {
+    if Char(u8(byte)) is '(' | ')' | '\\' { continue }
+    delimiter = "{Char(u8(byte))}".repeat(16)
+    expect outline(:cpp, "f(R\"{delimiter}(\"/*\n){delimiter}\");") == "N ( T ) ;"
+  }
+}
+
+test "no other name begins a raw string, and no other language has one" {
+  for name in ["r", "L", "u8", "RR", "xR", "Ru8"] {
+    expect outline(:cpp, name + `"(" + 1 // )"`) == "N T + 1"
+  }
+
+  expect outline(:cpp, `R "(" + R'(' + R`) == "N T + N T + N"
+  expect outline(each(Language.c, Language.java, Language.javascript), `R"(" + 1`) == "N T + 1"
+}
+
 test "an f-string is one string, whatever it mentions" {
   expect outline(:python, `print(f"{total:.1f} {"#" * n} {{", x)`) == "N ( T , N )"
   expect outline(:python, `x = F"{row["jami"]}"`) == "N = T"
