@@ -13,7 +13,7 @@ It's written in Stet, whose pages are experimental. It has been tried only in Ch
 
 In each of these cases the page falls short of the spec, or the spec is silent.
 
-1. **Should it parse JavaScript and C++?** As it is, renaming a field to a keyword, as in `student.class`, or a `var` to `let`, can lower a copy's score a long way. JSX text, a C++ raw string or a regular expression after `)` can be misread, and a `/*` in one hides the code that follows. A parser would mend these, but would have to cope with homework that doesn't compile.
+1. **Should it parse JavaScript and C++?** As it is, renaming a field to a keyword, as in `student.class`, or a `var` to `let`, can lower a copy's score a long way. JSX text or a regular expression after `)` can be misread, and a `/*` in one hides the code that follows. A parser would mend these, but would have to cope with homework that doesn't compile.
 2. **Should starter code win when it's in doubt?** As it is, it does. Where students replace a starter's stubs, up to 5% of their own tokens were taken for the starter's on made-up homework, and up to 2% of the starter's counted as theirs. A starter of under 16 tokens, such as `total = 0`, is set aside wherever its shape appears.
 
 ## Using it
@@ -27,7 +27,7 @@ In each of these cases the page falls short of the spec, or the spec is silent.
 
 ## How it scores
 
-- A token is a word, a number, a string or a punctuation mark. All names are alike, including those of functions, and so are all strings. A Python docstring is a comment.
+- A token is a word, a number, a string or a punctuation mark. All names are alike, including those of functions, and so are all strings, including C++'s raw ones. A Python docstring is a comment.
 - A token is set aside if it's in a run of 16 that the starter code or a taught passage also has, or in a whole copy of one that's shorter. Taught code is also looked for with the starter's tokens left out. Each line of the starter is also set aside once, however short it is, and so is what a student kept of a line that she filled in.
 - What's left is matched in runs of at least 16 tokens, longest first. A run goes straight past code that was set aside, and may pick up a few tokens by chance at each end.
 - The score is the share of both students' remaining tokens that are matched, rounded down. So marking a passage as taught can also raise a score, if only one of the two had used it.

@@ -79,6 +79,7 @@ pub fn Context.extend(self, piece: Piece, c: Char) -> Piece? {
     :word(word) if is_word_char(c) => :word(longer(word, c))
     :word(word) if is_quote(c) and @is_string_prefix(word) =>
       :quoted(:opened(c, word.has('f') or word.has('F')))
+    :word(word) if c == '"' and @is_raw_prefix(word) => :quoted(:delimiter([]))
     :number(digits) if @continues_number(c) => :number(longer(digits, c))
     :mark('/') if @language != :python => @after_slash(c)
     :mark('#') if @language == :javascript and c == '!' => :line_comment
@@ -98,6 +99,10 @@ fn longer(spelling: Spelling, c: Char) -> Spelling {
 
 fn Context.is_string_prefix(self, word: Spelling) -> Bool {
   @language == :python and not @language.reserves(Text.from_chars(word))
+}
+
+fn Context.is_raw_prefix(self, word: Spelling) -> Bool {
+  @language == :cpp and Text.from_chars(word) is "R" | "LR" | "uR" | "UR" | "u8R"
 }
 
 fn Context.continues_number(self, c: Char) -> Bool {

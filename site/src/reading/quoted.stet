@@ -9,11 +9,16 @@ pub type Quoted =
   // In the braces of an f-string, a quote doesn't end the string.
   | hole(quote: Char, is_first: Bool)
   | long(quote: Char, closing_quotes: Int, is_escaped: Bool)
+  // A C++ raw string begins with `R"delimiter(`, and only `)delimiter"` ends it.
+  | delimiter(List<Char>)
+  | raw(ending: List<Char>, matched: Int)
   | template(is_escaped: Bool, follows_dollar: Bool)
   // A JavaScript template stops at `${`, and what's in the braces is read as code.
   | interrupted
   | pattern(is_in_class: Bool, is_escaped: Bool)
   | closed
+
+const max_delimiter = 16
 
 // Returns none if the string ended before this character. One that's never closed ends with its
 // line, so that a stray quote doesn't swallow the rest of the homework.
@@ -25,6 +30,8 @@ pub fn Quoted.continued(self, language: Language, c: Char) -> Quoted? {
     :short(quote, has_holes, is_escaped) => in_short(quote, has_holes, is_escaped, c)
     :hole(quote, is_first) => in_hole(quote, is_first, c)
     :long(quote, closing_quotes, is_escaped) => in_long(quote, closing_quotes, is_escaped, c)
+    :delimiter(so_far) => in_delimiter(so_far, c)
+    :raw(ending, matched) => in_raw(ending, matched, c)
     :template(is_escaped, follows_dollar) => in_template(is_escaped, follows_dollar, c)
     :pattern(is_in_class, is_escaped) => in_pattern(is_in_class, is_escaped, c)
     :empty(_) | :interrupted | :closed => none
@@ -48,6 +55,20 @@ fn in_long(quote: Char, closing_quotes: Int, is_escaped: Bool, c: Char) -> Quote
   if is_escaped { return :long(quote, 0, false) }
   if c != quote { return :long(quote, 0, c == '\\') }
   if closing_quotes < 2 { :long(quote, closing_quotes + 1, false) } else { :closed }
+}
+
+fn in_delimiter(so_far: List<Char>, c: Char) -> Quoted? {
+  if c == '(' { return :raw([')'] + so_far + ['"'], 0) }
+  if so_far.size < max_delimiter and c > ' ' and c is not ')' | '\\' { return :delimiter(so_far + [c]) }
+
+  // She left out the brackets, so it's a plain string, and may have been closed already.
+  if so_far.has('"') { none } else { in_short('"', false, false, c) }
+}
+
+// A delimiter has no `)`, so the ending can't begin partway through a match that failed.
+fn in_raw(ending: List<Char>, matched: Int, c: Char) -> Quoted {
+  if c != ending[matched] { return :raw(ending, if c == ')' { 1 } else { 0 }) }
+  if matched + 1 < ending.size { :raw(ending, matched + 1) } else { :closed }
 }
 
 fn in_template(is_escaped: Bool, follows_dollar: Bool, c: Char) -> Quoted {

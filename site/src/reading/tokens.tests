@@ -161,6 +161,11 @@ test "no other name begins a raw string, and no other language has one" {
   expect outline(each(Language.c, Language.java, Language.javascript), `R"(" + 1`) == "N T + 1"
 }
 
+test "a raw string that lacks its brackets doesn't swallow the lines below" {
+  expect outline(:cpp, "f(R\"a\"); // (\nf(R\"a b\"); // (\nR\"a\nreturn")
+    == "N ( T ) ; N ( T ) ; T return"
+}
+
 test "an f-string is one string, whatever it mentions" {
   expect outline(:python, `print(f"{total:.1f} {"#" * n} {{", x)`) == "N ( T , N )"
   expect outline(:python, `x = F"{row["jami"]}"`) == "N = T"
