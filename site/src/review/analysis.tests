@@ -86,6 +86,13 @@ test "nor does a #! line in JavaScript" {
   expect scores(Material { ..codes, language: :javascript }) == ["0 & 1: 100"]
 }
 
+test "a docstring can be moved to the line of its class" {
+  rest = `"""Over 100."""` + "\ntotal = 0\nfor m in marks:\n    total += m * 2\nprint(total)"
+  analysis =
+    Analysis(class_of(["class BadMark(Exception): {rest}", "class BadMark(Exception):\n  {rest}"]))
+  expect analysis.papers.map(it => it.tokens.size) == [24, 24] and analysis.pairs[0].score == 100
+}
+
 test "a C++ raw string is one token, and a comment after it makes no difference" {
   beginnings: List<Text> = [
     `auto s = "hello";`,
