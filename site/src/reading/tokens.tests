@@ -101,6 +101,73 @@ test "a docstring is a comment in any new block, whatever slips the lines above 
   expect shapes(:python, "{above}\n  '''Mine'''\n  y = 1") == shapes(:python, "{above}\n  y = 1")
 }
 
+// Some have colons and strings of their own.
+table Heading | code: Str {
+  plain       | "def f():"
+  waiting     | "async def f(x) :"
+  annotated   | "def f(x: 'int' = \{1: 'a'}, y=lambda: 'b') -> 'str':"
+  wrapped     | "def f(\n  x: 'int',  # why\n) -> t[1:'a']:"
+  continued   | "def f() \\\n  -> int:"
+  bare_class  | "class C:"
+  subclass    | "class C[T: 'int'](B, key='a'):"
+}
+
+table Docstring | code: Str {
+  short         | " 'Mine'"
+  long          | `"""Mine: "all" # of it"""`
+  tall          | " '''Mine,\n  all of it\n'''"
+  empty         | " ''"
+  prefixed      | " r'Mine'"
+  joined        | " 'Mine' \"too\" \\\n  'and this'"
+  commented     | " 'Mine'  # too"
+}
+
+test "a docstring on the line of any def or class leaves no token" (
+  blocks: List<(Slip, Heading, Docstring)>,
+) {
+  ending = each("", "\n", "\n(y) = 1")
+  documented = blocks.map(((slip, heading, doc)) => "{slip.code}\n{heading.code}{doc.code}")
+  bare = blocks.map(((slip, heading, _)) => "{slip.code}\n{heading.code}")
+  expect shapes(:python, documented.join("\n") + ending)
+    == shapes(:python, bare.join("\n") + ending)
+}
+
+test "nor does one that a semicolon follows" {
+  heading = each(Heading.all).code
+  expect shapes(:python, "{heading} 'Mine'; y = 1") == shapes(:python, "{heading}; y = 1")
+}
+
+// A name is always a token, so it shows where a string that counts should be.
+test "any other string after a colon counts" {
+  above = each("", "def f(): 'Mine'\n", "class C:\n  ", "def f()\n  ")
+  statements: List<Text> = [
+    "if a: S",
+    "else: S",
+    "while a: S",
+    "a: S",
+    "f = lambda: S",
+    "d = \{1: S\n}",
+    "a[1:S]",
+  ]
+  bodies = [
+    "S.join(a)", "S S % a", "S \\\n  + a", "S if a else S", "S, S", "a: S", "return lambda: S",
+  ]
+  one_liners = Heading.all.flat_map(heading => bodies.map(body => "{heading.code} {body}"))
+  for code in (statements + one_liners).map(it => "{above}{it}\ny = 1") {
+    expect outline(:python, code.replace("S", "'s'")).replace("T", "N")
+      == outline(:python, code).replace("T", "N")
+  }
+
+  expect symbols(:python, """
+    d = \{1: "a"}
+    f = lambda x: "a"
+    def g(x: "int") -> "str": "a".join(x)
+    """).size
+    == 30
+  expect outline(:javascript, "x = \{ class: 'a'\n}; class C: 'a'")
+    == "N = \{ class : T } ; class N : T"
+}
+
 test "a #! line is a comment in JavaScript, whatever it says" (comment: Text, code: Text) {
   expect shapes(:javascript, "#!{comment.replace("\n", " ")}\n{code}") == shapes(:javascript, code)
   expect outline(:javascript, "this.#a != b") == "this . # N ! = N"
