@@ -27,7 +27,7 @@ In each of these cases the page falls short of the spec, or the spec is silent.
 
 ## How it scores
 
-- A token is a word, a number, a string or a punctuation mark. All names are alike, including those of functions, and so are all strings, including C++'s raw ones. A Python docstring is a comment.
+- A token is a word, a number, a string or a punctuation mark. All names are alike, including those of functions, and so are all strings, including C++'s raw ones. A Python docstring is a comment, whether it's below its `def` or `class` or on the same line. Any other string after a colon counts.
 - A token is set aside if it's in a run of 16 that the starter code or a taught passage also has, or in a whole copy of one that's shorter. Taught code is also looked for with the starter's tokens left out. Each line of the starter is also set aside once, however short it is, and so is what a student kept of a line that she filled in.
 - What's left is matched in runs of at least 16 tokens, longest first. A run goes straight past code that was set aside, and may pick up a few tokens by chance at each end.
 - The score is the share of both students' remaining tokens that are matched, rounded down. So marking a passage as taught can also raise a score, if only one of the two had used it.
@@ -54,7 +54,7 @@ The proofs are about calls that return, and don't rule out a panic. What the scr
 **Renaming variables or changing comments never alters a score.**
 - Proved: replacing a name of up to 64 characters with another, or adding, removing or rewording a `#`, `//` or `/* */` comment, leaves the same tokens in the same lines. Such edits, in the starter and in any submissions at once, leave every pair's passages and score as they were. The proof leaves out a name that touches a quote, and a comment that directly follows a slash, a backslash or `${`.
 - Only tested: docstrings, JavaScript's `#!` line, names inside strings, and that the page's idea of a keyword, a string and a comment is the language's own.
-- The page doesn't parse the languages, which leaves the exceptions in question 1. A docstring counts as one token if it's on the same line as its `def`, or between a bracket that was never closed and the next keyword such as `def` or `return`.
+- The page doesn't parse the languages, which leaves the exceptions in question 1. A docstring counts as one token if it's between a bracket that was never closed and the next keyword such as `def` or `return`.
 
 **Starter code and taught passages contribute nothing.**
 - Proved: none of the tokens that are compared is in a run of 16 from this assignment's starter or taught passages, or in a whole copy of a shorter one. Nor is any token that was placed as part of a starter line, or that's in such a taught run once the starter's tokens are left out.

@@ -30,6 +30,10 @@ pub type Piece =
   | line_comment
   | block_comment(follows_star: Bool)
 
+// A Python `def` or `class` is a heading as far as its colon. Then it has `ended`, for as long as
+// only strings follow.
+pub type Heading = outside | inside | ended
+
 // What the earlier pieces mean for the next one.
 pub data Context {
   language: Language,
@@ -39,6 +43,7 @@ pub data Context {
   starts_line: Bool = true,
   starts_statement: Bool = true,
   expects_value: Bool = true,
+  heading: Heading = :outside,
 }
 
 const max_nested_templates = 100
@@ -129,6 +134,11 @@ pub fn Context.symbol(self, piece: Piece) -> Symbol? {
   }
 }
 
+// A string that follows a heading on its line is a docstring, unless its statement goes on.
+pub fn Context.may_be_docstring(self, symbol: Symbol) -> Bool {
+  symbol is :text and @heading == :ended and not @starts_line
+}
+
 fn word_symbol(language: Language, take word: Text) -> Symbol {
   if language.reserves(word) { :exact(word) } else { :name }
 }
@@ -147,7 +157,15 @@ pub fn Context.after(self, piece: Piece) -> Context {
     starts_line: false,
     starts_statement: piece is :mark(';'),
     expects_value: symbol is :exact(spelling) and comes_before_value(spelling),
+    heading: @heading_after(symbol),
   }
+}
+
+pub fn Context.heading_after(self, symbol: Symbol) -> Heading {
+  if @language == :python and symbol is :exact("def" | "class") { return :inside }
+  if @may_be_docstring(symbol) { return :ended }
+  if @heading != :inside or @starts_statement { return :outside }
+  if symbol is :exact(":") and @open_brackets == 0 { :ended } else { :inside }
 }
 
 // These words can't stand inside brackets in Python. So any that are open were left so by mistake,

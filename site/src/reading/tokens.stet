@@ -11,19 +11,30 @@ pub data Shape { symbol: Symbol, starts_line: Bool }
 
 pub fn Token.shape(self) -> Shape { Shape { symbol: @symbol, starts_line: @starts_line } }
 
+fn Shape.follows_statement(self) -> Bool { @starts_line or @symbol is :exact(";") }
+
 // The shapes that are still to come, partway through a piece.
 pub spec fn shapes_from(context: Context, piece: Piece, rest: [Char]) -> [Shape] {
-  finished: [Shape] = if context.symbol(piece) is some(symbol) {
-    [Shape { symbol, starts_line: context.starts_line }]
-  } else {
-    []
-  }
-
-  c = rest.first() else return finished
+  c = rest.first() else return finished(context, piece, [])
   match context.extend(piece, c) {
     some(longer) => shapes_from(context, longer, rest[1..])
-    none => finished + shapes_from(context.after(piece), context.after(piece).begin(c), rest[1..])
+    none => finished(
+      context,
+      piece,
+      shapes_from(context.after(piece), context.after(piece).begin(c), rest[1..]),
+    )
   }
+}
+
+// A finished piece's shape, if it has one, and then the later ones.
+spec fn finished(context: Context, piece: Piece, later: [Shape]) -> [Shape] {
+  symbol = context.symbol(piece) else return later
+  if context.may_be_docstring(symbol) and is_after_statement(later) { return later }
+  [Shape { symbol, starts_line: context.starts_line }] + later
+}
+
+spec fn is_after_statement(later: [Shape]) -> Bool {
+  later.is_empty() or later[0].follows_statement()
 }
 
 pub spec fn shapes_of(language: Language, code: [Char]) -> [Shape] {
@@ -39,20 +50,17 @@ pub fn tokenize(language: Language, code: Str) -> List<Token> {
   claim result.map(token => token.symbol) == symbols_of(language, code.char_list())
 
   chars = code.char_list()
-  var tokens = List<Token>()
+  var found = Found {}
   var context = Context { language }, piece = Piece.line_break
   var start = 0, end = 0
   for at, c in chars {
-    invariant tokens.map(token => token.shape()) + shapes_from(context, piece, chars[at..])
+    invariant found.followed_by(shapes_from(context, piece, chars[at..]))
       == shapes_of(language, chars)
 
     if context.extend(piece, c) is some(longer) {
       piece = longer
     } else {
-      if context.symbol(piece) is some(symbol) {
-        tokens.push(Token { symbol, start, end, starts_line: context.starts_line })
-      }
-
+      found.add(context, piece, start, end)
       context = context.after(piece)
       piece = context.begin(c)
       start = end
@@ -61,11 +69,28 @@ pub fn tokenize(language: Language, code: Str) -> List<Token> {
     end += c.utf8_size()
   }
 
-  if context.symbol(piece) is some(symbol) {
-    tokens.push(Token { symbol, start, end, starts_line: context.starts_line })
-  }
+  found.add(context, piece, start, end)
+  found.tokens
+}
 
-  tokens
+// Strings that may be a docstring are held back, until the next token shows whether they are.
+type Found { tokens: List<Token> = [], held: List<Token> = [] }
+
+spec fn Found.followed_by(self, later: [Shape]) -> [Shape] {
+  held: [Shape] = if is_after_statement(later) { [] } else { @held.map(token => token.shape()) }
+  @tokens.map(token => token.shape()) + held + later
+}
+
+fn Found.add(edit self, context: Context, piece: Piece, start: Int, end: Int) {
+  symbol = context.symbol(piece) else return
+  token = Token { symbol, start, end, starts_line: context.starts_line }
+  if context.may_be_docstring(token.symbol) {
+    @held.push(token)
+  } else {
+    if not token.shape().follows_statement() { @tokens.extend(@held) }
+    @held.clear()
+    @tokens.push(token)
+  }
 }
 
 pub fn shapes(language: Language, code: Str) -> List<Shape> {

@@ -102,7 +102,7 @@ test "a docstring is a comment in any new block, whatever slips the lines above 
 }
 
 // Some have colons and strings of their own.
-table Heading | code: Str {
+table Opening | code: Str {
   plain       | "def f():"
   waiting     | "async def f(x) :"
   annotated   | "def f(x: 'int' = \{1: 'a'}, y=lambda: 'b') -> 'str':"
@@ -123,18 +123,18 @@ table Docstring | code: Str {
 }
 
 test "a docstring on the line of any def or class leaves no token" (
-  blocks: List<(Slip, Heading, Docstring)>,
+  blocks: List<(Slip, Opening, Docstring)>,
 ) {
   ending = each("", "\n", "\n(y) = 1")
-  documented = blocks.map(((slip, heading, doc)) => "{slip.code}\n{heading.code}{doc.code}")
-  bare = blocks.map(((slip, heading, _)) => "{slip.code}\n{heading.code}")
+  documented = blocks.map(((slip, opening, doc)) => "{slip.code}\n{opening.code}{doc.code}")
+  bare = blocks.map(((slip, opening, _)) => "{slip.code}\n{opening.code}")
   expect shapes(:python, documented.join("\n") + ending)
     == shapes(:python, bare.join("\n") + ending)
 }
 
 test "nor does one that a semicolon follows" {
-  heading = each(Heading.all).code
-  expect shapes(:python, "{heading} 'Mine'; y = 1") == shapes(:python, "{heading}; y = 1")
+  opening = each(Opening.all).code
+  expect shapes(:python, "{opening} 'Mine'; y = 1") == shapes(:python, "{opening}; y = 1")
 }
 
 // A name is always a token, so it shows where a string that counts should be.
@@ -152,7 +152,7 @@ test "any other string after a colon counts" {
   bodies = [
     "S.join(a)", "S S % a", "S \\\n  + a", "S if a else S", "S, S", "a: S", "return lambda: S",
   ]
-  one_liners = Heading.all.flat_map(heading => bodies.map(body => "{heading.code} {body}"))
+  one_liners = Opening.all.flat_map(opening => bodies.map(body => "{opening.code} {body}"))
   for code in (statements + one_liners).map(it => "{above}{it}\ny = 1") {
     expect outline(:python, code.replace("S", "'s'")).replace("T", "N")
       == outline(:python, code).replace("T", "N")
