@@ -1,5 +1,6 @@
 import json
 import test_tabs { css, open_tab, wait }
+import ../reading/language { Language }
 import ../reading/tokens { symbols }
 import ../review/assignment { Assignment, Excerpt }
 import ../review/helpers { line }
@@ -100,6 +101,29 @@ test "a lesson that was saved when await was a keyword is still taught" {
   tab.reload()
   tab.click("Open Week 9")
   expect tab.texts(css("tbody td"))[..4] == ["Aziz", "0", "0", "9"]
+  go_to(tab, "Taught")
+  expect tab.is_visible("Used by Aziz.")
+}
+
+test "so is one that was saved when its docstring or its raw string was misread" {
+  set_time_limit(120s)
+
+  // `as_read` has the tokens that the page used to find in the code.
+  (language, code, as_read, size) = each(
+    (Language.python, "class Bad(E): 'Over 100.'\nx = 0", "class Bad(E): '' x = 0", 9),
+    (Language.cpp, `s = R"(say "/*" first)"; f(s); /* a */ g(1);`, `s = R "" g(1);`, 14),
+  )
+
+  var saved = Assignment("Week 9")
+  saved.set_language(language)
+  saved.add_submission("Aziz", code)
+  saved.teach("", [Excerpt { code, symbols: symbols(language, as_read) }])
+
+  tab = open_tab("/")
+  tab.store_file("assignments/1", json.encode(saved).bytes)
+  tab.reload()
+  tab.click("Open Week 9")
+  expect tab.texts(css("tbody td"))[..4] == ["Aziz", "0", "0", "{size}"]
   go_to(tab, "Taught")
   expect tab.is_visible("Used by Aziz.")
 }
