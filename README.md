@@ -62,6 +62,7 @@ The proofs are about calls that return, and don't rule out a panic. What the scr
 - Proved: the lesson that's made from a marked stretch covers all of it in both students' work, and has nothing from beyond its ends. It's kept as it is until it's forgotten or the language is changed.
 - Only tested: that the right tokens are placed, and all of them, when she fills in, removes, rewrites or moves lines. So is turning the teacher's choice of lines into that stretch, that it covers other students who kept different starter lines in it, and that a lesson is as it was if the language is changed back.
 - Code that's pasted from class, or was taught under another language, is read as a whole program, or in Python as rows if its lines end in commas. If pasted code has starter lines in it, a piece of under 16 tokens may still count for a student who kept different ones. Marking the passage avoids that.
+- Only tested: a lesson that was saved before the page knew raw strings, or docstrings on a `def` line, is also looked for as its code reads now. If it begins partway through such a string or line, or has starter lines in it, some of it may count until it's marked again.
 
 **A student's own code is kept.**
 - Proved: every other token is compared. Beyond those runs and copies, each token of the starter takes at most one of hers, so she never loses more `if`s, names or commas than the starter has.

@@ -29,7 +29,8 @@ pub live is_open = @saved.all.has(@open_key)
 pub live assignment = @saved.all.get(@open_key) else Assignment("")
 
 // The analysis follows the material alone, so a verdict or a note doesn't set it off again.
-pub live material = @assignment.material.up_to_date()
+live saved_material = @assignment.material
+pub live material = @saved_material.up_to_date()
 pub live analysis = Analysis(@material)
 pub live verdicts = @assignment.verdicts
 pub live noted = @assignment.noted_pairs()

@@ -162,7 +162,13 @@ proof fn reads_name(context: Context, name: [Char], done: Int, after: [Char]) {
   require is_name(context.language, name) and ends_word(after) and 1 <= done <= name.size
   claim shapes_from(context, :word(name[..done].list()), name[done..] + after)
     == [Shape { symbol: :name, starts_line: context.starts_line }] + shapes_from(
-      Context { ..context, starts_line: false, starts_statement: false, expects_value: false, heading: context.heading_after(:name) },
+      Context {
+        ..context,
+        starts_line: false,
+        starts_statement: false,
+        expects_value: false,
+        heading: context.heading_after(:name),
+      },
       :space,
       after,
     )

@@ -18,6 +18,32 @@ pub fn excerpt_symbols(language: Language, code: Str) -> List<Symbol> {
   symbols(language, code)
 }
 
+// What saved code reads as now, if it may have been saved before the page knew raw strings, or
+// docstrings on the line of their `def`.
+pub fn corrected_symbols(language: Language, code: Str, saved: [Symbol]) -> List<Symbol>? {
+  claim if result is some(now) {
+    language is :python | :cpp and now == excerpt_symbols(language, code)
+  }
+
+  match language {
+    :cpp if code.contains(`R"`) => excerpt_symbols(language, code)
+    :python => {
+      now = excerpt_symbols(language, code)
+      if strings_after_colons(now) < strings_after_colons(saved) { now } else { none }
+    }
+    else => none
+  }
+}
+
+fn strings_after_colons(all: [Symbol]) -> Int {
+  var count = 0
+  for at in 1..all.size {
+    if all[at - 1] is :exact(":") and all[at] is :text { count += 1 }
+  }
+
+  count
+}
+
 // A statement doesn't end in a comma, or close a bracket that it didn't open.
 fn are_rows(tokens: [Shape]) -> Bool {
   var depth = 0

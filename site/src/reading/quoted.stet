@@ -59,7 +59,9 @@ fn in_long(quote: Char, closing_quotes: Int, is_escaped: Bool, c: Char) -> Quote
 
 fn in_delimiter(so_far: List<Char>, c: Char) -> Quoted? {
   if c == '(' { return :raw([')'] + so_far + ['"'], 0) }
-  if so_far.size < max_delimiter and c > ' ' and c is not ')' | '\\' { return :delimiter(so_far + [c]) }
+  if so_far.size < max_delimiter and c > ' ' and c is not ')' | '\\' {
+    return :delimiter(so_far + [c])
+  }
 
   // She left out the brackets, so it's a plain string, and may have been closed already.
   if so_far.has('"') { none } else { in_short('"', false, false, c) }
@@ -67,7 +69,10 @@ fn in_delimiter(so_far: List<Char>, c: Char) -> Quoted? {
 
 // A delimiter has no `)`, so the ending can't begin partway through a match that failed.
 fn in_raw(ending: List<Char>, matched: Int, c: Char) -> Quoted {
-  if c != ending[matched] { return :raw(ending, if c == ')' { 1 } else { 0 }) }
+  if c != ending[matched] {
+    return :raw(ending, if c == ')' { 1 } else { 0 })
+  }
+
   if matched + 1 < ending.size { :raw(ending, matched + 1) } else { :closed }
 }
 
