@@ -98,6 +98,8 @@ In site/src, the first three folders have the rules and their claims, with no va
 | screens/ | The views, with their styles and page tests. |
 | sample/ | The made-up class. |
 
+The scripts in test/ drive the built site in Chromium, for what a page test can't send, such as text that's pasted along with a picture.
+
 It uses Stet's look, icons, tabs, dialogs, toasts, tooltips, shortcuts, range slider, uploads, data table and code view. It leaves out three that might seem to fit:
 - **diff_view** aligns equal lines of text, and renamed code has none.
 - **code_view** isn't used for the evidence, since it marks only one range of whole lines, and can't keep two files level.
