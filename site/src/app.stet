@@ -19,7 +19,8 @@ view Page() {
 
   <div
     on.keydown={
-      if desk.section == :pairs and @listener.press(event, verdict.commands) is some(shortcut) {
+      if desk.section == :pairs
+          and @listener.press(verdict.in_latin(event), verdict.commands) is some(shortcut) {
         verdict.run(shortcut)
       }
     }

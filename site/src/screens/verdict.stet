@@ -1,4 +1,5 @@
 // Where the teacher says what she makes of a pair.
+import unicode
 import widgets/shortcuts { Command }
 import ../desk
 import ../review/assignment { PairId, Verdict }
@@ -11,6 +12,13 @@ pub const commands: List<Command<Shortcut>> = [
   Command { id: :decide(:discuss), label: Verdict.discuss.label, keys: "3" },
   Command { id: :next, label: "Next to review", keys: "n" },
 ]
+
+// A layout in another alphabet has no N, so the key in its place stands for it.
+pub fn in_latin(press: KeyEvent) -> KeyEvent {
+  is_other_alphabet =
+    press.key.chars.any(c => unicode.script(c) is not :latin | :common | :inherited)
+  if press.code == "KeyN" and is_other_alphabet { KeyEvent { ..press, key: "n" } } else { press }
+}
 
 pub fn run(shortcut: Shortcut) {
   pair = desk.open_pair else return
