@@ -20,7 +20,7 @@ In each of these cases the page falls short of the spec, or the spec is silent.
 
 **Try a sample class** is the quickest tour. Press **Taught in class** on the first passage, accept the lines that it suggests, and 22 pairs become 3.
 
-1. **Homework.** Choose the language, and add the starter code. Paste each submission, or drop files that are named for their students. Each can be up to 60 kB. If the first submission is a file, its name sets the language, and you're warned of files that are named for another. Warnings, and code that you haven't yet added or saved, don't outlast a reload.
+1. **Homework.** Choose the language, and add the starter code. Paste each submission, or drop files that are named for their students. Each can be up to 60 kB. If the first submission is a file, its name sets the language, and you're warned of files that are named for another. Warnings, and code that you haven't yet added or saved, don't outlast a reload. In a dialog for code, Tab indents, and Ctrl+Enter or ⌘+Enter saves.
 2. **Pairs.** Read the shared passages side by side, or on a phone one above the other, and mark the pair as a coincidence, allowed teamwork or worth discussing. The keys are 1, 2 and 3, and N for the next pair. On a layout whose letters aren't Latin, that's the key in N's place. If a passage came from class, mark all of it or some of its lines as taught, and every pair is scored again.
 3. **Taught.** See who used each passage, paste more code from class, or let a passage count again. A marked passage takes in any earlier one that it runs past, so you may have to let both count.
 4. **Notes.** Print or download who to talk to, your notes and the evidence. The download puts ⟦ ⟧ around starter code and taught code in the lines that it quotes. Anyone who can open this browser profile can read them too, so delete the assignment if the computer is shared.

@@ -1,11 +1,15 @@
 // A dialog for pasting or correcting some code.
 import extra/code_view
 import widgets/dialog
+import widgets/shortcuts
 import widgets/toasts
 import ../desk
 import ../review/assignment { Refusal }
 
 pub data Draft { name: Text = "", code: Text = "" }
+
+// Tab indents in the code field, so it never gets to Save.
+const save_keys = "mod+enter"
 
 // There's a field for the name only if it has a label. Any children go below the heading.
 pub view CodeDialog(
@@ -47,7 +51,15 @@ pub view CodeDialog(
       toasts.show("Open the file, and paste its code here.")
     }
   >
-    <form on.submit={on.save(@draft)} on.input={@refusal = none}>
+    <form
+      on.submit={on.save(@draft)}
+      on.input={@refusal = none}
+      on.keydown={
+        if shortcuts.keys_of(event) != save_keys { return }
+        event.prevent_default()
+        on.save(@draft)
+      }
+    >
       <h2>{heading}</h2>
       children()
       if not name_label.is_empty() {
@@ -58,6 +70,9 @@ pub view CodeDialog(
         language={desk.material.language.name}
         value={edit @draft.code}
       />
+      <small class="keys muted">
+        "To save from the keyboard, press " <shortcuts.KeyCaps keys={save_keys}/>
+      </small>
       if @refusal is some(refusal) { <p role="alert" class="danger">{refusal.message}</p> }
       <footer>
         <button type="button" on.click={cancel()}>"Cancel"</button>

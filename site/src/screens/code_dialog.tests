@@ -16,7 +16,7 @@ test "a line can be added to the starter, and saved by keys alone" {
 
 // Presses whatever the open dialog says will save.
 fn press_advised_keys(tab: BrowserTab) {
-  keys = tab.texts(css("dialog footer kbd:not(:has(kbd))"))
+  keys = tab.texts(css("dialog .keys kbd:not(:has(kbd))"))
   expect not keys.is_empty()
   tab.press(keys.join("+").lower_ascii().replace("⌘", "meta"))
 }
