@@ -21,7 +21,7 @@ li button[aria-current] { background: var(--taught); box-shadow: inset 3px 0 var
 small { color: var(--verdict-color); font-weight: 600 }
 .noted { display: flex; align-items: center; gap: .3rem; font-size: .85em }
 .names { overflow-wrap: anywhere }
-.percent { font-weight: 600; font-variant-numeric: tabular-nums }
+.percent { text-align: end; font-weight: 600; font-variant-numeric: tabular-nums }
 .bar { grid-column: 1 / -1; height: 4px; border-radius: 2px; background: var(--border) }
 .bar span { display: block; height: 100%; border-radius: inherit; background: var(--verdict-color, var(--primary)) }
 
