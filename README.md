@@ -9,13 +9,6 @@ It's written in Stet, whose pages are experimental. It has been tried only in Ch
     stet test --thorough --scripts    # runs the tests, some of them in Chromium
     stet release                      # writes the site to site/dist
 
-## Questions for the owner
-
-In each of these cases the page falls short of the spec, or the spec is silent.
-
-1. **Should it parse JavaScript and C++?** As it is, renaming a field to a keyword, as in `student.class`, or a `var` to `let`, can lower a copy's score a long way. JSX text or a regular expression after `)` can be misread, and a `/*` in one hides the code that follows. A parser would mend these, but would have to cope with homework that doesn't compile.
-2. **Should starter code win when it's in doubt?** As it is, it does. Where students replace a starter's stubs, up to 5% of their own tokens were taken for the starter's on made-up homework, and up to 2% of the starter's counted as theirs. A starter of under 16 tokens, such as `total = 0`, is set aside wherever its shape appears.
-
 ## Using it
 
 **Try a sample class** is the quickest tour. Press **Taught in class** on the first passage, accept the lines that it suggests, and 22 pairs become 3.
@@ -34,6 +27,15 @@ In each of these cases the page falls short of the spec, or the spec is silent.
 - A verdict stands until the teacher changes it or removes a student, even if the score falls to nothing.
 - The queue has each pair that has a shared passage, a verdict or a note, even at 0%. A note of nothing but white space doesn't count. A note isn't a verdict, so its pair is still to be reviewed. If she empties the note that kept a pair there, the pair leaves the queue but stays open.
 
+### Limits in reading code
+
+The page doesn't parse the languages, so in these cases a name or a comment can alter a score:
+- A keyword that's used as a name, as in JavaScript's `student.class` or `var let`, is read as a keyword. That can lower a copy's score a long way.
+- JSX text, or a regular expression where a division could be, such as after `)`, can be misread. A `/*` in one hides the code that follows.
+- A C++ raw string that's never closed runs to the end of the file. One that lacks its brackets, as in `R"a";`, takes in whatever touches its end, even a comment's mark.
+- In C and C++, a `//` comment ends with its line, even after a backslash.
+- A docstring counts as a token if it's in brackets, on the line of a `def` that has a `lambda` for its return type, or between a bracket that was never closed and the next keyword such as `def` or `return`. A `;` after one counts too.
+
 ### Blanks in the starter
 
 Write each blank as `___`, as the starter's dialog says. A line with a blank that the page doesn't recognize, such as `***`, `[your code]` or `<o'z kodingiz>`, counts as the student's, and two correct answers can then score 100%.
@@ -41,6 +43,7 @@ Write each blank as `___`, as the starter's dialog says. A line with a blank tha
 **A line is filled in if its keywords and punctuation are all there, in order, in its place among the starter's other lines.** Only what she put in counts as hers. She may add code anywhere in the line, so long as its brackets pair up, and may replace whatever could be a stand-in: a name, a string, a number, `None`, `null`, `true`, `false`, `pass`, `...`, `?`, `[]`, `{}` or a prompt such as `<your code>`. If her work can be read in several ways, the page takes the one that keeps the most of the starter with the fewest gaps. If she has moved or removed lines, it goes by those that she left whole, and then by those that it found between them.
 
 The limit is that the page goes by shape and place, and can't know what she meant:
+- Starter code wins when it's in doubt. Where students replaced a starter's stubs in made-up homework, up to 5% of their own tokens were taken for the starter's, and up to 2% of the starter's counted as theirs. A starter of under 16 tokens, such as `total = 0`, is set aside wherever its shape appears.
 - If she takes a keyword or punctuation out of a line, the whole line may count as hers. So it may if she moves a filled line away from its neighbors, or replaces a number in a line that has more than three. The starter's line breaks matter here, though hers don't.
 - Beside a line that she removed or rewrote, a short filled line may count as hers if there are over 64 tokens between the nearest lines that were found.
 - Code of her own can be taken for a starter line that she removed or moved, or for one right beside it, if it has that line's shape. The real line may then count as hers. No more is set aside than the line has.
@@ -53,8 +56,8 @@ The proofs are about calls that return, and don't rule out a panic. What the scr
 
 **Renaming variables or changing comments never alters a score.**
 - Proved: replacing a name of up to 64 characters with another, or adding, removing or rewording a `#`, `//` or `/* */` comment, leaves the same tokens in the same lines. Such edits, in the starter and in any submissions at once, leave every pair's passages and score as they were. The proof leaves out a name that touches a quote, and a comment that directly follows a slash, a backslash or `${`.
-- Only tested: docstrings, JavaScript's `#!` line, names inside strings, and that the page's idea of a keyword, a string and a comment is the language's own.
-- The page doesn't parse the languages, which leaves the exceptions in question 1. A docstring counts as one token if it's between a bracket that was never closed and the next keyword such as `def` or `return`.
+- Only tested: docstrings, C++'s raw strings, JavaScript's `#!` line, names inside strings, and that the page's idea of a keyword, a string and a comment is the language's own.
+- The exceptions are under Limits in reading code.
 
 **Starter code and taught passages contribute nothing.**
 - Proved: none of the tokens that are compared is in a run of 16 from this assignment's starter or taught passages, or in a whole copy of a shorter one. Nor is any token that was placed as part of a starter line, or that's in such a taught run once the starter's tokens are left out.
