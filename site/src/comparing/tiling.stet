@@ -50,6 +50,7 @@ pub fn compare(left: Work, right: Work) -> Match {
       every passage in runs { other.size <= passage.size }
     }
 
+    // This is why no run is missed: each has been dealt with, or is part of one that's waiting.
     invariant every wanted: Run {
       if is_findable(wanted, left, right) {
         is_dealt_with(wanted, runs) or any other in waiting.items() { includes(other, wanted) }

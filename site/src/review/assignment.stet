@@ -67,6 +67,7 @@ spec fn is_current(language: Language, version: Excerpt) -> Bool {
   }
 }
 
+// JavaScript's `await` and `yield` were once read as keywords.
 fn rename_old_keywords(edit versions: List<Excerpt>) {
   claim if every version in old versions { is_current(:javascript, version) } {
     versions == old versions
