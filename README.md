@@ -27,6 +27,21 @@ It's written in Stet, whose pages are experimental. It has been tried only in Ch
 - A verdict stands until the teacher changes it or removes a student, even if the score falls to nothing.
 - The queue has each pair that has a shared passage, a verdict or a note, even at 0%. A note of nothing but white space doesn't count. A note isn't a verdict, so its pair is still to be reviewed. If she empties the note that kept a pair there, the pair leaves the queue but stays open.
 
+### Common and rare code
+
+- Each assignment has a setting on the Pairs screen: code is common if at least 4 students have it. It takes a whole number from 3 to 100, when you press Enter or leave the field, so the 10 on the way to 101 is never taken. Anything else is refused, and the last good number holds.
+- A student's token is **common** if it's in a run of 16 of her tokens that so many students have, herself included. Only tokens that count are looked at, and a student who repeats a run is still one student.
+- A pair's **rare tokens** are its matched tokens that are common for neither of the two. Each pair and each passage gives them, on the screen, on paper and in the download. Rare code is bold wherever it's drawn.
+- **If as many students as the setting copy only part of their work, it looks like an idiom.** The page doesn't guess. If you suspect a group that large, raise the number.
+
+### The queue's two groups
+
+- **Read first** has each pair with 16 or more rare tokens, a score of 80% or more, a note that isn't blank, or the verdict worth discussing. The most rare tokens come first, and ties go by score.
+- **The rest** has the others, by score. Being there is no verdict. It's folded whenever an assignment is opened or the page is reloaded, and it isn't shown if it's empty.
+- While Read first is empty, The rest is unfolded. It folds again once Read first has a pair, unless you've given a verdict or typed a note meanwhile, since then you're working through it.
+- The class map, N, Next to review and the counts of pairs reviewed and left go by the groups that are unfolded. Beside those counts, and where the review ends, the page says how many folded pairs have no verdict. The Pairs tab counts the whole queue.
+- Once a pair has been shown, it stays open until you open another or remove one of its students. If its row is folded away, The rest's heading says so.
+
 ### Limits in reading code
 
 The page doesn't parse the languages, so in these cases a name or a comment can alter a score:
