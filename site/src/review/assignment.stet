@@ -12,6 +12,11 @@ pub const max_code_bytes = 60_000
 // A lesson of fewer tokens, such as `x = 0`, would be found all over every submission.
 pub const shortest_lesson = 6
 
+// Code is common if at least this many students have it. With 2, all shared code would be.
+pub type Quorum = Int where 3 <= it <= 100
+
+pub const first_quorum: Quorum = 4
+
 pub data Submission { key id: Int, student: Text, code: Text }
 
 // A passage that was taught in class. If starter code runs through it, it has a version with that
@@ -114,11 +119,13 @@ pub table Refusal | message: Str {
   no_code         | "There's no code here."
   too_long        | "That's too long to be homework. The limit is 60 kB."
   too_short       | "That's too little code to recognize."
+  not_a_quorum    | "Give a whole number from 3 to 100."
 }
 
 pub type Assignment {
   pub readonly title: Text,
   pub readonly material: Material = Material {},
+  pub readonly quorum: Quorum = first_quorum,
   pub readonly verdicts: Map<PairId, Verdict> = Map(),
   notes: Map<PairId, Text> = Map(),
   next_id: Int = 1,
@@ -149,16 +156,28 @@ pub type Assignment {
   claim every method except [teach, teach_code, forget_lesson, restore_lesson, set_language] {
     @material.lessons == old @material.lessons
   }
+  claim every method except [set_quorum] { @quorum == old @quorum }
 
 pub Assignment is Json
 
 pub fn Assignment.new(title: Str) -> Assignment {
-  claim result.verdicts.is_empty()
+  claim result.verdicts.is_empty() and result.quorum == 4
 
   Assignment { title }
 }
 
 pub fn Assignment.set_title(edit self, title: Str) { @title = title }
+
+pub fn Assignment.set_quorum(edit self, typed: Str) {
+  claim succeeds == (typed.trim().to_int() is some(number) and 3 <= number <= 100)
+  claim if fails { @quorum == old @quorum } else { typed.trim().to_int() == some(Int(@quorum)) }
+
+  // It changes no verdict or note, and nothing that a score depends on.
+  claim identical(self, Assignment { ..old self, quorum: @quorum })
+
+  number = typed.trim().to_int() else fail Refusal.not_a_quorum
+  @quorum = Quorum.of(number) else fail Refusal.not_a_quorum
+}
 
 pub fn Assignment.shown_title(self) -> Str {
   if @title.is_blank() { "Untitled assignment" } else { @title.trim() }

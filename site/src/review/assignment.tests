@@ -1,3 +1,5 @@
+import json
+
 fn three_students() -> Assignment {
   var assignment = Assignment("Loops")
   for name in ["Aziz", "Лола", "Temur"] { assignment.add_submission(name, "x = 1") }
@@ -80,4 +82,24 @@ test "a lesson that's brought back reads as if it had never gone" (
   for language in meanwhile + after { kept.set_language(language) }
   expect restored.material.lessons[0].versions[0].symbols
     == kept.material.lessons[0].versions[0].symbols
+}
+
+test "the quorum is a whole number from 3 to 100, and the last good one holds" {
+  var assignment = three_students()
+  for (typed, quorum) in [("3", 3), ("100", 100), (" 8 ", 8)] {
+    assignment.set_quorum(typed)
+    expect assignment.quorum == quorum
+  }
+
+  for typed in ["2", "101", "4.5", "4,5", "", " ", "-4", "1e1", "five", "99999999999999999999"] {
+    expect assignment.set_quorum(typed) fails Refusal.not_a_quorum
+    expect assignment.quorum == 8
+  }
+}
+
+test "an assignment that was saved before there was a quorum has one of 4" {
+  saved = json.decode<Assignment>(
+    `{"title":"Loops","material":{"submissions":[{"id":1,"student":"Aziz","code":"x"}]},"next_id":2}`
+  )
+  expect saved.quorum == 4 and saved.material.submissions.size == 1
 }
