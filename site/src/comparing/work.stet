@@ -66,7 +66,7 @@ pub fn Work.new(take symbols: List<Symbol>) -> Work {
   Work { symbols, fingerprints, positions }
 }
 
-fn fingerprint_of(symbols: [Symbol]) -> u32 {
+pub fn fingerprint_of(symbols: [Symbol]) -> u32 {
   var hash: u32 = 0
   for symbol in symbols { hash = hash *% 16_777_619 +% hash_of(symbol) }
   hash

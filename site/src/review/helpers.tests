@@ -40,3 +40,15 @@ pub fn c_answer(condition: Str = "i < n", index: Str = "i") -> Text {
 }
 
 pub const long_index = "(i * 7 + n / 2 - 1) % n + i % 3 * 2"
+
+// These have 18 and 16 tokens.
+pub const idiom = "total = 0\nfor m in marks:\n    total += m * 2\nprint(total)\n"
+pub const odd = "while n >= 1: n = n // 2 - k * 7\n"
+
+// A line of 19 tokens, which has no run in common with one for another number.
+pub fn own(number: Int) -> Text { "{number}" + ", {number}".repeat(9) + "\n" }
+
+// Everyone has the idiom, and the first two have the odd line as well.
+pub fn four_students() -> List<Text> {
+  [idiom + odd + own(1), idiom + odd + own(2), idiom + own(3), idiom + own(4)]
+}
