@@ -34,12 +34,16 @@ await withPage(async (page) => {
   await page.click('Try a sample class')
   await page.expectTexts('article h2', ['Aziz & Bekzod'])
   await press('KeyN', 'т')
-  await page.expectTexts('article h2', ['Jasur & Malika'])
+  await page.expectTexts('article h2', ['Dilnoza & Kamola'])
 
   await page.focus('Private note')
   await press('KeyN', 'т')
   await page.expectValue('Private note', 'т')
-  await page.expectTexts('article h2', ['Jasur & Malika'])
+  await page.expectTexts('article h2', ['Dilnoza & Kamola'])
+
+  // With only three pairs, two steps on would look like one step back.
+  await page.run(() => document.querySelector('.queue [aria-expanded]').click())
+  await page.expectTexts('.reviewed', ['0 of 22 pairs reviewed'])
 
   // A plain N follows each key, so that there's always a change to wait for.
   const queue = await page.run(() => {

@@ -1,5 +1,5 @@
 import test_tabs { BrowserTab, becomes_true, css, open_tab, wait }
-import ./screens/steps { go_to, open_sample, queue_of, teach_the_sort }
+import ./screens/steps { go_to, open_sample, queue_of, teach_the_sort, unfold }
 
 with test_tabs
 
@@ -17,6 +17,7 @@ test "the sample opens at its most alike pair, and is still there after a reload
   expect tab.texts(css("article h2")) == ["Aziz & Bekzod"]
 
   // Seven students used the same sort, which makes 21 pairs, and Nodira and Timur are one more.
+  unfold(tab)
   expect tab.count(css(".queue li")) == 22
   tab.click(css(".names", text: "Jasur & Malika"))
   expect tab.texts(css("article .heads p")) == ["Jasur lines 13–18", "Malika lines 13–18"]
@@ -107,7 +108,7 @@ test "a save that fails is reported, and the work stays on the screen" {
   tab.set_storage_full(true)
   tab.click("Worth discussing")
   expect becomes_true(5s, () => tab.screen().contains("save"))
-  expect tab.is_visible("1 of 22 pairs reviewed")
+  expect tab.is_visible("1 of 3 pairs reviewed")
 }
 
 test "clicking and typing at random breaks nothing" {

@@ -4,6 +4,9 @@ import storage
 import widgets/toasts
 import ./review/analysis { Analysis, next_undecided }
 import ./review/assignment { Assignment, Excerpt, PairId, Refusal, Verdict }
+import ./review/census { Census }
+import ./review/groups { Groups }
+import ./review/rarity { Rarity }
 
 const last_opened = "last-opened"
 
@@ -22,6 +25,7 @@ pub var section = Section.pairs
 
 // A pair stays open when the scores change, even if it drops out of the queue.
 var chosen_pair: PairId? = none
+var wants_the_rest = false
 
 pub live is_loading = @saved.is_loading
 pub live assignments = @saved.all.map((key, it) => (key, it)).sorted_by(it => it.0[..]).reversed()
@@ -35,13 +39,28 @@ pub live analysis = Analysis(@material)
 pub live verdicts = @assignment.verdicts
 pub live noted = @assignment.noted_pairs()
 pub live queue = @analysis.queue(@verdicts, @noted)
-pub live undecided_count = @queue.count(pair => not @verdicts.has(pair.id()))
-pub live open_pair = @analysis.pairs.first_where(it => it.id() == @chosen_pair) else @queue.first()
-pub live next_to_review = next_undecided(@queue, @verdicts, @open_pair?.id())
+
+// Likewise a new quorum needs no new census, and a verdict or a note needs no new rarity.
+live census = Census(@analysis.papers)
+pub live quorum = @assignment.quorum
+pub live rarity = Rarity(@census, @analysis.pairs, @quorum)
+pub live groups = Groups(@queue, @rarity, @verdicts, @noted)
+
+pub live is_rest_folded =
+  not @wants_the_rest and not @groups.first.is_empty() and not @groups.rest.is_empty()
+
+pub live unfolded = if @is_rest_folded { @groups.first } else { @groups.first + @groups.rest }
+pub live undecided_count = @unfolded.count(pair => not @verdicts.has(pair.id()))
+
+pub live open_pair =
+  @analysis.pairs.first_where(it => it.id() == @chosen_pair) else @unfolded.first()
+
+pub live next_to_review = next_undecided(@unfolded, @verdicts, @open_pair?.id())
 
 pub fn open(key: Str) {
   @open_key = key
   @chosen_pair = none
+  @wants_the_rest = false
   show(if @material.submissions.size < 2 { :homework } else { :pairs })
   _ = Storage.set(:local, last_opened, key)
 }
@@ -82,14 +101,23 @@ pub fn show_pair(pair: PairId) {
 
 pub fn show_next() { show_pair(@next_to_review else return) }
 
+// Until now it may have been open only because it was at the top.
+pub fn keep_open(pair: PairId) { @chosen_pair = pair }
+
+pub fn fold_or_unfold() { @wants_the_rest = @is_rest_folded }
+
+// If she's working through the rest because it's all there is, it mustn't fold up under her.
+fn keep_unfolded() {
+  if @groups.first.is_empty() { @wants_the_rest = true }
+}
+
 pub fn decide(pair: PairId, verdict: Verdict?) {
-  @chosen_pair = pair
+  keep_unfolded()
   change(it => it.decide(pair, verdict))
 }
 
 pub fn set_note(pair: PairId, note: Str) {
-  // The note may be all that keeps the open pair in the queue.
-  if @open_pair?.id() == pair { @chosen_pair = pair }
+  keep_unfolded()
   change(it => it.set_note(pair, note))
 }
 

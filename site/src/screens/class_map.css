@@ -1,4 +1,4 @@
-svg { flex: none; width: 100%; padding-block: .5rem; border-bottom: 1px solid var(--border) }
+svg { flex: none; width: 100%; max-height: 12.75rem; padding-block: .5rem; border-bottom: 1px solid var(--border) }
 path { fill: none; stroke: var(--verdict-color, var(--primary)); opacity: .25; cursor: pointer; transition: opacity .15s, stroke-width .4s }
 path.verdict-discuss, path.verdict-teamwork { opacity: .65 }
 path:hover, path.open { opacity: 1 }

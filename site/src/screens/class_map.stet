@@ -28,7 +28,8 @@ fn seats_for(ids: [Int]) -> Map<Int, Seat> {
 live seats = seats_for(desk.material.submissions.map(it => it.id))
 
 pub view ClassMap(open: PairId) {
-  live threads = desk.queue.filter(pair => pair.shares_code()).first_items(max_threads).reversed()
+  live threads =
+    desk.unfolded.filter(pair => pair.shares_code()).first_items(max_threads).reversed()
 
   <svg
     viewBox="-152 -96 304 192"

@@ -1,11 +1,13 @@
 import test_tabs { css }
-import ./steps { choose_pair, open_sample, teach_the_sort }
+import ./steps { choose_pair, open_sample, teach_the_sort, unfold }
 
 test "the map joins the two students of each pair, more thickly for a higher score" with test_tabs {
   tab = open_sample()
-  expect tab.count(css("aside path")) == 22
+  expect tab.count(css("aside > svg path")) == 3
+  unfold(tab)
+  expect tab.count(css("aside > svg path")) == 22
   teach_the_sort(tab)
-  expect tab.count(css("aside path")) == 3
+  expect tab.count(css("aside > svg path")) == 3
 
   // They're the last two of eight, at 292.5 and 337.5 degrees, and their score is 34.
   choose_pair(tab, "Nodira & Timur")

@@ -6,7 +6,7 @@ import ../review/analysis { Pair }
 import ../review/passages { passages }
 import ../review/report
 import ./code { Evidence, Legend }
-import ./verdict { NoteField }
+import ./verdict { FoldedPairs, NoteField }
 
 pub view Notes() {
   live pairs = report.worth_discussing(desk.assignment, desk.analysis)
@@ -15,6 +15,7 @@ pub view Notes() {
     <div class="empty panel">
       <h2>"Nobody to talk to"</h2>
       <p>"A score never puts anyone here. Only a pair that you mark “Worth discussing” does."</p>
+      <FoldedPairs/>
       <button on.click={desk.show(:pairs)}>"Go to the pairs"</button>
     </div>
   } else {
@@ -38,6 +39,7 @@ view Cover(pairs: [Pair]) {
             " You have {@undecided.with_noun("pair", "pairs")} left to review."
           }
         </p>
+        <FoldedPairs/>
       </hgroup>
       <div class="row end on-screen">
         <button on.click={download()}><Icon name={icons.download}/>"Download"</button>

@@ -27,12 +27,22 @@ test "the list follows the verdicts, whatever the scores are" {
   ]
   expect tab.texts(css("[role=tab] .badge")).last() == "3"
   expect tab.screen().contains("You have 19 pairs left to review.")
+  expect tab.count(css(".folded")) == 0
 
   tab.click("Review Jasur & Timur")
   tab.click("Coincidence")
   go_to(tab, "Notes")
   expect tab.texts(css(".to-discuss b")) == ["Nodira", "Timur"]
   expect tab.texts(css(".evidence h2")) == ["Nodira & Timur: 28% alike"]
+}
+
+test "the notes count what's left in Read first, and what's folded, on paper too" {
+  tab = open_sample()
+  tab.click("Worth discussing")
+  go_to(tab, "Notes")
+  tab.set_printing(true)
+  expect tab.screen().contains("You have 2 pairs left to review.")
+  expect tab.is_visible("19 folded pairs have no verdict.")
 }
 
 test "a verdict outlasts its evidence, and the notes say that none is left" {

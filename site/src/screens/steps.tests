@@ -7,7 +7,17 @@ pub fn open_sample() -> BrowserTab {
   tab
 }
 
-pub fn choose_pair(tab: BrowserTab, names: Str) { tab.click(css(".queue .names", text: names)) }
+pub fn is_folded(tab: BrowserTab) -> Bool { tab.count(css(".queue [aria-expanded=false]")) == 1 }
+
+pub fn fold(tab: BrowserTab) { tab.click(css(".queue [aria-expanded=true]")) }
+
+pub fn unfold(tab: BrowserTab) { tab.click(css(".queue [aria-expanded=false]")) }
+
+// Unfolds the rest if that's where the pair is.
+pub fn choose_pair(tab: BrowserTab, names: Str) {
+  if not tab.texts(css(".queue .names")).has(names) { unfold(tab) }
+  tab.click(css(".queue .names", text: names))
+}
 
 pub fn open_pair(tab: BrowserTab) -> Text { tab.texts(css("article h2")).join("") }
 
@@ -44,8 +54,27 @@ pub fn paste_lesson(tab: BrowserTab, title: Str, code: Str) {
   tab.click("Save")
 }
 
+// Both groups.
 pub fn queue_of(tab: BrowserTab) -> List<Text> {
   go_to(tab, "Pairs")
+  if is_folded(tab) { unfold(tab) }
   (names, scores) = (tab.texts(css(".queue .names")), tab.texts(css(".queue .percent")))
   List.filled_by(names.size, row => "{names[row]} {scores[row]}")
+}
+
+// The rows that are drawn under a heading, as in "Aziz & Bekzod 81% 131 rare".
+pub fn rows_in(tab: BrowserTab, group: Str) -> List<Text> {
+  parts = ["names", "percent", "rare-count"].map(
+    part => tab.texts(css("ol[aria-label='{group}'] .{part}"))
+  )
+
+  List.filled_by(parts[0].size, row => parts.map(it => it[row]).join(" "))
+}
+
+// The students are A, B, C and so on.
+pub fn open_class(codes: [Text]) -> BrowserTab {
+  tab = open_new()
+  for i, code in codes { paste_submission(tab, "ABCDE"[i..i + 1], code) }
+  go_to(tab, "Pairs")
+  tab
 }

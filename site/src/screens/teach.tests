@@ -1,5 +1,5 @@
 import test_tabs { css }
-import ./steps { choose_pair, open_pair, open_sample, teach_the_sort }
+import ./steps { choose_pair, open_pair, open_sample, queue_of, teach_the_sort }
 
 with test_tabs
 
@@ -16,7 +16,7 @@ test "marking the sort as taught clears the queue of all who shared only that, u
   expect tab.texts(css(".score")) == ["74%"] and tab.texts(css(".percent"))[0] == "74%"
 
   tab.click("Undo")
-  expect tab.count(css(".queue li")) == 22 and tab.texts(css(".score")) == ["81%"]
+  expect queue_of(tab).size == 22 and tab.texts(css(".score")) == ["81%"]
 }
 
 test "the dialog says who has the chosen lines, and refuses a blank one" {
@@ -31,7 +31,7 @@ test "the dialog says who has the chosen lines, and refuses a blank one" {
   tab.type("Last line", "19")
   expect tab.is_disabled("Mark as taught")
   tab.press("escape")
-  expect tab.count(css(".queue li")) == 22
+  expect queue_of(tab).size == 22
 }
 
 test "a pair that has nothing left stays open, and keeps its place only if it has a verdict" {

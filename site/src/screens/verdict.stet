@@ -52,11 +52,29 @@ pub view VerdictForm(pair: PairId) {
           <Key shortcut={:next}/>
         </button>
       } else if desk.undecided_count == 0 {
-        <button class="primary end" on.click={desk.show(:notes)}>"Done. See your notes"</button>
+        <div class="row end">
+          <FoldedPairs/>
+          <button class="primary" on.click={desk.show(:notes)}>"Done. See your notes"</button>
+        </div>
       }
     </div>
     <NoteField key={pair} pair={pair} label="Private note"/>
   </section>
+}
+
+// This goes wherever the page says that she has finished, or how much is left.
+pub view FoldedPairs() {
+  live undecided = desk.groups.rest.count(pair => not desk.verdicts.has(pair.id()))
+
+  if desk.is_rest_folded {
+    <p class="folded muted">
+      if @undecided == 0 {
+        "Every folded pair has a verdict."
+      } else {
+        "{@undecided.with_noun("folded pair has", "folded pairs have")} no verdict."
+      }
+    </p>
+  }
 }
 
 view Key(shortcut: Shortcut) {

@@ -1,5 +1,5 @@
 import test_tabs { css, open_tab, wait }
-import ./steps { choose_pair, open_pair, open_sample, teach_the_sort }
+import ./steps { choose_pair, open_pair, open_sample, teach_the_sort, unfold }
 
 with test_tabs
 
@@ -15,10 +15,10 @@ test "a verdict and a note stay with their pair, through a reload" {
   choose_pair(tab, "Dilnoza & Kamola")
   expect tab.value("Private note") == "They asked first."
   expect tab.attribute("Allowed teamwork", "aria-pressed") == "true"
-  expect tab.is_visible("1 of 22 pairs reviewed")
+  expect tab.is_visible("1 of 3 pairs reviewed")
 
   tab.click("Take it back")
-  expect tab.is_visible("0 of 22 pairs reviewed")
+  expect tab.is_visible("0 of 3 pairs reviewed")
 }
 
 test "Next passes over decided pairs, and goes round from the end" {
@@ -26,7 +26,7 @@ test "Next passes over decided pairs, and goes round from the end" {
   tab.click("Coincidence")
   choose_pair(tab, "Nodira & Timur")
   tab.click("Next to review")
-  expect open_pair(tab) == "Jasur & Malika"
+  expect open_pair(tab) == "Dilnoza & Kamola"
 }
 
 test "the keys give verdicts, except while a note is being typed" {
@@ -39,6 +39,7 @@ test "the keys give verdicts, except while a note is being typed" {
 test "verdicts from two tabs are both kept" {
   first = open_sample()
   second = open_tab("/")
+  unfold(first)
   choose_pair(second, "Jasur & Malika")
   first.click("Worth discussing")
   second.click("Coincidence")
