@@ -5,7 +5,7 @@ aside {
   top: 1rem;
   display: flex;
   flex-direction: column;
-  max-height: calc(100dvh - 6.5rem);
+  max-height: calc(100dvh - 7.5rem);
   overflow: hidden;
   border: 1px solid var(--border);
   border-radius: 12px;

@@ -6,9 +6,11 @@ import ../review/analysis { Pair }
 import ../review/assignment { PairId }
 import ./class_map { ClassMap }
 import ./comparison { Comparison }
+import ./quorum { QuorumField }
 import ./verdict { FoldedPairs }
 
 pub view Pairs() {
+  <QuorumField/>
   if desk.open_pair is some(pair) {
     <div class="pairs"><Queue open={pair.id()}/><Comparison pair={pair}/></div>
   } else {
