@@ -3,11 +3,13 @@ import ../comparing/origins { Origin }
 import ../comparing/work { Run }
 import ./analysis { Pair }
 import ./paper { Paper }
+import ./rarity { Rarity }
 
 // A token that's `renamed` is shared too, but the two students spell it differently.
 pub type Tone = ignored | unmatched | shared | renamed | starter | taught
 
-pub data Span { text: Text, tone: Tone }
+// Only what's shared or renamed can be rare.
+pub data Span { text: Text, tone: Tone, is_rare: Bool }
 pub data Line { key number: Int, spans: List<Span> }
 
 pub fn Line.text(self) -> Text { @spans.map(span => span.text).join("") }
@@ -18,21 +20,32 @@ pub fn Line.indent(self) -> Int {
   first.text.bytes.find_where(byte => byte != ' ') else first.text.size
 }
 
-// A paper, with a tone for each of its tokens.
-pub type Listing { pub readonly paper: Frozen<Paper>, tones: List<Tone> }
+// A paper, with each token's tone and whether it's rare.
+pub type Listing { pub readonly paper: Frozen<Paper>, tones: List<Tone>, rare: List<Bool> }
 
 // The two sides of a pair, with these runs marked.
-pub fn listings(pair: Pair, runs: [Run]) -> (Listing, Listing) {
-  var left = pair.left.origins.map(plain_tone), right = pair.right.origins.map(plain_tone)
+pub fn listings(pair: Pair, runs: [Run], rarity: Rarity) -> (Listing, Listing) {
+  var left = unmarked(pair.left), right = unmarked(pair.right)
   for run in runs {
+    rare = rarity.along(pair, run)
     for offset, (left_spelling, right_spelling) in spellings(pair, run) {
       tone = if left_spelling == right_spelling { Tone.shared } else { Tone.renamed }
-      left[pair.left.own[run.left + offset]] = tone
-      right[pair.right.own[run.right + offset]] = tone
+      left.mark(run.left + offset, tone, rare[offset])
+      right.mark(run.right + offset, tone, rare[offset])
     }
   }
 
-  (Listing { paper: pair.left, tones: left }, Listing { paper: pair.right, tones: right })
+  (left, right)
+}
+
+fn unmarked(paper: Frozen<Paper>) -> Listing {
+  Listing { paper, tones: paper.origins.map(plain_tone), rare: List.filled(paper.tokens.size, false) }
+}
+
+fn Listing.mark(edit self, own_position: Int, tone: Tone, is_rare: Bool) {
+  at = @paper.own[own_position]
+  @tones[at] = tone
+  @rare[at] = is_rare
 }
 
 // How each student spells each token of a run.
@@ -67,16 +80,18 @@ pub fn Listing.line(self, number: Int) -> Line {
     // A string may begin above this line, or end below it.
     (from, to) = (max(token.start, start), min(token.end, end))
     gap = @paper.code[reached..from]
-    add_span(
-      edit spans,
-      gap,
-      if gap.is_blank() { between(spans.last()?.tone, tone) } else { :ignored },
-    )
-    add_span(edit spans, @paper.code[from..to], tone)
+    if gap.is_blank() {
+      follows_rare = spans.last()?.is_rare else false
+      add_span(edit spans, gap, between(spans.last()?.tone, tone), follows_rare and @rare[at])
+    } else {
+      add_span(edit spans, gap, :ignored, false)
+    }
+
+    add_span(edit spans, @paper.code[from..to], tone, @rare[at])
     reached = to
   }
 
-  add_span(edit spans, @paper.code[reached..end], :ignored)
+  add_span(edit spans, @paper.code[reached..end], :ignored, false)
   Line { number, spans }
 }
 
@@ -86,10 +101,10 @@ fn between(before: Tone?, after: Tone) -> Tone {
   if before == after { after } else { :ignored }
 }
 
-fn add_span(edit spans: List<Span>, text: Str, tone: Tone) {
-  if edit spans.last() is some(last) and last.tone == tone {
+fn add_span(edit spans: List<Span>, text: Str, tone: Tone, is_rare: Bool) {
+  if edit spans.last() is some(last) and last.tone == tone and last.is_rare == is_rare {
     last.text += text
   } else if not text.is_empty() {
-    spans.push(Span { text, tone })
+    spans.push(Span { text, tone, is_rare })
   }
 }

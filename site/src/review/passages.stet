@@ -3,6 +3,7 @@ import ../comparing/work { Run }
 import ./analysis { Pair }
 import ./listing { Line, Listing, listings, spellings }
 import ./paper { Paper }
+import ./rarity { Rarity }
 
 pub data LineRange { first: Int, last: Int }
 
@@ -17,6 +18,7 @@ const max_uncounted_rows = 4
 
 pub data Passage {
   run: Run,
+  rare_tokens: Int,
   left_lines: LineRange,
   right_lines: LineRange,
   rows: List<Row>,
@@ -25,12 +27,13 @@ pub data Passage {
 }
 
 // The longest comes first.
-pub fn passages(pair: Pair) -> List<Passage> {
+pub fn passages(pair: Pair, rarity: Rarity) -> List<Passage> {
   pair.found.runs.sorted_by(run => -Int(run.size)).map(run => Passage {
     run,
+    rare_tokens: rarity.in_run(pair, run),
     left_lines: lines_of(pair.left, run.left, run.size),
     right_lines: lines_of(pair.right, run.right, run.size),
-    rows: aligned(pair, run, run),
+    rows: aligned(pair, run, run, rarity),
     renames: renames_in(pair, run),
   })
 }
@@ -59,8 +62,8 @@ fn renames_in(pair: Pair, run: Run) -> List<(Text, Text)> {
 
 // The lines of a run, with the `marked` part of it marked. The two sides are brought level wherever
 // both begin a line with the same token.
-pub fn aligned(pair: Pair, run: Run, marked: Run) -> List<Row> {
-  (left, right) = listings(pair, [marked])
+pub fn aligned(pair: Pair, run: Run, marked: Run, rarity: Rarity) -> List<Row> {
+  (left, right) = listings(pair, [marked], rarity)
   var rows = List<Row>()
   var lefts = lines_of(pair.left, run.left, 1), rights = lines_of(pair.right, run.right, 1)
   for offset in 1..run.size {

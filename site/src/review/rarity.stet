@@ -56,9 +56,16 @@ fn count_rare(left: [Bool], right: [Bool], run: Run) -> Int {
 // How many of a pair's matched tokens are common for neither of the two.
 pub fn Rarity.in_pair(self, pair: Pair) -> Int { @totals[pair.id()] }
 
-// Whether each token of one of its runs is.
+// How many in one of its runs are.
+pub fn Rarity.in_run(self, pair: Pair, run: Run) -> Int {
+  count_rare(@common[pair.left.id], @common[pair.right.id], run)
+}
+
+// Whether each token of that run is.
 pub fn Rarity.along(self, pair: Pair, run: Run) -> List<Bool> {
   left = @common[pair.left.id]
   right = @common[pair.right.id]
   List.filled_by(run.size, offset => not left[run.left + offset] and not right[run.right + offset])
 }
+
+pub fn rare_label(count: Int) -> Text { count.with_noun("rare token", "rare tokens") }

@@ -99,6 +99,8 @@ test "rare tokens agree with a slow, plain count" (
     }))
 
     expect pair.found.runs.map(run => rarity.along(pair, run)) == expected
+    expect pair.found.runs.map(run => rarity.in_run(pair, run))
+      == expected.map(marks => marks.count(it => it))
     expect rarity.in_pair(pair) == expected.sum(marks => marks.count(it => it))
   }
 }

@@ -3,6 +3,7 @@ import ./analysis { Analysis, Pair }
 import ./assignment { Assignment, Verdict }
 import ./listing { Line, Span }
 import ./passages { LineRange, Passage, Row, passages }
+import ./rarity { Rarity, rare_label }
 
 pub const caution = "Similar code is a reason to ask, and not proof of copying."
 
@@ -27,18 +28,21 @@ pub fn partners(pairs: [Pair], id: Int) -> Text {
     .join(", ")
 }
 
-pub fn as_text(assignment: Assignment, analysis: Analysis) -> Text {
+pub fn as_text(assignment: Assignment, analysis: Analysis, rarity: Rarity) -> Text {
   pairs = worth_discussing(assignment, analysis)
-  var text = "PRIVATE NOTES: {assignment.shown_title()}\n{caution}\n\nTalk to:\n"
+  var text = "PRIVATE NOTES: {assignment.shown_title()}\n{caution}\n"
+  text += "Code is common if at least {rarity.quorum} students have it. "
+  text += "A shared token is rare if it's common for neither of the two.\n\nTalk to:\n"
   for it in assignment.discussion_list() {
     text += "- {it.student}, paired with {partners(pairs, it.id)}\n"
   }
 
   for pair in pairs {
     text += "\n=== {pair.names()}: {pair.score}% alike ===\n{pair.summary()}\n"
+    text += "They share {rare_label(rarity.in_pair(pair))}.\n"
     note = assignment.note(pair.id())
     if not note.is_blank() { text += "Note: {note.trim()}\n" }
-    for passage in passages(pair) { text += passage_text(pair, passage) }
+    for passage in passages(pair, rarity) { text += passage_text(pair, passage) }
   }
 
   text
@@ -49,7 +53,7 @@ fn passage_text(pair: Pair, passage: Passage) -> Text {
   (left, right) =
     (shared_lines(passage.rows, row => row.left), shared_lines(passage.rows, row => row.right))
   has_given = (left + right).any(line => line.spans.any(is_given))
-  "\n--- {passage.run.size} shared tokens ---\n"
+  "\n--- {passage.run.size} shared tokens, {passage.rare_tokens} rare ---\n"
     + (if has_given {
       "Code in ⟦ ⟧ is starter code or was taught, and doesn't count.\n"
     } else {

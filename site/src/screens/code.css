@@ -24,8 +24,11 @@
 }
 
 .shared, .renamed, .starter, .taught { padding-block: .15em }
-.shared { background: var(--marker) }
-.renamed { background: var(--marker-strong); text-decoration: underline dotted; text-underline-offset: .25em }
+.shared { background: color-mix(in srgb, var(--marker) 65%, transparent) }
+.renamed { background: color-mix(in srgb, var(--marker-strong) 55%, transparent); text-decoration: underline dotted; text-underline-offset: .25em }
+.rare { font-weight: 700 }
+.shared.rare { background: var(--marker) }
+.renamed.rare { background: var(--marker-strong) }
 .starter { color: var(--muted-foreground); background: color-mix(in srgb, var(--foreground) 7%, transparent) }
 .taught { color: var(--primary-text); background: var(--taught) }
 .ignored { color: var(--muted-foreground); font-style: italic }

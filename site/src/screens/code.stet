@@ -1,7 +1,9 @@
 // Code, drawn with a marker pen over what's shared.
 import ../review/analysis { Pair }
+import ../review/assignment { Quorum }
 import ../review/listing { Line, Listing, listings }
 import ../review/passages { Passage, Row }
+import ../review/rarity { Rarity }
 
 const fold_label = "⋯ lines that don't count ⋯"
 
@@ -35,8 +37,8 @@ pub view AlignedRows(rows: [Row]) {
   </div>
 }
 
-pub view WholeFiles(pair: Pair) {
-  live both = listings(pair, pair.found.runs)
+pub view WholeFiles(pair: Pair, rarity: Rarity) {
+  live both = listings(pair, pair.found.runs, rarity)
 
   <div class="spread">
     <div class="sides heads">
@@ -59,16 +61,17 @@ view CodeLine(line: Line?) {
     if line is some(shown) {
       <span class="gutter">"{shown.number}"</span>
       <span class="source" style.--indent="{shown.indent()}ch">
-        for index, span in shown.spans key index { <span class={span.tone.name}>{span.text}</span> }
+        for index, span in shown.spans key index { <span class={span.tone.name} class.rare={span.is_rare}>{span.text}</span> }
       </span>
     }
   </div>
 }
 
-pub view Legend() {
+pub view Legend(quorum: Quorum) {
   <p class="legend">
-    <span class="shared">"shared"</span>
-    <span class="renamed">"shared, but renamed or reworded"</span>
+    <span class="shared rare">"shared and rare"</span>
+    <span class="shared">"shared, but common to {quorum} or more"</span>
+    <span class="renamed">"renamed or reworded"</span>
     <span class="starter">"starter code"</span>
     <span class="taught">"taught in class"</span>
   </p>

@@ -8,4 +8,6 @@ h2 { font-size: 1.8rem }
 .passage { overflow: hidden; border: 1px solid var(--border); border-radius: 12px; background: var(--card) }
 .passage header { flex-wrap: wrap; padding: .5rem .5rem .5rem 1rem; border-bottom: 1px solid var(--border) }
 h3 { margin: 0; font: 600 .875rem var(--font-sans) }
+.rare-total { font-weight: 600; color: var(--foreground) }
+.rare-count { font-size: .875rem }
 .hint { max-width: 100%; height: auto; white-space: normal }

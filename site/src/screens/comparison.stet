@@ -5,6 +5,7 @@ import ../desk
 import ../review/analysis { Pair }
 import ../review/lessons { widespread }
 import ../review/passages { Passage, passages }
+import ../review/rarity { rare_label }
 import ./code { Evidence, Legend, WholeFiles }
 import ./teach { TeachDialog }
 import ./verdict { VerdictForm }
@@ -17,11 +18,15 @@ pub view Comparison(pair: Pair) {
       <div class="dial" style.--share="{pair.score}%">
         <span class="score">"{pair.score}%"</span>
       </div>
-      <hgroup><h2>{pair.names()}</h2><p class="summary">{pair.summary()}</p></hgroup>
+      <hgroup>
+        <h2>{pair.names()}</h2>
+        <p class="summary">{pair.summary()}</p>
+        <p class="rare-total">{rare_label(desk.rarity.in_pair(pair))}</p>
+      </hgroup>
     </header>
     <VerdictForm pair={pair.id()}/>
     <div class="row">
-      <Legend/>
+      <Legend quorum={desk.quorum}/>
       <div class="segmented end" role="group" aria-label="What to show">
         <button aria-pressed={not @shows_files} on.click={@shows_files = false}>
           "Shared passages"
@@ -30,13 +35,13 @@ pub view Comparison(pair: Pair) {
       </div>
     </div>
     if @shows_files {
-      <section class="passage"><WholeFiles pair={pair}/></section>
+      <section class="passage"><WholeFiles pair={pair} rarity={desk.rarity}/></section>
     } else if not pair.shares_code() {
       <p class="empty panel">
         "These two have no shared passage left. Whole files shows what was set aside."
       </p>
     } else {
-      for passage in passages(pair) key (pair.id(), passage.run) {
+      for passage in passages(pair, desk.rarity) key (pair.id(), passage.run) {
         <PassageCard pair={pair} passage={passage}/>
       }
     }
@@ -51,6 +56,7 @@ view PassageCard(pair: Pair, passage: Passage) {
   <section class="passage">
     <header>
       <h3>"{passage.run.size} shared tokens"</h3>
+      <span class="rare-count">"{passage.rare_tokens} rare"</span>
       if @hint is some(hint) {
         others = hint.students.size.with_noun("other submission", "other submissions")
         <span class="hint badge primary" data-tip={locale.list(hint.students)}>

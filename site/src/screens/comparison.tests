@@ -1,5 +1,6 @@
 import test_tabs { css }
-import ./steps { choose_pair, open_sample, teach_the_sort }
+import ../review/helpers { four_students, idiom, odd }
+import ./steps { choose_pair, open_class, open_sample, set_quorum, teach_the_sort }
 
 with test_tabs
 
@@ -56,4 +57,26 @@ test "on a phone, both students' code is on the screen" {
     ".line:last-child",
   ].flat_map(part => tab.bounding_boxes(css(part)).map(box => box.y))
   expect tops.size == 14 and List.filled_by(13, row => tops[row] < tops[row + 1]).all(it => it)
+}
+
+test "a passage and whole files show the idiom as common and the odd line as rare" {
+  set_time_limit(120s)
+  tab = open_class(four_students())
+  expect tab.texts(css(".rare-total")) == ["16 rare tokens"]
+  expect tab.texts(css(".passage h3, .passage .rare-count")) == ["34 shared tokens", "16 rare"]
+  expect tab.texts(css(".legend .shared")) == ["shared and rare", "shared, but common to 4 or more"]
+  for (button, side) in [
+    ("Shared passages", ".line:last-child"), ("Whole files", ".file:last-child"),
+  ] {
+    tab.click(button)
+    expect tab.texts(css("{side} .rare")) == [odd.trim()]
+    expect tab.texts(css("{side} .shared:not(.rare)"))
+      == idiom.trim().lines().map(it => copy it.trim())
+  }
+
+  set_quorum(tab, "5")
+  expect tab.texts(css(".rare-total")) == ["34 rare tokens"]
+  expect tab.count(css(".source .shared:not(.rare)")) == 0
+  tab.click("Shared passages")
+  expect tab.texts(css(".passage .rare-count")) == ["34 rare"]
 }

@@ -3,8 +3,10 @@ import icons { Icon }
 import widgets/dialog
 import ../desk
 import ../review/analysis { Analysis }
-import ../review/assignment { Assignment, Material, Submission }
+import ../review/assignment { Assignment, Material, Submission, first_quorum }
+import ../review/census { Census }
 import ../review/passages { passages }
+import ../review/rarity { Rarity }
 import ../sample/sample { sample_class }
 import ./code { Evidence }
 
@@ -50,16 +52,19 @@ const disguised = """
   """
 
 view Demonstration() {
-  live pair = Analysis(Material {
+  live analysis = Analysis(Material {
     submissions: [
       Submission { id: 1, student: "Aziz", code: original },
       Submission { id: 2, student: "Bekzod", code: disguised },
     ],
-  }).pairs[0]
+  })
+
+  live pair = @analysis.pairs[0]
+  live rarity = Rarity(Census(@analysis.papers), @analysis.pairs, first_quorum)
 
   <figure>
     <figcaption>"New names and a new comment" <b>"{@pair.score}% alike"</b></figcaption>
-    <Evidence pair={@pair} passage={passages(@pair)[0]}/>
+    <Evidence pair={@pair} passage={passages(@pair, @rarity)[0]}/>
   </figure>
 }
 

@@ -4,6 +4,7 @@ import icons { Icon }
 import ../desk
 import ../review/analysis { Pair }
 import ../review/passages { passages }
+import ../review/rarity { rare_label }
 import ../review/report
 import ./code { Evidence, Legend }
 import ./verdict { FoldedPairs, NoteField }
@@ -82,7 +83,11 @@ view PairNote(pair: Pair) {
 view EvidenceSheet(pair: Pair) {
   <section class="panel stack evidence">
     <div class="row">
-      <hgroup><h2>"{pair.names()}: {pair.score}% alike"</h2><p>{pair.summary()}</p></hgroup>
+      <hgroup>
+        <h2>"{pair.names()}: {pair.score}% alike"</h2>
+        <p>{pair.summary()}</p>
+        <p class="rare-total">{rare_label(desk.rarity.in_pair(pair))}</p>
+      </hgroup>
       <button
         class="ghost end on-screen"
         aria-label="Review {pair.names()}"
@@ -91,14 +96,17 @@ view EvidenceSheet(pair: Pair) {
         "Review"
       </button>
     </div>
-    for passage in passages(pair) key passage.run {
-      <div class="frame"><Evidence pair={pair} passage={passage}/></div>
+    for passage in passages(pair, desk.rarity) key passage.run {
+      <div class="frame">
+        <p class="sizes">"{passage.run.size} shared tokens, {passage.rare_tokens} rare"</p>
+        <Evidence pair={pair} passage={passage}/>
+      </div>
     }
-    if pair.shares_code() { <Legend/> }
+    if pair.shares_code() { <Legend quorum={desk.quorum}/> }
   </section>
 }
 
 fn download() {
-  text = report.as_text(desk.assignment, desk.analysis)
+  text = report.as_text(desk.assignment, desk.analysis, desk.rarity)
   Files.download(File([text], "Private notes - {desk.assignment.shown_title()}.txt"))
 }

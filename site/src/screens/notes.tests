@@ -2,6 +2,7 @@ import test_tabs { BrowserTab, css }
 import ../review/helpers { c_answer, c_starter, long_index }
 import ./steps {
   choose_pair, go_to, open_new, open_sample, paste_starter, paste_submission, teach_the_sort,
+  set_quorum,
 }
 
 with test_tabs
@@ -68,6 +69,7 @@ test "the download and the printout have the note and the evidence" {
   expect tab.downloads()[0].text() == """
     PRIVATE NOTES: Untitled assignment
     Similar code is a reason to ask, and not proof of copying.
+    Code is common if at least 4 students have it. A shared token is rare if it's common for neither of the two.
 
     Talk to:
     - Aziz, paired with Lola (97%)
@@ -75,9 +77,10 @@ test "the download and the printout have the note and the evidence" {
 
     === Aziz & Lola: 97% alike ===
     17 tokens match, out of 17 that count for Aziz and 18 for Lola.
+    They share 17 rare tokens.
     Note: Why 2?
 
-    --- 17 shared tokens ---
+    --- 17 shared tokens, 17 rare ---
     Aziz, lines 1–3:
         1 | total = 0
         2 | for n in marks:
@@ -136,7 +139,7 @@ test "the download tells the starter's part of a line from the student's" {
   go_to(tab, "Notes")
   tab.click("Download")
   expect tab.downloads()[0].text().contains("""
-    --- 24 shared tokens ---
+    --- 24 shared tokens, 24 rare ---
     Code in ⟦ ⟧ is starter code or was taught, and doesn't count.
     Aziz, lines 2–5:
         2 |     ⟦int total =⟧ 0⟦;⟧
@@ -146,4 +149,40 @@ test "the download tells the starter's part of a line from the student's" {
     Lola, lines 2–5:
         2 |     ⟦int jami =⟧ 0⟦;⟧
     """)
+}
+
+test "the printout and the download give the rare tokens of each pair and passage" {
+  set_time_limit(120s)
+  tab = open_sample()
+  tab.click("Worth discussing")
+  choose_pair(tab, "Jasur & Malika")
+  tab.click("Worth discussing")
+  go_to(tab, "Notes")
+  tab.click("Download")
+  tab.set_printing(true)
+  sizes: List<Text> = [
+    "139 shared tokens, 67 rare",
+    "64 shared tokens, 64 rare",
+    "70 shared tokens, 0 rare",
+  ]
+  expect tab.texts(css(".rare-total")) == ["131 rare tokens", "0 rare tokens"]
+  expect tab.texts(css(".sizes")) == sizes
+  expect tab.count(css(".evidence:last-child .source .rare")) == 0
+  expect tab.texts(css(".source .rare")).has(") % 2 != 1:")
+  expect tab.texts(css(".legend .rare")) == ["shared and rare", "shared and rare"]
+
+  lines = tab.downloads()[0].text().lines().map(it => copy it)
+  expect lines[2].starts_with("Code is common if at least 4 students have it.")
+  expect lines.filter(it => it.starts_with("They share"))
+    == ["They share 131 rare tokens.", "They share 0 rare tokens."]
+  expect lines.filter(it => it.starts_with("--- ")) == sizes.map(it => "--- {it} ---")
+
+  tab.set_printing(false)
+  go_to(tab, "Pairs")
+  set_quorum(tab, "8")
+  go_to(tab, "Notes")
+  tab.click("Download")
+  expect ["at least 8 students", "They share 70 rare tokens."].all(
+    it => tab.downloads()[1].text().contains(it)
+  )
 }

@@ -1,16 +1,9 @@
-import test_tabs { BrowserTab, css, open_tab, wait }
-import ./steps { choose_pair, go_to, open_pair, open_sample, queue_of, rows_in }
+import test_tabs { css, open_tab, wait }
+import ./steps { choose_pair, go_to, open_pair, open_sample, queue_of, rows_in, set_quorum }
 
 with test_tabs
 
 const field = css(".quorum input")
-
-// She types a key at a time, so the field passes through each beginning of the number.
-fn set_quorum(tab: BrowserTab, typed: Str) {
-  tab.type(field, "")
-  for key in typed.chars { tab.press("{key}") }
-  tab.press("enter")
-}
 
 test "the groups follow the setting, and no score, verdict or open pair does" {
   set_time_limit(120s)

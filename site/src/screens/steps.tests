@@ -78,3 +78,10 @@ pub fn open_class(codes: [Text]) -> BrowserTab {
   go_to(tab, "Pairs")
   tab
 }
+
+// She types a key at a time, so the field passes through each beginning of the number.
+pub fn set_quorum(tab: BrowserTab, typed: Str) {
+  tab.type(css(".quorum input"), "")
+  for key in typed.chars { tab.press("{key}") }
+  tab.press("enter")
+}

@@ -50,7 +50,7 @@ pub view TeachDialog(pair: Pair, passage: Passage, suggested: LineRange, on.clos
         </div>
       </div>
       <div class="preview" tabindex="0">
-        <AlignedRows rows={aligned(pair, passage.run, @part)}/>
+        <AlignedRows rows={aligned(pair, passage.run, @part, desk.rarity)}/>
       </div>
       <p role="status">
         if @versions is some(versions) {
