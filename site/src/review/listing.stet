@@ -39,7 +39,11 @@ pub fn listings(pair: Pair, runs: [Run], rarity: Rarity) -> (Listing, Listing) {
 }
 
 fn unmarked(paper: Frozen<Paper>) -> Listing {
-  Listing { paper, tones: paper.origins.map(plain_tone), rare: List.filled(paper.tokens.size, false) }
+  Listing {
+    paper,
+    tones: paper.origins.map(plain_tone),
+    rare: List.filled(paper.tokens.size, false),
+  }
 }
 
 fn Listing.mark(edit self, own_position: Int, tone: Tone, is_rare: Bool) {

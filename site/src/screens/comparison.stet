@@ -13,6 +13,9 @@ import ./verdict { VerdictForm }
 pub view Comparison(pair: Pair) {
   var shows_files = false
 
+  // A verdict draws this view again, and needn't lay the passages out again.
+  live shared_passages = passages(pair, desk.rarity)
+
   <article class="stack verdict-{desk.verdicts.get(pair.id())?.name else "none"}">
     <header>
       <div class="dial" style.--share="{pair.score}%">
@@ -41,7 +44,7 @@ pub view Comparison(pair: Pair) {
         "These two have no shared passage left. Whole files shows what was set aside."
       </p>
     } else {
-      for passage in passages(pair, desk.rarity) key (pair.id(), passage.run) {
+      for passage in @shared_passages key (pair.id(), passage.run) {
         <PassageCard pair={pair} passage={passage}/>
       }
     }

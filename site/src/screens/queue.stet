@@ -3,7 +3,7 @@ import icons { Icon }
 import ../comparing/work { shortest_run }
 import ../desk
 import ../review/analysis { Pair }
-import ../review/assignment { PairId }
+import ../review/assignment { PairId, Verdict }
 import ./class_map { ClassMap }
 import ./comparison { Comparison }
 import ./quorum { QuorumField }
@@ -85,15 +85,21 @@ view TheRest(pairs: [Pair], open: PairId) {
 
 view Rows(label: Str, pairs: [Pair], open: PairId) {
   <ol aria-label={label}>
-    for pair in pairs key pair.id() { <QueueRow pair={pair} is_open={pair.id() == open}/> }
+    for pair in pairs key pair.id() {
+      <QueueRow
+        pair={pair}
+        is_open={pair.id() == open}
+        verdict={desk.verdicts.get(pair.id())}
+        has_note={desk.noted.has(pair.id())}
+      />
+    }
   </ol>
 }
 
 fn row_id(pair: PairId) -> HtmlName { "pair-{pair.left}-{pair.right}" }
 
-view QueueRow(pair: Pair, is_open: Bool) {
-  verdict = desk.verdicts.get(pair.id())
-
+// It's given its own verdict and note, so that another pair's don't draw it again.
+view QueueRow(pair: Pair, is_open: Bool, verdict: Verdict?, has_note: Bool) {
   <li id={row_id(pair.id())} class="verdict-{verdict?.name else "none"}">
     <button class="plain" aria-current={if is_open { "true" }} on.click={desk.show_pair(pair.id())}>
       <span class="names">{pair.names()}</span>
@@ -103,7 +109,7 @@ view QueueRow(pair: Pair, is_open: Bool) {
       </span>
       <span class="bar"><span style.width="{pair.score}%"></span></span>
       if verdict is some(given) { <small>{given.label}</small> }
-      if desk.noted.has(pair.id()) {
+      if has_note {
         <span class="noted muted"><Icon name={icons.sticky_note}/>"Has a note"</span>
       }
     </button>
