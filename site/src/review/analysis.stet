@@ -15,6 +15,8 @@ pub type Pair {
   pub readonly found: Match,
   pub readonly score: Percent,
 }
+  claim @found.left_size == @left.work.symbols.size
+    and @found.right_size == @right.work.symbols.size
 
 fn Pair.new(left: Frozen<Paper>, right: Frozen<Paper>) -> Pair {
   found = compare(left.work, right.work)

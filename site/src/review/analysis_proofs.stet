@@ -1,24 +1,37 @@
 // The rules that compare two analyses, or an analysis with its material.
 part of analysis
 
-// Edits that leave the shapes alone, as those in reading/disguises.stet do, change no pair's score.
-// They may be in the starter and in any number of submissions at once.
-pub proof fn disguises_move_no_score(plain: Material, disguised: Material) {
-  require plain.language == disguised.language and plain.lessons == disguised.lessons
-  require shapes_of(plain.language, plain.starter.char_list())
-    == shapes_of(plain.language, disguised.starter.char_list())
-  require plain.submissions.size == disguised.submissions.size
-  require every i, submission in plain.submissions {
-    submission.id == disguised.submissions[i].id
-      and symbols_of(plain.language, submission.code.char_list())
-        == symbols_of(plain.language, disguised.submissions[i].code.char_list())
-  }
+// The edits in reading/disguises.stet leave the shapes alone. They may be in the starter and in any
+// number of submissions at once.
+pub spec fn reads_the_same(plain: Material, disguised: Material) -> Bool {
+  plain.language == disguised.language
+    and plain.lessons == disguised.lessons
+    and shapes_of(plain.language, plain.starter.char_list())
+      == shapes_of(plain.language, disguised.starter.char_list())
+    and plain.submissions.size == disguised.submissions.size
+    and every i, submission in plain.submissions {
+      submission.id == disguised.submissions[i].id
+        and symbols_of(plain.language, submission.code.char_list())
+          == symbols_of(plain.language, disguised.submissions[i].code.char_list())
+    }
+}
 
+// Such edits change no pair's score, and nobody's work.
+pub proof fn disguises_move_no_score(plain: Material, disguised: Material) {
+  require reads_the_same(plain, disguised)
   require plain.submissions.all_distinct(it => it.id)
   claim if Analysis(plain) returns before and Analysis(disguised) returns after {
     every one in before.pairs {
       every other in after.pairs {
         if one.id() == other.id() { one.score == other.score and one.found == other.found }
+      }
+    }
+  }
+
+  claim if Analysis(plain) returns before and Analysis(disguised) returns after {
+    every one in before.papers {
+      every other in after.papers {
+        if one.id == other.id { identical(one.work, other.work) }
       }
     }
   }

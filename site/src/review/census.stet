@@ -29,17 +29,48 @@ pub fn Census.new(papers: [Frozen<Paper>]) -> Census {
   claim identical(result.papers[..], papers)
 
   var catalog = Catalog {}, numbered = List<List<Int>>()
-  for paper in papers { numbered.push(catalog.number_runs(paper.work)) }
+  for done, paper in papers {
+    invariant numbered.size == done
+    invariant every i in 0..done {
+      are_numbers_of(numbered[i], papers[i].work.symbols, catalog.runs)
+    }
+
+    numbered.push(catalog.number_runs(paper.work))
+  }
 
   students = lists_having(numbered, catalog.runs.size)
+  prove every number, run in catalog.runs {
+    students[number] == students_having(run, works_of(papers))
+  } by {
+    numbers_stand_for_runs(numbered, works_of(papers), catalog.runs, number)
+  }
+
   Census { papers, counts: numbered.map(numbers => numbers.map(number => students[number])) }
 }
 
 // Gives each different run a number, which is its place in `runs`.
 type Catalog { runs: List<[Symbol]> = [], by_fingerprint: Map<u32, List<Int>> = Map() }
+  claim are_distinct(@runs)
+  claim every run in @runs { run.size == shortest_run }
+  claim every number, run in @runs {
+    @by_fingerprint.get(fingerprint_of(run)) is some(candidates) and candidates.has(number)
+  }
+
+spec fn are_distinct(runs: [[Symbol]]) -> Bool {
+  every later in 0..runs.size {
+    every earlier in 0..later { runs[earlier] != runs[later] }
+  }
+}
+
+spec fn are_numbers_of(numbers: [Int], symbols: [Symbol], runs: [[Symbol]]) -> Bool {
+  numbers.size == max(symbols.size - shortest_run + 1, 0) and every start, number in numbers {
+    0 <= number < runs.size and runs[number] == symbols[start..start + shortest_run]
+  }
+}
 
 fn Catalog.number_runs(edit self, work: Work) -> List<Int> {
   from work
+  claim @runs.starts_with(old @runs) and are_numbers_of(result, work.symbols, @runs)
 
   var numbers = List<Int>()
   for start, fingerprint in work.fingerprints {
@@ -52,6 +83,8 @@ fn Catalog.number_runs(edit self, work: Work) -> List<Int> {
 // A fingerprint only suggests where to look, so two that collide never make code common.
 fn Catalog.number_of(edit self, run: [Symbol], fingerprint: u32) -> Int {
   from run
+  proved require run.size == shortest_run and fingerprint == fingerprint_of(run)
+  claim @runs.starts_with(old @runs) and 0 <= result < @runs.size and @runs[result] == run
 
   edit candidates = @by_fingerprint.get_or_insert(fingerprint, [])
   for number in candidates {
@@ -65,9 +98,23 @@ fn Catalog.number_of(edit self, run: [Symbol], fingerprint: u32) -> Int {
 
 // For each number below the limit, how many of the lists have it.
 fn lists_having(lists: [List<Int>], limit: Size) -> List<Int> {
+  claim result.size == limit
+  claim every number, count in result { count == lists.count(numbers => numbers.has(number)) }
+
   var counts = List.filled(limit, 0), last_seen_in = List.filled(limit, -1)
   for position, numbers in lists {
-    for number in numbers {
+    invariant every it in 0..limit {
+      last_seen_in[it] < position and counts[it] == lists[..position].count(list => list.has(it))
+    }
+
+    for done, number in numbers {
+      invariant every it in 0..limit {
+        last_seen_in[it] <= position
+          and (last_seen_in[it] == position) == numbers[..done].has(it)
+          and counts[it]
+            == lists[..position].count(list => list.has(it)) + Int(last_seen_in[it] == position)
+      }
+
       if last_seen_in[number] != position {
         last_seen_in[number] = position
         counts[number] += 1
@@ -76,4 +123,23 @@ fn lists_having(lists: [List<Int>], limit: Size) -> List<Int> {
   }
 
   counts
+}
+
+// The lists that have a number are those of the students who have its run.
+proof fn numbers_stand_for_runs(
+  lists: [List<Int>],
+  class: [[Symbol]],
+  runs: [[Symbol]],
+  number: Int,
+) {
+  require are_distinct(runs) and 0 <= number < runs.size and runs[number].size == shortest_run
+  require lists.size == class.size
+    and every i, numbers in lists { are_numbers_of(numbers, class[i], runs) }
+  claim lists.count(numbers => numbers.has(number)) == students_having(runs[number], class)
+  decreases lists.size
+
+  if lists.is_empty() { return }
+  last = lists.size - 1
+  numbers_stand_for_runs(lists[..last], class[..last], runs, number)
+  prove lists[last].has(number) == appears_in(runs[number], class[last])
 }

@@ -1,14 +1,40 @@
 // Tells the shared code that few students have from the idioms that many do.
 import ../comparing/work { Run, shortest_run }
 import ../reading/pieces { Symbol }
-import ./analysis { Pair }
-import ./assignment { PairId, Quorum }
+import ./analysis { Analysis, Pair }
+import ./assignment { Material, PairId, Quorum }
 import ./census { Census, students_having, works_of }
+import ./paper { Paper }
+
+part rarity_proofs
 
 // A token is common if it's in a run of 16 that a quorum of the class has.
 pub spec fn is_common(symbols: [Symbol], at: Int, class: [[Symbol]], quorum: Int) -> Bool {
   any start in 0..symbols.size - 15 {
     start <= at < start + 16 and students_having(symbols[start..start + 16], class) >= quorum
+  }
+}
+
+spec fn is_rare(pair: Pair, run: Run, offset: Int, class: [[Symbol]], quorum: Int) -> Bool {
+  not is_common(pair.left.work.symbols, run.left + offset, class, quorum)
+    and not is_common(pair.right.work.symbols, run.right + offset, class, quorum)
+}
+
+spec fn rare_in_run(pair: Pair, run: Run, class: [[Symbol]], quorum: Int) -> Int {
+  range_list(0, run.size).count(offset => is_rare(pair, run, offset, class, quorum))
+}
+
+// A pair's rare tokens are those of its matched tokens that are common for neither of the two.
+pub spec fn rare_tokens(pair: Pair, class: [[Symbol]], quorum: Int) -> Int {
+  pair.found.runs.sum(run => rare_in_run(pair, run, class, quorum))
+}
+
+// Each pair is of two students in the class, and an id stands for one student or one pair.
+spec fn are_pairs_in(pairs: [Pair], papers: [Frozen<Paper>]) -> Bool {
+  papers.all_distinct(paper => paper.id) and every pair in pairs {
+    (any paper in papers { identical(paper, pair.left) })
+      and (any paper in papers { identical(paper, pair.right) })
+      and every other in pairs { other.id() != pair.id() or other.found == pair.found }
   }
 }
 
@@ -21,30 +47,97 @@ pub type Rarity {
 }
 
 pub fn Rarity.new(census: Census, pairs: [Pair], quorum: Quorum) -> Rarity {
-  var common = Map<Int, List<Bool>>()
-  for i, paper in census.papers {
-    common[paper.id] = common_tokens(census.counts[i], paper.work.symbols.size, quorum)
+  spec class = works_of(census.papers)
+  claim result.quorum == quorum
+  claim if are_pairs_in(pairs, census.papers) {
+    every pair in pairs {
+      result.totals.get(pair.id()) == some(rare_tokens(pair, class, quorum))
+    }
   }
 
+  common = common_in(census, quorum)
   var totals = Map<PairId, Int>()
-  for pair in pairs {
-    (left, right) = (pair.left.id, pair.right.id)
-    totals[pair.id()] = pair.found.runs.sum(run => count_rare(common[left], common[right], run))
+  for done, pair in pairs {
+    invariant if are_pairs_in(pairs, census.papers) {
+      every it in pairs[..done] { totals.get(it.id()) == some(rare_tokens(it, class, quorum)) }
+    }
+
+    left = common[pair.left.id]
+    right = common[pair.right.id]
+    proof if are_pairs_in(pairs, census.papers) {
+      marks_give_the_total(pair, left, right, class, quorum)
+    }
+
+    totals[pair.id()] = total_in(pair, left, right)
   }
 
   Rarity { quorum, common, totals }
 }
 
+spec fn marks_common(marks: [Bool], symbols: [Symbol], class: [[Symbol]], quorum: Int) -> Bool {
+  marks.size == symbols.size
+    and every at, mark in marks { mark == is_common(symbols, at, class, quorum) }
+}
+
+fn common_in(census: Census, quorum: Quorum) -> Map<Int, List<Bool>> {
+  spec class = works_of(census.papers)
+  claim if census.papers.all_distinct(paper => paper.id) {
+    every paper in census.papers {
+      result.get(paper.id) is some(marks) and marks_common(marks, paper.work.symbols, class, quorum)
+    }
+  }
+
+  var common = Map<Int, List<Bool>>()
+  for i, paper in census.papers {
+    invariant if census.papers.all_distinct(it => it.id) {
+      every it in census.papers[..i] {
+        common.get(it.id) is some(marks) and marks_common(marks, it.work.symbols, class, quorum)
+      }
+    }
+
+    marks = common_tokens(census.counts[i], paper.work.symbols.size, quorum)
+    prove marks_common(marks, paper.work.symbols, class, quorum)
+    common[paper.id] = marks
+  }
+
+  common
+}
+
 fn common_tokens(counts: [Int], size: Size, quorum: Quorum) -> List<Bool> {
+  claim result.size == size
+  claim every at in 0..size {
+    result[at] == any start, count in counts { start <= at < start + 16 and count >= quorum }
+  }
+
   var common = List.filled(size, false)
   for start, count in counts {
+    invariant every at in 0..size {
+      common[at]
+        == any earlier in 0..start { earlier <= at < earlier + 16 and counts[earlier] >= quorum }
+    }
+
     if count >= quorum { common[start..start + shortest_run].fill(true) }
   }
 
   common
 }
 
+spec fn unmarked_in(left: [Bool], right: [Bool], run: Run) -> Int {
+  range_list(0, run.size).count(
+    offset => left.get(run.left + offset) == some(false)
+      and right.get(run.right + offset) == some(false)
+  )
+}
+
+fn total_in(pair: Pair, left: [Bool], right: [Bool]) -> Int {
+  claim result == pair.found.runs.sum(run => unmarked_in(left, right, run))
+
+  pair.found.runs.sum(run => count_rare(left, right, run))
+}
+
 fn count_rare(left: [Bool], right: [Bool], run: Run) -> Int {
+  claim result == unmarked_in(left, right, run)
+
   var count = 0
   for offset in 0..run.size {
     if not left[run.left + offset] and not right[run.right + offset] { count += 1 }
