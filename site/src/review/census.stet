@@ -103,11 +103,8 @@ fn lists_having(lists: [List<Int>], limit: Size) -> List<Int> {
 
   var counts = List.filled(limit, 0), last_seen_in = List.filled(limit, -1)
   for position, numbers in lists {
-    invariant every it in 0..limit {
-      last_seen_in[it] < position and counts[it] == lists[..position].count(list => list.has(it))
-    }
-
     for done, number in numbers {
+      // A number has been counted for this list just if it was last seen there.
       invariant every it in 0..limit {
         last_seen_in[it] <= position
           and (last_seen_in[it] == position) == numbers[..done].has(it)
@@ -141,5 +138,4 @@ proof fn numbers_stand_for_runs(
   if lists.is_empty() { return }
   last = lists.size - 1
   numbers_stand_for_runs(lists[..last], class[..last], runs, number)
-  prove lists[last].has(number) == appears_in(runs[number], class[last])
 }

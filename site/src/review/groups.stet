@@ -56,6 +56,14 @@ pub fn Groups.new(
   claim result.rest == queue.filter(pair => not is_read_first(pair, rarity, verdicts, noted))
 
   var first = queue.filter(pair => comes_first(pair, rarity, verdicts, noted))
+
+  // The sort is stable, so ties keep this order.
+  prove if every i in 1..queue.size { queue[i - 1].score >= queue[i].score } {
+    every later in 0..first.size {
+      every earlier in 0..later { first[earlier].score >= first[later].score }
+    }
+  }
+
   first.sort_by(pair => -rarity.in_pair(pair))
   Groups { first, rest: queue.filter(pair => not comes_first(pair, rarity, verdicts, noted)) }
 }

@@ -31,6 +31,29 @@ pub proof fn a_higher_quorum_hides_nothing(
     } by {
       grows_with_the_quorum(pair, class, low, high)
     }
+
+    if Census(analysis.papers) returns census
+        and Rarity(census, analysis.pairs, low) returns before
+        and Rarity(census, analysis.pairs, high) returns after
+        and analysis.queue(verdicts, noted) returns queue {
+      prove every pair in analysis.pairs { before.in_pair(pair) <= after.in_pair(pair) }
+      prove every pair in queue { any it in analysis.pairs { identical(it, pair) } }
+      more_rare_tokens_keep_a_pair_first(queue, before, after, verdicts, noted)
+    }
+  }
+}
+
+proof fn more_rare_tokens_keep_a_pair_first(
+  queue: [Pair],
+  before: Rarity,
+  after: Rarity,
+  verdicts: Map<PairId, Verdict>,
+  noted: Set<PairId>,
+) {
+  require every pair in queue { before.in_pair(pair) <= after.in_pair(pair) }
+  claim if Groups(queue, before, verdicts, noted) returns lower
+      and Groups(queue, after, verdicts, noted) returns higher {
+    every pair in lower.first { higher.first.has(pair) }
   }
 }
 

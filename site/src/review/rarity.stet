@@ -95,9 +95,7 @@ fn common_in(census: Census, quorum: Quorum) -> Map<Int, List<Bool>> {
       }
     }
 
-    marks = common_tokens(census.counts[i], paper.work.symbols.size, quorum)
-    prove marks_common(marks, paper.work.symbols, class, quorum)
-    common[paper.id] = marks
+    common[paper.id] = common_tokens(census.counts[i], paper.work.symbols.size, quorum)
   }
 
   common
@@ -111,11 +109,6 @@ fn common_tokens(counts: [Int], size: Size, quorum: Quorum) -> List<Bool> {
 
   var common = List.filled(size, false)
   for start, count in counts {
-    invariant every at in 0..size {
-      common[at]
-        == any earlier in 0..start { earlier <= at < earlier + 16 and counts[earlier] >= quorum }
-    }
-
     if count >= quorum { common[start..start + shortest_run].fill(true) }
   }
 

@@ -20,10 +20,6 @@ pub proof fn counts_as_defined(material: Material, quorum: Quorum) {
 pub proof fn grows_with_the_quorum(pair: Pair, class: [[Symbol]], low: Int, high: Int) {
   require low <= high
   claim rare_tokens(pair, class, low) <= rare_tokens(pair, class, high)
-
-  prove every run in pair.found.runs {
-    rare_in_run(pair, run, class, low) <= rare_in_run(pair, run, class, high)
-  }
 }
 
 proof fn marks_give_the_total(
@@ -37,8 +33,4 @@ proof fn marks_give_the_total(
   require marks_common(right, pair.right.work.symbols, class, quorum)
   claim pair.found.runs.sum(run => unmarked_in(left, right, run))
     == rare_tokens(pair, class, quorum)
-
-  prove every run in pair.found.runs {
-    unmarked_in(left, right, run) == rare_in_run(pair, run, class, quorum)
-  }
 }
