@@ -1,8 +1,8 @@
 import ../reading/language { Language }
-import ../reading/tokens { symbols, tokenize }
+import ../reading/tokens { symbols }
 import ../sample/sample { sample_class }
 import ./assignment { Excerpt, Lesson }
-import ./helpers { class_of, line }
+import ./helpers { class_of, disguised, line }
 
 fn scores(material: Material) -> List<Text> {
   Analysis(material).pairs.map(it => "{it.names()}: {it.score}")
@@ -45,21 +45,6 @@ test "scores are the same as if the given code weren't there" (
   own = [one, other].map(it => it.filter(digit => digit is not 0 | 2).map(line).join(""))
   expect scores(Material { ..class_of([whole[0], whole[1]]), starter: line(0), lessons: [lesson] })
     == scores(class_of([own[0], own[1]]))
-}
-
-const new_names = ["sum", "match", "x", "итог", "oʻrta", "_", "f", "print"]
-
-// Renames everything, and puts a comment on and above each line.
-fn disguised(code: Str, shift: u8, comment: Str) -> Text {
-  var renamed = "", reached = 0
-  for at, token in tokenize(:python, code) {
-    if token.symbol != :name { continue }
-    renamed += "{code[reached..token.start]}{new_names[(at + shift) % new_names.size]}"
-    reached = token.end
-  }
-
-  remark = comment.replace("\n", " ")
-  "'''Mine!'''\n{renamed}{code[reached..]}".replace("\n", "#{remark}\n\n  # {remark}\n")
 }
 
 test "a disguise moves none of the sample's scores" (who: Digit, shift: u8, comment: Text) {

@@ -1,8 +1,8 @@
 import ../sample/sample { sample_class }
 import ./analysis { Analysis }
-import ./assignment { Assignment }
+import ./assignment { Assignment, Submission }
 import ./census { Census }
-import ./helpers { four_students, idiom, odd, own }
+import ./helpers { disguised, four_students, idiom, odd, own }
 
 // The students are A, B, C and so on.
 fn assignment_of(codes: [Text]) -> Assignment {
@@ -94,4 +94,20 @@ test "so does a note or Worth discussing, even with nothing shared, and no other
   only: List<Text> = ["A & B 0% 0"]
   expect rows(assignment)
     == if verdict == :discuss or note == "?" { (only, []) } else { ([], only) }
+}
+
+test "a disguise moves none of the sample's rare tokens or groups" (
+  who: u8,
+  shift: u8,
+  comment: Text,
+) {
+  var sample = sample_class()
+  before = rows(sample)
+  Submission { id, student, code } = copy sample.material.submissions[who % 8]
+  sample.revise_submission(
+    id,
+    student,
+    disguised(code, shift, comment.first_chars(20).replace("\r", " ")),
+  )
+  expect rows(sample) == before
 }

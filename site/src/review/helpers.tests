@@ -1,3 +1,4 @@
+import ../reading/tokens { tokenize }
 import ./assignment { Material, Submission }
 
 // The students are named 0, 1, 2 and so on.
@@ -51,4 +52,19 @@ pub fn own(number: Int) -> Text { "{number}" + ", {number}".repeat(9) + "\n" }
 // Everyone has the idiom, and the first two have the odd line as well.
 pub fn four_students() -> List<Text> {
   [idiom + odd + own(1), idiom + odd + own(2), idiom + own(3), idiom + own(4)]
+}
+
+const new_names = ["sum", "match", "x", "итог", "oʻrta", "_", "f", "print"]
+
+// Renames everything, and puts a comment on and above each line.
+pub fn disguised(code: Str, shift: u8, comment: Str) -> Text {
+  var renamed = "", reached = 0
+  for at, token in tokenize(:python, code) {
+    if token.symbol != :name { continue }
+    renamed += "{code[reached..token.start]}{new_names[(at + shift) % new_names.size]}"
+    reached = token.end
+  }
+
+  remark = comment.replace("\n", " ")
+  "'''Mine!'''\n{renamed}{code[reached..]}".replace("\n", "#{remark}\n\n  # {remark}\n")
 }

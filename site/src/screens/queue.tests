@@ -1,4 +1,4 @@
-import test_tabs { BrowserTab, css }
+import test_tabs { BrowserTab, css, open_tab, wait }
 import ../review/helpers { four_students, idiom, line, odd, own }
 import ./steps {
   choose_pair, go_to, open_new, open_pair, open_sample, paste_starter, paste_submission, queue_of,
@@ -211,4 +211,21 @@ fn is_in_sight(tab: BrowserTab, selector: Str) -> Bool {
   tab.bounding_boxes(css(selector)).all(box => {
     list.y - 1.0 <= box.y and box.y + box.height <= list.y + list.height + 1.0
   })
+}
+
+test "another tab's change to the class regroups the queue, around the note that she's typing" {
+  set_time_limit(120s)
+  tab = open_class(four_students())
+  choose_pair(tab, "A & C")
+  tab.type("Private note", "Ak")
+  tab.press("left")
+  other = open_tab("/")
+  go_to(other, "Homework")
+  other.click("Remove D")
+  other.click(css("dialog button", text: "Remove"))
+  wait(1s)
+  expect rows_in(tab, "Read first")
+    == ["A & B 64% 34 rare", "A & C 40% 18 rare", "B & C 40% 18 rare"]
+  tab.press("s")
+  expect open_pair(tab) == "A & C" and tab.value("Private note") == "Ask"
 }
