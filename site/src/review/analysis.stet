@@ -151,6 +151,10 @@ pub fn Analysis.queue(self, verdicts: Map<PairId, Verdict>, noted: Set<PairId>) 
         or noted.has(PairId { left: pair.left.id, right: pair.right.id }))
   }
 
+  claim every pair in result {
+    any it in @pairs { identical(it, pair) }
+  }
+
   claim if every i in 1..@pairs.size { @pairs[i - 1].score >= @pairs[i].score } {
     every i in 1..result.size { result[i - 1].score >= result[i].score }
   }

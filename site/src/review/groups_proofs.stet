@@ -36,11 +36,6 @@ pub proof fn a_higher_quorum_hides_nothing(
         and Rarity(census, analysis.pairs, low) returns before
         and Rarity(census, analysis.pairs, high) returns after
         and analysis.queue(verdicts, noted) returns queue {
-      prove every pair in analysis.pairs { before.in_pair(pair) <= after.in_pair(pair) }
-      prove every pair in queue {
-        any it in analysis.pairs { identical(it, pair) }
-      }
-
       more_rare_tokens_keep_a_pair_first(queue, before, after, verdicts, noted)
     }
   }

@@ -196,6 +196,22 @@ test "a pair that she never chose stays open when a new student's pairs overtake
   expect open_pair(tab) == "C & D"
 }
 
+test "folding changes no score, verdict, note or discussion list" {
+  set_time_limit(120s)
+  tab = open_sample()
+  tab.click("Worth discussing")
+  tab.type("Private note", "Ask about line 24")
+  choose_pair(tab, "Jasur & Malika")
+  tab.click("Coincidence")
+  unfolded = tab.screen()
+  fold(tab)
+  expect tab.texts(css("[role=tab] .badge")) == ["8", "22", "0", "2"]
+  expect tab.texts(css(".progress p"))
+    == ["1 of 3 pairs reviewed", "18 folded pairs have no verdict."]
+  unfold(tab)
+  expect tab.screen() == unfolded
+}
+
 test "a phone shows three whole rows and both headings, and unfolding shows another row" {
   set_time_limit(120s)
   tab = open_sample()
