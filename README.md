@@ -42,6 +42,15 @@ It's written in Stet, whose pages are experimental. It has been tried only in Ch
 - The class map, N, Next to review and the counts of pairs reviewed and left go by the groups that are unfolded. Beside those counts, and where the review ends, the page says how many folded pairs have no verdict. The Pairs tab counts the whole queue.
 - Once a pair has been shown, it stays open until you open another or remove one of its students. If its row is folded away, The rest's heading says so.
 
+### Each student's rare shared code
+
+- A student's **rare shared code** is those of her tokens that are rare tokens in at least one of her pairs. Every pair goes into it, whatever its group or verdict, folded or not.
+- A token counts once, however many of her pairs have it. So the figure can be less than her pairs' rare tokens added up, and it's never more than her tokens that count.
+- It's given as a number, and as a share of her tokens that count, rounded down, as in "18 (48%)". With none, or with no tokens that count, it's "0 (0%)".
+- It's the Submissions table's **Rare shared** column, which sorts by the share as it's shown. It's also under Who to talk to, on the screen, on paper and in the download. It isn't on the evidence pages, which are for showing to students.
+- It follows the setting, the submissions, the starter and what's taught. It changes no score, group, verdict or note, and puts nobody on the discussion list.
+- **It doesn't tell who copied from whom, or whether anyone did.** The student who wrote the code has it in her figure too, and so do two who were allowed to work together.
+
 ### Limits in reading code
 
 The page doesn't parse the languages, so in these cases a name or a comment can alter a score:
