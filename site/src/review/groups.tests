@@ -2,14 +2,7 @@ import ../sample/sample { sample_class }
 import ./analysis { Analysis }
 import ./assignment { Assignment, Submission }
 import ./census { Census }
-import ./helpers { disguised, four_students, idiom, odd, own }
-
-// The students are A, B, C and so on.
-fn assignment_of(codes: [Text]) -> Assignment {
-  var assignment = Assignment("")
-  for i, code in codes { assignment.add_submission("ABCDE"[i..i + 1], code) }
-  assignment
-}
+import ./helpers { assignment_of, disguised, four_students, idiom, odd, own }
 
 fn rows(assignment: Assignment) -> (List<Text>, List<Text>) {
   analysis = Analysis(assignment.material)

@@ -1,5 +1,5 @@
 import ../reading/tokens { tokenize }
-import ./assignment { Material, Submission }
+import ./assignment { Assignment, Material, Submission }
 
 // The students are named 0, 1, 2 and so on.
 pub fn class_of(codes: [Str]) -> Material {
@@ -10,6 +10,13 @@ pub fn class_of(codes: [Str]) -> Material {
       code: codes[id],
     }),
   }
+}
+
+// The students are A, B, C and so on.
+pub fn assignment_of(codes: [Text]) -> Assignment {
+  var assignment = Assignment("")
+  for i, code in codes { assignment.add_submission("ABCDE"[i..i + 1], code) }
+  assignment
 }
 
 // A line of exactly 20 tokens, which has no run in common with one for another number.
@@ -53,6 +60,9 @@ pub fn own(number: Int) -> Text { "{number}" + ", {number}".repeat(9) + "\n" }
 pub fn four_students() -> List<Text> {
   [idiom + odd + own(1), idiom + odd + own(2), idiom + own(3), idiom + own(4)]
 }
+
+// The third has the idiom from the first, and the odd line from the second.
+pub fn two_friends() -> List<Text> { [idiom + own(1), own(2) + odd, idiom + odd] }
 
 const new_names = ["sum", "match", "x", "итог", "oʻrta", "_", "f", "print"]
 

@@ -154,4 +154,18 @@ pub fn Rarity.along(self, pair: Pair, run: Run) -> List<Bool> {
   List.filled_by(run.size, offset => not left[run.left + offset] and not right[run.right + offset])
 }
 
+// Marks a pair's rare tokens in the work of one of the two, and leaves the other marks alone.
+pub fn Rarity.mark(self, edit marks: [Bool], pair: Pair, is_left: Bool) {
+  left = @common[pair.left.id]
+  right = @common[pair.right.id]
+  for run in pair.found.runs {
+    start = if is_left { run.left } else { run.right }
+    for offset in 0..run.size {
+      if not left[run.left + offset] and not right[run.right + offset] {
+        marks[start + offset] = true
+      }
+    }
+  }
+}
+
 pub fn rare_label(count: Int) -> Text { count.with_noun("rare token", "rare tokens") }

@@ -1,6 +1,7 @@
 import ./analysis { Analysis }
 import ./assignment { Material }
 import ./helpers { class_of, four_students, idiom, odd, own }
+import ./shares { Share, Shares }
 
 fn material_of(codes: [Text]) -> Material { class_of(codes.map(it => it[..])) }
 
@@ -79,7 +80,7 @@ fn has_run(symbols: [Symbol], run: [Symbol]) -> Bool {
   false
 }
 
-test "rare tokens agree with a slow, plain count" (
+test "rare tokens, and each student's share of them, agree with a slow, plain count" (
   shared: List<Phrase>,
   students: [(List<Phrase>, u8, List<Phrase>); 6],
   quorum: SmallQuorum,
@@ -92,6 +93,7 @@ test "rare tokens agree with a slow, plain count" (
   analysis = Analysis(material_of(codes))
   class = analysis.papers.map(it => it.work.symbols)
   rarity = Rarity(Census(analysis.papers), analysis.pairs, quorum)
+  var rare_places = Set<(Int, Int)>()
   for pair in analysis.pairs {
     expected = pair.found.runs.map(run => List.filled_by(run.size, offset => {
       not plainly_common(pair.left.work.symbols, run.left + offset, class, quorum)
@@ -102,5 +104,18 @@ test "rare tokens agree with a slow, plain count" (
     expect pair.found.runs.map(run => rarity.in_run(pair, run))
       == expected.map(marks => marks.count(it => it))
     expect rarity.in_pair(pair) == expected.sum(marks => marks.count(it => it))
+    for i, run in pair.found.runs {
+      for offset, is_rare_here in expected[i] {
+        if not is_rare_here { continue }
+        rare_places.add((pair.left.id, run.left + offset))
+        rare_places.add((pair.right.id, run.right + offset))
+      }
+    }
+  }
+
+  figures = Shares(analysis, rarity)
+  for paper in analysis.papers {
+    expect figures.of_student(paper.id)
+      == Share { rare: rare_places.count(it => it.0 == paper.id), own: paper.count(:own) }
   }
 }
