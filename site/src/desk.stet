@@ -7,6 +7,7 @@ import ./review/assignment { Assignment, Excerpt, PairId, Refusal, Verdict }
 import ./review/census { Census }
 import ./review/groups { Groups }
 import ./review/rarity { Rarity }
+import ./review/shares { Shares }
 
 const last_opened = "last-opened"
 
@@ -40,10 +41,11 @@ pub live verdicts = @assignment.verdicts
 pub live noted = @assignment.noted_pairs()
 pub live queue = @analysis.queue(@verdicts, @noted)
 
-// Likewise a new quorum needs no new census, and a verdict or a note needs no new rarity.
+// Likewise a new quorum needs no new census, and a verdict or a note needs no new rarity or shares.
 live census = Census(@analysis.papers)
 pub live quorum = @assignment.quorum
 pub live rarity = Rarity(@census, @analysis.pairs, @quorum)
+pub live shares = Shares(@analysis, @rarity)
 pub live groups = Groups(@queue, @rarity, @verdicts, @noted)
 
 pub live is_rest_folded =

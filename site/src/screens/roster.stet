@@ -1,4 +1,4 @@
-// The table of submissions, with how much of each one counts.
+// The table of submissions, with how much of each one counts, and how much is rare shared code.
 import fields
 import icons { Icon }
 import extra/data_table
@@ -7,7 +7,17 @@ import ../desk
 import ../review/assignment { Refusal, Submission }
 import ./code_dialog { CodeDialog, Draft }
 
-data Entry { id: Int, student: Text, own: Int, starter: Int, taught: Int }
+data Entry {
+  id: Int,
+  student: Text,
+  own: Int,
+  starter: Int,
+  taught: Int,
+  // The column shows the first of these, and sorts by the second.
+  rare_shared: Text,
+  rare_percent: Int,
+}
+
 pub Entry is fields.Fields
 
 pub view Roster() {
@@ -20,14 +30,17 @@ pub view Roster() {
     own: paper.count(:own),
     starter: paper.count(:starter),
     taught: paper.count(:taught),
+    rare_shared: desk.shares.of_student(paper.id).brief(),
+    rare_percent: desk.shares.of_student(paper.id).percent(),
   })
 
   live columns = [
-    data_table.column("student", "Student"),
-    data_table.column("own", "Tokens that count", width: 172, numeric: true),
-    data_table.column("starter", "Starter", width: 96, numeric: true),
-    data_table.column("taught", "Taught", width: 96, numeric: true),
-    data_table.actions_column("Actions", width: 96),
+    data_table.column("student", "Student", cell_class: "wrap"),
+    data_table.column("own", "Tokens that count", width: 156, numeric: true),
+    data_table.column("starter", "Starter", width: 88, numeric: true),
+    data_table.column("taught", "Taught", width: 88, numeric: true),
+    data_table.column("rare_percent", "Rare shared", width: 124, numeric: true, cell_class: "wrap"),
+    data_table.actions_column("Actions", width: 88),
   ]
 
   live table = data_table.table(@entries, entry => "{entry.id}", @columns, is_paged: false)
@@ -58,11 +71,17 @@ pub view Roster() {
             entry={entry}
             on.revise={@editing = desk.material.submissions.first_where(it => it.id == entry.id)}
           />
+        } else if field == "rare_percent" {
+          {entry.rare_shared}
         } else {
           "{@table.cell_text(entry, field)}"
         }
       }
     </data_table.Table>
+    <small class="muted">
+      "“Rare shared” is how many of a student's tokens that count are shared and rare in any of "
+      "their pairs, and it doesn't tell who copied from whom, or whether anyone did."
+    </small>
     <small class="muted">"A token is a word, a number, a string or a punctuation mark."</small>
   </section>
   if @editing is some(submission) {

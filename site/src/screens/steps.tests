@@ -1,5 +1,7 @@
 // Steps that the page tests share.
+import json
 import test_tabs { BrowserTab, css, open_tab }
+import ../review/assignment { Assignment }
 
 pub fn open_sample() -> BrowserTab {
   tab = open_tab("/")
@@ -76,6 +78,15 @@ pub fn open_class(codes: [Text]) -> BrowserTab {
   tab = open_new()
   for i, code in codes { paste_submission(tab, "ABCDE"[i..i + 1], code) }
   go_to(tab, "Pairs")
+  tab
+}
+
+// This is far quicker than typing a class in.
+pub fn open_saved(assignment: Assignment) -> BrowserTab {
+  tab = open_tab("/")
+  tab.store_file("assignments/1", json.encode(assignment).bytes)
+  tab.reload()
+  tab.click("Open {assignment.shown_title()}")
   tab
 }
 
