@@ -4,6 +4,7 @@ import ./assignment { Assignment, Verdict }
 import ./listing { Line, Span }
 import ./passages { LineRange, Passage, Row, passages }
 import ./rarity { Rarity, rare_label }
+import ./shares { Shares }
 
 pub const caution = "Similar code is a reason to ask, and not proof of copying."
 
@@ -28,13 +29,14 @@ pub fn partners(pairs: [Pair], id: Int) -> Text {
     .join(", ")
 }
 
-pub fn as_text(assignment: Assignment, analysis: Analysis, rarity: Rarity) -> Text {
+pub fn as_text(assignment: Assignment, analysis: Analysis, rarity: Rarity, shares: Shares) -> Text {
   pairs = worth_discussing(assignment, analysis)
   var text = "PRIVATE NOTES: {assignment.shown_title()}\n{caution}\n"
   text += "Code is common if at least {rarity.quorum} students have it. "
   text += "A shared token is rare if it's common for neither of the two.\n\nTalk to:\n"
   for it in assignment.discussion_list() {
     text += "- {it.student}, paired with {partners(pairs, it.id)}\n"
+    text += "  {shares.of_student(it.id).in_full()}\n"
   }
 
   for pair in pairs {

@@ -15,6 +15,10 @@ pub fn Share.percent(self) -> Percent {
 // As in "18 (48%)".
 pub fn Share.brief(self) -> Text { "{@rare} ({@percent()}%)" }
 
+pub fn Share.in_full(self) -> Text {
+  "Rare shared code over all pairs: {@rare} of {@own.with_noun("token", "tokens")} ({@percent()}%)"
+}
+
 pub type Shares { by_student: Map<Int, Share> }
 
 // It's given no verdicts and no groups, so every pair goes in.

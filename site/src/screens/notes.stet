@@ -66,7 +66,11 @@ view DiscussionList(pairs: [Pair]) {
   <ul class="list to-discuss">
     for it in desk.assignment.discussion_list() {
       <li>
-        <div><b>{it.student}</b><small>"Paired with {report.partners(pairs, it.id)}"</small></div>
+        <div>
+          <b>{it.student}</b>
+          <small class="partners">"Paired with {report.partners(pairs, it.id)}"</small>
+          <small class="share">{desk.shares.of_student(it.id).in_full()}</small>
+        </div>
       </li>
     }
   </ul>
@@ -107,6 +111,6 @@ view EvidenceSheet(pair: Pair) {
 }
 
 fn download() {
-  text = report.as_text(desk.assignment, desk.analysis, desk.rarity)
+  text = report.as_text(desk.assignment, desk.analysis, desk.rarity, desk.shares)
   Files.download(File([text], "Private notes - {desk.assignment.shown_title()}.txt"))
 }

@@ -1,8 +1,8 @@
-import test_tabs { BrowserTab, css }
-import ../review/helpers { c_answer, c_starter, long_index }
+import test_tabs { BrowserTab, css, open_tab, wait }
+import ../review/helpers { assignment_of, c_answer, c_starter, long_index, two_friends }
 import ./steps {
-  choose_pair, go_to, open_new, open_sample, paste_starter, paste_submission, teach_the_sort,
-  set_quorum,
+  choose_pair, go_to, open_new, open_sample, open_saved, paste_starter, paste_submission,
+  teach_the_sort, set_quorum,
 }
 
 with test_tabs
@@ -21,7 +21,7 @@ test "the list follows the verdicts, whatever the scores are" {
 
   go_to(tab, "Notes")
   expect tab.texts(css(".to-discuss b")) == ["Jasur", "Nodira", "Timur"]
-  expect tab.texts(css(".to-discuss small")) == [
+  expect tab.texts(css(".to-discuss .partners")) == [
     "Paired with Timur (47%)",
     "Paired with Timur (28%)",
     "Paired with Jasur (47%), Nodira (28%)",
@@ -73,7 +73,9 @@ test "the download and the printout have the note and the evidence" {
 
     Talk to:
     - Aziz, paired with Lola (97%)
+      Rare shared code over all pairs: 17 of 17 tokens (100%)
     - Lola, paired with Aziz (97%)
+      Rare shared code over all pairs: 17 of 18 tokens (94%)
 
     === Aziz & Lola: 97% alike ===
     17 tokens match, out of 17 that count for Aziz and 18 for Lola.
@@ -185,4 +187,67 @@ test "the printout and the download give the rare tokens of each pair and passag
   expect ["at least 8 students", "They share 70 rare tokens."].all(
     it => tab.downloads()[1].text().contains(it)
   )
+}
+
+test "each student to talk to has her rare shared code over all pairs, and no evidence page does" {
+  set_time_limit(120s)
+  tab = open_saved(assignment_of(two_friends()))
+  tab.click("Worth discussing")
+  choose_pair(tab, "B & C")
+  tab.click("Allowed teamwork")
+  go_to(tab, "Notes")
+  tab.click("Download")
+  lines: List<Text> = [
+    "Rare shared code over all pairs: 18 of 37 tokens (48%)",
+    "Rare shared code over all pairs: 34 of 34 tokens (100%)",
+  ]
+  for is_printing in [false, true] {
+    tab.set_printing(is_printing)
+    expect tab.texts(css(".to-discuss b")) == ["A", "C"]
+    expect tab.texts(css(".to-discuss .share")) == lines and lines.all(it => tab.is_visible(it))
+    expect tab.texts(css(".evidence h2")) == ["A & C: 50% alike"]
+    expect not tab.has_text(css(".evidence"), "over all pairs")
+  }
+
+  download = tab.downloads()[0].text()
+  (cover, evidence) = download.cut_text("\n=== A & C")
+  expect cover.ends_with(
+    "Talk to:\n- A, paired with C (50%)\n  {lines[0]}\n- C, paired with A (50%)\n  {lines[1]}\n"
+  )
+  expect evidence is some(text) and not text.contains("over all pairs")
+}
+
+test "the notes' figures follow the setting, and a student who's removed in another tab" {
+  set_time_limit(120s)
+  tab = open_sample()
+  tab.click("Worth discussing")
+  choose_pair(tab, "Nodira & Timur")
+  tab.click("Worth discussing")
+  set_quorum(tab, "3")
+  go_to(tab, "Notes")
+  lines = [
+    "128 of 249 tokens (51%)",
+    "128 of 250 tokens (51%)",
+    "57 of 204 tokens (27%)",
+    "57 of 201 tokens (28%)",
+  ].map(it => "Rare shared code over all pairs: {it}")
+  expect tab.texts(css(".to-discuss .share")) == lines
+
+  wait(1s)
+  other = open_tab("/")
+  go_to(other, "Homework")
+  other.click("Remove Aziz")
+  other.click(css("dialog button", text: "Remove"))
+  wait(1s)
+  expect tab.texts(css(".to-discuss .share")) == lines[2..]
+}
+
+test "on a phone, no line under Who to talk to is cut off" {
+  set_time_limit(120s)
+  tab = open_sample()
+  tab.click("Worth discussing")
+  go_to(tab, "Notes")
+  tab.resize(320, 800)
+  expect tab.count(css(".to-discuss .share")) == 2
+  expect not tab.overflows_horizontally(css(".to-discuss, .to-discuss *"))
 }
