@@ -40,6 +40,8 @@ pub data Run { left: Size, right: Size, size: Size }
 pub fn Work.new(take symbols: List<Symbol>) -> Work {
   claim result.symbols == symbols
 
+  // Each symbol is in 16 runs, and is hashed once for them all.
+  hashes = symbols.map(hash_of)
   var fingerprints = List<u32>(), positions = Map<u32, List<Size>>()
   for start in 0..symbols.size - shortest_run + 1 {
     invariant fingerprints.size == start
@@ -58,7 +60,7 @@ pub fn Work.new(take symbols: List<Symbol>) -> Work {
       }
     }
 
-    fingerprint = fingerprint_of(symbols[start..start + shortest_run])
+    fingerprint = combined(hashes[start..start + shortest_run])
     fingerprints.push(fingerprint)
     positions.get_or_insert(fingerprint, []).push(start)
   }
@@ -66,9 +68,11 @@ pub fn Work.new(take symbols: List<Symbol>) -> Work {
   Work { symbols, fingerprints, positions }
 }
 
-pub fn fingerprint_of(symbols: [Symbol]) -> u32 {
+pub spec fn fingerprint_of(symbols: [Symbol]) -> u32 { combined(symbols.map(hash_of)) }
+
+fn combined(hashes: [u32]) -> u32 {
   var hash: u32 = 0
-  for symbol in symbols { hash = hash *% 16_777_619 +% hash_of(symbol) }
+  for next in hashes { hash = hash *% 16_777_619 +% next }
   hash
 }
 

@@ -49,11 +49,18 @@ pub fn Census.new(papers: [Frozen<Paper>]) -> Census {
 }
 
 // Gives each different run a number, which is its place in `runs`.
-type Catalog { runs: List<[Symbol]> = [], by_fingerprint: Map<u32, List<Int>> = Map() }
+type Catalog {
+  runs: List<[Symbol]> = [],
+  // Nearly every fingerprint has just one run, and a list for each would take far more memory.
+  first: Map<u32, Int> = Map(),
+  later: Map<u32, List<Int>> = Map(),
+}
   claim are_distinct(@runs)
   claim every run in @runs { run.size == shortest_run }
   claim every number, run in @runs {
-    @by_fingerprint.get(fingerprint_of(run)) is some(candidates) and candidates.has(number)
+    @first.get(fingerprint_of(run)) is some(first)
+      and (first == number
+        or @later.get(fingerprint_of(run)) is some(others) and others.has(number))
   }
 
 spec fn are_distinct(runs: [[Symbol]]) -> Bool {
@@ -86,12 +93,19 @@ fn Catalog.number_of(edit self, run: [Symbol], fingerprint: u32) -> Int {
   proved require run.size == shortest_run and fingerprint == fingerprint_of(run)
   claim @runs.starts_with(old @runs) and 0 <= result < @runs.size and @runs[result] == run
 
-  edit candidates = @by_fingerprint.get_or_insert(fingerprint, [])
-  for number in candidates {
-    if @runs[number] == run { return number }
+  if @first.get(fingerprint) is some(first) {
+    if @runs[first] == run { return first }
+
+    edit others = @later.get_or_insert(fingerprint, [])
+    for number in others {
+      if @runs[number] == run { return number }
+    }
+
+    others.push(@runs.size)
+  } else {
+    @first[fingerprint] = @runs.size
   }
 
-  candidates.push(@runs.size)
   @runs.push(run)
   @runs.size - 1
 }
