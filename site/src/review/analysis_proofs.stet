@@ -46,6 +46,61 @@ pub proof fn disguises_move_no_score(plain: Material, disguised: Material) {
   }
 }
 
+// Each of some pairs is one of the others, but for names and comments.
+pub spec fn are_among(pairs: [Pair], others: [Pair]) -> Bool {
+  every one in pairs {
+    any other in others { is_same_pair(one, other) }
+  }
+}
+
+spec fn is_same_pair(one: Pair, other: Pair) -> Bool {
+  one.id() == other.id()
+    and one.found == other.found
+    and identical(one.left.work, other.left.work)
+    and identical(one.right.work, other.right.work)
+}
+
+// Nor do they add a pair, or take one away.
+pub proof fn disguises_keep_every_pair(plain: Material, disguised: Material) {
+  require reads_the_same(plain, disguised)
+  require plain.submissions.all_distinct(it => it.id)
+  claim if Analysis(plain) returns before and Analysis(disguised) returns after {
+    are_among(before.pairs, after.pairs) and are_among(after.pairs, before.pairs)
+  }
+
+  disguises_move_no_score(plain, disguised)
+  if Analysis(plain) returns before and Analysis(disguised) returns after {
+    same_papers_make_the_same_pairs(before, after)
+    same_papers_make_the_same_pairs(after, before)
+  }
+}
+
+proof fn same_papers_make_the_same_pairs(before: Analysis, after: Analysis) {
+  require has_each_pair_once(before.pairs, before.papers)
+    and has_each_pair_once(after.pairs, after.papers)
+  require before.papers.size == after.papers.size and every i, paper in before.papers {
+    paper.id == after.papers[i].id and identical(paper.work, after.papers[i].work)
+  }
+
+  require every one in before.pairs {
+    every other in after.pairs { one.id() != other.id() or one.found == other.found }
+  }
+
+  claim are_among(before.pairs, after.pairs)
+
+  prove every second in 0..before.papers.size {
+    every first in 0..second {
+      every one in before.pairs {
+        if is_pair_of(one, before.papers[first], before.papers[second]) {
+          any other in after.pairs { is_same_pair(one, other) }
+        }
+      }
+    }
+  } by {
+    prove any other in after.pairs { is_pair_of(other, after.papers[first], after.papers[second]) }
+  }
+}
+
 // The teacher can get to every note that she has written, while both its students are in the class.
 pub proof fn no_note_is_out_of_reach(assignment: Assignment, first: Int, second: Int) {
   spec students = assignment.material.submissions

@@ -29,6 +29,27 @@ pub spec fn rare_tokens(pair: Pair, class: [[Symbol]], quorum: Int) -> Int {
   pair.found.runs.sum(run => rare_in_run(pair, run, class, quorum))
 }
 
+// Whether the token at a position in the work of one of the two is among them.
+pub spec fn is_rare_token(
+  pair: Pair,
+  is_left: Bool,
+  at: Int,
+  class: [[Symbol]],
+  quorum: Int,
+) -> Bool {
+  any run in pair.found.runs {
+    is_rare_in(pair, run, at - start_of(run, is_left), class, quorum)
+  }
+}
+
+spec fn is_rare_in(pair: Pair, run: Run, offset: Int, class: [[Symbol]], quorum: Int) -> Bool {
+  0 <= offset < run.size and is_rare(pair, run, offset, class, quorum)
+}
+
+spec fn start_of(run: Run, is_left: Bool) -> Int {
+  if is_left { run.left } else { run.right }
+}
+
 // Each pair is of two students in the class, and an id stands for one student or one pair.
 spec fn are_pairs_in(pairs: [Pair], papers: [Frozen<Paper>]) -> Bool {
   papers.all_distinct(paper => paper.id) and every pair in pairs {
@@ -55,6 +76,10 @@ pub fn Rarity.new(census: Census, pairs: [Pair], quorum: Quorum) -> Rarity {
     }
   }
 
+  claim if are_pairs_in(pairs, census.papers) {
+    every pair in pairs { result.is_true_of(pair, class) }
+  }
+
   common = common_in(census, quorum)
   var totals = Map<PairId, Int>()
   for done, pair in pairs {
@@ -72,6 +97,15 @@ pub fn Rarity.new(census: Census, pairs: [Pair], quorum: Quorum) -> Rarity {
   }
 
   Rarity { quorum, common, totals }
+}
+
+// Whether it has a pair's count, and which of the two's tokens are common, as they're defined.
+pub spec fn Rarity.is_true_of(self, pair: Pair, class: [[Symbol]]) -> Bool {
+  @totals.get(pair.id()) == some(rare_tokens(pair, class, @quorum))
+    and @common.get(pair.left.id) is some(left)
+    and @common.get(pair.right.id) is some(right)
+    and marks_common(left, pair.left.work.symbols, class, @quorum)
+    and marks_common(right, pair.right.work.symbols, class, @quorum)
 }
 
 spec fn marks_common(marks: [Bool], symbols: [Symbol], class: [[Symbol]], quorum: Int) -> Bool {
@@ -154,13 +188,40 @@ pub fn Rarity.along(self, pair: Pair, run: Run) -> List<Bool> {
   List.filled_by(run.size, offset => not left[run.left + offset] and not right[run.right + offset])
 }
 
+spec fn is_unmarked_at(left: [Bool], right: [Bool], run: Run, offset: Int) -> Bool {
+  0 <= offset < run.size
+    and left.get(run.left + offset) == some(false)
+    and right.get(run.right + offset) == some(false)
+}
+
 // Marks a pair's rare tokens in the work of one of the two, and leaves the other marks alone.
 pub fn Rarity.mark(self, edit marks: [Bool], pair: Pair, is_left: Bool) {
+  claim every class: [[Symbol]] {
+    if @is_true_of(pair, class) {
+      every at, mark in marks {
+        mark == ((old marks)[at] or is_rare_token(pair, is_left, at, class, @quorum))
+      }
+    }
+  }
+
   left = @common[pair.left.id]
   right = @common[pair.right.id]
-  for run in pair.found.runs {
+  for done, run in pair.found.runs {
+    invariant every at, mark in marks {
+      mark
+        == ((old marks)[at] or any it in pair.found.runs[..done] {
+          is_unmarked_at(left, right, it, at - start_of(it, is_left))
+        })
+    }
+
+    spec before = marks
     start = if is_left { run.left } else { run.right }
     for offset in 0..run.size {
+      invariant every at, mark in marks {
+        mark
+          == (before[at] or (at < start + offset and is_unmarked_at(left, right, run, at - start)))
+      }
+
       if not left[run.left + offset] and not right[run.right + offset] {
         marks[start + offset] = true
       }
