@@ -71,6 +71,8 @@ pub proof fn disguises_keep_every_pair(plain: Material, disguised: Material) {
   disguises_move_no_score(plain, disguised)
   if Analysis(plain) returns before and Analysis(disguised) returns after {
     same_papers_make_the_same_pairs(before, after)
+
+    // The other direction holds for the same reason.
     same_papers_make_the_same_pairs(after, before)
   }
 }
@@ -87,18 +89,6 @@ proof fn same_papers_make_the_same_pairs(before: Analysis, after: Analysis) {
   }
 
   claim are_among(before.pairs, after.pairs)
-
-  prove every second in 0..before.papers.size {
-    every first in 0..second {
-      every one in before.pairs {
-        if is_pair_of(one, before.papers[first], before.papers[second]) {
-          any other in after.pairs { is_same_pair(one, other) }
-        }
-      }
-    }
-  } by {
-    prove any other in after.pairs { is_pair_of(other, after.papers[first], after.papers[second]) }
-  }
 }
 
 // The teacher can get to every note that she has written, while both its students are in the class.

@@ -31,6 +31,8 @@ pub fn Census.new(papers: [Frozen<Paper>]) -> Census {
   var catalog = Catalog {}, numbered = List<List<Int>>()
   for done, paper in papers {
     invariant numbered.size == done
+
+    // The catalog only grows, so the earlier papers' numbers stay right.
     invariant every i in 0..done {
       are_numbers_of(numbered[i], papers[i].work.symbols, catalog.runs)
     }

@@ -64,16 +64,6 @@ proof fn runs_count_in_place(
   others = runs[..runs.size - 1]
   runs_count_in_place(pair, others, is_left, size, class, quorum)
   run_counts_in_place(pair, last, start_of(last, is_left), size, class, quorum)
-  counts_add_up(
-    size,
-    at => any run in others {
-      is_rare_in(pair, run, at - start_of(run, is_left), class, quorum)
-    },
-    at => is_rare_in(pair, last, at - start_of(last, is_left), class, quorum),
-    at => any run in runs {
-      is_rare_in(pair, run, at - start_of(run, is_left), class, quorum)
-    },
-  )
 }
 
 proof fn run_counts_in_place(
@@ -92,17 +82,6 @@ proof fn run_counts_in_place(
   if end > 0 {
     run_counts_in_place(pair, run, start, end - 1, class, quorum)
   }
-}
-
-proof fn counts_add_up(
-  size: Size,
-  one: fn(Int) -> Bool,
-  other: fn(Int) -> Bool,
-  either: fn(Int) -> Bool,
-) {
-  require every at in 0..size { Int(either(at)) == Int(one(at)) + Int(other(at)) }
-  claim range_list(0, size).count(either)
-    == range_list(0, size).count(one) + range_list(0, size).count(other)
 }
 
 proof fn marks_give_the_total(

@@ -69,7 +69,6 @@ pub fn Shares.of_student(self, id: Int) -> Share { @by_student[id] }
 
 // Her tokens are marked and then counted, so one that's in several pairs counts once.
 fn share_of(paper: Paper, analysis: Analysis, rarity: Rarity) -> Share {
-  proved require any it in analysis.papers { identical(it.value, paper) }
   spec class = works_of(analysis.papers)
   claim result.own == paper.work.symbols.size
   claim if is_sound(analysis, rarity) {

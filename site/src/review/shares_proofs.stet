@@ -26,10 +26,7 @@ proof fn the_page_is_sound(material: Material, quorum: Quorum) {
   }
 
   counts_as_defined(material, quorum)
-  if Analysis(material) returns analysis {
-    prove analysis.papers.all_distinct(paper => paper.id)
-    prove every pair in analysis.pairs { pair.left.id != pair.right.id }
-  }
+  if Analysis(material) returns analysis { prove analysis.papers.all_distinct(paper => paper.id) }
 }
 
 // Her figure hides nothing that one of her pairs shows, and is never more than they all add up to.
