@@ -13,10 +13,10 @@ It's written in Stet, whose pages are experimental. It has been tried only in Ch
 
 **Try a sample class** is the quickest tour. Seven of its students have the same sort, so 19 of its 22 pairs are folded away. Press **Taught in class** on the first passage, accept the lines that it suggests, and 22 pairs become 3.
 
-1. **Homework.** Choose the language, and add the starter code. Paste each submission, or drop files that are named for their students. Each can be up to 60 kB. If the first submission is a file, its name sets the language, and you're warned of files that are named for another. Warnings, and code that you haven't yet added or saved, don't outlast a reload. In a dialog for code, Tab indents, and Ctrl+Enter or ⌘+Enter saves.
+1. **Homework.** Choose the language, and add the starter code. Paste each submission, or drop files that are named for their students. Each can be up to 60 kB. If the first submission is a file, its name sets the language, and you're warned of files that are named for another. Warnings, and code that you haven't yet added or saved, don't outlast a reload. In a dialog for code, Tab indents, and Ctrl+Enter or ⌘+Enter saves. The table says how much of each student's work is rare code that she shares.
 2. **Pairs.** Those who share code that few others have come first. Read the shared passages side by side, or on a phone one above the other, and mark the pair as a coincidence, allowed teamwork or worth discussing. The keys are 1, 2 and 3, and N for the next pair. On a layout whose letters aren't Latin, that's the key in N's place. If a passage came from class, mark all of it or some of its lines as taught, and every pair is scored again.
 3. **Taught.** See who used each passage, paste more code from class, or let a passage count again. A marked passage takes in any earlier one that it runs past, so you may have to let both count.
-4. **Notes.** Print or download who to talk to, your notes and the evidence. The download puts ⟦ ⟧ around starter code and taught code in the lines that it quotes. Anyone who can open this browser profile can read them too, so delete the assignment if the computer is shared.
+4. **Notes.** Print or download who to talk to, with each one's rare shared code, your notes and the evidence. The download puts ⟦ ⟧ around starter code and taught code in the lines that it quotes. Anyone who can open this browser profile can read them too, so delete the assignment if the computer is shared.
 
 ## How it scores
 
@@ -110,6 +110,13 @@ The proofs are about calls that return, and don't rule out a panic. What the scr
 - Proved: the renamings and comments that move no score, above, change no pair's rare tokens or group either. The same things are only tested, and the same limits apply.
 - Only tested: the order of pairs that tie on both figures, each passage's count, and which tokens are drawn as rare. The last two agree with a slow, plain count on generated classes.
 
+**A student's rare shared code counts each of her tokens once, over all her pairs.**
+- Proved: the number is exactly as Each student's rare shared code defines it, and the share is that out of her tokens that count, rounded down, or 0 if she has none.
+- Proved: the number is at least the rare tokens of any one of her pairs. It's at most those of all her pairs added up, and at most her tokens that count.
+- Proved: the renamings and comments that move no score, above, change nobody's figure. The same things are only tested, and the same limits apply.
+- The figure is worked out without the verdicts, notes or groups, and isn't saved. It's only tested that showing it changes no score and puts nobody on the discussion list.
+- Only tested: the column and its order, the lines in the notes, that the evidence has none, and that they follow each change.
+
 **The setting and the folding never change a score, a passage, a verdict, a note or the discussion list.**
 - Proved: the setting takes just the whole numbers from 3 to 100, and changing it leaves all the rest of the assignment as it was. Scores and passages are worked out without it.
 - Only tested: folding, which isn't saved, and that the map, N and the counts follow it.
@@ -131,7 +138,7 @@ In site/src, the first three folders have the rules and their claims, with no va
 |-|-|
 | reading/ | Turns code into tokens. disguises.stet has the proofs about names and comments. |
 | comparing/ | Sets given code aside, and matches two works. blanks.stet lines a submission up with the starter, and placing.stet checks what it finds. |
-| review/ | The assignment, its scores, aligned passages, lessons and notes. census.stet counts who has each run, rarity.stet finds the rare tokens, and groups.stet splits the queue. analysis_proofs.stet proves that a disguise moves no score, and groups_proofs.stet that it moves no pair. |
+| review/ | The assignment, its scores, aligned passages, lessons and notes. census.stet counts who has each run, rarity.stet finds the rare tokens, shares.stet counts them for each student, and groups.stet splits the queue. analysis_proofs.stet proves that a disguise moves no score, groups_proofs.stet that it moves no pair, and shares_proofs.stet that it moves no student's figure. |
 | desk.stet | The page's state, and saving it. |
 | screens/ | The views, with their styles and page tests. |
 | sample/ | The made-up class. |
