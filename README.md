@@ -76,44 +76,46 @@ The limit is that the page goes by shape and place, and can't know what she mean
 
 ## Its rules
 
-The proofs are about calls that return, and don't rule out a panic. What the screens show is only tested, and so is saving.
+The proofs are about the answers that the page works out. They don't rule out a crash or a long wait. What the screens show is only tested, and so is saving. REVIEWS.md lists the known bugs, including work that's lost when two tabs save at nearly the same time.
 
 **Renaming variables or changing comments never alters a score.**
-- Proved: replacing a name of up to 64 characters with another, or adding, removing or rewording a `#`, `//` or `/* */` comment, leaves the same tokens in the same lines. Such edits, in the starter and in any submissions at once, leave every pair's passages and score as they were. The proof leaves out a name that touches a quote, and a comment that directly follows a slash, a backslash or `${`.
-- Only tested: docstrings, C++'s raw strings, JavaScript's `#!` line, names inside strings, and that the page's idea of a keyword, a string and a comment is the language's own.
-- The exceptions are under Limits in reading code.
+- Proved: you can replace a name of up to 64 characters with another, or add, remove or reword a `#`, `//` or `/* */` comment, in the starter and in any submissions. No passage, score, count of rare tokens, group or student's rare shared code changes.
+- The proof leaves out edits to taught code, a name that touches a quote, and a comment that directly follows a slash, a backslash or `${`.
+- Only tested: that the page finds keywords, strings and comments where the language does. So are docstrings, C++'s raw strings, JavaScript's `#!` line, and names inside strings.
+- The page does misread some code. See Limits in reading code, and REVIEWS.md for a regular expression after `+`.
 
 **Starter code and taught passages contribute nothing.**
-- Proved: none of the tokens that are compared is in a run of 16 from this assignment's starter or taught passages, or in a whole copy of a shorter one. Nor is any token that was placed as part of a starter line, or that's in such a taught run once the starter's tokens are left out.
-- Proved: a whole copy of a starter line, however short, is all left to a student only if some of that line was placed elsewhere in her work.
-- Proved: the lesson that's made from a marked stretch covers all of it in both students' work, and has nothing from beyond its ends. It's kept as it is until it's forgotten or the language is changed.
-- Only tested: that the right tokens are placed, and all of them, when she fills in, removes, rewrites or moves lines. So is turning the teacher's choice of lines into that stretch, that it covers other students who kept different starter lines in it, and that a lesson is as it was if the language is changed back.
-- Code that's pasted from class, or was taught under another language, is read as a whole program, or in Python as rows if its lines end in commas. If pasted code has starter lines in it, a piece of under 16 tokens may still count for a student who kept different ones. Marking the passage avoids that.
+- Proved: wherever a student's file has 16 tokens in a row from the starter or from a lesson, or the whole of a shorter one, those tokens aren't compared. A lesson is also found if starter code runs through it.
+- That doesn't cover a lesson that another lesson runs through. Its pieces of under 16 tokens can still count, and can together make a passage (REVIEWS.md).
+- Proved: tokens that the page takes for a starter line aren't compared. If she kept a line whole, however short, the page sets aside at least part of it, or of a lookalike elsewhere in her work.
+- Only tested: that it finds all of each starter line, in the right place, when she fills in, removes, rewrites or moves lines.
+- Proved: marking code as taught sets all of it aside for both students of the pair, and the lesson has nothing from before or after it. The lesson stays as it is until you let it count again or change the language.
+- Only tested: that the marked code is the lines that you chose, that it covers other students who kept different starter lines in it, and that a lesson is as it was if you change the language back.
+- Code that's pasted from class, or was taught under another language, is read as a whole program, or in Python as rows if its lines end in commas. If pasted code has starter lines in it, its pieces of under 16 tokens may still count for a student who kept different ones. Marking the passage avoids that.
 - Only tested: a lesson that was saved before the page knew raw strings, or docstrings on a `def` line, is also looked for as its code reads now. If it begins partway through such a string or line, or has starter lines in it, some of it may count until it's marked again.
 
 **A student's own code is kept.**
-- Proved: every other token is compared. Beyond those runs and copies, each token of the starter takes at most one of hers, so she never loses more `if`s, names or commas than the starter has.
-- Checked on every call: that a token which the starter takes has the same symbol, and isn't taken twice. The search that proposes it isn't proved.
-- Only tested: that the tokens which she loses are the starter's, and not lookalikes of her own. The limits are under Blanks in the starter.
+- Proved: a token is compared unless it's in a run or a whole copy from the starter or a lesson, or is taken for a starter line. The starter's lines never take more of her `if`s, names or commas than the starter has.
+- Runs and copies have no such limit, and go by shape. So a very short starter or lesson can take much of her own code, and one that's a single name takes all her names (REVIEWS.md).
+- Checked on every call: a starter line takes only tokens like its own, and takes none twice.
+- Only tested: that what she loses to the starter's lines is really theirs, and not a lookalike of her own. The limits are under Blanks in the starter.
 
 **No token is counted twice in a match.**
 - Proved: a pair's passages don't overlap on either side, each is really in both students' work, and together they're no longer than either's.
-- Proved: every run of 16 or more that two students share is a passage, or has a token in one that's at least as long. Two who are left with the same 16 or more tokens score 100. The score is exactly the matched share, rounded down.
-- A run may be missed if its first 16 tokens have come up over 128 times more in one file than in the other, as in a table of data. Those repeats are counted by a 32-bit hash, and it's only tested that different runs seldom share one.
-- Proved: every two submissions make exactly one pair. The queue has each pair that has a passage, a verdict or a note, in order of score.
+- Proved: the score is exactly the matched share, rounded down. Two students whose tokens that count are all the same score 100, if they have at least 16.
+- Proved: every run of 16 or more that two students share is a passage, or overlaps one that's at least as long. The exception is a run whose first 16 tokens have come up over 128 times more in one file than in the other, as in a table of data. It's only tested that different runs are seldom counted as such repeats.
 - Only tested: which of two equally long runs wins, and that it doesn't matter who handed in first. The passages agree with a slow, plain search on generated work.
 
 **Every queued pair is in exactly one group, and raising the setting hides nothing.**
-- Proved: the count of a pair's rare tokens is exactly as Common and rare code defines it. No hash or table of data can alter which tokens are common.
-- Proved: the two groups together are the queue, with no pair lost or repeated, and Read first has just the pairs that its rule names. It's in order of rare tokens and then of score, and The rest is in the queue's order.
+- Proved: every two submissions make exactly one pair, and the queue has each pair that has a passage, a verdict or a note.
+- Proved: a pair's rare tokens are counted exactly as Common and rare code says, even in a table of data.
+- Proved: the two groups together are the queue, with no pair lost or repeated, and Read first has just the pairs that its rule names. It's in order of rare tokens and then of score, and The rest is in order of score.
 - Proved: a higher setting never lowers a pair's rare tokens, or takes it out of Read first.
-- Proved: the renamings and comments that move no score, above, change no pair's rare tokens or group either. The same things are only tested, and the same limits apply.
 - Only tested: the order of pairs that tie on both figures, each passage's count, and which tokens are drawn as rare. The last two agree with a slow, plain count on generated classes.
 
 **A student's rare shared code counts each of her tokens once, over all her pairs.**
-- Proved: the number is exactly as Each student's rare shared code defines it, and the share is that out of her tokens that count, rounded down, or 0 if she has none.
+- Proved: the number is how many of her tokens are rare in at least one of her pairs. The share is that out of her tokens that count, rounded down, or 0 if she has none.
 - Proved: the number is at least the rare tokens of any one of her pairs. It's at most those of all her pairs added up, and at most her tokens that count.
-- Proved: the renamings and comments that move no score, above, change nobody's figure. The same things are only tested, and the same limits apply.
 - The figure is worked out without the verdicts, notes or groups, and isn't saved. It's only tested that showing it changes no score and puts nobody on the discussion list.
 - Only tested: the column and its order, the lines in the notes, that the evidence has none, and that they follow each change.
 
@@ -122,8 +124,9 @@ The proofs are about calls that return, and don't rule out a panic. What the scr
 - Only tested: folding, which isn't saved, and that the map, N and the counts follow it.
 
 **Only the teacher's verdict puts a student on the discussion list.**
-- Proved: the list has exactly the students who are in a pair marked as worth discussing, and the notes' evidence is for just those pairs. No other change to an assignment, such as a note, adds anyone to it, and no two students share an id. A verdict stands until it's changed or one of its students is removed.
-- Checked by the compiler: the page records a verdict only through the verdict's form, or the function that its keys call.
+- Proved: the list has exactly the students who are in a pair marked as worth discussing, and the notes' evidence is for just those pairs. No other change, such as a note or a new submission, adds anyone to it.
+- Proved: a verdict stands until it's changed or one of its students is removed. So if you edit a submission, it keeps its verdicts, even under another name.
+- Checked by the compiler: only the verdict's form and its keys can record a verdict.
 - Only tested: that the buttons and keys record the verdict that they name, on the pair that's open.
 
 **The teacher can get to every note, so long as both its students are in the class.**
