@@ -81,3 +81,96 @@ Honest students can be paired:
 And also:
 - **A reload drops the list of files that were left out,** and any code that's pasted but not yet added, without asking. Nothing then shows that a student is missing.
 - **A file with an ending that the page doesn't know is read as code, with no warning.** Two unrelated four-line Jupyter notebooks (`.ipynb`) scored 100%.
+
+## 2027-01-08, a second review, of commit f454ee6
+
+I drove the built page in Chromium, where the first review hadn't looked, and found six more bugs. They're numbered on from its five, which I didn't try again. The program is unchanged.
+
+These held:
+- Some 450 classes of garbled code, in all five languages, raised no error. I opened their evidence and notes, marked a passage as taught, and changed the language.
+- Assignments that were saved by commits 52ff0a4 and f1246db opened with their scores, verdicts, notes and lessons.
+- A class of 200, with 19,900 pairs, took 3 s to show and 1.3 s for a verdict. Thirty students with a 53 kB starter of ordinary code took 4 s to add.
+- A 50 kB copy on one line, 60,000 brackets, 30,000 lines and a paste of megabytes each took under 7 s a screen.
+- The keys still worked after the row or button that had the focus was gone.
+
+### Bugs, worst first
+
+**6. A word-for-word copy isn't found, if the copier deletes starter code that the author kept.** In Python, this is the starter:
+
+    # An example. Delete it if you like.
+    def count_words(lines):
+        count = 0
+        for line in lines:
+            words = line.split()
+            count += len(words)
+        return count
+
+A hands in the starter and then this function. B hands in the function alone.
+
+    def mean_mark(rows):
+        total = 0
+        seen = []
+        for row in rows:
+            if row not in seen:
+                cells = row.split()
+                total += int(cells[1])
+                seen.append(row)
+        return total / len(seen)
+
+- Right: A & B in Read first. They differ only in starter code, which SPEC.md says contributes nothing, and they score 100% if both keep the example or both delete it.
+- Seen: "No lookalikes. No two students share a run of 16 tokens in their own code." B has 36 of her 54 tokens set aside as the starter's, though she has none of the starter.
+- It isn't just this example. I made starters and exact copies from unrelated functions of Python's library, ten times at each size. With some 20 lines of starter deleted, the copies scored 48% to 93%. With 50 lines it was 16% to 86%. With 150 lines it was 55% at best, and two made no pair.
+- README.md does say that her code can be taken for a starter line that she removed. But its only figure is "up to 5%", for replaced stubs, and here it took up to half of her tokens. I count it as a bug, since no owner would want a copy hidden so easily.
+
+**7. A starter with a list of data freezes the page for minutes, once students replace its stub.** The starter is `marks = [`, then 5,000 random marks from 2 to 5, one to a line as `json.dumps(…, indent=4)` writes them, then `]`, `def mean(marks):` and `raise NotImplementedError`. It's 35 kB. Twenty-five students each replace the last line with `return sum(marks) / len(marks)`.
+- Right: seconds. With `pass` for the stub, the same files took 1.6 s to add.
+- Seen: 128 s to add them, and 102 s to reload.
+- Thirty students with 900 records such as `{"name": "Student 7", "mark": 85}`, written out in the same way, took 49 s, against 2 s with `pass`.
+- Unlike bug 5, all the data is the starter's, and each student has under 20 tokens to compare.
+
+**8. A comment alters a score after a nested f-string in Python, or a digit separator in C.** A hands in this, which Python has allowed since 3.12. B adds `# o'rtacha baho` to the end of line 3.
+
+    def show(marks):
+        best = max(marks)
+        print(f'Marks: {', '.join(f'{m:.1f}' for m in marks)}')
+        return best - min(marks)
+
+In C, A hands in this, which is C23. B adds `// o'n ming, yoki ko'proq` to the end of line 2.
+
+    int main(void) {
+      long limit = 10'000, sum = 0;
+      for (int i = 0; i < limit; i++) { sum += i * i; }
+      return 0;
+    }
+
+- Right: 100% each, by SPEC.md. README.md's limits name neither, and Uzbek comments are full of apostrophes.
+- Seen: 73% in Python, and 69% in C. The same C files score 100% as C++.
+
+**9. One comment hides a whole JavaScript file whose lines end in U+2028.** JavaScript takes that character for a line break. A hands in any program, such as a six-line `mean`. B hands in the same with `// mine` as its first line, and U+2028 for every line break. Node runs B's file rightly.
+- Right: 100%, as it is without the comment.
+- Seen: "No lookalikes". B has 0 tokens, and A has 47.
+
+**10. The first click on a verdict is lost, after typing the setting in a narrow window.** Open the sample class at 1024 pixels wide, or on a phone at 390. Type 5 in the setting, and without pressing Enter, click or tap the middle of Worth discussing.
+- Right: the setting is 5, since she left the field, and the pair is marked.
+- Seen: the setting is 5, the buttons jump up under the pointer, and there's no verdict. It works at 1200 pixels and wider.
+
+**11. A passage's "also in" badge leaves out a student who has those lines.** LOOP and OWN are as in TICKET.md, with all 1s in OWN. A and B hand in LOOP and then OWN, C hands in OWN and then LOOP, and D and E hand in LOOP. Open A & B.
+- Right: "A's lines 1–4: also in 3 other submissions", which are C, D and E. The dialog for those same lines names all five students.
+- Seen: "also in 2 other submissions", with "D and E" as its tip.
+
+### For the owner to decide
+
+The first two follow from README.md's rules, and it names none of the others.
+
+Honest students can be paired:
+- **A short starter that's repeated for each task is set aside only once.** The starter was `import sys`, `n = int(input())`, a gap and `print(answer)`. Two students who used it for three tasks, with no answer in common, were in Read first at 32%.
+- **Programs that only print are all alike.** Four `print` lines that draw a cat scored 100% against four that give a greeting.
+- **Python rows that commit 52ff0a4 saved as a lesson still count.** Two students who had only a five-row dictionary from class scored 100%, in that version and in this one.
+
+A copy can be hidden:
+- **JavaScript that's pasted with a chat's code fence is one string.** A copy between ` ```js ` and ` ``` ` had 3 tokens and no pair, with no warning.
+- **Text in `#if 0` counts as code.** One sentence there took a C copy to 55%.
+
+And also:
+- **A failed save is reported only once.** With the disk full, I dismissed the notice, and the next verdict brought no new one. The page does ask before it's closed, and both verdicts were saved at the next change once there was room.
+- **A name and code that weren't yet added follow her into the next assignment's form,** where one click would add them to the wrong class.
