@@ -108,3 +108,36 @@ test "tables of the largest size don't hide the code that follows them" {
   expect Analysis(material).pairs[0].found.shared() == 2_000 * 20 + 20
   expect scores(Material { ..material, starter: row.repeat(2_000) }) == ["0 & 1: 100"]
 }
+
+test "a comment with an apostrophe makes no difference after a nested f-string" {
+  plain = """
+    def show(marks):
+        best = max(marks)
+        print(f'Marks: \{', '.join(f'\{m:.1f}' for m in marks)}')
+        return best - min(marks)
+    """
+
+  commented = plain.replace("}')\n", "}')  # o'rtacha baho\n")
+  expect scores(class_of([plain, commented])) == ["0 & 1: 100"]
+}
+
+const squares = """
+  int main(void) \{
+    long limit = 10'000, sum = 0;
+    for (int i = 0; i < limit; i++) \{ sum += i * i; }
+    return 0;
+  }
+  """
+
+test "nor after a number that has a separator" {
+  language = each(Language.c, Language.cpp)
+  commented = squares.replace("sum = 0;", "sum = 0; // o'n ming, yoki ko'proq")
+  expect scores(Material { ..class_of([squares, commented]), language }) == ["0 & 1: 100"]
+}
+
+test "nor does a comment that a backslash carries on to the next line" {
+  language = each(Language.c, Language.cpp)
+  plain = squares.replace("10'000", "10000")
+  commented = plain.replace("sum = 0;", "sum = 0; // the limit \\\nis ten thousand")
+  expect scores(Material { ..class_of([plain, commented]), language }) == ["0 & 1: 100"]
+}
