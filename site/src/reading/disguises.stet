@@ -32,7 +32,7 @@ pub proof fn line_comments_are_ignored(
   comment: [Char],
   after: [Char],
 ) {
-  require comment_can_follow(language, before) and not comment.has('\n')
+  require comment_can_follow(language, before) and is_one_line(language, comment)
   require after.is_empty() or after[0] == '\n'
   claim shapes_of(language, before + comment_mark(language) + comment + after)
     == shapes_of(language, before + after)
@@ -56,7 +56,7 @@ pub proof fn comment_lines_are_ignored(
   after: [Char],
 ) {
   require reached(Context { language }, :line_break, before).1 is :line_break
-  require not comment.has('\n')
+  require is_one_line(language, comment)
   claim shapes_of(language, before + comment_mark(language) + comment + ['\n'] + after)
     == shapes_of(language, before + after)
 
@@ -139,6 +139,20 @@ spec fn ends_word(after: [Char]) -> Bool {
 
 spec fn comment_mark(language: Language) -> [Char] {
   if language == :python { ['#'] } else { ['/', '/'] }
+}
+
+// A line break after this text would end its comment, and none of those in it does.
+spec fn is_one_line(language: Language, comment: [Char]) -> Bool {
+  not carries_on(language, comment) and every at, c in comment {
+    c != '\n' or carries_on(language, comment[..at])
+  }
+}
+
+// In C and C++, a line goes on to the next if it ends in a backslash, and perhaps spaces.
+spec fn carries_on(language: Language, text: [Char]) -> Bool {
+  last = text.last() else return false
+  language is :c | :cpp
+    and (last == '\\' or (last is ' ' | '\t' and carries_on(language, text[..text.size - 1])))
 }
 
 spec fn stays_open(comment: [Char]) -> Bool {

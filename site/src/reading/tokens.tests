@@ -239,6 +239,93 @@ test "an f-string is one string, whatever it mentions" {
   expect outline(:python, `a if b else"{"`) == "N if N else T"
 }
 
+// What Python allows around an expression, which is at the @, in an f-string's braces.
+table Wrapping | code: Str {
+  joined       | "', '.join(@)"
+  keyed        | `d["}", '{'][@]`
+  commented    | "@  # it's \"}\n"
+  tall         | "\n  @\n"
+  continued    | "(@) \\\n  + x"
+  conditional  | "(@)\n  if not\n  x\n  else y"
+  dictionary   | " \{1: @, 2: \{3}}[1:2]"
+  function     | "(lambda x: @)"
+  compared     | "(@) != x"
+  escaped      | `('\'}' "\\" '#', @)`
+  long_string  | "'''}'\n#''' + (@)"
+  run_together | "((@)\n  if'\{'else''\n  r'\{'\n  f'')"
+}
+
+table Quote   | code: Str {
+  single      | "'"
+  double      | `"`
+  long_single | "'''"
+  long_double | `"""`
+}
+
+// What's between an f-string's quotes. Q is the other kind of quote.
+table Layout | code: Str {
+  bare       | "\{@}"
+  worded     | "# itQs \{@} so\\'m\\\""
+  doubled    | "\{\{\{@}}}\{\{"
+  slashed    | `\{@}\\`
+  converted  | "\{@!r}\{x=}"
+  formatted  | "\{@:Q>#9x}"
+  bracketed  | "\{@:(<9}\{x:]>9}"
+  sized      | "\{x:\{@}.\{y:Q<2}f}"
+}
+
+table Prefix | code: Str {
+  plain      | "f"
+  capital    | "F"
+  raw        | "rf"
+  raw_last   | "fR"
+  template   | "t"
+}
+
+type Nesting { inside: List<Wrapping>, layout: Layout, quote: Quote, prefix: Prefix }
+
+fn f_string(nestings: [Nesting]) -> Text {
+  var code = "x"
+  for Nesting { inside, layout, quote, prefix } in nestings {
+    for wrapping in inside.first_items(4) { code = wrapping.code.replace("@", code) }
+    text = layout.code.replace("Q", if quote is :single | :long_single { `"` } else { "'" })
+    code = "{prefix.code}{quote.code}{text.replace("@", code)}{quote.code}"
+  }
+
+  code
+}
+
+test "any f-string reads as a plain one does" (first: Nesting, others: List<Nesting>, rest: Text) {
+  code = f_string([first] + others.first_items(20))
+  expect shapes(:python, "s = {code}{rest}") == shapes(:python, "s = 'plain'{rest}")
+}
+
+test "any number that has separators is one token" (groups: List<u16>, rest: Text) {
+  (language, separator) = each(
+    (Language.c, "'"),
+    (Language.cpp, "'"),
+    (Language.java, "_"),
+    (Language.javascript, "_"),
+    (Language.python, "_"),
+  )
+
+  digits = groups.first_items(8).map(it => "{separator}{it}").join("")
+  number = each("1{digits}", "0xF{digits}{separator}F", "1.5{digits}")
+  expect symbols(language, "{number};{rest}") == [:exact(number)] + symbols(language, ";{rest}")
+}
+
+// Compilers allow spaces between the backslash and the line's end.
+test "a backslash carries a comment on to the next line in C and C++, and nowhere else" (
+  language: Language,
+  lines: List<List<Trap>>,
+) {
+  (mark, ending) = (if language == :python { "#" } else { "//" }, each("\\\n", "\\ \t\n"))
+  texts = lines.map(line => line.filter(it => it != :line_break).map(it => it.code).join(""))
+  between = if language is :c | :cpp { ending } else { "{ending}{mark}" }
+  expect outline(language, "a {mark}{texts.join(between)}{ending}b\nif")
+    == if language is :c | :cpp { "N if" } else { "N N if" }
+}
+
 test "a JavaScript template's holes are code" {
   expect outline(:javascript, "f(`a $\{g(\{}, `it's $\{x /* c */}`)} // b`); }")
     == "N ( T N ( \{ } , T N T ) T ) ; }"
