@@ -20,7 +20,7 @@ It's written in Stet, whose pages are experimental. It has been tried only in Ch
 
 ## How it scores
 
-- A token is a word, a number, a string or a punctuation mark. All names are alike, including those of functions, and so are all strings, including C++'s raw ones. A Python docstring is a comment, whether it's below its `def` or `class` or on the same line. Any other string after a colon counts.
+- A token is a word, a number, a string or a punctuation mark. All names are alike, including those of functions, and so are all strings, including C++'s raw ones. An f-string is one string, whatever is in its braces, and `10'000` is one number. In C and C++, a backslash carries a `//` comment on to the next line. A Python docstring is a comment, whether it's below its `def` or `class` or on the same line. Any other string after a colon counts.
 - A token is set aside if it's in a run of 16 that the starter code or a taught passage also has, or in a whole copy of one that's shorter. Taught code is also looked for with the starter's tokens left out. Each line of the starter is also set aside once, however short it is, and so is what a student kept of a line that she filled in.
 - What's left is matched in runs of at least 16 tokens, longest first. A run goes straight past code that was set aside, and may pick up a few tokens by chance at each end.
 - The score is the share of both students' remaining tokens that are matched, rounded down. So marking a passage as taught can also raise a score, if only one of the two had used it.
@@ -57,7 +57,8 @@ The page doesn't parse the languages, so in these cases a name or a comment can 
 - A keyword that's used as a name, as in JavaScript's `student.class` or `var let`, is read as a keyword. That can lower a copy's score a long way.
 - JSX text, or a regular expression where a division could be, such as after `)`, can be misread. A `/*` in one hides the code that follows.
 - A C++ raw string that's never closed runs to the end of the file. One that lacks its brackets, as in `R"a";`, takes in whatever touches its end, even a comment's mark.
-- In C and C++, a `//` comment ends with its line, even after a backslash.
+- An f-string that lacks both a `}` and its last quote takes in the next line, if that could be more of its expression, as an `if` or a `for` could. One in triple quotes that lacks a `}` can take in much more. In the braces, a line that begins with `async for` is taken for a new statement.
+- In C and C++, a backslash at the end of a line doesn't join the two halves of a word, a `//`, a `/*` or a `*/`.
 - A docstring counts as a token if it's in brackets, on the line of a `def` that has a `lambda` for its return type, or between a bracket that was never closed and the next keyword such as `def` or `return`. A `;` after one counts too.
 
 ### Blanks in the starter
@@ -80,7 +81,7 @@ The proofs are about the answers that the page works out. They don't rule out a 
 
 **Renaming variables or changing comments never alters a score.**
 - Proved: you can replace a name of up to 64 characters with another, or add, remove or reword a `#`, `//` or `/* */` comment, in the starter and in any submissions. No passage, score, count of rare tokens, group or student's rare shared code changes.
-- The proof leaves out edits to taught code, a name that touches a quote, and a comment that directly follows a slash, a backslash or `${`.
+- The proof leaves out edits to taught code, a name that touches a quote, a comment that directly follows a slash, a backslash or `${`, and a `//` comment in C or C++ whose last line ends in a backslash, since that takes in the code below.
 - Only tested: that the page finds keywords, strings and comments where the language does. So are docstrings, C++'s raw strings, JavaScript's `#!` line, and names inside strings.
 - The page does misread some code. See Limits in reading code, and REVIEWS.md for a regular expression after `+`.
 
@@ -92,7 +93,7 @@ The proofs are about the answers that the page works out. They don't rule out a 
 - Proved: marking code as taught sets all of it aside for both students of the pair, and the lesson has nothing from before or after it. The lesson stays as it is until you let it count again or change the language.
 - Only tested: that the marked code is the lines that you chose, that it covers other students who kept different starter lines in it, and that a lesson is as it was if you change the language back.
 - Code that's pasted from class, or was taught under another language, is read as a whole program, or in Python as rows if its lines end in commas. If pasted code has starter lines in it, its pieces of under 16 tokens may still count for a student who kept different ones. Marking the passage avoids that.
-- Only tested: a lesson that was saved before the page knew raw strings, or docstrings on a `def` line, is also looked for as its code reads now. If it begins partway through such a string or line, or has starter lines in it, some of it may count until it's marked again.
+- Only tested: a lesson that was saved while the page misread a string, a number or a comment in it is also looked for as its code reads now. If it begins or ends partway through one of those, or has starter lines in it, some of it may count until it's marked again.
 
 **A student's own code is kept.**
 - Proved: a token is compared unless it's in a run or a whole copy from the starter or a lesson, or is taken for a starter line. The starter's lines never take more of her `if`s, names or commas than the starter has.

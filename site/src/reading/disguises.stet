@@ -38,7 +38,7 @@ pub proof fn line_comments_are_ignored(
     == shapes_of(language, before + after)
 
   (context, piece) = reached(Context { language }, :line_break, before)
-  skips_line_comment(context.after(piece), comment, after)
+  skips_line_comment(context.after(piece), comment, 0, after)
   same_start(
     Context { language },
     :line_break,
@@ -105,7 +105,8 @@ spec fn name_can_follow(language: Language, code: [Char]) -> Bool {
   (context, piece) = reached(Context { language }, :line_break, code)
   match piece {
     :mark('/') => language != :javascript or not context.expects_value
-    :space | :line_break | :mark(_) | :quoted(:interrupted) | :resumed(:interrupted) => true
+    :space | :line_break | :mark(_) => true
+    :quoted(quoted) | :resumed(quoted) => quoted is :brace(_) | :interrupted(_)
     else => false
   }
 }
@@ -115,7 +116,7 @@ spec fn comment_can_follow(language: Language, code: [Char]) -> Bool {
   match reached(Context { language }, :line_break, code).1 {
     :mark('/') => language == :python
     :space | :line_break | :mark(_) | :word(_) | :number(_) => true
-    :quoted(:closed | :empty('"' | '\'')) | :resumed(:closed) => true
+    :quoted(:closed | :empty('"' | '\'', _)) | :resumed(:closed) => true
     else => false
   }
 }
@@ -143,9 +144,8 @@ spec fn comment_mark(language: Language) -> [Char] {
 
 // A line break after this text would end its comment, and none of those in it does.
 spec fn is_one_line(language: Language, comment: [Char]) -> Bool {
-  not carries_on(language, comment) and every at, c in comment {
-    c != '\n' or carries_on(language, comment[..at])
-  }
+  not carries_on(language, comment)
+    and every at, c in comment { c != '\n' or carries_on(language, comment[..at]) }
 }
 
 // In C and C++, a line goes on to the next if it ends in a backslash, and perhaps spaces.
@@ -175,27 +175,31 @@ proof fn same_start(context: Context, piece: Piece, start: [Char], one: [Char], 
 proof fn reads_name(context: Context, name: [Char], done: Int, after: [Char]) {
   require is_name(context.language, name) and ends_word(after) and 1 <= done <= name.size
   claim shapes_from(context, :word(name[..done].list()), name[done..] + after)
-    == [Shape { symbol: :name, starts_line: context.starts_line }] + shapes_from(
-      Context {
-        ..context,
-        starts_line: false,
-        starts_statement: false,
-        expects_value: false,
-        heading: context.heading_after(:name),
-      },
-      :space,
-      after,
-    )
+    == shapes_from(context, :word(['x']), after)
   decreases name.size - done
 
-  if done < name.size { reads_name(context, name, done + 1, after) }
+  if done < name.size {
+    reads_name(context, name, done + 1, after)
+  } else {
+    (word, x) = (Piece.word(name.list()), Piece.word(['x']))
+    prove name[..done].list() == name and not context.language.reserves(Text.from_chars(['x']))
+    prove context.tail_after(word) == :value and context.tail_after(x) == :value
+    prove context.symbol(word) == context.symbol(x)
+    prove identical(context.after(word), context.after(x))
+  }
 }
 
-proof fn skips_line_comment(context: Context, comment: [Char], after: [Char]) {
-  require not comment.has('\n') and (after.is_empty() or after[0] == '\n')
-  claim shapes_from(context, :line_comment, comment + after) == shapes_from(context, :space, after)
+proof fn skips_line_comment(context: Context, comment: [Char], done: Int, after: [Char]) {
+  require is_one_line(context.language, comment) and 0 <= done <= comment.size
+  require after.is_empty() or after[0] == '\n'
+  claim shapes_from(
+    context,
+    :line_comment(carries_on(context.language, comment[..done])),
+    comment[done..] + after,
+  ) == shapes_from(context, :space, after)
+  decreases comment.size - done
 
-  if comment.size > 0 { skips_line_comment(context, comment[1..], after) }
+  if done < comment.size { skips_line_comment(context, comment, done + 1, after) }
 }
 
 proof fn skips_block_comment(context: Context, follows_star: Bool, comment: [Char], after: [Char]) {

@@ -18,21 +18,19 @@ pub fn excerpt_symbols(language: Language, code: Str) -> List<Symbol> {
   symbols(language, code)
 }
 
-// What saved code reads as now, if it may have been saved before the page knew raw strings, or
-// docstrings on the line of their `def`.
+// What saved code reads as now, if the page misread a string, a number or a comment in it then. A
+// string that it merely loses, by beginning mid-statement, is no sign of that.
 pub fn corrected_symbols(language: Language, code: Str, saved: [Symbol]) -> List<Symbol>? {
   claim if result is some(now) {
-    language is :python | :cpp and now == excerpt_symbols(language, code)
+    language is :python | :c | :cpp and now == excerpt_symbols(language, code)
   }
 
-  match language {
-    :cpp if code.contains(`R"`) => excerpt_symbols(language, code)
-    :python => {
-      now = excerpt_symbols(language, code)
-      if strings_after_colons(now) < strings_after_colons(saved) { now } else { none }
-    }
-    else => none
-  }
+  if language is not :python | :c | :cpp { return none }
+
+  now = excerpt_symbols(language, code)
+  was_misread = now.filter(it => it != :text) != saved.filter(it => it != :text)
+    or strings_after_colons(now) < strings_after_colons(saved)
+  if was_misread { now } else { none }
 }
 
 fn strings_after_colons(all: [Symbol]) -> Int {

@@ -82,6 +82,11 @@ spec fn Found.followed_by(self, later: [Shape]) -> [Shape] {
 }
 
 fn Found.add(edit self, context: Context, piece: Piece, start: Int, end: Int) {
+  if context.is_in_f_string(piece) {
+    lengthen_last(edit @held, start, end)
+    lengthen_last(edit @tokens, start, end)
+  }
+
   symbol = context.symbol(piece) else return
   token = Token { symbol, start, end, starts_line: context.starts_line }
   if context.may_be_docstring(token.symbol) {
@@ -91,6 +96,12 @@ fn Found.add(edit self, context: Context, piece: Piece, start: Int, end: Int) {
     @held.clear()
     @tokens.push(token)
   }
+}
+
+fn lengthen_last(edit tokens: List<Token>, from: Int, to: Int) {
+  claim tokens.map(token => token.shape()) == (old tokens).map(token => token.shape())
+
+  if edit tokens.last() is some(last) and last.end == from { last.end = to }
 }
 
 pub fn shapes(language: Language, code: Str) -> List<Shape> {

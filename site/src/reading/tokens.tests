@@ -298,6 +298,9 @@ fn f_string(nestings: [Nesting]) -> Text {
 test "any f-string reads as a plain one does" (first: Nesting, others: List<Nesting>, rest: Text) {
   code = f_string([first] + others.first_items(20))
   expect shapes(:python, "s = {code}{rest}") == shapes(:python, "s = 'plain'{rest}")
+
+  token = tokenize(:python, "s = {code}{rest}")[2]
+  expect (token.start, token.end) == (4, 4 + code.size)
 }
 
 test "any number that has separators is one token" (groups: List<u16>, rest: Text) {
@@ -340,6 +343,17 @@ test "a regular expression is told from a division" {
 test "a string that isn't closed ends with its line" {
   expect outline(:python, "print('yo'q')\nreturn") == "N ( T T return"
   expect outline(:c, "puts(\"oops);\nreturn") == "N ( T return"
+}
+
+test "an f-string that's left open doesn't swallow the lines below" {
+  for slip in [`f"{y"`, `f"{y)")`, `f"{y:.1f"`, `f"{g(y}"`, `f"{y:>9`] {
+    expect outline(:python, "x = {slip}\ndel a") == "N = T del N"
+  }
+
+  expect outline(:python, "x = f'\{g(y  # it's\nprint(a)\n'Mine'") == "N = T N ( N )"
+
+  // This is a limit that README.md gives.
+  expect outline(:python, "x = f'\{y\nif a:\n  del a") == "N = T del N"
 }
 
 test "a token knows where it is" {

@@ -41,7 +41,7 @@ pub data Material {
 pub fn Material.up_to_date(take self) -> Material {
   claim result.language == old @language and result.starter == old @starter
   claim result.submissions == old @submissions
-  claim if old @language is :java | :c { result.lessons == old @lessons }
+  claim if old @language == :java { result.lessons == old @lessons }
   claim result.lessons.size == (old @lessons).size and every i, lesson in old @lessons {
     if every version in lesson.versions { is_current(old @language, version) } {
       result.lessons[i] == lesson

@@ -170,7 +170,10 @@ table OldLine | language: Language | code: Str                 | as_read: Str {
   below       | :python            | "def f():\n  'Mine'"      | "def f():"
   on_def      | :python            | "def f(x: 'int'): 'Mine'" | "def f(x: 'int'): ''"
   on_class    | :python            | "class C: 'Mine' 'too'"   | "class C: '' ''"
+  nested      | :python            | "g(f'\{f'\{x}'}', y)"     | "g('' } ''"
   plain       | :cpp               | `f("a");`                 | `f("a");`
+  separated   | :c                 | "n = 10'000, m;"          | `n = 10 ""`
+  carried_on  | :c                 | "n++; // one \\\nmore"    | "n++; more"
   raw         | :cpp               | `f(u8R"x(a)x");`          | `f(u8R "");`
   quoting     | :cpp               | `s = R"(a "b" c)";`       | `s = R "" b "";`
   tall        | :cpp               | "s = R\"(\nint a;\n)\";"  | `s = R "" int a; ) ""`
@@ -184,7 +187,7 @@ fn OldLine.old_symbols(self) -> List<Symbol> {
 }
 
 test "a lesson covers its code, whenever it was saved" (chosen: List<OldLine>) {
-  language = each(Language.python, Language.cpp)
+  language = each(Language.python, Language.c, Language.cpp)
   lines = chosen.filter(it => it.language == language)
   code = lines.map(it => it.code).join("\n")
   is_old = each(false, true)
