@@ -81,3 +81,60 @@ test "a blank's comment can be anything, or nothing, and a stand-in can have any
   renamed = python_starter.replace("___", each("marks", "TODO")).replace("total", "___")
   expect outcome(:python, renamed, python_answer, python_answer) == "7 and 7, no pair"
 }
+
+const example = """
+  # An example. Delete it if you like.
+  with open("words.txt", encoding="utf-8") as f:
+      text = f.read()
+  found = []
+  while text:
+      word, _, text = text.partition(" ")
+      found.append(word)
+  for word in found:
+      print(word.upper(), end=", ")
+
+  """
+
+const mean_mark = """
+  def mean_mark(rows):
+      total = 0
+      seen = []
+      for row in rows:
+          if row not in seen:
+              cells = row.split()
+              total += int(cells[1])
+              seen.append(row)
+      return total / len(seen)
+
+  """
+
+test "a copy is found though the copier deleted an example that the author kept" {
+  expect outcome(:python, example, example + mean_mark, mean_mark) == "54 and 54, 54 match, 100%"
+}
+
+const divisors = """
+  #include <stdio.h>
+  int main() \{
+      int n;
+      scanf("%d", ___);
+      for (int i = ___; i <= ___; i++) \{
+          if (___) printf("%d\\n", i);
+      }
+      return 0;
+  }
+
+  """
+
+test "the obvious answers don't make a pair, whichever line both leave out" {
+  code = filled(divisors, "___", ["&n", "1", "n", "n % i == 0"])
+    .replace(each("return 0;", "#include <stdio.h>", "int n;"), "")
+
+  // Each typed 10 tokens, and three of those are names that pass for the `___`.
+  expect outcome(:c, divisors, code, code) == "7 and 7, no pair"
+}
+
+test "stubs are set aside though the import above them was deleted" {
+  starter = "import math\ndef mean(marks):\n  pass\ndef spread(marks):\n  pass\n"
+  code = "def mean(marks):\n  return sum(marks) / 5\ndef spread(marks):\n  return max(marks) - 2\n"
+  expect outcome(:python, starter, code, code) == "14 and 14, no pair"
+}
