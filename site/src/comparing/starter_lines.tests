@@ -180,3 +180,64 @@ test "a long exercise that she has hacked about never loses her a token that it 
     expect not (is_set_aside and hers[at] is :exact("7" | "assert"))
   }
 }
+
+// Her lines have the very shapes of those that she deleted, but not their order. She lacks the
+// first and the last, which would be in order with the starter's lines beside them.
+test "an example that she deleted takes nothing from her own lines, wherever it was" (
+  ranks: [u8; 11],
+  answer: Answer,
+  turn: Turn,
+) {
+  language = each(Language.python, Language.java)
+  is_python = language == :python
+  example = Line.all
+    .sorted_by(line => ranks[Int(line)])
+    .map(line => (if is_python { line.python } else { line.java }).replace("@", "9"))
+  var starter = List<Text>(), parts = List<Written>()
+  for at, heading in Heading.all {
+    if at == turn {
+      starter += example
+      var mine = Written {}
+      for line in example[1..10].reversed() {
+        mine.add(language, "assert 7\n{line}\n{answer.code}", false)
+      }
+
+      parts.push(mine)
+    }
+
+    var kept = Written {}
+    kept.add(language, if is_python { heading.python } else { heading.java }, true)
+    starter.push(kept.code)
+    parts.push(kept)
+  }
+
+  Written { code, is_given } = joined(parts)
+  expect shown(language, code, set_aside(language, starter.join("\n"), code))
+    == shown(language, code, is_given)
+}
+
+// Lines that are as alike as a real skeleton's, with the same few brackets and semicolons.
+table Plain | code: Str {
+  declaring | "int n;"
+  reading   | `scanf("%d", @);`
+  counting  | "for (int i = @; i <= @; i++) \{"
+  printing  | `if (@) printf("%d", i);`
+  closing   | "}"
+  finishing | "return 0;"
+}
+
+test "whichever line of a skeleton she leaves out, only her answers count" (
+  lines: List<Plain>,
+  left_out: u8,
+  blank: Blank,
+) {
+  skeleton: List<Str> = ["void main() \{"] + lines.first_items(20).map(line => line.code)
+  var starter = "", hers = Written {}
+  for index, line in skeleton {
+    starter += line.replace("@", blank.java) + "\n"
+    if index != left_out % skeleton.size { hers.fill_in(:c, line, :sum) }
+  }
+
+  expect shown(:c, hers.code, set_aside(:c, starter, hers.code))
+    == shown(:c, hers.code, hers.is_given)
+}
