@@ -13,6 +13,7 @@ const timeLimit = 120_000
 const patience = 20_000
 const types = { '.html': 'text/html', '.js': 'text/javascript', '.svg': 'image/svg+xml' }
 
+// The steps get the page, and a function that opens it in another tab.
 export async function withPage(steps) {
   const server = await serve(process.env.SITE)
   const profile = await mkdtemp(join(tmpdir(), 'lookalike-'))
@@ -26,14 +27,18 @@ export async function withPage(steps) {
 
   const closed = once(browser, 'close')
   const send = connect(browser)
-  try {
-    await send('Browser.grantPermissions', { permissions: ['clipboardReadWrite', 'clipboardSanitizedWrite'] })
+  async function openTab() {
     const { targetId } = await send('Target.createTarget', { url: 'about:blank' })
     const { sessionId } = await send('Target.attachToTarget', { targetId, flatten: true })
     const page = pageOf((method, params) => send(method, params, sessionId))
     await page.send('Emulation.setFocusEmulationEnabled', { enabled: true })
     await page.send('Page.navigate', { url: `http://127.0.0.1:${server.address().port}/` })
-    await steps(page)
+    return page
+  }
+
+  try {
+    await send('Browser.grantPermissions', { permissions: ['clipboardReadWrite', 'clipboardSanitizedWrite'] })
+    await steps(await openTab(), openTab)
   } finally {
     send('Browser.close').catch(() => {})
     await closed
@@ -101,9 +106,29 @@ function pageOf(send) {
     send,
     run,
     click: (label) => expect(true, (label) => {
-      [...document.querySelectorAll('button')].find((it) => it.innerText.trim() === label).click()
+      [...document.querySelectorAll('button')]
+        .find((it) => it.innerText.trim().split('\n')[0] === label || it.ariaLabel === label)
+        .click()
       return true
     }, label),
+    type: (label, text) => expect(true, (label, text) => {
+      const field = document.querySelector(`[aria-label="${label}"]`)
+      field.value = text
+      return field.dispatchEvent(new Event('input', { bubbles: true }))
+    }, label, text),
+    // `files` has each file's text by its name.
+    chooseFiles: (files) => expect(true, (files) => {
+      const field = document.querySelector('input[type=file]'), chosen = new DataTransfer()
+      for (const [name, text] of Object.entries(files)) chosen.items.add(new File([text], name))
+      field.files = chosen.files
+      return field.dispatchEvent(new Event('change', { bubbles: true }))
+    }, files),
+    // Waits until the page no longer asks her to stay, as it does while it's saving.
+    async reload() {
+      await expect(true, () => (window.isOld = window.dispatchEvent(new Event('beforeunload', { cancelable: true }))))
+      await send('Page.reload')
+      await expect(false, () => 'isOld' in window)
+    },
     focus: (label) => expect(label, (label) => {
       document.querySelector(`[aria-label="${label}"]`).focus()
       return document.activeElement.ariaLabel
