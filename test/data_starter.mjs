@@ -13,8 +13,14 @@ const mean = (body) => `def mean(marks):\n    ${body}\n`
 
 // Each gives the starter or an answer, from the body of its function.
 const marks = listOf(5_000, () => `    ${2 + below(4)}`)
+const bits = listOf(5_000, () => below(2))
+const zeros = listOf(2_500, () => 0)
+const records = listOf(900, (_, i) => `{\n"name": "Student ${i}",\n"mark": ${below(100)}\n}`)
 const cases = [
   ['marks', 'raise NotImplementedError', (body) => marks + mean(body)],
+  ['0s and 1s', 'assert False, "TODO"', (body) => mean(body) + bits],
+  ['two tables of 0s', 'print("Write me", 1, 2)', (body) => zeros + mean(body) + zeros],
+  ['records', 'raise NotImplementedError("mean")', (body) => records + mean(body)],
 ]
 
 async function timed(what, steps) {
