@@ -21,7 +21,7 @@ It's written in Stet, whose pages are experimental. It has been tried only in Ch
 ## How it scores
 
 - A token is a word, a number, a string or a punctuation mark. All names are alike, including those of functions, and so are all strings, including C++'s raw ones. An f-string is one string, whatever is in its braces, and `10'000` is one number. In C and C++, a backslash carries a `//` comment on to the next line. A Python docstring is a comment, whether it's below its `def` or `class` or on the same line. Any other string after a colon counts.
-- A token is set aside if it's in a run of 16 that the starter code or a taught passage also has, or in a whole copy of one that's shorter. Taught code is also looked for with the starter's tokens left out. Each line of the starter is also set aside once, however short it is, and so is what a student kept of a line that she filled in.
+- A token is set aside if it's in a run of 16 that the starter code or a taught passage also has, or in a whole copy of one that's shorter. Taught code is also looked for with the starter's tokens left out. Each starter line that a student kept is also set aside once, however short it is, and so is what she kept of a line that she filled in.
 - What's left is matched in runs of at least 16 tokens, longest first. A run goes straight past code that was set aside, and may pick up a few tokens by chance at each end.
 - The score is the share of both students' remaining tokens that are matched, rounded down. So marking a passage as taught can also raise a score, if only one of the two had used it.
 - A verdict stands until the teacher changes it or removes a student, even if the score falls to nothing.
@@ -65,15 +65,27 @@ The page doesn't parse the languages, so in these cases a name or a comment can 
 
 Write each blank as `___`, as the starter's dialog says. A line with a blank that the page doesn't recognize, such as `***`, `[your code]` or `<o'z kodingiz>`, counts as the student's, and two correct answers can then score 100%.
 
-**A line is filled in if its keywords and punctuation are all there, in order, in its place among the starter's other lines.** Only what she put in counts as hers. She may add code anywhere in the line, so long as its brackets pair up, and may replace whatever could be a stand-in: a name, a string, a number, `None`, `null`, `true`, `false`, `pass`, `...`, `?`, `[]`, `{}` or a prompt such as `<your code>`. If her work can be read in several ways, the page takes the one that keeps the most of the starter with the fewest gaps. If she has moved or removed lines, it goes by those that she left whole, and then by those that it found between them.
+**A line is filled in if its keywords and punctuation are all there, in order, in its place among the starter's other lines.** Only what she put in counts as hers. She may add code anywhere in the line, so long as its brackets pair up, and may replace whatever could be a stand-in: a name, a string, a number, `None`, `null`, `true`, `false`, `pass`, `...`, `?`, `[]`, `{}` or a prompt such as `<your code>`. If her work can be read in several ways, the page takes the one that keeps the most of the starter with the fewest gaps.
 
 The limit is that the page goes by shape and place, and can't know what she meant:
 - Starter code wins when it's in doubt. Where students replaced a starter's stubs in made-up homework, up to 5% of their own tokens were taken for the starter's, and up to 2% of the starter's counted as theirs. A starter of under 16 tokens, such as `total = 0`, is set aside wherever its shape appears.
-- If she takes a keyword or punctuation out of a line, the whole line may count as hers. So it may if she moves a filled line away from its neighbors, or replaces a number in a line that has more than three. The starter's line breaks matter here, though hers don't.
-- Beside a line that she removed or rewrote, a short filled line may count as hers if there are over 64 tokens between the nearest lines that were found.
-- Code of her own can be taken for a starter line that she removed or moved, or for one right beside it, if it has that line's shape. The real line may then count as hers. No more is set aside than the line has.
+- If she takes a keyword or punctuation out of a line, the whole line may count as hers. So it may if she replaces a number in a line that has more than three. The starter's line breaks matter here, though hers don't.
+- Code of her own can be taken for a starter line that's right beside it, if it has that line's shape. The real line may then count as hers. No more is set aside than the line has.
 - A name that she typed may pass for the `___` that it replaced, and a name of the starter's with her code on both sides may count as hers. So may a bracket of an empty `[]` or `{}` that she filled.
 - Past some 4,000 tokens in both files, a starter whose lines are nearly all alike is lined up in pieces, and a few lines may be missed where they meet.
+
+### Starter code that a student deleted or moved
+
+**A short line is taken for the starter's only along with its neighbors.** One that merely looks like a deleted line is hers. So a line is set aside if any of these holds:
+- It's in its place, and the lines around it are mostly there. Between the nearest lines that were found, that means that she lacks only one line, under 16 tokens or at most a third, or has written next to nothing of her own.
+- It's whole, and touches the line that was found before or after it, or the start or end of the file. With 16 tokens deleted on both sides, it also has to head a stub such as `pass`.
+- It's one of some lines in a row that come to 16 tokens, wherever she put them, or to 6 if they're all that's missing there. Each gap for her own code takes 2 off.
+
+The page can't know what she deleted, so the rule errs both ways:
+- **Her code still passes for deleted lines if it has their shape and their order.** Most often that's her first line, when a deleted example began with the same kind of `def`. A short function that closely follows a deleted example can be lost altogether. With 50 lines of Python's library deleted, three in four exact copies of other functions from it lost nothing, and they scored 98% on average and 71% at worst.
+- **A short line counts as hers if she moved it away from its neighbors,** and may if she deleted or rewrote many of them and put her own code beside it. Where half of the lines were rewritten, a quarter of what was left counted as hers.
+- Beside a line that she removed or rewrote, a short filled line may count as hers if there are over 64 tokens between the nearest lines that were found.
+- If some 1,500 tokens are unaccounted for in both files, moved code is found only in and around runs of 16.
 
 ## Its rules
 
@@ -88,8 +100,8 @@ The proofs are about the answers that the page works out. They don't rule out a 
 **Starter code and taught passages contribute nothing.**
 - Proved: wherever a student's file has 16 tokens in a row from the starter or from a lesson, or the whole of a shorter one, those tokens aren't compared. A lesson is also found if starter code runs through it.
 - That doesn't cover a lesson that another lesson runs through. Its pieces of under 16 tokens can still count, and can together make a passage (REVIEWS.md).
-- Proved: tokens that the page takes for a starter line aren't compared. If she kept a line whole, however short, the page sets aside at least part of it, or of a lookalike elsewhere in her work.
-- Only tested: that it finds all of each starter line, in the right place, when she fills in, removes, rewrites or moves lines.
+- Proved: tokens that the page takes for a starter line aren't compared.
+- Only tested: that it finds the starter's lines, in the right places, when she fills in, removes, rewrites or moves some.
 - Proved: marking code as taught sets all of it aside for both students of the pair, and the lesson has nothing from before or after it. The lesson stays as it is until you let it count again or change the language.
 - Only tested: that the marked code is the lines that you chose, that it covers other students who kept different starter lines in it, and that a lesson is as it was if you change the language back.
 - Code that's pasted from class, or was taught under another language, is read as a whole program, or in Python as rows if its lines end in commas. If pasted code has starter lines in it, its pieces of under 16 tokens may still count for a student who kept different ones. Marking the passage avoids that.
@@ -99,7 +111,7 @@ The proofs are about the answers that the page works out. They don't rule out a 
 - Proved: a token is compared unless it's in a run or a whole copy from the starter or a lesson, or is taken for a starter line. The starter's lines never take more of her `if`s, names or commas than the starter has.
 - Runs and copies have no such limit, and go by shape. So a very short starter or lesson can take much of her own code, and one that's a single name takes all her names (REVIEWS.md).
 - Checked on every call: a starter line takes only tokens like its own, and takes none twice.
-- Only tested: that what she loses to the starter's lines is really theirs, and not a lookalike of her own. The limits are under Blanks in the starter.
+- Only tested: that what she loses to the starter's lines is really theirs, and not a lookalike of her own. The limits are under Blanks in the starter, and Starter code that a student deleted or moved.
 
 **No token is counted twice in a match.**
 - Proved: a pair's passages don't overlap on either side, each is really in both students' work, and together they're no longer than either's.
@@ -141,13 +153,13 @@ In site/src, the first three folders have the rules and their claims, with no va
 | | |
 |-|-|
 | reading/ | Turns code into tokens. disguises.stet has the proofs about names and comments. |
-| comparing/ | Sets given code aside, and matches two works. blanks.stet lines a submission up with the starter, and placing.stet checks what it finds. |
+| comparing/ | Sets given code aside, and matches two works. blanks.stet lines a submission up with the starter, evidence.stet says which of those lines to believe, and placing.stet checks their places. |
 | review/ | The assignment, its scores, aligned passages, lessons and notes. census.stet counts who has each run, rarity.stet finds the rare tokens, shares.stet counts them for each student, and groups.stet splits the queue. analysis_proofs.stet proves that a disguise moves no score, groups_proofs.stet that it moves no pair, and shares_proofs.stet that it moves no student's figure. |
 | desk.stet | The page's state, and saving it. |
 | screens/ | The views, with their styles and page tests. |
 | sample/ | The made-up class. |
 
-The scripts in test/ drive the built site in Chromium, for what a page test can't send: text that's pasted along with a picture, and keys from other layouts.
+The scripts in test/ drive the built site in Chromium, for what a page test can't do: paste text along with a picture, send keys from other layouts, and time a starter that's full of data.
 
 It uses Stet's look, icons, tabs, dialogs, toasts, tooltips, shortcuts, range slider, uploads, data table and code view. It leaves out three that might seem to fit:
 - **diff_view** aligns equal lines of text, and renamed code has none.

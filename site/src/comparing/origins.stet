@@ -13,7 +13,7 @@ pub type Given {
   pub readonly lines: StarterLines,
   pub readonly lessons: List<Work>,
 }
-  claim @lines.symbols == @starter.symbols
+  claim @lines.work.symbols == @starter.symbols
 
 pub fn Given.new(starter: [Shape], lessons: [List<Symbol>]) -> Given {
   claim result.starter.symbols == starter.map(token => token.symbol)
@@ -86,7 +86,7 @@ pub fn Given.origins(self, symbols: [Symbol]) -> List<Origin> {
   }
 
   claim @spares(symbols, result) and shows_taught(result, symbols, @lessons)
-  claim if @lines.find(symbols) returns places {
+  claim if @lines.find(Work(symbols)) returns places {
     every at in 0..symbols.size {
       (result[at] == :starter)
         == (comes_from(symbols, at, @starter.symbols) or is_a_place(places, at))
@@ -94,7 +94,7 @@ pub fn Given.origins(self, symbols: [Symbol]) -> List<Origin> {
   }
 
   whole = Work(symbols)
-  places = @lines.find(symbols)
+  places = @lines.find(whole)
   var origins = List.filled(symbols.size, Origin.own)
   mark_places(edit origins, places)
   mark(edit origins, whole, @starter, :starter)

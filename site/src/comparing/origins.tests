@@ -230,7 +230,10 @@ test "long answers are found, though she removed a line" {
 
 test "a filled line is found by the line below it, if she moved the one above" {
   starter = "def f(x, y):\nwhile x < ___:\nclass C(x, y):"
-  expect own("while x < 7:\nclass C(x, y):\ndef f(x, y):", starter: starter) == "7"
+
+  // The line that she moved is short, and away from its neighbors.
+  expect own("while x < 7:\nclass C(x, y):\ndef f(x, y):", starter: starter)
+    == "7 def f ( x , y ) :"
 }
 
 test "blanks are found in functions that she has moved" {
@@ -277,7 +280,7 @@ test "the starter's lines never take a token that they don't have, or take one t
   starter = shapes(:java, given.map(it => it.0.java.replace("@", it.1.java)).join("\n"))
   hers = symbols(:java, written_afresh.map(it => it.0.java.replace("@", it.1.code)).join("\n"))
   var unused = starter.map(token => token.symbol)
-  for place in StarterLines(starter).find(hers) {
+  for place in StarterLines(starter).find(Work(hers)) {
     at = place else continue
     expect unused.has(hers[at])
     unused.swap_remove(unused.find(hers[at]) else panic("it has just been found"))

@@ -1,52 +1,29 @@
 // Starter code is often a skeleton, whose lines end up far apart once the student has filled it in.
 // Such a line is too short to be set aside wherever it appears, since `total = 0` looks like any
-// other `x = 0`. So each line is set aside once, apart from what she put in its blanks.
-import ../reading/pieces { Symbol }
+// other `x = 0`. So each line that she kept is set aside once, apart from what she put in it.
 import ../reading/tokens { Shape }
 import ./blanks { Skipping, line_up }
-import ./placing { Placing, is_a_place, is_placing }
+import ./evidence { Room, believed, lightest_move }
+import ./placing { Placing, is_placing }
 import ./slots { Code, Codebook, Slot }
-import ./work { shortest_run }
-
-// The positions of a stretch of tokens.
-pub data Span { start: Size, end: Size }
-
-// A line of the starter, with the tokens on each side of it.
-type Pattern { before: List<Code>, line: List<Code>, after: List<Code> }
-
-// The lines that have a pattern. The rows of a long table mostly have the same one, and so are
-// looked for together.
-type Group { pattern: Pattern, lines: List<Span> }
-
-// Somewhere that a group's line appears whole in a submission.
-type Sighting { group: Size, place: Span, agreement: Int }
+import ./spans { Span, stretches }
+import ./work { Work, shortest_run, sure_runs }
 
 pub type StarterLines {
-  pub readonly symbols: List<Symbol>,
+  pub readonly work: Work,
   pub readonly lines: List<Span>,
   codebook: Codebook,
   slots: List<Slot>,
-  groups: List<Group>,
 }
-  claim every line in @lines { line.start < line.end <= @symbols.size }
-  claim every line in @lines {
-    any group in @groups {
-      group.lines.has(line)
-        and group.pattern.line == @symbols[line.start..line.end].map(it => @codebook.code(it))
-    }
-  }
 
 pub fn StarterLines.new(starter: [Shape]) -> StarterLines {
-  claim result.symbols == starter.map(token => token.symbol)
+  claim result.work.symbols == starter.map(token => token.symbol)
   claim are_lines_of(result.lines, starter)
 
   codebook = Codebook(starter)
-  symbols = starter.map(token => token.symbol)
-  codes = symbols.map(symbol => codebook.code(symbol))
   lines = lines_of(starter)
-  groups = groups_of(lines, codes)
   slots = lines.flat_map(line => codebook.slots(starter[line.start..line.end]))
-  StarterLines { symbols, lines, codebook, slots, groups }
+  StarterLines { work: Work(starter.map(token => token.symbol)), lines, codebook, slots }
 }
 
 // The lines follow one another from the first token to the last, and break just where the code
@@ -74,191 +51,162 @@ fn lines_of(tokens: [Shape]) -> List<Span> {
   lines
 }
 
-fn groups_of(lines: [Span], codes: [Code]) -> List<Group> {
-  proved require every line in lines { line.start < line.end <= codes.size }
-  claim every line in lines {
-    any group in result {
-      group.lines.has(line) and group.pattern.line == codes[line.start..line.end]
-    }
-  }
-
-  var alike = Map<Pattern, List<Span>>()
-  for done, line in lines {
-    invariant every earlier in lines[..done] {
-      any pattern, members in alike {
-        members.has(earlier) and pattern.line == codes[earlier.start..earlier.end]
-      }
-    }
-
-    pattern = Pattern {
-      before: codes[..line.start].last_items(shortest_run),
-      line: copy codes[line.start..line.end],
-      after: codes[line.end..].first_items(shortest_run),
-    }
-
-    alike.get_or_insert(pattern, []).push(line)
-  }
-
-  alike.map((pattern, members) => Group { pattern, lines: members })
-}
-
-// A whole line is a landmark if this many tokens agree, in it and around it.
-const landmark_agreement = 7
-
 // Among more tokens than this, nearly any short line's keywords and punctuation turn up by chance.
 const small_room = 64
 
+// A search takes a step for each of the starter's missing tokens against each of her free ones.
+// These keep the searches that only improve on the others from holding the page up.
+const max_wide_steps = 1 << 18
+const max_moving_steps = 1 << 21
+
 // Where each of the starter's tokens is in a submission, or none if she didn't keep it.
-pub fn StarterLines.find(self, hers: [Symbol]) -> List<Int?> {
-  claim is_placing(result, @symbols, hers)
+pub fn StarterLines.find(self, hers: Work) -> List<Int?> {
+  claim is_placing(result, @work.symbols, hers.symbols)
 
-  // A whole copy of a line is left to her only if the line was found somewhere else.
-  claim every line in @lines {
-    every start in 0..hers.size {
-      if hers[start..].starts_with(@symbols[line.start..line.end]) {
-        has_place(result, line)
-          or any at in start..start + line.end - line.start { is_a_place(result, at) }
-      }
-    }
-  }
-
-  codes = hers.map(symbol => @codebook.code(symbol))
-  var found = Placing(@symbols, hers)
-  in_order = line_up(@slots, codes)
-  if in_order is some(places) { keep_all(edit found, 0, 0, places) }
-  whole = sightings(@groups, found, codes)
-
-  // If she has moved or removed some lines, the rest are looked for between the landmarks, and
-  // then between the lines that those led to.
-  if in_order is none {
-    landmarks = whole[..whole.partition_point(it => it.agreement >= landmark_agreement)]
-    place_whole(edit found, @groups, landmarks)
+  codes = hers.symbols.map(symbol => @codebook.code(symbol))
+  var found = Placing(@work.symbols, hers.symbols)
+  if line_up(@slots, codes) is some(places) {
+    keep_all(edit found, 0, 0, places)
+  } else {
+    // She has moved or removed some lines. The surest are found first, and narrow the search.
+    (lines, room) = (Span { start: 0, end: @lines.size }, Span { start: 0, end: codes.size })
+    @place_filled(edit found, lines, codes, room, :few_stretches, :wide)
+    @place_runs(edit found, hers)
     @place_missing(edit found, codes, :few_stretches)
+    @place_moved(edit found, codes)
+    for missing in @missing_lines(found) { @place_touching(edit found, missing) }
     @place_missing(edit found, codes, :few_lines)
+
+    // Without the short lines that were just found, a stretch may now be all there.
+    @place_moved(edit found, codes)
   }
 
-  place_whole(edit found, @groups, whole)
+  for missing in @missing_lines(found) { @place_alone(edit found, missing) }
   found.places
 }
 
 // Whether any of a line's tokens has been found.
-pub fn has_place(places: [Int?], line: Span) -> Bool {
-  line.start <= line.end <= places.size
-    and places[line.start..line.end].any(place => place is not none)
+fn has_place(places: [Int?], line: Span) -> Bool {
+  places[line.start..line.end].any(place => place is not none)
 }
 
-// Where the lines that have no place yet appear whole. Those that agree best come first.
-fn sightings(groups: [Group], found: Placing, codes: [Code]) -> List<Sighting> {
-  claim every index, group in groups {
-    is_done(group, found) or is_sighted(result, index, group, codes, codes.size)
-  }
-
-  var seen = List<Sighting>()
-  for index, group in groups {
-    if is_done(group, found) { continue }
-
-    pattern = group.pattern
-    for start, code in codes {
-      invariant is_sighted(seen, index, group, codes, start)
-      invariant every earlier in 0..index {
-        is_done(groups[earlier], found)
-          or is_sighted(seen, earlier, groups[earlier], codes, codes.size)
-      }
-
-      if code != pattern.line[0] or not codes[start..].starts_with(pattern.line) { continue }
-
-      place = Span { start, end: start + pattern.line.size }
-      before = codes[..start].common_suffix(pattern.before).size
-      after = codes[place.end..].common_prefix(pattern.after).size
-      seen.push(Sighting { group: index, place, agreement: before + pattern.line.size + after })
-    }
-  }
-
-  seen.sort_by(it => -it.agreement)
-  seen
-}
-
-fn is_done(group: Group, found: Placing) -> Bool {
-  group.lines.all(line => has_place(found.places, line))
-}
-
-// Every copy of a group's line that begins before `end` has been seen.
-spec fn is_sighted(seen: [Sighting], index: Int, group: Group, codes: [Code], end: Int) -> Bool {
-  every start in 0..min(end, codes.size) {
-    if codes[start..].starts_with(group.pattern.line) {
-      any it in seen {
-        it.group == index
-          and it.place.start == start
-          and it.place.end == start + group.pattern.line.size
-      }
-    }
-  }
-}
-
-fn place_whole(edit found: Placing, groups: [Group], whole: [Sighting]) {
+// Returns false unless a line that has no place yet is there whole, in tokens that are free.
+fn keep_whole(edit found: Placing, line: Span, start: Int) -> ignorable Bool {
   claim found.extends(old found)
-  claim every it in whole { is_settled(it, groups, found) }
 
-  var unplaced =
-    groups.map(it => it.lines.filter(line => not has_place(found.places, line)).reversed())
-  for done, Sighting { group, place, .. } in whole {
-    invariant every it in whole[..done] { is_settled(it, groups, found) }
-    invariant every index, it in groups {
-      every line in it.lines { has_place(found.places, line) or unplaced[index].has(line) }
+  end = start + line.size()
+  if found.hers.slice(start, end) != some(found.starter[line.start..line.end])
+      or has_place(found.places, line)
+      or found.is_kept[start..end].has(true) {
+    return false
+  }
+
+  for at in start..end { found.keep(line.start + at - start, at) }
+  true
+}
+
+// Places the lines that are whole inside a run, the longest run's first.
+fn StarterLines.place_runs(self, edit found: Placing, hers: Work) {
+  claim found.extends(old found)
+
+  for run in sure_runs(@work, hers).sorted_by(it => -Int(it.size)) {
+    for line in @lines[@lines.partition_point(it => it.start < run.left)..] {
+      if line.end > run.left + run.size { break }
+      keep_whole(edit found, line, line.start - run.left + run.right)
     }
-
-    if found.is_kept[place.start..place.end].has(true) { continue }
-
-    line = unplaced[group].pop() else continue
-    keep_whole(edit found, line, place)
   }
 }
 
-// Some of a sighting's tokens are taken, or none of its group's lines is left to take them.
-spec fn is_settled(sighting: Sighting, groups: [Group], found: Placing) -> Bool {
-  (any at in sighting.place.start..sighting.place.end { is_a_place(found.places, at) })
-    or (sighting.group < groups.size and is_done(groups[sighting.group], found))
+// Places the whole lines that touch what was found above or below the missing ones. Those between
+// may be gone, but not so many on both sides that any line would do.
+fn StarterLines.place_touching(self, edit found: Placing, missing: Span) {
+  claim found.extends(old found)
+
+  (start, end) = (@lines[missing.start].start, @lines[missing.end - 1].end)
+  (first, last) = @rooms_for(found, missing)
+  var at: Int = first.start, is_next = true
+  for index in missing.start..missing.end {
+    line = @lines[index]
+    is_near = min(line.start - start, end - line.end) < shortest_run or @is_stub(index + 1)
+    is_next = (is_next or is_near) and keep_whole(edit found, line, at)
+    if is_next { at += line.size() }
+  }
+
+  (at, is_next) = (last.end, true)
+  for line in reverse @lines[missing.start..missing.end] {
+    is_near = min(line.start - start, end - line.end) < shortest_run
+    is_next = (is_next or is_near) and keep_whole(edit found, line, at - line.size())
+    if is_next { at -= line.size() }
+  }
 }
 
-fn keep_whole(edit found: Placing, line: Span, place: Span) {
-  require line.start < line.end <= found.places.size
-    and place.end - place.start == line.end - line.start
-  claim found.extends(old found) and found.places[line.start] == place.start
+// A search gives up a very short line that has her code on both sides, such as a `pass` that she
+// left. If little else is missing there, it's believed wherever in its place it's whole.
+fn StarterLines.place_alone(self, edit found: Placing, missing: Span) {
+  claim found.extends(old found)
 
-  for offset in 0..line.end - line.start {
-    invariant found.extends(old found) and (offset == 0 or found.places[line.start] == place.start)
+  if @lines[missing.end - 1].end - @lines[missing.start].start >= shortest_run { return }
 
-    found.keep(line.start + offset, place.start + offset)
+  room = @rooms_for(found, missing).0
+  for line in @lines[missing.start..missing.end] {
+    for at in room.start..room.end {
+      if keep_whole(edit found, line, at) { break }
+    }
   }
+}
+
+fn StarterLines.is_stub(self, index: Int) -> Bool {
+  @lines.get(index) is some(line) and @slots[line.start..line.end].all(it => it.may_be_stand_in)
 }
 
 fn StarterLines.place_missing(self, edit found: Placing, codes: [Code], skipping: Skipping) {
   claim found.extends(old found)
 
-  for missing in @missing_lines(found) { @place_between(edit found, missing, codes, skipping) }
+  for missing in @missing_lines(found) {
+    (first, last) = @rooms_for(found, missing)
+    @place_filled(edit found, missing, codes, first, skipping, :in_place)
+    if first == last { continue }
+
+    placed = @lines[missing.start..missing.end].find_last_where(it => has_place(found.places, it))
+    rest = Span { start: missing.start + 1 + (placed else -1), end: missing.end }
+    @place_filled(edit found, rest, codes, @rooms_for(found, missing).1, skipping, :in_place)
+  }
 }
 
-// Looks for some lines after the one above them, and for any that are left before the one below.
-// Unless code was moved, that's the same place.
-fn StarterLines.place_between(
-  self,
-  edit found: Placing,
-  missing: Span,
-  codes: [Code],
-  skipping: Skipping,
-) {
+// Her free tokens after the line that's above some missing ones, and before the line that's below.
+// Unless code was moved, those are the same.
+fn StarterLines.rooms_for(self, found: Placing, missing: Span) -> (Span, Span) {
+  above = @place_of(found, missing.start - 1)?.end else 0
+  below = @place_of(found, missing.end)?.start else found.hers.size
+  free_after = found.is_kept[above..].find(true) else (found.hers.size - above)
+  last_kept = found.is_kept[..below].find_last(true) else -1
+  (Span { start: above, end: above + free_after }, Span { start: last_kept + 1, end: below })
+}
+
+// Each stretch that's found leaves others on both sides of it, which may have moved too.
+fn StarterLines.place_moved(self, edit found: Placing, codes: [Code]) {
   claim found.extends(old found)
 
-  above = @place_of(found, missing.start - 1)?.end else 0
-  below = @place_of(found, missing.end)?.start else codes.size
-  first_end = above + (found.is_kept[above..].find(true) else (codes.size - above))
-  @place_filled(edit found, missing, codes, Span { start: above, end: first_end }, skipping)
-  if first_end == below { return }
+  loop {
+    free = found.is_kept.count(is_kept => not is_kept)
+    if Int(free) * found.places.count(place => place is none) > max_moving_steps { return }
 
-  last_placed = @lines[..missing.end].find_last_where(line => has_place(found.places, line)) else -1
-  last_kept = found.is_kept[..below].find_last(true) else -1
-  rest = Span { start: last_placed + 1, end: missing.end }
-  @place_filled(edit found, rest, codes, Span { start: last_kept + 1, end: below }, skipping)
+    rooms = stretches(found.is_kept.map(is_kept => not is_kept))
+      .filter(room => room.size() >= lightest_move)
+    for missing in @missing_lines(found) {
+      (first, last) = @rooms_for(found, missing)
+      for room in rooms {
+        if room == first or room == last or found.is_kept[room.start..room.end].has(true) {
+          continue
+        }
+
+        @place_filled(edit found, missing, codes, room, :few_stretches, :elsewhere)
+        if found.is_kept[room.start..room.end].has(true) { break }
+      }
+    }
+
+    if found.is_kept.count(is_kept => not is_kept) == free { return }
+  }
 }
 
 fn StarterLines.place_filled(
@@ -268,16 +216,22 @@ fn StarterLines.place_filled(
   codes: [Code],
   room: Span,
   skipping: Skipping,
+  kind: Room,
 ) {
   claim found.extends(old found)
 
   lines = @lines[wanted.start..wanted.end]
   last = lines.last() else return
-  if skipping == :few_lines and room.end - room.start > small_room { return }
+  (slots, hers) = (@slots[lines[0].start..last.end], codes[room.start..room.end])
+  is_crowded = skipping == :few_lines and hers.size > small_room
+  if is_crowded and slots.size < 2 * shortest_run { return }
 
-  slots = @slots[lines[0].start..last.end]
-  places = line_up(slots, codes[room.start..room.end], skipping: skipping) else return
-  keep_all(edit found, lines[0].start, room.start, places)
+  is_wide = is_crowded or kind == :wide
+  if is_wide and Int(slots.size) * hers.size > max_wide_steps { return }
+
+  places = line_up(slots, hers, skipping: skipping) else return
+  sure = believed(slots, places, if is_wide { :wide } else { kind }, hers.size)
+  keep_all(edit found, lines[0].start, room.start, sure)
 }
 
 // Records where the starter's tokens from `first` on were lined up, among hers from `offset` on.
@@ -298,15 +252,5 @@ fn StarterLines.place_of(self, found: Placing, index: Int) -> Span? {
 
 // The stretches of lines that have no place yet.
 fn StarterLines.missing_lines(self, found: Placing) -> List<Span> {
-  var missing = List<Span>()
-  for index, line in @lines {
-    if has_place(found.places, line) { continue }
-    if edit missing.last() is some(last) and last.end == index {
-      last.end += 1
-    } else {
-      missing.push(Span { start: index, end: index + 1 })
-    }
-  }
-
-  missing
+  stretches(@lines.map(line => not has_place(found.places, line)))
 }

@@ -20,10 +20,10 @@ table Line  | python: Str                | java: Str {
 }
 
 // The first line of a function, which she leaves whole.
-table Heading | python: Str       | java: Str {
-  first       | "def f(x, y):"    | "void f(char x) \{"
-  second      | "class C(x, y):"  | "class C extends B, A \{"
-  third       | "async def g(x):" | "static long g(long x) \{"
+table Heading | python: Str      | java: Str {
+  first       | "def f(x, y):"   | "void f(char x) \{"
+  second      | "class C(x, y):" | "class C extends B, A \{"
+  third       | "except (E, F):" | "static long g(long x) \{"
 }
 
 table Blank   | python: Str | java: Str {
@@ -89,7 +89,7 @@ fn exercise(language: Language, steps: [Step]) -> (Text, List<Written>) {
 
 fn set_aside(language: Language, starter: Str, code: Str) -> List<Bool> {
   hers = symbols(language, code)
-  places = StarterLines(shapes(language, starter)).find(hers)
+  places = StarterLines(shapes(language, starter)).find(Work(hers))
   var is_set_aside = List.filled(hers.size, false)
   for at in places.filter_map(place => place) { is_set_aside[at] = true }
   is_set_aside
@@ -108,7 +108,7 @@ fn shown(language: Language, code: Str, is_given: [Bool]) -> Text {
 
 type Turn = Int where 0 <= it <= 2
 
-test "whichever lines she removes or rewrites, and wherever she puts a function, the rest are found" (
+test "whichever lines she removes or rewrites, those that are still in their places are found" (
   steps: List<Step>,
   turn: Turn,
   is_reversed: Bool,
@@ -120,8 +120,12 @@ test "whichever lines she removes or rewrites, and wherever she puts a function,
   found = set_aside(language, starter, code)
   for at, is_set_aside in found { expect is_given[at] or not is_set_aside }
 
-  // In a longer function, README.md lets a line count as hers if its neighbors are gone.
-  if functions.all(it => it.is_given.size <= 64) {
+  // Otherwise README.md lets a short line count as hers, if it's moved or its neighbors are gone.
+  gone = symbols(language, starter).size - is_given.count(it => it)
+  if turn == 0
+      and not is_reversed
+      and functions.all(it => it.is_given.size <= 64)
+      and (gone < 16 or gone * is_given.count(it => not it) < 256) {
     expect shown(language, code, found) == shown(language, code, is_given)
   }
 }
@@ -135,25 +139,36 @@ test "moving single lines never costs her a token of her own" (steps: List<Step>
     == shown(language, code, List.filled_by(found.size, at => found[at] and is_given[at]))
 }
 
-test "lines that she leaves whole are found in any order, whichever others she removes" (
-  steps: List<(Line, Fate, u8)>,
+test "lines that she leaves whole are found in order, whichever others she removes" (
+  steps: List<(Line, Bool)>,
 ) {
   language = each(Language.python, Language.java)
-  var starter = "", parts = List<(u8, Written)>()
-  for index, (line, fate, rank) in steps {
+  var starter = "", hers = Written {}
+  for index, (line, is_kept) in steps {
     if steps[..index].any(it => it.0 == line) { continue }
 
     whole = (if language == :python { line.python } else { line.java }).replace("@", "9")
     starter += "{whole}\n"
-    var part = Written {}
-    if fate is :filled | :followed | :moved { part.add(language, whole, true) }
-    if fate is :followed | :rewritten { part.add(language, "assert 7", false) }
-    parts.push((rank, part))
+    if is_kept { hers.add(language, "{whole}\n", true) }
   }
 
-  Written { code, is_given } = joined(parts.sorted_by(it => it.0).map(it => it.1))
-  expect shown(language, code, set_aside(language, starter, code))
-    == shown(language, code, is_given)
+  expect not set_aside(language, starter, hers.code).has(false)
+}
+
+test "functions that she has filled in are found in any order, if they're long enough" {
+  (blank, turn) = (each(Blank.all), each(0..3))
+  steps = List.filled_by(Line.all.size, at => Step {
+    line: Line.all[at],
+    under: Heading.all[at % 3],
+    blank,
+    answer: :sum,
+    fate: :filled,
+  })
+
+  (starter, functions) = exercise(:java, steps)
+  turned = functions[turn..] + functions[..turn]
+  Written { code, is_given } = joined(each(turned, turned.reversed()))
+  expect shown(:java, code, set_aside(:java, starter, code)) == shown(:java, code, is_given)
 }
 
 // Placing panics at a place that's taken or has another symbol, so this tries it on long starters,

@@ -188,6 +188,31 @@ pub fn common_runs(left: Work, right: Work) -> List<Run> {
   runs
 }
 
+// The shared runs that leave no doubt where they belong: somewhere in each are 16 tokens that both
+// works have equally often, and the nth of one is the nth of the other. Unlike all the common runs,
+// these are few even in a table of data. They may overlap.
+pub fn sure_runs(left: Work, right: Work) -> List<Run> {
+  claim every run in result { is_shared(run, left.symbols, right.symbols) }
+
+  var runs = List<Run>(), start = 0
+  while start < left.fingerprints.size {
+    repeats = left.positions[left.fingerprints[start]]
+    if right.positions.get(left.fingerprints[start]) is some(others)
+        and others.size == repeats.size {
+      at = others[repeats.partition_point(it => it < start)]
+      run = run_through(left.symbols, start, right.symbols, at)
+      if run.size >= shortest_run {
+        runs.push(run)
+        start = run.left + run.size - shortest_run
+      }
+    }
+
+    start += 1
+  }
+
+  runs
+}
+
 fn run_through(left: [Symbol], left_at: Size, right: [Symbol], right_at: Size) -> Run {
   claim result.right - result.left == right_at - left_at
   claim result.left <= left_at <= result.left + result.size

@@ -1,0 +1,72 @@
+// Says which of the lines that a search found to believe. Among all that she wrote, a few will pass
+// for some of those that she deleted, so a line is believed only along with its neighbors.
+import ./slots { Slot }
+import ./spans { Span, stretches }
+import ./work { shortest_run }
+
+// Where the lines were looked for. A wide room is all of her work, or so much that only a search
+// that finds nearly every line can be believed.
+pub type Room = wide | in_place | elsewhere
+
+// Each token that she deleted has a chance to pass for each that she wrote.
+const few_chances = shortest_run * shortest_run
+
+// A stretch of lines that's all there, but elsewhere, needs this much weight.
+pub const lightest_move = 6
+
+// `places` are among `size` tokens of hers. Returns them without those that may be chance.
+pub fn believed(slots: [Slot], take places: List<Int?>, room: Room, size: Int) -> List<Int?> {
+  lines = lines_in(slots)
+  is_there = lines.map(line => {
+    every at in line.start..line.end { places[at] is not none or slots[at].may_be_stand_in }
+  })
+
+  blocks =
+    stretches(is_there).map(it => Span { start: lines[it.start].start, end: lines[it.end - 1].end })
+  deleted = slots.size - blocks.sum(block => block.size())
+  written = size - places.count(place => place is not none)
+  is_little_deleted =
+    deleted < shortest_run or (lines.size > 2 and is_there.count(it => not it) == 1)
+  is_believed = match room {
+    :wide => is_little_deleted
+    :in_place => is_little_deleted or 3 * deleted <= slots.size or deleted * written < few_chances
+    :elsewhere => deleted == 0 and lines.size > 1 and weight(slots, places) >= lightest_move
+  }
+
+  if is_believed { return places }
+  if room == :wide { return [] }
+
+  for Span { start, end } in blocks {
+    if weight(slots[start..end], places[start..end]) < shortest_run {
+      places[start..end].fill(none)
+    }
+  }
+
+  places
+}
+
+fn lines_in(slots: [Slot]) -> List<Span> {
+  var lines = List<Span>()
+  for index, slot in slots {
+    if slot.starts_line { lines.push(Span { start: index, end: index }) }
+    lines[lines.size - 1].end += 1
+  }
+
+  lines
+}
+
+// The tokens that were found, less two for each stretch of her code between them. A stub such as
+// `pass` is there to be replaced, so it counts as found.
+fn weight(slots: [Slot], places: [Int?]) -> Int {
+  var total = 0, next: Int? = none
+  for index, place in places {
+    if place is some(at) {
+      total += if next is none or next == at { 1 } else { -1 }
+      next = at + 1
+    } else if slots[index].starts_line and (slots.get(index + 1)?.starts_line else true) {
+      (total, next) = (total + 1, none)
+    }
+  }
+
+  total
+}
