@@ -49,6 +49,18 @@ pub fn c_answer(condition: Str = "i < n", index: Str = "i") -> Text {
 
 pub const long_index = "(i * 7 + n / 2 - 1) % n + i % 3 * 2"
 
+pub const mark_check = "    if m < 0 or m > 100:\n      raise ValueError('bad mark')\n"
+
+pub const plain_mean = """
+  def mean(marks):
+    total = 0
+    for m in marks:
+      total += m
+    return total / len(marks)
+  """
+
+pub const checked_mean = plain_mean.replace("in marks:\n", "in marks:\n{mark_check}")
+
 // These have 18 and 16 tokens.
 pub const idiom = "total = 0\nfor m in marks:\n    total += m * 2\nprint(total)\n"
 pub const odd = "while n >= 1: n = n // 2 - k * 7\n"

@@ -3,9 +3,10 @@ import test_tabs { css, open_tab, wait }
 import ../reading/language { Language }
 import ../reading/tokens { symbols }
 import ../review/assignment { Assignment, Excerpt }
-import ../review/helpers { line }
+import ../review/helpers { assignment_of, checked_mean, line, mark_check, plain_mean }
 import ./steps {
-  go_to, open_new, open_sample, paste_lesson, paste_submission, queue_of, teach_the_sort,
+  choose_pair, open_saved, go_to, open_new, open_sample, paste_lesson, paste_submission, queue_of,
+  teach_the_sort,
 }
 
 with test_tabs
@@ -73,6 +74,40 @@ test "she's told that a passage counts again just when all of it does" {
   expect tab.is_visible("That passage counts again.") == (counted == 40)
   go_to(tab, "Homework")
   expect tab.texts(css("tbody td"))[1] == "{counted}"
+}
+
+test "a lesson is found with another inside it, whichever was taught first" {
+  set_time_limit(120s)
+  lessons: List<(Str, Str)> = [("Function", plain_mean), ("Check", mark_check)]
+  tab = open_saved(assignment_of([checked_mean, checked_mean]))
+  go_to(tab, "Taught")
+  for (title, code) in each(lessons, lessons.reversed()) { paste_lesson(tab, title, code) }
+  expect tab.texts(css(".lesson hgroup p")) == ["Used by A and B.", "Used by A and B."]
+  expect queue_of(tab) == []
+  go_to(tab, "Homework")
+  expect tab.texts(css("tbody td"))[..4] == ["A", "0", "0", "41"]
+
+  go_to(tab, "Taught")
+  tab.click("Count it again: Function")
+  expect queue_of(tab) == ["A & B 100%"]
+  go_to(tab, "Homework")
+  expect tab.texts(css("tbody td"))[..4] == ["A", "25", "0", "16"]
+}
+
+test "a passage that's marked around a lesson covers those who lack that lesson" {
+  set_time_limit(120s)
+  tab = open_saved(assignment_of([checked_mean, checked_mean, plain_mean, plain_mean]))
+  go_to(tab, "Taught")
+  paste_lesson(tab, "Check", mark_check)
+  expect queue_of(tab).map(row => row.ends_with(" 100%")) == List.filled(6, true)
+
+  choose_pair(tab, "A & B")
+  tab.click("Taught in class: lines 1–7")
+  expect tab.is_visible("This is in the work of A, B, C, and D.")
+  tab.click("Mark as taught")
+  expect queue_of(tab) == []
+  go_to(tab, "Taught")
+  expect tab.texts(css(".lesson hgroup p")) == ["Used by A and B.", "Used by A, B, C, and D."]
 }
 
 test "Undo brings a lesson back though the language has been changed meanwhile" {
