@@ -2,7 +2,7 @@ import ../reading/language { Language }
 import ../reading/tokens { symbols }
 import ../sample/sample { sample_class }
 import ./assignment { Assignment, Lesson, Material }
-import ./helpers { c_answer, c_starter, class_of, line, long_index }
+import ./helpers { assignment_of, c_answer, c_starter, class_of, line, long_index }
 
 fn after_teaching(take material: Material, versions: [Excerpt]) -> Analysis {
   material.lessons.push(Lesson { id: 99, title: "", versions })
@@ -67,6 +67,64 @@ test "what's taught counts for nobody, whichever starter lines they kept, or whe
   everyone = Material { ..class_of([codes[0], codes[1], codes[2]]), starter }
   expect after_teaching(everyone, versions_of(pair, run)).papers.map(it => it.own.size) == [0, 0, 0]
   expect students_with(Analysis(everyone), versions_of(pair, run)) == ["0", "1", "2"]
+}
+
+// A lesson's lines, by their lengths, and where it goes among those of the earlier lessons. She may
+// have used only the middle of it.
+type Insert { first: Terms, others: List<Terms>, at: u8, rank: u8, is_part: Bool }
+
+// All lines begin and end alike, so that one lesson runs on into the next by chance.
+fn sum_of(number: Int, terms: Terms) -> Text { "x = {number}{" + {number}".repeat(terms)};\n" }
+
+fn Insert.lines(self, number: Int) -> List<Text> {
+  all = [@first] + @others.first_items(3)
+  List.filled_by(all.size, at => sum_of(10 * number + at, all[at]))
+}
+
+test "lessons count for nothing however they're nested, and in whichever order they were taught" (
+  inserts: List<Insert>,
+  starter_at: u8,
+) {
+  var lines = List<Text>(), lessons = List<(u8, Text)>()
+  for number, insert in inserts.first_items(8) {
+    at = insert.at % (lines.size + 1)
+    lines = lines[..at] + insert.lines(number) + lines[at..]
+    code = insert.lines(number).join("")
+    is_part = insert.is_part and symbols(:python, code).size >= 16
+    lessons.push((insert.rank, if is_part { line(998) + code + line(999) } else { code }))
+  }
+
+  starter = each("", "import os\n")
+  lines.insert(starter_at % (lines.size + 1), starter)
+  var assignment = assignment_of(["del a\n{lines.join("")}del b", "del c"])
+  assignment.set_starter(starter)
+  for (_, code) in lessons.sorted_by(it => it.0) { assignment.teach_code("", code) }
+  analysis = Analysis(assignment.material)
+  paper = analysis.papers[0]
+  expect paper.own.map(at => "{paper.spelling(paper.tokens[at])}") == ["del", "a", "del", "b"]
+  for lesson in assignment.material.lessons {
+    expect students_with(analysis, lesson.versions) == ["A"]
+  }
+}
+
+test "a lesson covers everyone who has its outer lines, whichever inner lessons it was taught with" (
+  checks: List<(Terms, Terms, Bool, Bool)>,
+  is_outer_first: Bool,
+) {
+  var taught = line(997), hers = line(997), inner = List<Text>()
+  for number, (terms, terms_below, is_in_lesson, is_in_hers) in checks.first_items(5) {
+    (check, below) = (sum_of(number, terms), sum_of(100 + number, terms_below))
+    inner.push(check)
+    taught += if is_in_lesson { check + below } else { below }
+    hers += if is_in_hers { check + below } else { below }
+  }
+
+  var assignment = assignment_of([hers])
+  for code in if is_outer_first { [taught] + inner } else { inner + [taught] } {
+    assignment.teach_code("", code)
+  }
+
+  expect Analysis(assignment.material).papers[0].own.is_empty()
 }
 
 test "the answers to some blanks can be taught, and the starter's part stays the starter's" {
