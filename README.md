@@ -21,7 +21,7 @@ It's written in Stet, whose pages are experimental. It has been tried only in Ch
 ## How it scores
 
 - A token is a word, a number, a string or a punctuation mark. All names are alike, including those of functions, and so are all strings, including C++'s raw ones. An f-string is one string, whatever is in its braces, and `10'000` is one number. In C and C++, a backslash carries a `//` comment on to the next line. A Python docstring is a comment, whether it's below its `def` or `class` or on the same line. Any other string after a colon counts.
-- A token is set aside if it's in a run of 16 that the starter code or a taught passage also has, or in a whole copy of one that's shorter. Taught code is also looked for with the starter's tokens left out. Each starter line that a student kept is also set aside once, however short it is, and so is what she kept of a line that she filled in.
+- A token is set aside if it's in a run of 16 that the starter code or a taught passage also has, or in a whole copy of one that's shorter. Taught code is also looked for with the starter's tokens left out, and with other taught code running through it, however deep and whichever was taught first. A lesson that has a shorter one in it also covers a student who lacks the shorter one, if 16 tokens are left. Each starter line that a student kept is also set aside once, however short it is, and so is what she kept of a line that she filled in.
 - What's left is matched in runs of at least 16 tokens, longest first. A run goes straight past code that was set aside, and may pick up a few tokens by chance at each end.
 - The score is the share of both students' remaining tokens that are matched, rounded down. So marking a passage as taught can also raise a score, if only one of the two had used it.
 - A verdict stands until the teacher changes it or removes a student, even if the score falls to nothing.
@@ -99,18 +99,18 @@ The proofs are about the answers that the page works out. They don't rule out a 
 
 **Starter code and taught passages contribute nothing.**
 - Proved: wherever a student's file has 16 tokens in a row from the starter or from a lesson, or the whole of a shorter one, those tokens aren't compared. A lesson is also found if starter code runs through it.
-- That doesn't cover a lesson that another lesson runs through. Its pieces of under 16 tokens can still count, and can together make a passage (REVIEWS.md).
+- Only tested: that a lesson is found with other taught code running through it, or without a shorter lesson that it had in it, and that its card then names the student. Code inside it that's too short to be recognized, such as one line of a longer lesson, still breaks it in two.
 - Proved: tokens that the page takes for a starter line aren't compared.
 - Only tested: that it finds the starter's lines, in the right places, when she fills in, removes, rewrites or moves some.
 - Proved: marking code as taught sets all of it aside for both students of the pair, and the lesson has nothing from before or after it. The lesson stays as it is until you let it count again or change the language.
-- Only tested: that the marked code is the lines that you chose, that it covers other students who kept different starter lines in it, and that a lesson is as it was if you change the language back.
+- Only tested: that the marked code is the lines that you chose, that it covers other students who have different starter lines or taught code in it, and that a lesson is as it was if you change the language back.
 - Code that's pasted from class, or was taught under another language, is read as a whole program, or in Python as rows if its lines end in commas. If pasted code has starter lines in it, its pieces of under 16 tokens may still count for a student who kept different ones. Marking the passage avoids that.
 - Only tested: a lesson that was saved while the page misread a string, a number or a comment in it is also looked for as its code reads now. If it begins or ends partway through one of those, or has starter lines in it, some of it may count until it's marked again.
 
 **A student's own code is kept.**
-- Proved: a token is compared unless it's in a run or a whole copy from the starter or a lesson, or is taken for a starter line. The starter's lines never take more of her `if`s, names or commas than the starter has.
+- Proved: a token is compared unless it's in a run or a whole copy from the starter or a lesson, or is taken for a starter line. A lesson's run may be interrupted by given code. What's left of a lesson without the shorter ones in it counts as a lesson too, and working that out is only tested. The starter's lines never take more of her `if`s, names or commas than the starter has.
 - Runs and copies have no such limit, and go by shape. So a very short starter or lesson can take much of her own code, and one that's a single name takes all her names (REVIEWS.md).
-- Checked on every call: a starter line takes only tokens like its own, and takes none twice.
+- Checked on every call: a starter line takes only tokens like its own, and takes none twice. An interrupted run is really a lesson's, and has none of her own tokens in between.
 - Only tested: that what she loses to the starter's lines is really theirs, and not a lookalike of her own. The limits are under Blanks in the starter, and Starter code that a student deleted or moved.
 
 **No token is counted twice in a match.**
@@ -153,7 +153,7 @@ In site/src, the first three folders have the rules and their claims, with no va
 | | |
 |-|-|
 | reading/ | Turns code into tokens. disguises.stet has the proofs about names and comments. |
-| comparing/ | Sets given code aside, and matches two works. blanks.stet lines a submission up with the starter, evidence.stet says which of those lines to believe, and placing.stet checks their places. |
+| comparing/ | Sets given code aside, and matches two works. blanks.stet lines a submission up with the starter, evidence.stet says which of those lines to believe, and placing.stet checks their places. nesting.stet finds lessons inside one another. |
 | review/ | The assignment, its scores, aligned passages, lessons and notes. census.stet counts who has each run, rarity.stet finds the rare tokens, shares.stet counts them for each student, and groups.stet splits the queue. analysis_proofs.stet proves that a disguise moves no score, groups_proofs.stet that it moves no pair, and shares_proofs.stet that it moves no student's figure. |
 | desk.stet | The page's state, and saving it. |
 | screens/ | The views, with their styles and page tests. |

@@ -1,6 +1,7 @@
 // Tells a student's own tokens from those that everyone was given.
 import ../reading/pieces { Symbol }
 import ../reading/tokens { Shape }
+import ./nesting { Finding, Lessons }
 import ./placing { count_placed, is_a_place, takes_no_more }
 import ./starter_lines { StarterLines, are_lines_of }
 import ./work { Work, appears_in, shortest_run }
@@ -11,19 +12,19 @@ pub type Origin = own | starter | taught
 pub type Given {
   pub readonly starter: Work,
   pub readonly lines: StarterLines,
-  pub readonly lessons: List<Work>,
+  pub readonly lessons: Lessons,
 }
   claim @lines.work.symbols == @starter.symbols
 
 pub fn Given.new(starter: [Shape], lessons: [List<Symbol>]) -> Given {
   claim result.starter.symbols == starter.map(token => token.symbol)
   claim are_lines_of(result.lines.lines, starter)
-  claim result.lessons.map(lesson => lesson.symbols) == lessons
+  claim result.lessons.works.map(lesson => lesson.symbols).starts_with(lessons)
 
   Given {
     starter: Work(starter.map(token => token.symbol)),
     lines: StarterLines(starter),
-    lessons: lessons.map(lesson => Work(lesson)),
+    lessons: Lessons(lessons),
   }
 }
 
@@ -51,7 +52,7 @@ pub proof fn comes_from_itself(symbols: [Symbol], start: Int, end: Int, at: Int)
 }
 
 pub spec fn Given.accounts_for(self, symbols: [Symbol], at: Int) -> Bool {
-  comes_from(symbols, at, @starter.symbols) or is_taught(symbols, at, @lessons)
+  comes_from(symbols, at, @starter.symbols) or is_taught(symbols, at, @lessons.works)
 }
 
 spec fn is_taught(symbols: [Symbol], at: Int, lessons: [Work]) -> Bool {
@@ -79,13 +80,63 @@ spec fn shows_taught(origins: [Origin], symbols: [Symbol], lessons: [Work]) -> B
   }
 }
 
+// Beyond those, a token is taught only if it's in a run of a lesson that just given code
+// interrupts.
+spec fn shows_nested(
+  origins: [Origin],
+  plain: [Origin],
+  symbols: [Symbol],
+  lessons: [Work],
+) -> Bool {
+  origins.size == plain.size and every at, origin in origins {
+    origin == plain[at]
+      or (plain[at] == :own and origin == :taught and any places: List<Int> {
+        places.has(at) and is_run(places, symbols, lessons) and has_none_own(places, origins)
+      })
+  }
+}
+
+fn is_run(places: [Int], symbols: [Symbol], lessons: [Work]) -> Bool {
+  (every index, at in places {
+    0 <= at < symbols.size and (index == 0 or places[index - 1] < at)
+  })
+    and lessons.any(lesson => {
+      places.size == min(shortest_run, lesson.symbols.size)
+        and repeats(Work(places.map(at => symbols[at])), 0, lesson)
+    })
+}
+
+// From the first of the places to the last.
+fn has_none_own(places: [Int], origins: [Origin]) -> Bool {
+  places.first() is some(first)
+    and places.last() is some(last)
+    and 0 <= first
+    and last < origins.size
+    and every at in first..=last { origins[at] != :own }
+}
+
 pub fn Given.origins(self, symbols: [Symbol]) -> List<Origin> {
   claim result.size == symbols.size
   claim every at in 0..symbols.size {
     if @accounts_for(symbols, at) { result[at] != :own }
   }
 
-  claim @spares(symbols, result) and shows_taught(result, symbols, @lessons)
+  claim @spares(symbols, result)
+  claim shows_nested(result, @plain_origins(symbols), symbols, @lessons.works)
+
+  var origins = @plain_origins(symbols)
+  mark_nested(edit origins, symbols, @lessons)
+  origins
+}
+
+// The origins, but for lessons that have other taught code running through them.
+fn Given.plain_origins(self, symbols: [Symbol]) -> List<Origin> {
+  claim result.size == symbols.size
+  claim every at in 0..symbols.size {
+    if @accounts_for(symbols, at) { result[at] != :own }
+  }
+
+  claim @spares(symbols, result) and shows_taught(result, symbols, @lessons.works)
   claim if @lines.find(Work(symbols)) returns places {
     every at in 0..symbols.size {
       (result[at] == :starter)
@@ -98,7 +149,7 @@ pub fn Given.origins(self, symbols: [Symbol]) -> List<Origin> {
   var origins = List.filled(symbols.size, Origin.own)
   mark_places(edit origins, places)
   mark(edit origins, whole, @starter, :starter)
-  mark_taught(edit origins, whole, @lessons)
+  mark_taught(edit origins, whole, @lessons.works)
   prove every symbol: Symbol {
     range_list(0, symbols.size).count(
       at => symbols[at] == symbol
@@ -139,6 +190,31 @@ pub fn mark_taught(edit origins: List<Origin>, whole: Work, lessons: [Work]) {
   prove range_list(0, origins.size).filter(at => origins[at] != :starter) == rest by {
     prove positions == range_list(0, origins.size)
   }
+}
+
+// The search is clever and unproved, so each run that takes a token of hers is checked here.
+fn mark_nested(edit origins: List<Origin>, symbols: [Symbol], lessons: Lessons) {
+  claim shows_nested(origins, old origins, symbols, lessons.works)
+
+  for Finding { places, .. } in runs_in(symbols, origins, lessons) {
+    invariant shows_nested(origins, old origins, symbols, lessons.works)
+
+    if places.all(at => origins[at] != :own) { continue }
+
+    origins = List.filled_by(origins.size, at => {
+      if origins[at] == :own and places.has(at) { Origin.taught } else { origins[at] }
+    })
+
+    if not is_run(places, symbols, lessons.works) or not has_none_own(places, origins) {
+      panic("the search finds only runs of a lesson, with nothing of her own in between")
+    }
+  }
+}
+
+// The runs of the lessons in a work, where `origins` has at least those that have no gaps.
+pub fn runs_in(symbols: [Symbol], origins: [Origin], lessons: Lessons) -> List<Finding> {
+  if not origins.has(:taught) { return [] }
+  lessons.find(symbols, origins.map(it => it == :starter), origins.map(it => it == :taught))
 }
 
 fn taught_in(work: Work, lessons: [Work]) -> List<Origin> {

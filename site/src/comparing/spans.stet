@@ -17,3 +17,17 @@ pub fn stretches(is_wanted: [Bool]) -> List<Span> {
 
   found
 }
+
+// Joins those that overlap or touch.
+pub fn merged(spans: [Span]) -> List<Span> {
+  var joined = List<Span>()
+  for span in spans.sorted_by(it => it.start) {
+    if edit joined.last() is some(last) and span.start <= last.end {
+      last.end = max(last.end, span.end)
+    } else {
+      joined.push(span)
+    }
+  }
+
+  joined
+}

@@ -37,7 +37,12 @@ pub fn Pair.summary(self) -> Text {
 }
 
 // `pairs` has every pair, even if it shares nothing, with the most alike first.
-pub type Analysis { pub readonly papers: List<Frozen<Paper>>, pub readonly pairs: List<Pair> }
+pub type Analysis {
+  pub readonly papers: List<Frozen<Paper>>,
+  pub readonly pairs: List<Pair>,
+  // Every version of every lesson.
+  pub readonly taught: List<List<Symbol>>,
+}
 
 pub fn Analysis.new(material: Material) -> Analysis {
   // Each submission is read against this assignment's own starter and lessons.
@@ -80,7 +85,7 @@ pub fn Analysis.new(material: Material) -> Analysis {
 
   var pairs = pairs_of(papers)
   pairs.sort_by(pair => -pair.score)
-  Analysis { papers, pairs }
+  Analysis { papers, pairs, taught: taught_in(material) }
 }
 
 // Whether a token is in a run from the starter, or from any version of any lesson.
@@ -95,11 +100,13 @@ fn given_in(material: Material) -> Given {
   spec starter = shapes_of(material.language, material.starter.char_list())
   claim result.starter.symbols == starter.map(token => token.symbol)
   claim are_lines_of(result.lines.lines, starter)
-  claim result.lessons.map(lesson => lesson.symbols)
-    == material.lessons.flat_map(lesson => lesson.versions.map(it => it.symbols))
+  claim result.lessons.works.map(lesson => lesson.symbols).starts_with(taught_in(material))
 
-  taught = material.lessons.flat_map(lesson => lesson.versions.map(it => it.symbols))
-  Given(shapes(material.language, material.starter), taught)
+  Given(shapes(material.language, material.starter), taught_in(material))
+}
+
+fn taught_in(material: Material) -> List<List<Symbol>> {
+  material.lessons.flat_map(lesson => lesson.versions.map(it => it.symbols))
 }
 
 spec fn is_pair_of(pair: Pair, left: Frozen<Paper>, right: Frozen<Paper>) -> Bool {

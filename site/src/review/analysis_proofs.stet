@@ -113,9 +113,8 @@ pub proof fn no_note_is_out_of_reach(assignment: Assignment, first: Int, second:
 
 proof fn accounts_for_what_was_given(material: Material, given: Given, symbols: [Symbol]) {
   require given.starter.symbols == symbols_of(material.language, material.starter.char_list())
-  require given.lessons.map(lesson => lesson.symbols)
-    == material.lessons.flat_map(lesson => lesson.versions.map(it => it.symbols))
+  require given.lessons.works.map(lesson => lesson.symbols).starts_with(taught_in(material))
   claim every at: Int {
-    given.accounts_for(symbols, at) == was_given(material, symbols, at)
+    if was_given(material, symbols, at) { given.accounts_for(symbols, at) }
   }
 }

@@ -1,5 +1,6 @@
 // Turns a shared passage, or some of its lines, into a lesson.
-import ../comparing/origins { comes_from, comes_from_itself, mark_taught }
+import ../comparing/nesting { Lessons }
+import ../comparing/origins { Origin, comes_from, comes_from_itself, mark_taught, runs_in }
 import ../comparing/work { Run, Work, shortest_run }
 import ../reading/pieces { Symbol }
 import ./analysis { Analysis, Pair }
@@ -15,8 +16,8 @@ pub fn part_on(pair: Pair, run: Run, lines: LineRange) -> Run {
   Run { left: run.left + skipped, right: run.right + skipped, size }
 }
 
-// Both students' versions of a run, with and without the starter code that runs through it, since
-// others may have kept different lines of that. No two of the versions read the same.
+// Both students' versions of a run, with and without the starter code and the taught code that run
+// through it, since others may have different lines of those. No two of the versions read the same.
 pub fn versions_of(pair: Pair, run: Run) -> List<Excerpt> {
   require run.size > 0
 
@@ -31,8 +32,9 @@ pub fn versions_of(pair: Pair, run: Run) -> List<Excerpt> {
 
   var versions: List<Excerpt> = [excerpt(pair.left, run.left, run.size)]
   add_version(edit versions, excerpt(pair.right, run.right, run.size))
-  add_version(edit versions, without_starter(pair.left, run.left, run.size))
-  add_version(edit versions, without_starter(pair.right, run.right, run.size))
+  add_version(edit versions, without([:starter], pair.left, run.left, run.size))
+  add_version(edit versions, without([:starter], pair.right, run.right, run.size))
+  add_version(edit versions, without([:starter, :taught], pair.left, run.left, run.size))
   versions
 }
 
@@ -49,14 +51,20 @@ spec fn covers(versions: [Excerpt], paper: Paper, start: Int, size: Int) -> Bool
   }
 }
 
-// It goes from the first of these own tokens to the last, with or without the starter's.
+// It goes from the first of these own tokens to the last, with or without those that were given.
 spec fn is_excerpt(version: Excerpt, paper: Paper, start: Int, size: Int) -> Bool {
   0 <= start < start + size <= paper.own.size
     and (version.symbols == paper.symbols()[paper.own[start]..paper.own[start + size - 1] + 1]
-      or version.symbols
-        == range_list(paper.own[start], paper.own[start + size - 1] + 1)
-          .filter(at => paper.origins[at] != :starter)
-          .map(at => paper.tokens[at].symbol))
+      or version.symbols == symbols_without([:starter], paper, start, size)
+      or version.symbols == symbols_without([:starter, :taught], paper, start, size))
+}
+
+spec fn symbols_without(left_out: [Origin], paper: Paper, start: Int, size: Int) -> [Symbol] {
+  require 0 <= start < start + size <= paper.own.size
+
+  range_list(paper.own[start], paper.own[start + size - 1] + 1)
+    .filter(at => not left_out.has(paper.origins[at]))
+    .map(at => paper.tokens[at].symbol)
 }
 
 fn excerpt(paper: Paper, start: Int, size: Int) -> Excerpt {
@@ -84,16 +92,17 @@ fn excerpt(paper: Paper, start: Int, size: Int) -> Excerpt {
   }
 }
 
-fn without_starter(paper: Paper, start: Int, size: Int) -> Excerpt {
+fn without(left_out: [Origin], paper: Paper, start: Int, size: Int) -> Excerpt {
   proved require size > 0
-  claim is_excerpt(result, paper, start, size)
+  claim 0 <= start < start + size <= paper.own.size
+    and result.symbols == symbols_without(left_out, paper, start, size)
 
   (first, last) = (paper.own[start], paper.own[start + size - 1])
   var code = "", symbols = List<Symbol>()
   for at in first..last + 1 {
     token = paper.tokens[at]
     if at > first { code += paper.code[paper.tokens[at - 1].end..token.start] }
-    if paper.origins[at] == :starter {
+    if left_out.has(paper.origins[at]) {
       code += " "
     } else {
       code += paper.spelling(token)
@@ -106,22 +115,43 @@ fn without_starter(paper: Paper, start: Int, size: Int) -> Excerpt {
 
 // The students whose submissions have a lesson, or part of it, outside the starter code.
 pub fn students_with(analysis: Analysis, versions: [Excerpt]) -> List<Text> {
-  lesson = versions.map(version => Work(version.symbols))
+  lesson = Sought(versions, analysis)
   analysis.papers
-    .filter(paper => not places_of(lesson, paper).is_empty())
+    .filter(paper => {
+      plain = lesson.plain_origins(paper)
+      plain.has(:taught) or not lesson.places_in(paper, plain).is_empty()
+    })
     .map(paper => paper.student)
 }
 
 // Whether the lessons of an analysis set some of this one aside, in anyone's work.
 pub fn is_partly_taught(analysis: Analysis, versions: [Excerpt]) -> Bool {
-  lesson = versions.map(version => Work(version.symbols))
-  analysis.papers.any(paper => places_of(lesson, paper).any(at => paper.origins[at] == :taught))
+  lesson = Sought(versions, analysis)
+  analysis.papers.any(paper => {
+    lesson.places_in(paper, lesson.plain_origins(paper)).any(at => paper.origins[at] == :taught)
+  })
 }
 
-fn places_of(lesson: [Work], paper: Paper) -> List<Int> {
+// A lesson's versions come first among `all`, and then those of any that may run through it.
+type Sought { version_count: Int, works: List<Work>, all: Lessons }
+
+fn Sought.new(versions: [Excerpt], analysis: Analysis) -> Sought {
+  all = Lessons(versions.map(version => version.symbols) + analysis.taught)
+  Sought { version_count: versions.size, works: all.works_from_first(versions.size), all }
+}
+
+// As if this were the only lesson, which is much quicker to find.
+fn Sought.plain_origins(self, paper: Paper) -> List<Origin> {
   var origins = copy paper.origins
-  mark_taught(edit origins, Work(paper.tokens.map(token => token.symbol)), lesson)
-  List.filled_by(origins.size, at => at).filter(at => origins[at] == :taught)
+  mark_taught(edit origins, Work(paper.tokens.map(token => token.symbol)), @works)
+  origins
+}
+
+fn Sought.places_in(self, paper: Paper, plain: [Origin]) -> List<Int> {
+  origins = List.filled_by(plain.size, at => if plain[at] == :own { paper.origins[at] } else { plain[at] })
+  runs_in(paper.tokens.map(token => token.symbol), origins, @all)
+    .filter(run => run.lesson < @version_count)
+    .flat_map(run => run.places.filter(at => origins[at] != :starter))
 }
 
 // Lines of a pair's left paper that other students have too, which hints that they were taught.

@@ -85,6 +85,22 @@ test "lessons count for nothing however they're nested, and in whichever order t
   inserts: List<Insert>,
   starter_at: u8,
 ) {
+  expect_all_taught(inserts, each("", "import os\n"), starter_at)
+}
+
+test "an inner lesson isn't stretched back over a starter line, into the outer one" {
+  short = Insert { first: 1, others: [], at: 0, rank: 0, is_part: false }
+  inserts = [
+    Insert { ..short, first: 5, others: [1] },
+    Insert { ..short, others: [1, 1, 1], at: 1, is_part: true },
+    Insert { ..short, at: 2 },
+    Insert { ..short, at: 0 },
+  ]
+
+  expect_all_taught(inserts, "import os\n", 2)
+}
+
+fn expect_all_taught(inserts: [Insert], starter: Str, starter_at: u8) {
   var lines = List<Text>(), lessons = List<(u8, Text)>()
   for number, insert in inserts.first_items(8) {
     at = insert.at % (lines.size + 1)
@@ -94,7 +110,6 @@ test "lessons count for nothing however they're nested, and in whichever order t
     lessons.push((insert.rank, if is_part { line(998) + code + line(999) } else { code }))
   }
 
-  starter = each("", "import os\n")
   lines.insert(starter_at % (lines.size + 1), starter)
   var assignment = assignment_of(["del a\n{lines.join("")}del b", "del c"])
   assignment.set_starter(starter)

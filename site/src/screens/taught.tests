@@ -85,13 +85,13 @@ test "a lesson is found with another inside it, whichever was taught first" {
   expect tab.texts(css(".lesson hgroup p")) == ["Used by A and B.", "Used by A and B."]
   expect queue_of(tab) == []
   go_to(tab, "Homework")
-  expect tab.texts(css("tbody td"))[..4] == ["A", "0", "0", "41"]
+  expect tab.texts(css("tbody td"))[..4] == ["A", "0", "0", "39"]
 
   go_to(tab, "Taught")
   tab.click("Count it again: Function")
   expect queue_of(tab) == ["A & B 100%"]
   go_to(tab, "Homework")
-  expect tab.texts(css("tbody td"))[..4] == ["A", "25", "0", "16"]
+  expect tab.texts(css("tbody td"))[..4] == ["A", "25", "0", "14"]
 }
 
 test "a passage that's marked around a lesson covers those who lack that lesson" {
