@@ -105,6 +105,7 @@ function pageOf(send) {
   return {
     send,
     run,
+    expect,
     click: (label) => expect(true, (label) => {
       [...document.querySelectorAll('button')]
         .find((it) => it.innerText.trim().split('\n')[0] === label || it.ariaLabel === label)
