@@ -18,6 +18,14 @@ It's written in Stet, whose pages are experimental. It has been tried only in Ch
 3. **Taught.** See who used each passage, paste more code from class, or let a passage count again. A marked passage takes in any earlier one that it runs past, so you may have to let both count.
 4. **Notes.** Print or download who to talk to, with each one's rare shared code, your notes and the evidence. The download puts ⟦ ⟧ around starter code and taught code in the lines that it quotes. Anyone who can open this browser profile can read them too, so delete the assignment if the computer is shared.
 
+### In two tabs
+
+Each change is saved by itself, so two tabs keep each other's work.
+- If both change the very same thing, the later wins. A thing is the title, the language, the starter, the setting, one submission with its name, one lesson, or one pair's verdict or note. So a submission that's edited just after it was removed comes back, without its verdicts and notes.
+- If both add a student of the same name, both are kept, and one gets "(2)".
+- A verdict or a note can't be kept if the other tab had just removed one of its students, and nothing can if it had just deleted the assignment. Every tab then lists what was lost, with the words of any note, until you press **Got it**.
+- A tab that was opened with an earlier version of the page doesn't see changes that are saved this way, so reload it.
+
 ## How it scores
 
 - A token is a word, a number, a string or a punctuation mark. All names are alike, including those of functions, and so are all strings, including C++'s raw ones. An f-string is one string, whatever is in its braces, and `10'000` is one number. In C and C++, a backslash carries a `//` comment on to the next line. A Python docstring is a comment, whether it's below its `def` or `class` or on the same line. Any other string after a colon counts.
@@ -89,7 +97,7 @@ The page can't know what she deleted, so the rule errs both ways:
 
 ## Its rules
 
-The proofs are about the answers that the page works out. They don't rule out a crash or a long wait. What the screens show is only tested, and so is saving. REVIEWS.md lists the known bugs, including work that's lost when two tabs save at nearly the same time.
+The proofs are about the answers that the page works out. They don't rule out a crash or a long wait. What the screens show is only tested, and so is saving. The known faults are under Other limits.
 
 **Renaming variables or changing comments never alters a score.**
 - Proved: you can replace a name of up to 64 characters with another, or add, remove or reword a `#`, `//` or `/* */` comment, in the starter and in any submissions. No passage, score, count of rare tokens, group or student's rare shared code changes.
@@ -140,11 +148,15 @@ The proofs are about the answers that the page works out. They don't rule out a 
 - Proved: the list has exactly the students who are in a pair marked as worth discussing, and the notes' evidence is for just those pairs. No other change, such as a note or a new submission, adds anyone to it.
 - Proved: a verdict stands until it's changed or one of its students is removed. So if you edit a submission, it keeps its verdicts, even under another name.
 - Checked by the compiler: only the verdict's form and its keys can record a verdict.
+- Proved: a saved change has only a verdict that the assignment had, and applying saved changes adds no other. That no verdict or note is lost on the way is only tested.
 - Only tested: that the buttons and keys record the verdict that they name, on the pair that's open.
 
 **The teacher can get to every note, so long as both its students are in the class.**
 - Proved: a note stands until it's changed or one of its students is removed, and the queue has the pair of every note that isn't blank.
 - Only tested: that a note is filed under the pair that's open, that its row is marked, and that opening the row shows it.
+
+**No change is lost to another tab without the teacher being told, unless that tab later changed the same thing.**
+- Only tested: on generated changes of every kind from two tabs, and in two real tabs that are too busy to hear each other.
 
 ## The code
 
@@ -155,11 +167,12 @@ In site/src, the first three folders have the rules and their claims, with no va
 | reading/ | Turns code into tokens. disguises.stet has the proofs about names and comments. |
 | comparing/ | Sets given code aside, and matches two works. blanks.stet lines a submission up with the starter, evidence.stet says which of those lines to believe, and placing.stet checks their places. nesting.stet finds lessons inside one another. |
 | review/ | The assignment, its scores, aligned passages, lessons and notes. census.stet counts who has each run, rarity.stet finds the rare tokens, shares.stet counts them for each student, and groups.stet splits the queue. analysis_proofs.stet proves that a disguise moves no score, groups_proofs.stet that it moves no pair, and shares_proofs.stet that it moves no student's figure. |
-| desk.stet | The page's state, and saving it. |
+| shelf.stet | Saves the assignments, and each change that review/changes.stet finds in one. |
+| desk.stet | The page's state. |
 | screens/ | The views, with their styles and page tests. |
 | sample/ | The made-up class. |
 
-The scripts in test/ drive the built site in Chromium, for what a page test can't do: paste text along with a picture, send keys from other layouts, and time a starter that's full of data.
+The scripts in test/ drive the built site in Chromium, for what a page test can't do: paste text along with a picture, send keys from other layouts, time a starter that's full of data, and have two tabs save at once.
 
 It uses Stet's look, icons, tabs, dialogs, toasts, tooltips, shortcuts, range slider, uploads, data table and code view. It leaves out three that might seem to fit:
 - **diff_view** aligns equal lines of text, and renamed code has none.

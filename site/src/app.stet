@@ -5,11 +5,13 @@ import widgets/tooltips
 import ./desk
 import ./review/assignment { Assignment }
 import ./screens/home { Home }
+import ./screens/losses { Losses }
 import ./screens/verdict
 import ./screens/workspace { Workspace }
+import ./shelf
 
 // An assignment is deleted only after the teacher has said yes.
-claim before desk.delete(_) { dialog.confirm returned true }
+claim before shelf.delete(_) { dialog.confirm returned true }
 
 // Only the verdict's buttons and keys record one, so no score or import can.
 claim never uses Assignment.decide except [verdict.run, verdict.VerdictForm]
@@ -25,9 +27,10 @@ view Page() {
       }
     }
   >
+    <Losses/>
     if desk.is_open {
       <Workspace key={desk.open_key}/>
-    } else if not desk.is_loading {
+    } else if not shelf.is_loading {
       <Home/>
     }
     <dialog.ConfirmDialog/>

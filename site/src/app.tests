@@ -102,6 +102,35 @@ test "a tab goes back to the start when another deletes its assignment" {
   expect becomes_true(5s, () => first.is_visible("Paste the homework"))
 }
 
+test "a tab says so when another has removed the submission that it's editing" {
+  set_time_limit(120s)
+  first = open_sample()
+  go_to(first, "Homework")
+  first.click("Edit Jasur")
+  first.type("Code", "x = 1")
+  second = open_tab("/")
+  go_to(second, "Homework")
+  second.click("Remove Jasur")
+  second.click(css("dialog button", text: "Remove"))
+  expect becomes_true(5s, () => first.count(css("tbody tr")) == 7)
+  first.click("Save")
+  expect first.is_visible("This can't be saved, since the submission was removed in another tab.")
+  expect first.value("Code") == "x = 1"
+}
+
+test "or has deleted the assignment that an Undo belongs to" {
+  set_time_limit(120s)
+  first = open_sample()
+  teach_the_sort(first)
+  second = open_tab("/")
+  second.click("All assignments")
+  second.click("Delete Chorsu bazaar (a sample)")
+  second.click(css("dialog button", text: "Delete"))
+  expect becomes_true(5s, () => first.is_visible("Paste the homework"))
+  first.click("Undo")
+  expect first.is_visible("That wasn't saved, since its assignment was deleted.")
+}
+
 test "a save that fails is reported, and the work stays on the screen" {
   tab = open_sample()
   expect not tab.screen().contains("save")

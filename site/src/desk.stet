@@ -1,6 +1,4 @@
-// The teacher's assignments, which are saved in this browser, and the one that's open.
-import page
-import storage
+// The assignment that's open.
 import widgets/toasts
 import ./review/analysis { Analysis, next_undecided }
 import ./review/assignment { Assignment, Excerpt, PairId, Refusal, Verdict }
@@ -8,6 +6,7 @@ import ./review/census { Census }
 import ./review/groups { Groups }
 import ./review/rarity { Rarity }
 import ./review/shares { Shares }
+import ./shelf
 
 const last_opened = "last-opened"
 
@@ -18,8 +17,6 @@ pub table Section | label: Str {
   notes           | "Notes"
 }
 
-live saved = storage.records<Assignment>("assignments")
-
 // Each tab has its own, so that opening an assignment in one doesn't move another.
 pub var open_key: Text = Storage.get(:local, last_opened) else ""
 pub var section = Section.pairs
@@ -28,10 +25,9 @@ pub var section = Section.pairs
 var chosen_pair: PairId? = none
 var wants_the_rest = false
 
-pub live is_loading = @saved.is_loading
-pub live assignments = @saved.all.map((key, it) => (key, it)).sorted_by(it => it.0[..]).reversed()
-pub live is_open = @saved.all.has(@open_key)
-pub live assignment = @saved.all.get(@open_key) else Assignment("")
+live saved = shelf.find(@open_key)
+pub live is_open = @saved is not none
+pub live assignment = @saved else Assignment("")
 
 // The analysis follows the material alone, so a verdict or a note doesn't set it off again.
 live saved_material = @assignment.material
@@ -69,21 +65,10 @@ pub fn open(key: Str) {
 
 pub fn close() { open("") }
 
-pub fn start(new_assignment: Assignment) {
-  // The keys sort by age.
-  key = "{Clock.now().ms().zero_pad(15)}-{page.uuid()}"
-  @saved.set(key, new_assignment)
-  open(key)
-}
+pub fn start(new_assignment: Assignment) { open(shelf.add(new_assignment)) }
 
-pub fn delete(key: Str) { @saved.remove(key) }
-
-pub fn change<E>(make_change: fn(edit Assignment) fails E) { change_at(@open_key, make_change) }
-
-// This is for code that has waited, since another assignment may be open by then.
-pub fn change_at<E>(key: Str, make_change: fn(edit Assignment) fails E) {
-  @saved.change(key, make_change)
-}
+// Code that has waited changes the shelf by a key, since another assignment may be open by then.
+pub fn change<E>(make_change: fn(edit Assignment) fails E) { shelf.change(@open_key, make_change) }
 
 // Makes a change, or else returns why it was refused.
 pub fn attempt(make_change: fn(edit Assignment) fails Refusal) -> Refusal? {
@@ -136,6 +121,6 @@ pub action teach(title: Text, versions: List<Excerpt>) {
   }
 
   if await toasts.show_with_button("Every pair was scored again.{news}", "Undo") {
-    change_at(key, it => it.forget_lesson(id))
+    shelf.change(key, it => it.forget_lesson(id))
   }
 }

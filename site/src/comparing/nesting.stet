@@ -29,13 +29,7 @@ pub type Lessons {
 pub data Finding { lesson: Int, places: List<Int>, gaps: List<Span> }
 
 // A run that has got as far as a node. The stretches that it has stepped over end at `reach`.
-type Path {
-  node: Int = 0,
-  places: List<Int> = [],
-  next: Int,
-  reach: Int = 0,
-  borrowed: Int = 0,
-}
+type Path { node: Int = 0, places: List<Int> = [], next: Int, reach: Int = 0, borrowed: Int = 0 }
 
 // Her work as it stands, or with the starter's tokens left out. `positions` has the others.
 type Reading { symbols: [Symbol], is_left_out: List<Bool>, positions: List<Int> }
@@ -161,7 +155,8 @@ fn Reading.spelled(self, places: [Int]) -> List<Symbol> { places.map(at => @symb
 
 // What's between a run's tokens, unless it's just left out.
 fn Reading.gaps_in(self, places: [Int]) -> List<Span> {
-  List.filled_by(places.size - 1, it => Span { start: places[it] + 1, end: places[it + 1] })
+  List
+    .filled_by(places.size - 1, it => Span { start: places[it] + 1, end: places[it + 1] })
     .filter(gap => @is_left_out[gap.start..gap.end].has(false))
 }
 

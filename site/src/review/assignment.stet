@@ -6,6 +6,8 @@ import ../reading/excerpts { corrected_symbols, excerpt_symbols }
 import ../reading/language { Language }
 import ../reading/pieces { Symbol }
 
+part changes
+
 // This is some 2,000 lines. A file that's larger is more likely to be data than homework.
 pub const max_code_bytes = 60_000
 
@@ -120,6 +122,7 @@ pub table Refusal | message: Str {
   too_long        | "That's too long to be homework. The limit is 60 kB."
   too_short       | "That's too little code to recognize."
   not_a_quorum    | "Give a whole number from 3 to 100."
+  removed         | "This can't be saved, since the submission was removed in another tab."
 }
 
 pub type Assignment {
@@ -237,7 +240,7 @@ pub fn Assignment.add_submission(edit self, student: Str, code: Str) {
 
 // Corrects a name or the code. The teacher's verdicts stand.
 pub fn Assignment.revise_submission(edit self, id: Int, student: Str, code: Str) {
-  position = @material.submissions.find_where(it => it.id == id) else return
+  position = @material.submissions.find_where(it => it.id == id) else fail Refusal.removed
   @material.submissions[position] = checked(@material.submissions, id, student, code)
 }
 
@@ -279,14 +282,16 @@ pub fn Assignment.remove_submission(edit self, id: Int) {
 
 pub fn Assignment.set_starter(edit self, code: Str) { @material.starter = tidied(code) }
 
-pub fn Assignment.set_language(edit self, language: Language) {
-  if language == @material.language { return }
+pub fn Assignment.set_language(edit self, language: Language) { @material.set_language(language) }
 
-  for edit lesson in @material.lessons {
-    read_again(edit lesson.versions, @material.language, language)
-  }
+fn Material.set_language(edit self, language: Language) {
+  @lessons = @lessons.map(lesson => lesson.read_in(@language, language))
+  @language = language
+}
 
-  @material.language = language
+fn Lesson.read_in(take self, from: Language, to: Language) -> Lesson {
+  if from != to { read_again(edit @versions, from, to) }
+  self
 }
 
 fn read_again(edit versions: List<Excerpt>, from: Language, to: Language) {
@@ -344,7 +349,5 @@ pub fn Assignment.restore_lesson(edit self, lesson: Lesson, language: Language) 
   claim @material.lessons.size == old @material.lessons.size + 1
   claim @material.lessons.starts_with(old @material.lessons)
 
-  var versions = copy lesson.versions
-  if language != @material.language { read_again(edit versions, language, @material.language) }
-  @teach(lesson.title, versions)
+  @teach(lesson.title, lesson.read_in(language, @material.language).versions)
 }

@@ -103,3 +103,125 @@ test "an assignment that was saved before there was a quorum has one of 4" {
   )
   expect saved.quorum == 4 and saved.material.submissions.size == 1
 }
+
+type Few = Int where 0 <= it <= 3
+
+// A number picks a student, a lesson or what she types.
+type Step =
+  | title(Few)
+  | language(Language)
+  | starter(Few)
+  | quorum(Few)
+  | add(Few)
+  | revise(Few, Few)
+  | remove(Few)
+  | teach(Few)
+  | forget(Few)
+  | decide(Few, Few, Verdict?)
+  | note(Few, Few, Few)
+
+fn Assignment.perform(edit self, step: Step) {
+  (ids, lessons) = (@material.submissions.map(it => it.id), @material.lessons.map(it => it.id))
+  match step {
+    :title(n) => @set_title("Week {n}")
+    :language(language) => @set_language(language)
+    :starter(n) => @set_starter("x = {n}")
+    :quorum(n) => @set_quorum("{n + 3}")
+    :add(n) => _ = @add_submission("New {n}", "x") catch _ {}
+    :revise(who, n) => _ = @revise_submission(
+      ids.get(who) else return,
+      "New {n}",
+      "y = {n}",
+    ) catch _ {}
+    :remove(who) => @remove_submission(ids.get(who) else return)
+    :teach(n) => @teach_code("", "int a = new b + {n}; // c")
+    :forget(which) => @forget_lesson(lessons.get(which) else return)
+    :decide(one, other, verdict) => @decide(pair_of(ids, one, other) else return, verdict)
+    :note(one, other, n) => @set_note(pair_of(ids, one, other) else return, "?".repeat(n))
+  }
+}
+
+fn pair_of(ids: [Int], one: Few, other: Few) -> PairId? {
+  if one < other { PairId { left: try ids.get(one), right: try ids.get(other) } } else { none }
+}
+
+// What a tab has after some steps, and the changes that it saved.
+fn worked_on(start: Assignment, steps: [Step], skipped: u32) -> (Assignment, List<Change>) {
+  var now = copy start, changes = List<Change>()
+  now.skip_ids(skipped)
+  for step in steps {
+    before = copy now
+    now.perform(step)
+    fresh = now.changes_since(before)
+    changes.retain(old => not fresh.any(it => it.thing() == old.thing()))
+    changes += fresh
+  }
+
+  (now, changes)
+}
+
+// All that she can see of an assignment, but for the students' names.
+fn facts(assignment: Assignment) -> Map<Thing, Text> {
+  Material { language, starter, submissions, lessons } = assignment.material
+  var all = Map<Thing, Text>()
+  all[:title] = assignment.title
+  all[:language] = language.label
+  all[:starter] = starter
+  all[:quorum] = "{assignment.quorum}"
+  for it in submissions { all[:item(it.id)] = it.code }
+  for it in lessons { all[:item(it.id)] = it.versions[0].code }
+  for pair, verdict in assignment.verdicts { all[:verdict(pair)] = verdict.label }
+  for pair in assignment.noted_pairs() { all[:note(pair)] = assignment.note(pair) }
+  all
+}
+
+fn reloaded(changes: [Change]) -> List<Change> {
+  json.decode<List<Change>>(json.encode(changes.list()))
+}
+
+test "an assignment's saved changes give back all that one tab did" (
+  earlier: List<Step>,
+  steps: List<Step>,
+) {
+  start = worked_on(three_students(), earlier, 0).0
+  (wanted, changes) = worked_on(start, steps, 1_000)
+
+  // An assignment from an earlier version has been saved whole as well.
+  found = each(start, wanted).after(reloaded(changes)) else panic("it wasn't deleted")
+  expect facts(found) == facts(wanted) and losses_in(changes) == []
+  expect found.material.submissions == wanted.material.submissions
+  expect found.material.lessons.map(it => it.versions[0].symbols)
+    == wanted.material.lessons.map(it => it.versions[0].symbols)
+}
+
+test "what a tab did is kept or reported, unless another later changed the same thing" (
+  earlier: List<Step>,
+  steps: (List<Step>, List<Step>),
+) {
+  start = worked_on(three_students(), earlier.first_items(8), 0).0
+  (first, first_changes) = worked_on(start, steps.0.first_items(8), 1_000)
+  (second, second_changes) = worked_on(start, steps.1.first_items(8), 2_000)
+  changes = first_changes + second_changes
+  both = each(start, first, second).after(changes) else panic("it wasn't deleted")
+  (was, kept, lost) = (facts(start), facts(both), losses_in(changes).map(it => it.thing))
+  for (did, later) in [(facts(first), copy second_changes), (facts(second), List<Change>())] {
+    for thing in was.keys() + did.keys() {
+      if did.get(thing) == was.get(thing) or later.any(it => it.thing() == thing) { continue }
+      expect (kept.get(thing) == did.get(thing)) != lost.has(thing)
+    }
+  }
+
+  expect Set.of(both.material.submissions.map(it => it.student)).size
+    == both.material.submissions.size
+  for lesson in both.material.lessons {
+    version = lesson.versions[0]
+    expect version.symbols == excerpt_symbols(both.material.language, version.code)
+  }
+}
+
+test "two tabs that add the same name both keep theirs" {
+  changes =
+    [1_000, 2_000].flat_map(skipped => worked_on(three_students(), [:add(0)], u32(skipped)).1)
+  both = three_students().after(changes) else panic("it wasn't deleted")
+  expect both.material.submissions[3..].map(it => it.student) == ["New 0", "New 0 (2)"]
+}

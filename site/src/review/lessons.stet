@@ -148,7 +148,8 @@ fn Sought.plain_origins(self, paper: Paper) -> List<Origin> {
 }
 
 fn Sought.places_in(self, paper: Paper, plain: [Origin]) -> List<Int> {
-  origins = List.filled_by(plain.size, at => if plain[at] == :own { paper.origins[at] } else { plain[at] })
+  origins =
+    List.filled_by(plain.size, at => if plain[at] == :own { paper.origins[at] } else { plain[at] })
   runs_in(paper.tokens.map(token => token.symbol), origins, @all)
     .filter(run => run.lesson < @version_count)
     .flat_map(run => run.places.filter(at => origins[at] != :starter))

@@ -5,6 +5,8 @@ import widgets/toasts
 import ../desk
 import ../review/assignment { max_code_bytes }
 import ../review/file_import { Contents, HandedIn, Receipt, add_files }
+import ../shelf
+import ./warning { Warning }
 
 // What became of each assignment's files. She may have gone on before they were all read.
 var receipts = Map<Text, Receipt>()
@@ -22,7 +24,7 @@ pub view FileDrop(children: view()) {
     }
 
     var receipt = Receipt {}
-    desk.change_at(key, it => receipt = add_files(edit it, handed_in))
+    shelf.change(key, it => receipt = add_files(edit it, handed_in))
     added = receipt.added.size
     if added > 0 {
       toasts.show("Added {added.with_noun("submission", "submissions")}.", kind: :success)
@@ -67,20 +69,4 @@ pub view FileWarnings() {
     problems={receipt.misread(desk.material.language)}
     on.close={@receipts[desk.open_key].added = []}
   />
-}
-
-view Warning(heading: Str, problems: [Text], on.close) {
-  if problems.is_empty() { return }
-
-  <div class="alert warning" role="alert">
-    <div>
-      <b>{heading}</b>
-      <ul>
-        for index, problem in problems key index { <li>{problem}</li> }
-      </ul>
-    </div>
-    <button class="ghost small end" aria-label="Got it: {heading}" on.click={on.close()}>
-      "Got it"
-    </button>
-  </div>
 }

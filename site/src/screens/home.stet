@@ -8,6 +8,7 @@ import ../review/census { Census }
 import ../review/passages { passages }
 import ../review/rarity { Rarity }
 import ../sample/sample { sample_class }
+import ../shelf
 import ./code { Evidence }
 
 pub view Home() {
@@ -30,7 +31,7 @@ pub view Home() {
       </div>
       <Demonstration/>
     </div>
-    if desk.assignments.is_empty() { <Steps/> } else { <Shelf/> }
+    if shelf.all.is_empty() { <Steps/> } else { <Shelf/> }
   </main>
 }
 
@@ -95,7 +96,7 @@ view Shelf() {
   <section class="panel stack">
     <h2>"Your assignments"</h2>
     <ul class="list shelf">
-      for (key, assignment) in desk.assignments key key {
+      for (key, assignment) in shelf.all key key {
         <ShelfRow id={key} assignment={assignment}/>
       }
     </ul>
@@ -135,6 +136,6 @@ action ask_to_delete(key: Text, title: Text) {
     accept: "Delete",
     is_destructive: true,
   ) {
-    desk.delete(key)
+    shelf.delete(key)
   }
 }

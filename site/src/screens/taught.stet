@@ -5,6 +5,7 @@ import widgets/toasts
 import ../desk
 import ../review/assignment { Lesson, Refusal }
 import ../review/lessons { is_partly_taught, students_with }
+import ../shelf
 import ./code_dialog { CodeDialog, Draft }
 
 pub view Taught() {
@@ -73,6 +74,6 @@ action count_again(lesson: Lesson) {
   }
 
   if await toasts.show_with_button(news, "Undo") {
-    desk.change_at(key, it => it.restore_lesson(lesson, language))
+    shelf.change(key, it => it.restore_lesson(lesson, language))
   }
 }
