@@ -63,7 +63,10 @@ Each change is saved by itself, so two tabs keep each other's work.
 
 The page doesn't parse the languages, so in these cases a name or a comment can alter a score:
 - A keyword that's used as a name, as in JavaScript's `student.class` or `var let`, is read as a keyword. That can lower a copy's score a long way.
-- JSX text, or a regular expression where a division could be, such as after `)`, can be misread. A `/*` in one hides the code that follows.
+- JSX text, or a regular expression where a division could be, such as after `)`, can be misread. So can one after an operator such as `+`. A `/*` or a backtick in one hides the code that follows.
+- U+2028 doesn't end a `//` comment in JavaScript, so one comment hides a file that has only those for line breaks.
+- JavaScript that's pasted with a chat's code fence is one string, with no warning.
+- Text inside `#if 0` counts as code.
 - A C++ raw string that's never closed runs to the end of the file. One that lacks its brackets, as in `R"a";`, takes in whatever touches its end, even a comment's mark.
 - An f-string that lacks both a `}` and its last quote takes in the next line, if that could be more of its expression, as an `if` or a `for` could. One in triple quotes that lacks a `}` can take in much more. In the braces, a line that begins with `async for` is taken for a new statement.
 - In C and C++, a backslash at the end of a line doesn't join the two halves of a word, a `//`, a `/*` or a `*/`.
@@ -95,15 +98,38 @@ The page can't know what she deleted, so the rule errs both ways:
 - Beside a line that she removed or rewrote, a short filled line may count as hers if there are over 64 tokens between the nearest lines that were found.
 - If some 1,500 tokens are unaccounted for in both files, moved code is found only in and around runs of 16.
 
+### Other limits
+
+REVIEWS.md has an example of most of these.
+
+A copy can be hidden:
+- A very short starter is set aside wherever its shape appears, so one that's only `___` takes every name in the class.
+- So does a lesson that a change of language has shrunk to one name, as when the rest of it becomes a comment.
+
+Honest students can be paired:
+- A short starter that a student repeats for each task is set aside only once.
+- Programs that only print are all alike, since all strings are.
+- A file with an ending that the page doesn't know, such as a Jupyter notebook, is read as code, with no warning.
+- Rows of a Python list or dictionary that an early version saved as a lesson still count, until they're taught again.
+
+And also:
+- Homework with a large grid of 0s and 1s of the students' own can freeze the page for minutes, and again at each reload.
+- A lesson that's a large table of data takes several seconds to find, if other lessons are a few rows of it.
+- In a narrow window, the first click on a verdict is lost if you've typed the setting and not pressed Enter.
+- A passage's "also in" badge can leave out a student who has those lines in another order. The dialog for marking them names everyone.
+- A reload drops the list of files that were left out, and then nothing shows that a student is missing.
+- A failed save is reported only once, though the page asks before it's closed.
+- A name and code that you haven't yet added follow you into the next assignment's form.
+
 ## Its rules
 
-The proofs are about the answers that the page works out. They don't rule out a crash or a long wait. What the screens show is only tested, and so is saving. The known faults are under Other limits.
+The proofs are about the answers that the page works out. They don't rule out a crash or a long wait. What the screens show is only tested, and so is saving. The known faults are among the limits above.
 
 **Renaming variables or changing comments never alters a score.**
 - Proved: you can replace a name of up to 64 characters with another, or add, remove or reword a `#`, `//` or `/* */` comment, in the starter and in any submissions. No passage, score, count of rare tokens, group or student's rare shared code changes.
 - The proof leaves out edits to taught code, a name that touches a quote, a comment that directly follows a slash, a backslash or `${`, and a `//` comment in C or C++ whose last line ends in a backslash, since that takes in the code below.
 - Only tested: that the page finds keywords, strings and comments where the language does. So are docstrings, C++'s raw strings, JavaScript's `#!` line, and names inside strings.
-- The page does misread some code. See Limits in reading code, and REVIEWS.md for a regular expression after `+`.
+- The page does misread some code. See Limits in reading code.
 
 **Starter code and taught passages contribute nothing.**
 - Proved: wherever a student's file has 16 tokens in a row from the starter or from a lesson, or the whole of a shorter one, those tokens aren't compared. A lesson is also found if starter code runs through it.
@@ -112,12 +138,12 @@ The proofs are about the answers that the page works out. They don't rule out a 
 - Only tested: that it finds the starter's lines, in the right places, when she fills in, removes, rewrites or moves some.
 - Proved: marking code as taught sets all of it aside for both students of the pair, and the lesson has nothing from before or after it. The lesson stays as it is until you let it count again or change the language.
 - Only tested: that the marked code is the lines that you chose, that it covers other students who have different starter lines or taught code in it, and that a lesson is as it was if you change the language back.
-- Code that's pasted from class, or was taught under another language, is read as a whole program, or in Python as rows if its lines end in commas. If pasted code has starter lines in it, its pieces of under 16 tokens may still count for a student who kept different ones. Marking the passage avoids that.
+- Code that's pasted from class, or was taught under another language, is read as a whole program, or in Python as rows if its lines end in commas. If pasted code has starter lines in it, its pieces of under 16 tokens may still count for a student who kept different ones, and can together make a passage. Marking the passage avoids that.
 - Only tested: a lesson that was saved while the page misread a string, a number or a comment in it is also looked for as its code reads now. If it begins or ends partway through one of those, or has starter lines in it, some of it may count until it's marked again.
 
 **A student's own code is kept.**
 - Proved: a token is compared unless it's in a run or a whole copy from the starter or a lesson, or is taken for a starter line. A lesson's run may be interrupted by given code. What's left of a lesson without the shorter ones in it counts as a lesson too, and working that out is only tested. The starter's lines never take more of her `if`s, names or commas than the starter has.
-- Runs and copies have no such limit, and go by shape. So a very short starter or lesson can take much of her own code, and one that's a single name takes all her names (REVIEWS.md).
+- Runs and copies have no such limit, and go by shape. So a very short starter or lesson can take much of her own code, and one that's a single name takes all her names.
 - Checked on every call: a starter line takes only tokens like its own, and takes none twice. An interrupted run is really a lesson's, and has none of her own tokens in between.
 - Only tested: that what she loses to the starter's lines is really theirs, and not a lookalike of her own. The limits are under Blanks in the starter, and Starter code that a student deleted or moved.
 

@@ -1,5 +1,7 @@
 # Reviews
 
+Bugs 1, 3, 6, 7 and 8 have since been fixed, and so has the C comment that a backslash carries on. README.md gives the other findings as limits, along with what's left of bug 6.
+
 ## 2027-01-08, of commit 8e245d2
 
 I drove the built page in Chromium, and found five bugs. The program is unchanged.
