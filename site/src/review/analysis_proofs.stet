@@ -106,7 +106,6 @@ pub proof fn no_note_is_out_of_reach(assignment: Assignment, first: Int, second:
   }
 
   if Analysis(assignment.material.up_to_date()) returns analysis {
-    prove analysis.papers[first].id == id.left and analysis.papers[second].id == id.right
     prove any pair in analysis.pairs { pair.id() == id }
   }
 }
