@@ -25,8 +25,7 @@ pub fn believed(slots: [Slot], take places: List<Int?>, room: Room, size: Int) -
     stretches(is_there).map(it => Span { start: lines[it.start].start, end: lines[it.end - 1].end })
   deleted = slots.size - blocks.sum(block => block.size())
   written = size - places.count(place => place is not none)
-  is_little_deleted =
-    deleted < shortest_run or (lines.size > 2 and is_there.count(it => not it) == 1)
+  is_little_deleted = deleted < shortest_run or is_there.count(it => not it) == 1
   is_believed = match room {
     :wide => is_little_deleted
     :in_place => is_little_deleted or 3 * deleted <= slots.size or deleted * written < few_chances
