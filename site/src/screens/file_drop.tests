@@ -1,4 +1,4 @@
-import test_tabs { css }
+import test_tabs { css, wait }
 import ../reading/language { Language }
 import ../review/helpers { line }
 import ./steps { go_to, open_new, paste_submission, queue_of }
@@ -73,6 +73,8 @@ test "warnings show in every section of their own assignment, until she dismisse
     expect tab.texts(css(".alert li")) == warnings
   }
 
+  // The toasts would cover the older assignment's row.
+  wait(6s)
   tab.click("All assignments")
   tab.click("Start an assignment")
   expect tab.count(css(".alert")) == 0
