@@ -1,16 +1,5 @@
 // Exercises whose starter has blanks in its lines, from the code to the queue.
-import ../reading/language { Language }
-import ./analysis { Analysis }
-import ./assignment { Material }
-import ./helpers { c_answer, c_starter, class_of, filled, long_index }
-
-// How many tokens count for each of two students, and what the queue says of them.
-fn outcome(language: Language, starter: Str, one: Str, other: Str) -> Text {
-  analysis = Analysis(Material { ..class_of([one, other]), language, starter })
-  counts = analysis.papers.map(paper => "{paper.count(:own)}").join(" and ")
-  pair = analysis.queue(Map(), Set()).first() else return "{counts}, no pair"
-  "{counts}, {pair.found.shared()} match, {pair.score}%"
-}
+import ./helpers { c_answer, c_starter, example, filled, long_index, outcome }
 
 const python_starter = """
   def average(marks):
@@ -81,19 +70,6 @@ test "a blank's comment can be anything, or nothing, and a stand-in can have any
   renamed = python_starter.replace("___", each("marks", "TODO")).replace("total", "___")
   expect outcome(:python, renamed, python_answer, python_answer) == "7 and 7, no pair"
 }
-
-const example = """
-  # An example. Delete it if you like.
-  with open("words.txt", encoding="utf-8") as f:
-      text = f.read()
-  found = []
-  while text:
-      word, _, text = text.partition(" ")
-      found.append(word)
-  for word in found:
-      print(word.upper(), end=", ")
-
-  """
 
 const mean_mark = """
   def mean_mark(rows):

@@ -1,4 +1,6 @@
+import ../reading/language { Language }
 import ../reading/tokens { tokenize }
+import ./analysis { Analysis }
 import ./assignment { Assignment, Material, Submission }
 
 // The students are named 0, 1, 2 and so on.
@@ -17,6 +19,14 @@ pub fn assignment_of(codes: [Text]) -> Assignment {
   var assignment = Assignment("")
   for i, code in codes { assignment.add_submission("ABCDE"[i..i + 1], code) }
   assignment
+}
+
+// How many tokens count for each of two students, and what the queue says of them.
+pub fn outcome(language: Language, starter: Str, one: Str, other: Str) -> Text {
+  analysis = Analysis(Material { ..class_of([one, other]), language, starter })
+  counts = analysis.papers.map(paper => "{paper.count(:own)}").join(" and ")
+  pair = analysis.queue(Map(), Set()).first() else return "{counts}, no pair"
+  "{counts}, {pair.found.shared()} match, {pair.score}%"
 }
 
 // A line of exactly 20 tokens, which has no run in common with one for another number.
@@ -46,6 +56,19 @@ pub fn filled(starter: Str, blank: Str, answers: [Str]) -> Text {
 pub fn c_answer(condition: Str = "i < n", index: Str = "i") -> Text {
   filled(c_starter, "/* TODO */", ["0", condition, index, "n"])
 }
+
+pub const example = """
+  # An example. Delete it if you like.
+  with open("words.txt", encoding="utf-8") as f:
+      text = f.read()
+  found = []
+  while text:
+      word, _, text = text.partition(" ")
+      found.append(word)
+  for word in found:
+      print(word.upper(), end=", ")
+
+  """
 
 pub const long_index = "(i * 7 + n / 2 - 1) % n + i % 3 * 2"
 
