@@ -18,6 +18,11 @@ const pin = Slot { code: 0, starts_line: true, may_be_stand_in: false }
 // Where each slot is in her code, or none for one that was replaced or left out. Each line is there
 // or left out as a whole. Unless lines may be left out, there may be no answer at all.
 pub fn line_up(slots: [Slot], hers: [Code], skipping: Skipping = :no_lines) -> List<Int?>? {
+  // What she left just as it was needs no search.
+  if slots.size == hers.size and every at in 0..hers.size { slots[at].code == hers[at] } {
+    return List<Int?>.filled_by(hers.size, at => at)
+  }
+
   steps = Int(slots.size) * (hers.size + 1)
   seam = if steps > quick_steps { seam_of(slots, hers) } else { none }
   if seam is some(found) and (found.is_sure or steps > max_steps) {
@@ -28,7 +33,20 @@ pub fn line_up(slots: [Slot], hers: [Code], skipping: Skipping = :no_lines) -> L
   search(slots, hers, skipping)
 }
 
-fn line_up_from(start: Int, slots: [Slot], hers: [Code], skipping: Skipping) -> List<Int?>? {
+// The same with no line left out, but cut at seams that are known already, if there are any.
+pub fn line_up_at(seams: [Seam], slots: [Slot], hers: [Code]) -> List<Int?>? {
+  var (places, start) = try line_up_to(try seams.first(), slots, hers, :no_lines)
+  for Seam { cut, at, .. } in seams[1..] {
+    (part, room) = (slots[places.size..cut], hers[start..at])
+    found = try line_up_from(0, part + [pin], room + [pin.code], :no_lines)
+    places += found[..part.size].map(place => place.map(it => start + it))
+    start = at
+  }
+
+  places + try line_up_from(start, slots[places.size..], hers, :no_lines)
+}
+
+pub fn line_up_from(start: Int, slots: [Slot], hers: [Code], skipping: Skipping) -> List<Int?>? {
   places = try line_up([pin] + slots, [pin.code] + hers[start..], skipping)
   places[1..].map(place => place.map(at => start + at - 1))
 }
@@ -90,9 +108,20 @@ fn search(slots: [Slot], hers: [Code], skipping: Skipping) -> List<Int?>? {
   // Her own code may go on after the starter's, so every reading ends in a gap, of any length.
   var after_token = List.filled(width, -gap_cost)
   var in_gap = List.filled(width, 0.0), from_later_line = List.filled(width, 0.0)
+  var past_stub = List<Reading>()
   for index, slot in reverse slots {
+    // A gap may take the place of a whole stub, just as it may of a stand-in.
+    if slot.role == :stub and slots.get(index + 1)?.role != :stub { past_stub = in_gap }
+    starts_stub = slot.role == :stub and slots.get(index - 1)?.role != :stub
     follows_name = slots.get(index - 1)?.code == name_code
-    gap_sizes = if slot.starts_line { between_lines[..] } else { within_line[..] }
+
+    // A body that replaces a stub pairs up its braces, as any other blank does.
+    gap_sizes = if slot.starts_line and slot.role is :heading | :other {
+      between_lines[..]
+    } else {
+      within_line[..]
+    }
+
     var beyond = impossible
     for at in reverse 0..width {
       var kept = impossible
@@ -104,6 +133,7 @@ fn search(slots: [Slot], hers: [Code], skipping: Skipping) -> List<Int?>? {
 
       var best = kept
       if slot.may_be_stand_in { best = max(best, in_gap[at]) }
+      if starts_stub { best = max(best, past_stub[at]) }
       size = gap_sizes[at]
       if size > 0 { best = max(best, in_gap[at + size] - F64(size)) }
       if slot.starts_line and skipping != :no_lines {

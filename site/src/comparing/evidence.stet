@@ -18,7 +18,7 @@ pub const lightest_move = 6
 pub fn believed(slots: [Slot], take places: List<Int?>, room: Room, size: Int) -> List<Int?> {
   lines = lines_in(slots)
   is_there = lines.map(line => {
-    every at in line.start..line.end { places[at] is not none or slots[at].may_be_stand_in }
+    every at in line.start..line.end { places[at] is not none or slots[at].may_be_replaced() }
   })
 
   blocks =
@@ -62,6 +62,8 @@ fn weight(slots: [Slot], places: [Int?]) -> Int {
     if place is some(at) {
       total += if next is none or next == at { 1 } else { -1 }
       next = at + 1
+    } else if slots[index].role == :stub {
+      if slots.get(index - 1)?.role != :stub { (total, next) = (total + 1, none) }
     } else if slots[index].starts_line and (slots.get(index + 1)?.starts_line else true) {
       (total, next) = (total + 1, none)
     }

@@ -18,7 +18,7 @@ pub type Given {
 
 pub fn Given.new(starter: [Shape], lessons: [List<Symbol>]) -> Given {
   claim result.starter.symbols == starter.map(token => token.symbol)
-  claim are_lines_of(result.lines.lines, starter)
+  claim are_lines_of(result.lines.lines, starter, result.lines.slots)
   claim result.lessons.works.map(lesson => lesson.symbols).starts_with(lessons)
 
   Given {

@@ -177,6 +177,12 @@ test "a stand-in that's left in place isn't the student's" {
   expect own("def f():\n  del a\n  pass\n  del b", starter: "def f():\n  pass") == "del a del b"
 }
 
+test "an answer that begins like the line below its stub is all hers" {
+  (stub, calls) = (each("pass", "raise E", "assert False"), "if x == 'a':\n  f(x)")
+  expect own("def f(x):\n  if not x: del x\n{calls}", starter: "def f(x):\n  {stub}\n{calls}")
+    == "if not x : del x"
+}
+
 test "a blank's brackets are its own" {
   expect own("del f(g(7) + 8)\ndel a", starter: "del f()") == "g ( 7 ) + 8 del a"
   expect own("a = g(7)\nb = f(x=8)\nc = 9", starter: "a = None\nb = None\nc = None")

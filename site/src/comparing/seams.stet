@@ -27,7 +27,7 @@ pub fn seam_of(slots: [Slot], hers: [Code]) -> Seam? {
   }
 
   fixed =
-    List.filled_by(half, offset => half / 2 + offset).filter(it => not slots[it].may_be_stand_in)
+    List.filled_by(half, offset => half / 2 + offset).filter(it => not slots[it].may_be_replaced())
   kinds = fixed.group_by(it => starter[it]).values().first_items(kinds_to_try)
   var best = Seam { cut: half, at: hers.size / 2, is_sure: false }, best_likeness = 0.0
   for clue in Clue.all {
@@ -37,7 +37,7 @@ pub fn seam_of(slots: [Slot], hers: [Code]) -> Seam? {
       wanted = left[cut..].first_items(if clue == :stretch { long_stretch } else { 1 })
 
       // A stand-in that's gone mustn't make up for a token that she added.
-      given = positions_of(wanted, left).filter(it => not slots[it].may_be_stand_in)
+      given = positions_of(wanted, left).filter(it => not slots[it].may_be_replaced())
       found = positions_of(wanted, right)
       likeness = F64(min(given.size, found.size)) / F64(max(given.size, found.size))
       if likeness <= best_likeness { continue }

@@ -29,7 +29,13 @@ pub fn Codebook.code(self, symbol: Symbol) -> Code {
   }
 }
 
-pub data Slot { code: Code, starts_line: Bool, may_be_stand_in: Bool }
+// What a token is to a function that has only a stub for a body.
+pub type Role = heading | stub | ending | other
+
+pub data Slot { code: Code, starts_line: Bool, may_be_stand_in: Bool, role: Role = :other }
+
+// Whether she may lack it, though she has deleted nothing.
+pub fn Slot.may_be_replaced(self) -> Bool { @may_be_stand_in or @role == :stub }
 
 // A line with more numbers than this is data, and one that has other numbers is a different line.
 const max_stand_in_numbers = 3
@@ -74,7 +80,7 @@ fn ends_value(word: Text) -> Bool { word is "" | ")" | "]" or is_number(word) }
 fn is_prose(word: Text) -> Bool { word.size != 1 or is_number(word) or word is "." | "," | "?" }
 
 // A name or a string has none.
-fn spelling_of(token: Shape) -> Text {
+pub fn spelling_of(token: Shape) -> Text {
   if token.symbol is :exact(spelling) { spelling } else { "" }
 }
 

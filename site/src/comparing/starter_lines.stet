@@ -2,46 +2,57 @@
 // Such a line is too short to be set aside wherever it appears, since `total = 0` looks like any
 // other `x = 0`. So each line that she kept is set aside once, apart from what she put in it.
 import ../reading/tokens { Shape }
-import ./blanks { Skipping, line_up }
+import ./blanks { Skipping, line_up, line_up_at, line_up_from }
 import ./evidence { Room, believed, lightest_move }
+import ./headings { Reach, reaches_of, seams_of }
 import ./placing { Placing, is_placing }
 import ./slots { Code, Codebook, Slot }
 import ./spans { Span, stretches }
+import ./stubs { Stubbed, stubbed_in }
 import ./work { Work, shortest_run, sure_runs }
 
 pub type StarterLines {
   pub readonly work: Work,
   pub readonly lines: List<Span>,
   codebook: Codebook,
-  slots: List<Slot>,
+  pub readonly slots: List<Slot>,
+  functions: List<Stubbed>,
 }
 
 pub fn StarterLines.new(starter: [Shape]) -> StarterLines {
   claim result.work.symbols == starter.map(token => token.symbol)
-  claim are_lines_of(result.lines, starter)
+  claim are_lines_of(result.lines, starter, result.slots)
 
   codebook = Codebook(starter)
-  lines = lines_of(starter)
-  slots = lines.flat_map(line => codebook.slots(starter[line.start..line.end]))
-  StarterLines { work: Work(starter.map(token => token.symbol)), lines, codebook, slots }
+  var slots = lines_of(starter, []).flat_map(line => codebook.slots(starter[line.start..line.end]))
+  functions = stubbed_in(starter, slots)
+  for function in functions { function.give_roles(edit slots) }
+  lines = lines_of(starter, slots)
+  StarterLines { work: Work(starter.map(token => token.symbol)), lines, codebook, slots, functions }
 }
 
 // The lines follow one another from the first token to the last, and break just where the code
-// does.
-pub spec fn are_lines_of(lines: [Span], tokens: [Shape]) -> Bool {
+// does, except inside a stub. Part of one, such as its last `)`, is no sign that she left it.
+pub spec fn are_lines_of(lines: [Span], tokens: [Shape], slots: [Slot]) -> Bool {
   (lines.last()?.end else 0) == tokens.size and every index, line in lines {
     line.start == (if index == 0 { 0 } else { lines[index - 1].end })
       and line.start < line.end <= tokens.size
-      and every at in max(line.start, 1)..line.end { tokens[at].starts_line == (at == line.start) }
+      and every at in max(line.start, 1)..line.end {
+        (tokens[at].starts_line and not is_inside_stub(slots, at)) == (at == line.start)
+      }
   }
 }
 
-fn lines_of(tokens: [Shape]) -> List<Span> {
-  claim are_lines_of(result, tokens)
+fn is_inside_stub(slots: [Slot], at: Int) -> Bool {
+  slots.get(at - 1)?.role == :stub and slots.get(at)?.role == :stub
+}
+
+fn lines_of(tokens: [Shape], slots: [Slot]) -> List<Span> {
+  claim are_lines_of(result, tokens, slots)
 
   var lines = List<Span>()
   for at, token in tokens {
-    if not token.starts_line and edit lines.last() is some(line) {
+    if (not token.starts_line or is_inside_stub(slots, at)) and edit lines.last() is some(line) {
       line.end = at + 1
     } else {
       lines.push(Span { start: at, end: at + 1 })
@@ -65,24 +76,58 @@ pub fn StarterLines.find(self, hers: Work) -> List<Int?> {
 
   codes = hers.symbols.map(symbol => @codebook.code(symbol))
   var found = Placing(@work.symbols, hers.symbols)
-  if line_up(@slots, codes) is some(places) {
-    keep_all(edit found, 0, 0, places)
+  reaches = reaches_of(@functions, @work.symbols, hers.symbols)
+  places = line_up_at(seams_of(reaches, @work, hers), @slots, codes) else line_up(@slots, codes)
+  if places is some(all) {
+    keep_all(edit found, 0, 0, all)
   } else {
-    // She has moved or removed some lines. The surest are found first, and narrow the search.
     (lines, room) = (Span { start: 0, end: @lines.size }, Span { start: 0, end: codes.size })
     @place_filled(edit found, lines, codes, room, :few_stretches, :wide)
-    @place_runs(edit found, hers)
-    @place_missing(edit found, codes, :few_stretches)
-    @place_moved(edit found, codes)
-    for missing in @missing_lines(found) { @place_touching(edit found, missing) }
-    @place_missing(edit found, codes, :few_lines)
-
-    // Without the short lines that were just found, a stretch may now be all there.
-    @place_moved(edit found, codes)
   }
 
+  // A reading that takes a sure heading for hers has been led astray by her answers.
+  is_astray =
+    reaches.any(it => it.is_sure() and found.is_kept[it.room.start..it.room.end].has(false))
+  if is_astray { found = Placing(@work.symbols, hers.symbols) }
+  if places is none or is_astray { @place_in_parts(edit found, hers, codes, reaches) }
+
   for missing in @missing_lines(found) { @place_alone(edit found, missing) }
+  for function in @functions { place_stub(edit found, function) }
   found.places
+}
+
+// She has moved or removed some lines. The surest are found first, and narrow the search.
+fn StarterLines.place_in_parts(
+  self,
+  edit found: Placing,
+  hers: Work,
+  codes: [Code],
+  reaches: [Reach],
+) {
+  claim found.extends(old found)
+
+  for reach in reaches {
+    if reach.is_sure() { keep_first(edit found, reach.heading, reach.room) }
+  }
+
+  // Without a brace to end it, a body has to wait until what follows it has been found.
+  for function in @functions {
+    if function.ending.size() > 0 { @place_body(edit found, function, codes) }
+  }
+
+  // Stubs and their headings are so alike that their order is a better guide than a run.
+  lines = @lines.filter(line => reaches.is_empty() or @slots[line.start].role == :other)
+  @place_runs(edit found, hers, lines)
+  @place_missing(edit found, codes, :few_stretches)
+  @place_moved(edit found, codes)
+  for reach in reaches { keep_first(edit found, reach.heading, reach.room) }
+  for missing in @missing_lines(found) { @place_headings(edit found, missing) }
+  for function in @functions { @place_body(edit found, function, codes) }
+  for missing in @missing_lines(found) { @place_touching(edit found, missing) }
+  @place_missing(edit found, codes, :few_lines)
+
+  // Without the short lines that were just found, a stretch may now be all there.
+  @place_moved(edit found, codes)
 }
 
 // Whether any of a line's tokens has been found.
@@ -105,12 +150,72 @@ fn keep_whole(edit found: Placing, line: Span, start: Int) -> ignorable Bool {
   true
 }
 
+// Places the first copy of a line that's whole and free in a room, unless it has a place already.
+fn keep_first(edit found: Placing, line: Span, room: Span) {
+  claim found.extends(old found)
+
+  if has_place(found.places, line) { return }
+  for at in room.start..room.end {
+    if keep_whole(edit found, line, at) { return }
+  }
+}
+
+// A stub's heading is believed wherever in its place it's whole, even if she lacks some others.
+fn StarterLines.place_headings(self, edit found: Placing, missing: Span) {
+  claim found.extends(old found)
+
+  (start, end) = (@lines[missing.start].start, @lines[missing.end - 1].end)
+  room = @rooms_for(found, missing).0
+  first = @functions.partition_point(it => it.heading.start < start)
+  for Stubbed { heading, .. } in @functions[first..] {
+    if heading.end > end { break }
+    keep_first(edit found, heading, room)
+  }
+}
+
+// If a heading has been found, places the stub if she left it, and the brace that closes it.
+fn StarterLines.place_body(self, edit found: Placing, function: Stubbed, codes: [Code]) {
+  claim found.extends(old found)
+
+  Stubbed { stub, ending, .. } = function
+  first = if has_place(found.places, stub) { stub.end } else { stub.start }
+  end = if has_place(found.places, ending) { stub.end } else { ending.end }
+  if first == end { return }
+
+  room = room_after(found, first - 1) else return
+  places = line_up_from(room.start, @slots[first..end], codes[..room.end], :no_lines) else return
+  keep_all(edit found, first, 0, places)
+}
+
+// A stub that she left is believed wherever in its function it's whole, even in a block of hers.
+fn place_stub(edit found: Placing, function: Stubbed) {
+  claim found.extends(old found)
+
+  room = room_after(found, function.heading.end - 1) else return
+  keep_first(edit found, function.stub, room)
+}
+
+// Her free tokens that follow one of the starter's.
+fn room_after(found: Placing, token: Int) -> Span? {
+  start = 1 + try found.places[token]
+  Span { start, end: start + (found.is_kept[start..].find(true) else (found.hers.size - start)) }
+}
+
 // Places the lines that are whole inside a run, the longest run's first.
-fn StarterLines.place_runs(self, edit found: Placing, hers: Work) {
+fn StarterLines.place_runs(self, edit found: Placing, hers: Work, lines: [Span]) {
   claim found.extends(old found)
 
   for run in sure_runs(@work, hers).sorted_by(it => -Int(it.size)) {
-    for line in @lines[@lines.partition_point(it => it.start < run.left)..] {
+    // A run is only chance if it has a heading that was found somewhere else.
+    is_chance = any token in run.left..run.left + run.size {
+      @slots[token].role == :heading
+        and found.places[token] is some(at)
+        and at != token - run.left + run.right
+    }
+
+    if is_chance { continue }
+
+    for line in lines[lines.partition_point(it => it.start < run.left)..] {
       if line.end > run.left + run.size { break }
       keep_whole(edit found, line, line.start - run.left + run.right)
     }
@@ -148,15 +253,11 @@ fn StarterLines.place_alone(self, edit found: Placing, missing: Span) {
   if @lines[missing.end - 1].end - @lines[missing.start].start >= shortest_run { return }
 
   room = @rooms_for(found, missing).0
-  for line in @lines[missing.start..missing.end] {
-    for at in room.start..room.end {
-      if keep_whole(edit found, line, at) { break }
-    }
-  }
+  for line in @lines[missing.start..missing.end] { keep_first(edit found, line, room) }
 }
 
 fn StarterLines.is_stub(self, index: Int) -> Bool {
-  @lines.get(index) is some(line) and @slots[line.start..line.end].all(it => it.may_be_stand_in)
+  @lines.get(index) is some(line) and @slots[line.start..line.end].all(it => it.may_be_replaced())
 }
 
 fn StarterLines.place_missing(self, edit found: Placing, codes: [Code], skipping: Skipping) {
@@ -223,6 +324,10 @@ fn StarterLines.place_filled(
   lines = @lines[wanted.start..wanted.end]
   last = lines.last() else return
   (slots, hers) = (@slots[lines[0].start..last.end], codes[room.start..room.end])
+
+  // A stub is looked for by its heading, or her own `throw` in any block could pass for it.
+  if slots.all(slot => slot.role == :stub) { return }
+
   is_crowded = skipping == :few_lines and hers.size > small_room
   if is_crowded and slots.size < 2 * shortest_run { return }
 

@@ -99,7 +99,7 @@ pub spec fn was_given(material: Material, symbols: [Symbol], at: Int) -> Bool {
 fn given_in(material: Material) -> Given {
   spec starter = shapes_of(material.language, material.starter.char_list())
   claim result.starter.symbols == starter.map(token => token.symbol)
-  claim are_lines_of(result.lines.lines, starter)
+  claim are_lines_of(result.lines.lines, starter, result.lines.slots)
   claim result.lessons.works.map(lesson => lesson.symbols).starts_with(taught_in(material))
 
   Given(shapes(material.language, material.starter), taught_in(material))
