@@ -79,15 +79,44 @@ Write each blank as `___`, as the starter's dialog says. A line with a blank tha
 **A line is filled in if its keywords and punctuation are all there, in order, in its place among the starter's other lines.** Only what she put in counts as hers. She may add code anywhere in the line, so long as its brackets pair up, and may replace whatever could be a stand-in: a name, a string, a number, `None`, `null`, `true`, `false`, `pass`, `...`, `?`, `[]`, `{}` or a prompt such as `<your code>`. If her work can be read in several ways, the page takes the one that keeps the most of the starter with the fewest gaps.
 
 The limit is that the page goes by shape and place, and can't know what she meant:
-- Starter code wins when it's in doubt. Where students replaced a starter's stubs in made-up homework, up to 5% of their own tokens were taken for the starter's, and up to 2% of the starter's counted as theirs. A starter of under 16 tokens, such as `total = 0`, is set aside wherever its shape appears.
+- Starter code wins when it's in doubt. Stubs in the starter has the figures. A starter of under 16 tokens, such as `total = 0`, is set aside wherever its shape appears.
 - If she takes a keyword or punctuation out of a line, the whole line may count as hers. So it may if she replaces a number in a line that has more than three. The starter's line breaks matter here, though hers don't.
 - Code of her own can be taken for a starter line that's right beside it, if it has that line's shape. The real line may then count as hers. No more is set aside than the line has.
 - A name that she typed may pass for the `___` that it replaced, and a name of the starter's with her code on both sides may count as hers. So may a bracket of an empty `[]` or `{}` that she filled.
 - Past some 4,000 tokens in both files, a starter whose lines are nearly all alike is lined up in pieces, and a few lines may be missed where they meet.
 
+### Stubs in the starter
+
+**Replacing a stub deletes nothing, and the heading that she kept is set aside.** That holds however many functions there are and however long her answers, and if she deleted an example above them or calls below. So is the function's closing brace, and a stub that she left.
+
+The page knows a stub by its form. It's a function's whole body, and is one of these:
+- A single `raise`, `throw` or `assert`.
+- A stand-in such as `pass` or `...`, or nothing between the braces.
+- In C, C++ and JavaScript, where `assert` is only a name, a single call that looks like `assert(0);`, `assert(false);` or `assert(!"to do");`.
+
+Any other body, such as `return 0;` or `print("TODO")`, is an ordinary line that she may fill in or rewrite. So is the body of a callback, or of a function that shares a line with other code. Python's indents aren't read, so an `assert` about a name is a stub only if it's `assert False`, or is followed by a definition or the end of the file.
+
+The limits are these:
+- A `raise` or a `throw` of her own passes for the stub of its function if it has that shape. In C, `false` is a name too, so any call with a name in it can pass for `assert(false);`. A token of hers may also end or begin a run of 16 where a stub's did.
+- A function of her own can be taken for the stub's beside it, if their headings have the same shape. The real heading then counts as hers in its stead. If she deleted a function that has a stub, she can lose such a heading of her own.
+- If she left out a function or changed its heading, and also deleted other lines, a heading or two may count as hers.
+
+These figures are for 1,000 made-up exercises of each kind, with one to six functions. The Python ones were cut from its library. In none did more tokens count than she had typed.
+
+| The stubs | Her tokens that were taken for the starter's | The starter's that counted as hers |
+|-|-|-|
+| `pass` or `assert False` | 0.1% | 0.3% |
+| `raise`, with or without a message | up to 1.7% | 0.3% |
+| `throw`, in JavaScript or Java | up to 0.8% | none |
+| `assert(0);` in C | 2.6% | none |
+| `assert(false);` in C | 10% | none |
+
+Deleting an example and some calls added up to 1.2 points to the first figure. Where she put a function of her own before three in ten of the Python ones, the second was 5%. These are averages, and a single short answer can lose much more.
+
 ### Starter code that a student deleted or moved
 
 **A short line is taken for the starter's only along with its neighbors.** One that merely looks like a deleted line is hers. So a line is set aside if any of these holds:
+- It's the heading of a function that has a stub, and is whole and in its place.
 - It's in its place, and the lines around it are mostly there. Between the nearest lines that were found, that means that she lacks only one line, under 16 tokens or at most a third, or has written next to nothing of her own.
 - It's whole, and touches the line that was found before or after it, or the start or end of the file. With 16 tokens deleted on both sides, it also has to head a stub such as `pass`.
 - It's one of some lines in a row that come to 16 tokens, wherever she put them, or to 6 if they're all that's missing there. Each gap for her own code takes 2 off.
@@ -135,7 +164,7 @@ The proofs are about the answers that the page works out. They don't rule out a 
 - Proved: wherever a student's file has 16 tokens in a row from the starter or from a lesson, or the whole of a shorter one, those tokens aren't compared. A lesson is also found if starter code runs through it.
 - Only tested: that a lesson is found with other taught code running through it, or without a shorter lesson that it had in it, and that its card then names the student. Code inside it that's too short to be recognized, such as one line of a longer lesson, still breaks it in two.
 - Proved: tokens that the page takes for a starter line aren't compared.
-- Only tested: that it finds the starter's lines, in the right places, when she fills in, removes, rewrites or moves some.
+- Only tested: that it finds the starter's lines, in the right places, when she fills in, removes, rewrites or moves some. So is knowing a stub, and finding the headings of those that she replaced.
 - Proved: marking code as taught sets all of it aside for both students of the pair, and the lesson has nothing from before or after it. The lesson stays as it is until you let it count again or change the language.
 - Only tested: that the marked code is the lines that you chose, that it covers other students who have different starter lines or taught code in it, and that a lesson is as it was if you change the language back.
 - Code that's pasted from class, or was taught under another language, is read as a whole program, or in Python as rows if its lines end in commas. If pasted code has starter lines in it, its pieces of under 16 tokens may still count for a student who kept different ones, and can together make a passage. Marking the passage avoids that.
@@ -145,7 +174,7 @@ The proofs are about the answers that the page works out. They don't rule out a 
 - Proved: a token is compared unless it's in a run or a whole copy from the starter or a lesson, or is taken for a starter line. A lesson's run may be interrupted by given code. What's left of a lesson without the shorter ones in it counts as a lesson too, and working that out is only tested. The starter's lines never take more of her `if`s, names or commas than the starter has.
 - Runs and copies have no such limit, and go by shape. So a very short starter or lesson can take much of her own code, and one that's a single name takes all her names.
 - Checked on every call: a starter line takes only tokens like its own, and takes none twice. An interrupted run is really a lesson's, and has none of her own tokens in between.
-- Only tested: that what she loses to the starter's lines is really theirs, and not a lookalike of her own. The limits are under Blanks in the starter, and Starter code that a student deleted or moved.
+- Only tested: that what she loses to the starter's lines is really theirs, and not a lookalike of her own. The limits are under Blanks in the starter, Stubs in the starter, and Starter code that a student deleted or moved.
 
 **No token is counted twice in a match.**
 - Proved: a pair's passages don't overlap on either side, each is really in both students' work, and together they're no longer than either's.
@@ -191,14 +220,14 @@ In site/src, the first three folders have the rules and their claims, with no va
 | | |
 |-|-|
 | reading/ | Turns code into tokens. disguises.stet has the proofs about names and comments. |
-| comparing/ | Sets given code aside, and matches two works. blanks.stet lines a submission up with the starter, evidence.stet says which of those lines to believe, and placing.stet checks their places. nesting.stet finds lessons inside one another. |
+| comparing/ | Sets given code aside, and matches two works. blanks.stet lines a submission up with the starter, evidence.stet says which of those lines to believe, and placing.stet checks their places. stubs.stet finds the functions that have stubs, and headings.stet says where hers can be. nesting.stet finds lessons inside one another. |
 | review/ | The assignment, its scores, aligned passages, lessons and notes. census.stet counts who has each run, rarity.stet finds the rare tokens, shares.stet counts them for each student, and groups.stet splits the queue. analysis_proofs.stet proves that a disguise moves no score, groups_proofs.stet that it moves no pair, and shares_proofs.stet that it moves no student's figure. |
 | shelf.stet | Saves the assignments, and each change that review/changes.stet finds in one. |
 | desk.stet | The page's state. |
 | screens/ | The views, with their styles and page tests. |
 | sample/ | The made-up class. |
 
-The scripts in test/ drive the built site in Chromium, for what a page test can't do: paste text along with a picture, send keys from other layouts, time a starter that's full of data, and have two tabs save at once.
+The scripts in test/ drive the built site in Chromium, for what a page test can't do: paste text along with a picture, send keys from other layouts, time a starter that's full of data or of stubs, and have two tabs save at once.
 
 It uses Stet's look, icons, tabs, dialogs, toasts, tooltips, shortcuts, range slider, uploads, data table and code view. It leaves out three that might seem to fit:
 - **diff_view** aligns equal lines of text, and renamed code has none.
