@@ -124,11 +124,12 @@ function pageOf(send) {
       field.files = chosen.files
       return field.dispatchEvent(new Event('change', { bubbles: true }))
     }, files),
-    // Waits until the page no longer asks her to stay, as it does while it's saving.
+    // Waits until the page no longer asks her to stay, as it does while it's saving. Then waits
+    // for the new one to be drawn, since until then another tab can change which assignment it opens.
     async reload() {
       await expect(true, () => (window.isOld = window.dispatchEvent(new Event('beforeunload', { cancelable: true }))))
       await send('Page.reload')
-      await expect(false, () => 'isOld' in window)
+      await expect(true, () => !('isOld' in window) && document.querySelector('main') !== null)
     },
     focus: (label) => expect(label, (label) => {
       document.querySelector(`[aria-label="${label}"]`).focus()
