@@ -124,7 +124,7 @@ Deleting an example and some calls added up to 1.2 points to the first figure. W
 The page can't know what she deleted, so the rule errs both ways:
 - **Her code still passes for deleted lines if it has their shape and their order.** Most often that's her first line, when a deleted example began with the same kind of `def`. A short function that closely follows a deleted example can be lost altogether. With 50 lines of Python's library deleted, three in four exact copies of other functions from it lost nothing, and they scored 98% on average and 71% at worst.
 - **A short line counts as hers if she moved it away from its neighbors,** and may if she deleted or rewrote many of them and put her own code beside it. Where half of the lines were rewritten, a quarter of what was left counted as hers.
-- Beside a line that she removed or rewrote, a short filled line may count as hers if there are over 64 tokens between the nearest lines that were found.
+- Beside a line that she removed or rewrote, a short filled line may count as hers if there are over 64 tokens between the nearest lines that were found. Even with fewer, a few tokens of the lines on either side can count as hers, though that's rare.
 - If some 1,500 tokens are unaccounted for in both files, moved code is found only in and around runs of 16.
 
 ### Other limits
