@@ -1,5 +1,8 @@
 import test_tabs { BrowserTab, becomes_true, css, open_tab, wait }
-import ./screens/steps { go_to, open_sample, queue_of, teach_the_sort, unfold }
+import ./screens/steps {
+  go_to, open_new, open_sample, paste_lesson, paste_starter, paste_submission, queue_of,
+  teach_the_sort, unfold,
+}
 
 with test_tabs
 
@@ -8,6 +11,46 @@ test "the first screen shows a disguise being seen through" {
   expect tab.is_visible("100% alike")
   expect tab.texts(css(".renames code")) == ["marks ↔ baholar", "total ↔ jami", "mark ↔ b"]
   expect tab.texts(css(".gutter")).join(" ") == "1 1 2 2 3 3 4 4 5 5 6"
+}
+
+const by_aziz = """
+  def mean(marks):
+      total = 0
+      for m in marks:
+          total += m
+      return total / len(marks)
+  """
+
+const by_bekzod = """
+  def ortacha(baholar):
+      jami = 0  # hammasi
+      for b in baholar:
+          jami += b
+      return jami / len(baholar)
+  """
+
+// The rows of the Submissions table, as in "Aziz, 19, 6, 0, 19 (100%)".
+fn roster_of(tab: BrowserTab) -> List<Text> {
+  go_to(tab, "Homework")
+  tab.texts(css("tbody td")).chunks(6).map(cells => cells[..5].join(", "))
+}
+
+test "a renamed copy is the only pair, until its code is pasted as taught" {
+  set_time_limit(120s)
+  tab = open_new()
+  paste_starter(tab, "def mean(marks):\n    raise NotImplementedError")
+  paste_submission(tab, "Aziz", by_aziz)
+  paste_submission(tab, "Bekzod", by_bekzod)
+  paste_submission(tab, "Dilnoza", "def mean(marks):\n    return sum(marks) / len(marks)")
+  expect roster_of(tab)
+    == ["Aziz, 19, 6, 0, 19 (100%)", "Bekzod, 19, 6, 0, 19 (100%)", "Dilnoza, 10, 6, 0, 0 (0%)"]
+  expect queue_of(tab) == ["Aziz & Bekzod 100%"]
+
+  go_to(tab, "Taught")
+  paste_lesson(tab, "", by_aziz.lines()[1..].join("\n"))
+  expect roster_of(tab)
+    == ["Aziz, 0, 6, 19, 0 (0%)", "Bekzod, 0, 6, 19, 0 (0%)", "Dilnoza, 10, 6, 0, 0 (0%)"]
+  expect queue_of(tab) == [] and tab.is_visible("0 of 0 pairs reviewed")
 }
 
 test "the sample opens at its most alike pair, and is still there after a reload" {

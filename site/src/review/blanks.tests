@@ -114,3 +114,18 @@ test "stubs are set aside though the import above them was deleted" {
   code = "def mean(marks):\n  return sum(marks) / 5\ndef spread(marks):\n  return max(marks) - 2\n"
   expect outcome(:python, starter, code, code) == "14 and 14, no pair"
 }
+
+const two_blocks = """
+  def f(x, y):
+      for i in range(___, ___):
+          return round(x / ___, 1)
+  class C(x, y):
+      x ^= ___
+
+  """
+
+// This is a limit that README.md gives. Each typed 4 tokens.
+test "a few tokens beside a line that she removed can count as hers" {
+  code = "def f(x, y):\n    for i in range(7, 7):\nclass C(x, y):\n    assert 7\n"
+  expect outcome(:python, two_blocks, code, code) == "10 and 10, no pair"
+}

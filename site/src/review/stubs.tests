@@ -155,3 +155,26 @@ test "a heading is set aside though her answer ends as the example that she dele
   expect outcome(:python, shown + skeleton.replace("@", each(Stub.all).code), code, code)
     == "2 and 2, no pair"
 }
+
+const methods = """
+  class Marks:
+      def __init__(self, marks):
+          @
+      @property
+      def mean(self):
+          @
+      def best(self, limit=3):
+          @
+
+  """
+
+test "the headings of methods are set aside, and so are their class and a decorator" {
+  given = methods.replace("@\n", "raise NotImplementedError\n")
+  code = filled(methods, "@\n", [
+    "self.marks = list(marks)\n",
+    "return sum(self.marks) / len(self.marks)\n",
+    "return sorted(self.marks)[-limit:]\n",
+  ])
+
+  expect outcome(:python, given, code, code) == "34 and 34, 34 match, 100%"
+}

@@ -42,6 +42,19 @@ test "a refused submission says why, and what was typed stays" {
   expect tab.value("Student's name") == "aziz" and tab.value("Their code") == line(2)
 }
 
+test "a submission may have 60,000 bytes and no more, however few letters that is" {
+  tab = open_new()
+  for (student, ending) in [("Aziz", "\n"), ("Lola", "x\n")] {
+    tab.type("Student's name", student)
+    tab.paste("Their code", "#{"я".repeat(29_999)}{ending}")
+    tab.click("Add submission")
+  }
+
+  expect tab.texts(css("form [role=alert]"))
+    == ["That's too long to be homework. The limit is 60 kB."]
+  expect tab.count(css("tbody tr")) == 1 and tab.texts(css("tbody td"))[..2] == ["Aziz", "0"]
+}
+
 test "the language decides what a comment is" {
   tab = open_new()
   paste_submission(tab, "Aziz", line(1))
