@@ -220,7 +220,7 @@ In site/src, the first three folders have the rules and their claims, with no va
 | | |
 |-|-|
 | reading/ | Turns code into tokens. disguises.stet has the proofs about names and comments. |
-| comparing/ | Sets given code aside, and matches two works. blanks.stet lines a submission up with the starter, evidence.stet says which of those lines to believe, and placing.stet checks their places. stubs.stet finds the functions that have stubs, and headings.stet says where hers can be. nesting.stet finds lessons inside one another. |
+| comparing/ | Sets given code aside, and matches two works. lining_up.stet lines a submission up with the starter, evidence.stet says which of those lines to believe, and placing.stet checks their places. stubs.stet finds the functions that have stubs, and headings.stet says where hers can be. nesting.stet finds lessons inside one another. |
 | review/ | The assignment, its scores, aligned passages, lessons and notes. census.stet counts who has each run, rarity.stet finds the rare tokens, shares.stet counts them for each student, and groups.stet splits the queue. analysis_proofs.stet proves that a disguise moves no score, groups_proofs.stet that it moves no pair, and shares_proofs.stet that it moves no student's figure. |
 | shelf.stet | Saves the assignments, and each change that review/changes.stet finds in one. |
 | desk.stet | The page's state. |

@@ -4,9 +4,9 @@ import ./slots { Slot }
 import ./spans { Span, stretches }
 import ./work { shortest_run }
 
-// Where the lines were looked for. A wide room is all of her work, or so much that only a search
+// Where the lines were looked for. A wide scope is all of her work, or so much that only a search
 // that finds nearly every line can be believed.
-pub type Room = wide | in_place | elsewhere
+pub type Scope = wide | in_place | elsewhere
 
 // Each token that she deleted has a chance to pass for each that she wrote.
 const few_chances = shortest_run * shortest_run
@@ -15,7 +15,7 @@ const few_chances = shortest_run * shortest_run
 pub const lightest_move = 6
 
 // `places` are among `size` tokens of hers. Returns them without those that may be chance.
-pub fn believed(slots: [Slot], take places: List<Int?>, room: Room, size: Int) -> List<Int?> {
+pub fn believed(slots: [Slot], take places: List<Int?>, scope: Scope, size: Int) -> List<Int?> {
   lines = lines_in(slots)
   is_there = lines.map(line => {
     every at in line.start..line.end { places[at] is not none or slots[at].may_be_replaced() }
@@ -26,14 +26,14 @@ pub fn believed(slots: [Slot], take places: List<Int?>, room: Room, size: Int) -
   deleted = slots.size - blocks.sum(block => block.size())
   written = size - places.count(place => place is not none)
   is_little_deleted = deleted < shortest_run or is_there.count(it => not it) == 1
-  is_believed = match room {
+  is_believed = match scope {
     :wide => is_little_deleted
     :in_place => is_little_deleted or 3 * deleted <= slots.size or deleted * written < few_chances
     :elsewhere => deleted == 0 and lines.size > 1 and weight(slots, places) >= lightest_move
   }
 
   if is_believed { return places }
-  if room == :wide { return [] }
+  if scope == :wide { return [] }
 
   for Span { start, end } in blocks {
     if weight(slots[start..end], places[start..end]) < shortest_run {

@@ -32,11 +32,11 @@ pub data Finding { lesson: Int, places: List<Int>, gaps: List<Span> }
 type Path { node: Int = 0, places: List<Int> = [], next: Int, reach: Int = 0, borrowed: Int = 0 }
 
 // Her work as it stands, or with the starter's tokens left out. `positions` has the others.
-type Reading { symbols: [Symbol], is_left_out: List<Bool>, positions: List<Int> }
+type Selection { symbols: [Symbol], is_left_out: List<Bool>, positions: List<Int> }
 
-fn Reading.new(symbols: [Symbol], take is_left_out: List<Bool>) -> Reading {
+fn Selection.new(symbols: [Symbol], take is_left_out: List<Bool>) -> Selection {
   positions = List.filled_by(symbols.size, at => at).filter(at => not is_left_out[at])
-  Reading { symbols, is_left_out, positions }
+  Selection { symbols, is_left_out, positions }
 }
 
 pub fn Lessons.new(lessons: [List<Symbol>]) -> Lessons {
@@ -102,18 +102,18 @@ pub fn Lessons.find(
   is_starter: [Bool],
   may_be_taught: [Bool],
 ) -> List<Finding> {
-  var readings: List<Reading> = [Reading(symbols, List.filled(symbols.size, false))]
-  if is_starter.has(true) { readings.push(Reading(symbols, is_starter)) }
+  var selections: List<Selection> = [Selection(symbols, List.filled(symbols.size, false))]
+  if is_starter.has(true) { selections.push(Selection(symbols, is_starter)) }
 
   var found = List<Finding>(), taken = Set<(Int, Int)>()
   var known = Set<Stretch>(), entries = Map<Int, List<Stretch>>()
   var starts = leading_to(may_be_taught, is_starter)
   loop {
-    for reading in readings {
-      for start in starts.filter(at => not reading.is_left_out[at]) {
-        for run in @runs_from(start, reading, entries) {
+    for selection in selections {
+      for start in starts.filter(at => not selection.is_left_out[at]) {
+        for run in @runs_from(start, selection, entries) {
           if run.places.all(at => taken.has((run.lesson, at)))
-              or readings.any(it => it.is_stretched(run)) {
+              or selections.any(it => it.is_stretched(run)) {
             continue
           }
 
@@ -140,7 +140,7 @@ pub fn Lessons.find(
 }
 
 // Whether a run steps over a gap just to get to tokens that the gap has in their place.
-fn Reading.is_stretched(self, run: Finding) -> Bool {
+fn Selection.is_stretched(self, run: Finding) -> Bool {
   run.gaps.any(gap => {
     (before, after) =
       (run.places.filter(at => at < gap.start), run.places.filter(at => at >= gap.end))
@@ -151,10 +151,10 @@ fn Reading.is_stretched(self, run: Finding) -> Bool {
   })
 }
 
-fn Reading.spelled(self, places: [Int]) -> List<Symbol> { places.map(at => @symbols[at]) }
+fn Selection.spelled(self, places: [Int]) -> List<Symbol> { places.map(at => @symbols[at]) }
 
 // What's between a run's tokens, unless it's just left out.
-fn Reading.gaps_in(self, places: [Int]) -> List<Span> {
+fn Selection.gaps_in(self, places: [Int]) -> List<Span> {
   List
     .filled_by(places.size - 1, it => Span { start: places[it] + 1, end: places[it + 1] })
     .filter(gap => @is_left_out[gap.start..gap.end].has(false))
@@ -188,14 +188,14 @@ fn leading_to(is_wanted: [Bool], is_starter: [Bool]) -> List<Int> {
 fn Lessons.runs_from(
   self,
   start: Int,
-  reading: Reading,
+  selection: Selection,
   entries: Map<Int, List<Stretch>>,
 ) -> List<Finding> {
   var found = List<Finding>(), tried = Set<(Int, Int, Int)>()
   var waiting: List<Path> = [Path { next: start }]
   while waiting.pop() is some(first) {
     var path = first
-    for at in path.next..reading.symbols.size {
+    for at in path.next..selection.symbols.size {
       if entries.get(at) is some(stretches) {
         for Stretch { span, slack } in stretches {
           if span.start <= start or span.end <= path.reach { continue }
@@ -211,14 +211,14 @@ fn Lessons.runs_from(
         }
       }
 
-      if reading.is_left_out[at] { continue }
+      if selection.is_left_out[at] { continue }
       if at < path.reach { path.borrowed += 1 }
       if path.borrowed > max_borrowed { break }
 
-      path.node = @branches.get((path.node, reading.symbols[at])) else break
+      path.node = @branches.get((path.node, selection.symbols[at])) else break
       path.places.push(at)
       if at >= path.reach and @leaves.get(path.node) is some(works) {
-        gaps = reading.gaps_in(path.places)
+        gaps = selection.gaps_in(path.places)
         found += works.map(it => Finding { lesson: @sources[it], places: path.places, gaps })
       }
     }

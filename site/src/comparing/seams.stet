@@ -1,5 +1,5 @@
 // Finds where a long starter and a submission can both be cut, so that each half is lined up alone.
-import ./slots { Code, Slot }
+import ./slots { Slot, SymbolId }
 
 // A slot near the middle, and the same place in her code. If that isn't sure, it errs on the late
 // side.
@@ -19,8 +19,8 @@ type Clue = one_token | one_token_at_its_depth | stretch
 
 // If both sides have something equally often, the starter's nth is taken to be her nth. Failing
 // that, the nearest counts give a guess.
-pub fn seam_of(slots: [Slot], hers: [Code]) -> Seam? {
-  (starter, half) = (slots.map(slot => slot.code), slots.size / 2)
+pub fn seam_of(slots: [Slot], hers: [SymbolId]) -> Seam? {
+  (starter, half) = (slots.map(slot => slot.symbol_id), slots.size / 2)
   if slots.size < long_stretch { return none }
   if hers.starts_with(starter.first_items(half + long_stretch)) {
     return Seam { cut: half, at: half, is_sure: true }
@@ -54,23 +54,23 @@ pub fn seam_of(slots: [Slot], hers: [Code]) -> Seam? {
 }
 
 // By its depth in brackets, a line's own comma is told from most of those in its blanks.
-fn seen_by(clue: Clue, codes: [Code]) -> List<Code> {
-  if clue != :one_token_at_its_depth { return codes }
+fn seen_by(clue: Clue, ids: [SymbolId]) -> List<SymbolId> {
+  if clue != :one_token_at_its_depth { return ids }
 
-  var depth: Code = 0, deep = List<Code>()
-  for code in codes {
-    deep.push(code *% 256 +% depth)
-    if code is '(' | '[' { depth += 1 }
-    if code is ')' | ']' { depth -= 1 }
+  var depth: SymbolId = 0, deep = List<SymbolId>()
+  for id in ids {
+    deep.push(id *% 256 +% depth)
+    if id is '(' | '[' { depth += 1 }
+    if id is ')' | ']' { depth -= 1 }
   }
 
   deep
 }
 
-fn positions_of(stretch: [Code], codes: [Code]) -> List<Int> {
+fn positions_of(stretch: [SymbolId], ids: [SymbolId]) -> List<Int> {
   var positions = List<Int>()
-  for at, code in codes {
-    if code == stretch[0] and codes[at..].starts_with(stretch) { positions.push(at) }
+  for at, id in ids {
+    if id == stretch[0] and ids[at..].starts_with(stretch) { positions.push(at) }
   }
 
   positions

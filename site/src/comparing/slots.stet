@@ -2,37 +2,37 @@
 import ../reading/pieces { Symbol }
 import ../reading/tokens { Shape }
 
-// Symbols are numbered, since numbers are much quicker to compare. A mark's number is its byte.
-pub type Code = i32
+// Symbols are numbered, since numbers are much quicker to compare. A mark's id is its byte.
+pub type SymbolId = i32
 
-pub const name_code: Code = 1
-const text_code: Code = 2
-const first_word_code = 256
+pub const name_id: SymbolId = 1
+const text_id: SymbolId = 2
+const first_word_id = 256
 
-pub fn is_mark(code: Code) -> Bool { text_code < code < first_word_code }
+pub fn is_mark(id: SymbolId) -> Bool { text_id < id < first_word_id }
 
-// The starter's keywords and numbers. Those that it doesn't have all get one more code.
-pub type Codebook { words: Map<Text, Int> }
+// The starter's keywords and numbers. Those that it doesn't have all share one more id.
+pub type Numbering { words: Map<Text, Int> }
 
-pub fn Codebook.new(starter: [Shape]) -> Codebook {
+pub fn Numbering.new(starter: [Shape]) -> Numbering {
   var words = Map<Text, Int>()
   for token in starter { _ = words.get_or_insert(spelling_of(token), words.size) }
-  Codebook { words }
+  Numbering { words }
 }
 
-pub fn Codebook.code(self, symbol: Symbol) -> Code {
+pub fn Numbering.id_of(self, symbol: Symbol) -> SymbolId {
   match symbol {
-    :name => name_code
-    :text => text_code
+    :name => name_id
+    :text => text_id
     :exact(mark) if mark.size == 1 and not is_number(mark) => mark[0]
-    :exact(word) => Code(first_word_code + (@words.get(word) else @words.size))
+    :exact(word) => SymbolId(first_word_id + (@words.get(word) else @words.size))
   }
 }
 
 // What a token is to a function that has only a stub for a body.
 pub type Role = heading | stub | ending | other
 
-pub data Slot { code: Code, starts_line: Bool, may_be_stand_in: Bool, role: Role = :other }
+pub data Slot { symbol_id: SymbolId, starts_line: Bool, may_be_stand_in: Bool, role: Role = :other }
 
 // Whether she may lack it, though she has deleted nothing.
 pub fn Slot.may_be_replaced(self) -> Bool { @may_be_stand_in or @role == :stub }
@@ -41,14 +41,14 @@ pub fn Slot.may_be_replaced(self) -> Bool { @may_be_stand_in or @role == :stub }
 const max_stand_in_numbers = 3
 
 // Any name may be a stand-in, since the spelling of `___` mustn't matter.
-pub fn Codebook.slots(self, line: [Shape]) -> List<Slot> {
+pub fn Numbering.slots(self, line: [Shape]) -> List<Slot> {
   words = line.map(spelling_of)
   is_data = words.count(is_number) > max_stand_in_numbers
   is_prompt = prompts_in(words)
   List.filled_by(line.size, at => {
     (before, word, after) = (words.get(at - 1) else "", words[at], words.get(at + 1) else "")
     Slot {
-      code: @code(line[at].symbol),
+      symbol_id: @id_of(line[at].symbol),
       starts_line: at == 0,
       may_be_stand_in: line[at].symbol is :name | :text
         or word is "None" | "null" | "nullptr" | "True" | "False" | "true" | "false" | "pass" | "?"

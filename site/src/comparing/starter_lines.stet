@@ -2,11 +2,11 @@
 // Such a line is too short to be set aside wherever it appears, since `total = 0` looks like any
 // other `x = 0`. So each line that she kept is set aside once, apart from what she put in it.
 import ../reading/tokens { Shape }
-import ./blanks { Skipping, line_up, line_up_at, line_up_from }
-import ./evidence { Room, believed, lightest_move }
+import ./evidence { Scope, believed, lightest_move }
 import ./headings { Reach, reaches_of, seams_of }
+import ./lining_up { Skipping, line_up, line_up_at, line_up_from }
 import ./placing { Placing, is_placing }
-import ./slots { Code, Codebook, Slot }
+import ./slots { Numbering, Slot, SymbolId }
 import ./spans { Span, stretches }
 import ./stubs { Stubbed, stubbed_in }
 import ./work { Work, shortest_run, sure_runs }
@@ -14,7 +14,7 @@ import ./work { Work, shortest_run, sure_runs }
 pub type StarterLines {
   pub readonly work: Work,
   pub readonly lines: List<Span>,
-  codebook: Codebook,
+  numbering: Numbering,
   pub readonly slots: List<Slot>,
   functions: List<Stubbed>,
 }
@@ -23,12 +23,18 @@ pub fn StarterLines.new(starter: [Shape]) -> StarterLines {
   claim result.work.symbols == starter.map(token => token.symbol)
   claim are_lines_of(result.lines, starter, result.slots)
 
-  codebook = Codebook(starter)
-  var slots = lines_of(starter, []).flat_map(line => codebook.slots(starter[line.start..line.end]))
+  numbering = Numbering(starter)
+  var slots = lines_of(starter, []).flat_map(line => numbering.slots(starter[line.start..line.end]))
   functions = stubbed_in(starter, slots)
   for function in functions { function.give_roles(edit slots) }
   lines = lines_of(starter, slots)
-  StarterLines { work: Work(starter.map(token => token.symbol)), lines, codebook, slots, functions }
+  StarterLines {
+    work: Work(starter.map(token => token.symbol)),
+    lines,
+    numbering,
+    slots,
+    functions,
+  }
 }
 
 // The lines follow one another from the first token to the last, and break just where the code
@@ -74,22 +80,22 @@ const max_moving_steps = 1 << 21
 pub fn StarterLines.find(self, hers: Work) -> List<Int?> {
   claim is_placing(result, @work.symbols, hers.symbols)
 
-  codes = hers.symbols.map(symbol => @codebook.code(symbol))
+  ids = hers.symbols.map(symbol => @numbering.id_of(symbol))
   var found = Placing(@work.symbols, hers.symbols)
   reaches = reaches_of(@functions, @work.symbols, hers.symbols)
-  places = line_up_at(seams_of(reaches, @work, hers), @slots, codes) else line_up(@slots, codes)
+  places = line_up_at(seams_of(reaches, @work, hers), @slots, ids) else line_up(@slots, ids)
   if places is some(all) {
     keep_all(edit found, 0, 0, all)
   } else {
-    (lines, room) = (Span { start: 0, end: @lines.size }, Span { start: 0, end: codes.size })
-    @place_filled(edit found, lines, codes, room, :few_stretches, :wide)
+    (lines, room) = (Span { start: 0, end: @lines.size }, Span { start: 0, end: ids.size })
+    @place_filled(edit found, lines, ids, room, :few_stretches, :wide)
   }
 
-  // A reading that takes a sure heading for hers has been led astray by her answers.
+  // A lineup that takes a sure heading for hers has been led astray by her answers.
   is_astray =
     reaches.any(it => it.is_sure() and found.is_kept[it.room.start..it.room.end].has(false))
   if is_astray { found = Placing(@work.symbols, hers.symbols) }
-  if places is none or is_astray { @place_in_parts(edit found, hers, codes, reaches) }
+  if places is none or is_astray { @place_in_parts(edit found, hers, ids, reaches) }
 
   for missing in @missing_lines(found) { @place_alone(edit found, missing) }
   for function in @functions { place_stub(edit found, function) }
@@ -101,7 +107,7 @@ fn StarterLines.place_in_parts(
   self,
   edit found: Placing,
   hers: Work,
-  codes: [Code],
+  ids: [SymbolId],
   reaches: [Reach],
 ) {
   claim found.extends(old found)
@@ -112,22 +118,22 @@ fn StarterLines.place_in_parts(
 
   // Without a brace to end it, a body has to wait until what follows it has been found.
   for function in @functions {
-    if function.ending.size() > 0 { @place_body(edit found, function, codes) }
+    if function.ending.size() > 0 { @place_body(edit found, function, ids) }
   }
 
   // Stubs and their headings are so alike that their order is a better guide than a run.
   lines = @lines.filter(line => reaches.is_empty() or @slots[line.start].role == :other)
   @place_runs(edit found, hers, lines)
-  @place_missing(edit found, codes, :few_stretches)
-  @place_moved(edit found, codes)
+  @place_missing(edit found, ids, :few_stretches)
+  @place_moved(edit found, ids)
   for reach in reaches { keep_first(edit found, reach.heading, reach.room) }
   for missing in @missing_lines(found) { @place_headings(edit found, missing) }
-  for function in @functions { @place_body(edit found, function, codes) }
+  for function in @functions { @place_body(edit found, function, ids) }
   for missing in @missing_lines(found) { @place_touching(edit found, missing) }
-  @place_missing(edit found, codes, :few_lines)
+  @place_missing(edit found, ids, :few_lines)
 
   // Without the short lines that were just found, a stretch may now be all there.
-  @place_moved(edit found, codes)
+  @place_moved(edit found, ids)
 }
 
 // Whether any of a line's tokens has been found.
@@ -174,7 +180,7 @@ fn StarterLines.place_headings(self, edit found: Placing, missing: Span) {
 }
 
 // If a heading has been found, places the stub if she left it, and the brace that closes it.
-fn StarterLines.place_body(self, edit found: Placing, function: Stubbed, codes: [Code]) {
+fn StarterLines.place_body(self, edit found: Placing, function: Stubbed, ids: [SymbolId]) {
   claim found.extends(old found)
 
   Stubbed { stub, ending, .. } = function
@@ -183,7 +189,7 @@ fn StarterLines.place_body(self, edit found: Placing, function: Stubbed, codes: 
   if first == end { return }
 
   room = room_after(found, first - 1) else return
-  places = line_up_from(room.start, @slots[first..end], codes[..room.end], :no_lines) else return
+  places = line_up_from(room.start, @slots[first..end], ids[..room.end], :no_lines) else return
   keep_all(edit found, first, 0, places)
 }
 
@@ -260,17 +266,17 @@ fn StarterLines.is_stub(self, index: Int) -> Bool {
   @lines.get(index) is some(line) and @slots[line.start..line.end].all(it => it.may_be_replaced())
 }
 
-fn StarterLines.place_missing(self, edit found: Placing, codes: [Code], skipping: Skipping) {
+fn StarterLines.place_missing(self, edit found: Placing, ids: [SymbolId], skipping: Skipping) {
   claim found.extends(old found)
 
   for missing in @missing_lines(found) {
     (first, last) = @rooms_for(found, missing)
-    @place_filled(edit found, missing, codes, first, skipping, :in_place)
+    @place_filled(edit found, missing, ids, first, skipping, :in_place)
     if first == last { continue }
 
     placed = @lines[missing.start..missing.end].find_last_where(it => has_place(found.places, it))
     rest = Span { start: missing.start + 1 + (placed else -1), end: missing.end }
-    @place_filled(edit found, rest, codes, @rooms_for(found, missing).1, skipping, :in_place)
+    @place_filled(edit found, rest, ids, @rooms_for(found, missing).1, skipping, :in_place)
   }
 }
 
@@ -285,7 +291,7 @@ fn StarterLines.rooms_for(self, found: Placing, missing: Span) -> (Span, Span) {
 }
 
 // Each stretch that's found leaves others on both sides of it, which may have moved too.
-fn StarterLines.place_moved(self, edit found: Placing, codes: [Code]) {
+fn StarterLines.place_moved(self, edit found: Placing, ids: [SymbolId]) {
   claim found.extends(old found)
 
   loop {
@@ -301,7 +307,7 @@ fn StarterLines.place_moved(self, edit found: Placing, codes: [Code]) {
           continue
         }
 
-        @place_filled(edit found, missing, codes, room, :few_stretches, :elsewhere)
+        @place_filled(edit found, missing, ids, room, :few_stretches, :elsewhere)
         if found.is_kept[room.start..room.end].has(true) { break }
       }
     }
@@ -314,16 +320,16 @@ fn StarterLines.place_filled(
   self,
   edit found: Placing,
   wanted: Span,
-  codes: [Code],
+  ids: [SymbolId],
   room: Span,
   skipping: Skipping,
-  kind: Room,
+  scope: Scope,
 ) {
   claim found.extends(old found)
 
   lines = @lines[wanted.start..wanted.end]
   last = lines.last() else return
-  (slots, hers) = (@slots[lines[0].start..last.end], codes[room.start..room.end])
+  (slots, hers) = (@slots[lines[0].start..last.end], ids[room.start..room.end])
 
   // A stub is looked for by its heading, or her own `throw` in any block could pass for it.
   if slots.all(slot => slot.role == :stub) { return }
@@ -331,11 +337,11 @@ fn StarterLines.place_filled(
   is_crowded = skipping == :few_lines and hers.size > small_room
   if is_crowded and slots.size < 2 * shortest_run { return }
 
-  is_wide = is_crowded or kind == :wide
+  is_wide = is_crowded or scope == :wide
   if is_wide and Int(slots.size) * hers.size > max_wide_steps { return }
 
   places = line_up(slots, hers, skipping: skipping) else return
-  sure = believed(slots, places, if is_wide { :wide } else { kind }, hers.size)
+  sure = believed(slots, places, if is_wide { :wide } else { scope }, hers.size)
   keep_all(edit found, lines[0].start, room.start, sure)
 }
 

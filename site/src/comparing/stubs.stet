@@ -1,7 +1,7 @@
 // Finds the starter's functions that have only a stub for a body. She's meant to replace that, so
 // its absence is no sign that she deleted anything.
 import ../reading/tokens { Shape }
-import ./slots { Slot, name_code, spelling_of }
+import ./slots { Slot, name_id, spelling_of }
 import ./spans { Span }
 
 // A function's ending is its closing brace and any `;` or `,` after that. In Python it's empty.
@@ -40,11 +40,11 @@ pub fn Stubbed.give_roles(self, edit slots: List<Slot>) {
   }
 
   // The `0` of `assert(0);` isn't a blank, or any call of hers would pass for that stub.
-  is_call = slots[@stub.start].code == name_code and slots.get(@stub.start + 1)?.code == '('
+  is_call = slots[@stub.start].symbol_id == name_id and slots.get(@stub.start + 1)?.symbol_id == '('
   for at, edit slot in slots[@stub.start..@stub.end] {
     slot.role = :stub
     if at > 0 { slot.starts_line = false }
-    if is_call and slot.code != name_code { slot.may_be_stand_in = false }
+    if is_call and slot.symbol_id != name_id { slot.may_be_stand_in = false }
   }
 }
 
@@ -88,7 +88,7 @@ fn Outline.after_def(self, def: Int) -> Stubbed? {
   is_stub = match @words[stub.start..stub.end] {
     [] => false
     ["raise", ..] | ["assert", "False", ..] => true
-    ["assert", ..] => slots.all(slot => slot.code != name_code)
+    ["assert", ..] => slots.all(slot => slot.symbol_id != name_id)
       or (@words.get(stub.end) else "def") is "def" | "class" | "async" | "@"
     else => slots.all(slot => slot.may_be_stand_in)
   }
@@ -106,7 +106,7 @@ fn Outline.in_braces(self, open: Int) -> Stubbed? {
     ["throw" | "assert", ..] => true
     // In C, C++ and JavaScript, `assert` is a name like any other. In C, so is `false`.
     ["", "(", "0" | "false" | "!", ..] => true
-    ["", "(", "", ")" | "&", ..] => @slots[stub.start + 2].code == name_code
+    ["", "(", "", ")" | "&", ..] => @slots[stub.start + 2].symbol_id == name_id
     else => @slots[stub.start..stub.end].all(slot => slot.may_be_stand_in)
   }
 

@@ -1,15 +1,15 @@
 import ../reading/language { Language }
 import ../reading/tokens { shapes, tokenize }
-import ./slots { Codebook }
+import ./slots { Numbering }
 
 // The stubs that are found in a starter.
 fn stubs(language: Language, code: Str) -> List<Text> {
   (starter, tokens) = (shapes(language, code), tokenize(language, code))
   starts = List.filled_by(starter.size, at => at).filter(at => starter[at].starts_line)
-  codebook = Codebook(starter)
+  numbering = Numbering(starter)
   var slots = List<Slot>()
   for index, start in starts {
-    slots += codebook.slots(starter[start..starts.get(index + 1) else starter.size])
+    slots += numbering.slots(starter[start..starts.get(index + 1) else starter.size])
   }
 
   stubbed_in(starter, slots).map(

@@ -1,4 +1,4 @@
-// Cuts a paper's lines into spans, each of which is drawn in one way.
+// Cuts a paper's lines into strokes, each of which is drawn in one way.
 import ../comparing/origins { Origin }
 import ../comparing/work { Run }
 import ./analysis { Pair }
@@ -9,14 +9,14 @@ import ./rarity { Rarity }
 pub type Tone = ignored | unmatched | shared | renamed | starter | taught
 
 // Only what's shared or renamed can be rare.
-pub data Span { text: Text, tone: Tone, is_rare: Bool }
-pub data Line { key number: Int, spans: List<Span> }
+pub data Stroke { text: Text, tone: Tone, is_rare: Bool }
+pub data Line { key number: Int, strokes: List<Stroke> }
 
-pub fn Line.text(self) -> Text { @spans.map(span => span.text).join("") }
+pub fn Line.text(self) -> Text { @strokes.map(stroke => stroke.text).join("") }
 
 // How many spaces the line begins with.
 pub fn Line.indent(self) -> Int {
-  first = @spans.first() else return 0
+  first = @strokes.first() else return 0
   first.text.bytes.find_where(byte => byte != ' ') else first.text.size
 }
 
@@ -76,7 +76,7 @@ pub fn Listing.lines(self) -> List<Line> {
 pub fn Listing.line(self, number: Int) -> Line {
   start = @paper.line_starts[number - 1]
   end = (@paper.line_starts.get(number) else (@paper.code.size + 1)) - 1
-  var spans = List<Span>(), reached = start
+  var strokes = List<Stroke>(), reached = start
   for at in @paper.tokens.partition_point(token => token.end <= start)..@paper.tokens.size {
     (token, tone) = (@paper.tokens[at], @tones[at])
     if token.start >= end { break }
@@ -85,18 +85,18 @@ pub fn Listing.line(self, number: Int) -> Line {
     (from, to) = (max(token.start, start), min(token.end, end))
     gap = @paper.code[reached..from]
     if gap.is_blank() {
-      follows_rare = spans.last()?.is_rare else false
-      add_span(edit spans, gap, between(spans.last()?.tone, tone), follows_rare and @rare[at])
+      follows_rare = strokes.last()?.is_rare else false
+      add_stroke(edit strokes, gap, between(strokes.last()?.tone, tone), follows_rare and @rare[at])
     } else {
-      add_span(edit spans, gap, :ignored, false)
+      add_stroke(edit strokes, gap, :ignored, false)
     }
 
-    add_span(edit spans, @paper.code[from..to], tone, @rare[at])
+    add_stroke(edit strokes, @paper.code[from..to], tone, @rare[at])
     reached = to
   }
 
-  add_span(edit spans, @paper.code[reached..end], :ignored, false)
-  Line { number, spans }
+  add_stroke(edit strokes, @paper.code[reached..end], :ignored, false)
+  Line { number, strokes }
 }
 
 // The spaces inside a marked stretch are marked too, so that it's drawn as one stroke.
@@ -105,10 +105,10 @@ fn between(before: Tone?, after: Tone) -> Tone {
   if before == after { after } else { :ignored }
 }
 
-fn add_span(edit spans: List<Span>, text: Str, tone: Tone, is_rare: Bool) {
-  if edit spans.last() is some(last) and last.tone == tone and last.is_rare == is_rare {
+fn add_stroke(edit strokes: List<Stroke>, text: Str, tone: Tone, is_rare: Bool) {
+  if edit strokes.last() is some(last) and last.tone == tone and last.is_rare == is_rare {
     last.text += text
   } else if not text.is_empty() {
-    spans.push(Span { text, tone, is_rare })
+    strokes.push(Stroke { text, tone, is_rare })
   }
 }

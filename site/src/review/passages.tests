@@ -2,7 +2,7 @@ import ./analysis { Analysis }
 import ./assignment { Material }
 import ./census { Census }
 import ./helpers { class_of, line }
-import ./listing { Span }
+import ./listing { Stroke }
 
 fn pair_of(left: Str, right: Str, starter: Str = "") -> Pair {
   Analysis(Material { ..class_of([left, right]), starter }).pairs[0]
@@ -31,8 +31,9 @@ test "matching lines are level, whatever was put between them" {
 test "each part of a line says how it counts" {
   pair = pair_of(plain, padded, starter: "del x")
   lines = listings(pair, pair.found.runs, rarity_of(pair)).1.lines()
-  expect lines[0].spans.map(it => "{it.tone.name}:{it.text}") == ["starter:del a", "unmatched:[1]"]
-  expect lines[6].spans.map(it => "{it.tone.name}:{it.text}")
+  expect lines[0].strokes.map(it => "{it.tone.name}:{it.text}")
+    == ["starter:del a", "unmatched:[1]"]
+  expect lines[6].strokes.map(it => "{it.tone.name}:{it.text}")
     == ["shared:return ", "renamed:jami", "ignored:  # ok"]
 }
 
@@ -65,10 +66,10 @@ test "a line is cut where common code turns rare, and a renamed name is marked i
   }
 
   expect pair.names() == "0 & 1" and passage.rare_tokens == 8
-  expect passage.rows[0].right?.spans == [
-    Span { text: "y", tone: :renamed, is_rare: false },
-    Span { text: "{start[1..]} ", tone: :shared, is_rare: false },
-    Span { text: "y", tone: :renamed, is_rare: true },
-    Span { text: " = f(2, 3)", tone: :shared, is_rare: true },
+  expect passage.rows[0].right?.strokes == [
+    Stroke { text: "y", tone: :renamed, is_rare: false },
+    Stroke { text: "{start[1..]} ", tone: :shared, is_rare: false },
+    Stroke { text: "y", tone: :renamed, is_rare: true },
+    Stroke { text: " = f(2, 3)", tone: :shared, is_rare: true },
   ]
 }

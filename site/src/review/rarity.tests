@@ -63,7 +63,7 @@ table Phrase | code: Str {
 
 type SmallQuorum = Int where 3 <= it <= 5
 
-// The ticket's words, with no index.
+// README.md's rule for a common token, word for word and with no index.
 fn plainly_common(symbols: [Symbol], at: Int, class: [List<Symbol>], quorum: Int) -> Bool {
   for start in max(at - 15, 0)..=min(at, symbols.size - 16) {
     if class.count(other => has_run(other, symbols[start..start + 16])) >= quorum { return true }

@@ -1,7 +1,7 @@
 // What the teacher takes away: who to talk to, and the evidence.
 import ./analysis { Analysis, Pair }
 import ./assignment { Assignment, Verdict }
-import ./listing { Line, Span }
+import ./listing { Line, Stroke }
 import ./passages { LineRange, Passage, Row, passages }
 import ./rarity { Rarity, rare_label }
 import ./shares { Shares }
@@ -54,7 +54,7 @@ fn passage_text(pair: Pair, passage: Passage) -> Text {
   renames = passage.renames.map(((from, to)) => "{from} ↔ {to}").join(", ")
   (left, right) =
     (shared_lines(passage.rows, row => row.left), shared_lines(passage.rows, row => row.right))
-  has_given = (left + right).any(line => line.spans.any(is_given))
+  has_given = (left + right).any(line => line.strokes.any(is_given))
   "\n--- {passage.run.size} shared tokens, {passage.rare_tokens} rare ---\n"
     + (if has_given {
       "Code in ⟦ ⟧ is starter code or was taught, and doesn't count.\n"
@@ -68,7 +68,7 @@ fn passage_text(pair: Pair, passage: Passage) -> Text {
 
 // Plain text can't dim a line that doesn't count, so those are left out.
 fn shared_lines(rows: [Row], side: fn(Row) -> Line?) -> List<Line> {
-  rows.filter_map(side).filter(line => line.spans.any(it => it.tone is :shared | :renamed))
+  rows.filter_map(side).filter(line => line.strokes.any(it => it.tone is :shared | :renamed))
 }
 
 fn side_text(student: Str, range: LineRange, lines: [Line]) -> Text {
@@ -77,7 +77,9 @@ fn side_text(student: Str, range: LineRange, lines: [Line]) -> Text {
 }
 
 fn bracketed(line: Line) -> Text {
-  line.spans.map(span => if is_given(span) { "⟦{span.text}⟧" } else { span.text }).join("")
+  line.strokes
+    .map(stroke => if is_given(stroke) { "⟦{stroke.text}⟧" } else { stroke.text })
+    .join("")
 }
 
-fn is_given(span: Span) -> Bool { span.tone is :starter | :taught }
+fn is_given(stroke: Stroke) -> Bool { stroke.tone is :starter | :taught }

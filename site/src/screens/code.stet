@@ -61,8 +61,8 @@ view CodeLine(line: Line?) {
     if line is some(shown) {
       <span class="gutter">"{shown.number}"</span>
       <span class="source" style.--indent="{shown.indent()}ch">
-        for index, span in shown.spans key index {
-          <span class={span.tone.name} class.rare={span.is_rare}>{span.text}</span>
+        for index, stroke in shown.strokes key index {
+          <span class={stroke.tone.name} class.rare={stroke.is_rare}>{stroke.text}</span>
         }
       </span>
     }
