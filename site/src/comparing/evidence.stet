@@ -1,6 +1,6 @@
 // Says which of the lines that a search found to believe. Among all that she wrote, a few will pass
 // for some of those that she deleted, so a line is believed only along with its neighbors.
-import ./slots { Slot }
+import ./slots { Slot, starts_stub }
 import ./spans { Span, stretches }
 import ./work { shortest_run }
 
@@ -14,9 +14,15 @@ const few_chances = shortest_run * shortest_run
 // A stretch of lines that's all there, but elsewhere, needs this much weight.
 pub const lightest_move = 6
 
-// `places` are among `size` tokens of hers. Returns them without those that may be chance.
-pub fn believed(slots: [Slot], take places: List<Int?>, scope: Scope, size: Int) -> List<Int?> {
-  lines = lines_in(slots)
+// `lines` are among the slots, and `places` among `size` tokens of hers. Returns the places without
+// those that may be chance.
+pub fn believed(
+  slots: [Slot],
+  lines: [Span],
+  take places: List<Int?>,
+  scope: Scope,
+  size: Int,
+) -> List<Int?> {
   is_there = lines.map(line => {
     every at in line.start..line.end { places[at] is not none or slots[at].may_be_replaced() }
   })
@@ -44,30 +50,22 @@ pub fn believed(slots: [Slot], take places: List<Int?>, scope: Scope, size: Int)
   places
 }
 
-fn lines_in(slots: [Slot]) -> List<Span> {
-  var lines = List<Span>()
-  for index, slot in slots {
-    if slot.starts_line { lines.push(Span { start: index, end: index }) }
-    lines[lines.size - 1].end += 1
-  }
-
-  lines
-}
-
-// The tokens that were found, less two for each stretch of her code between them. A stub such as
-// `pass` is there to be replaced, so it counts as found.
+// The tokens that were found, less two for each stretch of her code between them. What she was
+// meant to replace counts as one that was found, if it's a stub or a line's only token.
 fn weight(slots: [Slot], places: [Int?]) -> Int {
   var total = 0, next: Int? = none
   for index, place in places {
     if place is some(at) {
       total += if next is none or next == at { 1 } else { -1 }
       next = at + 1
-    } else if slots[index].role == :stub {
-      if slots.get(index - 1)?.role != :stub { (total, next) = (total + 1, none) }
-    } else if slots[index].starts_line and (slots.get(index + 1)?.starts_line else true) {
+    } else if starts_stub(slots, index) or is_alone_on_line(slots, index) {
       (total, next) = (total + 1, none)
     }
   }
 
   total
+}
+
+fn is_alone_on_line(slots: [Slot], at: Int) -> Bool {
+  slots[at].starts_line and (slots.get(at + 1)?.starts_line else true)
 }

@@ -4,7 +4,7 @@
 // anywhere, and may have replaced anything that could be a stand-in. Of all such lineups, this
 // finds the one that keeps the most of the starter with the fewest gaps.
 import ./seams { Seam, seam_of }
-import ./slots { Slot, SymbolId, is_mark, name_id }
+import ./slots { Slot, SymbolId, ends_stub, is_mark, name_id, starts_stub }
 
 // A search takes a step for each slot against each of her tokens. So a long one is cut in two
 // wherever there's a sure place for it, and a very long one is cut even at a guess.
@@ -121,8 +121,8 @@ fn search(slots: [Slot], hers: [SymbolId], skipping: Skipping) -> List<Int?>? {
   var past_stub = List<Rating>()
   for index, slot in reverse slots {
     // A gap may take the place of a whole stub, just as it may of a stand-in.
-    if slot.role == :stub and slots.get(index + 1)?.role != :stub { past_stub = in_gap }
-    starts_stub = slot.role == :stub and slots.get(index - 1)?.role != :stub
+    if ends_stub(slots, index) { past_stub = in_gap }
+    may_skip_stub = starts_stub(slots, index)
     follows_name = slots.get(index - 1)?.symbol_id == name_id
 
     // A body that replaces a stub pairs up its braces, as any other blank does.
@@ -143,7 +143,7 @@ fn search(slots: [Slot], hers: [SymbolId], skipping: Skipping) -> List<Int?>? {
 
       var best = kept
       if slot.may_be_stand_in { best = max(best, in_gap[at]) }
-      if starts_stub { best = max(best, past_stub[at]) }
+      if may_skip_stub { best = max(best, past_stub[at]) }
       size = gap_sizes[at]
       if size > 0 { best = max(best, in_gap[at + size] - F64(size)) }
       if slot.starts_line and skipping != :no_lines {

@@ -3,29 +3,21 @@ import ../reading/pieces { Symbol }
 import ../reading/tokens { Shape }
 import ./nesting { Finding, Lessons }
 import ./placing { count_placed, is_a_place, takes_no_more }
-import ./starter_lines { StarterLines, are_lines_of }
+import ./starter { Starter, are_lines_of }
+import ./starter_lines { find_lines }
 import ./work { Work, appears_in, shortest_run }
 
 pub type Origin = own | starter | taught
 
 // The starter code, and the passages that were taught in class.
-pub type Given {
-  pub readonly starter: Work,
-  pub readonly lines: StarterLines,
-  pub readonly lessons: Lessons,
-}
-  claim @lines.work.symbols == @starter.symbols
+pub type Given { pub readonly starter: Starter, pub readonly lessons: Lessons }
 
 pub fn Given.new(starter: [Shape], lessons: [List<Symbol>]) -> Given {
-  claim result.starter.symbols == starter.map(token => token.symbol)
-  claim are_lines_of(result.lines.lines, starter, result.lines.slots)
+  claim result.starter.work.symbols == starter.map(token => token.symbol)
+  claim are_lines_of(result.starter.lines, starter, result.starter.slots)
   claim result.lessons.works.map(lesson => lesson.symbols).starts_with(lessons)
 
-  Given {
-    starter: Work(starter.map(token => token.symbol)),
-    lines: StarterLines(starter),
-    lessons: Lessons(lessons),
-  }
+  Given { starter: Starter(starter), lessons: Lessons(lessons) }
 }
 
 // A token comes from a source if it's in a run of 16 that the source has too, or in a whole copy of
@@ -52,7 +44,7 @@ pub proof fn comes_from_itself(symbols: [Symbol], start: Int, end: Int, at: Int)
 }
 
 pub spec fn Given.accounts_for(self, symbols: [Symbol], at: Int) -> Bool {
-  comes_from(symbols, at, @starter.symbols) or is_taught(symbols, at, @lessons.works)
+  comes_from(symbols, at, @starter.work.symbols) or is_taught(symbols, at, @lessons.works)
 }
 
 spec fn is_taught(symbols: [Symbol], at: Int, lessons: [Work]) -> Bool {
@@ -65,8 +57,8 @@ pub spec fn Given.spares(self, symbols: [Symbol], origins: [Origin]) -> Bool {
     range_list(0, symbols.size).count(
       at => symbols[at] == symbol
         and origins[at] == :starter
-        and not comes_from(symbols, at, @starter.symbols)
-    ) <= @starter.symbols.count(it => it == symbol)
+        and not comes_from(symbols, at, @starter.work.symbols)
+    ) <= @starter.work.symbols.count(it => it == symbol)
   }
 }
 
@@ -137,27 +129,27 @@ fn Given.plain_origins(self, symbols: [Symbol]) -> List<Origin> {
   }
 
   claim @spares(symbols, result) and shows_taught(result, symbols, @lessons.works)
-  claim if @lines.find(Work(symbols)) returns places {
+  claim if find_lines(@starter, Work(symbols)) returns places {
     every at in 0..symbols.size {
       (result[at] == :starter)
-        == (comes_from(symbols, at, @starter.symbols) or is_a_place(places, at))
+        == (comes_from(symbols, at, @starter.work.symbols) or is_a_place(places, at))
     }
   }
 
   whole = Work(symbols)
-  places = @lines.find(whole)
+  places = find_lines(@starter, whole)
   var origins = List.filled(symbols.size, Origin.own)
   mark_places(edit origins, places)
-  mark(edit origins, whole, @starter, :starter)
+  mark(edit origins, whole, @starter.work, :starter)
   mark_taught(edit origins, whole, @lessons.works)
   prove every symbol: Symbol {
     range_list(0, symbols.size).count(
       at => symbols[at] == symbol
         and origins[at] == :starter
-        and not comes_from(symbols, at, @starter.symbols)
-    ) <= @starter.symbols.count(it => it == symbol)
+        and not comes_from(symbols, at, @starter.work.symbols)
+    ) <= @starter.work.symbols.count(it => it == symbol)
   } by {
-    takes_no_more(places, @starter.symbols, symbols, symbol)
+    takes_no_more(places, @starter.work.symbols, symbols, symbol)
   }
 
   origins

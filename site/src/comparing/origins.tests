@@ -286,7 +286,7 @@ test "the starter's lines never take a token that they don't have, or take one t
   starter = shapes(:java, given.map(it => it.0.java.replace("@", it.1.java)).join("\n"))
   hers = symbols(:java, written_afresh.map(it => it.0.java.replace("@", it.1.code)).join("\n"))
   var unused = starter.map(token => token.symbol)
-  for place in StarterLines(starter).find(Work(hers)) {
+  for place in find_lines(Starter(starter), Work(hers)) {
     at = place else continue
     expect unused.has(hers[at])
     unused.swap_remove(unused.find(hers[at]) else panic("it has just been found"))

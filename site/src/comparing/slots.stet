@@ -1,6 +1,7 @@
 // The starter's tokens, made ready to be looked for in a submission.
 import ../reading/pieces { Symbol }
 import ../reading/tokens { Shape }
+import ./spans { cut_at }
 
 // Symbols are numbered, since numbers are much quicker to compare. A mark's id is its byte.
 pub type SymbolId = i32
@@ -29,34 +30,55 @@ pub fn Numbering.id_of(self, symbol: Symbol) -> SymbolId {
   }
 }
 
-// What a token is to a function that has only a stub for a body.
+// A stub is the whole body of a function, such as `raise NotImplementedError`, which she's meant to
+// replace. This says which part of such a function a token is in, as stubs.stet finds them.
 pub type Role = heading | stub | ending | other
 
+// A stand-in, such as `___` or `None`, is a token that she may replace, wherever it is.
 pub data Slot { symbol_id: SymbolId, starts_line: Bool, may_be_stand_in: Bool, role: Role = :other }
 
 // Whether she may lack it, though she has deleted nothing.
 pub fn Slot.may_be_replaced(self) -> Bool { @may_be_stand_in or @role == :stub }
 
+pub fn starts_stub(slots: [Slot], at: Int) -> Bool {
+  slots[at].role == :stub and slots.get(at - 1)?.role != :stub
+}
+
+pub fn is_inside_stub(slots: [Slot], at: Int) -> Bool {
+  slots.get(at - 1)?.role == :stub and slots.get(at)?.role == :stub
+}
+
+pub fn ends_stub(slots: [Slot], at: Int) -> Bool {
+  slots[at].role == :stub and slots.get(at + 1)?.role != :stub
+}
+
+// A slot for each token, with the lines as they were written, and no roles yet.
+pub fn Numbering.slots(self, starter: [Shape]) -> List<Slot> {
+  stand_ins = cut_at(starter.map(token => token.starts_line))
+    .flat_map(line => stand_ins_in(starter[line.start..line.end]))
+  List.filled_by(starter.size, at => Slot {
+    symbol_id: @id_of(starter[at].symbol),
+    starts_line: at == 0 or starter[at].starts_line,
+    may_be_stand_in: stand_ins[at],
+  })
+}
+
 // A line with more numbers than this is data, and one that has other numbers is a different line.
 const max_stand_in_numbers = 3
 
 // Any name may be a stand-in, since the spelling of `___` mustn't matter.
-pub fn Numbering.slots(self, line: [Shape]) -> List<Slot> {
+fn stand_ins_in(line: [Shape]) -> List<Bool> {
   words = line.map(spelling_of)
   is_data = words.count(is_number) > max_stand_in_numbers
   is_prompt = prompts_in(words)
   List.filled_by(line.size, at => {
     (before, word, after) = (words.get(at - 1) else "", words[at], words.get(at + 1) else "")
-    Slot {
-      symbol_id: @id_of(line[at].symbol),
-      starts_line: at == 0,
-      may_be_stand_in: line[at].symbol is :name | :text
-        or word is "None" | "null" | "nullptr" | "True" | "False" | "true" | "false" | "pass" | "?"
-        or (not is_data and (is_number(word) or (word == "-" and is_number(after))))
-        or is_prompt[at]
-        or are_a_stand_in(before, word)
-        or are_a_stand_in(word, after),
-    }
+    line[at].symbol is :name | :text
+      or word is "None" | "null" | "nullptr" | "True" | "False" | "true" | "false" | "pass" | "?"
+      or (not is_data and (is_number(word) or (word == "-" and is_number(after))))
+      or is_prompt[at]
+      or are_a_stand_in(before, word)
+      or are_a_stand_in(word, after)
   })
 }
 

@@ -4,6 +4,34 @@ pub data Span { start: Size, end: Size }
 
 pub fn Span.size(self) -> Int { Int(@end) - @start }
 
+// Covers all the positions, with a new span at the first and at each that starts one.
+pub fn cut_at(is_start: [Bool]) -> List<Span> {
+  claim are_cut_at(result, is_start)
+
+  var spans = List<Span>()
+  for at, starts_one in is_start {
+    if not starts_one and edit spans.last() is some(last) {
+      last.end = at + 1
+    } else {
+      spans.push(Span { start: at, end: at + 1 })
+    }
+  }
+
+  spans
+}
+
+pub spec fn are_cut_at(spans: [Span], is_start: [Bool]) -> Bool {
+  (spans.last()?.end else 0) == is_start.size and every index, span in spans {
+    span.start == (if index == 0 { 0 } else { spans[index - 1].end })
+      and span.start < span.end <= is_start.size
+      and every at in max(span.start, 1)..span.end { is_start[at] == (at == span.start) }
+  }
+}
+
+pub fn shifted(spans: [Span], distance: Int) -> List<Span> {
+  spans.map(span => Span { start: span.start + distance, end: span.end + distance })
+}
+
 pub fn stretches(is_wanted: [Bool]) -> List<Span> {
   var found = List<Span>()
   for index, is_in in is_wanted {

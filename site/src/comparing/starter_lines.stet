@@ -1,72 +1,15 @@
 // Starter code is often a skeleton, whose lines end up far apart once the student has filled it in.
 // Such a line is too short to be set aside wherever it appears, since `total = 0` looks like any
 // other `x = 0`. So each line that she kept is set aside once, apart from what she put in it.
-import ../reading/tokens { Shape }
 import ./evidence { Scope, believed, lightest_move }
 import ./headings { Reach, reaches_of, seams_of }
 import ./lining_up { Skipping, line_up, line_up_at, line_up_from }
 import ./placing { Placing, is_placing }
-import ./slots { Numbering, Slot, SymbolId }
-import ./spans { Span, stretches }
-import ./stubs { Stubbed, stubbed_in }
+import ./slots { SymbolId }
+import ./spans { Span, shifted, stretches }
+import ./starter { Starter }
+import ./stubs { Stubbed }
 import ./work { Work, shortest_run, sure_runs }
-
-pub type StarterLines {
-  pub readonly work: Work,
-  pub readonly lines: List<Span>,
-  numbering: Numbering,
-  pub readonly slots: List<Slot>,
-  functions: List<Stubbed>,
-}
-
-pub fn StarterLines.new(starter: [Shape]) -> StarterLines {
-  claim result.work.symbols == starter.map(token => token.symbol)
-  claim are_lines_of(result.lines, starter, result.slots)
-
-  numbering = Numbering(starter)
-  var slots = lines_of(starter, []).flat_map(line => numbering.slots(starter[line.start..line.end]))
-  functions = stubbed_in(starter, slots)
-  for function in functions { function.give_roles(edit slots) }
-  lines = lines_of(starter, slots)
-  StarterLines {
-    work: Work(starter.map(token => token.symbol)),
-    lines,
-    numbering,
-    slots,
-    functions,
-  }
-}
-
-// The lines follow one another from the first token to the last, and break just where the code
-// does, except inside a stub. Part of one, such as its last `)`, is no sign that she left it.
-pub spec fn are_lines_of(lines: [Span], tokens: [Shape], slots: [Slot]) -> Bool {
-  (lines.last()?.end else 0) == tokens.size and every index, line in lines {
-    line.start == (if index == 0 { 0 } else { lines[index - 1].end })
-      and line.start < line.end <= tokens.size
-      and every at in max(line.start, 1)..line.end {
-        (tokens[at].starts_line and not is_inside_stub(slots, at)) == (at == line.start)
-      }
-  }
-}
-
-fn is_inside_stub(slots: [Slot], at: Int) -> Bool {
-  slots.get(at - 1)?.role == :stub and slots.get(at)?.role == :stub
-}
-
-fn lines_of(tokens: [Shape], slots: [Slot]) -> List<Span> {
-  claim are_lines_of(result, tokens, slots)
-
-  var lines = List<Span>()
-  for at, token in tokens {
-    if (not token.starts_line or is_inside_stub(slots, at)) and edit lines.last() is some(line) {
-      line.end = at + 1
-    } else {
-      lines.push(Span { start: at, end: at + 1 })
-    }
-  }
-
-  lines
-}
 
 // Among more tokens than this, nearly any short line's keywords and punctuation turn up by chance.
 const small_room = 64
@@ -77,34 +20,35 @@ const max_wide_steps = 1 << 18
 const max_moving_steps = 1 << 21
 
 // Where each of the starter's tokens is in a submission, or none if she didn't keep it.
-pub fn StarterLines.find(self, hers: Work) -> List<Int?> {
-  claim is_placing(result, @work.symbols, hers.symbols)
+pub fn find_lines(starter: Starter, hers: Work) -> List<Int?> {
+  claim is_placing(result, starter.work.symbols, hers.symbols)
 
-  ids = hers.symbols.map(symbol => @numbering.id_of(symbol))
-  var found = Placing(@work.symbols, hers.symbols)
-  reaches = reaches_of(@functions, @work.symbols, hers.symbols)
-  places = line_up_at(seams_of(reaches, @work, hers), @slots, ids) else line_up(@slots, ids)
+  ids = hers.symbols.map(symbol => starter.numbering.id_of(symbol))
+  var found = Placing(starter.work.symbols, hers.symbols)
+  reaches = reaches_of(starter.functions, starter.work.symbols, hers.symbols)
+  places = line_up_at(seams_of(reaches, starter.work, hers), starter.slots, ids)
+    else line_up(starter.slots, ids)
   if places is some(all) {
     keep_all(edit found, 0, 0, all)
   } else {
-    (lines, room) = (Span { start: 0, end: @lines.size }, Span { start: 0, end: ids.size })
-    @place_filled(edit found, lines, ids, room, :few_stretches, :wide)
+    (lines, room) = (Span { start: 0, end: starter.lines.size }, Span { start: 0, end: ids.size })
+    place_filled(starter, edit found, lines, ids, room, :few_stretches, :wide)
   }
 
   // A lineup that takes a sure heading for hers has been led astray by her answers.
   is_astray =
     reaches.any(it => it.is_sure() and found.is_kept[it.room.start..it.room.end].has(false))
-  if is_astray { found = Placing(@work.symbols, hers.symbols) }
-  if places is none or is_astray { @place_in_parts(edit found, hers, ids, reaches) }
+  if is_astray { found = Placing(starter.work.symbols, hers.symbols) }
+  if places is none or is_astray { place_in_parts(starter, edit found, hers, ids, reaches) }
 
-  for missing in @missing_lines(found) { @place_alone(edit found, missing) }
-  for function in @functions { place_stub(edit found, function) }
+  for missing in missing_lines(starter, found) { place_alone(starter, edit found, missing) }
+  for function in starter.functions { place_stub(edit found, function) }
   found.places
 }
 
 // She has moved or removed some lines. The surest are found first, and narrow the search.
-fn StarterLines.place_in_parts(
-  self,
+fn place_in_parts(
+  starter: Starter,
   edit found: Placing,
   hers: Work,
   ids: [SymbolId],
@@ -117,23 +61,24 @@ fn StarterLines.place_in_parts(
   }
 
   // Without a brace to end it, a body has to wait until what follows it has been found.
-  for function in @functions {
-    if function.ending.size() > 0 { @place_body(edit found, function, ids) }
+  for function in starter.functions {
+    if function.ending.size() > 0 { place_body(starter, edit found, function, ids) }
   }
 
   // Stubs and their headings are so alike that their order is a better guide than a run.
-  lines = @lines.filter(line => reaches.is_empty() or @slots[line.start].role == :other)
-  @place_runs(edit found, hers, lines)
-  @place_missing(edit found, ids, :few_stretches)
-  @place_moved(edit found, ids)
+  lines =
+    starter.lines.filter(line => reaches.is_empty() or starter.slots[line.start].role == :other)
+  place_runs(starter, edit found, hers, lines)
+  place_missing(starter, edit found, ids, :few_stretches)
+  place_moved(starter, edit found, ids)
   for reach in reaches { keep_first(edit found, reach.heading, reach.room) }
-  for missing in @missing_lines(found) { @place_headings(edit found, missing) }
-  for function in @functions { @place_body(edit found, function, ids) }
-  for missing in @missing_lines(found) { @place_touching(edit found, missing) }
-  @place_missing(edit found, ids, :few_lines)
+  for missing in missing_lines(starter, found) { place_headings(starter, edit found, missing) }
+  for function in starter.functions { place_body(starter, edit found, function, ids) }
+  for missing in missing_lines(starter, found) { place_touching(starter, edit found, missing) }
+  place_missing(starter, edit found, ids, :few_lines)
 
   // Without the short lines that were just found, a stretch may now be all there.
-  @place_moved(edit found, ids)
+  place_moved(starter, edit found, ids)
 }
 
 // Whether any of a line's tokens has been found.
@@ -167,20 +112,20 @@ fn keep_first(edit found: Placing, line: Span, room: Span) {
 }
 
 // A stub's heading is believed wherever in its place it's whole, even if she lacks some others.
-fn StarterLines.place_headings(self, edit found: Placing, missing: Span) {
+fn place_headings(starter: Starter, edit found: Placing, missing: Span) {
   claim found.extends(old found)
 
-  (start, end) = (@lines[missing.start].start, @lines[missing.end - 1].end)
-  room = @rooms_for(found, missing).0
-  first = @functions.partition_point(it => it.heading.start < start)
-  for Stubbed { heading, .. } in @functions[first..] {
+  (start, end) = (starter.lines[missing.start].start, starter.lines[missing.end - 1].end)
+  room = rooms_for(starter, found, missing).0
+  first = starter.functions.partition_point(it => it.heading.start < start)
+  for Stubbed { heading, .. } in starter.functions[first..] {
     if heading.end > end { break }
     keep_first(edit found, heading, room)
   }
 }
 
 // If a heading has been found, places the stub if she left it, and the brace that closes it.
-fn StarterLines.place_body(self, edit found: Placing, function: Stubbed, ids: [SymbolId]) {
+fn place_body(starter: Starter, edit found: Placing, function: Stubbed, ids: [SymbolId]) {
   claim found.extends(old found)
 
   Stubbed { stub, ending, .. } = function
@@ -189,7 +134,8 @@ fn StarterLines.place_body(self, edit found: Placing, function: Stubbed, ids: [S
   if first == end { return }
 
   room = room_after(found, first - 1) else return
-  places = line_up_from(room.start, @slots[first..end], ids[..room.end], :no_lines) else return
+  places =
+    line_up_from(room.start, starter.slots[first..end], ids[..room.end], :no_lines) else return
   keep_all(edit found, first, 0, places)
 }
 
@@ -208,13 +154,13 @@ fn room_after(found: Placing, token: Int) -> Span? {
 }
 
 // Places the lines that are whole inside a run, the longest run's first.
-fn StarterLines.place_runs(self, edit found: Placing, hers: Work, lines: [Span]) {
+fn place_runs(starter: Starter, edit found: Placing, hers: Work, lines: [Span]) {
   claim found.extends(old found)
 
-  for run in sure_runs(@work, hers).sorted_by(it => -Int(it.size)) {
+  for run in sure_runs(starter.work, hers).sorted_by(it => -Int(it.size)) {
     // A run is only chance if it has a heading that was found somewhere else.
     is_chance = any token in run.left..run.left + run.size {
-      @slots[token].role == :heading
+      starter.slots[token].role == :heading
         and found.places[token] is some(at)
         and at != token - run.left + run.right
     }
@@ -230,21 +176,22 @@ fn StarterLines.place_runs(self, edit found: Placing, hers: Work, lines: [Span])
 
 // Places the whole lines that touch what was found above or below the missing ones. Those between
 // may be gone, but not so many on both sides that any line would do.
-fn StarterLines.place_touching(self, edit found: Placing, missing: Span) {
+fn place_touching(starter: Starter, edit found: Placing, missing: Span) {
   claim found.extends(old found)
 
-  (start, end) = (@lines[missing.start].start, @lines[missing.end - 1].end)
-  (first, last) = @rooms_for(found, missing)
+  (start, end) = (starter.lines[missing.start].start, starter.lines[missing.end - 1].end)
+  (first, last) = rooms_for(starter, found, missing)
   var at: Int = first.start, is_next = true
   for index in missing.start..missing.end {
-    line = @lines[index]
-    is_near = min(line.start - start, end - line.end) < shortest_run or @is_stub(index + 1)
+    line = starter.lines[index]
+    is_near =
+      min(line.start - start, end - line.end) < shortest_run or is_replaceable(starter, index + 1)
     is_next = (is_next or is_near) and keep_whole(edit found, line, at)
     if is_next { at += line.size() }
   }
 
   (at, is_next) = (last.end, true)
-  for line in reverse @lines[missing.start..missing.end] {
+  for line in reverse starter.lines[missing.start..missing.end] {
     is_near = min(line.start - start, end - line.end) < shortest_run
     is_next = (is_next or is_near) and keep_whole(edit found, line, at - line.size())
     if is_next { at -= line.size() }
@@ -253,45 +200,58 @@ fn StarterLines.place_touching(self, edit found: Placing, missing: Span) {
 
 // A search gives up a very short line that has her code on both sides, such as a `pass` that she
 // left. If little else is missing there, it's believed wherever in its place it's whole.
-fn StarterLines.place_alone(self, edit found: Placing, missing: Span) {
+fn place_alone(starter: Starter, edit found: Placing, missing: Span) {
   claim found.extends(old found)
 
-  if @lines[missing.end - 1].end - @lines[missing.start].start >= shortest_run { return }
+  if starter.lines[missing.end - 1].end - starter.lines[missing.start].start >= shortest_run {
+    return
+  }
 
-  room = @rooms_for(found, missing).0
-  for line in @lines[missing.start..missing.end] { keep_first(edit found, line, room) }
+  room = rooms_for(starter, found, missing).0
+  for line in starter.lines[missing.start..missing.end] { keep_first(edit found, line, room) }
 }
 
-fn StarterLines.is_stub(self, index: Int) -> Bool {
-  @lines.get(index) is some(line) and @slots[line.start..line.end].all(it => it.may_be_replaced())
+// Whether she may have replaced a whole line, as she may a stub, or a `...` among other lines.
+fn is_replaceable(starter: Starter, index: Int) -> Bool {
+  starter.lines.get(index) is some(line)
+    and starter.slots[line.start..line.end].all(it => it.may_be_replaced())
 }
 
-fn StarterLines.place_missing(self, edit found: Placing, ids: [SymbolId], skipping: Skipping) {
+fn place_missing(starter: Starter, edit found: Placing, ids: [SymbolId], skipping: Skipping) {
   claim found.extends(old found)
 
-  for missing in @missing_lines(found) {
-    (first, last) = @rooms_for(found, missing)
-    @place_filled(edit found, missing, ids, first, skipping, :in_place)
+  for missing in missing_lines(starter, found) {
+    (first, last) = rooms_for(starter, found, missing)
+    place_filled(starter, edit found, missing, ids, first, skipping, :in_place)
     if first == last { continue }
 
-    placed = @lines[missing.start..missing.end].find_last_where(it => has_place(found.places, it))
+    placed =
+      starter.lines[missing.start..missing.end].find_last_where(it => has_place(found.places, it))
     rest = Span { start: missing.start + 1 + (placed else -1), end: missing.end }
-    @place_filled(edit found, rest, ids, @rooms_for(found, missing).1, skipping, :in_place)
+    place_filled(
+      starter,
+      edit found,
+      rest,
+      ids,
+      rooms_for(starter, found, missing).1,
+      skipping,
+      :in_place,
+    )
   }
 }
 
 // Her free tokens after the line that's above some missing ones, and before the line that's below.
 // Unless code was moved, those are the same.
-fn StarterLines.rooms_for(self, found: Placing, missing: Span) -> (Span, Span) {
-  above = @place_of(found, missing.start - 1)?.end else 0
-  below = @place_of(found, missing.end)?.start else found.hers.size
+fn rooms_for(starter: Starter, found: Placing, missing: Span) -> (Span, Span) {
+  above = place_of(starter, found, missing.start - 1)?.end else 0
+  below = place_of(starter, found, missing.end)?.start else found.hers.size
   free_after = found.is_kept[above..].find(true) else (found.hers.size - above)
   last_kept = found.is_kept[..below].find_last(true) else -1
   (Span { start: above, end: above + free_after }, Span { start: last_kept + 1, end: below })
 }
 
 // Each stretch that's found leaves others on both sides of it, which may have moved too.
-fn StarterLines.place_moved(self, edit found: Placing, ids: [SymbolId]) {
+fn place_moved(starter: Starter, edit found: Placing, ids: [SymbolId]) {
   claim found.extends(old found)
 
   loop {
@@ -300,14 +260,14 @@ fn StarterLines.place_moved(self, edit found: Placing, ids: [SymbolId]) {
 
     rooms = stretches(found.is_kept.map(is_kept => not is_kept))
       .filter(room => room.size() >= lightest_move)
-    for missing in @missing_lines(found) {
-      (first, last) = @rooms_for(found, missing)
+    for missing in missing_lines(starter, found) {
+      (first, last) = rooms_for(starter, found, missing)
       for room in rooms {
         if room == first or room == last or found.is_kept[room.start..room.end].has(true) {
           continue
         }
 
-        @place_filled(edit found, missing, ids, room, :few_stretches, :elsewhere)
+        place_filled(starter, edit found, missing, ids, room, :few_stretches, :elsewhere)
         if found.is_kept[room.start..room.end].has(true) { break }
       }
     }
@@ -316,8 +276,8 @@ fn StarterLines.place_moved(self, edit found: Placing, ids: [SymbolId]) {
   }
 }
 
-fn StarterLines.place_filled(
-  self,
+fn place_filled(
+  starter: Starter,
   edit found: Placing,
   wanted: Span,
   ids: [SymbolId],
@@ -327,9 +287,9 @@ fn StarterLines.place_filled(
 ) {
   claim found.extends(old found)
 
-  lines = @lines[wanted.start..wanted.end]
+  lines = starter.lines[wanted.start..wanted.end]
   last = lines.last() else return
-  (slots, hers) = (@slots[lines[0].start..last.end], ids[room.start..room.end])
+  (slots, hers) = (starter.slots[lines[0].start..last.end], ids[room.start..room.end])
 
   // A stub is looked for by its heading, or her own `throw` in any block could pass for it.
   if slots.all(slot => slot.role == :stub) { return }
@@ -341,7 +301,13 @@ fn StarterLines.place_filled(
   if is_wide and Int(slots.size) * hers.size > max_wide_steps { return }
 
   places = line_up(slots, hers, skipping: skipping) else return
-  sure = believed(slots, places, if is_wide { :wide } else { scope }, hers.size)
+  sure = believed(
+    slots,
+    shifted(lines, -Int(lines[0].start)),
+    places,
+    if is_wide { :wide } else { scope },
+    hers.size,
+  )
   keep_all(edit found, lines[0].start, room.start, sure)
 }
 
@@ -355,13 +321,13 @@ fn keep_all(edit found: Placing, first: Int, offset: Int, places: [Int?]) {
 }
 
 // From the first token that she kept of a line to the last.
-fn StarterLines.place_of(self, found: Placing, index: Int) -> Span? {
-  line = try @lines.get(index)
+fn place_of(starter: Starter, found: Placing, index: Int) -> Span? {
+  line = try starter.lines.get(index)
   kept = found.places[line.start..line.end].filter_map(place => place)
   Span { start: try kept.first(), end: 1 + try kept.last() }
 }
 
 // The stretches of lines that have no place yet.
-fn StarterLines.missing_lines(self, found: Placing) -> List<Span> {
-  stretches(@lines.map(line => not has_place(found.places, line)))
+fn missing_lines(starter: Starter, found: Placing) -> List<Span> {
+  stretches(starter.lines.map(line => not has_place(found.places, line)))
 }

@@ -89,7 +89,7 @@ fn exercise(language: Language, steps: [Step]) -> (Text, List<Written>) {
 
 fn set_aside(language: Language, starter: Str, code: Str) -> List<Bool> {
   hers = symbols(language, code)
-  places = StarterLines(shapes(language, starter)).find(Work(hers))
+  places = find_lines(Starter(shapes(language, starter)), Work(hers))
   var is_set_aside = List.filled(hers.size, false)
   for at in places.filter_map(place => place) { is_set_aside[at] = true }
   is_set_aside

@@ -41,9 +41,8 @@ pub fn Stubbed.give_roles(self, edit slots: List<Slot>) {
 
   // The `0` of `assert(0);` isn't a blank, or any call of hers would pass for that stub.
   is_call = slots[@stub.start].symbol_id == name_id and slots.get(@stub.start + 1)?.symbol_id == '('
-  for at, edit slot in slots[@stub.start..@stub.end] {
+  for edit slot in slots[@stub.start..@stub.end] {
     slot.role = :stub
-    if at > 0 { slot.starts_line = false }
     if is_call and slot.symbol_id != name_id { slot.may_be_stand_in = false }
   }
 }

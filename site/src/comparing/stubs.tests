@@ -1,18 +1,11 @@
 import ../reading/language { Language }
 import ../reading/tokens { shapes, tokenize }
-import ./slots { Numbering }
+import ./starter { Starter }
 
 // The stubs that are found in a starter.
 fn stubs(language: Language, code: Str) -> List<Text> {
-  (starter, tokens) = (shapes(language, code), tokenize(language, code))
-  starts = List.filled_by(starter.size, at => at).filter(at => starter[at].starts_line)
-  numbering = Numbering(starter)
-  var slots = List<Slot>()
-  for index, start in starts {
-    slots += numbering.slots(starter[start..starts.get(index + 1) else starter.size])
-  }
-
-  stubbed_in(starter, slots).map(
+  tokens = tokenize(language, code)
+  Starter(shapes(language, code)).functions.map(
     it => tokens[it.stub.start..it.stub.end].map(token => code[token.start..token.end]).join(" ")
   )
 }

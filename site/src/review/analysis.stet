@@ -1,6 +1,6 @@
 // Compares every two submissions, and puts the pairs in order.
 import ../comparing/origins { Given, comes_from }
-import ../comparing/starter_lines { are_lines_of }
+import ../comparing/starter { are_lines_of }
 import ../comparing/tiling { Match, Percent, compare }
 import ../reading/pieces { Symbol }
 import ../reading/tokens { shapes, shapes_of, symbols_of }
@@ -98,8 +98,8 @@ pub spec fn was_given(material: Material, symbols: [Symbol], at: Int) -> Bool {
 
 fn given_in(material: Material) -> Given {
   spec starter = shapes_of(material.language, material.starter.char_list())
-  claim result.starter.symbols == starter.map(token => token.symbol)
-  claim are_lines_of(result.lines.lines, starter, result.lines.slots)
+  claim result.starter.work.symbols == starter.map(token => token.symbol)
+  claim are_lines_of(result.starter.lines, starter, result.starter.slots)
   claim result.lessons.works.map(lesson => lesson.symbols).starts_with(taught_in(material))
 
   Given(shapes(material.language, material.starter), taught_in(material))

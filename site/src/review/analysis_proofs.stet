@@ -111,7 +111,7 @@ pub proof fn no_note_is_out_of_reach(assignment: Assignment, first: Int, second:
 }
 
 proof fn accounts_for_what_was_given(material: Material, given: Given, symbols: [Symbol]) {
-  require given.starter.symbols == symbols_of(material.language, material.starter.char_list())
+  require given.starter.work.symbols == symbols_of(material.language, material.starter.char_list())
   require given.lessons.works.map(lesson => lesson.symbols).starts_with(taught_in(material))
   claim every at: Int {
     if was_given(material, symbols, at) { given.accounts_for(symbols, at) }
