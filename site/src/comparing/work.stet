@@ -201,7 +201,9 @@ pub fn sure_runs(left: Work, right: Work) -> List<Run> {
         and others.size == repeats.size {
       at = others[repeats.partition_point(it => it < start)]
       run = run_through(left.symbols, start, right.symbols, at)
-      if run.size >= shortest_run {
+
+      // Where fingerprints only collide, the run ends too soon, and would send the search back.
+      if run.left + run.size >= start + shortest_run {
         runs.push(run)
         start = run.left + run.size - shortest_run
       }

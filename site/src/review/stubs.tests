@@ -178,3 +178,11 @@ test "the headings of methods are set aside, and so are their class and a decora
 
   expect outcome(:python, given, code, code) == "34 and 34, 34 match, 100%"
 }
+
+// `"TODO")` has the same fingerprint as `mean(`, after the same 14 tokens.
+test "fingerprints that collide at the end of a run of the starter's don't hang the search" {
+  script = "marks = [4, 5, 3, 5]\nbest = max(marks)\n"
+  given = "def mean(marks):\n    pass\n{script}print(\"TODO\")\n"
+  code = "def mean(marks):\n    return sum(marks) / len(marks)\n{script}print(mean(marks))\n"
+  expect outcome(:python, given, code, code) == "14 and 14, no pair"
+}
