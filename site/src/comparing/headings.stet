@@ -4,12 +4,15 @@ import ../reading/pieces { Symbol }
 import ./seams { Seam }
 import ./spans { Span }
 import ./stubs { Stubbed }
-import ./work { Run, Work, shortest_run, sure_runs }
+import ./work { Run, Work, sure_runs }
 
 // The part of her work in which a heading can be, with the others in order before and after it.
 pub data Reach { heading: Span, room: Span }
 
 pub fn Reach.is_sure(self) -> Bool { @room.size() == @heading.size() }
+
+// The ends of a run may have picked up tokens of hers by chance, so no cut is this close to one.
+const run_margin = 16
 
 // Where the search for the rest can be cut: at both ends of each sure heading, and of the middle of
 // each long run between them.
@@ -19,10 +22,10 @@ pub fn seams_of(reaches: [Reach], starter: Work, hers: Work) -> List<Seam> {
   headings = reaches
     .filter(reach => reach.is_sure())
     .map(it => Run { left: it.heading.start, right: it.room.start, size: it.heading.size() })
-  middles = sure_runs(starter, hers).filter(run => run.size > 2 * shortest_run).map(run => Run {
-    left: run.left + shortest_run,
-    right: run.right + shortest_run,
-    size: run.size - 2 * shortest_run,
+  middles = sure_runs(starter, hers).filter(run => run.size > 2 * run_margin).map(run => Run {
+    left: run.left + run_margin,
+    right: run.right + run_margin,
+    size: run.size - 2 * run_margin,
   })
 
   var seams = List<Seam>()

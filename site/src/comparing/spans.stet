@@ -28,6 +28,11 @@ pub spec fn are_cut_at(spans: [Span], is_start: [Bool]) -> Bool {
   }
 }
 
+// From the start of the first to the end of the last.
+pub fn extent_of(spans: [Span]) -> Span {
+  Span { start: spans[0].start, end: spans[spans.size - 1].end }
+}
+
 pub fn shifted(spans: [Span], distance: Int) -> List<Span> {
   spans.map(span => Span { start: span.start + distance, end: span.end + distance })
 }

@@ -1,7 +1,7 @@
 // The starter code, read once for the whole class.
 import ../reading/tokens { Shape }
 import ./slots { Numbering, Slot, is_inside_stub }
-import ./spans { Span, are_cut_at, cut_at }
+import ./spans { Span, are_cut_at, cut_at, extent_of }
 import ./stubs { Stubbed, stubbed_in }
 import ./work { Work }
 
@@ -33,6 +33,9 @@ pub fn Starter.new(tokens: [Shape]) -> Starter {
   lines = cut_at(slots.map(slot => slot.starts_line))
   Starter { work: Work(tokens.map(token => token.symbol)), numbering, slots, lines, functions }
 }
+
+// The tokens of some lines in a row.
+pub fn Starter.tokens_of(self, lines: Span) -> Span { extent_of(@lines[lines.start..lines.end]) }
 
 // The lines follow one another from the first token to the last, and break just where the code
 // does, except inside a stub. Part of one, such as its last `)`, is no sign that she left it.

@@ -1,18 +1,17 @@
 // Starter code is often a skeleton, whose lines end up far apart once the student has filled it in.
 // Such a line is too short to be set aside wherever it appears, since `total = 0` looks like any
 // other `x = 0`. So each line that she kept is set aside once, apart from what she put in it.
-import ./evidence { Scope, believed, lightest_move }
+import ./evidence {
+  Scope, heads_a_replaceable_line, is_chance, is_little, is_near_an_end, lightest_move,
+}
 import ./headings { Reach, reaches_of, seams_of }
-import ./lining_up { Skipping, line_up, line_up_at, line_up_from }
+import ./lining_up { line_up, line_up_at, line_up_from }
 import ./placing { Placing, is_placing }
 import ./slots { SymbolId }
 import ./spans { Span, shifted, stretches }
 import ./starter { Starter }
 import ./stubs { Stubbed }
-import ./work { Work, shortest_run, sure_runs }
-
-// Among more tokens than this, nearly any short line's keywords and punctuation turn up by chance.
-const small_room = 64
+import ./work { Work, sure_runs }
 
 // A search takes a step for each of the starter's missing tokens against each of her free ones.
 // These keep the searches that only improve on the others from holding the page up.
@@ -32,7 +31,7 @@ pub fn find_lines(starter: Starter, hers: Work) -> List<Int?> {
     keep_all(edit found, 0, 0, all)
   } else {
     (lines, room) = (Span { start: 0, end: starter.lines.size }, Span { start: 0, end: ids.size })
-    place_filled(starter, edit found, lines, ids, room, :few_stretches, :wide)
+    place_filled(starter, edit found, lines, ids, room, :whole_file)
   }
 
   // A lineup that takes a sure heading for hers has been led astray by her answers.
@@ -69,13 +68,13 @@ fn place_in_parts(
   lines =
     starter.lines.filter(line => reaches.is_empty() or starter.slots[line.start].role == :other)
   place_runs(starter, edit found, hers, lines)
-  place_missing(starter, edit found, ids, :few_stretches)
+  place_missing(starter, edit found, ids, :in_place)
   place_moved(starter, edit found, ids)
   for reach in reaches { keep_first(edit found, reach.heading, reach.room) }
   for missing in missing_lines(starter, found) { place_headings(starter, edit found, missing) }
   for function in starter.functions { place_body(starter, edit found, function, ids) }
   for missing in missing_lines(starter, found) { place_touching(starter, edit found, missing) }
-  place_missing(starter, edit found, ids, :few_lines)
+  place_missing(starter, edit found, ids, :line_by_line)
 
   // Without the short lines that were just found, a stretch may now be all there.
   place_moved(starter, edit found, ids)
@@ -115,7 +114,7 @@ fn keep_first(edit found: Placing, line: Span, room: Span) {
 fn place_headings(starter: Starter, edit found: Placing, missing: Span) {
   claim found.extends(old found)
 
-  (start, end) = (starter.lines[missing.start].start, starter.lines[missing.end - 1].end)
+  Span { start, end } = starter.tokens_of(missing)
   room = rooms_for(starter, found, missing).0
   first = starter.functions.partition_point(it => it.heading.start < start)
   for Stubbed { heading, .. } in starter.functions[first..] {
@@ -158,14 +157,7 @@ fn place_runs(starter: Starter, edit found: Placing, hers: Work, lines: [Span]) 
   claim found.extends(old found)
 
   for run in sure_runs(starter.work, hers).sorted_by(it => -Int(it.size)) {
-    // A run is only chance if it has a heading that was found somewhere else.
-    is_chance = any token in run.left..run.left + run.size {
-      starter.slots[token].role == :heading
-        and found.places[token] is some(at)
-        and at != token - run.left + run.right
-    }
-
-    if is_chance { continue }
+    if is_chance(run, starter.slots, found.places) { continue }
 
     for line in lines[lines.partition_point(it => it.start < run.left)..] {
       if line.end > run.left + run.size { break }
@@ -174,25 +166,23 @@ fn place_runs(starter: Starter, edit found: Placing, hers: Work, lines: [Span]) 
   }
 }
 
-// Places the whole lines that touch what was found above or below the missing ones. Those between
-// may be gone, but not so many on both sides that any line would do.
+// Places the whole lines that touch what was found above or below the missing ones.
 fn place_touching(starter: Starter, edit found: Placing, missing: Span) {
   claim found.extends(old found)
 
-  (start, end) = (starter.lines[missing.start].start, starter.lines[missing.end - 1].end)
+  tokens = starter.tokens_of(missing)
   (first, last) = rooms_for(starter, found, missing)
   var at: Int = first.start, is_next = true
   for index in missing.start..missing.end {
     line = starter.lines[index]
-    is_near =
-      min(line.start - start, end - line.end) < shortest_run or is_replaceable(starter, index + 1)
+    is_near = is_near_an_end(line, tokens) or heads_a_replaceable_line(starter, index)
     is_next = (is_next or is_near) and keep_whole(edit found, line, at)
     if is_next { at += line.size() }
   }
 
   (at, is_next) = (last.end, true)
   for line in reverse starter.lines[missing.start..missing.end] {
-    is_near = min(line.start - start, end - line.end) < shortest_run
+    is_near = is_near_an_end(line, tokens)
     is_next = (is_next or is_near) and keep_whole(edit found, line, at - line.size())
     if is_next { at -= line.size() }
   }
@@ -203,40 +193,24 @@ fn place_touching(starter: Starter, edit found: Placing, missing: Span) {
 fn place_alone(starter: Starter, edit found: Placing, missing: Span) {
   claim found.extends(old found)
 
-  if starter.lines[missing.end - 1].end - starter.lines[missing.start].start >= shortest_run {
-    return
-  }
+  if not is_little(starter.tokens_of(missing)) { return }
 
   room = rooms_for(starter, found, missing).0
   for line in starter.lines[missing.start..missing.end] { keep_first(edit found, line, room) }
 }
 
-// Whether she may have replaced a whole line, as she may a stub, or a `...` among other lines.
-fn is_replaceable(starter: Starter, index: Int) -> Bool {
-  starter.lines.get(index) is some(line)
-    and starter.slots[line.start..line.end].all(it => it.may_be_replaced())
-}
-
-fn place_missing(starter: Starter, edit found: Placing, ids: [SymbolId], skipping: Skipping) {
+fn place_missing(starter: Starter, edit found: Placing, ids: [SymbolId], scope: Scope) {
   claim found.extends(old found)
 
   for missing in missing_lines(starter, found) {
     (first, last) = rooms_for(starter, found, missing)
-    place_filled(starter, edit found, missing, ids, first, skipping, :in_place)
+    place_filled(starter, edit found, missing, ids, first, scope)
     if first == last { continue }
 
     placed =
       starter.lines[missing.start..missing.end].find_last_where(it => has_place(found.places, it))
     rest = Span { start: missing.start + 1 + (placed else -1), end: missing.end }
-    place_filled(
-      starter,
-      edit found,
-      rest,
-      ids,
-      rooms_for(starter, found, missing).1,
-      skipping,
-      :in_place,
-    )
+    place_filled(starter, edit found, rest, ids, rooms_for(starter, found, missing).1, scope)
   }
 }
 
@@ -267,7 +241,7 @@ fn place_moved(starter: Starter, edit found: Placing, ids: [SymbolId]) {
           continue
         }
 
-        place_filled(starter, edit found, missing, ids, room, :few_stretches, :elsewhere)
+        place_filled(starter, edit found, missing, ids, room, :elsewhere)
         if found.is_kept[room.start..room.end].has(true) { break }
       }
     }
@@ -282,33 +256,20 @@ fn place_filled(
   wanted: Span,
   ids: [SymbolId],
   room: Span,
-  skipping: Skipping,
   scope: Scope,
 ) {
   claim found.extends(old found)
 
-  lines = starter.lines[wanted.start..wanted.end]
-  last = lines.last() else return
-  (slots, hers) = (starter.slots[lines[0].start..last.end], ids[room.start..room.end])
+  if wanted.size() == 0 { return }
 
-  // A stub is looked for by its heading, or her own `throw` in any block could pass for it.
-  if slots.all(slot => slot.role == :stub) { return }
+  tokens = starter.tokens_of(wanted)
+  slots = starter.slots[tokens.start..tokens.end]
+  if not scope.could_believe(slots, room) { return }
+  if scope.is_wide(room) and tokens.size() * room.size() > max_wide_steps { return }
 
-  is_crowded = skipping == :few_lines and hers.size > small_room
-  if is_crowded and slots.size < 2 * shortest_run { return }
-
-  is_wide = is_crowded or scope == :wide
-  if is_wide and Int(slots.size) * hers.size > max_wide_steps { return }
-
-  places = line_up(slots, hers, skipping: skipping) else return
-  sure = believed(
-    slots,
-    shifted(lines, -Int(lines[0].start)),
-    places,
-    if is_wide { :wide } else { scope },
-    hers.size,
-  )
-  keep_all(edit found, lines[0].start, room.start, sure)
+  places = line_up(slots, ids[room.start..room.end], skipping: scope.skipping) else return
+  lines = shifted(starter.lines[wanted.start..wanted.end], -Int(tokens.start))
+  keep_all(edit found, tokens.start, room.start, scope.believed(slots, lines, room, places))
 }
 
 // Records where the starter's tokens from `first` on were lined up, among hers from `offset` on.
