@@ -116,10 +116,10 @@ Deleting an example and some calls added up to 1.2 points to the first figure. W
 ### Starter code that a student deleted or moved
 
 **A short line is taken for the starter's only along with its neighbors.** One that merely looks like a deleted line is hers. So a line is set aside if any of these holds:
-- It's the heading of a function that has a stub, and is whole and in its place.
-- It's in its place, and the lines around it are mostly there. Between the nearest lines that were found, that means that she lacks only one line, under 16 tokens or at most a third, or has written next to nothing of her own.
-- It's whole, and touches the line that was found before or after it, or the start or end of the file. With 16 tokens deleted on both sides, it also has to head a stub such as `pass`.
-- It's one of some lines in a row that come to 16 tokens, wherever she put them, or to 6 if they're all that's missing there. Each gap for her own code takes 2 off.
+- **Heading.** It's the heading of a function that has a stub, and is whole and in its place.
+- **In place.** It's in its place, and the lines around it are mostly there. Between the nearest lines that were found, that means that she lacks only one line, under 16 tokens or at most a third, or has written next to nothing of her own.
+- **Touching.** It's whole, and touches the line that was found before or after it, or the start or end of the file. With 16 tokens deleted on both sides, it also has to head a stub such as `pass`.
+- **In a row.** It's one of some lines in a row that come to 16 tokens, wherever she put them, or to 6 if they're all that's missing there. Each gap for her own code takes 2 off.
 
 The page can't know what she deleted, so the rule errs both ways:
 - **Her code still passes for deleted lines if it has their shape and their order.** Most often that's her first line, when a deleted example began with the same kind of `def`. A short function that closely follows a deleted example can be lost altogether. With 50 lines of Python's library deleted, three in four exact copies of other functions from it lost nothing, and they scored 98% on average and 71% at worst.

@@ -1,11 +1,15 @@
-// Finds the starter's functions that have only a stub for a body. She's meant to replace that, so
-// its absence is no sign that she deleted anything.
+// Finds the starter's functions that have only a stub for a body, and what she kept of those
+// bodies. She's meant to replace a stub, so its absence is no sign that she deleted anything.
 import ../reading/tokens { Shape }
-import ./slots { Slot, name_id, spelling_of }
+import ./lining_up { line_up_from }
+import ./placing { Placing }
+import ./slots { Slot, SymbolId, name_id, spelling_of }
 import ./spans { Span }
 
 // A function's ending is its closing brace and any `;` or `,` after that. In Python it's empty.
 pub data Stubbed { heading: Span, stub: Span, ending: Span }
+
+pub fn Stubbed.has_braces(self) -> Bool { @ending.size() > 0 }
 
 // Those that have their lines to themselves, in order.
 pub fn stubbed_in(starter: [Shape], slots: [Slot]) -> List<Stubbed> {
@@ -46,6 +50,34 @@ pub fn Stubbed.give_roles(self, edit slots: List<Slot>) {
     if is_call and slot.symbol_id != name_id { slot.may_be_stand_in = false }
   }
 }
+
+// After each heading that has been found, places the stub if she left it, and the closing brace.
+pub fn place_bodies(edit found: Placing, functions: [Stubbed], slots: [Slot], ids: [SymbolId]) {
+  claim found.extends(old found)
+
+  for Stubbed { stub, ending, .. } in functions {
+    first = if found.has_any(stub) { stub.end } else { stub.start }
+    end = if found.has_any(ending) { stub.end } else { ending.end }
+    if first == end { continue }
+
+    room = room_after(found, first - 1) else continue
+    places = line_up_from(room.start, slots[first..end], ids[..room.end], :no_lines) else continue
+    found.keep_all(first, 0, places)
+  }
+}
+
+// A stub that she left is believed wherever in its function it's whole, even in a block of hers.
+pub fn place_left_stubs(edit found: Placing, functions: [Stubbed]) {
+  claim found.extends(old found)
+
+  for Stubbed { heading, stub, .. } in functions {
+    room = room_after(found, heading.end - 1) else continue
+    found.keep_first(stub, room)
+  }
+}
+
+// Her free tokens that follow one of the starter's.
+fn room_after(found: Placing, token: Int) -> Span? { found.free_from(1 + try found.places[token]) }
 
 // A name or a string is "" among the words.
 type Outline { words: [Text], slots: [Slot], partners: List<Int> }
