@@ -1,17 +1,6 @@
 import ../reading/language { Language }
-import ../reading/tokens { shapes, symbols, tokenize }
-
-// What's left as the student's own, with a space between its tokens.
-fn own(code: Str, starter: Str = "", lessons: [Str] = [], language: Language = :python) -> Text {
-  given = Given(shapes(language, starter), lessons.map(lesson => symbols(language, lesson)))
-  found = given.origins(symbols(language, code))
-  var kept = List<Text>()
-  for at, token in tokenize(language, code) {
-    if found[at] == :own { kept.push(code[token.start..token.end]) }
-  }
-
-  kept.join(" ")
-}
+import ../reading/tokens { shapes, symbols }
+import ./exercises { Answer, Blank, in_language, own }
 
 const reader = "with open(path) as file:\n  rows = [int(line) for line in file]\n"
 
@@ -88,39 +77,16 @@ table Exercise | python: Str             | java: Str {
   whole        | "x += f(x)"             | "x += f(x);"
 }
 
-table Blank   | python: Str         | java: Str {
-  empty       | ""                  | ""
-  comment     | ""                  | "/* TODO:\n fill this in */"
-  underscores | "___"               | "___"
-  nothing     | "None"              | "null"
-  dots        | "..."               | "???"
-  text        | "f''"               | `""`
-  pair        | "[]"                | "\{}"
-  word        | "<TODO>"            | "<...>"
-  phrase      | "<fill in, step 2>" | "<your code for this line?>"
-}
+fn Exercise.code(self, language: Language) -> Str { in_language(language, @python, @java) }
 
-// None begins or ends with a name, which could pass for a stand-in.
-table Answer | code: Str {
-  number     | "7"
-  sum        | "7 + x / 7"
-  nested     | "- g ( x [ 7 ] , ( 1 ) ) * 7"
-  long       | "7 * ( x + 1 ) - x [ x > 7 ] / f ( x , 2 ) % ( int ( x ) + 8 ) + 9"
-}
-
-type Step { line: Exercise, blank: Blank, answer: Answer, adds_line: Bool }
-
-test "whatever is put in a starter's blanks is all that's left" (steps: List<Step>) {
+test "whatever is put in a starter's blanks is all that's left" (
+  steps: List<(Exercise, Blank, Answer, Bool)>,
+) {
   language = each(Language.python, Language.java)
   var starter = "", code = "", typed = List<Text>()
-  for Step { line, blank, answer, adds_line } in steps {
-    (text, stand_in) = if language == :python {
-      (line.python, blank.python)
-    } else {
-      (line.java, blank.java)
-    }
-
-    starter += "{text.replace("@", stand_in)}\n"
+  for (line, blank, answer, adds_line) in steps {
+    text = line.code(language)
+    starter += "{blank.put_in(text, language)}\n"
     code += "{text.replace("@", answer.code).replace("x +=", "jami +=")}\n"
     for _ in 0..text.bytes.count(byte => byte == '@') { typed.push(answer.code) }
     if adds_line {
@@ -283,7 +249,7 @@ test "the starter's lines never take a token that they don't have, or take one t
   given: List<(Exercise, Blank)>,
   written_afresh: List<(Exercise, Answer)>,
 ) {
-  starter = shapes(:java, given.map(it => it.0.java.replace("@", it.1.java)).join("\n"))
+  starter = shapes(:java, given.map(it => it.1.put_in(it.0.java, :java)).join("\n"))
   hers = symbols(:java, written_afresh.map(it => it.0.java.replace("@", it.1.code)).join("\n"))
   var unused = starter.map(token => token.symbol)
   for place in find_lines(Starter(starter), Work(hers)) {

@@ -1,22 +1,10 @@
 // Exercises in which a student removes, rewrites and moves lines, besides filling them in.
 import random
 import ../reading/language { Language }
-import ../reading/tokens { shapes, symbols, tokenize }
-
-// A line of an exercise, with @ wherever it has a blank. Each has a keyword or a mark that no other
-// line or answer has, so there's just one right reading.
-table Line  | python: Str                | java: Str {
-  looping   | "for i in range(@, @):"    | "for (int i = 0; @; @) \{"
-  branching | "if @ > x[@]:"             | "if (@ > x[@])"
-  waiting   | "while x < @:"             | "while (x < @)"
-  flipping  | "x ^= @"                   | "x ^= @;"
-  calling   | "x.y(@ % y)"               | "x.y(@ % y);"
-  raising   | "raise f(@)"               | "throw new E(@);"
-  returning | "return round(x / @, 1)"   | "return (int) x / @ / 2;"
-  yielding  | "yield @"                  | "case @:"
-  otherwise | "else:"                    | "} else \{"
-  leaving   | "break"                    | "break;"
-  opening   | "with open(x, y) as file:" | "synchronized (x & y) \{"
+import ../reading/tokens { symbols }
+import ./exercises {
+  Answer, Blank, Line, PlainAnswer, PlainBlank, Step, Written, expect_found, in_language, joined,
+  set_aside, shown,
 }
 
 // The first line of a function, which she leaves whole.
@@ -26,95 +14,37 @@ table Heading | python: Str      | java: Str {
   third       | "except (E, F):" | "static long g(long x) \{"
 }
 
-table Blank   | python: Str | java: Str {
-  empty       | ""          | "/* TODO */"
-  underscores | "___"       | "___"
-  nothing     | "None"      | "null"
-  dots        | "..."       | "???"
-}
-
-table Answer | code: Str {
-  number     | "7"
-  sum        | "7 + x * 7"
-  nested     | "- g(x[7], (8)) * 7"
-}
-
-type Fate = filled | followed | removed | rewritten | moved
-type Step { line: Line, under: Heading, blank: Blank, answer: Answer, fate: Fate }
-
-// Some of her code, and whether each of its tokens was the starter's.
-type Written { code: Text = "", is_given: List<Bool> = [] }
-
-fn Written.add(edit self, language: Language, code: Str, is_given: Bool) {
-  @code += "{code} "
-  @is_given += List.filled(symbols(language, code).size, is_given)
-}
-
-fn Written.fill_in(edit self, language: Language, line: Str, answer: Answer) {
-  for index, part in line.split('@').list() {
-    if index > 0 { @add(language, answer.code, false) }
-    @add(language, part, true)
-  }
-}
-
-fn joined(parts: [Written]) -> Written {
-  Written {
-    code: parts.map(part => part.code).join("\n"),
-    is_given: parts.flat_map(part => part.is_given),
-  }
-}
+fn Heading.code(self, language: Language) -> Str { in_language(language, @python, @java) }
 
 // The starter, and her version of each function. A line that she moves goes to the next function.
-fn exercise(language: Language, steps: [Step]) -> (Text, List<Written>) {
-  is_python = language == :python
+fn exercise(language: Language, steps: [(Heading, Step)]) -> (Text, List<Written>) {
   var starter = "", functions = List.filled(3, Written {}), strays = List.filled(3, Written {})
   for at, heading in Heading.all {
-    first_line = if is_python { heading.python } else { heading.java }
-    starter += "{first_line}\n"
-    functions[at].add(language, first_line, true)
-    for index, step in steps {
-      if step.under != heading or steps[..index].any(it => it.line == step.line) { continue }
+    starter += "{heading.code(language)}\n"
+    functions[at].add(language, heading.code(language), true)
+    for index, (under, step) in steps {
+      if under != heading or steps[..index].any(it => it.1.line == step.line) { continue }
 
-      line = if is_python { step.line.python } else { step.line.java }
-      starter += line.replace("@", if is_python { step.blank.python } else { step.blank.java })
-        + "\n"
-      if step.fate is :filled | :followed { functions[at].fill_in(language, line, step.answer) }
-      if step.fate is :followed | :rewritten { functions[at].add(language, "assert 7", false) }
-      if step.fate is :moved { strays[(at + 1) % 3].fill_in(language, line, step.answer) }
+      starter += step.as_given(language)
+      functions[at].take_step(language, step)
+      if step.fate is :moved {
+        strays[(at + 1) % 3].fill_in(language, step.line.code(language), step.answer)
+      }
     }
   }
 
   (starter, List.filled_by(3, at => joined([functions[at], strays[at]])))
 }
 
-fn set_aside(language: Language, starter: Str, code: Str) -> List<Bool> {
-  hers = symbols(language, code)
-  places = find_lines(Starter(shapes(language, starter)), Work(hers))
-  var is_set_aside = List.filled(hers.size, false)
-  for at in places.filter_map(place => place) { is_set_aside[at] = true }
-  is_set_aside
-}
-
-// Her tokens, with those of the starter in ⟦ ⟧.
-fn shown(language: Language, code: Str, is_given: [Bool]) -> Text {
-  var words = List<Text>()
-  for at, token in tokenize(language, code) {
-    word = code[token.start..token.end]
-    words.push(if is_given[at] { "⟦{word}⟧" } else { word })
-  }
-
-  words.join(" ").replace("⟧ ⟦", " ")
-}
-
 type Turn = Int where 0 <= it <= 2
 
 test "whichever lines she removes or rewrites, those that are still in their places are found" (
-  steps: List<Step>,
+  steps: List<(Heading, Step)>,
   turn: Turn,
   is_reversed: Bool,
 ) {
   language = each(Language.python, Language.java)
-  (starter, functions) = exercise(language, steps.filter(step => step.fate != :moved))
+  (starter, functions) = exercise(language, steps.filter(it => it.1.fate != :moved))
   turned = functions[turn..] + functions[..turn]
   Written { code, is_given } = joined(if is_reversed { turned.reversed() } else { turned })
   found = set_aside(language, starter, code)
@@ -130,7 +60,7 @@ test "whichever lines she removes or rewrites, those that are still in their pla
   }
 }
 
-test "moving single lines never costs her a token of her own" (steps: List<Step>) {
+test "moving single lines never costs her a token of her own" (steps: List<(Heading, Step)>) {
   language = each(Language.python, Language.java)
   (starter, functions) = exercise(language, steps)
   Written { code, is_given } = joined(functions)
@@ -147,7 +77,7 @@ test "lines that she leaves whole are found in order, whichever others she remov
   for index, (line, is_kept) in steps {
     if steps[..index].any(it => it.0 == line) { continue }
 
-    whole = (if language == :python { line.python } else { line.java }).replace("@", "9")
+    whole = line.code(language).replace("@", "9")
     starter += "{whole}\n"
     if is_kept { hers.add(language, "{whole}\n", true) }
   }
@@ -156,19 +86,14 @@ test "lines that she leaves whole are found in order, whichever others she remov
 }
 
 test "functions that she has filled in are found in any order, if they're long enough" {
-  (blank, turn) = (each(Blank.all), each(0..3))
-  steps = List.filled_by(Line.all.size, at => Step {
-    line: Line.all[at],
-    under: Heading.all[at % 3],
-    blank,
-    answer: :sum,
-    fate: :filled,
-  })
+  (blank, turn) = (each(Blank.all.filter(it => it.is_plain)), each(0..3))
+  steps = Line.all.map(
+    line => (Heading.all[Int(line) % 3], Step { line, blank, answer: :sum, fate: :filled })
+  )
 
   (starter, functions) = exercise(:java, steps)
   turned = functions[turn..] + functions[..turn]
-  Written { code, is_given } = joined(each(turned, turned.reversed()))
-  expect shown(:java, code, set_aside(:java, starter, code)) == shown(:java, code, is_given)
+  expect_found(:java, starter, joined(each(turned, turned.reversed())))
 }
 
 // Placing panics at a place that's taken or has another symbol, so this tries it on long starters,
@@ -176,11 +101,12 @@ test "functions that she has filled in are found in any order, if they're long e
 test "a long exercise that she has hacked about never loses her a token that it lacks" (seed: u64) {
   set_time_limit(120s)
   var rng = random.new(seed), starter = "", code = ""
+  (blanks, answers) = (Blank.all.filter(it => it.is_plain), Answer.all.filter(it => it.is_plain))
   (kinds, calm) = (1 + rng.below(Line.all.size), 2 + rng.below(60))
   for _ in 0..40 + rng.below(80) {
     line = Line.all[rng.below(kinds)].java
-    starter += line.replace("@", Blank.all[rng.below(Blank.all.size)].java) + "\n"
-    filled = line.replace("@", Answer.all[rng.below(Answer.all.size)].code)
+    starter += blanks[rng.below(blanks.size)].put_in(line, :java) + "\n"
+    filled = line.replace("@", answers[rng.below(answers.size)].code)
     match rng.below(4 * calm) {
       0 => code = filled + code
       1 => code += "assert 7 ) " + filled.first_bytes(rng.below(filled.size))
@@ -200,14 +126,12 @@ test "a long exercise that she has hacked about never loses her a token that it 
 // first and the last, which would be in order with the starter's lines beside them.
 test "an example that she deleted takes nothing from her own lines, wherever it was" (
   ranks: [u8; 11],
-  answer: Answer,
+  answer: PlainAnswer,
   turn: Turn,
 ) {
   language = each(Language.python, Language.java)
-  is_python = language == :python
-  example = Line.all
-    .sorted_by(line => ranks[Int(line)])
-    .map(line => (if is_python { line.python } else { line.java }).replace("@", "9"))
+  example =
+    Line.all.sorted_by(line => ranks[Int(line)]).map(line => line.code(language).replace("@", "9"))
   var starter = List<Text>(), parts = List<Written>()
   for at, heading in Heading.all {
     if at == turn {
@@ -221,14 +145,12 @@ test "an example that she deleted takes nothing from her own lines, wherever it 
     }
 
     var kept = Written {}
-    kept.add(language, if is_python { heading.python } else { heading.java }, true)
+    kept.add(language, heading.code(language), true)
     starter.push(kept.code)
     parts.push(kept)
   }
 
-  Written { code, is_given } = joined(parts)
-  expect shown(language, code, set_aside(language, starter.join("\n"), code))
-    == shown(language, code, is_given)
+  expect_found(language, starter.join("\n"), joined(parts))
 }
 
 // Lines that are as alike as a real skeleton's, with the same few brackets and semicolons.
@@ -244,17 +166,16 @@ table Plain | code: Str {
 test "whichever line of a skeleton she leaves out, only her answers count" (
   lines: List<Plain>,
   left_out: u8,
-  blank: Blank,
+  blank: PlainBlank,
 ) {
   skeleton: List<Str> = ["void main() \{"] + lines.first_items(20).map(line => line.code)
   var starter = "", hers = Written {}
   for index, line in skeleton {
-    starter += line.replace("@", blank.java) + "\n"
+    starter += blank.put_in(line, :c) + "\n"
     if index != left_out % skeleton.size { hers.fill_in(:c, line, :sum) }
   }
 
-  expect shown(:c, hers.code, set_aside(:c, starter, hers.code))
-    == shown(:c, hers.code, hers.is_given)
+  expect_found(:c, starter, hers)
 }
 
 // Functions as a teacher writes them, whose headings differ at most in their parameters.
@@ -302,10 +223,10 @@ fn Style.heading_of(self, task: Task) -> Text {
 
 // A function as the starter has it, and as she hands it in.
 fn stubbed(style: Style, task: Task) -> (Text, Written) {
-  (language, is_python) = (style.language, style.language == :python)
+  language = style.language
   heading = style.heading_of(task)
-  stub = if is_python { task.stub.python } else { task.stub.braced }
-  body = if is_python { task.body.python } else { task.body.braced }
+  stub = in_language(language, task.stub.python, task.stub.braced)
+  body = in_language(language, task.body.python, task.body.braced)
   var hers = Written {}
   hers.add(language, "{heading}\n", true)
   if task.progress is :untouched | :left_above { hers.add(language, "{stub}\n", true) }
@@ -321,9 +242,11 @@ fn stubbed(style: Style, task: Task) -> (Text, Written) {
 
 test "whichever stubs she replaces, just her answers count" (style: Style, tasks: List<Task>) {
   functions = tasks.map(task => stubbed(style, task))
-  Written { code, is_given } = joined(functions.map(it => it.1))
-  found = set_aside(style.language, functions.map(it => it.0).join(""), code)
-  expect shown(style.language, code, found) == shown(style.language, code, is_given)
+  expect_found(
+    style.language,
+    functions.map(it => it.0).join(""),
+    joined(functions.map(it => it.1)),
+  )
 }
 
 // README.md lets her lines pass for deleted ones of their shape, so only a heading is like hers.
@@ -335,8 +258,8 @@ table Extra | python: Str | braced: Str {
 }
 
 fn Extra.code(self, style: Style) -> Text {
-  if style.language == :python { return @python }
-  @braced.replace("@", style.heading.replace("@", style.parameter))
+  in_language(style.language, @python, @braced)
+    .replace("@", style.heading.replace("@", style.parameter))
 }
 
 fn expect_only_answers_count(style: Style, tasks: [Task], above: Extra, below: Extra) {
@@ -415,16 +338,13 @@ test "her headings are found, whichever lines between them she fills in, removes
   steps: List<(Step, Task)>,
 ) {
   style = each(Style.defs, Style.statics)
-  (language, is_python) = (style.language, style.language == :python)
+  language = style.language
   var starter = "", parts = List<Written>(), headings = List<Int>(), size = 0
   for (step, task) in steps {
-    line = if is_python { step.line.python } else { step.line.java }
     (given, function) = stubbed(style, task)
-    starter += line.replace("@", if is_python { step.blank.python } else { step.blank.java })
-      + "\n{given}"
+    starter += step.as_given(language) + given
     var above = Written {}
-    if step.fate is :filled | :followed { above.fill_in(language, line, step.answer) }
-    if step.fate is :followed | :rewritten { above.add(language, "assert 7", false) }
+    above.take_step(language, step)
     start = size + above.is_given.size
     headings += List.filled_by(symbols(language, style.heading_of(task)).size, at => start + at)
     size = start + function.is_given.size
