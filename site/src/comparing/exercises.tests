@@ -10,7 +10,7 @@ pub fn in_language(language: Language, python: Str, braced: Str) -> Str {
   if language == :python { python } else { braced }
 }
 
-// The plain blanks and answers have no mark that tells one Line from another.
+// A plain blank or answer has none of the marks that tell one Line from another.
 pub table Blank | python: Str         | java: Str                    | is_plain: Bool {
   empty         | ""                  | ""                           | false
   comment       | ""                  | "/* TODO:\n fill this in */" | true
@@ -59,6 +59,18 @@ pub table Line | python: Str                | java: Str {
 
 pub fn Line.code(self, language: Language) -> Str { in_language(language, @python, @java) }
 
+// The first line of a function, which she leaves whole.
+pub table Heading | python: Str      | java: Str {
+  first           | "def f(x, y):"   | "void f(char x) \{"
+  second          | "class C(x, y):" | "class C extends B, A \{"
+  third           | "except (E, F):" | "static long g(long x) \{"
+}
+
+pub fn Heading.code(self, language: Language) -> Str { in_language(language, @python, @java) }
+
+// Picks one of the three.
+pub type Turn = Int where 0 <= it <= 2
+
 // A line of the starter, and what she does with it.
 pub data Step { line: Line, blank: PlainBlank, answer: PlainAnswer, fate: Fate }
 pub type Fate = filled | followed | removed | rewritten | moved
@@ -94,6 +106,25 @@ pub fn joined(parts: [Written]) -> Written {
     is_given: parts.flat_map(part => part.is_given),
   }
 }
+
+pub const average = """
+  def average(marks):
+    total = ___
+    for i in range(___):
+      total = total + marks[___]
+    return round(total / ___, 1)
+
+  """
+
+// The same, as she hands it in.
+pub const averaged = """
+  def average(marks):
+    total = 0
+    for i in range(9):
+      total = total + marks[-i]
+    return round(total / 9, 1)
+
+  """
 
 // Whether each of her tokens is taken for one of the starter's lines.
 pub fn set_aside(language: Language, starter: Str, code: Str) -> List<Bool> {

@@ -1,5 +1,6 @@
 import ../reading/language { Language }
-import ../reading/tokens { shapes, tokenize }
+import ../reading/tokens { shapes, symbols, tokenize }
+import ./exercises { own, set_aside }
 import ./starter { Starter }
 
 // The stubs that are found in a starter.
@@ -39,4 +40,29 @@ test "where assert is only a name, it's known by what it's given" {
   given = each("0", "false", `! "todo"`, `false & & "todo"`)
   expect stubs(:c, "int f() \{\n assert({given});\n}") == ["assert ( {given} ) ;"]
   expect stubs(:c, "int f() \{\n {each(`puts("hi");`, "run();", "add(x, 1);")}\n}") == []
+}
+
+test "an answer that begins like the line below its stub is all hers" {
+  (stub, calls) = (each("pass", "raise E", "assert False"), "if x == 'a':\n  f(x)")
+  expect own("def f(x):\n  if not x: del x\n{calls}", starter: "def f(x):\n  {stub}\n{calls}")
+    == "if not x : del x"
+}
+
+// Placing panics at a place that's taken, or that has another symbol.
+test "a garbled starter with stubs takes none of her tokens that it lacks" (
+  given: List<u8>,
+  written: List<u8>,
+) {
+  (language, words) = each(
+    (Language.python, "def f():|def|raise E|assert|pass|(|)|:|;|\n|\n"),
+    (Language.javascript, "f() \{|x => \{|throw x|f(0)|}|}|\{|(|)|;|\n|\n"),
+  )
+
+  pieces = words.split('|').list()
+  starter = given.map(it => pieces[it % pieces.size]).join(" ")
+  code = written.map(it => pieces.get(it % (pieces.size + 1)) else "7").join(" ")
+  hers = symbols(language, code)
+  for at, is_set_aside in set_aside(language, starter, code) {
+    expect not (is_set_aside and hers[at] is :exact("7"))
+  }
 }
