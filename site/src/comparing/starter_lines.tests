@@ -1,6 +1,7 @@
 // Exercises in which a student removes, rewrites and moves lines, besides filling them in.
 import random
 import ../reading/language { Language }
+import ../reading/pieces { Symbol }
 import ../reading/tokens { symbols }
 import ./exercises {
   Answer, Blank, Heading, Line, Step, Turn, Written, average, averaged, expect_found, joined, own,
@@ -62,13 +63,32 @@ fn exercise(language: Language, steps: [(Heading, Step)]) -> (Text, List<Written
   (starter, List.filled_by(3, at => joined([functions[at], strays[at]])))
 }
 
-test "whichever lines she removes or rewrites, those that are still in their places are found" (
-  steps: List<(Heading, Step)>,
+// This allows for one limit that README.md gives: a few tokens beside a line that she removed or
+// rewrote can count as hers. Here that happens in just one way. A Python loop has `___` for its
+// blanks, a line below it in its function is gone, and a later line's end passes for the loop's.
+// If so, this is where the loop begins, and nothing above it is excused.
+fn loop_that_ran_on(steps: [(Heading, Step)], hers: [Symbol], found: [Bool]) -> Int? {
+  starts = [(Line.looping, "for"), (Line.waiting, "while")].filter_map(((line, keyword)) => {
+    index = try steps.find_where(it => it.1.line == line)
+    (heading, step) = steps[index]
+    is_gone_below =
+      steps[index + 1..].any(it => it.0 == heading and it.1.fate is :removed | :rewritten)
+    start = try hers.find(:exact(keyword))
+    colon = start + try hers[start..].find(:exact(":"))
+    has_run_on = found[start] and not found[colon]
+    if step.blank == :underscores and is_gone_below and has_run_on { some(start) } else { none }
+  })
+
+  starts.min()
+}
+
+fn expect_found_in_place(
+  language: Language,
+  steps: [(Heading, Step)],
   turn: Turn,
   is_reversed: Bool,
 ) {
-  language = each(Language.python, Language.java)
-  (starter, functions) = exercise(language, steps.filter(it => it.1.fate != :moved))
+  (starter, functions) = exercise(language, steps)
   turned = functions[turn..] + functions[..turn]
   Written { code, is_given } = joined(if is_reversed { turned.reversed() } else { turned })
   found = set_aside(language, starter, code)
@@ -80,8 +100,36 @@ test "whichever lines she removes or rewrites, those that are still in their pla
       and not is_reversed
       and functions.all(it => it.is_given.size <= 64)
       and (gone < 16 or gone * is_given.count(it => not it) < 256) {
-    expect shown(language, code, found) == shown(language, code, is_given)
+    ran_on = if language == :python {
+      loop_that_ran_on(steps, symbols(language, code), found)
+    } else {
+      none
+    }
+
+    end = ran_on else found.size
+    expect shown(language, code, found) == shown(language, code, is_given[..end] + found[end..])
   }
+}
+
+test "whichever lines she removes or rewrites, those that are still in their places are found" (
+  steps: List<(Heading, Step)>,
+  turn: Turn,
+  is_reversed: Bool,
+) {
+  language = each(Language.python, Language.java)
+  expect_found_in_place(language, steps.filter(it => it.1.fate != :moved), turn, is_reversed)
+}
+
+// Few generated exercises come to that limit.
+test "so are those above a loop that takes a later line's end for its own" {
+  filled = Step { line: :looping, blank: :underscores, answer: :number, fate: :filled }
+  steps: List<(Heading, Step)> = [
+    (:first, filled),
+    (:first, Step { ..filled, line: :returning, fate: :removed }),
+    (:second, Step { ..filled, line: :flipping, fate: :rewritten }),
+  ]
+
+  expect_found_in_place(:python, steps, 0, false)
 }
 
 test "moving single lines never costs her a token of her own" (steps: List<(Heading, Step)>) {
