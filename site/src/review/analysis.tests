@@ -10,7 +10,7 @@ fn scores(material: Material) -> List<Text> {
 
 test "a score is the share of both students' tokens that are matched" {
   material = class_of([line(1), line(1) + line(2) + line(3), line(3) + line(2), line(4)])
-  expect scores(material)[..3] == ["1 & 2: 80", "0 & 1: 50", "0 & 2: 0"]
+  expect scores(material)[..3] == ["B & C: 80", "A & B: 50", "A & C: 0"]
   expect scores(material).size == 6
   expect Analysis(material).queue(Map(), Set()).size == 2
 }
@@ -26,7 +26,7 @@ test "a class of nobody or of one has no pairs" {
 
 test "two students who hand the starter back share nothing" {
   starter = sample_class().material.starter
-  expect scores(Material { ..class_of([starter, starter]), starter }) == ["0 & 1: 0"]
+  expect scores(class_of([starter, starter], starter: starter)) == ["A & B: 0"]
 }
 
 type Digit = Int where 0 <= it <= 7
@@ -43,8 +43,8 @@ test "scores are the same as if the given code weren't there" (
 
   whole = [one, other].map(it => it.map(line).join(""))
   own = [one, other].map(it => it.filter(digit => digit is not 0 | 2).map(line).join(""))
-  expect scores(Material { ..class_of([whole[0], whole[1]]), starter: line(0), lessons: [lesson] })
-    == scores(class_of([own[0], own[1]]))
+  expect scores(Material { ..class_of(whole), starter: line(0), lessons: [lesson] })
+    == scores(class_of(own))
 }
 
 test "a disguise moves none of the sample's scores" (who: Digit, shift: u8, comment: Text) {
@@ -57,18 +57,18 @@ test "a disguise moves none of the sample's scores" (who: Digit, shift: u8, comm
 
 test "a JavaScript variable can be renamed to yield" {
   plain = "let total = 0;\nfor (const p of plots) \{ total += p.area * p.rate; }\nshow(total);"
-  codes = class_of([plain, plain.replace("total", "yield")])
-  expect scores(Material { ..codes, language: :javascript }) == ["0 & 1: 100"]
+  class = class_of([plain, plain.replace("total", "yield")], language: :javascript)
+  expect scores(class) == ["A & B: 100"]
 }
 
 test "a docstring makes no difference to a copy of homework that has a bracket left open" {
   plain = "print('so'm')\ndef f(x):\n  {line(1)}"
-  expect scores(class_of([plain, plain.replace("):\n", "):\n  '''Mine'''\n")])) == ["0 & 1: 100"]
+  expect scores(class_of([plain, plain.replace("):\n", "):\n  '''Mine'''\n")])) == ["A & B: 100"]
 }
 
 test "nor does a #! line in JavaScript" {
-  codes = class_of([line(1), "#!/usr/bin/env node\n{line(1)}"])
-  expect scores(Material { ..codes, language: :javascript }) == ["0 & 1: 100"]
+  class = class_of([line(1), "#!/usr/bin/env node\n{line(1)}"], language: :javascript)
+  expect scores(class) == ["A & B: 100"]
 }
 
 test "a docstring can be moved to the line of its class" {
@@ -88,7 +88,7 @@ test "a C++ raw string is one token, and a comment after it makes no difference"
 
   rest = "\nint total = 0;\nfor (int i = 0; i < n; i++) total += m[i] * 2;"
   codes = beginnings.map(it => it + rest)
-  analysis = Analysis(Material { ..class_of(codes.map(it => it[..])), language: :cpp })
+  analysis = Analysis(class_of(codes, language: :cpp))
   expect analysis.papers.map(it => it.tokens.size) == [35, 35, 35, 35]
   expect analysis.pairs.map(it => it.score) == [100, 100, 100, 100, 100, 100]
 }
@@ -98,7 +98,7 @@ test "a disguised copy scores 100 in each language that has braces" {
   plain = `for (i = 0; i < n; i++) { total += marks[i] / 2; } show("Total", total);`
   copied =
     "for(k=0;k<son;k++)\n\{ // it's \"mine\"\n jami+=ball[k]/2; /* } */ }\nyoz(\"Jami\",jami);"
-  expect scores(Material { ..class_of([plain, copied]), language }) == ["0 & 1: 100"]
+  expect scores(class_of([plain, copied], language: language)) == ["A & B: 100"]
 }
 
 test "tables of the largest size don't hide the code that follows them" {
@@ -106,7 +106,7 @@ test "tables of the largest size don't hide the code that follows them" {
   row = "0,0,0,0,0,0,0,0,0,0,\n"
   material = class_of([row.repeat(2_800) + line(1), row.repeat(2_000) + line(1)])
   expect Analysis(material).pairs[0].found.shared() == 2_000 * 20 + 20
-  expect scores(Material { ..material, starter: row.repeat(2_000) }) == ["0 & 1: 100"]
+  expect scores(Material { ..material, starter: row.repeat(2_000) }) == ["A & B: 100"]
 }
 
 test "a comment with an apostrophe makes no difference after a nested f-string" {
@@ -118,7 +118,7 @@ test "a comment with an apostrophe makes no difference after a nested f-string" 
     """
 
   commented = plain.replace("}')\n", "}')  # o'rtacha baho\n")
-  expect scores(class_of([plain, commented])) == ["0 & 1: 100"]
+  expect scores(class_of([plain, commented])) == ["A & B: 100"]
 }
 
 const squares = """
@@ -132,12 +132,12 @@ const squares = """
 test "nor after a number that has a separator" {
   language = each(Language.c, Language.cpp)
   commented = squares.replace("sum = 0;", "sum = 0; // o'n ming, yoki ko'proq")
-  expect scores(Material { ..class_of([squares, commented]), language }) == ["0 & 1: 100"]
+  expect scores(class_of([squares, commented], language: language)) == ["A & B: 100"]
 }
 
 test "nor does a comment that a backslash carries on to the next line" {
   language = each(Language.c, Language.cpp)
   plain = squares.replace("10'000", "10000")
   commented = plain.replace("sum = 0;", "sum = 0; // the limit \\\nis ten thousand")
-  expect scores(Material { ..class_of([plain, commented]), language }) == ["0 & 1: 100"]
+  expect scores(class_of([plain, commented], language: language)) == ["A & B: 100"]
 }

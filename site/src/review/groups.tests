@@ -1,12 +1,11 @@
 import ../sample/sample { sample_class }
 import ./analysis { Analysis }
 import ./assignment { Assignment, Submission }
-import ./census { Census }
-import ./helpers { assignment_of, disguised, four_students, idiom, odd, own }
+import ./helpers { assignment_of, disguised, four_students, idiom, odd, own, rarity_of }
 
 fn rows(assignment: Assignment) -> (List<Text>, List<Text>) {
   analysis = Analysis(assignment.material)
-  rarity = Rarity(Census(analysis.papers), analysis.pairs, assignment.quorum)
+  rarity = rarity_of(analysis, quorum: assignment.quorum)
   noted = assignment.noted_pairs()
   groups = Groups(analysis.queue(assignment.verdicts, noted), rarity, assignment.verdicts, noted)
   (groups.first.map(it => row(it, rarity)), groups.rest.map(it => row(it, rarity)))

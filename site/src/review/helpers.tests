@@ -1,29 +1,35 @@
 import ../reading/language { Language }
 import ../reading/tokens { tokenize }
 import ./analysis { Analysis }
-import ./assignment { Assignment, Material, Submission }
+import ./assignment { Assignment, Material, Quorum, Submission, first_quorum }
+import ./census { Census }
+import ./rarity { Rarity }
 
-// The students are named 0, 1, 2 and so on.
-pub fn class_of(codes: [Str]) -> Material {
-  Material {
-    submissions: List.filled_by(codes.size, id => Submission {
-      id,
-      student: "{id}",
-      code: codes[id],
-    }),
-  }
+// The students are A, B, C and so on, and their ids are 1, 2, 3.
+pub fn class_of(codes: [Text], starter: Str = "", language: Language = :python) -> Material {
+  submissions = List.filled_by(codes.size, at => Submission {
+    id: at + 1,
+    student: "ABCDEF"[at..at + 1],
+    code: codes[at],
+  })
+
+  Material { language, starter, submissions }
 }
 
-// The students are A, B, C and so on.
+// That class handed in, for a test that goes on to do what the teacher does.
 pub fn assignment_of(codes: [Text]) -> Assignment {
   var assignment = Assignment("")
-  for i, code in codes { assignment.add_submission("ABCDE"[i..i + 1], code) }
+  for it in class_of(codes).submissions { assignment.add_submission(it.student, it.code) }
   assignment
+}
+
+pub fn rarity_of(analysis: Analysis, quorum: Quorum = first_quorum) -> Rarity {
+  Rarity(Census(analysis.papers), analysis.pairs, quorum)
 }
 
 // How many tokens count for each of two students, and what the queue says of them.
 pub fn outcome(language: Language, starter: Str, one: Str, other: Str) -> Text {
-  analysis = Analysis(Material { ..class_of([one, other]), language, starter })
+  analysis = Analysis(class_of([one, other], starter: starter, language: language))
   counts = analysis.papers.map(paper => "{paper.count(:own)}").join(" and ")
   pair = analysis.queue(Map(), Set()).first() else return "{counts}, no pair"
   "{counts}, {pair.found.shared()} match, {pair.score}%"

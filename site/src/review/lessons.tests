@@ -17,16 +17,12 @@ test "teaching some lines of a passage leaves the others to count" {
 
   after = after_teaching(material, versions_of(pair, part))
   expect after.pairs.map(it => it.score) == [80, 0, 0]
-  expect students_with(after, versions_of(pair, part)) == ["0", "1", "2"]
+  expect students_with(after, versions_of(pair, part)) == ["A", "B", "C"]
 }
 
 test "a passage is taught on both sides, even if starter code runs through only one" {
   (top, bottom) = ("a = [1, 2, 3, 4]\n", "b = (5, 6, 7, 8)\n")
-  material = Material {
-    ..class_of([top + "import os\n" + bottom, top + bottom]),
-    starter: "import os",
-  }
-
+  material = class_of([top + "import os\n" + bottom, top + bottom], starter: "import os")
   pair = Analysis(material).pairs[0]
   expect pair.score == 100
   expect after_teaching(material, versions_of(pair, pair.found.runs[0])).papers
@@ -37,13 +33,13 @@ test "a taught passage stops counting for two others, who left the starter's `pa
   starter = "def f(a):\n  pass\ndef g(a):\n  pass\n"
   tidy = "def f(a):\n  return a[0] * 2 + 1\ndef g(a):\n  return a[1] / 3 - 4\n"
   untidy = tidy.replace("def g", "  pass\ndef g")
-  material = Material { ..class_of([tidy, tidy, untidy, untidy]), starter }
+  material = class_of([tidy, tidy, untidy, untidy], starter: starter)
   pair = Analysis(material).pairs[0]
-  expect Analysis(material).pairs.all(it => it.score == 100) and pair.names() == "0 & 1"
+  expect Analysis(material).pairs.all(it => it.score == 100) and pair.names() == "A & B"
 
   versions = versions_of(pair, pair.found.runs[0])
   expect after_teaching(material, versions).queue(Map(), Set()).map(it => it.score) == []
-  expect students_with(Analysis(material), versions) == ["0", "1", "2", "3"]
+  expect students_with(Analysis(material), versions) == ["A", "B", "C", "D"]
 }
 
 // A function's body, and whether each of three students left the starter's `pass` below it.
@@ -62,11 +58,11 @@ test "what's taught counts for nobody, whichever starter lines they kept, or whe
     }
   }
 
-  pair = Analysis(Material { ..class_of([codes[0], codes[1]]), starter }).pairs[0]
+  pair = Analysis(class_of(codes[..2], starter: starter)).pairs[0]
   run = pair.found.runs.first() else return
-  everyone = Material { ..class_of([codes[0], codes[1], codes[2]]), starter }
+  everyone = class_of(codes, starter: starter)
   expect after_teaching(everyone, versions_of(pair, run)).papers.map(it => it.own.size) == [0, 0, 0]
-  expect students_with(Analysis(everyone), versions_of(pair, run)) == ["0", "1", "2"]
+  expect students_with(Analysis(everyone), versions_of(pair, run)) == ["A", "B", "C"]
 }
 
 // A lesson's lines, by their lengths, and where it goes among those of the earlier lessons. She may
@@ -144,7 +140,7 @@ test "a lesson covers everyone who has its outer lines, whichever inner lessons 
 
 test "the answers to some blanks can be taught, and the starter's part stays the starter's" {
   code = c_answer(index: long_index)
-  material = Material { ..class_of([code, code]), language: :c, starter: c_starter }
+  material = class_of([code, code], starter: c_starter, language: :c)
   pair = Analysis(material).pairs[0]
   line_four = part_on(pair, pair.found.runs[0], LineRange { first: 4, last: 4 })
   (run, counts) = each((pair.found.runs[0], [0, 24, 43]), (line_four, [5, 19, 43]))
@@ -210,8 +206,8 @@ test "any rows that are pasted from class count for nothing, whichever language 
 
 test "a student who has a lesson only as starter code isn't said to have used it" {
   code = line(1) + line(2)
-  analysis = Analysis(Material { ..class_of([code, line(1)]), starter: line(1) })
-  expect students_with(analysis, [Excerpt { code, symbols: symbols(:python, code) }]) == ["0"]
+  analysis = Analysis(class_of([code, line(1)], starter: line(1)))
+  expect students_with(analysis, [Excerpt { code, symbols: symbols(:python, code) }]) == ["A"]
 }
 
 test "once any passage of the sample is taught, none of its tokens count" {
@@ -232,7 +228,7 @@ test "the hint picks the whole lines that the rest of the class has too" {
   analysis = Analysis(class_of([copied, copied, line(5) + line(2) + line(6), line(2), line(7)]))
   pair = analysis.pairs[0]
   expect widespread(analysis, pair, pair.found.runs[0])
-    == Widespread { lines: LineRange { first: 2, last: 2 }, students: ["2", "3"] }
+    == Widespread { lines: LineRange { first: 2, last: 2 }, students: ["C", "D"] }
   expect widespread(Analysis(class_of([copied, copied, line(7)])), pair, pair.found.runs[0]) is none
 }
 

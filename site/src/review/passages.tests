@@ -1,16 +1,17 @@
 import ./analysis { Analysis }
 import ./assignment { Material }
-import ./census { Census }
-import ./helpers { class_of, line }
+import ./helpers { class_of, line, rarity_of }
 import ./listing { Stroke }
 
-fn pair_of(left: Str, right: Str, starter: Str = "") -> Pair {
-  Analysis(Material { ..class_of([left, right]), starter }).pairs[0]
+fn top_pair(class: Material) -> (Pair, Rarity) {
+  analysis = Analysis(class)
+  (analysis.pairs[0], rarity_of(analysis))
 }
 
-fn rarity_of(pair: Pair) -> Rarity { Rarity(Census([pair.left, pair.right]), [pair], 4) }
-
-fn passages_of(pair: Pair) -> List<Passage> { passages(pair, rarity_of(pair)) }
+fn passages_of(left: Str, right: Str) -> List<Passage> {
+  (pair, rarity) = top_pair(class_of([left, right]))
+  passages(pair, rarity)
+}
 
 fn numbers(passage: Passage) -> List<(Int, Int)> {
   passage.rows.map(row => (row.left?.number else 0, row.right?.number else 0))
@@ -22,15 +23,15 @@ const padded =
   "del a[1]\njami = 0\n# Mine\nfor n in ball:\n  jami += f(\n    n, 2)\nreturn jami  # ok"
 
 test "matching lines are level, whatever was put between them" {
-  [passage] = passages_of(pair_of(plain, padded)) else panic("there's one passage")
+  [passage] = passages_of(plain, padded) else panic("there's one passage")
   expect numbers(passage) == [(1, 2), (0, 3), (2, 4), (3, 5), (0, 6), (4, 7)]
   expect passage.left_lines.label() == "lines 1–4" and passage.right_lines.label() == "lines 2–7"
   expect passage.renames == [("total", "jami")]
 }
 
 test "each part of a line says how it counts" {
-  pair = pair_of(plain, padded, starter: "del x")
-  lines = listings(pair, pair.found.runs, rarity_of(pair)).1.lines()
+  (pair, rarity) = top_pair(class_of([plain, padded], starter: "del x"))
+  lines = listings(pair, pair.found.runs, rarity).1.lines()
   expect lines[0].strokes.map(it => "{it.tone.name}:{it.text}")
     == ["starter:del a", "unmatched:[1]"]
   expect lines[6].strokes.map(it => "{it.tone.name}:{it.text}")
@@ -38,34 +39,30 @@ test "each part of a line says how it counts" {
 }
 
 test "a long stretch that doesn't count is folded into one row" {
-  pair = pair_of(line(1) + line(2), line(1) + "# Mine\n".repeat(5) + line(2))
-  expect numbers(passages_of(pair)[0]) == [(1, 1), (0, 0), (2, 7)]
+  found = passages_of(line(1) + line(2), line(1) + "# Mine\n".repeat(5) + line(2))
+  expect numbers(found[0]) == [(1, 1), (0, 0), (2, 7)]
 }
 
 test "a passage runs to the end of a string of several lines" {
-  pair = pair_of(line(1) + "x = '''a\nb'''", line(1) + "x = 'c'")
-  expect numbers(passages_of(pair)[0]) == [(1, 1), (2, 2), (3, 0)]
-  expect passages_of(pair)[0].renames == []
+  found = passages_of(line(1) + "x = '''a\nb'''", line(1) + "x = 'c'")
+  expect numbers(found[0]) == [(1, 1), (2, 2), (3, 0)]
+  expect found[0].renames == []
 }
 
 test "a listing shows all of the code and nothing else" (parts: List<Text>) {
   code = line(1) + parts.join("\n")
-  pair = pair_of(code, code)
-  shown = listings(pair, pair.found.runs, rarity_of(pair)).0.lines().map(it => it.text()).join("\n")
+  (pair, rarity) = top_pair(class_of([code, code]))
+  shown = listings(pair, pair.found.runs, rarity).0.lines().map(it => it.text()).join("\n")
   expect shown.trim_end() == code.trim_end()
-  expect passages_of(pair)[0].rows.all(row => row.left == row.right)
+  expect passages(pair, rarity)[0].rows.all(row => row.left == row.right)
 }
 
 test "a line is cut where common code turns rare, and a renamed name is marked in both" {
   (start, end) = (line(1).trim(), "x = f(2, 3)")
-  codes = class_of(["{start} {end}", "{start} {end}".replace("x", "y"), start, start])
-  analysis = Analysis(codes)
-  pair = analysis.pairs[0]
-  [passage] = passages(pair, Rarity(Census(analysis.papers), analysis.pairs, 4)) else {
-    panic("there's one passage")
-  }
-
-  expect pair.names() == "0 & 1" and passage.rare_tokens == 8
+  (pair, rarity) =
+    top_pair(class_of(["{start} {end}", "{start} {end}".replace("x", "y"), start, start]))
+  [passage] = passages(pair, rarity) else panic("there's one passage")
+  expect pair.names() == "A & B" and passage.rare_tokens == 8
   expect passage.rows[0].right?.strokes == [
     Stroke { text: "y", tone: :renamed, is_rare: false },
     Stroke { text: "{start[1..]} ", tone: :shared, is_rare: false },

@@ -1,34 +1,32 @@
 import ./analysis { Analysis }
 import ./assignment { Material }
-import ./helpers { class_of, four_students, idiom, odd, own }
+import ./helpers { class_of, four_students, idiom, odd, own, rarity_of }
 import ./shares { Share, Shares }
-
-fn material_of(codes: [Text]) -> Material { class_of(codes.map(it => it[..])) }
 
 fn rare_counts(material: Material, quorum: Quorum = 4) -> List<Int> {
   analysis = Analysis(material)
-  rarity = Rarity(Census(analysis.papers), analysis.pairs, quorum)
+  rarity = rarity_of(analysis, quorum: quorum)
   analysis.pairs.map(pair => rarity.in_pair(pair))
 }
 
 test "code is common once a quorum has it, counting the pair themselves" {
-  expect rare_counts(material_of(four_students())) == [16, 0, 0, 0, 0, 0]
-  expect rare_counts(material_of(four_students()), quorum: 5) == [34, 18, 18, 18, 18, 18]
-  expect rare_counts(material_of([])) == [] and rare_counts(material_of(["x", "x"])) == [0]
+  expect rare_counts(class_of(four_students())) == [16, 0, 0, 0, 0, 0]
+  expect rare_counts(class_of(four_students()), quorum: 5) == [34, 18, 18, 18, 18, 18]
+  expect rare_counts(class_of([])) == [] and rare_counts(class_of(["x", "x"])) == [0]
 }
 
 test "a student who repeats a run is still one student" {
   codes = four_students()[..2] + [idiom + idiom + own(3)]
-  expect rare_counts(material_of(codes)) == [34, 18, 18]
+  expect rare_counts(class_of(codes)) == [34, 18, 18]
 }
 
 test "a token that's common for just one of the two isn't rare, whichever that is" {
   var codes = four_students() + [idiom + own(5)]
   codes[each(0, 1)] = idiom.lines()[2..].join("\n") + "\n" + odd + own(9)
-  analysis = Analysis(material_of(codes))
-  rarity = Rarity(Census(analysis.papers), analysis.pairs, 4)
+  analysis = Analysis(class_of(codes))
+  rarity = rarity_of(analysis)
   pair = analysis.pairs[0]
-  expect pair.names() == "0 & 1" and rarity.in_pair(pair) == 16
+  expect pair.names() == "A & B" and rarity.in_pair(pair) == 16
   expect rarity.along(pair, pair.found.runs[0]) == List.filled(10, false) + List.filled(16, true)
 }
 
@@ -37,17 +35,16 @@ test "starter code makes nothing common, and a run goes straight past it" {
   starter = "del a[5]\n" + own(7)
   twice = "del a[5]\n" + odd + "del a[5]\n" + odd
   once = "del a[5]\n" + odd
-  material = Material { ..material_of([twice, twice, once, once]), starter }
+  material = class_of([twice, twice, once, once], starter: starter)
   expect rare_counts(material) == [5, 0, 0, 0, 0, 0]
 
   split = odd.replace(": ", ":\n  del a[5]\n  ")
-  expect rare_counts(Material { ..material_of([odd, odd, odd, split]), starter })
-    == [0, 0, 0, 0, 0, 0]
+  expect rare_counts(class_of([odd, odd, odd, split], starter: starter)) == [0, 0, 0, 0, 0, 0]
 }
 
 test "two runs with the same fingerprint are counted apart" {
   (one, other) = ("29324 ".repeat(16), "68640 ".repeat(16))
-  material = material_of([one, one, other, other])
+  material = class_of([one, one, other, other])
   papers = Analysis(material).papers
   expect papers[0].work.fingerprints == papers[2].work.fingerprints
   expect rare_counts(material) == [16, 16, 0, 0, 0, 0]
@@ -90,9 +87,9 @@ test "rare tokens, and each student's share of them, agree with a slow, plain co
     phrases.map(it => it.code).join("")
   })
 
-  analysis = Analysis(material_of(codes))
+  analysis = Analysis(class_of(codes))
   class = analysis.papers.map(it => it.work.symbols)
-  rarity = Rarity(Census(analysis.papers), analysis.pairs, quorum)
+  rarity = rarity_of(analysis, quorum: quorum)
   var rare_places = Set<(Int, Int)>()
   for pair in analysis.pairs {
     expected = pair.found.runs.map(run => List.filled_by(run.size, offset => {

@@ -1,11 +1,12 @@
 import ../sample/sample { sample_class }
 import ./assignment { Assignment, Submission }
-import ./census { Census }
-import ./helpers { assignment_of, disguised, four_students, idiom, odd, own, two_friends }
+import ./helpers {
+  assignment_of, disguised, four_students, idiom, odd, own, rarity_of, two_friends,
+}
 
 fn figures(assignment: Assignment) -> List<Text> {
   analysis = Analysis(assignment.material)
-  shares = Shares(analysis, Rarity(Census(analysis.papers), analysis.pairs, assignment.quorum))
+  shares = Shares(analysis, rarity_of(analysis, quorum: assignment.quorum))
   analysis.papers.map(it => "{it.student} {shares.of_student(it.id).brief()}")
 }
 
