@@ -2,6 +2,7 @@
 // A starter with data in it doesn't freeze the page, once a class has replaced its stub.
 import { ok } from 'node:assert'
 import { withPage } from './support/chromium.mjs'
+import { addUnpaired, expectCounts, startAssignment, tokensThatCount, within } from './support/steps.mjs'
 
 const students = 25
 const answer = 'return sum(marks) / len(marks)'
@@ -23,31 +24,16 @@ const cases = [
   ['records', 'raise NotImplementedError("mean")', (body) => records + mean(body)],
 ]
 
-async function timed(what, steps) {
-  const start = Date.now()
-  await steps()
-  const seconds = (Date.now() - start) / 1_000
-  console.log(`${what} took ${seconds} s`)
-  ok(seconds < 10, `${what} should take under 10 s`)
-}
-
 await withPage(async (page) => {
   for (const [name, stub, code] of cases) {
-    const counts = () => page.expectTexts('.tab-name + .badge', [`${students}`, '0', '0', '0'])
-    await page.click('Start an assignment')
-    await page.click('Add starter code')
-    await page.type('Code', code(stub))
-    await page.click('Save')
-    await timed(`${name}: adding the files`, async () => {
-      await page.chooseFiles(Object.fromEntries(Array.from({ length: students }, (_, i) => [`${i}.py`, code(answer)])))
-      await counts()
-    })
+    await startAssignment(page, code(stub))
+    await within(10, `${name}: adding the files`, () => addUnpaired(page, Array(students).fill(code(answer))))
 
-    const own = await page.run(() => [...document.querySelectorAll('tbody tr')].map((row) => +row.cells[1].innerText))
+    const own = await tokensThatCount(page)
     ok(own.length > 0 && own.every((count) => count <= 10), `${name}: ${own} tokens count`)
-    await timed(`${name}: a reload`, async () => {
+    await within(10, `${name}: a reload`, async () => {
       await page.reload()
-      await counts()
+      await expectCounts(page, [students, 0, 0, 0])
     })
 
     await page.click('All assignments')

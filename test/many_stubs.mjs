@@ -1,7 +1,8 @@
 #!/usr/bin/env node
 // In files of the largest size, only her answers count, however many stubs she replaced.
-import { deepStrictEqual, ok } from 'node:assert'
+import { deepStrictEqual } from 'node:assert'
 import { withPage } from './support/chromium.mjs'
+import { addUnpaired, startAssignment, tokensThatCount, within } from './support/steps.mjs'
 
 const students = 10
 const example = 'with open("words.txt") as f:\n    for word in f:\n        print(word.upper(), end=", ")\n'
@@ -22,22 +23,10 @@ const cases = [
 
 await withPage(async (page) => {
   for (const [count, lines, above, below] of cases) {
-    await page.click('Start an assignment')
-    await page.click('Add starter code')
-    await page.type('Code', above + functions(count, '    raise TODO("to do")\n') + below)
-    await page.click('Save')
-
-    const start = Date.now()
-    const files = Array.from({ length: students }, (_, i) => [`${i}.py`, functions(count, answer(i, lines))])
-    await page.chooseFiles(Object.fromEntries(files))
-    await page.expectTexts('.tab-name + .badge', [`${students}`, '0', '0', '0'])
-    const seconds = (Date.now() - start) / 1_000
-    console.log(`${count} functions in ${files[0][1].length} bytes took ${seconds} s`)
-    ok(seconds < 15, 'adding the files should take under 15 s')
-
-    const own = await page.run(() =>
-      [...document.querySelectorAll('tbody tr')].map((row) => +row.cells[1].innerText.replace(',', '')))
-    deepStrictEqual(own, Array(students).fill(count * lines * 7))
+    await startAssignment(page, above + functions(count, '    raise TODO("to do")\n') + below)
+    const codes = Array.from({ length: students }, (_, i) => functions(count, answer(i, lines)))
+    await within(15, `${count} functions in ${codes[0].length} bytes`, () => addUnpaired(page, codes))
+    deepStrictEqual(await tokensThatCount(page), Array(students).fill(count * lines * 7))
     await page.click('All assignments')
   }
 })

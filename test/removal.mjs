@@ -2,6 +2,7 @@
 // Nothing of a student who's removed is left in what the browser has saved.
 import { deepStrictEqual } from 'node:assert'
 import { withPage } from './support/chromium.mjs'
+import { expectCounts } from './support/steps.mjs'
 
 // Runs in the page, and gives all the text in its storage and its databases.
 async function savedText() {
@@ -43,6 +44,6 @@ await withPage(async (page) => {
   await page.click('Homework')
   await page.click('Remove Bekzod')
   await page.click('Remove')
-  await page.expectTexts('.tab-name + .badge', ['7', '16', '0', '0'])
+  await expectCounts(page, [7, 16, 0, 0])
   await expectSaved(['Aziz'])
 })

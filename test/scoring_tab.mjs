@@ -2,13 +2,11 @@
 // A verdict that's given while another tab scores a new submission is kept, and so is that.
 import { setTimeout as sleep } from 'node:timers/promises'
 import { withPage } from './support/chromium.mjs'
+import { expectCounts } from './support/steps.mjs'
 
 // No two of these rows are alike.
 let row = 10_000
 const rows = (count) => Array.from({ length: count }, () => `weighted_total = average(marks, weights) + ${row++}\n`).join('')
-
-// Homework, Pairs, Taught and Notes.
-const expectCounts = (page, counts) => page.expectTexts('.tab-name + .badge', counts.map(String))
 
 await withPage(async (first, openTab) => {
   const copied = rows(10)
