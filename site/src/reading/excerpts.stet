@@ -18,30 +18,6 @@ pub fn excerpt_symbols(language: Language, code: Str) -> List<Symbol> {
   symbols(language, code)
 }
 
-// What saved code reads as now, if the page misread a string, a number or a comment in it then. A
-// string that it merely loses, by beginning mid-statement, is no sign of that.
-pub fn corrected_symbols(language: Language, code: Str, saved: [Symbol]) -> List<Symbol>? {
-  claim if result is some(now) {
-    language is :python | :c | :cpp and now == excerpt_symbols(language, code)
-  }
-
-  if language is not :python | :c | :cpp { return none }
-
-  now = excerpt_symbols(language, code)
-  was_misread = now.filter(it => it != :text) != saved.filter(it => it != :text)
-    or strings_after_colons(now) < strings_after_colons(saved)
-  if was_misread { now } else { none }
-}
-
-fn strings_after_colons(all: [Symbol]) -> Int {
-  var count = 0
-  for at in 1..all.size {
-    if all[at - 1] is :exact(":") and all[at] is :text { count += 1 }
-  }
-
-  count
-}
-
 // A statement doesn't end in a comma, or close a bracket that it didn't open.
 fn are_rows(tokens: [Shape]) -> Bool {
   var depth = 0

@@ -2,11 +2,11 @@
 // can't see them, so no score can ever put a student on the discussion list.
 import json { Json }
 import unicode
-import ../reading/excerpts { corrected_symbols, excerpt_symbols }
+import ../reading/excerpts { excerpt_symbols }
 import ../reading/language { Language }
 import ../reading/pieces { Symbol }
 
-part changes
+part changes, old_lessons
 
 // This is some 2,000 lines. A file that's larger is more likely to be data than homework.
 pub const max_code_bytes = 60_000
@@ -37,71 +37,6 @@ pub data Material {
   starter: Text = "",
   submissions: List<Submission> = [],
   lessons: List<Lesson> = [],
-}
-
-// A lesson keeps the symbols that it was saved with, and some code has been read differently since.
-pub fn Material.up_to_date(take self) -> Material {
-  claim result.language == old @language and result.starter == old @starter
-  claim result.submissions == old @submissions
-  claim if old @language == :java { result.lessons == old @lessons }
-  claim result.lessons.size == (old @lessons).size and every i, lesson in old @lessons {
-    if every version in lesson.versions { is_current(old @language, version) } {
-      result.lessons[i] == lesson
-    }
-  }
-
-  // Whatever was taught stays taught.
-  claim if old @language != :javascript {
-    every i, lesson in old @lessons { result.lessons[i].versions.starts_with(lesson.versions) }
-  }
-
-  for edit lesson in @lessons {
-    if @language == :javascript {
-      rename_old_keywords(edit lesson.versions)
-    } else {
-      add_corrected(edit lesson.versions, @language)
-    }
-  }
-
-  self
-}
-
-spec fn is_current(language: Language, version: Excerpt) -> Bool {
-  if language == :javascript {
-    not version.symbols.has(:exact("await")) and not version.symbols.has(:exact("yield"))
-  } else {
-    corrected_symbols(language, version.code, version.symbols) is none
-  }
-}
-
-// JavaScript's `await` and `yield` were once read as keywords.
-fn rename_old_keywords(edit versions: List<Excerpt>) {
-  claim if every version in old versions { is_current(:javascript, version) } {
-    versions == old versions
-  }
-
-  for edit version in versions {
-    for edit symbol in version.symbols {
-      if symbol is :exact("await" | "yield") { symbol = :name }
-    }
-  }
-}
-
-// The saved version stays too, since only it knows how code that begins mid-statement was read.
-fn add_corrected(edit versions: List<Excerpt>, language: Language) {
-  claim versions.starts_with(old versions)
-  claim if every version in old versions {
-    corrected_symbols(language, version.code, version.symbols) is none
-  } {
-    versions == old versions
-  }
-
-  for version in copy versions {
-    symbols = corrected_symbols(language, version.code, version.symbols) else continue
-    if not versions.any(it => it.symbols == symbols) {
-      versions.push(Excerpt { code: version.code, symbols })
-    }
-  }
 }
 
 // The ids of two submissions.
