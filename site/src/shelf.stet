@@ -61,10 +61,15 @@ pub fn change<E>(key: Str, make_change: fn(edit Assignment) fails E) {
   things = Set.of(changes.map(change => change.thing()))
   forget(key, thing => things.has(thing))
   for change in changes { @entries.set(new_key(), Entry { assignment: key, change }) }
+  update_beginning(key, after)
+}
 
-  // An earlier version saved students' work here, and what she removes mustn't linger. It doesn't
-  // matter which tab saves this last, since every change is applied to it again.
-  if not @beginnings.all[key].material.submissions.is_empty() { @beginnings.set(key, after) }
+// What she removes mustn't linger in the browser. So a beginning that has students' work in it is
+// saved again after each change. The sample class begins that way, and so does an assignment that
+// an earlier version saved whole. It doesn't matter which tab saves this last, since every change
+// is applied to it again.
+fn update_beginning(key: Str, take latest: Assignment) {
+  if not @beginnings.all[key].material.submissions.is_empty() { @beginnings.set(key, latest) }
 }
 
 // Only the fact of it is kept, so that a tab that changed it meanwhile can say so.

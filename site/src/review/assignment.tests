@@ -186,7 +186,7 @@ test "an assignment's saved changes give back all that one tab did" (
   start = worked_on(three_students(), earlier, 0).0
   (wanted, changes) = worked_on(start, steps, 1_000)
 
-  // An assignment from an earlier version has been saved whole as well.
+  // The sample class, or an assignment from an earlier version, has been saved whole as well.
   found = each(start, wanted).after(reloaded(changes)) else panic("it wasn't deleted")
   expect facts(found) == facts(wanted) and losses_in(changes) == []
   expect found.material.submissions == wanted.material.submissions

@@ -96,38 +96,67 @@ pub fn Assignment.after(self, changes: [Change]) -> Assignment? {
 
   if changes.any(change => change.what is :deleted) { return none }
 
-  var material = copy @material, verdicts = copy @verdicts, notes = copy @notes
-  var title = copy @title, quorum = @quorum, next_id = @next_id
-  for Change { what } in changes {
-    if Change { what }.thing() is :item(id) {
-      material.submissions.retain(it => it.id != id)
-      material.lessons.retain(it => it.id != id)
-      next_id = max(next_id, id + 1)
-    }
-
-    match what {
-      :title(text) => title = text
-      :language(language) => material.set_language(language)
-      :starter(code) => material.starter = code
-      :quorum(number) => quorum = number
-      :submission(submission) => material.submissions.push(submission)
-      :lesson(lesson, language) =>
-        material.lessons.push(lesson.read_in(language, material.language))
-      :verdict(pair, some(verdict)) => verdicts[pair] = verdict
-      :verdict(pair, none) => _ = verdicts.swap_remove(pair)
-      :note(pair, note) => notes[pair] = note
-      :removed(_) | :deleted => continue
-    }
+  var replay = Replay {
+    title: @title,
+    material: @material,
+    quorum: @quorum,
+    verdicts: @verdicts,
+    notes: @notes,
+    next_id: @next_id,
   }
 
-  // Every tab has to agree on which of a pair comes first.
-  material.submissions.sort_by(it => it.id)
-  material.lessons.sort_by(it => it.id)
-  tell_apart(edit material.submissions)
-  ids = Set.of(material.submissions.map(it => it.id))
-  verdicts.retain((pair, _) => ids.has(pair.left) and ids.has(pair.right))
-  notes.retain((pair, _) => ids.has(pair.left) and ids.has(pair.right))
+  for change in changes { replay.apply(change) }
+  replay.put_in_order()
+  tell_apart(edit replay.material.submissions)
+  replay.drop_broken_pairs()
+  Replay { title, material, quorum, verdicts, notes, next_id } = take replay
   Assignment { title, material, quorum, verdicts, notes, next_id }
+}
+
+// An assignment partway through its changes. It can't be an Assignment yet, since a verdict may
+// come before its student's latest change, and since only `decide` may add a verdict to one.
+type Replay {
+  title: Text,
+  material: Material,
+  quorum: Quorum,
+  verdicts: Map<PairId, Verdict>,
+  notes: Map<PairId, Text>,
+  next_id: Int,
+}
+
+fn Replay.apply(edit self, change: Change) {
+  if change.thing() is :item(id) {
+    @material.submissions.retain(it => it.id != id)
+    @material.lessons.retain(it => it.id != id)
+    @next_id = max(@next_id, id + 1)
+  }
+
+  match change.what {
+    :title(text) => @title = text
+    :language(language) => @material.set_language(language)
+    :starter(code) => @material.starter = code
+    :quorum(number) => @quorum = number
+    :submission(submission) => @material.submissions.push(submission)
+    :lesson(lesson, language) =>
+      @material.lessons.push(lesson.read_in(language, @material.language))
+    :verdict(pair, some(verdict)) => @verdicts[pair] = verdict
+    :verdict(pair, none) => _ = @verdicts.swap_remove(pair)
+    :note(pair, note) => @notes[pair] = note
+    :removed(_) | :deleted => return
+  }
+}
+
+// Every tab has to agree on which of a pair comes first.
+fn Replay.put_in_order(edit self) {
+  @material.submissions.sort_by(it => it.id)
+  @material.lessons.sort_by(it => it.id)
+}
+
+// Another tab may have removed one of a pair's students. `losses_in` reports what goes here.
+fn Replay.drop_broken_pairs(edit self) {
+  ids = Set.of(@material.submissions.map(it => it.id))
+  @verdicts.retain((pair, _) => ids.has(pair.left) and ids.has(pair.right))
+  @notes.retain((pair, _) => ids.has(pair.left) and ids.has(pair.right))
 }
 
 // Two tabs may each have taken the same name.
