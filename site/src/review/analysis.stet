@@ -63,10 +63,6 @@ pub fn Analysis.new(material: Material) -> Analysis {
     pair.found == compare(pair.left.work, pair.right.work) and pair.score == pair.found.score()
   }
 
-  claim every pair in result.pairs {
-    pair.score == compare(pair.left.work, pair.right.work).score()
-  }
-
   claim every i in 1..result.pairs.size { result.pairs[i - 1].score >= result.pairs[i].score }
 
   given = given_in(material)

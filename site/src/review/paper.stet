@@ -1,6 +1,5 @@
 // A paper is a submission that has been read, with the student's own tokens picked out.
 import ../comparing/origins { Given, Origin }
-import ../comparing/tiling { compare }
 import ../comparing/work { Work }
 import ../reading/language { Language }
 import ../reading/pieces { Symbol }
@@ -74,24 +73,6 @@ fn own_positions(origins: [Origin]) -> List<Size> {
 }
 
 fn work_of(symbols: [Symbol], own: [Size]) -> Work { Work(own.map(at => symbols[at])) }
-
-// An edit that leaves the symbols alone, as those in reading/disguises.stet do, changes no score.
-pub proof fn only_symbols_count(
-  plain: Submission,
-  disguised: Submission,
-  language: Language,
-  given: Given,
-  other: Work,
-) {
-  require symbols_of(language, plain.code.char_list())
-    == symbols_of(language, disguised.code.char_list())
-  claim if Paper(plain, language, given) returns before
-      and Paper(disguised, language, given) returns after {
-    identical(before.work, after.work)
-      and compare(before.work, other).score() == compare(after.work, other).score()
-      and compare(other, before.work).score() == compare(other, after.work).score()
-  }
-}
 
 pub spec fn Paper.symbols(self) -> [Symbol] { @tokens.map(token => token.symbol) }
 

@@ -162,12 +162,17 @@ fn total_in(pair: Pair, left: [Bool], right: [Bool]) -> Int {
   pair.found.runs.sum(run => count_rare(left, right, run))
 }
 
+// `left` and `right` say which of each student's tokens are common.
+fn is_common_for_neither(left: [Bool], right: [Bool], run: Run, offset: Int) -> Bool {
+  not left[run.left + offset] and not right[run.right + offset]
+}
+
 fn count_rare(left: [Bool], right: [Bool], run: Run) -> Int {
   claim result == unmarked_in(left, right, run)
 
   var count = 0
   for offset in 0..run.size {
-    if not left[run.left + offset] and not right[run.right + offset] { count += 1 }
+    if is_common_for_neither(left, right, run, offset) { count += 1 }
   }
 
   count
@@ -185,7 +190,7 @@ pub fn Rarity.in_run(self, pair: Pair, run: Run) -> Int {
 pub fn Rarity.along(self, pair: Pair, run: Run) -> List<Bool> {
   left = @common[pair.left.id]
   right = @common[pair.right.id]
-  List.filled_by(run.size, offset => not left[run.left + offset] and not right[run.right + offset])
+  List.filled_by(run.size, offset => is_common_for_neither(left, right, run, offset))
 }
 
 spec fn is_unmarked_at(left: [Bool], right: [Bool], run: Run, offset: Int) -> Bool {
@@ -222,9 +227,7 @@ pub fn Rarity.mark(self, edit marks: [Bool], pair: Pair, is_left: Bool) {
           == (before[at] or (at < start + offset and is_unmarked_at(left, right, run, at - start)))
       }
 
-      if not left[run.left + offset] and not right[run.right + offset] {
-        marks[start + offset] = true
-      }
+      if is_common_for_neither(left, right, run, offset) { marks[start + offset] = true }
     }
   }
 }
