@@ -35,6 +35,7 @@ fn roster_of(tab: BrowserTab) -> List<Text> {
   tab.texts(css("tbody td")).chunks(6).map(cells => cells[..5].join(", "))
 }
 
+// This is the example in README.md.
 test "a renamed copy is the only pair, until its code is pasted as taught" {
   set_time_limit(120s)
   tab = open_new()
@@ -51,6 +52,13 @@ test "a renamed copy is the only pair, until its code is pasted as taught" {
   expect roster_of(tab)
     == ["Aziz, 0, 6, 19, 0 (0%)", "Bekzod, 0, 6, 19, 0 (0%)", "Dilnoza, 10, 6, 0, 0 (0%)"]
   expect queue_of(tab) == [] and tab.is_visible("0 of 0 pairs reviewed")
+
+  go_to(tab, "Taught")
+  tab.click("Count it again: A passage from class")
+  expect queue_of(tab) == ["Aziz & Bekzod 100%"]
+  tab.click("Worth discussing")
+  go_to(tab, "Notes")
+  expect tab.texts(css(".to-discuss b")) == ["Aziz", "Bekzod"]
 }
 
 test "the sample opens at its most alike pair, and is still there after a reload" {
